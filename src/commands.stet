@@ -1,0 +1,12 @@
+// The requests that write. Each edits a draft of the State, which is discarded if it's rejected.
+import ./protocol { Command, Reply }
+import ./state { State }
+
+pub fn perform(edit state: State, command: Command) -> Reply {
+  match command {
+    :add_requirement(id, text) => {
+      state.add_requirement(id, text)
+      Reply {}
+    }
+  }
+}

@@ -1,0 +1,6 @@
+// Why a well-formed request was refused. A refused request changes nothing.
+
+pub table Rejection | message: Str {
+  exists            | "that id is already in use"
+  full              | "the server has no room for another of those"
+}

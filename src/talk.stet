@@ -1,0 +1,75 @@
+// Handles one connection. A write gets its reply only once it's on disk, and a read sees only
+// what's on disk.
+import cores
+import error
+import net
+import server/listener
+import server/rules
+import ./commands
+import ./protocol { refusal, Reply, Request }
+import ./queries
+import ./rejection { Rejection }
+import ./state { database }
+import ./syntax { Line, SyntaxError }
+
+const max_line_size = 2_048
+
+pub const options: listener.Options = listener.Options {
+  files_per_connection: 0,
+  request_read_timeout: 60s,
+  shutdown_timeout: 4s,
+}
+
+pub fn handle_connection(edit connection: listener.Connection) {
+  loop {
+    connection.mark_idle()  // A shutdown doesn't wait for a connection that is between requests.
+    bytes = connection.read_line(max_line_size)
+    if bytes.trim().is_empty() { continue }
+
+    request = protocol.parse(Line(bytes)) catch SyntaxError(e) {
+      connection.send(refusal("syntax", e.message).text())
+      continue
+    }
+
+    connection.send(respond(request).text())
+  }
+}
+
+fn respond(request: Request) -> Reply {
+  carry_out(request) catch e {
+    match e {
+      Rejection(reason) => refusal(reason.name, reason.message)
+      error.Error(failure) => {
+        Log.line("a request failed: {failure}")
+        if failure.had_no_effect() {
+          refusal("unavailable", "nothing was saved, so try again later")
+        } else {
+          refusal("uncertain", "this may have been saved, so check before you send it again")
+        }
+      }
+    }
+  }
+}
+
+fn carry_out(request: Request) -> Reply {
+  match request {
+    :command(command) =>
+      database.change(rules.no_caller(), (state, _) => commands.perform(edit state, command))
+    :query(query) => {
+      // Other clients are served while a long answer is worked out.
+      state = database.state()
+      cores.compute(() => queries.answer(state, query))
+        else refusal("unavailable", "try again later")
+    }
+  }
+}
+
+pub fn send_goodbye(socket: net.Conn, reason: listener.EndReason) {
+  reply = match reason {
+    :full => refusal("unavailable", "the server is busy")
+    :too_long => refusal("syntax", "a line may have at most {max_line_size} bytes")
+    :draining | :idle | :stopped(_) | :closed | :aborted => return
+  }
+
+  _ = Net.write(socket, reply.text())
+}

@@ -1,0 +1,16 @@
+// The words and texts that clients send. Each is checked once, where it's read.
+
+// Names a requirement, a procedure, a test unit or an instrument. It's always in upper case, so
+// that "sn-1" and "SN-1" can't have separate histories.
+pub type Id = Text where is_id(it)
+
+// Free text. It has no control characters, so it can't forge a line of a reply.
+pub type Prose = Text where is_prose(it)
+
+fn is_id(text: Str) -> Bool {
+  1 <= text.size <= 64 and text.bytes.all(c => c is 'A'..='Z' | '0'..='9' | '-' | '_' | '.' | '/')
+}
+
+fn is_prose(text: Str) -> Bool {
+  1 <= text.size <= 1_000 and not text.char_list().any(c => c.is_unsafe_to_print())
+}
