@@ -1,11 +1,12 @@
 // The requests that write. Each edits a draft of the State, which is discarded if it's rejected.
 import ./protocol { Command, Reply }
+import ./signatures { Signature }
 import ./state { State }
 
-pub fn perform(edit state: State, command: Command) -> Reply {
+pub fn perform(edit state: State, command: Command, signed: Signature) -> Reply {
   match command {
     :add_requirement(id, text) => {
-      state.add_requirement(id, text)
+      state.add_requirement(id, text, signed)
       Reply {}
     }
   }

@@ -1,10 +1,40 @@
 // These tests run the real main on a simulated network, disk and clock.
-import server/scenarios { power_loss, set_disk_fault, start, write_bytes }
+import server/scenarios { close, power_loss, set_disk_fault, start, write_bytes }
 
 with scenarios
 
+const settings: List<Text> = ["--listen", "127.0.0.1:8090", "--data", "data", "--people", "people"]
+
+// Ann and Bob are engineers, Quinn and Rita are in quality, and Audrey is an auditor.
+const roles: List<(Text, Int)> = [("ann", 1), ("bob", 1), ("quinn", 2), ("rita", 2), ("audrey", 0)]
+
+fn token_of(name: Str) -> Text { "{name}-0123456789abcdef" }
+
+// Each person has a connection under their own name, and is signed in on it.
 fn with_server(scene: fn()) {
-  scenarios.run(main, settings: ["--listen", "127.0.0.1:8090", "--data", "data"], scene)
+  people_file = roles.map(((name, role)) => "{name} {role} {token_of(name)}\n").join("")
+  scenarios.run(main, settings: settings, files: [("people", people_file)], () => {
+    sign_everyone_in()
+    scene()
+  })
+}
+
+fn sign_everyone_in() {
+  for (name, _) in roles {
+    expect send(name, "SIGNIN {token_of(name)}").starts_with("OK {name} ")
+  }
+}
+
+fn cut_power_and_restart() {
+  power_loss()
+  start([])
+  reconnect()
+}
+
+fn reconnect() {
+  for (name, _) in roles { close(name) }
+
+  sign_everyone_in()
 }
 
 // Sends a request on the named connection, which stays open. Returns the reply, which is empty if
@@ -15,30 +45,58 @@ fn send(connection: Str, request: Str) -> Text {
 
 test "a requirement survives a power failure, and can't be reworded" {
   with_server(() => {
-    expect send("a", "requirement  req-1\tThe flow is accurate ") == "OK"
-    power_loss()
-    start([])
-    expect send("b", "REQUIREMENT REQ-1 Anything goes") == "ERR exists that id is already in use"
-    expect send("b", "\nREQUIREMENTS") == "- REQ-1 The flow is accurate\nOK"
+    expect send("quinn", "requirement  req-1\tThe flow is accurate ") == "OK"
+    cut_power_and_restart()
+    expect send("quinn", "REQUIREMENT REQ-1 Anything goes")
+      == "ERR exists that id is already in use"
+    expect send("quinn", "\nREQUIREMENTS") == "- REQ-1 The flow is accurate\nOK"
   })
 }
 
 test "a write that can't be saved is refused, and isn't visible" {
   with_server(() => {
     set_disk_fault(:full)
-    expect send("a", "REQUIREMENT REQ-1 Flow").starts_with("ERR unavailable")
-    expect send("a", "REQUIREMENTS") == "OK"
+    expect send("quinn", "REQUIREMENT REQ-1 Flow").starts_with("ERR unavailable")
+    expect send("quinn", "REQUIREMENTS") == "OK"
   })
 }
 
 test "a malformed line is explained, and one that's too long ends the connection" {
   with_server(() => {
-    expect send("a", "REQUIREMENTS now") == "ERR syntax expected the end of the line"
-    expect send("a", "REQUIREMENT REQ-1 a\rOK")
+    expect send("quinn", "REQUIREMENTS now") == "ERR syntax expected the end of the line"
+    expect send("quinn", "REQUIREMENT REQ-1 a\rOK")
       == "ERR syntax expected its text: 1 to 1000 bytes of plain text"
 
-    reply = write_bytes("a", "{"x".repeat(3_000)}\n", 10s)
+    reply = write_bytes("quinn", "{"x".repeat(3_000)}\n", 10s)
     expect reply.bytes() == "ERR syntax a line may have at most 2048 bytes\n"
     expect reply.is_closed()
+  })
+}
+
+test "nothing is run before a good token" {
+  with_server(() => {
+    (first_line, expected_reply) = each(
+      ("REQUIREMENTS", "ERR syntax expected SIGNIN and a token\n"),
+      ("SIGNIN", "ERR token nobody has that token\n"),
+      ("SIGNIN quinn", "ERR token nobody has that token\n"),
+    )
+    reply = write_bytes("stranger", "{first_line}\nREQUIREMENT REQ-1 Flow\n", 10s)
+    expect reply.bytes() == expected_reply
+    expect reply.is_closed()
+    expect send("audrey", "REQUIREMENTS") == "OK"
+  })
+}
+
+test "only quality may add a requirement" {
+  with_server(() => {
+    expect send(each("ann", "audrey"), "REQUIREMENT REQ-1 Flow").starts_with("ERR forbidden")
+  })
+}
+
+test "the server won't start if a person's name or role is in doubt" {
+  line = each("Ann 1", "bob 3", "ann 2")
+  people_file = "ann 1 {token_of("ann")}\n{line} {token_of("other")}\n"
+  scenarios.run(main, autostart: false, files: [("people", people_file)], () => {
+    expect scenarios.run_command(settings.join(" ")).exit_code == 2
   })
 }

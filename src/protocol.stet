@@ -1,4 +1,5 @@
 // The requests that a client can send, and the form of a reply. README.md describes them.
+import ./people { Duty }
 import ./syntax { expected, Line }
 import ./words { Id, Prose }
 
@@ -7,6 +8,13 @@ pub type Request = query(Query) | command(Command)
 pub type Query = | requirements
 
 pub type Command = | add_requirement(id: Id, text: Prose)
+
+pub fn Request.duty(self) -> Duty {
+  match self {
+    :query(_) => :reading
+    :command(:add_requirement(_, _)) => :approving
+  }
+}
 
 // A reply is any number of lines that begin with "- ", and then one that begins with OK or ERR.
 pub data Reply { details: List<Text> = [], status: Text = "OK" }
@@ -18,6 +26,14 @@ pub fn Reply.text(self) -> Text {
   for detail in @details { text.add("- {detail}\n") }
 
   text + "{@status}\n"
+}
+
+// Returns the token from a connection's first line.
+pub fn parse_sign_in(take line: Line) -> Text {
+  if line.keyword() != "SIGNIN" { fail expected("SIGNIN and a token") }
+  token = line.word()
+  line.finish()
+  token
 }
 
 pub fn parse(take line: Line) -> Request {

@@ -1,6 +1,7 @@
 // Why a well-formed request was refused. A refused request changes nothing.
 
 pub table Rejection | message: Str {
+  forbidden         | "your role doesn't allow that"
   exists            | "that id is already in use"
   full              | "the server has no room for another of those"
 }

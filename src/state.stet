@@ -2,13 +2,17 @@
 import server/saved_state
 import server/store
 import ./rejection { Rejection }
-import ./words { Id, Prose }
+import ./signatures { Signature }
+import ./words { Id, Name, Prose }
 
 const max_requirements = 10_000
 
-pub data Requirement { text: Prose }
+pub data Requirement { text: Prose, signed: Signature }
 
-pub type State { pub readonly requirements: store.Table<Id, Requirement> = store.Table() }
+pub type State {
+  signatures: Int = 0,
+  pub readonly requirements: store.Table<Id, Requirement> = store.Table(),
+}
 
 pub State is store.Tables
 
@@ -22,8 +26,13 @@ pub State is saved_state.Stored {
   }
 }
 
-pub fn State.add_requirement(edit self, id: Id, text: Prose) {
+pub fn State.sign(edit self, by: Name, at: Moment) -> Signature {
+  @signatures += 1
+  Signature { number: @signatures, by, at }
+}
+
+pub fn State.add_requirement(edit self, id: Id, text: Prose, signed: Signature) {
   if @requirements.has(id) { fail Rejection.exists }
   if @requirements.size() >= max_requirements { fail Rejection.full }
-  @requirements.insert(id, Requirement { text })
+  @requirements.insert(id, Requirement { text, signed })
 }

@@ -6,6 +6,7 @@ import net
 import server/listener
 import server/rules
 import ./commands
+import ./people { may, People, Person }
 import ./protocol { refusal, Reply, Request }
 import ./queries
 import ./rejection { Rejection }
@@ -14,13 +15,20 @@ import ./syntax { Line, SyntaxError }
 
 const max_line_size = 2_048
 
+// A step at the bench can take hours. A run outlives its connection in any case.
+const signed_in_idle_timeout = 8h
+
 pub const options: listener.Options = listener.Options {
   files_per_connection: 0,
   request_read_timeout: 60s,
   shutdown_timeout: 4s,
 }
 
-pub fn handle_connection(edit connection: listener.Connection) {
+pub fn handle_connection(edit connection: listener.Connection, people: People) {
+  person = sign_in(edit connection, people) else return
+  connection.idle_timeout = signed_in_idle_timeout
+  connection.send("OK {person.name} {person.role.name}\n")
+
   loop {
     connection.mark_idle()  // A shutdown doesn't wait for a connection that is between requests.
     bytes = connection.read_line(max_line_size)
@@ -31,12 +39,31 @@ pub fn handle_connection(edit connection: listener.Connection) {
       continue
     }
 
-    connection.send(respond(request).text())
+    connection.send(respond(person, request).text())
   }
 }
 
-fn respond(request: Request) -> Reply {
-  carry_out(request) catch e {
+// Returns none after sending a refusal. The connection then has to be closed, since the client may
+// be guessing tokens or speaking some other protocol.
+fn sign_in(edit connection: listener.Connection, people: People) -> Person? {
+  connection.mark_idle()
+  token = protocol.parse_sign_in(Line(connection.read_line(max_line_size))) catch SyntaxError(e) {
+    connection.send(refusal("syntax", e.message).text())
+    return none
+  }
+
+  reply = match people.sign_in(connection.socket, token) {
+    :valid(person) => return person
+    :invalid => refusal("token", "nobody has that token")
+    :try_later => refusal("unavailable", "try again later")
+  }
+
+  connection.send(reply.text())
+  none
+}
+
+fn respond(person: Person, request: Request) -> Reply {
+  carry_out(person, request) catch e {
     match e {
       Rejection(reason) => refusal(reason.name, reason.message)
       error.Error(failure) => {
@@ -51,10 +78,13 @@ fn respond(request: Request) -> Reply {
   }
 }
 
-fn carry_out(request: Request) -> Reply {
+fn carry_out(person: Person, request: Request) -> Reply {
+  if not may(person.role, request.duty()) { fail Rejection.forbidden }
   match request {
-    :command(command) =>
-      database.change(rules.no_caller(), (state, _) => commands.perform(edit state, command))
+    :command(command) => database.change(rules.no_caller(), (state, tx) => {
+      signed = state.sign(person.name, tx.now)
+      commands.perform(edit state, command, signed)
+    })
     :query(query) => {
       // Other clients are served while a long answer is worked out.
       state = database.state()

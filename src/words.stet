@@ -4,11 +4,18 @@
 // that "sn-1" and "SN-1" can't have separate histories.
 pub type Id = Text where is_id(it)
 
+// Names a person. It's always in lower case, so that "Ann" can't witness what "ann" performed.
+pub type Name = Text where is_name(it)
+
 // Free text. It has no control characters, so it can't forge a line of a reply.
 pub type Prose = Text where is_prose(it)
 
 fn is_id(text: Str) -> Bool {
   1 <= text.size <= 64 and text.bytes.all(c => c is 'A'..='Z' | '0'..='9' | '-' | '_' | '.' | '/')
+}
+
+fn is_name(text: Str) -> Bool {
+  1 <= text.size <= 64 and text.bytes.all(c => c is 'a'..='z' | '0'..='9' | '-' | '_' | '.' | '@')
 }
 
 fn is_prose(text: Str) -> Bool {

@@ -5,10 +5,12 @@ import socket
 import subprocess
 
 PORT = int(os.environ["PORT"])
+TOKEN = os.urandom(16).hex()
 
 
 def start():
     command = [os.environ["PROGRAM"], "--listen", f"127.0.0.1:{PORT}", "--data", "data"]
+    command += ["--people", "people"]
     server = subprocess.Popen(command, stdout=subprocess.PIPE)
     assert server.stdout.readline().startswith(b"listening on")
     return server
@@ -16,9 +18,14 @@ def start():
 
 def ask(request):
     with socket.create_connection(("127.0.0.1", PORT), timeout=30) as connection:
-        connection.sendall(request.encode() + b"\n")
-        return connection.makefile().readline().rstrip("\n")
+        connection.sendall(f"SIGNIN {TOKEN}\n{request}\n".encode())
+        replies = connection.makefile()
+        assert replies.readline() == "OK quinn quality\n"
+        return replies.readline().rstrip("\n")
 
+
+with open("people", "w") as people:
+    people.write(f"quinn 2 {TOKEN}\n")
 
 server = start()
 try:

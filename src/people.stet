@@ -1,0 +1,45 @@
+// Who is signed in, and what each role may do.
+import net
+import server/auth_throttle
+import server/config
+import ./words { Name }
+
+// A role's position here is its number in the people file.
+pub type Role = auditor | engineer | quality
+
+// What a request needs of the person who sends it.
+pub type Duty = reading | testing | approving
+
+pub table may(role: Role, duty: Duty) -> Bool {
+  _                     | :reading   => true
+  :engineer or :quality | :testing   => true
+  :quality              | :approving => true
+  _                     | _          => false
+}
+
+// Only `People.sign_in` makes one of these.
+pub type Person { pub readonly name: Name, pub readonly role: Role }
+
+pub type People { tokens: config.Tokens, by_name: Map<Text, Person> }
+
+pub fn load(file: Path) -> People {
+  tokens = config.tokens_from_file(file)
+  var by_name = Map<Text, Person>()
+  for listed in tokens.names() {
+    name = Name.of(listed)
+      else fail config.exit_error(2, "the name {listed} isn't 1 to 64 of a-z 0-9 - _ . @")
+    [role] = Role.all.filter(role => tokens.names_with(Int(role)).has(listed))
+      else fail config.exit_error(2, "{listed} needs exactly one role, which is 0, 1 or 2")
+    by_name[listed] = Person { name, role }
+  }
+
+  People { tokens, by_name }
+}
+
+pub fn People.sign_in(self, socket: net.Conn, token: Str) -> auth_throttle.Outcome<Person> {
+  match auth_throttle.verify_token_text(socket, token, @tokens) {
+    :valid(name) => :valid(@by_name.get(name) else panic("every token's owner was loaded"))
+    :invalid => :invalid
+    :try_later => :try_later
+  }
+}

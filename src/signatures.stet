@@ -1,0 +1,8 @@
+// Who did something, and when.
+import ./words { Name }
+
+// Signatures are numbered in the order that they were saved. That order is used in place of the
+// time, because a clock can be set back.
+pub data Signature { number: Int, by: Name, at: Moment }
+
+pub fn Signature.text(self) -> Text { "by {@by} at {@at}" }
