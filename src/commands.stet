@@ -9,5 +9,12 @@ pub fn perform(edit state: State, command: Command, signed: Signature) -> Reply 
       state.add_requirement(id, text, signed)
       Reply {}
     }
+    :add_unit(id, description) => {
+      state.add_unit(id, description, signed)
+      Reply {}
+    }
+    :calibrate(certificate) => Reply {
+      status: "OK calibration {state.calibrate(certificate, signed)}",
+    }
   }
 }

@@ -100,3 +100,31 @@ test "the server won't start if a person's name or role is in doubt" {
     expect scenarios.run_command(settings.join(" ")).exit_code == 2
   })
 }
+
+test "a test unit is registered once, however it's spelled" {
+  with_server(() => {
+    expect send("audrey", "UNIT SN-1 Pump").starts_with("ERR forbidden")
+    expect send("ann", "UNIT sn-1 Pump, build 4") == "OK"
+    expect send("bob", "UNIT SN-1 Another pump").starts_with("ERR exists")
+    expect send("audrey", "UNITS") == "- SN-1 Pump, build 4\nOK"
+  })
+}
+
+// A scene begins on 2027-03-01.
+test "an instrument's latest certificate for each unit of measure is the one in force" {
+  with_server(() => {
+    expect send("ann", "CALIBRATE DMM-1 0.01 V 2028-01-01 C-1").starts_with("ERR forbidden")
+    expect send("quinn", "CALIBRATE DMM-1 -1 V 2028-01-01 C-1").starts_with("ERR syntax")
+    expect send("quinn", "CALIBRATE DMM-1 0.01 V 2028-02-30 C-1").starts_with("ERR syntax")
+    expect send("quinn", "CALIBRATE DMM-1 0.01 V 2028-01-01 C-1") == "OK calibration 1"
+    expect send("quinn", "CALIBRATE DMM-1 0.010 V 2028-01-01 C-1") == "OK calibration 1"
+    expect send("quinn", "CALIBRATE DMM-1 2 µA 2027-03-01 C-1") == "OK calibration 2"
+    expect send("quinn", "CALIBRATE DMM-1 0.02 V 2027-02-28 C-2") == "OK calibration 3"
+    expect send("audrey", "INSTRUMENTS") == """
+      - DMM-1 +/-0.01 V, calibration 1 (C-1), due 2028-01-01: replaced
+      - DMM-1 +/-0.02 V, calibration 3 (C-2), due 2027-02-28: expired
+      - DMM-1 +/-2 µA, calibration 2 (C-1), due 2027-03-01: current
+      OK
+      """
+  })
+}

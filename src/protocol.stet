@@ -1,18 +1,23 @@
 // The requests that a client can send, and the form of a reply. README.md describes them.
+import ./calibrations { Certificate }
 import ./people { Duty }
 import ./syntax { expected, Line }
 import ./words { Id, Prose }
 
 pub type Request = query(Query) | command(Command)
 
-pub type Query = | requirements
+pub type Query = requirements | units | instruments
 
-pub type Command = | add_requirement(id: Id, text: Prose)
+pub type Command =
+  | add_requirement(id: Id, text: Prose)
+  | add_unit(id: Id, description: Prose)
+  | calibrate(Certificate)
 
 pub fn Request.duty(self) -> Duty {
   match self {
     :query(_) => :reading
-    :command(:add_requirement(_, _)) => :approving
+    :command(:add_unit(_, _)) => :testing
+    :command(:add_requirement(_, _) | :calibrate(_)) => :approving
   }
 }
 
@@ -40,9 +45,23 @@ pub fn parse(take line: Line) -> Request {
   request: Request = match line.keyword()[..] {
     "REQUIREMENT" => :command(:add_requirement(line.id("a requirement"), line.prose("its text")))
     "REQUIREMENTS" => :query(:requirements)
+    "UNIT" => :command(:add_unit(line.id("a test unit"), line.prose("its description")))
+    "UNITS" => :query(:units)
+    "CALIBRATE" => :command(:calibrate(parse_certificate(edit line)))
+    "INSTRUMENTS" => :query(:instruments)
     else => fail expected("a command")
   }
 
   line.finish()
   request
+}
+
+fn parse_certificate(edit line: Line) -> Certificate {
+  Certificate {
+    instrument: line.id("an instrument"),
+    uncertainty: line.uncertainty(),
+    symbol: line.symbol(),
+    due: line.date("a due date"),
+    reference: line.prose("the certificate's reference"),
+  }
 }

@@ -1,17 +1,32 @@
 // The stored records, and the rules that every change to them has to follow.
 import server/saved_state
 import server/store
+import ./calibrations { Calibration, Certificate }
 import ./rejection { Rejection }
 import ./signatures { Signature }
-import ./words { Id, Name, Prose }
+import ./words { Id, Name, Prose, Symbol }
 
 const max_requirements = 10_000
+const max_units = 100_000
+const max_calibrations = 100_000
 
 pub data Requirement { text: Prose, signed: Signature }
+pub data Unit { description: Prose, signed: Signature }
+
+pub data CalibrationIndexes { by_instrument: store.Index<(Text, Text)> }
+
+CalibrationIndexes is store.Indexes<Int, Calibration> {
+  fn add_keys(edit self, _number: Int, calibration: Calibration) {
+    @by_instrument.add((calibration.certificate.instrument, calibration.certificate.symbol))
+  }
+}
 
 pub type State {
   signatures: Int = 0,
   pub readonly requirements: store.Table<Id, Requirement> = store.Table(),
+  pub readonly units: store.Table<Id, Unit> = store.Table(),
+  pub readonly calibrations: store.Table<Int, Calibration, store.InMemory, CalibrationIndexes> =
+    store.Table(),
 }
 
 pub State is store.Tables
@@ -22,6 +37,8 @@ pub State is saved_state.Stored {
   // This runs after every change, and nothing is saved if a rule is broken.
   fn rules(before: State, after: State, edit tx: saved_state.Tx) {
     is_fixed = after.requirements.all_old_rows(before.requirements, _ => false)
+      and after.units.all_old_rows(before.units, _ => false)
+      and after.calibrations.all_old_rows(before.calibrations, _ => false)
     tx.guard_rule("what was registered is never changed or removed", is_fixed)
   }
 }
@@ -35,4 +52,29 @@ pub fn State.add_requirement(edit self, id: Id, text: Prose, signed: Signature) 
   if @requirements.has(id) { fail Rejection.exists }
   if @requirements.size() >= max_requirements { fail Rejection.full }
   @requirements.insert(id, Requirement { text, signed })
+}
+
+pub fn State.add_unit(edit self, id: Id, description: Prose, signed: Signature) {
+  if @units.has(id) { fail Rejection.exists }
+  if @units.size() >= max_units { fail Rejection.full }
+  @units.insert(id, Unit { description, signed })
+}
+
+// ## Calibrations
+
+// The one that was entered last is the one in force, whatever its due date.
+pub fn State.current_calibration(self, instrument: Id, symbol: Symbol) -> Calibration? {
+  var history = @calibrations.all_with_key(it => it.by_instrument, (instrument, symbol)).reversed()
+  (try history.next()).value()
+}
+
+// Returns the calibration's number. Entering the current certificate again changes nothing.
+pub fn State.calibrate(edit self, certificate: Certificate, signed: Signature) -> Int {
+  current = @current_calibration(certificate.instrument, certificate.symbol)
+  if current is some(same) and same.certificate == certificate { return same.number }
+
+  if @calibrations.size() >= max_calibrations { fail Rejection.full }
+  number = @calibrations.size() + 1
+  @calibrations.insert(number, Calibration { number, certificate, signed })
+  number
 }

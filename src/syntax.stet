@@ -1,5 +1,7 @@
 // Reads the words of one line, from left to right.
-import ./words { Id, Prose }
+import time
+import ./limits { Amount, Exact, Uncertainty }
+import ./words { Id, Prose, Symbol }
 
 pub data SyntaxError { message: Text }
 
@@ -30,6 +32,23 @@ pub fn Line.keyword(edit self) -> Text { @word().upper_ascii() }
 
 pub fn Line.id(edit self, what: Str) -> Id {
   Id.of(@keyword()) else fail expected("{what}: 1 to 64 letters, digits or - _ . /")
+}
+
+pub fn Line.amount(edit self, what: Str) -> Amount {
+  if Exact.read(@word()) is some(exact) and Amount.of(exact) is some(amount) { return amount }
+  fail expected("{what}: a decimal from -1e9 to 1e9, with at most 9 places")
+}
+
+pub fn Line.uncertainty(edit self) -> Uncertainty {
+  Uncertainty.of(@amount("an uncertainty")) else fail expected("an uncertainty of 0 or more")
+}
+
+pub fn Line.symbol(edit self) -> Symbol {
+  Symbol.of(@word()) else fail expected("a unit of measure: 1 to 32 bytes of plain text")
+}
+
+pub fn Line.date(edit self, what: Str) -> time.Date {
+  time.Date.parse(@word()) else fail expected("{what}: YYYY-MM-DD")
 }
 
 // Takes the rest of the line.

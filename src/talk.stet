@@ -88,7 +88,8 @@ fn carry_out(person: Person, request: Request) -> Reply {
     :query(query) => {
       // Other clients are served while a long answer is worked out.
       state = database.state()
-      cores.compute(() => queries.answer(state, query))
+      now = Clock.now()
+      cores.compute(() => queries.answer(state, query, now))
         else refusal("unavailable", "try again later")
     }
   }

@@ -7,6 +7,9 @@ pub type Id = Text where is_id(it)
 // Names a person. It's always in lower case, so that "Ann" can't witness what "ann" performed.
 pub type Name = Text where is_name(it)
 
+// A unit of measure. Its case matters, as in mV and MV, and units are never converted.
+pub type Symbol = Text where is_prose(it) and it.size <= 32 and not it.has(' ')
+
 // Free text. It has no control characters, so it can't forge a line of a reply.
 pub type Prose = Text where is_prose(it)
 
