@@ -16,5 +16,6 @@ pub fn perform(edit state: State, command: Command, signed: Signature) -> Reply 
     :calibrate(certificate) => Reply {
       status: "OK calibration {state.calibrate(certificate, signed)}",
     }
+    :release(document) => Reply { status: "OK revision {state.release(document, signed)}" }
   }
 }

@@ -68,7 +68,7 @@ test "a malformed line is explained, and one that's too long ends the connection
       == "ERR syntax expected its text: 1 to 1000 bytes of plain text"
 
     reply = write_bytes("quinn", "{"x".repeat(3_000)}\n", 10s)
-    expect reply.bytes() == "ERR syntax a line may have at most 2048 bytes\n"
+    expect reply.bytes() == "ERR syntax a line may have 2048 bytes, and a procedure 2000 lines\n"
     expect reply.is_closed()
   })
 }
@@ -126,5 +126,40 @@ test "an instrument's latest certificate for each unit of measure is the one in 
       - DMM-1 +/-2 µA, calibration 2 (C-1), due 2027-03-01: current
       OK
       """
+  })
+}
+
+const flow_test = """
+  PROCEDURE TP-1 Flow accuracy
+  STEP Prime the line, and see that it has no air
+    INSPECT
+  STEP Set 100 mL/h, and read the flow
+    MEASURE METER mL/h MIN 95 MAX 105
+    VERIFIES REQ-1
+  END
+  """
+
+test "a procedure is released whole or not at all, and only a change makes a new revision" {
+  with_server(() => {
+    expect send("quinn", flow_test).starts_with("ERR no_requirement")
+    expect send("quinn", "REQUIREMENT REQ-1 Flow") == "OK"
+    expect send("ann", flow_test) == "ERR forbidden your role doesn't allow that"
+    expect send("quinn", flow_test.replace("INSPECT", "INSPECT it"))
+      == "ERR syntax line 3: expected the end of the line"
+    expect send("ann", "PROCEDURES") == "OK"
+
+    for _ in 0..2 { expect send("quinn", flow_test) == "OK revision 1" }
+    expect send("quinn", flow_test.replace("95", "96")) == "OK revision 2"
+    expect send("ann", "PROCEDURES").starts_with("- TP-1 rev 2, released by quinn at 2027-03-01T")
+    expect send("ann", "SHOW tp-1").contains("MIN 96")
+    expect send("ann", "SHOW TP-1 1") == "- {flow_test.replace("\n", "\n- ")}\nOK revision 1"
+    expect send("ann", "SHOW TP-1 3").starts_with("ERR no_procedure")
+  })
+}
+
+test "a procedure that never ends is cut off" {
+  with_server(() => {
+    reply = write_bytes("quinn", "PROCEDURE TP-1 Flow\n{"#\n".repeat(2_000)}", 10s)
+    expect reply.bytes().starts_with("ERR syntax") and reply.is_closed()
   })
 }

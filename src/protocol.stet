@@ -1,23 +1,26 @@
 // The requests that a client can send, and the form of a reply. README.md describes them.
 import ./calibrations { Certificate }
+import ./documents
 import ./people { Duty }
+import ./procedures { Document }
 import ./syntax { expected, Line }
 import ./words { Id, Prose }
 
 pub type Request = query(Query) | command(Command)
 
-pub type Query = requirements | units | instruments
+pub type Query = requirements | units | instruments | procedures | procedure(id: Id, revision: Int?)
 
 pub type Command =
   | add_requirement(id: Id, text: Prose)
   | add_unit(id: Id, description: Prose)
   | calibrate(Certificate)
+  | release(Document)
 
 pub fn Request.duty(self) -> Duty {
   match self {
     :query(_) => :reading
     :command(:add_unit(_, _)) => :testing
-    :command(:add_requirement(_, _) | :calibrate(_)) => :approving
+    :command(:add_requirement(_, _) | :calibrate(_) | :release(_)) => :approving
   }
 }
 
@@ -41,7 +44,18 @@ pub fn parse_sign_in(take line: Line) -> Text {
   token
 }
 
-pub fn parse(take line: Line) -> Request {
+// A request is one line, except for a procedure, which goes on until its END.
+pub fn begins_document(line: [u8]) -> Bool { begins_with(line, "PROCEDURE") }
+pub fn ends_document(line: [u8]) -> Bool { line.trim().equals_no_case_ascii("END") }
+
+fn begins_with(line: [u8], keyword: Str) -> Bool {
+  line.words().first() is some(word) and word.equals_no_case_ascii(keyword)
+}
+
+pub fn parse(lines: [List<u8>]) -> Request {
+  if begins_document(lines[0]) { return :command(:release(documents.parse(lines))) }
+
+  var line = Line(lines[0])
   request: Request = match line.keyword()[..] {
     "REQUIREMENT" => :command(:add_requirement(line.id("a requirement"), line.prose("its text")))
     "REQUIREMENTS" => :query(:requirements)
@@ -49,6 +63,8 @@ pub fn parse(take line: Line) -> Request {
     "UNITS" => :query(:units)
     "CALIBRATE" => :command(:calibrate(parse_certificate(edit line)))
     "INSTRUMENTS" => :query(:instruments)
+    "PROCEDURES" => :query(:procedures)
+    "SHOW" => :query(:procedure(line.id("a procedure"), parse_revision(edit line)))
     else => fail expected("a command")
   }
 
@@ -64,4 +80,8 @@ fn parse_certificate(edit line: Line) -> Certificate {
     due: line.date("a due date"),
     reference: line.prose("the certificate's reference"),
   }
+}
+
+fn parse_revision(edit line: Line) -> Int? {
+  if line.is_finished() { none } else { line.number("a revision") }
 }

@@ -2,6 +2,7 @@
 import server/saved_state
 import server/store
 import ./calibrations { Calibration, Certificate }
+import ./procedures { Document, Procedure }
 import ./rejection { Rejection }
 import ./signatures { Signature }
 import ./words { Id, Name, Prose, Symbol }
@@ -9,6 +10,7 @@ import ./words { Id, Name, Prose, Symbol }
 const max_requirements = 10_000
 const max_units = 100_000
 const max_calibrations = 100_000
+const max_revisions = 10_000  // Of all procedures together.
 
 pub data Requirement { text: Prose, signed: Signature }
 pub data Unit { description: Prose, signed: Signature }
@@ -27,6 +29,7 @@ pub type State {
   pub readonly units: store.Table<Id, Unit> = store.Table(),
   pub readonly calibrations: store.Table<Int, Calibration, store.InMemory, CalibrationIndexes> =
     store.Table(),
+  pub readonly procedures: store.Table<(Id, Int), Procedure> = store.Table(),
 }
 
 pub State is store.Tables
@@ -39,6 +42,7 @@ pub State is saved_state.Stored {
     is_fixed = after.requirements.all_old_rows(before.requirements, _ => false)
       and after.units.all_old_rows(before.units, _ => false)
       and after.calibrations.all_old_rows(before.calibrations, _ => false)
+      and after.procedures.all_old_rows(before.procedures, _ => false)
     tx.guard_rule("what was registered is never changed or removed", is_fixed)
   }
 }
@@ -77,4 +81,42 @@ pub fn State.calibrate(edit self, certificate: Certificate, signed: Signature) -
   number = @calibrations.size() + 1
   @calibrations.insert(number, Calibration { number, certificate, signed })
   number
+}
+
+// ## Procedures
+
+// Returns 0 if none has been released.
+pub fn State.current_revision(self, id: Id) -> Int { @procedures.count_under(id) }
+
+pub fn State.current_procedures(self) -> List<Procedure> {
+  var current = List<Procedure>()
+  for row in @procedures.all() {
+    (id, revision) = row.key()
+    if revision == @current_revision(id) { current.push(row.value()) }
+  }
+
+  current
+}
+
+// With no revision, this returns the current one.
+pub fn State.procedure(self, id: Id, revision: Int? = none) -> Procedure {
+  @procedures.get((id, revision else @current_revision(id))) else fail Rejection.no_procedure
+}
+
+// Returns the revision. Sending the current text again changes nothing, since a new revision would
+// supersede its evidence.
+pub fn State.release(edit self, document: Document, signed: Signature) -> Int {
+  for step in document.steps {
+    if not step.verifies.all(id => @requirements.has(id)) { fail Rejection.no_requirement }
+  }
+
+  current = @current_revision(document.id)
+  if @procedures.get((document.id, current)) is some(same) and same.document == document {
+    return current
+  }
+
+  if @procedures.size() >= max_revisions { fail Rejection.full }
+  revision = current + 1
+  @procedures.insert((document.id, revision), Procedure { document, revision, signed })
+  revision
 }

@@ -34,6 +34,10 @@ pub fn Line.id(edit self, what: Str) -> Id {
   Id.of(@keyword()) else fail expected("{what}: 1 to 64 letters, digits or - _ . /")
 }
 
+pub fn Line.number(edit self, what: Str) -> Int {
+  @word().parse_digits(10) else fail expected(what)
+}
+
 pub fn Line.amount(edit self, what: Str) -> Amount {
   if Exact.read(@word()) is some(exact) and Amount.of(exact) is some(amount) { return amount }
   fail expected("{what}: a decimal from -1e9 to 1e9, with at most 9 places")

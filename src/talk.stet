@@ -14,6 +14,7 @@ import ./state { database }
 import ./syntax { Line, SyntaxError }
 
 const max_line_size = 2_048
+const max_document_lines = 2_000
 
 // A step at the bench can take hours. A run outlives its connection in any case.
 const signed_in_idle_timeout = 8h
@@ -30,11 +31,8 @@ pub fn handle_connection(edit connection: listener.Connection, people: People) {
   connection.send("OK {person.name} {person.role.name}\n")
 
   loop {
-    connection.mark_idle()  // A shutdown doesn't wait for a connection that is between requests.
-    bytes = connection.read_line(max_line_size)
-    if bytes.trim().is_empty() { continue }
-
-    request = protocol.parse(Line(bytes)) catch SyntaxError(e) {
+    lines = read_request(edit connection)
+    request = protocol.parse(lines) catch SyntaxError(e) {
       connection.send(refusal("syntax", e.message).text())
       continue
     }
@@ -43,11 +41,31 @@ pub fn handle_connection(edit connection: listener.Connection, people: People) {
   }
 }
 
+fn read_line(edit connection: listener.Connection) -> List<u8> {
+  connection.mark_idle()  // A shutdown doesn't wait for a line that hasn't arrived.
+  connection.read_line(max_line_size)
+}
+
+// Returns at least one line. All of a procedure is read before any of it is parsed, so that a
+// mistake can't turn the rest of it into commands.
+fn read_request(edit connection: listener.Connection) -> List<List<u8>> {
+  var first = read_line(edit connection)
+  while first.trim().is_empty() { first = read_line(edit connection) }
+
+  var lines: List<List<u8>> = [first]
+  if not protocol.begins_document(lines[0]) { return lines }
+  loop {
+    line = read_line(edit connection)
+    if protocol.ends_document(line) { return lines }
+    if lines.size >= max_document_lines { fail listener.EndReason.too_long }
+    lines.push(line)
+  }
+}
+
 // Returns none after sending a refusal. The connection then has to be closed, since the client may
 // be guessing tokens or speaking some other protocol.
 fn sign_in(edit connection: listener.Connection, people: People) -> Person? {
-  connection.mark_idle()
-  token = protocol.parse_sign_in(Line(connection.read_line(max_line_size))) catch SyntaxError(e) {
+  token = protocol.parse_sign_in(Line(read_line(edit connection))) catch SyntaxError(e) {
     connection.send(refusal("syntax", e.message).text())
     return none
   }
@@ -98,7 +116,10 @@ fn carry_out(person: Person, request: Request) -> Reply {
 pub fn send_goodbye(socket: net.Conn, reason: listener.EndReason) {
   reply = match reason {
     :full => refusal("unavailable", "the server is busy")
-    :too_long => refusal("syntax", "a line may have at most {max_line_size} bytes")
+    :too_long => refusal(
+      "syntax",
+      "a line may have {max_line_size} bytes, and a procedure {max_document_lines} lines",
+    )
     :draining | :idle | :stopped(_) | :closed | :aborted => return
   }
 
