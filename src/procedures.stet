@@ -20,3 +20,16 @@ pub data Document { id: Id, title: Prose, steps: List<Step> } where 1 <= steps.s
 pub data Procedure { document: Document, revision: Int, signed: Signature }
 
 pub fn Procedure.name(self) -> Text { "{@document.id} rev {@revision}" }
+
+// Steps count from 1.
+pub fn Procedure.step(self, number: Int) -> read Step? {
+  if number < 1 { none } else { @document.steps.get(number - 1) }
+}
+
+pub fn Procedure.measurements(self) -> List<Measurement> {
+  @document.steps.filter_map(step => if step.task is :measure(measurement) {
+    measurement
+  } else {
+    none
+  })
+}

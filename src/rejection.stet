@@ -6,4 +6,15 @@ pub table Rejection | message: Str {
   full              | "the server has no room for another of those"
   no_requirement    | "a requirement that this names isn't registered"
   no_procedure      | "there's no such procedure or revision"
+  no_slot           | "the procedure has no instrument by that name"
+  no_instrument     | "every instrument has to be identified first"
+  uncalibrated      | "the instrument has no calibration in the step's unit of measure"
+  expired           | "the instrument is past its calibration date"
+  too_coarse        | "the instrument's uncertainty leaves no reading that could pass"
+  not_engineer      | "only the engineer who started the run can do that"
+  wrong_step        | "that isn't the next step"
+  wrong_kind        | "a measurement takes READ, and an inspection takes CHECK"
+  wrong_unit        | "that isn't the step's unit of measure"
+  deviation         | "the run is in deviation mode"
+  ended             | "the run has ended"
 }

@@ -1,0 +1,170 @@
+// One engineer's run of one procedure on one test unit. Other modules can't write its fields, so
+// the claims on Run hold for every run that there is.
+import time
+import server/store
+import ./attempts { Attempt, AttemptId, Observation }
+import ./calibrations { Calibration, Certificate }
+import ./limits { Amount, Verdict }
+import ./procedures { Measurement, Procedure, Step }
+import ./rejection { Rejection }
+import ./signatures { Note, Signature }
+import ./words { Id, Name, Symbol }
+
+// What a run is waiting for.
+pub type Phase = perform(step: Int) | deviation(AttemptId) | complete | aborted
+
+// A run has its own copy of the procedure, as it would on paper.
+pub type Run {
+  pub readonly procedure: Procedure,
+  pub readonly unit: Id,
+  pub readonly started: Signature,
+  pub readonly instruments: Map<Id, Id> = Map(),  // The instrument that's in each slot now.
+  pub readonly attempts: List<Attempt> = [],
+  pub readonly aborted: Note? = none,
+}
+  // Each attempt was made by the run's engineer, and judged as its step is written.
+  claim every attempt in @attempts {
+    attempt.performed.by == @started.by
+      and @procedure.step(attempt.id.step) is some(step)
+      and is_as_written(attempt, step)
+  }
+  // The first step comes first, and then only what the attempt before it allowed.
+  claim if @attempts.size > 0 { @attempts[0].id.step == 1 }
+  claim every i in 1..@attempts.size { may_follow(@attempts[i - 1], @attempts[i].id.step) }
+
+pub Run is store.Row
+pub Run is Equal
+
+spec fn is_as_written(attempt: Attempt, step: Step) -> Bool {
+  match (step.task, attempt.observation) {
+    (:inspect, :inspection(is_good)) => (attempt.verdict is :passed) == is_good
+    (:measure(measurement), :reading(value, calibration)) => time.date(attempt.performed.at)
+        <= calibration.certificate.due
+      and calibration.certificate.symbol == measurement.symbol
+      and attempt.verdict == measurement.limits.judge(value, calibration.certificate.uncertainty)
+    else => false
+  }
+}
+
+spec fn may_follow(earlier: Attempt, step: Int) -> Bool {
+  earlier.verdict is :passed and step == earlier.id.step + 1
+}
+
+pub fn Run.new(procedure: Procedure, unit: Id, started: Signature) -> Run {
+  Run { procedure, unit, started }
+}
+
+pub fn Run.engineer(self) -> Name { @started.by }
+
+pub fn Run.phase(self) -> Phase {
+  if @aborted is not none { return :aborted }
+  last = @attempts.last() else return :perform(1)
+  if last.is_failure() { return :deviation(last.id) }
+  if last.id.step == @procedure.document.steps.size {
+    :complete
+  } else {
+    :perform(last.id.step + 1)
+  }
+}
+
+pub fn Run.is_open(self) -> Bool { @phase() is not :complete | :aborted }
+
+// `number` has to come from this run's phase or from one of its attempts.
+pub fn Run.step(self, number: Int) -> read Step { @procedure.document.steps[number - 1] }
+
+fn Run.check_engineer(self, signed: Signature) {
+  if signed.by != @started.by { fail Rejection.not_engineer }
+}
+
+// ## Instruments
+
+// Every slot has to be filled before the first step.
+pub fn Run.empty_slot(self) -> Id? {
+  (try @procedure.measurements().first_where(each => not @instruments.has(each.slot))).slot
+}
+
+pub fn unfitness(certificate: Certificate, measurement: Measurement, now: Moment) -> Rejection? {
+  if certificate.symbol != measurement.symbol { return :uncalibrated }
+  if certificate.has_expired(now) { return :expired }
+  if measurement.limits.narrowed(certificate.uncertainty).is_empty() { return :too_coarse }
+  none
+}
+
+// `find` returns the instrument's current calibration in a unit of measure.
+pub fn Run.use_instrument(
+  edit self,
+  slot: Id,
+  instrument: Id,
+  signed: Signature,
+  find: fn(Symbol) -> Calibration?,
+) {
+  @check_engineer(signed)
+  if not @is_open() { fail Rejection.ended }
+  measurements = @procedure.measurements().filter(measurement => measurement.slot == slot)
+  if measurements.is_empty() { fail Rejection.no_slot }
+  for measurement in measurements {
+    calibration = find(measurement.symbol) else fail Rejection.uncalibrated
+    if unfitness(calibration.certificate, measurement, signed.at) is some(reason) { fail reason }
+  }
+
+  @instruments[slot] = instrument
+}
+
+// ## Performing steps
+
+// The client names the step, so that a request that's sent twice isn't taken for the next one.
+fn Run.check_can_perform(self, step: Int, signed: Signature) {
+  @check_engineer(signed)
+  match @phase() {
+    :perform(next) => if step != next { fail Rejection.wrong_step }
+    :deviation(_) => fail Rejection.deviation
+    :complete | :aborted => fail Rejection.ended
+  }
+
+  if @empty_slot() is not none { fail Rejection.no_instrument }
+}
+
+// `find` returns an instrument's current calibration in the reading's unit of measure. It's checked
+// again here, because it can run out or be replaced during a run.
+pub fn Run.enter_reading(
+  edit self,
+  step: Int,
+  value: Amount,
+  symbol: Symbol,
+  signed: Signature,
+  find: fn(Id) -> Calibration?,
+) {
+  @check_can_perform(step, signed)
+  :measure(measurement) = @step(step).task else fail Rejection.wrong_kind
+  if symbol != measurement.symbol { fail Rejection.wrong_unit }
+  instrument = @instruments.get(measurement.slot) else panic("every slot is filled")
+  calibration = find(instrument) else fail Rejection.uncalibrated
+  if unfitness(calibration.certificate, measurement, signed.at) is some(reason) { fail reason }
+
+  verdict = measurement.limits.judge(value, calibration.certificate.uncertainty)
+  @attempts.push(@new_attempt(step, :reading(value, calibration), verdict, signed))
+}
+
+pub fn Run.enter_inspection(edit self, step: Int, is_good: Bool, signed: Signature) {
+  @check_can_perform(step, signed)
+  if @step(step).task is not :inspect { fail Rejection.wrong_kind }
+
+  verdict: Verdict = if is_good { :passed } else { :failed }
+  @attempts.push(@new_attempt(step, :inspection(is_good), verdict, signed))
+}
+
+fn Run.new_attempt(
+  self,
+  step: Int,
+  observation: Observation,
+  verdict: Verdict,
+  performed: Signature,
+) -> Attempt {
+  round = @attempts.count(earlier => earlier.id.step == step) + 1
+  Attempt { id: AttemptId { step, round }, observation, verdict, performed }
+}
+
+pub fn Run.abort(edit self, reason: Note) {
+  if not @is_open() { fail Rejection.ended }
+  @aborted = reason
+}

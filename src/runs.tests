@@ -1,0 +1,83 @@
+import ./limits { Limits, Uncertainty }
+import ./procedures { Document }
+
+const last_good_moment = "2027-03-01T23:59:59.999Z"
+
+fn signature(by: Name, at: Str = last_good_moment) -> Signature {
+  Signature { number: 1, by, at: time.parse(at) else panic("that's a time") }
+}
+
+fn note(by: Name) -> Note { Note { text: "a reason", signed: signature(by) } }
+
+fn meter(uncertainty: Uncertainty = 0.5) -> Calibration {
+  due = time.Date { year: 2027, month: 3, day: 1 }
+  certificate = Certificate { instrument: "FM-7", uncertainty, symbol: "mL/h", due, reference: "C" }
+  Calibration { number: 1, certificate, signed: signature("quinn") }
+}
+
+// Ann's run of a procedure that measures a flow of 95 to 105, and then has an inspection.
+fn new_run(is_witnessed: Bool = false) -> Run {
+  flow = Measurement { slot: "METER", symbol: "mL/h", limits: Limits { low: 95, high: 105 } }
+  steps: List<Step> = [
+    Step { instruction: "Read", task: :measure(flow), verifies: [], is_witnessed },
+    Step { instruction: "Look", task: :inspect, verifies: [], is_witnessed },
+  ]
+  document = Document { id: "TP-1", title: "Flow", steps }
+  Run(Procedure { document, revision: 1, signed: signature("quinn") }, "SN-1", signature("ann"))
+}
+
+fn ready_run(is_witnessed: Bool = false) -> Run {
+  var run = new_run(is_witnessed)
+  run.use_instrument("METER", "FM-7", signature("ann"), _ => meter())
+  run
+}
+
+fn Run.read_flow(edit self, value: Amount, signed: Signature = signature("ann")) {
+  @enter_reading(1, value, "mL/h", signed, _ => meter())
+}
+
+const first_try = AttemptId { step: 1, round: 1 }
+
+test "steps are performed once each, in order, by the engineer who started the run" {
+  var run = ready_run()
+  expect run.enter_inspection(each(0, 2, 3), true, signature("ann")) fails :wrong_step
+  expect run.enter_inspection(1, true, signature("ann")) fails :wrong_kind
+  expect run.enter_reading(1, 100, "mL/min", signature("ann"), _ => meter()) fails :wrong_unit
+  expect run.read_flow(100, signature("bob")) fails :not_engineer
+  run.read_flow(100)
+  expect run.read_flow(100) fails :wrong_step
+  expect run.enter_reading(2, 100, "mL/h", signature("ann"), _ => meter()) fails :wrong_kind
+  run.enter_inspection(2, true, signature("ann"))
+  expect run.phase() == :complete
+  expect run.abort(note("ann")) fails :ended
+}
+
+test "a slot takes only an instrument that could pass its steps" {
+  var run = new_run()
+  ann = signature("ann")
+  expect run.empty_slot() == "METER"
+  expect run.read_flow(100) fails :no_instrument
+  expect run.use_instrument("SCALE", "FM-7", ann, _ => meter()) fails :no_slot
+  expect run.use_instrument("METER", "FM-7", ann, _ => none) fails :uncalibrated
+  expect run.use_instrument("METER", "FM-7", ann, _ => meter(5.1)) fails :too_coarse
+  expect run.use_instrument("METER", "FM-7", signature("bob"), _ => meter()) fails :not_engineer
+  expect run.empty_slot() == "METER"
+}
+
+test "a calibration is good until the end of its due date" {
+  var run = ready_run()
+  too_late = signature("ann", each("2027-03-02T00:00:00Z", "9999-12-31T23:59:59Z"))
+  expect run.use_instrument("METER", "FM-7", too_late, _ => meter()) fails :expired
+  expect run.read_flow(100, too_late) fails :expired
+  run.read_flow(100)
+}
+
+test "a failed or marginal reading stops the run" {
+  var run = ready_run()
+  run.read_flow(each(94, 95.4))
+  expect run.phase() == :deviation(first_try)
+  expect run.read_flow(100) fails :deviation
+  expect run.enter_inspection(2, true, signature("ann")) fails :deviation
+  run.abort(note("ann"))
+  expect run.phase() == :aborted
+}
