@@ -1,6 +1,6 @@
 // One performance of one step.
 import ./calibrations { Calibration }
-import ./limits { Amount, Verdict }
+import ./limits { Amount, show, Verdict }
 import ./signatures { Signature }
 
 // Both count from 1, and a step's first retest is its round 2. It's written as "3.2".
@@ -14,3 +14,12 @@ pub type Observation = reading(value: Amount, calibration: Calibration) | inspec
 pub data Attempt { id: AttemptId, observation: Observation, verdict: Verdict, performed: Signature }
 
 pub fn Attempt.is_failure(self) -> Bool { @verdict is not :passed }
+
+pub fn Attempt.result_text(self) -> Text {
+  observed = match @observation {
+    :reading(value, calibration) => "{show(value)} {calibration.certificate.symbol}"
+    :inspection(_) => "by inspection"
+  }
+
+  "{@id.text()} {@verdict.name}: {observed}"
+}

@@ -1,5 +1,6 @@
 // These tests run the real main on a simulated network, disk and clock.
-import server/scenarios { close, power_loss, set_disk_fault, start, write_bytes }
+import tasks
+import server/scenarios { close, move_clock, power_loss, set_disk_fault, start, write_bytes }
 
 with scenarios
 
@@ -161,5 +162,102 @@ test "a procedure that never ends is cut off" {
   with_server(() => {
     reply = write_bytes("quinn", "PROCEDURE TP-1 Flow\n{"#\n".repeat(2_000)}", 10s)
     expect reply.bytes().starts_with("ERR syntax") and reply.is_closed()
+  })
+}
+
+// Returns just the last line of the reply.
+fn status(connection: Str, request: Str) -> Text {
+  send(connection, request).lines().last() else ""
+}
+
+// Sends each request, and expects it to be accepted.
+fn accept(connection: Str, requests: [Str]) {
+  for request in requests { expect status(connection, request).starts_with("OK") }
+}
+
+// Sets up a lab that has one procedure, and two each of requirements, units and flow meters.
+fn with_lab(scene: fn(), procedure: Str = flow_test) {
+  with_server(() => {
+    accept("quinn", [
+      "REQUIREMENT REQ-1 The flow is within 5%",
+      "REQUIREMENT REQ-2 The alarm is audible",
+      "UNIT SN-1 Pump",
+      "UNIT SN-2 Pump",
+      "CALIBRATE FM-7 0.5 mL/h 2027-03-01 C-70",
+      "CALIBRATE FM-8 2 mL/h 2028-01-01 C-80",
+      procedure,
+    ])
+    scene()
+  })
+}
+
+// Ann starts run 1, and takes it as far as its reading.
+fn reach_reading() {
+  accept("ann", ["START TP-1 SN-1", "USE 1 METER FM-7", "CHECK 1 1 PASS"])
+}
+
+test "an engineer is led through a procedure, and can take it up again after a power failure" {
+  with_lab(() => {
+    expect send("ann", "START TP-1 SN-1").ends_with("""
+      Z: Flow accuracy
+      - Identify the METER.
+      - ann: USE 1 METER <instrument>
+      OK run 1 identify METER
+      """)
+    expect send("ann", "USE 1 meter fm-7") == """
+      - Step 1 of 2: Prime the line, and see that it has no air
+      - ann: CHECK 1 1 PASS|FAIL
+      OK run 1 perform 1
+      """
+    expect send("ann", "CHECK 1 1 pass").starts_with("- 1.1 passed: by inspection\n- Step 2")
+
+    cut_power_and_restart()
+    expect send("ann", "NEXT 1") == """
+      - Step 2 of 2: Set 100 mL/h, and read the flow
+      - Limits: 95 to 105 mL/h. With FM-7 at +/-0.5, a pass is 95.5 to 104.5.
+      - ann: READ 1 2 <value> mL/h
+      OK run 1 perform 2
+      """
+    expect send("ann", "READ 1 2 104.50 mL/h")
+      == "- 2.1 passed: 104.5 mL/h\n- The run has ended.\nOK run 1 complete"
+  })
+}
+
+test "an instrument that runs out during a run has to be replaced or calibrated" {
+  with_lab(() => {
+    reach_reading()
+    move_clock(15h)
+    expect send("ann", "READ 1 2 100 mL/h").starts_with("ERR expired")
+    expect send("ann", "NEXT 1").contains("FM-7 can't be used: the instrument is past its calib")
+    (name, remedy) =
+      each(("quinn", "CALIBRATE FM-7 2 mL/h 2028-03-01 C-71"), ("ann", "USE 1 METER FM-8"))
+    accept(name, [remedy])
+
+    // Either way the uncertainty is now 2.
+    expect send("ann", "READ 1 2 104 mL/h").starts_with("- 2.1 marginal: 104 mL/h\n- DEVIATION")
+  })
+}
+
+test "a run needs a known procedure and unit, and is aborted by its engineer or by quality" {
+  with_lab(() => {
+    expect send("ann", "START TP-9 SN-1").starts_with("ERR no_procedure")
+    expect send("ann", "START TP-1 SN-9").starts_with("ERR no_unit")
+    expect send("audrey", "START TP-1 SN-1").starts_with("ERR forbidden")
+    expect send("ann", "NEXT 1").starts_with("ERR no_run")
+    reach_reading()
+    expect send("bob", "ABORT 1 Mine now").starts_with("ERR not_engineer")
+    expect status(each("ann", "quinn"), "ABORT 1 The bench is needed") == "OK run 1 aborted"
+    expect status("bob", "START TP-1 SN-1") == "OK run 2 identify METER"
+  })
+}
+
+test "when two engineers start the same test at once, only one gets a run" {
+  with_lab(() => {
+    replies =
+      simulate(only: [], () => tasks.map(["ann", "bob"], name => status(name, "START TP-1 SN-1")))
+    expect replies.sorted() == [
+      "ERR in_progress the unit already has an open run of that procedure",
+      "OK run 1 identify METER",
+    ]
   })
 }

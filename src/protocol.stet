@@ -1,25 +1,40 @@
 // The requests that a client can send, and the form of a reply. README.md describes them.
 import ./calibrations { Certificate }
 import ./documents
+import ./limits { Amount }
 import ./people { Duty }
 import ./procedures { Document }
 import ./syntax { expected, Line }
-import ./words { Id, Prose }
+import ./words { Id, Prose, Symbol }
 
 pub type Request = query(Query) | command(Command)
 
-pub type Query = requirements | units | instruments | procedures | procedure(id: Id, revision: Int?)
+pub type Query =
+  | requirements
+  | units
+  | instruments
+  | procedures
+  | procedure(id: Id, revision: Int?)
+  | next(run: Int)
 
 pub type Command =
   | add_requirement(id: Id, text: Prose)
   | add_unit(id: Id, description: Prose)
   | calibrate(Certificate)
   | release(Document)
+  | start(procedure: Id, unit: Id)
+  | on_run(run: Int, action: Action)
+
+pub type Action =
+  | use(slot: Id, instrument: Id)
+  | read(step: Int, value: Amount, symbol: Symbol)
+  | check(step: Int, is_good: Bool)
+  | abort(reason: Prose)
 
 pub fn Request.duty(self) -> Duty {
   match self {
     :query(_) => :reading
-    :command(:add_unit(_, _)) => :testing
+    :command(:add_unit(_, _) | :start(_, _) | :on_run(_, _)) => :testing
     :command(:add_requirement(_, _) | :calibrate(_) | :release(_)) => :approving
   }
 }
@@ -65,6 +80,18 @@ pub fn parse(lines: [List<u8>]) -> Request {
     "INSTRUMENTS" => :query(:instruments)
     "PROCEDURES" => :query(:procedures)
     "SHOW" => :query(:procedure(line.id("a procedure"), parse_revision(edit line)))
+    "START" => :command(:start(line.id("a procedure"), line.id("a test unit")))
+    "NEXT" => :query(:next(line.number("a run")))
+    "USE" => on_run(
+      line.number("a run"),
+      :use(line.id("the procedure's name for it"), line.id("an instrument")),
+    )
+    "READ" => on_run(
+      line.number("a run"),
+      :read(line.number("a step"), line.amount("a reading"), line.symbol()),
+    )
+    "CHECK" => on_run(line.number("a run"), :check(line.number("a step"), parse_is_good(edit line)))
+    "ABORT" => on_run(line.number("a run"), :abort(line.prose("a reason")))
     else => fail expected("a command")
   }
 
@@ -84,4 +111,14 @@ fn parse_certificate(edit line: Line) -> Certificate {
 
 fn parse_revision(edit line: Line) -> Int? {
   if line.is_finished() { none } else { line.number("a revision") }
+}
+
+fn on_run(run: Int, action: Action) -> Request { :command(:on_run(run, action)) }
+
+fn parse_is_good(edit line: Line) -> Bool {
+  match line.keyword()[..] {
+    "PASS" => true
+    "FAIL" => false
+    else => fail expected("PASS or FAIL")
+  }
 }

@@ -1,5 +1,6 @@
 // The requests that only read.
 import ./documents
+import ./guidance
 import ./procedures { Procedure }
 import ./protocol { Query, Reply }
 import ./state { State }
@@ -17,6 +18,7 @@ pub fn answer(state: State, query: Query, now: Moment) -> Reply {
         status: "OK revision {procedure.revision}",
       }
     }
+    :next(number) => guidance.reply(state, number, now)
   }
 }
 

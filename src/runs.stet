@@ -56,6 +56,10 @@ pub fn Run.new(procedure: Procedure, unit: Id, started: Signature) -> Run {
 
 pub fn Run.engineer(self) -> Name { @started.by }
 
+pub fn Run.heading(self) -> Text {
+  "{@procedure.name()} on {@unit}, started {@started.text()}: {@procedure.document.title}"
+}
+
 pub fn Run.phase(self) -> Phase {
   if @aborted is not none { return :aborted }
   last = @attempts.last() else return :perform(1)

@@ -4,6 +4,7 @@ import server/store
 import ./calibrations { Calibration, Certificate }
 import ./procedures { Document, Procedure }
 import ./rejection { Rejection }
+import ./runs { Run }
 import ./signatures { Signature }
 import ./words { Id, Name, Prose, Symbol }
 
@@ -11,6 +12,7 @@ const max_requirements = 10_000
 const max_units = 100_000
 const max_calibrations = 100_000
 const max_revisions = 10_000  // Of all procedures together.
+const max_runs = 100_000
 
 pub data Requirement { text: Prose, signed: Signature }
 pub data Unit { description: Prose, signed: Signature }
@@ -23,6 +25,14 @@ CalibrationIndexes is store.Indexes<Int, Calibration> {
   }
 }
 
+pub data RunIndexes { by_unit_and_procedure: store.Index<(Text, Text)> }
+
+RunIndexes is store.Indexes<Int, Run> {
+  fn add_keys(edit self, _number: Int, run: Run) {
+    @by_unit_and_procedure.add((run.unit, run.procedure.document.id))
+  }
+}
+
 pub type State {
   signatures: Int = 0,
   pub readonly requirements: store.Table<Id, Requirement> = store.Table(),
@@ -30,6 +40,7 @@ pub type State {
   pub readonly calibrations: store.Table<Int, Calibration, store.InMemory, CalibrationIndexes> =
     store.Table(),
   pub readonly procedures: store.Table<(Id, Int), Procedure> = store.Table(),
+  pub readonly runs: store.Table<Int, Run, store.InMemory, RunIndexes> = store.Table(),
 }
 
 pub State is store.Tables
@@ -88,11 +99,14 @@ pub fn State.calibrate(edit self, certificate: Certificate, signed: Signature) -
 // Returns 0 if none has been released.
 pub fn State.current_revision(self, id: Id) -> Int { @procedures.count_under(id) }
 
+pub fn State.is_current(self, procedure: Procedure) -> Bool {
+  procedure.revision == @current_revision(procedure.document.id)
+}
+
 pub fn State.current_procedures(self) -> List<Procedure> {
   var current = List<Procedure>()
   for row in @procedures.all() {
-    (id, revision) = row.key()
-    if revision == @current_revision(id) { current.push(row.value()) }
+    if @is_current(row.value()) { current.push(row.value()) }
   }
 
   current
@@ -119,4 +133,28 @@ pub fn State.release(edit self, document: Document, signed: Signature) -> Int {
   revision = current + 1
   @procedures.insert((document.id, revision), Procedure { document, revision, signed })
   revision
+}
+
+// ## Runs
+
+pub fn State.run(self, number: Int) -> Run { @runs.get(number) else fail Rejection.no_run }
+
+pub fn State.save_run(edit self, number: Int, take run: Run) { @runs.put(number, run) }
+
+fn State.latest_run(self, procedure: Id, unit: Id) -> Run? {
+  var history = @runs.all_with_key(it => it.by_unit_and_procedure, (unit, procedure)).reversed()
+  (try history.next()).value()
+}
+
+// Returns the run's number. A unit's runs of one procedure come one after another, so that a second
+// can't be used to get around a deviation in the first.
+pub fn State.start_run(edit self, id: Id, unit: Id, signed: Signature) -> Int {
+  procedure = @procedure(id)
+  if not @units.has(unit) { fail Rejection.no_unit }
+  if @latest_run(id, unit) is some(earlier) and earlier.is_open() { fail Rejection.in_progress }
+  if @runs.size() >= max_runs { fail Rejection.full }
+
+  number = @runs.size() + 1
+  @runs.insert(number, Run(procedure, unit, signed))
+  number
 }

@@ -99,10 +99,10 @@ fn respond(person: Person, request: Request) -> Reply {
 fn carry_out(person: Person, request: Request) -> Reply {
   if not may(person.role, request.duty()) { fail Rejection.forbidden }
   match request {
-    :command(command) => database.change(rules.no_caller(), (state, tx) => {
-      signed = state.sign(person.name, tx.now)
-      commands.perform(edit state, command, signed)
-    })
+    :command(command) => database.change(
+      rules.no_caller(),
+      (state, tx) => commands.perform(edit state, command, person, tx.now),
+    )
     :query(query) => {
       // Other clients are served while a long answer is worked out.
       state = database.state()

@@ -1,0 +1,88 @@
+// Tells people what a run needs next, down to the command to send.
+import ./limits { show }
+import ./procedures { Measurement }
+import ./protocol { Reply }
+import ./runs { Run, unfitness }
+import ./state { State }
+
+// A few words for a program to read.
+pub fn status(run: Run) -> Text {
+  match run.phase() {
+    :perform(step) => if run.empty_slot() is some(slot) {
+      "identify {slot}"
+    } else {
+      "perform {step}"
+    }
+    :deviation(id) => "deviation {id.text()}"
+    :complete => "complete"
+    :aborted => "aborted"
+  }
+}
+
+// The reply begins with `news`, which says what has just been recorded.
+pub fn reply(state: State, number: Int, now: Moment, news: List<Text> = []) -> Reply {
+  run = state.run(number)
+  var details = news
+  if run.is_open() and not state.is_current(run.procedure) {
+    details.push("{run.procedure.name()} has been superseded, so its passes won't count.")
+  }
+
+  details.append(instructions(state, number, run, now))
+  Reply { details, status: "OK run {number} {status(run)}" }
+}
+
+fn instructions(state: State, number: Int, run: Run, now: Moment) -> List<Text> {
+  match run.phase() {
+    :perform(step) => {
+      slot = run.empty_slot() else return step_instructions(state, number, run, step, now)
+      ["Identify the {slot}.", "{run.engineer()}: USE {number} {slot} <instrument>"]
+    }
+    :deviation(id) => [
+      "DEVIATION: {id.text()} didn't pass, so testing has stopped.",
+      "{run.engineer()}: ABORT {number} <reason>",
+    ]
+    :complete | :aborted => ["The run has ended."]
+  }
+}
+
+fn step_instructions(state: State, number: Int, run: Run, step: Int, now: Moment) -> List<Text> {
+  written = run.step(step)
+  var lines: List<Text> = [
+    "Step {step} of {run.procedure.document.steps.size}: {written.instruction}",
+  ]
+  match written.task {
+    :inspect => lines.push("{run.engineer()}: CHECK {number} {step} PASS|FAIL")
+    :measure(measurement) => {
+      lines.append(reading_instructions(state, number, run, step, measurement, now))
+    }
+  }
+
+  lines
+}
+
+fn reading_instructions(
+  state: State,
+  number: Int,
+  run: Run,
+  step: Int,
+  measurement: Measurement,
+  now: Moment,
+) -> List<Text> {
+  Measurement { slot, symbol, limits } = measurement
+  instrument = run.instruments.get(slot) else panic("every slot is filled")
+  calibration =
+    state.current_calibration(instrument, symbol) else panic("it was calibrated for USE")
+  if unfitness(calibration.certificate, measurement, now) is some(reason) {
+    return [
+      "{instrument} can't be used: {reason.message}. Have it calibrated, or replace it.",
+      "{run.engineer()}: USE {number} {slot} <instrument>",
+    ]
+  }
+
+  uncertainty = calibration.certificate.uncertainty
+  [
+    "Limits: {limits.narrowed(0).text()} {symbol}. With {instrument} at +/-{show(uncertainty)}, "
+      + "a pass is {limits.narrowed(uncertainty).text()}.",
+    "{run.engineer()}: READ {number} {step} <value> {symbol}",
+  ]
+}
