@@ -1,19 +1,34 @@
 // One performance of one step.
 import ./calibrations { Calibration }
 import ./limits { Amount, show, Verdict }
-import ./signatures { Signature }
+import ./signatures { Note, Signature }
 
 // Both count from 1, and a step's first retest is its round 2. It's written as "3.2".
 pub data AttemptId { step: Int, round: Int }
 
 pub fn AttemptId.text(self) -> Text { "{@step}.{@round}" }
 
+pub fn AttemptId.parse(text: Str) -> AttemptId? {
+  (step, round) = text.cut('.')
+  AttemptId { step: try step.parse_digits(10), round: try (try round).parse_digits(10) }
+}
+
 // A reading keeps the calibration that was in force when it was taken.
 pub type Observation = reading(value: Amount, calibration: Calibration) | inspection(is_good: Bool)
 
-pub data Attempt { id: AttemptId, observation: Observation, verdict: Verdict, performed: Signature }
+// A witness either confirms what was recorded, or disputes it.
+pub type Witness = not_needed | awaited | confirmed(Signature) | disputed(Note)
 
-pub fn Attempt.is_failure(self) -> Bool { @verdict is not :passed }
+pub data Attempt {
+  id: AttemptId,
+  observation: Observation,
+  verdict: Verdict,
+  performed: Signature,
+  witness: Witness,
+}
+
+// A failure counts without waiting for a witness.
+pub fn Attempt.is_failure(self) -> Bool { @verdict is not :passed or @witness is :disputed(_) }
 
 pub fn Attempt.result_text(self) -> Text {
   observed = match @observation {

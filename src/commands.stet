@@ -56,6 +56,8 @@ fn act(
       instrument => state.current_calibration(instrument, symbol),
     )
     :check(step, is_good) => run.enter_inspection(step, is_good, signed)
+    :confirm(id) => run.confirm(id, signed)
+    :dispute(id, text) => run.dispute(id, Note { text, signed })
     :abort(text) => {
       // Quality can end a run that its engineer has abandoned.
       if person.name != run.engineer() and not may(person.role, :approving) {

@@ -1,4 +1,5 @@
 // Tells people what a run needs next, down to the command to send.
+import ./attempts { Attempt }
 import ./limits { show }
 import ./procedures { Measurement }
 import ./protocol { Reply }
@@ -13,6 +14,7 @@ pub fn status(run: Run) -> Text {
     } else {
       "perform {step}"
     }
+    :witness(id) => "witness {id.text()}"
     :deviation(id) => "deviation {id.text()}"
     :complete => "complete"
     :aborted => "aborted"
@@ -37,6 +39,11 @@ fn instructions(state: State, number: Int, run: Run, now: Moment) -> List<Text> 
       slot = run.empty_slot() else return step_instructions(state, number, run, step, now)
       ["Identify the {slot}.", "{run.engineer()}: USE {number} {slot} <instrument>"]
     }
+    :witness(id) => [
+      "A witness has to confirm {last_attempt(run).result_text()}",
+      "not {run.engineer()}: WITNESS {number} {id.text()}",
+      "not {run.engineer()}: DISPUTE {number} {id.text()} <reason>",
+    ]
     :deviation(id) => [
       "DEVIATION: {id.text()} didn't pass, so testing has stopped.",
       "{run.engineer()}: ABORT {number} <reason>",
@@ -45,11 +52,14 @@ fn instructions(state: State, number: Int, run: Run, now: Moment) -> List<Text> 
   }
 }
 
+fn last_attempt(run: Run) -> read Attempt { run.attempts[run.attempts.size - 1] }
+
 fn step_instructions(state: State, number: Int, run: Run, step: Int, now: Moment) -> List<Text> {
   written = run.step(step)
   var lines: List<Text> = [
     "Step {step} of {run.procedure.document.steps.size}: {written.instruction}",
   ]
+  if written.is_witnessed { lines.push("Fetch a witness before you begin.") }
   match written.task {
     :inspect => lines.push("{run.engineer()}: CHECK {number} {step} PASS|FAIL")
     :measure(measurement) => {

@@ -176,7 +176,7 @@ fn accept(connection: Str, requests: [Str]) {
 }
 
 // Sets up a lab that has one procedure, and two each of requirements, units and flow meters.
-fn with_lab(scene: fn(), procedure: Str = flow_test) {
+fn with_lab(procedure: Str = flow_test, scene: fn()) {
   with_server(() => {
     accept("quinn", [
       "REQUIREMENT REQ-1 The flow is within 5%",
@@ -259,5 +259,48 @@ test "when two engineers start the same test at once, only one gets a run" {
       "ERR in_progress the unit already has an open run of that procedure",
       "OK run 1 identify METER",
     ]
+  })
+}
+
+const witnessed_test = flow_test.replace("END", "  WITNESSED\nEND")
+
+test "the engineer can't be the witness, even from another connection" {
+  with_lab(procedure: witnessed_test, () => {
+    reach_reading()
+    expect send("ann", "NEXT 1").contains("- Fetch a witness before you begin.")
+    expect send("ann", "READ 1 2 100 mL/h") == """
+      - 2.1 passed: 100 mL/h
+      - A witness has to confirm 2.1 passed: 100 mL/h
+      - not ann: WITNESS 1 2.1
+      - not ann: DISPUTE 1 2.1 <reason>
+      OK run 1 witness 2.1
+      """
+    accept("laptop", ["SIGNIN {token_of("ann")}"])
+    expect send("laptop", "WITNESS 1 2.1").starts_with("ERR own_work")
+    expect send("audrey", "WITNESS 1 2.1").starts_with("ERR forbidden")
+    expect send("bob", "WITNESS 1 2").starts_with("ERR syntax")
+    expect status("bob", "WITNESS 1 2.1") == "OK run 1 complete"
+  })
+}
+
+test "when two witnesses answer at once, only one is recorded" {
+  with_lab(procedure: witnessed_test, () => {
+    reach_reading()
+    accept("ann", ["READ 1 2 100 mL/h"])
+    (confirmed, disputed) = simulate(
+      only: [],
+      () => tasks.all(
+        () => status("bob", "WITNESS 1 2.1"),
+        () => status("rita", "DISPUTE 1 2.1 It showed 110"),
+      ),
+    )
+    (winner, loser) = if confirmed.starts_with("OK") {
+      (confirmed, disputed)
+    } else {
+      (disputed, confirmed)
+    }
+
+    expect loser.starts_with("ERR not_awaited")
+    expect status("ann", "NEXT 1") == winner
   })
 }

@@ -1,4 +1,5 @@
 // The requests that a client can send, and the form of a reply. README.md describes them.
+import ./attempts { AttemptId }
 import ./calibrations { Certificate }
 import ./documents
 import ./limits { Amount }
@@ -29,6 +30,8 @@ pub type Action =
   | use(slot: Id, instrument: Id)
   | read(step: Int, value: Amount, symbol: Symbol)
   | check(step: Int, is_good: Bool)
+  | confirm(AttemptId)
+  | dispute(attempt: AttemptId, reason: Prose)
   | abort(reason: Prose)
 
 pub fn Request.duty(self) -> Duty {
@@ -91,6 +94,9 @@ pub fn parse(lines: [List<u8>]) -> Request {
       :read(line.number("a step"), line.amount("a reading"), line.symbol()),
     )
     "CHECK" => on_run(line.number("a run"), :check(line.number("a step"), parse_is_good(edit line)))
+    "WITNESS" => on_run(line.number("a run"), :confirm(parse_attempt(edit line)))
+    "DISPUTE" =>
+      on_run(line.number("a run"), :dispute(parse_attempt(edit line), line.prose("a reason")))
     "ABORT" => on_run(line.number("a run"), :abort(line.prose("a reason")))
     else => fail expected("a command")
   }
@@ -121,4 +127,8 @@ fn parse_is_good(edit line: Line) -> Bool {
     "FAIL" => false
     else => fail expected("PASS or FAIL")
   }
+}
+
+fn parse_attempt(edit line: Line) -> AttemptId {
+  AttemptId.parse(line.word()) else fail expected("an attempt, such as 3.1")
 }

@@ -18,6 +18,9 @@ pub table Rejection | message: Str {
   wrong_step        | "that isn't the next step"
   wrong_kind        | "a measurement takes READ, and an inspection takes CHECK"
   wrong_unit        | "that isn't the step's unit of measure"
+  no_witness        | "the last step is waiting for its witness"
+  own_work          | "that has to come from someone other than the run's engineer"
+  not_awaited       | "the run isn't waiting for that"
   deviation         | "the run is in deviation mode"
   ended             | "the run has ended"
 }

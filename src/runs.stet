@@ -2,7 +2,7 @@
 // the claims on Run hold for every run that there is.
 import time
 import server/store
-import ./attempts { Attempt, AttemptId, Observation }
+import ./attempts { Attempt, AttemptId, Observation, Witness }
 import ./calibrations { Calibration, Certificate }
 import ./limits { Amount, Verdict }
 import ./procedures { Measurement, Procedure, Step }
@@ -11,7 +11,7 @@ import ./signatures { Note, Signature }
 import ./words { Id, Name, Symbol }
 
 // What a run is waiting for.
-pub type Phase = perform(step: Int) | deviation(AttemptId) | complete | aborted
+pub type Phase = perform(step: Int) | witness(AttemptId) | deviation(AttemptId) | complete | aborted
 
 // A run has its own copy of the procedure, as it would on paper.
 pub type Run {
@@ -22,12 +22,15 @@ pub type Run {
   pub readonly attempts: List<Attempt> = [],
   pub readonly aborted: Note? = none,
 }
-  // Each attempt was made by the run's engineer, and judged as its step is written.
+  // Each attempt was made by the run's engineer, and is judged and witnessed as its step is
+  // written.
   claim every attempt in @attempts {
     attempt.performed.by == @started.by
       and @procedure.step(attempt.id.step) is some(step)
       and is_as_written(attempt, step)
   }
+  // The engineer is never a witness.
+  claim every attempt in @attempts { not is_witness(@started.by, attempt) }
   // The first step comes first, and then only what the attempt before it allowed.
   claim if @attempts.size > 0 { @attempts[0].id.step == 1 }
   claim every i in 1..@attempts.size { may_follow(@attempts[i - 1], @attempts[i].id.step) }
@@ -36,18 +39,29 @@ pub Run is store.Row
 pub Run is Equal
 
 spec fn is_as_written(attempt: Attempt, step: Step) -> Bool {
-  match (step.task, attempt.observation) {
-    (:inspect, :inspection(is_good)) => (attempt.verdict is :passed) == is_good
-    (:measure(measurement), :reading(value, calibration)) => time.date(attempt.performed.at)
-        <= calibration.certificate.due
-      and calibration.certificate.symbol == measurement.symbol
-      and attempt.verdict == measurement.limits.judge(value, calibration.certificate.uncertainty)
-    else => false
+  (attempt.witness is not :not_needed) == step.is_witnessed
+    and match (step.task, attempt.observation) {
+      (:inspect, :inspection(is_good)) => (attempt.verdict is :passed) == is_good
+      (:measure(measurement), :reading(value, calibration)) => time.date(attempt.performed.at)
+          <= calibration.certificate.due
+        and calibration.certificate.symbol == measurement.symbol
+        and attempt.verdict == measurement.limits.judge(value, calibration.certificate.uncertainty)
+      else => false
+    }
+}
+
+spec fn is_witness(name: Str, attempt: Attempt) -> Bool {
+  match attempt.witness {
+    :confirmed(signed) => signed.by == name
+    :disputed(note) => note.signed.by == name
+    :not_needed | :awaited => false
   }
 }
 
 spec fn may_follow(earlier: Attempt, step: Int) -> Bool {
-  earlier.verdict is :passed and step == earlier.id.step + 1
+  earlier.verdict is :passed
+    and earlier.witness is :not_needed | :confirmed(_)
+    and step == earlier.id.step + 1
 }
 
 pub fn Run.new(procedure: Procedure, unit: Id, started: Signature) -> Run {
@@ -64,6 +78,7 @@ pub fn Run.phase(self) -> Phase {
   if @aborted is not none { return :aborted }
   last = @attempts.last() else return :perform(1)
   if last.is_failure() { return :deviation(last.id) }
+  if last.witness is :awaited { return :witness(last.id) }
   if last.id.step == @procedure.document.steps.size {
     :complete
   } else {
@@ -121,6 +136,7 @@ fn Run.check_can_perform(self, step: Int, signed: Signature) {
   @check_engineer(signed)
   match @phase() {
     :perform(next) => if step != next { fail Rejection.wrong_step }
+    :witness(_) => fail Rejection.no_witness
     :deviation(_) => fail Rejection.deviation
     :complete | :aborted => fail Rejection.ended
   }
@@ -165,8 +181,29 @@ fn Run.new_attempt(
   performed: Signature,
 ) -> Attempt {
   round = @attempts.count(earlier => earlier.id.step == step) + 1
-  Attempt { id: AttemptId { step, round }, observation, verdict, performed }
+  witness: Witness = if @step(step).is_witnessed { :awaited } else { :not_needed }
+  Attempt { id: AttemptId { step, round }, observation, verdict, performed, witness }
 }
+
+// ## Witnesses
+
+// The witness names the attempt, so that a late signature can't land on one that they didn't see.
+fn Run.check_can_witness(self, id: AttemptId, signed: Signature) {
+  if @phase() != :witness(id) { fail Rejection.not_awaited }
+  if signed.by == @started.by { fail Rejection.own_work }
+}
+
+pub fn Run.confirm(edit self, id: AttemptId, signed: Signature) {
+  @check_can_witness(id, signed)
+  @attempts[@attempts.size - 1].witness = :confirmed(signed)
+}
+
+pub fn Run.dispute(edit self, id: AttemptId, reason: Note) {
+  @check_can_witness(id, reason.signed)
+  @attempts[@attempts.size - 1].witness = :disputed(reason)
+}
+
+// ## Ending early
 
 pub fn Run.abort(edit self, reason: Note) {
   if not @is_open() { fail Rejection.ended }

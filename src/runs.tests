@@ -81,3 +81,28 @@ test "a failed or marginal reading stops the run" {
   run.abort(note("ann"))
   expect run.phase() == :aborted
 }
+
+test "a witnessed step waits for someone else to sign that very attempt" {
+  var run = ready_run(is_witnessed: true)
+  expect run.confirm(first_try, signature("bob")) fails :not_awaited
+  run.read_flow(100)
+  expect run.enter_inspection(2, true, signature("ann")) fails :no_witness
+  expect run.confirm(first_try, signature("ann")) fails :own_work
+  expect run.dispute(first_try, note("ann")) fails :own_work
+  expect run.confirm(AttemptId { step: 1, round: 2 }, signature("bob")) fails :not_awaited
+  run.confirm(first_try, signature("bob"))
+
+  run.enter_inspection(2, true, signature("ann"))
+  expect run.confirm(first_try, signature("bob")) fails :not_awaited
+  expect run.is_open()
+  run.confirm(AttemptId { step: 2, round: 1 }, signature("bob"))
+  expect run.phase() == :complete
+}
+
+test "a disputed pass is a failure, which another witness can't overrule" {
+  var run = ready_run(is_witnessed: true)
+  run.read_flow(100)
+  run.dispute(first_try, note("bob"))
+  expect run.phase() == :deviation(first_try)
+  expect run.confirm(first_try, signature("quinn")) fails :not_awaited
+}
