@@ -25,10 +25,17 @@ pub data Attempt {
   verdict: Verdict,
   performed: Signature,
   witness: Witness,
+
+  // Only a failure has these. They're added beside its verdict, which stays as it was.
+  explanation: Note? = none,  // The engineer's account of it.
+  continued: Note? = none,    // Quality's ruling that the run goes on without a retest.
+  retest: Note? = none,       // Quality's approval of a retest, in this run or a later one.
 }
 
 // A failure counts without waiting for a witness.
 pub fn Attempt.is_failure(self) -> Bool { @verdict is not :passed or @witness is :disputed(_) }
+
+pub fn Attempt.lacks_retest_approval(self) -> Bool { @is_failure() and @retest is none }
 
 pub fn Attempt.result_text(self) -> Text {
   observed = match @observation {
@@ -36,5 +43,6 @@ pub fn Attempt.result_text(self) -> Text {
     :inspection(_) => "by inspection"
   }
 
-  "{@id.text()} {@verdict.name}: {observed}"
+  outcome = if @witness is :disputed(_) { "disputed" } else { @verdict.name }
+  "{@id.text()} {outcome}: {observed}"
 }

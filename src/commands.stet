@@ -58,6 +58,9 @@ fn act(
     :check(step, is_good) => run.enter_inspection(step, is_good, signed)
     :confirm(id) => run.confirm(id, signed)
     :dispute(id, text) => run.dispute(id, Note { text, signed })
+    :explain(id, text) => run.explain(id, Note { text, signed })
+    :retest(id, text) => run.approve_retest(id, Note { text, signed })
+    :continue_past(id, text) => run.continue_past(id, Note { text, signed })
     :abort(text) => {
       // Quality can end a run that its engineer has abandoned.
       if person.name != run.engineer() and not may(person.role, :approving) {

@@ -15,7 +15,8 @@ pub fn status(run: Run) -> Text {
       "perform {step}"
     }
     :witness(id) => "witness {id.text()}"
-    :deviation(id) => "deviation {id.text()}"
+    :explain(id) => "explain {id.text()}"
+    :rule(id) => "rule {id.text()}"
     :complete => "complete"
     :aborted => "aborted"
   }
@@ -44,12 +45,30 @@ fn instructions(state: State, number: Int, run: Run, now: Moment) -> List<Text> 
       "not {run.engineer()}: WITNESS {number} {id.text()}",
       "not {run.engineer()}: DISPUTE {number} {id.text()} <reason>",
     ]
-    :deviation(id) => [
-      "DEVIATION: {id.text()} didn't pass, so testing has stopped.",
-      "{run.engineer()}: ABORT {number} <reason>",
+    :explain(id) => deviation_lines(last_attempt(run))
+      + ["{run.engineer()}: EXPLAIN {number} {id.text()} <what happened>"]
+    :rule(id) => deviation_lines(last_attempt(run)) + [
+      "quality: RETEST {number} {id.text()} <reason>",
+      "quality: CONTINUE {number} {id.text()} <reason>",
     ]
-    :complete | :aborted => ["The run has ended."]
+    :complete | :aborted => {
+      var lines: List<Text> = ["The run has ended."]
+      for attempt in run.attempts {
+        if attempt.lacks_retest_approval() {
+          lines.push("quality, to allow another run: RETEST {number} {attempt.id.text()} <reason>")
+        }
+      }
+
+      lines
+    }
   }
+}
+
+fn deviation_lines(failure: Attempt) -> List<Text> {
+  var lines: List<Text> = ["DEVIATION: testing has stopped at {failure.result_text()}"]
+  if failure.witness is :disputed(dispute) { lines.push("Disputed {dispute.line()}") }
+  if failure.explanation is some(explanation) { lines.push("Explained {explanation.line()}") }
+  lines
 }
 
 fn last_attempt(run: Run) -> read Attempt { run.attempts[run.attempts.size - 1] }

@@ -304,3 +304,39 @@ test "when two witnesses answer at once, only one is recorded" {
     expect status("ann", "NEXT 1") == winner
   })
 }
+
+test "a failure stops the run until it's explained and quality has ruled" {
+  with_lab(() => {
+    reach_reading()
+    expect send("ann", "READ 1 2 94 mL/h") == """
+      - 2.1 failed: 94 mL/h
+      - DEVIATION: testing has stopped at 2.1 failed: 94 mL/h
+      - ann: EXPLAIN 1 2.1 <what happened>
+      OK run 1 explain 2.1
+      """
+    expect send("ann", "EXPLAIN 1 2.1 The tube was kinked").ends_with("""
+      Z: The tube was kinked
+      - quality: RETEST 1 2.1 <reason>
+      - quality: CONTINUE 1 2.1 <reason>
+      OK run 1 rule 2.1
+      """)
+    for ruling in ["RETEST", "CONTINUE"] {
+      expect send("bob", "{ruling} 1 2.1 Fine by me").starts_with("ERR forbidden")
+    }
+
+    expect status("quinn", "RETEST 1 2.1 A fault in the setup") == "OK run 1 perform 2"
+    expect send("ann", "READ 1 2 100 mL/h").starts_with("- 2.2 passed")
+  })
+}
+
+test "a new run is no way around a failure, even under a new revision" {
+  with_lab(() => {
+    reach_reading()
+    accept("ann", ["READ 1 2 94 mL/h"])
+    expect send("ann", "ABORT 1 Starting over").contains("to allow another run: RETEST 1 2.1")
+    accept("quinn", [flow_test.replace("95", "90")])
+    expect send("bob", "START TP-1 SN-1").starts_with("ERR unapproved")
+    expect status("quinn", "RETEST 1 2.1 The limit was wrong") == "OK run 1 aborted"
+    expect send("bob", "START TP-1 SN-1").starts_with("- TP-1 rev 2 on SN-1")
+  })
+}

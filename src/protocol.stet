@@ -32,11 +32,15 @@ pub type Action =
   | check(step: Int, is_good: Bool)
   | confirm(AttemptId)
   | dispute(attempt: AttemptId, reason: Prose)
+  | explain(attempt: AttemptId, explanation: Prose)
+  | retest(attempt: AttemptId, reason: Prose)
+  | continue_past(attempt: AttemptId, reason: Prose)
   | abort(reason: Prose)
 
 pub fn Request.duty(self) -> Duty {
   match self {
     :query(_) => :reading
+    :command(:on_run(_, :retest(_, _) | :continue_past(_, _))) => :approving
     :command(:add_unit(_, _) | :start(_, _) | :on_run(_, _)) => :testing
     :command(:add_requirement(_, _) | :calibrate(_) | :release(_)) => :approving
   }
@@ -97,6 +101,12 @@ pub fn parse(lines: [List<u8>]) -> Request {
     "WITNESS" => on_run(line.number("a run"), :confirm(parse_attempt(edit line)))
     "DISPUTE" =>
       on_run(line.number("a run"), :dispute(parse_attempt(edit line), line.prose("a reason")))
+    "EXPLAIN" =>
+      on_run(line.number("a run"), :explain(parse_attempt(edit line), line.prose("an explanation")))
+    "RETEST" =>
+      on_run(line.number("a run"), :retest(parse_attempt(edit line), line.prose("a reason")))
+    "CONTINUE" =>
+      on_run(line.number("a run"), :continue_past(parse_attempt(edit line), line.prose("a reason")))
     "ABORT" => on_run(line.number("a run"), :abort(line.prose("a reason")))
     else => fail expected("a command")
   }

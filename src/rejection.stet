@@ -22,5 +22,7 @@ pub table Rejection | message: Str {
   own_work          | "that has to come from someone other than the run's engineer"
   not_awaited       | "the run isn't waiting for that"
   deviation         | "the run is in deviation mode"
+  unexplained       | "the engineer has to explain the failure first"
+  unapproved        | "the unit failed that procedure, and quality hasn't approved a retest"
   ended             | "the run has ended"
 }

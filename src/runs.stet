@@ -10,8 +10,16 @@ import ./rejection { Rejection }
 import ./signatures { Note, Signature }
 import ./words { Id, Name, Symbol }
 
-// What a run is waiting for.
-pub type Phase = perform(step: Int) | witness(AttemptId) | deviation(AttemptId) | complete | aborted
+const max_attempts = 1_000
+
+// What a run is waiting for. In deviation mode that's first an explanation, and then a ruling.
+pub type Phase =
+  | perform(step: Int)
+  | witness(AttemptId)
+  | explain(AttemptId)
+  | rule(AttemptId)
+  | complete
+  | aborted
 
 // A run has its own copy of the procedure, as it would on paper.
 pub type Run {
@@ -29,8 +37,18 @@ pub type Run {
       and @procedure.step(attempt.id.step) is some(step)
       and is_as_written(attempt, step)
   }
-  // The engineer is never a witness.
+  // The engineer is never a witness, and never rules on a failure.
   claim every attempt in @attempts { not is_witness(@started.by, attempt) }
+  claim every attempt in @attempts { not has_ruled(@started.by, attempt) }
+  // Only a failure is ruled on, and a run goes on from one only after it's explained.
+  claim every attempt in @attempts {
+    if attempt.continued is not none or attempt.retest is not none { attempt.is_failure() }
+  }
+  claim every attempt in @attempts {
+    if attempt.continued is not none or (attempt.retest is not none and @aborted is none) {
+      attempt.explanation is not none
+    }
+  }
   // The first step comes first, and then only what the attempt before it allowed.
   claim if @attempts.size > 0 { @attempts[0].id.step == 1 }
   claim every i in 1..@attempts.size { may_follow(@attempts[i - 1], @attempts[i].id.step) }
@@ -58,10 +76,19 @@ spec fn is_witness(name: Str, attempt: Attempt) -> Bool {
   }
 }
 
+spec fn has_ruled(name: Str, attempt: Attempt) -> Bool {
+  (attempt.continued is some(ruling) and ruling.signed.by == name)
+    or (attempt.retest is some(approval) and approval.signed.by == name)
+}
+
 spec fn may_follow(earlier: Attempt, step: Int) -> Bool {
-  earlier.verdict is :passed
-    and earlier.witness is :not_needed | :confirmed(_)
-    and step == earlier.id.step + 1
+  if earlier.verdict is :passed and earlier.witness is :not_needed | :confirmed(_) {
+    step == earlier.id.step + 1
+  } else if earlier.continued is not none {
+    earlier.explanation is not none and step == earlier.id.step + 1
+  } else {
+    earlier.explanation is not none and earlier.retest is not none and step == earlier.id.step
+  }
 }
 
 pub fn Run.new(procedure: Procedure, unit: Id, started: Signature) -> Run {
@@ -77,8 +104,15 @@ pub fn Run.heading(self) -> Text {
 pub fn Run.phase(self) -> Phase {
   if @aborted is not none { return :aborted }
   last = @attempts.last() else return :perform(1)
-  if last.is_failure() { return :deviation(last.id) }
-  if last.witness is :awaited { return :witness(last.id) }
+  if last.is_failure() {
+    if last.explanation is none { return :explain(last.id) }
+    if last.continued is none {
+      return if last.retest is none { :rule(last.id) } else { :perform(last.id.step) }
+    }
+  } else if last.witness is :awaited {
+    return :witness(last.id)
+  }
+
   if last.id.step == @procedure.document.steps.size {
     :complete
   } else {
@@ -137,11 +171,12 @@ fn Run.check_can_perform(self, step: Int, signed: Signature) {
   match @phase() {
     :perform(next) => if step != next { fail Rejection.wrong_step }
     :witness(_) => fail Rejection.no_witness
-    :deviation(_) => fail Rejection.deviation
+    :explain(_) | :rule(_) => fail Rejection.deviation
     :complete | :aborted => fail Rejection.ended
   }
 
   if @empty_slot() is not none { fail Rejection.no_instrument }
+  if @attempts.size >= max_attempts { fail Rejection.full }
 }
 
 // `find` returns an instrument's current calibration in the reading's unit of measure. It's checked
@@ -203,7 +238,31 @@ pub fn Run.dispute(edit self, id: AttemptId, reason: Note) {
   @attempts[@attempts.size - 1].witness = :disputed(reason)
 }
 
-// ## Ending early
+// ## Deviations
+
+pub fn Run.explain(edit self, id: AttemptId, explanation: Note) {
+  @check_engineer(explanation.signed)
+  if @phase() != :explain(id) { fail Rejection.not_awaited }
+  @attempts[@attempts.size - 1].explanation = explanation
+}
+
+// The failure stands, and the run goes on to its next step.
+pub fn Run.continue_past(edit self, id: AttemptId, ruling: Note) {
+  if ruling.signed.by == @started.by { fail Rejection.own_work }
+  if @phase() == :explain(id) { fail Rejection.unexplained }
+  if @phase() != :rule(id) { fail Rejection.not_awaited }
+  @attempts[@attempts.size - 1].continued = ruling
+}
+
+// If the run is stopped at this failure, it repeats the step. If it has gone on or been aborted,
+// the approval is for a later run.
+pub fn Run.approve_retest(edit self, id: AttemptId, approval: Note) {
+  if approval.signed.by == @started.by { fail Rejection.own_work }
+  at = @attempts.find_where(attempt => attempt.id == id and attempt.lacks_retest_approval())
+    else fail Rejection.not_awaited
+  if @attempts[at].explanation is none and @aborted is none { fail Rejection.unexplained }
+  @attempts[at].retest = approval
+}
 
 pub fn Run.abort(edit self, reason: Note) {
   if not @is_open() { fail Rejection.ended }

@@ -75,7 +75,7 @@ test "a calibration is good until the end of its due date" {
 test "a failed or marginal reading stops the run" {
   var run = ready_run()
   run.read_flow(each(94, 95.4))
-  expect run.phase() == :deviation(first_try)
+  expect run.phase() == :explain(first_try)
   expect run.read_flow(100) fails :deviation
   expect run.enter_inspection(2, true, signature("ann")) fails :deviation
   run.abort(note("ann"))
@@ -103,6 +103,46 @@ test "a disputed pass is a failure, which another witness can't overrule" {
   var run = ready_run(is_witnessed: true)
   run.read_flow(100)
   run.dispute(first_try, note("bob"))
-  expect run.phase() == :deviation(first_try)
+  expect run.phase() == :explain(first_try)
   expect run.confirm(first_try, signature("quinn")) fails :not_awaited
+}
+
+test "a retest needs an explanation, someone else's approval and a witness of its own" {
+  var run = ready_run(is_witnessed: true)
+  run.read_flow(94)
+  expect run.approve_retest(first_try, note("quinn")) fails :unexplained
+  expect run.continue_past(first_try, note("quinn")) fails :unexplained
+  expect run.explain(first_try, note("bob")) fails :not_engineer
+  run.explain(first_try, note("ann"))
+  expect run.read_flow(100) fails :deviation
+  expect run.approve_retest(first_try, note("ann")) fails :own_work
+  expect run.continue_past(first_try, note("ann")) fails :own_work
+  run.approve_retest(first_try, note("quinn"))
+  expect run.continue_past(first_try, note("rita")) fails :not_awaited
+
+  run.read_flow(100)
+  expect run.phase() == :witness(AttemptId { step: 1, round: 2 })
+  expect run.attempts.map(attempt => attempt.verdict) == [:failed, :passed]
+}
+
+test "a retest that's approved after the run has gone on doesn't take it back" {
+  var run = ready_run()
+  run.read_flow(94)
+  run.explain(first_try, note("ann"))
+  run.continue_past(first_try, note("quinn"))
+  run.approve_retest(first_try, note("quinn"))
+  expect run.approve_retest(first_try, note("rita")) fails :not_awaited
+  expect run.phase() == :perform(2)
+}
+
+test "a run that has used all of its attempts can still be aborted" {
+  var run = ready_run()
+  for round in 1..=max_attempts {
+    run.read_flow(94)
+    run.explain(AttemptId { step: 1, round }, note("ann"))
+    run.approve_retest(AttemptId { step: 1, round }, note("quinn"))
+  }
+
+  expect run.read_flow(100) fails :full
+  run.abort(note("ann"))
 }

@@ -9,3 +9,5 @@ pub fn Signature.text(self) -> Text { "by {@by} at {@at}" }
 
 // A signed reason or explanation.
 pub data Note { text: Prose, signed: Signature }
+
+pub fn Note.line(self) -> Text { "{@signed.text()}: {@text}" }

@@ -147,11 +147,18 @@ fn State.latest_run(self, procedure: Id, unit: Id) -> Run? {
 }
 
 // Returns the run's number. A unit's runs of one procedure come one after another, so that a second
-// can't be used to get around a deviation in the first.
+// can't be used to get around a deviation in the first. Only the latest needs checking, since it
+// couldn't have started unless those before it were settled.
 pub fn State.start_run(edit self, id: Id, unit: Id, signed: Signature) -> Int {
   procedure = @procedure(id)
   if not @units.has(unit) { fail Rejection.no_unit }
-  if @latest_run(id, unit) is some(earlier) and earlier.is_open() { fail Rejection.in_progress }
+  if @latest_run(id, unit) is some(earlier) {
+    if earlier.is_open() { fail Rejection.in_progress }
+    if earlier.attempts.any(attempt => attempt.lacks_retest_approval()) {
+      fail Rejection.unapproved
+    }
+  }
+
   if @runs.size() >= max_runs { fail Rejection.full }
 
   number = @runs.size() + 1
