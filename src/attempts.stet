@@ -37,10 +37,22 @@ pub fn Attempt.is_failure(self) -> Bool { @verdict is not :passed or @witness is
 
 pub fn Attempt.lacks_retest_approval(self) -> Bool { @is_failure() and @retest is none }
 
+// Whether this is `earlier`, with nothing changed except for signatures that it was still missing.
+pub fn Attempt.extends(self, earlier: Attempt) -> Bool {
+  @id == earlier.id
+    and @observation == earlier.observation
+    and @verdict == earlier.verdict
+    and @performed == earlier.performed
+    and (earlier.witness is :awaited or @witness == earlier.witness)
+    and (earlier.explanation is none or @explanation == earlier.explanation)
+    and (earlier.continued is none or @continued == earlier.continued)
+    and (earlier.retest is none or @retest == earlier.retest)
+}
+
 pub fn Attempt.result_text(self) -> Text {
   observed = match @observation {
     :reading(value, calibration) => "{show(value)} {calibration.certificate.symbol}"
-    :inspection(_) => "by inspection"
+    :inspection(_) => "inspection"
   }
 
   outcome = if @witness is :disputed(_) { "disputed" } else { @verdict.name }

@@ -209,7 +209,7 @@ test "an engineer is led through a procedure, and can take it up again after a p
       - ann: CHECK 1 1 PASS|FAIL
       OK run 1 perform 1
       """
-    expect send("ann", "CHECK 1 1 pass").starts_with("- 1.1 passed: by inspection\n- Step 2")
+    expect send("ann", "CHECK 1 1 pass").starts_with("- 1.1 passed: inspection\n- Step 2")
 
     cut_power_and_restart()
     expect send("ann", "NEXT 1") == """
@@ -338,5 +338,65 @@ test "a new run is no way around a failure, even under a new revision" {
     expect send("bob", "START TP-1 SN-1").starts_with("ERR unapproved")
     expect status("quinn", "RETEST 1 2.1 The limit was wrong") == "OK run 1 aborted"
     expect send("bob", "START TP-1 SN-1").starts_with("- TP-1 rev 2 on SN-1")
+  })
+}
+
+// Replaces each time in a reply with "T".
+fn without_times(reply: Str) -> Text {
+  var text = ""
+  for index, part in reply.split_text(" at 2027-").list() {
+    text.add(if index == 0 { part } else { " at T{part.cut('Z').1 else ""}" })
+  }
+
+  text
+}
+
+test "the record keeps a failure beside its retest, with everyone who signed" {
+  with_lab(procedure: witnessed_test, () => {
+    reach_reading()
+    accept("ann", ["READ 1 2 100 mL/h"])
+    accept("bob", ["DISPUTE 1 2.1 It showed 110"])
+    accept("ann", ["EXPLAIN 1 2.1 I read the setting"])
+    accept("quinn", ["RETEST 1 2.1 Read the meter"])
+    accept("ann", ["USE 1 METER FM-8", "READ 1 2 101 mL/h"])
+    expect send("bob", "RUNS") == "- run 1, TP-1 rev 1 on SN-1 by ann: witness 2.2\nOK"
+    accept("bob", ["WITNESS 1 2.2"])
+
+    cut_power_and_restart()
+    expect without_times(send("audrey", "RECORD 1")) == """
+      - TP-1 rev 1 on SN-1, started by ann at T: Flow accuracy
+      - Step 1: Prime the line, and see that it has no air
+      -   1.1 passed: inspection, by ann at T
+      - Step 2: Set 100 mL/h, and read the flow
+      -   2.1 disputed: 100 mL/h, by ann at T
+      -     limits 95 to 105, narrowed: 95.5 to 104.5
+      -     with FM-7 +/-0.5 mL/h, calibration 1 (C-70), due 2027-03-01
+      -     disputed by bob at T: It showed 110
+      -     explained by ann at T: I read the setting
+      -     retest approved by quinn at T: Read the meter
+      -   2.2 passed: 101 mL/h, by ann at T
+      -     limits 95 to 105, narrowed: 97 to 103
+      -     with FM-8 +/-2 mL/h, calibration 2 (C-80), due 2028-01-01
+      -     witnessed by bob at T
+      OK run 1 complete
+      """
+    expect send("audrey", "RUNS") == "OK"
+    expect send("audrey", "RUNS SN-1") == "- run 1, TP-1 rev 1 on SN-1 by ann: complete\nOK"
+    expect send("audrey", "RUNS SN-2") == "OK"
+    expect send("audrey", "RUNS SN-3").starts_with("ERR no_unit")
+  })
+}
+
+// This runs many times, with a crash, a power loss, a full disk or a failed sync at each step.
+test "whatever fails, a confirmed failure is kept, and sending it again doesn't record it twice" {
+  with_lab(() => {
+    reach_reading()
+    reply = simulate(() => send("ann", "READ 1 2 94 mL/h"))
+
+    accept("again", ["SIGNIN {token_of("ann")}"])
+    second_reply = status("again", "READ 1 2 94 mL/h")
+    if reply.contains("OK run") { expect second_reply.starts_with("ERR deviation") }
+    expect send("again", "RECORD 1").count("failed: 94 mL/h") == 1
+    expect status("again", "NEXT 1") == "OK run 1 explain 2.1"
   })
 }

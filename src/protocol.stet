@@ -17,6 +17,9 @@ pub type Query =
   | procedures
   | procedure(id: Id, revision: Int?)
   | next(run: Int)
+  | record(run: Int)
+  | open_runs
+  | runs_of(unit: Id)
 
 pub type Command =
   | add_requirement(id: Id, text: Prose)
@@ -89,6 +92,8 @@ pub fn parse(lines: [List<u8>]) -> Request {
     "SHOW" => :query(:procedure(line.id("a procedure"), parse_revision(edit line)))
     "START" => :command(:start(line.id("a procedure"), line.id("a test unit")))
     "NEXT" => :query(:next(line.number("a run")))
+    "RECORD" => :query(:record(line.number("a run")))
+    "RUNS" => :query(if line.is_finished() { :open_runs } else { :runs_of(line.id("a test unit")) })
     "USE" => on_run(
       line.number("a run"),
       :use(line.id("the procedure's name for it"), line.id("an instrument")),

@@ -3,6 +3,8 @@ import ./documents
 import ./guidance
 import ./procedures { Procedure }
 import ./protocol { Query, Reply }
+import ./records
+import ./runs { Run }
 import ./state { State }
 
 pub fn answer(state: State, query: Query, now: Moment) -> Reply {
@@ -19,6 +21,13 @@ pub fn answer(state: State, query: Query, now: Moment) -> Reply {
       }
     }
     :next(number) => guidance.reply(state, number, now)
+    :record(number) => {
+      run = state.run(number)
+      Reply { details: records.run_lines(run), status: "OK run {number} {guidance.status(run)}" }
+    }
+    :open_runs => listing(open_runs(state))
+    :runs_of(unit) =>
+      listing(state.run_numbers_of(unit).map(number => summary(number, state.run(number))))
   }
 }
 
@@ -26,6 +35,19 @@ fn listing(take details: List<Text>) -> Reply { Reply { details } }
 
 fn heading(procedure: Procedure) -> Text {
   "{procedure.name()}, released {procedure.signed.text()}: {procedure.document.title}"
+}
+
+fn summary(number: Int, run: Run) -> Text {
+  "run {number}, {run.procedure.name()} on {run.unit} by {run.engineer()}: {guidance.status(run)}"
+}
+
+fn open_runs(state: State) -> List<Text> {
+  var lines = List<Text>()
+  for row in state.runs.all() {
+    if row.value().is_open() { lines.push(summary(row.key(), row.value())) }
+  }
+
+  lines
 }
 
 fn instruments(state: State, now: Moment) -> List<Text> {

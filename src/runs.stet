@@ -52,6 +52,13 @@ pub type Run {
   // The first step comes first, and then only what the attempt before it allowed.
   claim if @attempts.size > 0 { @attempts[0].id.step == 1 }
   claim every i in 1..@attempts.size { may_follow(@attempts[i - 1], @attempts[i].id.step) }
+  // A record is only ever added to, so whatever happens next, a failure stays a failure.
+  claim every method { @extends(old self) }
+  claim every method {
+    every i, before in old @attempts {
+      if before.is_failure() { i < @attempts.size and @attempts[i].is_failure() }
+    }
+  }
 
 pub Run is store.Row
 pub Run is Equal
@@ -99,6 +106,16 @@ pub fn Run.engineer(self) -> Name { @started.by }
 
 pub fn Run.heading(self) -> Text {
   "{@procedure.name()} on {@unit}, started {@started.text()}: {@procedure.document.title}"
+}
+
+// Whether this run has all that `earlier` had recorded.
+pub fn Run.extends(self, earlier: Run) -> Bool {
+  @procedure == earlier.procedure
+    and @unit == earlier.unit
+    and @started == earlier.started
+    and (earlier.aborted is none or @aborted == earlier.aborted)
+    and @attempts.size >= earlier.attempts.size
+    and every i, before in earlier.attempts { @attempts[i].extends(before) }
 }
 
 pub fn Run.phase(self) -> Phase {

@@ -55,6 +55,13 @@ pub State is saved_state.Stored {
       and after.calibrations.all_old_rows(before.calibrations, _ => false)
       and after.procedures.all_old_rows(before.procedures, _ => false)
     tx.guard_rule("what was registered is never changed or removed", is_fixed)
+
+    only_grows = after.runs.all_changes(before.runs, (_, old_run, new_run) => {
+      earlier = old_run else return true
+      new_run is some(later) and later.extends(earlier)
+    })
+
+    tx.guard_rule("a run's record is only ever added to", only_grows)
   }
 }
 
@@ -140,6 +147,12 @@ pub fn State.release(edit self, document: Document, signed: Signature) -> Int {
 pub fn State.run(self, number: Int) -> Run { @runs.get(number) else fail Rejection.no_run }
 
 pub fn State.save_run(edit self, number: Int, take run: Run) { @runs.put(number, run) }
+
+// They're in the order of their procedures, and then from the oldest.
+pub fn State.run_numbers_of(self, unit: Id) -> List<Int> {
+  if not @units.has(unit) { fail Rejection.no_unit }
+  @runs.all_by(it => it.by_unit_and_procedure).under(unit).keys()
+}
 
 fn State.latest_run(self, procedure: Id, unit: Id) -> Run? {
   var history = @runs.all_with_key(it => it.by_unit_and_procedure, (unit, procedure)).reversed()
