@@ -1,0 +1,126 @@
+// Decides which attempts count as evidence, and what they show about a requirement.
+import time
+import ./attempts { Attempt }
+import ./procedures { Step }
+import ./runs { Run }
+import ./words { Id }
+
+// ## One attempt
+
+// Anything but a failure or evidence is a pass that doesn't count, and says why not.
+pub type Standing = evidence | failure | unwitnessed | unfinished | aborted | superseded
+
+// `at` is a position in the run's attempts, and `is_current` is about its revision.
+pub fn standing(run: Run, at: Size, is_current: Bool) -> Standing {
+  require at < run.attempts.size
+  spec attempt = run.attempts[at]
+
+  // Nothing makes a failure into anything else.
+  claim (result is :failure) == (attempt.verdict is not :passed or attempt.witness is :disputed(_))
+
+  // Evidence is a sound pass in a complete run of the current revision, and any such pass counts.
+  claim (result is :evidence)
+    == (is_current
+      and run.phase() is :complete
+      and run.procedure.step(attempt.id.step) is some(step)
+      and is_sound_pass(attempt, step))
+
+  if run.attempts[at].is_failure() { return :failure }
+  if run.attempts[at].witness is :awaited { return :unwitnessed }
+  match run.phase() {
+    :complete => if is_current { :evidence } else { :superseded }
+    :aborted => :aborted
+    :perform(_) | :witness(_) | :explain(_) | :rule(_) => :unfinished
+  }
+}
+
+// This goes by what was observed and who signed, and not by the verdict that was stored.
+spec fn is_sound_pass(attempt: Attempt, step: Step) -> Bool {
+  is_good = match attempt.observation {
+    :inspection(was_good) => step.task is :inspect and was_good
+    :reading(value, calibration) => step.task is :measure(measurement)
+      and time.date(attempt.performed.at) <= calibration.certificate.due
+      and calibration.certificate.symbol == measurement.symbol
+      and measurement.limits.allows(value - calibration.certificate.uncertainty)
+      and measurement.limits.allows(value + calibration.certificate.uncertainty)
+  }
+
+  is_witnessed = attempt.witness is :confirmed(witness) and witness.by != attempt.performed.by
+  is_good and (is_witnessed or not step.is_witnessed)
+}
+
+// ## One requirement, on one unit
+
+// A step of one revision of a procedure.
+pub data Place { procedure: Id, revision: Int, step: Int }
+
+// These are ordered by their signatures' numbers.
+pub data Pass { place: Place, performed: Int }
+pub data Failure { place: Place, retest_approved: Int? }
+
+// `places` are the steps of current revisions that verify the requirement. `passes` has only
+// evidence, and `failures` has those from every revision.
+pub data Case { places: Set<Place> = Set(), passes: List<Pass> = [], failures: List<Failure> = [] }
+
+pub table Status   | is_verified: Bool | label: Str {
+  passed           | true              | "passed"
+  passed_on_retest | true              | "passed-on-retest"
+  failed           | false             | "failed"
+  incomplete       | false             | "incomplete"
+  uncovered        | false             | "uncovered"
+}
+
+// A failure is answered by a pass of the same step, made after quality approved the retest. If that
+// step has been superseded, a pass of any current one will do.
+spec fn Case.is_answered(self, failure: Failure) -> Bool {
+  failure.retest_approved is some(approved) and any pass in @passes {
+    pass.performed > approved and (pass.place == failure.place or not @places.has(failure.place))
+  }
+}
+
+spec fn Case.has_every_pass(self) -> Bool {
+  every place in @places {
+    any pass in @passes { pass.place == place }
+  }
+}
+
+pub fn Case.status(self) -> Status {
+  claim (result is :failed) == any failure in @failures { not @is_answered(failure) }
+  claim result.is_verified == (result is not :failed and @places.size > 0 and @has_every_pass())
+
+  // No number of passes makes a requirement that has failed look as if it never did.
+  claim if @failures.size > 0 { result is not :passed }
+  claim if result is :passed_on_retest { @failures.size > 0 }
+
+  latest = @latest_passes()
+  latest_of_all = @passes.max_by(pass => pass.performed)?.performed
+  for failure in @failures {
+    approved = failure.retest_approved else return :failed
+    retested = if @places.has(failure.place) { latest.get(failure.place) } else { latest_of_all }
+    if not (retested is some(performed) and performed > approved) { return :failed }
+  }
+
+  if @places.is_empty() { return :uncovered }
+  if not @places.all(place => latest.has(place)) { return :incomplete }
+  if @failures.is_empty() { :passed } else { :passed_on_retest }
+}
+
+// When each step was last passed.
+pub fn Case.latest_passes(self) -> Map<Place, Int> {
+  claim every pass in @passes {
+    result.get(pass.place) is some(last) and last >= pass.performed
+  }
+
+  claim every place, last in result {
+    any pass in @passes { pass.place == place and pass.performed == last }
+  }
+
+  var latest = Map<Place, Int>()
+  for pass in @passes {
+    if not (latest.get(pass.place) is some(last) and last >= pass.performed) {
+      latest[pass.place] = pass.performed
+    }
+  }
+
+  latest
+}
