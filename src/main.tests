@@ -400,3 +400,82 @@ test "whatever fails, a confirmed failure is kept, and sending it again doesn't 
     expect status("again", "NEXT 1") == "OK run 1 explain 2.1"
   })
 }
+
+// Returns REQ-1's line in the unit's report, between its id and its text.
+fn flow_status(unit: Str = "SN-1") -> Text {
+  send("audrey", "REPORT {unit}").trim_prefix("- REQ-1 ").cut(':').0
+}
+
+test "the report lists every requirement, and counts a pass once its run is complete" {
+  with_lab(procedure: witnessed_test, () => {
+    reach_reading()
+    accept("ann", ["READ 1 2 100 mL/h"])
+    expect flow_status() == "incomplete (steps 0/1, failures 0, on other units 0)"
+    accept("bob", ["WITNESS 1 2.1"])
+
+    // The calibration was good when the reading was taken, and that's what matters.
+    move_clock(48h)
+    expect send("audrey", "REPORT SN-1") == """
+      - REQ-1 passed (steps 1/1, failures 0, on other units 0): The flow is within 5%
+      - REQ-2 uncovered (steps 0/0, failures 0, on other units 0): The alarm is audible
+      OK 1 of 2 verified
+      """
+    expect flow_status("SN-2") == "incomplete (steps 0/1, failures 0, on other units 0)"
+    expect send("audrey", "REPORT SN-3").starts_with("ERR no_unit")
+    expect send("audrey", "TRACE REQ-3 SN-1").starts_with("ERR no_requirement")
+  })
+}
+
+test "a retest never erases a failure, and nor does testing another unit" {
+  with_lab(() => {
+    reach_reading()
+    accept("ann", ["READ 1 2 95.2 mL/h", "EXPLAIN 1 2.1 Air in the line"])
+    accept("quinn", ["RETEST 1 2.1 Prime it again"])
+    expect flow_status() == "failed (steps 0/1, failures 1, on other units 0)"
+    accept("ann", ["READ 1 2 100 mL/h"])
+    expect without_times(send("audrey", "TRACE REQ-1 SN-1")) == """
+      - REQ-1 passed-on-retest (steps 1/1, failures 1, on other units 0): The flow is within 5%
+      - TP-1 rev 1 step 2 has evidence
+      - Run 1, TP-1 rev 1 on SN-1: failure
+      -   2.1 marginal: 95.2 mL/h, by ann at T
+      -     limits 95 to 105, narrowed: 95.5 to 104.5
+      -     with FM-7 +/-0.5 mL/h, calibration 1 (C-70), due 2027-03-01
+      -     explained by ann at T: Air in the line
+      -     retest approved by quinn at T: Prime it again
+      - Run 1, TP-1 rev 1 on SN-1: evidence
+      -   2.2 passed: 100 mL/h, by ann at T
+      -     limits 95 to 105, narrowed: 95.5 to 104.5
+      -     with FM-7 +/-0.5 mL/h, calibration 1 (C-70), due 2027-03-01
+      OK passed-on-retest
+      """
+
+    accept("ann", ["START TP-1 SN-2", "USE 2 METER FM-7", "CHECK 2 1 PASS", "READ 2 2 99 mL/h"])
+    expect flow_status("SN-2") == "passed (steps 1/1, failures 0, on other units 1)"
+    other_trace = send("audrey", "TRACE REQ-1 SN-2")
+    expect other_trace.contains("on SN-1: failure")
+      and not other_trace.contains("on SN-1: evidence")
+  })
+}
+
+test "a later failure outweighs an earlier pass, even if the run goes on" {
+  with_lab(() => {
+    reach_reading()
+    accept("ann", ["READ 1 2 100 mL/h", "START TP-1 SN-1", "USE 2 METER FM-7", "CHECK 2 1 PASS"])
+    accept("ann", ["READ 2 2 80 mL/h", "EXPLAIN 2 2.1 The motor stalled"])
+    expect status("quinn", "CONTINUE 2 2.1 A real fault") == "OK run 2 complete"
+    accept("quinn", ["RETEST 2 2.1 The motor has been replaced"])
+    expect flow_status() == "failed (steps 1/1, failures 1, on other units 0)"
+  })
+}
+
+test "a new revision supersedes the old one's passes, and warns a run that's under way" {
+  with_lab(() => {
+    reach_reading()
+    accept("quinn", [flow_test.replace("95", "96")])
+    expect send("ann", "NEXT 1").starts_with("- TP-1 rev 1 has been superseded")
+    accept("ann", ["READ 1 2 100 mL/h"])
+    expect send("audrey", "TRACE REQ-1 SN-1")
+      .contains("- TP-1 rev 2 step 2 needs evidence\n- Run 1, TP-1 rev 1 on SN-1: superseded")
+    expect flow_status() == "incomplete (steps 0/1, failures 0, on other units 0)"
+  })
+}

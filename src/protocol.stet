@@ -20,6 +20,8 @@ pub type Query =
   | record(run: Int)
   | open_runs
   | runs_of(unit: Id)
+  | report(unit: Id)
+  | trace(requirement: Id, unit: Id)
 
 pub type Command =
   | add_requirement(id: Id, text: Prose)
@@ -113,6 +115,8 @@ pub fn parse(lines: [List<u8>]) -> Request {
     "CONTINUE" =>
       on_run(line.number("a run"), :continue_past(parse_attempt(edit line), line.prose("a reason")))
     "ABORT" => on_run(line.number("a run"), :abort(line.prose("a reason")))
+    "REPORT" => :query(:report(line.id("a test unit")))
+    "TRACE" => :query(:trace(line.id("a requirement"), line.id("a test unit")))
     else => fail expected("a command")
   }
 

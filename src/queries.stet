@@ -4,6 +4,7 @@ import ./guidance
 import ./procedures { Procedure }
 import ./protocol { Query, Reply }
 import ./records
+import ./report
 import ./runs { Run }
 import ./state { State }
 
@@ -25,6 +26,8 @@ pub fn answer(state: State, query: Query, now: Moment) -> Reply {
       run = state.run(number)
       Reply { details: records.run_lines(run), status: "OK run {number} {guidance.status(run)}" }
     }
+    :report(unit) => report.report(state, unit)
+    :trace(requirement, unit) => report.trace(state, requirement, unit)
     :open_runs => listing(open_runs(state))
     :runs_of(unit) =>
       listing(state.run_numbers_of(unit).map(number => summary(number, state.run(number))))
