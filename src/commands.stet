@@ -20,6 +20,10 @@ pub fn perform(edit state: State, command: Command, person: Person, now: Moment)
     :calibrate(certificate) => Reply {
       status: "OK calibration {state.calibrate(certificate, signed)}",
     }
+    :revoke(calibration, text) => {
+      state.revoke(calibration, Note { text, signed })
+      Reply {}
+    }
     :release(document) => Reply { status: "OK revision {state.release(document, signed)}" }
     :start(procedure, unit) => {
       number = state.start_run(procedure, unit, signed)

@@ -8,10 +8,11 @@ import ./words { Id }
 // ## One attempt
 
 // Anything but a failure or evidence is a pass that doesn't count, and says why not.
-pub type Standing = evidence | failure | unwitnessed | unfinished | aborted | superseded
+pub type Standing = evidence | failure | unwitnessed | unfinished | aborted | superseded | revoked
 
-// `at` is a position in the run's attempts, and `is_current` is about its revision.
-pub fn standing(run: Run, at: Size, is_current: Bool) -> Standing {
+// `at` is a position in the run's attempts. `is_current` is about the run's revision, and
+// `is_revoked` about the attempt's calibration.
+pub fn standing(run: Run, at: Size, is_current: Bool, is_revoked: Bool) -> Standing {
   require at < run.attempts.size
   spec attempt = run.attempts[at]
 
@@ -21,11 +22,13 @@ pub fn standing(run: Run, at: Size, is_current: Bool) -> Standing {
   // Evidence is a sound pass in a complete run of the current revision, and any such pass counts.
   claim (result is :evidence)
     == (is_current
+      and not is_revoked
       and run.phase() is :complete
       and run.procedure.step(attempt.id.step) is some(step)
       and is_sound_pass(attempt, step))
 
   if run.attempts[at].is_failure() { return :failure }
+  if is_revoked { return :revoked }
   if run.attempts[at].witness is :awaited { return :unwitnessed }
   match run.phase() {
     :complete => if is_current { :evidence } else { :superseded }

@@ -3,7 +3,7 @@ import ./attempts { Attempt }
 import ./limits { show }
 import ./procedures { Measurement }
 import ./protocol { Reply }
-import ./runs { Run, unfitness }
+import ./runs { fit_calibration, Run }
 import ./state { State }
 
 // A few words for a program to read.
@@ -99,9 +99,8 @@ fn reading_instructions(
 ) -> List<Text> {
   Measurement { slot, symbol, limits } = measurement
   instrument = run.instruments.get(slot) else panic("every slot is filled")
-  calibration =
-    state.current_calibration(instrument, symbol) else panic("it was calibrated for USE")
-  if unfitness(calibration.certificate, measurement, now) is some(reason) {
+  current = state.current_calibration(instrument, symbol)
+  calibration = fit_calibration(current, measurement, now) catch reason {
     return [
       "{instrument} can't be used: {reason.message}. Have it calibrated, or replace it.",
       "{run.engineer()}: USE {number} {slot} <instrument>",

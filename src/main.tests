@@ -479,3 +479,33 @@ test "a new revision supersedes the old one's passes, and warns a run that's und
     expect flow_status() == "incomplete (steps 0/1, failures 0, on other units 0)"
   })
 }
+
+test "revoking a calibration takes away its passes, even if the certificate is entered again" {
+  with_lab(() => {
+    reach_reading()
+    accept("ann", ["READ 1 2 100 mL/h", "START TP-1 SN-1", "USE 2 METER FM-7", "CHECK 2 1 PASS"])
+    expect send("ann", "REVOKE 1 It drifted").starts_with("ERR forbidden")
+    expect send("quinn", "REVOKE 1 It drifted") == "OK"
+    expect send("quinn", each("REVOKE 1 Again", "REVOKE 3 Typo")).starts_with("ERR no_calibration")
+    expect send("ann", "INSTRUMENTS").contains("due 2027-03-01: revoked by quinn")
+    expect send("ann", "RECORD 1").contains("calibration revoked by quinn")
+    expect send("ann", "NEXT 2").contains("FM-7 can't be used")
+    expect send("ann", "READ 2 2 100 mL/h").starts_with("ERR uncalibrated")
+
+    expect send("quinn", "CALIBRATE FM-7 0.5 mL/h 2027-03-01 C-70") == "OK calibration 3"
+    expect flow_status() == "incomplete (steps 0/1, failures 0, on other units 0)"
+    accept("ann", ["READ 2 2 100 mL/h"])
+    expect flow_status() == "passed (steps 1/1, failures 0, on other units 0)"
+  })
+}
+
+test "revoking a calibration doesn't take away a failure, or bring back an older certificate" {
+  with_lab(() => {
+    accept("quinn", ["CALIBRATE FM-7 0.4 mL/h 2028-03-01 C-71"])
+    reach_reading()
+    accept("ann", ["READ 1 2 94 mL/h"])
+    accept("quinn", ["REVOKE 3 It drifted"])
+    expect flow_status() == "failed (steps 0/1, failures 1, on other units 0)"
+    expect send("ann", "USE 1 METER FM-7").starts_with("ERR uncalibrated")
+  })
+}

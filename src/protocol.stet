@@ -27,6 +27,7 @@ pub type Command =
   | add_requirement(id: Id, text: Prose)
   | add_unit(id: Id, description: Prose)
   | calibrate(Certificate)
+  | revoke(calibration: Int, reason: Prose)
   | release(Document)
   | start(procedure: Id, unit: Id)
   | on_run(run: Int, action: Action)
@@ -47,7 +48,7 @@ pub fn Request.duty(self) -> Duty {
     :query(_) => :reading
     :command(:on_run(_, :retest(_, _) | :continue_past(_, _))) => :approving
     :command(:add_unit(_, _) | :start(_, _) | :on_run(_, _)) => :testing
-    :command(:add_requirement(_, _) | :calibrate(_) | :release(_)) => :approving
+    :command(:add_requirement(_, _) | :calibrate(_) | :revoke(_, _) | :release(_)) => :approving
   }
 }
 
@@ -89,6 +90,7 @@ pub fn parse(lines: [List<u8>]) -> Request {
     "UNIT" => :command(:add_unit(line.id("a test unit"), line.prose("its description")))
     "UNITS" => :query(:units)
     "CALIBRATE" => :command(:calibrate(parse_certificate(edit line)))
+    "REVOKE" => :command(:revoke(line.number("a calibration"), line.prose("a reason")))
     "INSTRUMENTS" => :query(:instruments)
     "PROCEDURES" => :query(:procedures)
     "SHOW" => :query(:procedure(line.id("a procedure"), parse_revision(edit line)))

@@ -24,7 +24,10 @@ pub fn answer(state: State, query: Query, now: Moment) -> Reply {
     :next(number) => guidance.reply(state, number, now)
     :record(number) => {
       run = state.run(number)
-      Reply { details: records.run_lines(run), status: "OK run {number} {guidance.status(run)}" }
+      Reply {
+        details: records.run_lines(state, run),
+        status: "OK run {number} {guidance.status(run)}",
+      }
     }
     :report(unit) => report.report(state, unit)
     :trace(requirement, unit) => report.trace(state, requirement, unit)
@@ -57,7 +60,9 @@ fn instruments(state: State, now: Moment) -> List<Text> {
   state.calibrations.all_by(it => it.by_instrument).values().map(calibration => {
     certificate = calibration.certificate
     current = state.current_calibration(certificate.instrument, certificate.symbol)
-    standing = if current?.number != calibration.number {
+    standing: Text = if state.revocations.get(calibration.number) is some(reason) {
+      "revoked {reason.line()}"
+    } else if current?.number != calibration.number {
       "replaced"
     } else if certificate.has_expired(now) {
       "expired"

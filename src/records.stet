@@ -1,22 +1,23 @@
 // Prints what was done in a run, for an auditor to read.
 import ./attempts { Attempt }
 import ./runs { Run }
+import ./state { State }
 
-pub fn run_lines(run: Run) -> List<Text> {
+pub fn run_lines(state: State, run: Run) -> List<Text> {
   var lines: List<Text> = [run.heading()]
   for attempt in run.attempts {
     if attempt.id.round == 1 {
       lines.push("Step {attempt.id.step}: {run.step(attempt.id.step).instruction}")
     }
 
-    for line in attempt_lines(run, attempt) { lines.push("  {line}") }
+    for line in attempt_lines(state, run, attempt) { lines.push("  {line}") }
   }
 
   if run.aborted is some(reason) { lines.push("Aborted {reason.line()}") }
   lines
 }
 
-pub fn attempt_lines(run: Run, attempt: Attempt) -> List<Text> {
+pub fn attempt_lines(state: State, run: Run, attempt: Attempt) -> List<Text> {
   var lines: List<Text> = ["{attempt.result_text()}, {attempt.performed.text()}"]
   task = run.step(attempt.id.step).task
   if task is :measure(measurement) and attempt.observation is :reading(_, calibration) {
@@ -24,6 +25,10 @@ pub fn attempt_lines(run: Run, attempt: Attempt) -> List<Text> {
     narrowed = measurement.limits.narrowed(calibration.certificate.uncertainty)
     lines.push("  limits {written.text()}, narrowed: {narrowed.text()}")
     lines.push("  with {calibration.text()}")
+  }
+
+  if state.revocation_of(attempt) is some(note) {
+    lines.push("  calibration revoked {note.line()}")
   }
 
   match attempt.witness {

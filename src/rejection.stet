@@ -6,12 +6,13 @@ pub table Rejection | message: Str {
   full              | "the server has no room for another of those"
   no_requirement    | "a requirement that this names isn't registered"
   no_procedure      | "there's no such procedure or revision"
+  no_calibration    | "there's no such calibration, or it's revoked already"
   no_unit           | "there's no such test unit"
   no_run            | "there's no such run"
   in_progress       | "the unit already has an open run of that procedure"
   no_slot           | "the procedure has no instrument by that name"
   no_instrument     | "every instrument has to be identified first"
-  uncalibrated      | "the instrument has no calibration in the step's unit of measure"
+  uncalibrated      | "the instrument has no valid calibration in the step's unit of measure"
   expired           | "the instrument is past its calibration date"
   too_coarse        | "the instrument's uncertainty leaves no reading that could pass"
   not_engineer      | "only the engineer who started the run can do that"

@@ -60,14 +60,19 @@ fn run_lines(state: State, number: Int, run: Run, requirement: Id, unit: Id) -> 
 
     standing = standing_of(state, run, at)
     lines.push("Run {number}, {run.procedure.name()} on {run.unit}: {standing.name}")
-    for line in records.attempt_lines(run, attempt) { lines.push("  {line}") }
+    for line in records.attempt_lines(state, run, attempt) { lines.push("  {line}") }
   }
 
   lines
 }
 
 fn standing_of(state: State, run: Run, at: Size) -> Standing {
-  evidence.standing(run, at, state.is_current(run.procedure))
+  evidence.standing(
+    run,
+    at,
+    is_current: state.is_current(run.procedure),
+    is_revoked: state.revocation_of(run.attempts[at]) is not none,
+  )
 }
 
 // ## Gathering
@@ -108,7 +113,7 @@ fn add_results(edit entries: Map<Id, Entry>, state: State, run: Run) {
         :evidence => case.passes.push(Pass { place, performed: attempt.performed.number })
         :failure =>
           case.failures.push(Failure { place, retest_approved: attempt.retest?.signed.number })
-        :unwitnessed | :unfinished | :aborted | :superseded => {}
+        :unwitnessed | :unfinished | :aborted | :superseded | :revoked => {}
       }
     }
   }

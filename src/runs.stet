@@ -3,7 +3,7 @@
 import time
 import server/store
 import ./attempts { Attempt, AttemptId, Observation, Witness }
-import ./calibrations { Calibration, Certificate }
+import ./calibrations { Calibration }
 import ./limits { Amount, Verdict }
 import ./procedures { Measurement, Procedure, Step }
 import ./rejection { Rejection }
@@ -153,11 +153,18 @@ pub fn Run.empty_slot(self) -> Id? {
   (try @procedure.measurements().first_where(each => not @instruments.has(each.slot))).slot
 }
 
-pub fn unfitness(certificate: Certificate, measurement: Measurement, now: Moment) -> Rejection? {
-  if certificate.symbol != measurement.symbol { return :uncalibrated }
-  if certificate.has_expired(now) { return :expired }
-  if measurement.limits.narrowed(certificate.uncertainty).is_empty() { return :too_coarse }
-  none
+// Returns an instrument's current calibration, if that lets it make this measurement now.
+pub fn fit_calibration(
+  current: Calibration?,
+  measurement: Measurement,
+  now: Moment,
+) -> Calibration {
+  calibration = current else fail Rejection.uncalibrated
+  certificate = calibration.certificate
+  if certificate.symbol != measurement.symbol { fail Rejection.uncalibrated }
+  if certificate.has_expired(now) { fail Rejection.expired }
+  if measurement.limits.narrowed(certificate.uncertainty).is_empty() { fail Rejection.too_coarse }
+  calibration
 }
 
 // `find` returns the instrument's current calibration in a unit of measure.
@@ -173,8 +180,7 @@ pub fn Run.use_instrument(
   measurements = @procedure.measurements().filter(measurement => measurement.slot == slot)
   if measurements.is_empty() { fail Rejection.no_slot }
   for measurement in measurements {
-    calibration = find(measurement.symbol) else fail Rejection.uncalibrated
-    if unfitness(calibration.certificate, measurement, signed.at) is some(reason) { fail reason }
+    _ = fit_calibration(find(measurement.symbol), measurement, signed.at)
   }
 
   @instruments[slot] = instrument
@@ -210,8 +216,7 @@ pub fn Run.enter_reading(
   :measure(measurement) = @step(step).task else fail Rejection.wrong_kind
   if symbol != measurement.symbol { fail Rejection.wrong_unit }
   instrument = @instruments.get(measurement.slot) else panic("every slot is filled")
-  calibration = find(instrument) else fail Rejection.uncalibrated
-  if unfitness(calibration.certificate, measurement, signed.at) is some(reason) { fail reason }
+  calibration = fit_calibration(find(instrument), measurement, signed.at)
 
   verdict = measurement.limits.judge(value, calibration.certificate.uncertainty)
   @attempts.push(@new_attempt(step, :reading(value, calibration), verdict, signed))

@@ -1,3 +1,4 @@
+import ./calibrations { Certificate }
 import ./limits { Limits, Uncertainty }
 import ./procedures { Document }
 

@@ -1,11 +1,12 @@
 // The stored records, and the rules that every change to them has to follow.
 import server/saved_state
 import server/store
+import ./attempts { Attempt }
 import ./calibrations { Calibration, Certificate }
 import ./procedures { Document, Procedure }
 import ./rejection { Rejection }
 import ./runs { Run }
-import ./signatures { Signature }
+import ./signatures { Note, Signature }
 import ./words { Id, Name, Prose, Symbol }
 
 const max_requirements = 10_000
@@ -39,6 +40,7 @@ pub type State {
   pub readonly units: store.Table<Id, Unit> = store.Table(),
   pub readonly calibrations: store.Table<Int, Calibration, store.InMemory, CalibrationIndexes> =
     store.Table(),
+  pub readonly revocations: store.Table<Int, Note> = store.Table(),  // By the calibration's number.
   pub readonly procedures: store.Table<(Id, Int), Procedure> = store.Table(),
   pub readonly runs: store.Table<Int, Run, store.InMemory, RunIndexes> = store.Table(),
 }
@@ -53,6 +55,7 @@ pub State is saved_state.Stored {
     is_fixed = after.requirements.all_old_rows(before.requirements, _ => false)
       and after.units.all_old_rows(before.units, _ => false)
       and after.calibrations.all_old_rows(before.calibrations, _ => false)
+      and after.revocations.all_old_rows(before.revocations, _ => false)
       and after.procedures.all_old_rows(before.procedures, _ => false)
     tx.guard_rule("what was registered is never changed or removed", is_fixed)
 
@@ -84,10 +87,12 @@ pub fn State.add_unit(edit self, id: Id, description: Prose, signed: Signature) 
 
 // ## Calibrations
 
-// The one that was entered last is the one in force, whatever its due date.
+// The one that was entered last is the one in force, whatever its due date. If it's revoked,
+// the one before it doesn't come back.
 pub fn State.current_calibration(self, instrument: Id, symbol: Symbol) -> Calibration? {
   var history = @calibrations.all_with_key(it => it.by_instrument, (instrument, symbol)).reversed()
-  (try history.next()).value()
+  latest = try history.next()
+  if @revocations.has(latest.key()) { none } else { latest.value() }
 }
 
 // Returns the calibration's number. Entering the current certificate again changes nothing.
@@ -99,6 +104,18 @@ pub fn State.calibrate(edit self, certificate: Certificate, signed: Signature) -
   number = @calibrations.size() + 1
   @calibrations.insert(number, Calibration { number, certificate, signed })
   number
+}
+
+// This is for a calibration that was entered wrongly, or an instrument that's found to be out of
+// tolerance. The passes that were read under it stop counting, and its failures stay.
+pub fn State.revoke(edit self, number: Int, reason: Note) {
+  if not @calibrations.has(number) or @revocations.has(number) { fail Rejection.no_calibration }
+  @revocations.insert(number, reason)
+}
+
+pub fn State.revocation_of(self, attempt: Attempt) -> Note? {
+  :reading(_, calibration) = attempt.observation else return none
+  @revocations.get(calibration.number)
 }
 
 // ## Procedures
