@@ -1,48 +1,9 @@
 // These tests run the real main on a simulated network, disk and clock.
 import tasks
-import server/scenarios { close, move_clock, power_loss, set_disk_fault, start, write_bytes }
+import server/scenarios { move_clock, set_disk_fault, write_bytes }
+import ./scenes { accept, cut_power_and_restart, send, settings, status, token_of, with_server }
 
 with scenarios
-
-const settings: List<Text> = ["--listen", "127.0.0.1:8090", "--data", "data", "--people", "people"]
-
-// Ann and Bob are engineers, Quinn and Rita are in quality, and Audrey is an auditor.
-const roles: List<(Text, Int)> = [("ann", 1), ("bob", 1), ("quinn", 2), ("rita", 2), ("audrey", 0)]
-
-fn token_of(name: Str) -> Text { "{name}-0123456789abcdef" }
-
-// Each person has a connection under their own name, and is signed in on it.
-fn with_server(scene: fn()) {
-  people_file = roles.map(((name, role)) => "{name} {role} {token_of(name)}\n").join("")
-  scenarios.run(main, settings: settings, files: [("people", people_file)], () => {
-    sign_everyone_in()
-    scene()
-  })
-}
-
-fn sign_everyone_in() {
-  for (name, _) in roles {
-    expect send(name, "SIGNIN {token_of(name)}").starts_with("OK {name} ")
-  }
-}
-
-fn cut_power_and_restart() {
-  power_loss()
-  start([])
-  reconnect()
-}
-
-fn reconnect() {
-  for (name, _) in roles { close(name) }
-
-  sign_everyone_in()
-}
-
-// Sends a request on the named connection, which stays open. Returns the reply, which is empty if
-// there wasn't one.
-fn send(connection: Str, request: Str) -> Text {
-  write_bytes(connection, "{request}\n", 10s).bytes().utf8_lossy().trim_end()
-}
 
 test "a requirement survives a power failure, and can't be reworded" {
   with_server(() => {
@@ -163,16 +124,6 @@ test "a procedure that never ends is cut off" {
     reply = write_bytes("quinn", "PROCEDURE TP-1 Flow\n{"#\n".repeat(2_000)}", 10s)
     expect reply.bytes().starts_with("ERR syntax") and reply.is_closed()
   })
-}
-
-// Returns just the last line of the reply.
-fn status(connection: Str, request: Str) -> Text {
-  send(connection, request).lines().last() else ""
-}
-
-// Sends each request, and expects it to be accepted.
-fn accept(connection: Str, requests: [Str]) {
-  for request in requests { expect status(connection, request).starts_with("OK") }
 }
 
 // Sets up a lab that has one procedure, and two each of requirements, units and flow meters.
