@@ -98,6 +98,14 @@ spec fn may_follow(earlier: Attempt, step: Int) -> Bool {
   }
 }
 
+// No step is ever skipped.
+pub proof fn earlier_steps_were_performed(run: Run, at: Size, step: Int) {
+  require at < run.attempts.size, 1 <= step <= run.attempts[at].id.step
+  claim any i in 0..=at { run.attempts[i].id.step == step }
+
+  if step < run.attempts[at].id.step { earlier_steps_were_performed(run, at - 1, step) }
+}
+
 pub fn Run.new(procedure: Procedure, unit: Id, started: Signature) -> Run {
   Run { procedure, unit, started }
 }
@@ -119,6 +127,11 @@ pub fn Run.extends(self, earlier: Run) -> Bool {
 }
 
 pub fn Run.phase(self) -> Phase {
+  // A run is complete exactly when it has got past its last step.
+  spec steps = @procedure.document.steps.size
+  claim (result is :complete)
+    == (@aborted is none and @attempts.last() is some(final) and may_follow(final, steps + 1))
+
   if @aborted is not none { return :aborted }
   last = @attempts.last() else return :perform(1)
   if last.is_failure() {
@@ -212,6 +225,16 @@ pub fn Run.enter_reading(
   signed: Signature,
   find: fn(Id) -> Calibration?,
 ) {
+  // What's recorded is what was entered.
+  claim if succeeds {
+    @attempts.size == old @attempts.size + 1
+      and @attempts.last() is some(entered)
+      and entered.id.step == step
+      and entered.performed == signed
+      and entered.observation is :reading(recorded, _)
+      and recorded == value
+  }
+
   @check_can_perform(step, signed)
   :measure(measurement) = @step(step).task else fail Rejection.wrong_kind
   if symbol != measurement.symbol { fail Rejection.wrong_unit }
