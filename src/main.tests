@@ -1,6 +1,6 @@
 // These tests run the real main on a simulated network, disk and clock.
 import tasks
-import server/scenarios { move_clock, set_disk_fault, write_bytes }
+import server/scenarios { move_clock, set_disk_fault, wait, write_bytes }
 import ./scenes { accept, cut_power_and_restart, send, settings, status, token_of, with_server }
 
 with scenarios
@@ -458,5 +458,42 @@ test "revoking a calibration doesn't take away a failure, or bring back an older
     accept("quinn", ["REVOKE 3 It drifted"])
     expect flow_status() == "failed (steps 0/1, failures 1, on other units 0)"
     expect send("ann", "USE 1 METER FM-7").starts_with("ERR uncalibrated")
+  })
+}
+
+const leak_test = "PROCEDURE TP-2 Leaks\nSTEP Look for drips\nINSPECT\nVERIFIES REQ-1\nEND"
+
+test "a requirement that two procedures verify needs both" {
+  with_lab(() => {
+    accept("quinn", [leak_test])
+    reach_reading()
+    accept("ann", ["READ 1 2 100 mL/h"])
+    expect flow_status() == "incomplete (steps 1/2, failures 0, on other units 0)"
+    accept("bob", ["START TP-2 SN-1", "CHECK 2 1 PASS"])
+    expect flow_status() == "passed (steps 2/2, failures 0, on other units 0)"
+  })
+}
+
+test "dropping a failed step from its procedure doesn't clear the failure" {
+  with_lab(() => {
+    accept("quinn", [leak_test])
+    reach_reading()
+    accept("ann", ["READ 1 2 94 mL/h", "ABORT 1 Too slow", "START TP-2 SN-1", "CHECK 2 1 PASS"])
+    accept("quinn", [flow_test.replace("REQ-1", "REQ-2"), "RETEST 1 2.1 The wrong test"])
+
+    // That pass came before the approval, so it wasn't the retest.
+    expect flow_status() == "failed (steps 1/1, failures 1, on other units 0)"
+    accept("ann", ["START TP-2 SN-1", "CHECK 3 1 PASS"])
+    expect flow_status() == "passed-on-retest (steps 1/1, failures 1, on other units 0)"
+  })
+}
+
+test "someone who is signed in may spend hours on a step, but a stranger may not linger" {
+  with_lab(() => {
+    reach_reading()
+    _ = write_bytes("stranger", "", 1s)
+    wait(7h)
+    expect write_bytes("stranger", "", 1s).is_closed()
+    expect status("ann", "READ 1 2 100 mL/h") == "OK run 1 complete"
   })
 }
