@@ -14,3 +14,20 @@
 5. Steps are performed in the written order, and after a failure nothing more is performed until someone else, from quality, has ruled on it.
 6. A requirement is reported as passed only if every step that verifies it has valid passing evidence, and every failure has been answered by an approved retest.
 7. What the server has confirmed is still there after a crash or a power failure.
+
+## Other rules
+- A reading from an expired, revoked or too coarse instrument is refused, and isn't recorded. One that was taken in time still counts after the due date.
+- An instrument has a separate calibration for each unit of measure, and the one entered last is in force. Entering a new one doesn't affect earlier readings, so a wrong one has to be revoked.
+- An uncertainty is an absolute amount. Units of measure have to match exactly, and are never converted.
+- Limits include their ends. A number is from -1e9 to 1e9 with at most 9 places, and one with more is refused. Trailing zeros aren't kept.
+- Only the engineer who started a run performs it. To hand it over, abort it and start another.
+- Every instrument is identified before the first step, and has to suit all of its slot's steps.
+- A failure counts at once, without its witness. Revoking its calibration or revising its procedure doesn't remove it.
+- A unit has one open run of a procedure at a time, and can't start another until quality has approved a retest of every failure in the last.
+- A failure is answered by evidence for the same step that was taken after the approval. If its revision has been superseded, evidence for any current step of that requirement will do. If that evidence stops counting, the requirement is `failed` again.
+- A failure of a step that verifies no requirement stops the run like any other, but isn't in the report.
+- Any change to a procedure is a new revision, and supersedes all of the old one's passes. Sending the current procedure or certificate again changes nothing.
+- Requirements and units can't be reworded or removed.
+- Commands and ids may be in either case, and ids are shown in upper case. People's names have to be in lower case, or the server won't start.
+- A connection is closed if its first line isn't a good SIGNIN, if a line or a procedure is too long, or after 8 idle hours (a minute before signing in). Its runs stay open.
+- Sizes: 2,048 bytes in a line, 1,000 in a text, 64 in an id, 2,000 lines and 200 steps in a procedure, 20 requirements in a step, and 1,000 attempts in a run. The server holds 10,000 requirements, 10,000 revisions, and 100,000 each of units, calibrations and runs.

@@ -1,3 +1,111 @@
 # Witnessed Test Procedure
 
-A TCP server that leads a verification engineer through a written bench test.
+A TCP server that leads a verification engineer through a written bench test. It judges each reading against limits narrowed by the instrument's uncertainty, demands witnesses, stops for a deviation when something fails, and reports which requirements have valid passing evidence.
+
+## Running it
+List each person's name, role and token in a file, and start the server. Role 0 is an auditor, who can only read. 1 is an engineer, and 2 is quality, who can also do what an engineer can.
+
+    stet build
+    printf '%s %s\n' "ann 1" "$(openssl rand -hex 16)" "quinn 2" "$(openssl rand -hex 16)" > people
+    tmp/main --listen 127.0.0.1:7300 --data data --people people
+
+Connect with any line client, such as `nc 127.0.0.1 7300`, and send `SIGNIN` and your token. There's no TLS, so reach it from other machines through a tunnel. Changes to the people file take a restart.
+
+## An example
+Quinn sets up the lab:
+
+    REQUIREMENT REQ-1 The flow is within 5% of its setting
+    REQUIREMENT REQ-2 The alarm is audible at 3 m
+    CALIBRATE FM-7 0.5 mL/h 2099-06-30 Certificate 1182
+    PROCEDURE TP-1 Flow accuracy
+    STEP Prime the line, and see that it has no air
+      INSPECT
+    STEP Set 100 mL/h, and read the flow
+      MEASURE METER mL/h MIN 95 MAX 105
+      VERIFIES REQ-1
+      WITNESSED
+    END
+
+Then Ann runs the test. Each reply says who should send what next, though most of those lines are left out here.
+
+    ann>   UNIT SN-1 Infusion pump, build 4
+           OK
+    ann>   START TP-1 SN-1
+           OK run 1 identify METER
+    ann>   USE 1 METER FM-7
+           OK run 1 perform 1
+    ann>   CHECK 1 1 PASS
+           - Step 2 of 2: Set 100 mL/h, and read the flow
+           - Fetch a witness before you begin.
+           - Limits: 95 to 105 mL/h. With FM-7 at +/-0.5, a pass is 95.5 to 104.5.
+           - ann: READ 1 2 <value> mL/h
+           OK run 1 perform 2
+    ann>   READ 1 2 95.2 mL/h
+           - DEVIATION: testing has stopped at 2.1 marginal: 95.2 mL/h
+           OK run 1 explain 2.1
+    ann>   EXPLAIN 1 2.1 The tube was kinked
+           OK run 1 rule 2.1
+    quinn> RETEST 1 2.1 A fault in the setup
+           OK run 1 perform 2
+    ann>   READ 1 2 99.8 mL/h
+           OK run 1 witness 2.2
+    ann>   WITNESS 1 2.2
+           ERR own_work that has to come from someone other than the run's engineer
+    quinn> WITNESS 1 2.2
+           OK run 1 complete
+    ann>   REPORT SN-1
+           - REQ-1 passed-on-retest (steps 1/1, failures 1, on other units 0): The flow is within 5% of its setting
+           - REQ-2 uncovered (steps 0/0, failures 0, on other units 0): The alarm is audible at 3 m
+           OK 1 of 2 verified
+
+## The protocol
+A request is one line of UTF-8, except for a procedure. A reply is any number of lines that begin with `- `, and then `OK …` or `ERR code message`. A write is on disk before its `OK`. An `ERR` changes nothing, except that after `ERR uncertain`, as after no reply, you should check before you send it again. An *attempt* is a step and its round, so 2.1 is the first try of step 2.
+
+| Who | Request | What it does |
+|-|-|-|
+| quality | `REQUIREMENT id text` | Registers a requirement |
+| | `PROCEDURE id title` … `END` | Releases a procedure, or its next revision |
+| | `CALIBRATE instrument uncertainty unit-of-measure YYYY-MM-DD certificate` | Enters a calibration and its due date |
+| | `REVOKE calibration reason` | Stops that calibration's passes from counting |
+| engineer | `UNIT id description` | Registers a test unit |
+| | `START procedure unit` | Starts a run of the current revision |
+| the run's engineer | `USE run slot instrument` | Identifies or replaces an instrument |
+| | `READ run step value unit-of-measure` | Enters a reading |
+| | `CHECK run step PASS` or `FAIL` | Enters an inspection |
+| | `EXPLAIN run attempt text` | Explains a failure |
+| | `ABORT run reason` | Ends a run early, as quality also may |
+| any other engineer | `WITNESS run attempt` | Confirms a pass |
+| | `DISPUTE run attempt reason` | Makes it a failure instead |
+| quality, but not the run's engineer | `RETEST run attempt reason` | Approves a retest: at once if the run is stopped there, or else in a later run |
+| | `CONTINUE run attempt reason` | Lets the run go on, with the failure standing |
+| anyone | `NEXT run` | Says what a run is waiting for |
+| | `RECORD run` | Prints its attempts, with every signature |
+| | `RUNS`, `RUNS unit` | Lists the open runs, or all of a unit's |
+| | `REPORT unit` | Gives each requirement's status |
+| | `TRACE requirement unit` | Shows the steps that still need evidence, and the attempts behind that status |
+| | `REQUIREMENTS`, `UNITS`, `INSTRUMENTS`, `PROCEDURES`, `SHOW procedure [revision]` | Lists what's registered |
+
+In a procedure, each `STEP` has either `INSPECT`, or `MEASURE slot unit-of-measure` with a `MIN`, a `MAX` or both. A *slot* is the procedure's name for an instrument. `VERIFIES` and `WITNESSED` are optional, and a line that begins with `#` is a comment.
+
+*Evidence* is a pass in a complete run of the procedure's current revision, witnessed if its step asks for that, whose calibration hasn't been revoked.
+
+| Status | Meaning |
+|-|-|
+| `passed` | Every step that verifies it has evidence, and none has failed on this unit |
+| `passed-on-retest` | Every step has evidence, and each failure is answered by evidence from an approved retest |
+| `failed` | A failure hasn't been answered that way |
+| `incomplete` | Some step has no evidence yet |
+| `uncovered` | No current procedure verifies it |
+
+## What's proved
+- A reading passes exactly when it's within the limits even if the instrument is off by its whole uncertainty, in exact decimals.
+- No run holds a reading whose time is past the due date of the calibration recorded with it.
+- A run's engineer performs all of its steps, and is never its witness or the one who rules on its failures.
+- Steps go in order and none is skipped. A run goes on from a witnessed pass only once it's confirmed, and from a failure only once it's explained and ruled on.
+- Nothing that can be done to a run changes or removes an attempt or a signature, or turns a failure into anything else.
+- An attempt is evidence exactly as defined above, given whether its revision is current and its calibration revoked.
+- Given a requirement's steps, evidence and failures, it's verified exactly when it has steps, all of them have evidence and every failure is answered. One that has failed is never plain `passed`.
+
+That no stored run is replaced by one that says less, and that nothing registered is changed, is checked on every write.
+
+The rest is only tested, much of it against a separate model. That includes finding an instrument's current calibration, gathering a requirement's steps, evidence and failures, refusing a new run after an unapproved failure, sign-in and roles, reading requests, the wording of replies, and surviving crashes. The server trusts its clock, and that each token is used by just its owner.
