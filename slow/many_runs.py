@@ -1,5 +1,8 @@
 #!/usr/bin/env python3
-"""Fills the server to its limit of 100,000 runs. Run it in an empty folder, with PROGRAM and PORT set."""
+"""Fills the server to its limit of 100,000 runs.
+
+Run it in an empty folder, with PROGRAM and PORT set.
+"""
 import os
 import sys
 from concurrent.futures import ThreadPoolExecutor

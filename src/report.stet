@@ -48,7 +48,8 @@ fn summary(state: State, id: Id, entry: Entry, status: Status) -> Text {
   requirement = state.requirements.get(id) else panic("entries are made from this table")
   Case { places, failures, .. } = entry.case
   "{id} {status.label} (steps {entry.case.latest_passes().size}/{places.size}, "
-    + "failures {failures.size}, on other units {entry.failures_on_other_units}): {requirement.text}"
+    + "failures {failures.size}, on other units {entry.failures_on_other_units}): "
+    + requirement.text
 }
 
 // Lists the run's attempts that bear on the requirement. On another unit, only a failure does.

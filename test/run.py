@@ -1,5 +1,5 @@
 #!/usr/bin/env python3
-"""Checks on real sockets that a confirmed write survives a kill, and that the server stops cleanly."""
+"""Checks that a confirmed write survives a kill, and that the built server stops cleanly."""
 import sys
 
 sys.dont_write_bytecode = True
