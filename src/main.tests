@@ -189,6 +189,53 @@ test "an instrument that runs out during a run has to be replaced or calibrated"
   })
 }
 
+// The outlet's meter takes two readings, and the second needs the finer instrument.
+const two_slot_test = """
+  PROCEDURE TP-1 Flow through the pump
+  STEP Read the flow at the inlet
+    MEASURE INLET mL/h MIN 95 MAX 105
+  STEP Read the flow at the outlet
+    MEASURE OUTLET mL/h MIN 95 MAX 105
+    VERIFIES REQ-1
+  STEP Set 10 mL/h, and read it again
+    MEASURE OUTLET mL/h MIN 9 MAX 11
+  END
+  """
+
+test "each reading is judged and recorded under the instrument in its own step's slot" {
+  with_lab(procedure: two_slot_test, () => {
+    accept("ann", ["START TP-1 SN-1"])
+    expect status("ann", "USE 1 INLET FM-8") == "OK run 1 identify OUTLET"
+    expect send("ann", "READ 1 1 100 mL/h").starts_with("ERR no_instrument")
+    accept("ann", ["USE 1 OUTLET FM-7"])
+    expect send("ann", "READ 1 1 100 mL/h").contains("With FM-7 at +/-0.5, a pass is 95.5 to")
+
+    // With the inlet's FM-8, this would be marginal.
+    expect send("ann", "READ 1 2 104 mL/h").starts_with("- 2.1 passed")
+    used = send("ann", "RECORD 1").lines().filter_map(line => line.cut_text(" with ").1)
+    expect used.map(line => line.cut(' ').0) == ["FM-8", "FM-7"]
+  })
+}
+
+test "an expired instrument can't borrow the calibration of the one in another slot" {
+  with_lab(procedure: two_slot_test, () => {
+    accept("ann", ["START TP-1 SN-1", "USE 1 INLET FM-8", "USE 1 OUTLET FM-7"])
+    move_clock(15h)
+    accept("ann", ["READ 1 1 100 mL/h"])
+    expect send("ann", "READ 1 2 100 mL/h").starts_with("ERR expired")
+  })
+}
+
+test "an instrument has to suit every step of its slot, and no other" {
+  second_use = each("mL/h MIN 9 MAX 11", "mL/min MIN 0")
+  with_lab(procedure: two_slot_test.replace("mL/h MIN 9 MAX 11", second_use), () => {
+    accept("ann", ["START TP-1 SN-1", "USE 1 INLET FM-8"])
+    code = if second_use.starts_with("mL/h") { "too_coarse" } else { "uncalibrated" }
+    expect send("ann", "USE 1 OUTLET FM-8").starts_with("ERR {code}")
+    expect status("ann", "NEXT 1") == "OK run 1 identify OUTLET"
+  })
+}
+
 test "a run needs a known procedure and unit, and is aborted by its engineer or by quality" {
   with_lab(() => {
     expect send("ann", "START TP-9 SN-1").starts_with("ERR no_procedure")

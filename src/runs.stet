@@ -166,12 +166,26 @@ pub fn Run.empty_slot(self) -> Id? {
   (try @procedure.measurements().first_where(each => not @instruments.has(each.slot))).slot
 }
 
+// An instrument suits a measurement if it's calibrated in that unit of measure, isn't past its due
+// date, and is fine enough that some reading could pass.
+spec fn suits(current: Calibration?, measurement: Measurement, now: Moment) -> Bool {
+  current is some(calibration)
+    and calibration.certificate.symbol == measurement.symbol
+    and time.date(now) <= calibration.certificate.due
+    and if measurement.limits.low is some(low) and measurement.limits.high is some(high) {
+      low + calibration.certificate.uncertainty <= high - calibration.certificate.uncertainty
+    }
+}
+
 // Returns an instrument's current calibration, if that lets it make this measurement now.
 pub fn fit_calibration(
   current: Calibration?,
   measurement: Measurement,
   now: Moment,
 ) -> Calibration {
+  claim succeeds == suits(current, measurement, now)
+  claim if succeeds { current == result }
+
   calibration = current else fail Rejection.uncalibrated
   certificate = calibration.certificate
   if certificate.symbol != measurement.symbol { fail Rejection.uncalibrated }
@@ -188,6 +202,21 @@ pub fn Run.use_instrument(
   signed: Signature,
   find: fn(Symbol) -> Calibration?,
 ) {
+  // The instrument suits every step that uses its slot.
+  claim if succeeds {
+    every step in @procedure.document.steps {
+      if step.task is :measure(measurement) and measurement.slot == slot {
+        suits(find(measurement.symbol), measurement, signed.at)
+      }
+    }
+  }
+
+  // It goes in that slot, and in no other.
+  claim if succeeds { @instruments.get(slot) == instrument }
+  claim every other: Id {
+    other == slot or @instruments.get(other) == (old @instruments).get(other)
+  }
+
   @check_engineer(signed)
   if not @is_open() { fail Rejection.ended }
   measurements = @procedure.measurements().filter(measurement => measurement.slot == slot)
@@ -235,6 +264,16 @@ pub fn Run.enter_reading(
       and recorded == value
   }
 
+  // It's recorded under the calibration of the instrument that's in this step's own slot.
+  claim if succeeds {
+    @procedure.step(step) is some(written)
+      and written.task is :measure(measurement)
+      and measurement.symbol == symbol
+      and @instruments.get(measurement.slot) is some(instrument)
+      and @attempts.last()?.observation is some(:reading(_, calibration))
+      and find(instrument) == calibration
+  }
+
   @check_can_perform(step, signed)
   :measure(measurement) = @step(step).task else fail Rejection.wrong_kind
   if symbol != measurement.symbol { fail Rejection.wrong_unit }
@@ -246,6 +285,14 @@ pub fn Run.enter_reading(
 }
 
 pub fn Run.enter_inspection(edit self, step: Int, is_good: Bool, signed: Signature) {
+  claim if succeeds {
+    @attempts.size == old @attempts.size + 1
+      and @attempts.last() is some(entered)
+      and entered.id.step == step
+      and entered.performed == signed
+      and entered.observation == :inspection(is_good)
+  }
+
   @check_can_perform(step, signed)
   if @step(step).task is not :inspect { fail Rejection.wrong_kind }
 
