@@ -33,12 +33,29 @@ pub data Attempt {
 }
 
 // A failure counts without waiting for a witness.
-pub fn Attempt.is_failure(self) -> Bool { @verdict is not :passed or @witness is :disputed(_) }
+pub fn Attempt.is_failure(self) -> Bool {
+  claim result == (@verdict is :marginal | :failed or @witness is :disputed(_))
+
+  @verdict is not :passed or @witness is :disputed(_)
+}
 
 pub fn Attempt.lacks_retest_approval(self) -> Bool { @is_failure() and @retest is none }
 
+// Whether taking off the signatures that `earlier` was still missing leaves exactly `earlier`. It
+// compares whole attempts, so it covers a field that it doesn't name.
+pub spec fn Attempt.preserves(self, earlier: Attempt) -> Bool {
+  var undone = self
+  if earlier.witness is :awaited { undone.witness = :awaited }
+  if earlier.explanation is none { undone.explanation = none }
+  if earlier.continued is none { undone.continued = none }
+  if earlier.retest is none { undone.retest = none }
+  undone == earlier
+}
+
 // Whether this is `earlier`, with nothing changed except for signatures that it was still missing.
 pub fn Attempt.extends(self, earlier: Attempt) -> Bool {
+  claim result == @preserves(earlier)
+
   @id == earlier.id
     and @observation == earlier.observation
     and @verdict == earlier.verdict

@@ -53,7 +53,7 @@ pub type Run {
   claim if @attempts.size > 0 { @attempts[0].id.step == 1 }
   claim every i in 1..@attempts.size { may_follow(@attempts[i - 1], @attempts[i].id.step) }
   // A record is only ever added to, so whatever happens next, a failure stays a failure.
-  claim every method { @extends(old self) }
+  claim every method { @preserves(old self) }
   claim every method {
     every i, before in old @attempts {
       if before.is_failure() { i < @attempts.size and @attempts[i].is_failure() }
@@ -116,8 +116,20 @@ pub fn Run.heading(self) -> Text {
   "{@procedure.name()} on {@unit}, started {@started.text()}: {@procedure.document.title}"
 }
 
+// The claims go by this, and the check on each write goes by `extends`. They're kept apart so that
+// one slip can't weaken both.
+pub spec fn Run.preserves(self, earlier: Run) -> Bool {
+  (@procedure, @unit, @started) == (earlier.procedure, earlier.unit, earlier.started)
+    and (if earlier.aborted is some(reason) { @aborted == reason })
+    and every i in 0..earlier.attempts.size {
+      i < @attempts.size and @attempts[i].preserves(earlier.attempts[i])
+    }
+}
+
 // Whether this run has all that `earlier` had recorded.
 pub fn Run.extends(self, earlier: Run) -> Bool {
+  claim result == @preserves(earlier)
+
   @procedure == earlier.procedure
     and @unit == earlier.unit
     and @started == earlier.started
