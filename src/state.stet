@@ -57,15 +57,44 @@ pub State is saved_state.Stored {
       and after.calibrations.all_old_rows(before.calibrations, _ => false)
       and after.revocations.all_old_rows(before.revocations, _ => false)
       and after.procedures.all_old_rows(before.procedures, _ => false)
-    tx.guard_rule("what was registered is never changed or removed", is_fixed)
+    kept_fixed = tx.keeps_rule("what was registered is never changed or removed", is_fixed)
+    proved require kept_fixed
 
     only_grows = after.runs.all_changes(before.runs, (_, old_run, new_run) => {
       earlier = old_run else return true
       new_run is some(later) and later.extends(earlier)
     })
 
-    tx.guard_rule("a run's record is only ever added to", only_grows)
+    kept_growing = tx.keeps_rule("a run's record is only ever added to", only_grows)
+    proved require kept_growing
+
+    // This doesn't rest on the checks above, so it still holds if one of them is weakened.
+    if not tx.skips_proof {
+      proved require after.preserves(before)
+    }
   }
+}
+
+// Whether everything that `earlier` had recorded is still here, as it was.
+spec fn State.preserves(self, earlier: State) -> Bool {
+  (every id: Id {
+    if earlier.requirements.row(id) is some(was) { @requirements.row(id) == was }
+  })
+    and (every id: Id {
+      if earlier.units.row(id) is some(was) { @units.row(id) == was }
+    })
+    and (every n: Int {
+      if earlier.calibrations.row(n) is some(was) { @calibrations.row(n) == was }
+    })
+    and (every n: Int {
+      if earlier.revocations.row(n) is some(was) { @revocations.row(n) == was }
+    })
+    and (every key: (Id, Int) {
+      if earlier.procedures.row(key) is some(was) { @procedures.row(key) == was }
+    })
+    and (every n: Int {
+      if earlier.runs.row(n) is some(was) { @runs.row(n) is some(run) and run.preserves(was) }
+    })
 }
 
 pub fn State.sign(edit self, by: Name, at: Moment) -> Signature {
