@@ -72,6 +72,20 @@ pub State is saved_state.Stored {
     if not tx.skips_proof {
       proved require after.preserves(before)
     }
+
+    // A Run's own claims compare a reading's time with the calibration that's recorded beside it.
+    // This makes sure that those are the real time and the real calibration.
+    is_genuine = after.runs.all_changes(before.runs, (_, old_run, new_run) => {
+      run = new_run else return true
+      every at in (old_run?.attempts.size else 0)..run.attempts.size {
+        run.attempts[at].performed.at == tx.now
+          and before.has_own_calibration(run, run.attempts[at])
+      }
+    })
+
+    kept_genuine =
+      tx.keeps_rule("a new reading has the time and its instrument's calibration", is_genuine)
+    proved require kept_genuine
   }
 }
 
@@ -116,12 +130,44 @@ pub fn State.add_unit(edit self, id: Id, description: Prose, signed: Signature) 
 
 // ## Calibrations
 
+spec fn State.is_calibration_of(self, number: Int, instrument: Id, symbol: Symbol) -> Bool {
+  @calibrations.row(number) is some(calibration)
+    and calibration.certificate.instrument == instrument
+    and calibration.certificate.symbol == symbol
+}
+
 // The one that was entered last is the one in force, whatever its due date. If it's revoked,
 // the one before it doesn't come back.
+spec fn State.is_in_force(self, number: Int, instrument: Id, symbol: Symbol) -> Bool {
+  @is_calibration_of(number, instrument, symbol)
+    and @revocations.row(number) is none
+    and every other: Int {
+      if @is_calibration_of(other, instrument, symbol) { other <= number }
+    }
+}
+
 pub fn State.current_calibration(self, instrument: Id, symbol: Symbol) -> Calibration? {
+  claim if result is some(found) {
+    any number: Int {
+      @is_in_force(number, instrument, symbol) and @calibrations.row(number) == found
+    }
+  }
+
+  claim every number: Int {
+    if @is_in_force(number, instrument, symbol) { result == @calibrations.row(number) }
+  }
+
   var history = @calibrations.all_with_key(it => it.by_instrument, (instrument, symbol)).reversed()
   latest = try history.next()
   if @revocations.has(latest.key()) { none } else { latest.value() }
+}
+
+// Whether a reading is under the current calibration of the instrument in its step's slot.
+fn State.has_own_calibration(self, run: Run, attempt: Attempt) -> Bool {
+  :reading(_, calibration) = attempt.observation else return true
+  run.procedure.step(attempt.id.step)?.task is some(:measure(measurement))
+    and run.instruments.get(measurement.slot) is some(instrument)
+    and @current_calibration(instrument, measurement.symbol) == calibration
 }
 
 // Returns the calibration's number. Entering the current certificate again changes nothing.

@@ -1,7 +1,8 @@
 // These tests break each rule in `State.rules` on purpose, which the commands never do.
 import time
 import ./attempts { AttemptId }
-import ./procedures { Step }
+import ./limits { Limits }
+import ./procedures { Measurement, Step }
 
 const signed = Signature { number: 1, by: "ann", at: Moment.epoch() }
 const note = Note { text: "A reason", signed }
@@ -24,7 +25,10 @@ fn is_allowed(make_edit: fn(edit State) fails Rejection) -> Bool {
   before.revoke(before.calibrate(certificate, signed), note)
   _ = before.release(Document { id: "TP-1", title: "Leaks", steps: [step] }, signed)
   before.save_run(before.start_run("TP-1", "SN-1", signed), explained_run(before, "A drip"))
+  allows(before, make_edit)
+}
 
+fn allows(before: State, make_edit: fn(edit State) fails Rejection) -> Bool {
   var after = copy before, tx = saved_state.fake_tx("", Moment.epoch())
   make_edit(edit after)
   saved_state.run_rules(before, after, edit tx)
@@ -75,4 +79,31 @@ test "a calibration can't be changed or removed, and nor can its revocation" {
   expect not is_allowed(state => state.calibrations.remove(1))
   expect not is_allowed(state => state.revocations.put(1, Note { text: "Another", signed }))
   expect not is_allowed(state => state.revocations.remove(1))
+}
+
+// Returns whether the rules let a run with FM-7 in its slot record a reading under that
+// calibration. Calibration 1 is FM-7's old one, 2 is its current one, and 3 is FM-8's.
+fn allows_reading(calibration: Int, at: Moment = Moment.epoch(), is_revoked: Bool = false) -> Bool {
+  var before = State {}
+  flow = Measurement { slot: "METER", symbol: "mL/h", limits: Limits { low: 95, high: 105 } }
+  step = Step { instruction: "Read", task: :measure(flow), verifies: [], is_witnessed: false }
+  before.add_unit("SN-1", "Pump", signed)
+  _ = before.release(Document { id: "TP-1", title: "Flow", steps: [step] }, signed)
+  _ = before.calibrate(certificate, signed)
+  _ = before.calibrate(Certificate { ..certificate, reference: "C-71" }, signed)
+  _ = before.calibrate(Certificate { ..certificate, instrument: "FM-8" }, signed)
+  if is_revoked { before.revoke(calibration, note) }
+
+  var run = before.run(before.start_run("TP-1", "SN-1", signed))
+  used = before.calibrations.get(calibration)
+  run.use_instrument("METER", "FM-7", signed, _ => used)
+  run.enter_reading(1, 100, "mL/h", Signature { ..signed, at }, _ => used)
+  allows(before, state => state.save_run(1, run))
+}
+
+test "a reading can't be backdated, or saved under any calibration but the one in force" {
+  expect allows_reading(2)
+  expect not allows_reading(2, at: Moment.epoch() - 1ms)
+  expect not allows_reading(2, is_revoked: true)
+  expect not allows_reading(each(1, 3))
 }
