@@ -1,12 +1,27 @@
 // The requests that write. Each edits a draft of the State, which is discarded if it's rejected.
 import ./guidance
 import ./people { may, Person }
-import ./protocol { Action, Command, Reply }
+import ./protocol { Action, Command, Reply, Request }
 import ./rejection { Rejection }
+import ./runs { Run }
 import ./signatures { Note, Signature }
 import ./state { State }
 
 pub fn perform(edit state: State, command: Command, person: Person, now: Moment) -> Reply {
+  proved require may(person.role, Request.command(command).duty())
+  proved require person.role is not :auditor
+
+  // Only quality sets up the lab, or rules on a failure.
+  claim if person.role is not :quality { has_same_setup(state, old state) }
+  claim if person.role is not :quality { has_same_rulings(state, old state) }
+
+  // What's done to a run is saved as it was sent, in the sender's name, under the next number.
+  claim state.signatures == old state.signatures + 1
+  claim if succeeds and command is :on_run(number, action) {
+    signature = Signature { number: state.signatures, by: person.name, at: now }
+    state.runs.row(number) is some(run) and records(run, action, signature)
+  }
+
   signed = state.sign(person.name, now)
   match command {
     :add_requirement(id, text) => {
@@ -36,6 +51,46 @@ pub fn perform(edit state: State, command: Command, person: Person, now: Moment)
   }
 }
 
+spec fn has_same_setup(state: State, earlier: State) -> Bool {
+  identical(state.requirements, earlier.requirements)
+    and identical(state.procedures, earlier.procedures)
+    and identical(state.calibrations, earlier.calibrations)
+    and identical(state.revocations, earlier.revocations)
+}
+
+spec fn has_same_rulings(state: State, earlier: State) -> Bool {
+  every number: Int {
+    if state.runs.row(number) is some(run) {
+      every at, attempt in run.attempts {
+        before = earlier.runs.row(number)?.attempts.get(at)
+        attempt.continued == before?.continued and attempt.retest == before?.retest
+      }
+    }
+  }
+}
+
+spec fn records(run: Run, action: Action, signed: Signature) -> Bool {
+  match action {
+    :use(slot, instrument) => run.instruments.get(slot) == instrument
+    :read(step, value, symbol) => run.attempts.last() is some(last)
+      and (last.id.step, last.performed) == (step, signed)
+      and last.observation is :reading(recorded, calibration)
+      and (recorded, calibration.certificate.symbol) == (value, symbol)
+    :check(step, is_good) => run.attempts.last() is some(last)
+      and (last.id.step, last.performed) == (step, signed)
+      and last.observation == :inspection(is_good)
+    :confirm(id) => run.attempts.any(it => it.id == id and it.witness == :confirmed(signed))
+    :dispute(id, text) =>
+      run.attempts.any(it => it.id == id and it.witness == :disputed(Note { text, signed }))
+    :explain(id, text) =>
+      run.attempts.any(it => it.id == id and it.explanation == Note { text, signed })
+    :retest(id, text) => run.attempts.any(it => it.id == id and it.retest == Note { text, signed })
+    :continue_past(id, text) =>
+      run.attempts.any(it => it.id == id and it.continued == Note { text, signed })
+    :abort(text) => run.aborted == Note { text, signed }
+  }
+}
+
 // Returns the lines that tell the client what was recorded.
 fn act(
   edit state: State,
@@ -44,6 +99,12 @@ fn act(
   person: Person,
   signed: Signature,
 ) -> List<Text> {
+  claim if succeeds {
+    state.runs.row(number) is some(saved) and records(saved, action, signed)
+  }
+
+  claim if action is not :retest(_, _) | :continue_past(_, _) { has_same_rulings(state, old state) }
+
   var run = state.run(number)
   match action {
     :use(slot, instrument) => run.use_instrument(

@@ -55,6 +55,39 @@ test "only quality may add a requirement" {
   })
 }
 
+test "each request that writes is refused to every role below the one it needs" {
+  for_quality = [
+    "REQUIREMENT REQ-1 Flow",
+    "CALIBRATE FM-7 1 V 2028-01-01 C-1",
+    "REVOKE 1 Why",
+    flow_test,
+    "RETEST 1 1.1 Why",
+    "CONTINUE 1 1.1 Why",
+  ]
+  for_engineers = [
+    "UNIT SN-1 Pump", "START TP-1 SN-1", "USE 1 METER FM-7", "READ 1 1 1 V", "CHECK 1 1 PASS",
+    "WITNESS 1 1.1", "DISPUTE 1 1.1 Why", "EXPLAIN 1 1.1 Why", "ABORT 1 Why",
+  ]
+  with_server(() => {
+    for name in ["audrey", "ann", "quinn"] {
+      for request in for_quality {
+        expect send(name, request).starts_with("ERR forbidden") == (name != "quinn")
+      }
+
+      for request in for_engineers {
+        expect send(name, request).starts_with("ERR forbidden") == (name == "audrey")
+      }
+    }
+  })
+}
+
+test "the server won't start if two people have one token" {
+  people_file = "ann 1 {token_of("ann")}\nbob 1 {token_of("ann")}\n"
+  scenarios.run(main, autostart: false, files: [("people", people_file)], () => {
+    expect scenarios.run_command(settings.join(" ")).exit_code == 2
+  })
+}
+
 test "the server won't start if a person's name or role is in doubt" {
   line = each("Ann 1", "bob 3", "ann 2")
   people_file = "ann 1 {token_of("ann")}\n{line} {token_of("other")}\n"

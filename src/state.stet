@@ -35,7 +35,7 @@ RunIndexes is store.Indexes<Int, Run> {
 }
 
 pub type State {
-  signatures: Int = 0,
+  pub readonly signatures: Int = 0,
   pub readonly requirements: store.Table<Id, Requirement> = store.Table(),
   pub readonly units: store.Table<Id, Unit> = store.Table(),
   pub readonly calibrations: store.Table<Int, Calibration, store.InMemory, CalibrationIndexes> =
