@@ -22,6 +22,8 @@ pub fn perform(edit state: State, command: Command, person: Person, now: Moment)
     state.runs.row(number) is some(run) and records(run, action, signature)
   }
 
+  claim if (old state).is_in_order() { state.is_in_order() }
+
   signed = state.sign(person.name, now)
   match command {
     :add_requirement(id, text) => {
@@ -104,6 +106,7 @@ fn act(
   }
 
   claim if action is not :retest(_, _) | :continue_past(_, _) { has_same_rulings(state, old state) }
+  claim if (old state).is_in_order() { state.is_in_order() }
 
   var run = state.run(number)
   match action {

@@ -372,6 +372,18 @@ test "a new run is no way around a failure, even under a new revision" {
   })
 }
 
+test "only the unit's own latest run of that procedure holds up a new one" {
+  with_lab(() => {
+    accept("quinn", ["UNIT SN-10 Pump", flow_test.replace("TP-1", "TP-10")])
+    accept("ann", ["START TP-1 SN-1", "ABORT 1 Not today", "START TP-1 SN-1", "USE 2 METER FM-7"])
+    accept("ann", ["CHECK 2 1 FAIL", "ABORT 2 Air", "START TP-10 SN-1", "START TP-1 SN-10"])
+    accept("ann", ["ABORT 3 Not today", "ABORT 4 Not today"])
+    expect send("ann", "START TP-1 SN-1").starts_with("ERR unapproved")
+    expect send("ann", "RUNS SN-1").count("- run") == 3
+    expect send("ann", "SHOW TP-1").ends_with("OK revision 1")
+  })
+}
+
 // Replaces each time in a reply with "T".
 fn without_times(reply: Str) -> Text {
   var text = ""

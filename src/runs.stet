@@ -138,11 +138,14 @@ pub fn Run.extends(self, earlier: Run) -> Bool {
     and every i, before in earlier.attempts { @attempts[i].extends(before) }
 }
 
+// A run is complete exactly when it has got past its last step.
+pub spec fn Run.is_complete(self) -> Bool {
+  steps = @procedure.document.steps.size
+  @aborted is none and @attempts.last() is some(final) and may_follow(final, steps + 1)
+}
+
 pub fn Run.phase(self) -> Phase {
-  // A run is complete exactly when it has got past its last step.
-  spec steps = @procedure.document.steps.size
-  claim (result is :complete)
-    == (@aborted is none and @attempts.last() is some(final) and may_follow(final, steps + 1))
+  claim (result is :complete) == @is_complete()
 
   if @aborted is not none { return :aborted }
   last = @attempts.last() else return :perform(1)

@@ -1,4 +1,6 @@
 // The stored records, and the rules that every change to them has to follow.
+part state_specs
+
 import server/saved_state
 import server/store
 import ./attempts { Attempt }
@@ -68,11 +70,6 @@ pub State is saved_state.Stored {
     kept_growing = tx.keeps_rule("a run's record is only ever added to", only_grows)
     proved require kept_growing
 
-    // This doesn't rest on the checks above, so it still holds if one of them is weakened.
-    if not tx.skips_proof {
-      proved require after.preserves(before)
-    }
-
     // A Run's own claims compare a reading's time with the calibration that's recorded beside it.
     // This makes sure that those are the real time and the real calibration.
     is_genuine = after.runs.all_changes(before.runs, (_, old_run, new_run) => {
@@ -86,29 +83,13 @@ pub State is saved_state.Stored {
     kept_genuine =
       tx.keeps_rule("a new reading has the time and its instrument's calibration", is_genuine)
     proved require kept_genuine
-  }
-}
 
-// Whether everything that `earlier` had recorded is still here, as it was.
-spec fn State.preserves(self, earlier: State) -> Bool {
-  (every id: Id {
-    if earlier.requirements.row(id) is some(was) { @requirements.row(id) == was }
-  })
-    and (every id: Id {
-      if earlier.units.row(id) is some(was) { @units.row(id) == was }
-    })
-    and (every n: Int {
-      if earlier.calibrations.row(n) is some(was) { @calibrations.row(n) == was }
-    })
-    and (every n: Int {
-      if earlier.revocations.row(n) is some(was) { @revocations.row(n) == was }
-    })
-    and (every key: (Id, Int) {
-      if earlier.procedures.row(key) is some(was) { @procedures.row(key) == was }
-    })
-    and (every n: Int {
-      if earlier.runs.row(n) is some(was) { @runs.row(n) is some(run) and run.preserves(was) }
-    })
+    // These don't rest on the checks above, so they still hold if one of those is weakened.
+    if not tx.skips_proof {
+      proved require after.preserves(before)
+      proved require if before.is_in_order() { after.is_in_order() }
+    }
+  }
 }
 
 pub fn State.sign(edit self, by: Name, at: Moment) -> Signature {
@@ -219,6 +200,8 @@ pub fn State.procedure(self, id: Id, revision: Int? = none) -> Procedure {
 // Returns the revision. Sending the current text again changes nothing, since a new revision would
 // supersede its evidence.
 pub fn State.release(edit self, document: Document, signed: Signature) -> Int {
+  claim if (old self).is_in_order() { @is_in_order() }
+
   for step in document.steps {
     if not step.verifies.all(id => @requirements.has(id)) { fail Rejection.no_requirement }
   }
@@ -247,6 +230,16 @@ pub fn State.run_numbers_of(self, unit: Id) -> List<Int> {
 }
 
 fn State.latest_run(self, procedure: Id, unit: Id) -> Run? {
+  claim every number: Int {
+    if @is_run_of(number, procedure, unit) { result is not none }
+  }
+
+  claim if result is some(run) {
+    any number: Int {
+      @is_latest_run(number, procedure, unit) and @runs.row(number) == run
+    }
+  }
+
   var history = @runs.all_with_key(it => it.by_unit_and_procedure, (unit, procedure)).reversed()
   (try history.next()).value()
 }
@@ -255,6 +248,14 @@ fn State.latest_run(self, procedure: Id, unit: Id) -> Run? {
 // can't be used to get around a deviation in the first. Only the latest needs checking, since it
 // couldn't have started unless those before it were settled.
 pub fn State.start_run(edit self, id: Id, unit: Id, signed: Signature) -> Int {
+  claim if (old self).is_in_order() { @is_in_order() }
+  claim if succeeds {
+    @runs.row(result) is some(run)
+      and @procedures.row((id, @procedures.count_in(:under(id)))) == run.procedure
+      and (run.unit, run.started) == (unit, signed)
+      and run.attempts.is_empty()
+  }
+
   procedure = @procedure(id)
   if not @units.has(unit) { fail Rejection.no_unit }
   if @latest_run(id, unit) is some(earlier) {
