@@ -23,7 +23,7 @@ pub fn standing(run: Run, at: Size, is_current: Bool, is_revoked: Bool) -> Stand
   claim (result is :evidence)
     == (is_current
       and not is_revoked
-      and run.phase() is :complete
+      and run.is_complete()
       and run.procedure.step(attempt.id.step) is some(step)
       and is_sound_pass(attempt, step))
 
@@ -38,7 +38,7 @@ pub fn standing(run: Run, at: Size, is_current: Bool, is_revoked: Bool) -> Stand
 }
 
 // This goes by what was observed and who signed, and not by the verdict that was stored.
-spec fn is_sound_pass(attempt: Attempt, step: Step) -> Bool {
+pub spec fn is_sound_pass(attempt: Attempt, step: Step) -> Bool {
   is_good = match attempt.observation {
     :inspection(was_good) => step.task is :inspect and was_good
     :reading(value, calibration) => step.task is :measure(measurement)
@@ -64,6 +64,27 @@ pub data Failure { place: Place, retest_approved: Int? }
 // `places` are the steps of current revisions that verify the requirement. `passes` has only
 // evidence, and `failures` has those from every revision.
 pub data Case { places: Set<Place> = Set(), passes: List<Pass> = [], failures: List<Failure> = [] }
+
+// One thing that a Case holds.
+pub type Fact = place(Place) | pass(Pass) | failure(Failure)
+
+pub spec fn Case.has(self, fact: Fact) -> Bool {
+  match fact {
+    :place(place) => @places.has(place)
+    :pass(pass) => @passes.has(pass)
+    :failure(failure) => @failures.has(failure)
+  }
+}
+
+pub fn Case.add(edit self, fact: Fact) {
+  claim every other: Fact { @has(other) == (other == fact or (old self).has(other)) }
+
+  match fact {
+    :place(place) => _ = @places.add(place)
+    :pass(pass) => @passes.push(pass)
+    :failure(failure) => @failures.push(failure)
+  }
+}
 
 pub table Status   | is_verified: Bool | label: Str {
   passed           | true              | "passed"

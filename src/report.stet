@@ -1,5 +1,8 @@
 // Traces the results on a test unit back to requirements.
-import ./evidence { Case, Failure, Pass, Place, Standing, Status }
+part report_specs
+
+import ./attempts { Attempt }
+import ./evidence { Case, Fact, Failure, Pass, Place, Standing, Status }
 import ./procedures { Procedure }
 import ./protocol { Reply }
 import ./records
@@ -80,19 +83,73 @@ fn standing_of(state: State, run: Run, at: Size) -> Standing {
 
 // Returns an entry for each requirement, in the order of their ids.
 fn gather(state: State, unit: Id) -> Map<Id, Entry> {
-  if not state.units.has(unit) { fail Rejection.no_unit }
-  var entries = Map<Id, Entry>()
-  for id in state.requirements.all().keys() { entries[id] = Entry {} }
+  claim succeeds == (state.units.row(unit) is not none)
+  claim if succeeds {
+    every id: Id { result.has(id) == (state.requirements.row(id) is not none) }
+  }
 
-  for procedure in state.current_procedures() {
-    for index, step in procedure.document.steps {
-      for id in step.verifies {
-        _ = entry_for(edit entries, id).case.places.add(place_of(procedure, index + 1))
+  // A requirement's case has all that the records say of it on this unit, and nothing else.
+  claim if succeeds {
+    every id: Id {
+      every fact: Fact {
+        lists(result, id, fact) == is_on_record(state, unit, id, fact)
       }
     }
   }
 
+  if not state.units.has(unit) { fail Rejection.no_unit }
+  var entries = blank_entries(state)
+  add_places(edit entries, state.current_procedures())
+  add_runs(edit entries, state, unit)
+  entries
+}
+
+fn blank_entries(state: State) -> Map<Id, Entry> {
+  claim every id: Id { result.has(id) == (state.requirements.row(id) is not none) }
+  claim every _, entry in result { identical(entry, Entry {}) }
+
+  var entries = Map<Id, Entry>()
+  for id in state.requirements.all().keys() { entries[id] = Entry {} }
+
+  entries
+}
+
+fn add_places(edit entries: Map<Id, Entry>, procedures: [Procedure]) {
+  claim gains(entries, old entries, (id, fact) => procedures.any(it => asks_for(it, id, fact)))
+
+  for done, procedure in procedures {
+    invariant gains(
+      entries,
+      old entries,
+      (id, fact) => procedures[..done].any(it => asks_for(it, id, fact)),
+    )
+
+    add_steps(edit entries, procedure)
+  }
+}
+
+fn add_steps(edit entries: Map<Id, Entry>, procedure: Procedure) {
+  claim gains(entries, old entries, (id, fact) => asks_for(procedure, id, fact))
+
+  for index, step in procedure.document.steps {
+    invariant gains(entries, old entries, (id, fact) => {
+      asks_for(procedure, id, fact) and fact is :place(place) and place.step <= index
+    })
+
+    add_fact(edit entries, step.verifies, :place(place_of(procedure, index + 1)))
+  }
+}
+
+fn add_runs(edit entries: Map<Id, Entry>, state: State, unit: Id) {
+  claim gains(entries, old entries, (id, fact) => any number: Int {
+    run_shows(state, number, unit, id, fact)
+  })
+
   for row in state.runs.all() {
+    invariant gains(entries, old entries, (id, fact) => any number: Int {
+      not _rest.rows_left().has(number) and run_shows(state, number, unit, id, fact)
+    })
+
     run = row.value()
     if run.unit == unit {
       add_results(edit entries, state, run)
@@ -100,27 +157,61 @@ fn gather(state: State, unit: Id) -> Map<Id, Entry> {
       count_failures(edit entries, run)
     }
   }
-
-  entries
 }
 
 fn add_results(edit entries: Map<Id, Entry>, state: State, run: Run) {
+  claim gains(
+    entries,
+    old entries,
+    (id, fact) => run.attempts.any(it => shows(state, run, it, id, fact)),
+  )
+
   for at, attempt in run.attempts {
-    place = place_of(run.procedure, attempt.id.step)
-    standing = standing_of(state, run, at)
-    for id in run.step(attempt.id.step).verifies {
-      edit case = entry_for(edit entries, id).case
-      match standing {
-        :evidence => case.passes.push(Pass { place, performed: attempt.performed.number })
-        :failure =>
-          case.failures.push(Failure { place, retest_approved: attempt.retest?.signed.number })
-        :unwitnessed | :unfinished | :aborted | :superseded | :revoked => {}
-      }
+    invariant gains(
+      entries,
+      old entries,
+      (id, fact) => run.attempts[..at].any(it => shows(state, run, it, id, fact)),
+    )
+
+    if result_of(state, run, at) is some(fact) {
+      add_fact(edit entries, run.step(attempt.id.step).verifies, fact)
     }
   }
 }
 
+// Returns none for a pass that doesn't count.
+fn result_of(state: State, run: Run, at: Size) -> Fact? {
+  require at < run.attempts.size
+  claim every fact: Fact {
+    (result == fact) == is_result(state, run, run.attempts[at], fact)
+  }
+
+  attempt = run.attempts[at]
+  place = place_of(run.procedure, attempt.id.step)
+  match standing_of(state, run, at) {
+    :evidence => :pass(Pass { place, performed: attempt.performed.number })
+    :failure => :failure(Failure { place, retest_approved: attempt.retest?.signed.number })
+    :unwitnessed | :unfinished | :aborted | :superseded | :revoked => none
+  }
+}
+
+fn add_fact(edit entries: Map<Id, Entry>, requirements: [Id], fact: Fact) {
+  claim gains(entries, old entries, (id, other) => other == fact and requirements.has(id))
+
+  for done, id in requirements {
+    invariant gains(
+      entries,
+      old entries,
+      (it, other) => other == fact and requirements[..done].has(it),
+    )
+
+    entry_for(edit entries, id).case.add(fact)
+  }
+}
+
 fn count_failures(edit entries: Map<Id, Entry>, run: Run) {
+  claim gains(entries, old entries, (_, _) => false)
+
   for attempt in run.attempts {
     if not attempt.is_failure() { continue }
     for id in run.step(attempt.id.step).verifies {

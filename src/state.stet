@@ -184,8 +184,17 @@ pub fn State.is_current(self, procedure: Procedure) -> Bool {
 }
 
 pub fn State.current_procedures(self) -> List<Procedure> {
+  claim every procedure: Procedure { result.has(procedure) == @is_latest_release(procedure) }
+
   var current = List<Procedure>()
   for row in @procedures.all() {
+    invariant every procedure in current { @is_latest_release(procedure) }
+    invariant every key: (Id, Int) {
+      if @procedures.row(key) is some(procedure) and @is_latest_release(procedure) {
+        current.has(procedure) or _rest.rows_left().has(key)
+      }
+    }
+
     if @is_current(row.value()) { current.push(row.value()) }
   }
 

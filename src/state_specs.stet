@@ -46,6 +46,11 @@ spec fn State.has_numbered_revisions(self) -> Bool {
   }
 }
 
+pub spec fn State.is_latest_release(self, procedure: Procedure) -> Bool {
+  procedure.revision == @procedures.count_in(:under(procedure.document.id))
+    and any key: (Id, Int) { @procedures.row(key) == procedure }
+}
+
 // Each run's copy of its procedure is a revision that was released.
 spec fn State.has_released_runs(self) -> Bool {
   every number: Int {

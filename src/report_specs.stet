@@ -1,0 +1,70 @@
+// What the stored records say about a requirement, for the claims in report.stet.
+part of report
+
+spec fn is_on_record(state: State, unit: Id, requirement: Id, fact: Fact) -> Bool {
+  (any procedure: Procedure {
+    state.is_latest_release(procedure) and asks_for(procedure, requirement, fact)
+  }) or any number: Int { run_shows(state, number, unit, requirement, fact) }
+}
+
+spec fn asks_for(procedure: Procedure, requirement: Id, fact: Fact) -> Bool {
+  fact is :place(place) and is_in(place, procedure) and verifies(procedure, place.step, requirement)
+}
+
+spec fn run_shows(state: State, number: Int, unit: Id, requirement: Id, fact: Fact) -> Bool {
+  state.runs.row(number) is some(run)
+    and run.unit == unit
+    and run.attempts.any(attempt => shows(state, run, attempt, requirement, fact))
+}
+
+spec fn shows(state: State, run: Run, attempt: Attempt, requirement: Id, fact: Fact) -> Bool {
+  verifies(run.procedure, attempt.id.step, requirement) and is_result(state, run, attempt, fact)
+}
+
+spec fn is_result(state: State, run: Run, attempt: Attempt, fact: Fact) -> Bool {
+  match fact {
+    :place(_) => false
+    :pass(pass) => is_evidence(state, run, attempt)
+      and is_in(pass.place, run.procedure)
+      and pass.place.step == attempt.id.step
+      and pass.performed == attempt.performed.number
+    :failure(failure) => attempt.is_failure()
+      and is_in(failure.place, run.procedure)
+      and failure.place.step == attempt.id.step
+      and failure.retest_approved == attempt.retest?.signed.number
+  }
+}
+
+spec fn is_evidence(state: State, run: Run, attempt: Attempt) -> Bool {
+  run.is_complete()
+    and run.procedure.revision == state.procedures.count_in(:under(run.procedure.document.id))
+    and (if attempt.observation is :reading(_, used) { state.revocations.row(used.number) is none })
+    and 1 <= attempt.id.step <= run.procedure.document.steps.size
+    and evidence.is_sound_pass(attempt, run.procedure.document.steps[attempt.id.step - 1])
+}
+
+spec fn is_in(place: Place, procedure: Procedure) -> Bool {
+  place.procedure == procedure.document.id and place.revision == procedure.revision
+}
+
+spec fn verifies(procedure: Procedure, step: Int, requirement: Id) -> Bool {
+  1 <= step <= procedure.document.steps.size
+    and procedure.document.steps[step - 1].verifies.has(requirement)
+}
+
+spec fn lists(entries: Map<Id, Entry>, requirement: Id, fact: Fact) -> Bool {
+  entries.get(requirement) is some(entry) and entry.case.has(fact)
+}
+
+// Whether `entries` is `earlier` with just the facts that `is_added` picks.
+spec fn gains(
+  entries: Map<Id, Entry>,
+  earlier: Map<Id, Entry>,
+  is_added: fn(Id, Fact) -> Bool,
+) -> Bool {
+  every id: Id {
+    entries.has(id) == earlier.has(id) and every fact: Fact {
+      lists(entries, id, fact) == (lists(earlier, id, fact) or is_added(id, fact))
+    }
+  }
+}
