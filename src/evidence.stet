@@ -96,13 +96,13 @@ pub table Status   | is_verified: Bool | label: Str {
 
 // A failure is answered by a pass of the same step, made after quality approved the retest. If that
 // step has been superseded, a pass of any current one will do.
-spec fn Case.is_answered(self, failure: Failure) -> Bool {
+pub spec fn Case.is_answered(self, failure: Failure) -> Bool {
   failure.retest_approved is some(approved) and any pass in @passes {
     pass.performed > approved and (pass.place == failure.place or not @places.has(failure.place))
   }
 }
 
-spec fn Case.has_every_pass(self) -> Bool {
+pub spec fn Case.has_every_pass(self) -> Bool {
   every place in @places {
     any pass in @passes { pass.place == place }
   }

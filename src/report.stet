@@ -1,5 +1,5 @@
 // Traces the results on a test unit back to requirements.
-part report_specs
+part report_specs, report_trust
 
 import ./attempts { Attempt }
 import ./evidence { Case, Fact, Failure, Pass, Place, Standing, Status }

@@ -1,0 +1,165 @@
+// Proves what a verified requirement means in the stored runs, with no mention of a Case.
+part of report
+
+// Every current step that verifies it has evidence on this unit, and every failure there was
+// followed by quality's approval and then by evidence.
+pub proof fn verified_means_tested(state: State, unit: Id, requirement: Id) {
+  require state.is_in_order()
+  claim if gather(state, unit) returns entries
+      and entries.get(requirement) is some(entry)
+      and entry.case.status().is_verified {
+    has_passed_every_step(state, unit, requirement)
+      and has_retested_every_failure(state, unit, requirement)
+  }
+
+  prove every case: Case {
+    if is_verified_case(case, state, unit, requirement) {
+      has_passed_every_step(state, unit, requirement)
+        and has_retested_every_failure(state, unit, requirement)
+    }
+  } by {
+    prove every procedure: Procedure {
+      every step in 1..=procedure.document.steps.size {
+        if state.is_latest_release(procedure) and verifies(procedure, step, requirement) {
+          is_passed(state, unit, procedure, step)
+        }
+      }
+    } by {
+      step_is_passed(case, state, unit, requirement, procedure, step)
+    }
+
+    prove every number: Int {
+      if state.runs.row(number) is some(run) and run.unit == unit {
+        every attempt in run.attempts {
+          if attempt.is_failure() and verifies(run.procedure, attempt.id.step, requirement) {
+            is_retested(state, run, attempt, requirement)
+          }
+        }
+      }
+    } by {
+      if state.runs.row(number) is some(run) and run.unit == unit {
+        failures_are_retested(case, state, requirement, number, run)
+      }
+    }
+  }
+}
+
+spec fn has_passed_every_step(state: State, unit: Id, requirement: Id) -> Bool {
+  every procedure: Procedure {
+    every step in 1..=procedure.document.steps.size {
+      if state.is_latest_release(procedure) and verifies(procedure, step, requirement) {
+        is_passed(state, unit, procedure, step)
+      }
+    }
+  }
+}
+
+spec fn is_passed(state: State, unit: Id, procedure: Procedure, step: Int) -> Bool {
+  has_evidence(state, unit, (run, pass) => run.procedure == procedure and pass.id.step == step)
+}
+
+spec fn has_retested_every_failure(state: State, unit: Id, requirement: Id) -> Bool {
+  every number: Int {
+    if state.runs.row(number) is some(run) and run.unit == unit {
+      every attempt in run.attempts {
+        if attempt.is_failure() and verifies(run.procedure, attempt.id.step, requirement) {
+          is_retested(state, run, attempt, requirement)
+        }
+      }
+    }
+  }
+}
+
+// If the failure's revision has been superseded, any step that verifies the requirement will do.
+spec fn is_retested(state: State, failed: Run, failure: Attempt, requirement: Id) -> Bool {
+  failure.retest is some(approval) and has_evidence(state, failed.unit, (run, pass) => {
+    pass.performed.number > approval.signed.number
+      and verifies(run.procedure, pass.id.step, requirement)
+      and if state.is_latest_release(failed.procedure) {
+        run.procedure == failed.procedure and pass.id.step == failure.id.step
+      }
+  })
+}
+
+spec fn has_evidence(state: State, unit: Id, is_wanted: fn(Run, Attempt) -> Bool) -> Bool {
+  any number: Int {
+    state.runs.row(number) is some(run) and run.unit == unit and any attempt in run.attempts {
+      is_evidence(state, run, attempt) and is_wanted(run, attempt)
+    }
+  }
+}
+
+// ## Lemmas
+
+spec fn is_verified_case(case: Case, state: State, unit: Id, requirement: Id) -> Bool {
+  state.is_in_order()
+    and (every fact: Fact {
+      case.has(fact) == is_on_record(state, unit, requirement, fact)
+    })
+    and case.has_every_pass()
+    and every failure in case.failures { case.is_answered(failure) }
+}
+
+proof fn step_is_passed(
+  case: Case,
+  state: State,
+  unit: Id,
+  requirement: Id,
+  procedure: Procedure,
+  step: Int,
+) {
+  require is_verified_case(case, state, unit, requirement)
+  require state.is_latest_release(procedure), verifies(procedure, step, requirement)
+  claim is_passed(state, unit, procedure, step)
+
+  place = place_of(procedure, step)
+  prove asks_for(procedure, requirement, :place(place))
+  prove case.has(:place(place))
+  prove every pass in case.passes {
+    if pass.place == place { is_passed(state, unit, procedure, step) }
+  } by {
+    prove case.has(:pass(pass))
+  }
+}
+
+proof fn failures_are_retested(case: Case, state: State, requirement: Id, number: Int, run: Run) {
+  require is_verified_case(case, state, run.unit, requirement), state.runs.row(number) == run
+  claim every attempt in run.attempts {
+    if attempt.is_failure() and verifies(run.procedure, attempt.id.step, requirement) {
+      is_retested(state, run, attempt, requirement)
+    }
+  } by {
+    failure_is_retested(case, state, requirement, number, run, attempt)
+  }
+}
+
+proof fn failure_is_retested(
+  case: Case,
+  state: State,
+  requirement: Id,
+  number: Int,
+  run: Run,
+  attempt: Attempt,
+) {
+  require is_verified_case(case, state, run.unit, requirement)
+  require state.runs.row(number) == run, run.attempts.has(attempt), attempt.is_failure()
+  require verifies(run.procedure, attempt.id.step, requirement)
+  claim is_retested(state, run, attempt, requirement)
+
+  place = place_of(run.procedure, attempt.id.step)
+  failure = Failure { place, retest_approved: attempt.retest?.signed.number }
+  prove run_shows(state, number, run.unit, requirement, :failure(failure))
+  prove case.has(:failure(failure))
+  prove case.is_answered(failure)
+  prove asks_for(run.procedure, requirement, :place(place))
+  prove if state.is_latest_release(run.procedure) { case.has(:place(place)) }
+  prove every pass in case.passes {
+    if attempt.retest is some(approval)
+        and pass.performed > approval.signed.number
+        and (pass.place == place or not case.places.has(place)) {
+      is_retested(state, run, attempt, requirement)
+    }
+  } by {
+    prove case.has(:pass(pass))
+  }
+}
