@@ -430,6 +430,49 @@ test "the record keeps a failure beside its retest, with everyone who signed" {
   })
 }
 
+test "the record and the trace show both rulings, a missing witness and an abort" {
+  procedure = witnessed_test.replace("INSPECT", "INSPECT\nVERIFIES REQ-1")
+  with_lab(procedure: procedure, () => {
+    accept("ann", ["START TP-1 SN-1", "USE 1 METER FM-7", "CHECK 1 1 FAIL", "EXPLAIN 1 1.1 Air"])
+    accept("quinn", ["CONTINUE 1 1.1 It's a small bubble"])
+    accept("ann", ["READ 1 2 100 mL/h"])
+    accept("rita", ["ABORT 1 No witness came", "RETEST 1 1.1 Prime it again"])
+
+    cut_power_and_restart()
+    failure = """
+      -   1.1 failed: inspection, by ann at T
+      -     explained by ann at T: Air
+      -     continued by quinn at T: It's a small bubble
+      -     retest approved by rita at T: Prime it again
+      """
+    reading = """
+      -   2.1 passed: 100 mL/h, by ann at T
+      -     limits 95 to 105, narrowed: 95.5 to 104.5
+      -     with FM-7 +/-0.5 mL/h, calibration 1 (C-70), due 2027-03-01
+      -     not witnessed
+      """
+    expect without_times(send("audrey", "RECORD 1")) == """
+      - TP-1 rev 1 on SN-1, started by ann at T: Flow accuracy
+      - Step 1: Prime the line, and see that it has no air
+      {failure}
+      - Step 2: Set 100 mL/h, and read the flow
+      {reading}
+      - Aborted by rita at T: No witness came
+      OK run 1 aborted
+      """
+    expect without_times(send("audrey", "TRACE REQ-1 SN-1")) == """
+      - REQ-1 failed (steps 0/2, failures 1, on other units 0): The flow is within 5%
+      - TP-1 rev 1 step 1 needs evidence
+      - TP-1 rev 1 step 2 needs evidence
+      - Run 1, TP-1 rev 1 on SN-1: failure
+      {failure}
+      - Run 1, TP-1 rev 1 on SN-1: unwitnessed
+      {reading}
+      OK failed
+      """
+  })
+}
+
 // This runs many times, with a crash, a power loss, a full disk or a failed sync at each step.
 test "whatever fails, a confirmed failure is kept, and sending it again doesn't record it twice" {
   with_lab(() => {
