@@ -1,49 +1,59 @@
 // Plays random working days against the real server, and against a plain model that's written from
 // NOTES.md and shares none of its code. They have to accept the same requests and give the same
-// reports. The model counts amounts in tenths.
+// reports. The model counts amounts in tenths, and its ids begin alike so that a mix-up would show.
 import random
 import time
-import server/scenarios { checkpoint, move_clock }
+import server/scenarios { move_clock }
 import ./scenes { accept, send, status, with_server }
 
 with scenarios
 
-// REQ-1 rests on both steps, and REQ-2 on just the second.
-fn procedure_text(revision: Int) -> Text {
-  """
-    PROCEDURE TP-1 Draft {revision}
-    STEP Read the flow
-      MEASURE METER mL/h MIN 95 MAX 105
-      VERIFIES REQ-1
-      WITNESSED
-    STEP Look for leaks
-      INSPECT
-      VERIFIES REQ-1 REQ-2
-    END
-    """
+const requirements: List<Text> = ["REQ-1", "REQ-10"]
+const procedures: List<Text> = ["TP-1", "TP-10"]
+const units: List<Text> = ["SN-1", "SN-10"]
+const instruments: List<Text> = ["FM-1", "FM-10"]
+const symbols: List<Text> = ["mL/h", "mL"]
+
+// A written step. An inspection has no gauging.
+data Gauging { slot: Text, symbol: Text, low: Int, high: Int }
+data Item { gauging: Gauging?, verifies: List<Text>, is_witnessed: Bool }
+data Edition { procedure: Text, items: List<Item> }
+
+// The model's calibration.
+data Sticker {
+  instrument: Text,
+  symbol: Text,
+  uncertainty: Int,
+  last_day: Int,
+  is_revoked: Bool = false,
 }
 
 type Stage = ready | witness | explain | rule | complete | aborted
 
-// The model's run, and its attempt.
-data Sheet { unit: Text, engineer: Text, revision: Int, step: Int = 1, stage: Stage = :ready }
+// The model's run, and its attempt. They name an edition, a run or a sticker by its position.
+data Sheet {
+  unit: Text,
+  engineer: Text,
+  edition: Int,
+  slots: Map<Text, Text> = Map(),
+  step: Int = 1,
+  stage: Stage = :ready,
+}
 
 data Trial {
   run: Int,
   step: Int,
   turn: Int,
   is_good: Bool,
-  calibration: Int?,
+  sticker: Int?,
   approved_on_turn: Int? = none,
 }
 
 data Model {
   turn: Int = 0,
-  revision: Int = 1,
-  calibration: Int = 0,
-  uncertainty: Int = 0,
-  days_left: Int = 0,
-  revoked: List<Int> = [],
+  day: Int = 0,
+  editions: List<Edition> = [],
+  stickers: List<Sticker> = [],
   sheets: List<Sheet> = [],
   trials: List<Trial> = [],
 }
@@ -56,51 +66,119 @@ fn offer(name: Str, request: Str, is_allowed: Bool) -> Bool {
   is_allowed
 }
 
-fn Model.can_measure(self) -> Bool { @days_left >= 0 and not @revoked.has(@calibration) }
+// ## Procedures and instruments
 
-fn Model.calibrate(edit self, uncertainty: Int) {
-  tomorrow = time.date(Moment.from_ms(checkpoint().at) + 24h)
-  accept("quinn", ["CALIBRATE FM-1 {tenths(uncertainty)} mL/h {tomorrow} C-{@turn}"])
-  @calibration += 1
-  @uncertainty = uncertainty
-  @days_left = 1
+fn Model.release(edit self, edition: Edition) {
+  var text = "PROCEDURE {edition.procedure} Draft {@editions.size}\n"
+  for item in edition.items {
+    text.add("STEP Do it\n")
+    text.add(match item.gauging {
+      some(it) => "MEASURE {it.slot} {it.symbol} MIN {tenths(it.low)} MAX {tenths(it.high)}\n"
+      none => "INSPECT\n"
+    })
+
+    for id in item.verifies { text.add("VERIFIES {id}\n") }
+    if item.is_witnessed { text.add("WITNESSED\n") }
+  }
+
+  accept("quinn", [text + "END"])
+  @editions.push(edition)
 }
 
-fn Model.start(edit self, name: Str, unit: Str) {
-  if not @can_measure() { return }
-  is_busy = @sheets.any(sheet => sheet.unit == unit and sheet.stage is not :complete | :aborted)
-  is_barred = @trials.any(trial => {
-    @sheets[trial.run].unit == unit and not trial.is_good and trial.approved_on_turn is none
+fn Model.latest_edition(self, procedure: Str) -> Int {
+  @editions.find_last_where(it => it.procedure == procedure) else panic("each has been released")
+}
+
+fn Model.is_current(self, edition: Int) -> Bool {
+  edition == @latest_edition(@editions[edition].procedure)
+}
+
+fn Model.items(self, run: Int) -> List<Item> { @editions[@sheets[run].edition].items }
+
+fn Model.gaugings(self, run: Int) -> List<Gauging> { @items(run).filter_map(item => item.gauging) }
+
+fn Model.calibrate(edit self, instrument: Text, symbol: Text, uncertainty: Int, days: Int) {
+  first_day = time.parse("2027-03-01T00:00:00Z") else panic("that's a time")
+  due = time.date(first_day + 24h * (@day + days))
+  accept("quinn", [
+    "CALIBRATE {instrument} {tenths(uncertainty)} {symbol} {due} C-{@stickers.size}",
+  ])
+  @stickers.push(Sticker { instrument, symbol, uncertainty, last_day: @day + days })
+}
+
+// The calibration under which the instrument may take this reading today.
+fn Model.sticker_for(self, instrument: Str, gauging: Gauging) -> Int? {
+  at = try @stickers.find_last_where(
+    it => it.instrument == instrument and it.symbol == gauging.symbol
+  )
+  sticker = @stickers[at]
+  is_fine_enough = 2 * sticker.uncertainty <= gauging.high - gauging.low
+  if is_fine_enough and @day <= sticker.last_day and not sticker.is_revoked { at } else { none }
+}
+
+// ## Runs
+
+fn Model.runs(self) -> List<Int> { List.filled_by(@sheets.size, run => run) }
+
+fn Sheet.is_open(self) -> Bool { @stage is not :complete | :aborted }
+
+fn Model.start(edit self, name: Str, procedure: Str, unit: Str) {
+  is_held_up = @runs().any(run => {
+    sheet = @sheets[run]
+    is_barred = @trials.any(it => it.run == run and not it.is_good and it.approved_on_turn is none)
+    sheet.unit == unit
+      and @editions[sheet.edition].procedure == procedure
+      and (sheet.is_open() or is_barred)
   })
 
-  if offer(name, "START TP-1 {unit}", not is_busy and not is_barred) {
-    @sheets.push(Sheet { unit, engineer: name, revision: @revision })
-    accept(name, ["USE {@sheets.size} METER FM-1"])
+  if offer(name, "START {procedure} {unit}", not is_held_up) {
+    @sheets.push(Sheet { unit, engineer: name, edition: @latest_edition(procedure) })
+  }
+}
+
+fn Model.use(edit self, name: Str, run: Int, slot: Text, instrument: Text) {
+  gaugings = @gaugings(run).filter(gauging => gauging.slot == slot)
+  is_allowed = @sheets[run].is_open()
+    and @sheets[run].engineer == name
+    and not gaugings.is_empty()
+    and gaugings.all(gauging => @sticker_for(instrument, gauging) is not none)
+  if offer(name, "USE {run + 1} {slot} {instrument}", is_allowed) {
+    @sheets[run].slots[slot] = instrument
   }
 }
 
 fn Model.go_on(edit self, run: Int) {
+  steps = @items(run).size
   edit sheet = @sheets[run]
   sheet.step += 1
-  sheet.stage = if sheet.step > 2 { :complete } else { :ready }
+  sheet.stage = if sheet.step > steps { :complete } else { :ready }
 }
 
+// An inspection passes if the value is within 95 to 105.
 fn Model.perform(edit self, name: Str, run: Int, step: Int, value: Int) {
   sheet = @sheets[run]
-  is_due = sheet.stage is :ready and sheet.step == step and sheet.engineer == name
-  is_good = 950 <= value - @uncertainty and value + @uncertainty <= 1050
-  was_accepted = if step == 1 {
-    offer(name, "READ {run + 1} 1 {tenths(value)} mL/h", is_due and @can_measure())
+  item = @items(run)[step - 1]
+  is_due = sheet.stage is :ready
+    and sheet.step == step
+    and sheet.engineer == name
+    and @gaugings(run).all(gauging => sheet.slots.has(gauging.slot))
+
+  var trial = Trial { run, step, turn: @turn, is_good: 950 <= value <= 1050, sticker: none }
+  if item.gauging is some(gauging) {
+    trial.sticker = @sticker_for(sheet.slots.get(gauging.slot) else "", gauging)
+    request = "READ {run + 1} {step} {tenths(value)} {gauging.symbol}"
+    if not offer(name, request, is_due and trial.sticker is not none) { return }
+    uncertainty = @stickers[trial.sticker else panic("it was accepted")].uncertainty
+    trial.is_good = gauging.low <= value - uncertainty and value + uncertainty <= gauging.high
   } else {
-    offer(name, "CHECK {run + 1} {step} {if is_good { "PASS" } else { "FAIL" }}", is_due)
+    word = if trial.is_good { "PASS" } else { "FAIL" }
+    if not offer(name, "CHECK {run + 1} {step} {word}", is_due) { return }
   }
 
-  if not was_accepted { return }
-  calibration: Int? = if step == 1 { @calibration } else { none }
-  @trials.push(Trial { run, step, turn: @turn, is_good, calibration })
-  if not is_good {
+  @trials.push(trial)
+  if not trial.is_good {
     @sheets[run].stage = :explain
-  } else if step == 1 {
+  } else if item.is_witnessed {
     @sheets[run].stage = :witness
   } else {
     @go_on(run)
@@ -145,37 +223,48 @@ fn Model.sign(edit self, name: Str, verb: Str, at: Int) {
 fn Model.abort(edit self, name: Str, run: Int) {
   sheet = @sheets[run]
   may_abort = name is "quinn" | "rita" or name == sheet.engineer
-  if offer(
-    name,
-    "ABORT {run + 1} A reason",
-    may_abort and sheet.stage is not :complete | :aborted,
-  ) {
+  if offer(name, "ABORT {run + 1} A reason", may_abort and sheet.is_open()) {
     @sheets[run].stage = :aborted
   }
 }
 
-fn Model.status(self, unit: Str, steps: [Int]) -> Text {
-  trials = @trials.filter(trial => steps.has(trial.step))
-  passes = trials.filter(trial => {
-    sheet = @sheets[trial.run]
-    is_revoked = trial.calibration is some(number) and @revoked.has(number)
-    sheet.unit == unit
-      and sheet.stage is :complete
-      and sheet.revision == @revision
-      and trial.is_good
-      and not is_revoked
-  })
+// ## Reports
 
+fn Model.is_evidence(self, trial: Trial) -> Bool {
+  sheet = @sheets[trial.run]
+  is_revoked = trial.sticker is some(at) and @stickers[at].is_revoked
+  trial.is_good and sheet.stage is :complete and @is_current(sheet.edition) and not is_revoked
+}
+
+// A trial's edition and step.
+fn Model.spot(self, trial: Trial) -> (Int, Int) { (@sheets[trial.run].edition, trial.step) }
+
+fn Model.trials_of(self, requirement: Text) -> List<Trial> {
+  @trials.filter(trial => @items(trial.run)[trial.step - 1].verifies.has(requirement))
+}
+
+fn Model.status(self, unit: Str, requirement: Text) -> Text {
+  var spots = List<(Int, Int)>()
+  for at, edition in @editions {
+    for index, item in edition.items {
+      if @is_current(at) and item.verifies.has(requirement) { spots.push((at, index + 1)) }
+    }
+  }
+
+  trials = @trials_of(requirement)
+  passes = trials.filter(trial => @is_evidence(trial) and @sheets[trial.run].unit == unit)
   failures = trials.filter(trial => not trial.is_good and @sheets[trial.run].unit == unit)
   are_answered = failures.all(failure => passes.any(pass => {
-    is_retest = pass.step == failure.step or @sheets[failure.run].revision != @revision
+    is_retest = @spot(pass) == @spot(failure) or not @is_current(@sheets[failure.run].edition)
     is_retest and failure.approved_on_turn is some(turn) and pass.turn > turn
   }))
 
-  passed_steps = steps.count(step => passes.any(pass => pass.step == step))
+  passed_steps = spots.count(spot => passes.any(pass => @spot(pass) == spot))
   word = if not are_answered {
     "failed"
-  } else if passed_steps < steps.size {
+  } else if spots.is_empty() {
+    "uncovered"
+  } else if passed_steps < spots.size {
     "incomplete"
   } else if failures.is_empty() {
     "passed"
@@ -184,8 +273,19 @@ fn Model.status(self, unit: Str, steps: [Int]) -> Text {
   }
 
   elsewhere = trials.count(trial => not trial.is_good) - failures.size
-  "{word} (steps {passed_steps}/{steps.size}, failures {failures.size}, on other units {elsewhere})"
+  "{word} (steps {passed_steps}/{spots.size}, failures {failures.size}, on other units {elsewhere})"
 }
+
+fn Model.check_report(self, unit: Str) {
+  statuses = requirements.map(id => @status(unit, id))
+  expect send("audrey", "REPORT {unit}") == """
+    - REQ-1 {statuses[0]}: Flow
+    - REQ-10 {statuses[1]}: Leaks
+    OK {statuses.count(it => it.starts_with("passed"))} of 2 verified
+    """
+}
+
+// ## A random day
 
 fn pick<T: Copy + Owned>(edit rng: random.Rng, choices: [T]) -> T {
   choices[rng.below(choices.size)]
@@ -195,35 +295,55 @@ fn pick_word(edit rng: random.Rng, words: Str) -> Text {
   pick(edit rng, words.words().map(word => Text(word)))
 }
 
-// Most turns go to a recent run, or the day would seldom get anywhere.
+// A revision's steps have nothing to do with those of the one before it.
+fn random_edition(edit rng: random.Rng, procedure: Text) -> Edition {
+  var items = List<Item>()
+  for _ in 0..=rng.below(3) {
+    (low, high) = pick(edit rng, [(950, 1050), (950, 1050), (990, 1010)])
+    slot = pick_word(edit rng, "INLET OUTLET")
+    gauging = Gauging { slot, symbol: pick_word(edit rng, "mL/h mL/h mL"), low, high }
+    items.push(Item {
+      gauging: if rng.below(4) == 0 { none } else { gauging },
+      verifies: requirements.filter(_ => rng.below(2) == 0),
+      is_witnessed: rng.below(3) == 0,
+    })
+  }
+
+  Edition { procedure, items }
+}
+
+// Most turns go to an open run, or the day would seldom get anywhere.
 fn Model.take_turn(edit self, edit rng: random.Rng) {
   @turn += 1
   name = pick_word(edit rng, "ann quinn rita")
+  open_runs = @runs().filter(run => @sheets[run].is_open())
   roll = rng.below(100)
   if roll < 1 {
-    @revision += 1
-    accept("quinn", [procedure_text(@revision)])
+    @release(random_edition(edit rng, pick(edit rng, procedures)))
   } else if roll < 3 {
     move_clock(24h)
-    @days_left -= 1
+    @day += 1
   } else if roll < 5 {
-    number = 1 + rng.below(@calibration)
-    if offer("rita", "REVOKE {number} It drifted", not @revoked.has(number)) {
-      @revoked.push(number)
+    at = rng.below(@stickers.size)
+    if offer("rita", "REVOKE {at + 1} It drifted", not @stickers[at].is_revoked) {
+      @stickers[at].is_revoked = true
     }
-  } else if roll < 10 {
-    @calibrate(pick(edit rng, [0, 1, 5]))
-  } else if roll < 20 or @sheets.is_empty() {
-    @start(name, pick_word(edit rng, "SN-1 SN-2"))
+  } else if roll < 12 {
+    (instrument, symbol) = (pick(edit rng, instruments), pick(edit rng, symbols))
+    @calibrate(instrument, symbol, pick(edit rng, [0, 1, 5, 10, 11]), days: rng.below(4))
+  } else if roll < 20 and not @trials.is_empty() {
+    verb = pick_word(edit rng, "WITNESS DISPUTE EXPLAIN CONTINUE RETEST RETEST")
+    unapproved = @trials.find_where(trial => not trial.is_good and trial.approved_on_turn is none)
+    @sign(
+      name,
+      verb,
+      if roll < 16 and unapproved is some(at) { at } else { rng.below(@trials.size) },
+    )
+  } else if roll < 28 or open_runs.is_empty() {
+    @start(name, pick(edit rng, procedures), pick(edit rng, units))
   } else {
-    run = max(@sheets.size - 1 - rng.below(3), 0)
-    if roll < 22 { return @abort(name, run) }
-    if roll < 30 and not @trials.is_empty() {
-      verb = pick_word(edit rng, "WITNESS DISPUTE EXPLAIN CONTINUE RETEST RETEST")
-      return @sign(name, verb, rng.below(@trials.size))
-    }
-
-    @work_on(run, name, edit rng)
+    run = if rng.below(10) == 0 { rng.below(@sheets.size) } else { pick(edit rng, open_runs) }
+    if roll < 30 { @abort(name, run) } else { @work_on(run, name, edit rng) }
   }
 }
 
@@ -231,7 +351,6 @@ fn Model.take_turn(edit self, edit rng: random.Rng) {
 fn Model.work_on(edit self, run: Int, anyone: Str, edit rng: random.Rng) {
   sheet = @sheets[run]
   engineer: Text = if rng.below(8) == 0 { anyone } else { sheet.engineer }
-  value = pick(edit rng, [949, 950, 951, 955, 1000, 1000, 1000, 1000, 1045, 1046, 1050])
   last = @trials.find_last_where(trial => trial.run == run)
   if last is some(at) and sheet.stage is not :ready and rng.below(8) != 0 {
     return match sheet.stage {
@@ -241,24 +360,32 @@ fn Model.work_on(edit self, run: Int, anyone: Str, edit rng: random.Rng) {
     }
   }
 
-  step = if rng.below(8) == 0 { 1 + rng.below(2) } else { sheet.step }
-  @perform(engineer, run, step, value)
+  unfilled = @gaugings(run).first_where(gauging => not sheet.slots.has(gauging.slot))?.slot
+  if (unfilled is not none) == (rng.below(8) != 0) {
+    slot = unfilled else pick_word(edit rng, "INLET OUTLET")
+    return @use(engineer, run, slot, pick(edit rng, instruments))
+  }
+
+  steps = @items(run).size
+  step = if sheet.step > steps or rng.below(8) == 0 { 1 + rng.below(steps) } else { sheet.step }
+  near_a_limit = pick(edit rng, [949, 950, 951, 955, 991, 1005, 1010, 1045, 1046, 1050])
+  @perform(engineer, run, step, if rng.below(3) == 0 { near_a_limit } else { 1000 })
 }
 
 test "the server agrees with the model" {
   set_time_limit(120s)
   var rng = random.new(each(0..40)), model = Model {}
   with_server(() => {
-    accept("quinn", ["REQUIREMENT REQ-1 Flow", "REQUIREMENT REQ-2 Leaks", procedure_text(1)])
-    accept("ann", ["UNIT SN-1 Pump", "UNIT SN-2 Pump"])
-    model.calibrate(5)
-    for _ in 0..200 {
+    accept("quinn", ["REQUIREMENT REQ-1 Flow", "REQUIREMENT REQ-10 Leaks"])
+    for unit in units { accept("ann", ["UNIT {unit} Pump"]) }
+    for procedure in procedures { model.release(random_edition(edit rng, procedure)) }
+    for instrument in instruments {
+      for symbol in symbols { model.calibrate(instrument, symbol, 5, days: 1) }
+    }
+
+    for _ in 0..300 {
       model.take_turn(edit rng)
-      unit = pick_word(edit rng, "SN-1 SN-2")
-      expect send("audrey", "REPORT {unit}").starts_with("""
-        - REQ-1 {model.status(unit, [1, 2])}: Flow
-        - REQ-2 {model.status(unit, [2])}: Leaks
-        """)
+      model.check_report(pick(edit rng, units))
     }
   })
 }
