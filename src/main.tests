@@ -1,7 +1,9 @@
 // These tests run the real main on a simulated network, disk and clock.
 import tasks
 import server/scenarios { move_clock, set_disk_fault, wait, write_bytes }
-import ./scenes { accept, cut_power_and_restart, send, settings, status, token_of, with_server }
+import ./scenes {
+  accept, cut_power_and_restart, send, settings, status, token_of, with_server, without_times,
+}
 
 with scenarios
 
@@ -382,16 +384,6 @@ test "only the unit's own latest run of that procedure holds up a new one" {
     expect send("ann", "RUNS SN-1").count("- run") == 3
     expect send("ann", "SHOW TP-1").ends_with("OK revision 1")
   })
-}
-
-// Replaces each time in a reply with "T".
-fn without_times(reply: Str) -> Text {
-  var text = ""
-  for index, part in reply.split_text(" at 2027-").list() {
-    text.add(if index == 0 { part } else { " at T{part.cut('Z').1 else ""}" })
-  }
-
-  text
 }
 
 test "the record keeps a failure beside its retest, with everyone who signed" {

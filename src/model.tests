@@ -1,10 +1,11 @@
 // Plays random working days against the real server, and against a plain model that's written from
 // NOTES.md and shares none of its code. They have to accept the same requests and give the same
-// reports. The model counts amounts in tenths, and its ids begin alike so that a mix-up would show.
+// reports, records and traces. The model counts amounts in tenths, and its ids begin alike so that
+// a mix-up would show.
 import random
 import time
 import server/scenarios { move_clock }
-import ./scenes { accept, send, status, with_server }
+import ./scenes { accept, cut_power_and_restart, send, status, with_server, without_times }
 
 with scenarios
 
@@ -47,6 +48,7 @@ data Trial {
   is_good: Bool,
   sticker: Int?,
   approved_on_turn: Int? = none,
+  signatures: List<Text> = [],  // What was added to it, as a record should print it.
 }
 
 data Model {
@@ -185,6 +187,14 @@ fn Model.perform(edit self, name: Str, run: Int, step: Int, value: Int) {
   }
 }
 
+table printed(verb: Str) -> Str {
+  "WITNESS"  => "witnessed"
+  "DISPUTE"  => "disputed"
+  "EXPLAIN"  => "explained"
+  "CONTINUE" => "continued"
+  else       => "retest approved"
+}
+
 // Sends one of the requests that name an attempt.
 fn Model.sign(edit self, name: Str, verb: Str, at: Int) {
   trial = @trials[at]
@@ -204,8 +214,10 @@ fn Model.sign(edit self, name: Str, verb: Str, at: Int) {
       and not (is_last and stage is :explain)
   }
 
-  reason = if verb == "WITNESS" { "" } else { " A reason" }
+  reason = if verb == "WITNESS" { "" } else { " Turn {@turn}" }
   if not offer(name, "{verb} {run + 1} {trial.step}.{round}{reason}", is_allowed) { return }
+  ending = if verb == "WITNESS" { "" } else { ":{reason}" }
+  @trials[at].signatures.push("{printed(verb)} by {name} at T{ending}")
   match verb {
     "WITNESS" | "CONTINUE" => @go_on(run)
     "DISPUTE" => {
@@ -283,6 +295,55 @@ fn Model.check_report(self, unit: Str) {
     - REQ-10 {statuses[1]}: Leaks
     OK {statuses.count(it => it.starts_with("passed"))} of 2 verified
     """
+}
+
+// The lines of a reply that say how each attempt was measured, and who has signed for it since.
+fn signature_lines(request: Str) -> List<Text> {
+  beginnings = ["witnessed", "disputed", "explained", "continued", "retest", "calibration revoked"]
+  var lines = List<Text>()
+  for line in without_times(send("audrey", request)).lines() {
+    text = line.trim_prefix("-").trim()
+    if text.starts_with("with ") { lines.push(text.cut_text(" (").0.cut_text(", ").1 else "") }
+    if beginnings.any(it => text.starts_with(it)) { lines.push(text) }
+  }
+
+  lines
+}
+
+fn Model.signatures_of(self, trials: [Trial]) -> List<Text> {
+  var lines = List<Text>()
+  for trial in trials {
+    if trial.sticker is some(at) {
+      lines.push("calibration {at + 1}")
+      if @stickers[at].is_revoked { lines.push("calibration revoked by rita at T: It drifted") }
+    }
+
+    lines.extend(trial.signatures)
+  }
+
+  lines
+}
+
+fn Model.check_records(self) {
+  for run in @runs() {
+    trials = @trials.filter(trial => trial.run == run)
+    expect signature_lines("RECORD {run + 1}") == @signatures_of(trials)
+  }
+}
+
+// A trace has the unit's own attempts, and every other unit's failures.
+fn Model.check_trace(self, requirement: Text, unit: Str) {
+  trials = @trials_of(requirement)
+    .filter(trial => @sheets[trial.run].unit == unit or not trial.is_good)
+    .sorted_by(trial => trial.run)
+  request = "TRACE {requirement} {unit}"
+  expect signature_lines(request) == @signatures_of(trials)
+
+  headings = send("audrey", request)
+    .lines()
+    .filter(line => line.starts_with("- Run "))
+    .map(line => (line.ends_with(": evidence"), line.ends_with(": failure")))
+  expect headings == trials.map(trial => (@is_evidence(trial), not trial.is_good))
 }
 
 // ## A random day
@@ -383,9 +444,17 @@ test "the server agrees with the model" {
       for symbol in symbols { model.calibrate(instrument, symbol, 5, days: 1) }
     }
 
-    for _ in 0..300 {
-      model.take_turn(edit rng)
-      model.check_report(pick(edit rng, units))
+    for _ in 0..3 {
+      for _ in 0..100 {
+        model.take_turn(edit rng)
+        model.check_report(pick(edit rng, units))
+      }
+
+      cut_power_and_restart()
+      model.check_records()
+      for requirement in requirements {
+        for unit in units { model.check_trace(requirement, unit) }
+      }
     }
   })
 }

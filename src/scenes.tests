@@ -53,3 +53,13 @@ pub fn status(connection: Str, request: Str) -> Text {
 pub fn accept(connection: Str, requests: [Str]) {
   for request in requests { expect status(connection, request).starts_with("OK") }
 }
+
+// Replaces each time in a reply with "T".
+pub fn without_times(reply: Str) -> Text {
+  var text = ""
+  for index, part in reply.split_text(" at 2027-").list() {
+    text.add(if index == 0 { part } else { " at T{part.cut('Z').1 else ""}" })
+  }
+
+  text
+}
