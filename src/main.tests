@@ -479,6 +479,49 @@ test "whatever fails, a confirmed failure is kept, and sending it again doesn't 
   })
 }
 
+// One of each request that writes, and a query whose answer it changes.
+const every_write: List<(Text, Text, Text)> = [
+  ("quinn", "REQUIREMENT REQ-1 Flow", "REQUIREMENTS"),
+  ("ann", "UNIT SN-1 Pump", "UNITS"),
+  ("quinn", "CALIBRATE FM-7 0.5 mL/h 2028-01-01 C-70", "INSTRUMENTS"),
+  ("quinn", flow_test.replace("INSPECT", "INSPECT\nWITNESSED"), "PROCEDURES"),
+  ("ann", "START TP-1 SN-1", "RUNS"),
+  ("ann", "USE 1 METER FM-7", "RUNS"),
+  ("ann", "CHECK 1 1 PASS", "RECORD 1"),
+  ("bob", "DISPUTE 1 1.1 It has air", "RECORD 1"),
+  ("ann", "EXPLAIN 1 1.1 I missed it", "RECORD 1"),
+  ("quinn", "RETEST 1 1.1 Prime it again", "RECORD 1"),
+  ("ann", "CHECK 1 1 PASS", "RECORD 1"),
+  ("bob", "WITNESS 1 1.2", "RECORD 1"),
+  ("ann", "READ 1 2 94 mL/h", "RECORD 1"),
+  ("ann", "EXPLAIN 1 2.1 The motor stalled", "RECORD 1"),
+  ("quinn", "CONTINUE 1 2.1 A real fault", "RECORD 1"),
+  ("quinn", "REVOKE 1 It drifted", "INSTRUMENTS"),
+  ("quinn", "RETEST 1 2.1 A new motor", "RECORD 1"),
+  ("ann", "START TP-1 SN-1", "RUNS"),
+  ("ann", "ABORT 2 The bench is needed", "RUNS"),
+]
+
+test "whatever fails, a write that's confirmed is kept, and one that's refused isn't" {
+  set_time_limit(300s)
+  at = each(0..every_write.size)
+  with_server(() => {
+    for (name, request, _) in every_write[..at] { accept(name, [request]) }
+    (name, request, query) = every_write[at]
+    before = send("audrey", query)
+    reply = simulate(() => status(name, request))
+
+    cut_power_and_restart()
+    after = send("audrey", query)
+    if reply.starts_with("OK") { expect after != before }
+    if reply.starts_with("ERR") and not reply.starts_with("ERR uncertain") {
+      expect after == before
+    }
+
+    if after == before { accept(name, [request]) }
+  })
+}
+
 // Returns REQ-1's line in the unit's report, between its id and its text.
 fn flow_status(unit: Str = "SN-1") -> Text {
   send("audrey", "REPORT {unit}").trim_prefix("- REQ-1 ").cut(':').0
@@ -622,5 +665,59 @@ test "someone who is signed in may spend hours on a step, but a stranger may not
     wait(7h)
     expect write_bytes("stranger", "", 1s).is_closed()
     expect status("ann", "READ 1 2 100 mL/h") == "OK run 1 complete"
+  })
+}
+
+test "a reading that races its calibration's revocation never counts" {
+  with_lab(() => {
+    reach_reading()
+    (reading, revocation) = simulate(
+      only: [],
+      () => tasks.all(
+        () => status("ann", "READ 1 2 100 mL/h"),
+        () => status("quinn", "REVOKE 1 It drifted"),
+      ),
+    )
+    expect revocation == "OK"
+    expect reading == "OK run 1 complete" or reading.starts_with("ERR uncalibrated")
+    expect flow_status() == "incomplete (steps 0/1, failures 0, on other units 0)"
+  })
+}
+
+test "when two people rule at once, the run follows the first ruling" {
+  with_lab(() => {
+    reach_reading()
+    accept("ann", ["READ 1 2 94 mL/h", "EXPLAIN 1 2.1 The tube was kinked"])
+    (retest, continued) = simulate(
+      only: [],
+      () => tasks.all(
+        () => status("quinn", "RETEST 1 2.1 A fault in the setup"),
+        () => status("rita", "CONTINUE 1 2.1 A real fault"),
+      ),
+    )
+
+    // A RETEST that comes second is for a later run.
+    has_gone_on = continued == "OK run 1 complete"
+    expect has_gone_on or continued.starts_with("ERR not_awaited")
+    expect retest == if has_gone_on { "OK run 1 complete" } else { "OK run 1 perform 2" }
+    record = send("audrey", "RECORD 1")
+    expect record.contains("retest approved by quinn") and record.ends_with(retest)
+    expect record.contains("continued by rita") == has_gone_on
+  })
+}
+
+test "setting the clock back doesn't make an earlier pass into the retest" {
+  with_lab(() => {
+    reach_reading()
+    accept("ann", ["READ 1 2 100 mL/h"])
+    cut_power_and_restart()
+    move_clock(-2h)
+    accept("ann", ["START TP-1 SN-1", "USE 2 METER FM-7", "CHECK 2 1 PASS", "READ 2 2 80 mL/h"])
+    accept("quinn", ["ABORT 2 The motor stalled", "RETEST 2 2.1 A new motor"])
+    expect flow_status() == "failed (steps 1/1, failures 1, on other units 0)"
+
+    move_clock(-2h)
+    accept("ann", ["START TP-1 SN-1", "USE 3 METER FM-7", "CHECK 3 1 PASS", "READ 3 2 100 mL/h"])
+    expect flow_status() == "passed-on-retest (steps 1/1, failures 1, on other units 0)"
   })
 }
