@@ -49,3 +49,28 @@ expect error_in("STEP a\nMEASURE M V MIN 2 MAX 1")
 
 expect error_in("STEP a\nVERIFIES {List.filled_by(21, i => "R{i}").join(" ")}")
   == "line 3: expected at most 20 requirements in a step"
+
+test "any limits are read as they're written, on the step that has them" (
+  low: Amount?,
+  high: Amount?,
+  is_witnessed: Bool,
+) {
+  var text = "PROCEDURE TP-1 Flow\nSTEP a\nINSPECT\nSTEP b\nMEASURE M V"
+  if high is some(most) { text.add(" MAX {most}") }
+  if low is some(least) { text.add(" MIN {least}") }
+  if is_witnessed { text.add("\nWITNESSED") }
+
+  is_backward = low is some(least) and high is some(most) and least > most
+  if is_backward or (low is none and high is none) {
+    expect parse_text(text) fails SyntaxError { .. }
+    return
+  }
+
+  document = parse_text(text)
+  measurement = Measurement { slot: "M", symbol: "V", limits: Limits { low, high } }
+  expect document.steps == [
+    Step { instruction: "a", task: :inspect, verifies: [], is_witnessed: false },
+    Step { instruction: "b", task: :measure(measurement), verifies: [], is_witnessed },
+  ]
+  expect parse_text(write(document).join("\n")) == document
+}

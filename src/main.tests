@@ -43,11 +43,22 @@ test "nothing is run before a good token" {
       ("REQUIREMENTS", "ERR syntax expected SIGNIN and a token\n"),
       ("SIGNIN", "ERR token nobody has that token\n"),
       ("SIGNIN quinn", "ERR token nobody has that token\n"),
+      ("SIGNIN {token_of("quinn").trim_suffix("f")}", "ERR token nobody has that token\n"),
+      ("SIGNIN {token_of("quinn")}0", "ERR token nobody has that token\n"),
+      ("SIGNIN {token_of("quinn")} now", "ERR syntax expected the end of the line\n"),
     )
     reply = write_bytes("stranger", "{first_line}\nREQUIREMENT REQ-1 Flow\n", 10s)
     expect reply.bytes() == expected_reply
     expect reply.is_closed()
     expect send("audrey", "REQUIREMENTS") == "OK"
+  })
+}
+
+test "a connection can't change hands, and doesn't repeat a token" {
+  with_server(() => {
+    expect send("ann", "SIGNIN {token_of("quinn")}") == "ERR syntax expected a command"
+    expect send("ann", "REQUIREMENT REQ-1 Flow").starts_with("ERR forbidden")
+    expect send("laptop", "SIGNIN {token_of("ann")}") == "OK ann engineer"
   })
 }
 
