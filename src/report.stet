@@ -117,15 +117,7 @@ fn blank_entries(state: State) -> Map<Id, Entry> {
 fn add_places(edit entries: Map<Id, Entry>, procedures: [Procedure]) {
   claim gains(entries, old entries, (id, fact) => procedures.any(it => asks_for(it, id, fact)))
 
-  for done, procedure in procedures {
-    invariant gains(
-      entries,
-      old entries,
-      (id, fact) => procedures[..done].any(it => asks_for(it, id, fact)),
-    )
-
-    add_steps(edit entries, procedure)
-  }
+  for procedure in procedures { add_steps(edit entries, procedure) }
 }
 
 fn add_steps(edit entries: Map<Id, Entry>, procedure: Procedure) {

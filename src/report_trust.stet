@@ -114,7 +114,6 @@ proof fn step_is_passed(
 
   place = place_of(procedure, step)
   prove asks_for(procedure, requirement, :place(place))
-  prove case.has(:place(place))
   prove every pass in case.passes {
     if pass.place == place { is_passed(state, unit, procedure, step) }
   } by {
@@ -150,7 +149,6 @@ proof fn failure_is_retested(
   failure = Failure { place, retest_approved: attempt.retest?.signed.number }
   prove run_shows(state, number, run.unit, requirement, :failure(failure))
   prove case.has(:failure(failure))
-  prove case.is_answered(failure)
   prove asks_for(run.procedure, requirement, :place(place))
   prove if state.is_latest_release(run.procedure) { case.has(:place(place)) }
   prove every pass in case.passes {
