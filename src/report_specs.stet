@@ -1,6 +1,7 @@
 // What the stored records say about a requirement, for the claims in report.stet.
 part of report
 
+// A fact comes from a current revision, or from a run on the unit.
 spec fn is_on_record(state: State, unit: Id, requirement: Id, fact: Fact) -> Bool {
   (any procedure: Procedure {
     state.is_latest_release(procedure) and asks_for(procedure, requirement, fact)

@@ -81,7 +81,7 @@ spec fn State.has_runs_in_turn(self) -> Bool {
 }
 
 spec fn is_settled(run: Run) -> Bool {
-  run.phase() is :complete | :aborted and every attempt in run.attempts {
+  (run.is_complete() or run.aborted is not none) and every attempt in run.attempts {
     if attempt.is_failure() { attempt.retest is not none }
   }
 }
