@@ -21,7 +21,7 @@
 - An uncertainty is an absolute amount. Units of measure have to match exactly, and are never converted.
 - Limits include their ends. A number is from -1e9 to 1e9 with at most 9 places, and one with more is refused. Trailing zeros aren't kept.
 - Only the engineer who started a run performs it. To hand it over, abort it and start another.
-- Every instrument is identified before the first step, and has to suit all of its slot's steps.
+- Every instrument is identified before the first step, and has to suit all of its slot's steps. A reading is judged by the instrument that's in its own step's slot at the time.
 - A failure counts at once, without its witness. Revoking its calibration or revising its procedure doesn't remove it.
 - A unit has one open run of a procedure at a time, and can't start another until quality has approved a retest of every failure in the last.
 - A failure is answered by evidence for the same step that was taken after the approval. If its revision has been superseded, evidence for any current step of that requirement will do. If that evidence stops counting, the requirement is `failed` again.

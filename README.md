@@ -98,14 +98,39 @@ In a procedure, each `STEP` has either `INSPECT`, or `MEASURE slot unit-of-measu
 | `uncovered` | No current procedure verifies it |
 
 ## What's proved
+The proofs begin once a request has been read and its sender is known, and end before the reply is worded. The numbers are those of the rules in NOTES.md.
+
+**Readings (1, 2)**
 - A reading passes exactly when it's within the limits even if the instrument is off by its whole uncertainty, in exact decimals.
-- No run holds a reading whose time is past the due date of the calibration recorded with it.
+- Every reading is saved with the server's time, and with the calibration then in force for the instrument in its own step's slot. That's the one entered last in that unit of measure, and it hasn't been revoked.
+- No run holds a reading whose time is past the due date of that calibration.
+- An instrument is accepted for a slot only if it suits all of that slot's steps.
+
+**Records (3)**
+- No request changes or removes a requirement, a unit, a calibration, a revocation, a revision, a run, an attempt or a signature, or turns a failure into anything else.
+- An accepted request about a run is saved with the values that were sent. An entry or a signature has the sender's name.
+
+**People and order (4, 5)**
 - A run's engineer performs all of its steps, and is never its witness or the one who rules on its failures.
-- Steps go in order and none is skipped. A run goes on from a witnessed pass only once it's confirmed, and from a failure only once it's explained and ruled on.
-- Nothing that can be done to a run changes or removes an attempt or a signature, or turns a failure into anything else.
-- An attempt is evidence exactly as defined above, given whether its revision is current and its calibration revoked.
-- Given a requirement's steps, evidence and failures, it's verified exactly when it has steps, all of them have evidence and every failure is answered. One that has failed is never plain `passed`.
+- An auditor writes nothing. Only quality can rule on a failure, or add a requirement, a revision, a calibration or a revocation.
+- A run starts from the current revision. Its steps go in order and none is skipped. It goes on from a witnessed pass only once that's confirmed, and from a failure only once that's explained and ruled on.
+- A unit doesn't start a procedure again until all of its earlier runs of it have ended, with a retest approved for each failure.
 
-That no stored run is replaced by one that says less, and that nothing registered is changed, is checked on every write.
+**Reports (6)**
+- A requirement's status is worked out from exactly the current steps that verify it, and the unit's evidence and failures in the stored runs, with evidence as defined above.
+- It's verified exactly when it has steps, all of them have evidence and every failure is answered. One that has failed is never plain `passed`.
+- So if it's verified, the unit's stored runs have evidence for each of those steps, and each failure was followed by an approval and then by a retest that's evidence.
 
-The rest is only tested, much of it against a separate model. That includes finding an instrument's current calibration, gathering a requirement's steps, evidence and failures, refusing a new run after an unapproved failure, sign-in and roles, reading requests, the wording of replies, and surviving crashes. The server trusts its clock, and that each token is used by just its owner.
+The rule about starting again and that last one rest on how the records are numbered and linked. That's proved of an empty server and of every request, but isn't checked of data that's loaded. The proofs also take the store's word for what its tables do, and say nothing of a request that panics.
+
+### Checked on every write
+As well as being proved, three rules are checked before anything is saved: nothing registered is changed or removed, a run's record is only added to, and a new reading has the server's time and its instrument's calibration.
+
+### Only tested
+- Signing in, and reading requests and procedures.
+- That a valid request is accepted, and why another is refused.
+- That a requirement, a unit, a certificate, a revocation or a procedure is saved as it was sent.
+- What replies say. That includes printing a status and its counts in `REPORT`, and showing every signature in `RECORD` and `TRACE`.
+- Surviving crashes, power failures and a failing disk (7), for each kind of write, and several people acting at once.
+
+Much of that is tested against a separate model, on random days with two procedures whose steps change, several instruments and two units. The server trusts its clock, and that each token is used by just its owner.
