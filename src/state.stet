@@ -62,27 +62,22 @@ pub State is saved_state.Stored {
     kept_fixed = tx.keeps_rule("what was registered is never changed or removed", is_fixed)
     proved require kept_fixed
 
+    // Two rules share this pass, since each `all_changes` compares the whole of a changed run.
     only_grows = after.runs.all_changes(before.runs, (_, old_run, new_run) => {
-      earlier = old_run else return true
-      new_run is some(later) and later.extends(earlier)
-    })
+      run = new_run else return old_run is none
+      if old_run is some(earlier) and not run.extends(earlier) { return false }
 
-    kept_growing = tx.keeps_rule("a run's record is only ever added to", only_grows)
-    proved require kept_growing
-
-    // A Run's own claims compare a reading's time with the calibration that's recorded beside it.
-    // This makes sure that those are the real time and the real calibration.
-    is_genuine = after.runs.all_changes(before.runs, (_, old_run, new_run) => {
-      run = new_run else return true
+      // A Run's own claims compare a reading's time with the calibration that's recorded beside it.
+      // This makes sure that those are the real time and the real calibration.
       every at in (old_run?.attempts.size else 0)..run.attempts.size {
         run.attempts[at].performed.at == tx.now
           and before.has_own_calibration(run, run.attempts[at])
       }
     })
 
-    kept_genuine =
-      tx.keeps_rule("a new reading has the time and its instrument's calibration", is_genuine)
-    proved require kept_genuine
+    kept_growing =
+      tx.keeps_rule("a run is only added to, with the true time and calibration", only_grows)
+    proved require kept_growing
 
     // These don't rest on the checks above, so they still hold if one of those is weakened.
     if not tx.skips_proof {
