@@ -165,6 +165,16 @@ test "a procedure is released whole or not at all, and only a change makes a new
   })
 }
 
+test "a procedure is never released under the first word of its title" {
+  with_server(() => {
+    accept("quinn", ["PROCEDURE FLOW Flow accuracy\nSTEP Look\nINSPECT\nEND"])
+    gap = each("\r", "\u{c}")
+    expect send("quinn", "PROCEDURE{gap}TP-2 Flow alarm\nSTEP Listen\nINSPECT\nEND")
+      == "ERR syntax expected PROCEDURE and a space"
+    expect status("ann", "SHOW FLOW") == "OK revision 1"
+  })
+}
+
 test "a procedure that never ends is cut off" {
   with_server(() => {
     reply = write_bytes("quinn", "PROCEDURE TP-1 Flow\n{"#\n".repeat(2_000)}", 10s)
