@@ -17,7 +17,7 @@ data DraftStep {
 // The first of `lines` is the PROCEDURE line, and the END is left out.
 pub fn parse(lines: [List<u8>]) -> Document {
   var heading = Line(lines[0]), drafts = List<DraftStep>()
-  _ = heading.keyword()
+  if heading.keyword() != "PROCEDURE" { fail expected("PROCEDURE and a space") }
   id = heading.id("a procedure")
   title = heading.prose("its title")
 
