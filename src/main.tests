@@ -109,6 +109,14 @@ test "the server won't start if a person's name or role is in doubt" {
   })
 }
 
+test "a token that's listed with no real role doesn't borrow its owner's other role" {
+  people_file = "quinn 2 {token_of("new")}\nquinn 9 {token_of("old")}\n"
+  scenarios.run(main, settings: settings, files: [("people", people_file)], () => {
+    expect send("thief", "SIGNIN {token_of("old")}") == "ERR token nobody has that token"
+    expect send("quinn", "SIGNIN {token_of("new")}") == "OK quinn quality"
+  })
+}
+
 test "a test unit is registered once, however it's spelled" {
   with_server(() => {
     expect send("audrey", "UNIT SN-1 Pump").starts_with("ERR forbidden")
