@@ -117,6 +117,30 @@ test "a token that's listed with no real role doesn't borrow its owner's other r
   })
 }
 
+test "a token signs in with the role on its own line, or not at all" {
+  name = each("ann", "a.lee_2@lab-1", "-", "x".repeat(64))
+  roles = [each(0..=3), each(0..=3)]
+  var people_file = ""
+  for line, role in roles { people_file.add("{name} {role} {token_of("line-{line}")}\n") }
+
+  scenarios.run(main, autostart: false, files: [("people", people_file)], () => {
+    if Set.of(roles.filter(role => role < 3)).size != 1 {
+      expect scenarios.run_command(settings.join(" ")).exit_code == 2
+      return
+    }
+
+    scenarios.start(settings)
+    for line, role in roles {
+      expect send("line-{line}", "SIGNIN {token_of("line-{line}")}") == match role {
+        0 => "OK {name} auditor"
+        1 => "OK {name} engineer"
+        2 => "OK {name} quality"
+        else => "ERR token nobody has that token"
+      }
+    }
+  })
+}
+
 test "a test unit is registered once, however it's spelled" {
   with_server(() => {
     expect send("audrey", "UNIT SN-1 Pump").starts_with("ERR forbidden")
