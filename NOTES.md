@@ -29,5 +29,6 @@
 - Any change to a procedure is a new revision, and supersedes all of the old one's passes. Sending the current procedure or certificate again changes nothing.
 - Requirements and units can't be reworded or removed.
 - Commands and ids may be in either case, and ids are shown in upper case. People's names have to be in lower case, or the server won't start.
+- A person may have several tokens, but only one role. The server won't start if they have none or two of 0, 1 and 2, and a token that's listed with any other number can't sign in.
 - A connection is closed if its first line isn't a good SIGNIN, if a line or a procedure is too long, or after 8 idle hours (a minute before signing in). Its runs stay open.
 - Sizes: 2,048 bytes in a line, 1,000 in a text, 64 in an id, 2,000 lines and 200 steps in a procedure, 20 requirements in a step, and 1,000 attempts in a run. The server holds 10,000 requirements, 10,000 revisions, and 100,000 each of units, calibrations and runs.

@@ -1,7 +1,9 @@
 // Who is signed in, and what each role may do.
 import net
+import server/auth
 import server/auth_throttle
 import server/config
+import server/credentials
 import ./words { Name }
 
 // A role's position here is its number in the people file.
@@ -38,8 +40,18 @@ pub fn load(file: Path) -> People {
 
 pub fn People.sign_in(self, socket: net.Conn, token: Str) -> auth_throttle.Outcome<Person> {
   match auth_throttle.verify_token_text(socket, token, @tokens) {
-    :valid(name) => :valid(@by_name.get(name) else panic("every token's owner was loaded"))
+    :valid(name) => {
+      person = @by_name.get(name) else panic("every token's owner was loaded")
+      if @is_listed_with(token, person.role) { :valid(person) } else { :invalid }
+    }
     :invalid => :invalid
     :try_later => :try_later
   }
+}
+
+// `load` can only ask who has each known role, so it misses an unknown one on a second line.
+// Nothing here slows down guesses, so pass only a token that has been verified.
+fn People.is_listed_with(self, token: Str, role: Role) -> Bool {
+  auth.by_token(credentials.any_from_text(token), @tokens) is :known(owner)
+    and owner.role == Int(role)
 }
