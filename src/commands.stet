@@ -3,9 +3,10 @@ import ./guidance
 import ./people { may, Person }
 import ./protocol { Action, Command, Reply, Request }
 import ./rejection { Rejection }
-import ./runs { Run }
+import ./runs { Run, suits }
 import ./signatures { Note, Signature }
 import ./state { State }
+import ./words { Id }
 
 pub fn perform(edit state: State, command: Command, person: Person, now: Moment) -> Reply {
   proved require may(person.role, Request.command(command).duty())
@@ -20,6 +21,21 @@ pub fn perform(edit state: State, command: Command, person: Person, now: Moment)
   claim if succeeds and command is :on_run(number, action) {
     signature = Signature { number: state.signatures, by: person.name, at: now }
     state.runs.row(number) is some(run) and records(run, action, signature)
+  }
+
+  // A slot is filled only by an instrument whose own calibrations suit it.
+  claim if succeeds and command is :on_run(number, :use(slot, instrument)) {
+    is_fit_for_slot(old state, number, slot, instrument, now)
+  }
+
+  // A new run is the sender's, on the unit that they named and the procedure's current revision.
+  claim if succeeds and command is :start(id, unit) {
+    any number: Int {
+      (old state).runs.row(number) is none
+        and state.runs.row(number) is some(run)
+        and state.procedures.row((id, state.procedures.count_in(:under(id)))) == run.procedure
+        and (run.unit, run.started.by, run.started.at) == (unit, person.name, now)
+    }
   }
 
   claim if (old state).is_in_order() { state.is_in_order() }
@@ -71,6 +87,14 @@ spec fn has_same_rulings(state: State, earlier: State) -> Bool {
   }
 }
 
+spec fn is_fit_for_slot(state: State, number: Int, slot: Id, instrument: Id, now: Moment) -> Bool {
+  state.runs.row(number) is some(run) and every step in run.procedure.document.steps {
+    if step.task is :measure(measurement) and measurement.slot == slot {
+      suits(state.current_calibration(instrument, measurement.symbol), measurement, now)
+    }
+  }
+}
+
 spec fn records(run: Run, action: Action, signed: Signature) -> Bool {
   match action {
     :use(slot, instrument) => run.instruments.get(slot) == instrument
@@ -103,6 +127,10 @@ fn act(
 ) -> List<Text> {
   claim if succeeds {
     state.runs.row(number) is some(saved) and records(saved, action, signed)
+  }
+
+  claim if succeeds and action is :use(slot, instrument) {
+    is_fit_for_slot(old state, number, slot, instrument, signed.at)
   }
 
   claim if action is not :retest(_, _) | :continue_past(_, _) { has_same_rulings(state, old state) }

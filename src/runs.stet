@@ -183,7 +183,7 @@ pub fn Run.empty_slot(self) -> Id? {
 
 // An instrument suits a measurement if it's calibrated in that unit of measure, isn't past its due
 // date, and is fine enough that some reading could pass.
-spec fn suits(current: Calibration?, measurement: Measurement, now: Moment) -> Bool {
+pub spec fn suits(current: Calibration?, measurement: Measurement, now: Moment) -> Bool {
   current is some(calibration)
     and calibration.certificate.symbol == measurement.symbol
     and time.date(now) <= calibration.certificate.due

@@ -254,7 +254,8 @@ fn State.latest_run(self, procedure: Id, unit: Id) -> Run? {
 pub fn State.start_run(edit self, id: Id, unit: Id, signed: Signature) -> Int {
   claim if (old self).is_in_order() { @is_in_order() }
   claim if succeeds {
-    @runs.row(result) is some(run)
+    (old self).runs.row(result) is none
+      and @runs.row(result) is some(run)
       and @procedures.row((id, @procedures.count_in(:under(id)))) == run.procedure
       and (run.unit, run.started) == (unit, signed)
       and run.attempts.is_empty()
