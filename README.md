@@ -104,11 +104,11 @@ The proofs begin once a request has been read and its sender is known, and end b
 - A reading passes exactly when it's within the limits even if the instrument is off by its whole uncertainty, in exact decimals.
 - Every reading is saved with the server's time, and with the calibration then in force for the instrument in its own step's slot. That's the one entered last in that unit of measure, and it hasn't been revoked.
 - No run holds a reading whose time is past the due date of that calibration.
-- An instrument is accepted for a slot only if it suits all of that slot's steps.
+- An instrument is accepted for a slot only if its own calibrations suit all of that slot's steps.
 
 **Records (3)**
 - No request changes or removes a requirement, a unit, a calibration, a revocation, a revision, a run, an attempt or a signature, or turns a failure into anything else.
-- An accepted request about a run is saved with the values that were sent. An entry or a signature has the sender's name.
+- An accepted request about a run is saved with the values that were sent. The run, entry or signature that it asks for has the sender's name.
 
 **People and order (4, 5)**
 - A run's engineer performs all of its steps, and is never its witness or the one who rules on its failures.
@@ -129,8 +129,10 @@ As well as being proved, three rules are checked before anything is saved: nothi
 ### Only tested
 - Signing in, and reading requests and procedures.
 - That a valid request is accepted, and why another is refused.
+- That a request adds nothing beyond what it asks for, so that `CONTINUE` doesn't also approve a retest.
+- That only a run's engineer or quality can abort it.
 - That a requirement, a unit, a certificate, a revocation or a procedure is saved as it was sent.
 - What replies say. That includes printing a status and its counts in `REPORT`, and showing every signature in `RECORD` and `TRACE`.
 - Surviving crashes, power failures and a failing disk (7), for each kind of write, and several people acting at once.
 
-Much of that is tested against a separate model, on random days with two procedures whose steps change, several instruments and two units. The server trusts its clock, and that each token is used by just its owner.
+Much of that is tested against a separate model, on random days with two procedures whose steps change, several instruments and two units. The server trusts its clock, that each person has one name, and that each token is used by just its owner. The open questions in NOTES.md say where a requirement can be reported as passed when you might not expect it.
