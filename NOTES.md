@@ -1,17 +1,9 @@
 # Notes
 
 ## Open questions about the spec
-- **Does a requirement pass after a failure and a good retest?** Here it does, but only if quality approved the retest, and the report then says `passed-on-retest` and still counts the failure.
-- **Is the report about one test unit, or the whole design?** Here it's about one unit, since the spec gives no sample size. Each line also counts the requirement's failures on other units, so changing units hides nothing.
-- **When does a calibration run out?** Here it's good through the whole of its due date, in UTC, by the server's clock. A lab east of UTC whose local day starts earlier should enter the day before.
-- **Is a reading that's inside the written limits, but not the narrowed ones, a failure?** Here it is. It's recorded as `marginal`, and opens a deviation like any other.
-- **Should a reading be refused while the clock is behind the last signature?** Here it isn't. If the clock is set back to before a due date, an instrument that was refused as expired is accepted, and its pass counts. Refusing would stop that, but then one signature from a clock that ran years ahead would stop all testing for years.
 - **Should correcting a due date take away the passes read after it?** Here it doesn't. If a certificate is entered as due in 2099 and then again as due last year, its passes count, with no warning, until quality revokes the first entry.
 - **May a witness dispute a pass after its run is aborted?** Here they can't. So an engineer can abort before a witness disputes, and pass in a new run with another witness, without quality. The report says `passed`, and only `TRACE` and `RECORD` show the unwitnessed attempt. The alternative is that such an abort needs quality.
 - **Do a run's passes count if its setup failed?** Here they do. If a step that verifies no requirement fails and quality continues, or its calibration is revoked, the later steps' requirements are plain `passed`, and `TRACE` doesn't show it. The alternative is that such a step bears on every later one.
-- **May a revision let another test answer a failure?** Here it may. If quality drops the failed step and approves a retest, a later pass of any other step of that requirement makes it `passed-on-retest`. The alternative is that quality names the step that replaces it.
-- **Can a person's name change?** Here a new name is a new person, so someone who is renamed in the people file can witness their own open run. Until that's decided, end their runs first, and never reuse a name.
-- **Should an engineer have a quota of runs?** Here they don't, and nothing is ever removed. A script that starts and aborts runs can use up all 100,000, or the server's memory, in minutes. With memory full, even a `REVOKE` is refused until the server is given more.
 
 ## Rules that must always hold
 1. A reading from an instrument past its calibration date never counts as evidence.
@@ -24,19 +16,26 @@
 
 ## Other rules
 - A reading from an expired, revoked or too coarse instrument is refused, and isn't recorded. One that was taken in time still counts after the due date.
+- A calibration is good through the whole of its due date, in UTC, by the server's clock. A lab east of UTC whose local day starts earlier should enter the day before.
+- A reading isn't refused because the clock is behind the last signature.
 - An instrument has a separate calibration for each unit of measure, and the one entered last is in force. Entering a new one doesn't affect earlier readings, so a wrong one has to be revoked.
 - An uncertainty is an absolute amount. Units of measure have to match exactly, and are never converted.
 - Limits include their ends. A number is from -1e9 to 1e9 with at most 9 places, and one with more is refused. Trailing zeros aren't kept.
+- A reading that's inside the written limits, but not the narrowed ones, is a failure. It's recorded as `marginal`, and opens a deviation like any other.
 - Only the engineer who started a run performs it. To hand it over, abort it and start another.
 - Every instrument is identified before the first step, and has to suit all of its slot's steps. A reading is judged by the instrument that's in its own step's slot at the time.
 - A failure counts at once, without its witness. Revoking its calibration or revising its procedure doesn't remove it.
 - A unit has one open run of a procedure at a time, and can't start another until quality has approved a retest of every failure in the last.
-- A failure is answered by evidence for the same step that was taken after the approval. If its revision has been superseded, evidence for any current step of that requirement will do. If that evidence stops counting, the requirement is `failed` again.
+- A report is about one test unit. Each line also counts the requirement's failures on other units, so changing units hides nothing.
+- A requirement passes after a failure only if quality approved the retest. The report then says `passed-on-retest`, and still counts the failure.
+- A failure is answered by evidence for the same step that was taken after the approval. If its revision has been superseded, evidence for any current step of that requirement will do, even if the failed step was dropped. If that evidence stops counting, the requirement is `failed` again.
 - `TRACE` says that a step `has evidence` if it has any, even when a later failure of it still needs a retest.
 - A failure of a step that verifies no requirement stops the run like any other, but isn't in the report.
 - Any change to a procedure is a new revision, and supersedes all of the old one's passes. Sending the current procedure or certificate again changes nothing.
 - Requirements and units can't be reworded or removed.
 - Commands and ids may be in either case, and ids are shown in upper case. People's names have to be in lower case, or the server won't start.
+- A person is known by their name, so a new name is a new person.
 - A person may have several tokens, but only one role. The server won't start if they have none or two of 0, 1 and 2, and a token that's listed with any other number can't sign in.
 - A connection is closed if its first line isn't a good SIGNIN, if a line or a procedure is too long, if a line takes over a minute to arrive, or after 8 idle hours (a minute before signing in). Its runs stay open.
+- Nobody has a quota of runs, and no run is ever removed.
 - Sizes: 2,048 bytes in a line, 1,000 in a text, 64 in an id, 2,000 lines and 200 steps in a procedure, 20 requirements in a step, and 1,000 attempts in a run. The server holds 10,000 requirements, 10,000 revisions, and 100,000 each of units, calibrations and runs, if its memory allows. A run has its own copy of its procedure, so a finished one of 50 short steps takes about 50 KB, and one of the largest procedure takes 600 KB from its start.

@@ -97,6 +97,12 @@ In a procedure, each `STEP` has either `INSPECT`, or `MEASURE slot unit-of-measu
 | `incomplete` | Some step has no evidence yet |
 | `uncovered` | No current procedure verifies it |
 
+## Limits
+- **The server trusts its clock.** If that's set back to before a due date, an instrument that was refused as expired is accepted, and its pass counts.
+- **Once a failed step is dropped, another test can answer its failure.** If quality revises the procedure and approves a retest, a later pass of any current step of that requirement will do for `passed-on-retest`.
+- **A new name is a new person.** Someone who is renamed in the people file can witness their own open run. So end their runs first, and never reuse a name.
+- **Runs have no quota, and are never removed.** A script that starts and aborts them can use up all 100,000, or the server's memory, in minutes. With memory full, even a `REVOKE` is refused until the server is given more.
+
 ## What's proved
 The proofs begin once a request has been read and its sender is known, and end before the reply is worded. The numbers are those of the rules in NOTES.md.
 
@@ -135,4 +141,4 @@ As well as being proved, three rules are checked before anything is saved: nothi
 - What replies say. That includes printing a status and its counts in `REPORT`, and showing every signature in `RECORD` and `TRACE`.
 - Surviving crashes, power failures and a failing disk (7), for each kind of write, and several people acting at once.
 
-Much of that is tested against a separate model, on random days with two procedures whose steps change, several instruments and two units. The server trusts its clock, that each person has one name, and that each token is used by just its owner. The open questions in NOTES.md say where a requirement can be reported as passed when you might not expect it.
+Much of that is tested against a separate model, on random days with two procedures whose steps change, several instruments and two units. The server trusts its clock, that each person has one name, and that each token is used by just its owner. The limits above and the open questions in NOTES.md say where a requirement can be reported as passed when you might not expect it.
