@@ -774,3 +774,114 @@ test "setting the clock back doesn't make an earlier pass into the retest" {
     expect flow_status() == "passed-on-retest (steps 1/1, failures 1, on other units 0)"
   })
 }
+
+// ## Corrected certificates
+
+const one_reading = """
+  PROCEDURE TP-1 Flow
+  STEP Read the flow
+    MEASURE METER mL/h MIN 95 MAX 105
+    VERIFIES R1
+  END
+  """
+
+// Sets up a lab that has R1, SN-1 and one procedure, but no instruments.
+fn with_bench(procedure: Str = one_reading, scene: fn()) {
+  with_server(() => {
+    accept("quinn", ["REQUIREMENT R1 Flow", "UNIT SN-1 Pump", procedure])
+    scene()
+  })
+}
+
+fn certify(uncertainty: Str, due: Str = "2099-06-30", certificate: Str = "Cert 1182") {
+  accept("quinn", ["CALIBRATE FM-7 {uncertainty} mL/h {due} {certificate}"])
+}
+
+// Ann starts a run of TP-1, which has to get that number, and reads its first step with FM-7.
+fn read_in_run(run: Int, value: Str, unit: Str = "SN-1") {
+  accept("ann", ["START TP-1 {unit}", "USE {run} METER FM-7", "READ {run} 1 {value} mL/h"])
+}
+
+// Returns R1's line in the unit's report, between its id and its text.
+fn r1_status(unit: Str = "SN-1") -> Text {
+  send("audrey", "REPORT {unit}").trim_prefix("- R1 ").cut(':').0
+}
+
+// Returns the label of each attempt in R1's trace.
+fn r1_labels(unit: Str = "SN-1") -> List<Text> {
+  send("audrey", "TRACE R1 {unit}")
+    .lines()
+    .filter(line => line.starts_with("- Run "))
+    .map(line => Text(line.cut_text(": ").1 else ""))
+}
+
+const plainly_passed = "passed (steps 1/1, failures 0, on other units 0)"
+const needs_evidence = "incomplete (steps 0/1, failures 0, on other units 0)"
+
+test "a pass doesn't count while its certificate's last entry shows that it was read late" {
+  with_bench(() => {
+    certify("0.5")
+    read_in_run(1, "100")
+    certify("0.5", due: "2027-03-01")
+    expect r1_status() == plainly_passed
+
+    certify("0.5", due: "2027-02-28")
+    expect r1_status() == needs_evidence
+    reading = """
+      -   1.1 passed: 100 mL/h, by ann at T
+      -     limits 95 to 105, narrowed: 95.5 to 104.5
+      -     with FM-7 +/-0.5 mL/h, calibration 1 (Cert 1182), due 2099-06-30
+      """
+    correction = "-     calibration corrected by quinn at T: "
+      + "FM-7 +/-0.5 mL/h, calibration 3 (Cert 1182), due 2027-02-28"
+    expect without_times(send("audrey", "RECORD 1"))
+      .ends_with("{reading}\n{correction}\nOK run 1 complete")
+    expect without_times(send("audrey", "TRACE R1 SN-1"))
+      .ends_with("- Run 1, TP-1 rev 1 on SN-1: corrected\n{reading}\n{correction}\nOK incomplete")
+
+    accept("quinn", ["REVOKE 3 The wrong date"])
+    cut_power_and_restart()
+    expect r1_status() == needs_evidence
+
+    certify("0.5")
+    expect r1_status() == plainly_passed
+    expect without_times(send("audrey", "RECORD 1")).ends_with("{reading}\nOK run 1 complete")
+
+    accept("quinn", ["REVOKE 1 It drifted"])
+    expect r1_status() == needs_evidence
+    expect r1_labels() == ["revoked"]
+  })
+}
+
+test "a corrected uncertainty takes away just the passes that could be outside the limits" {
+  with_bench(() => {
+    accept("ann", ["UNIT SN-2 Pump"])
+    certify("0.05")
+    read_in_run(1, "95.2")
+    read_in_run(2, "95.5", unit: "SN-2")
+    certify("0.6", certificate: "Cert 2040")
+    expect (r1_status("SN-1"), r1_status("SN-2")) == (plainly_passed, plainly_passed)
+
+    certify("0.5")
+    expect (r1_status("SN-1"), r1_status("SN-2")) == (needs_evidence, plainly_passed)
+    expect status("ann", "START TP-1 SN-1") == "OK run 3 identify METER"
+  })
+}
+
+test "a correction leaves a failure as it was, but can take away its retest" {
+  with_bench(() => {
+    certify("0.5")
+    read_in_run(1, "95.2")
+    accept("ann", ["EXPLAIN 1 1.1 The tube was kinked"])
+    accept("quinn", ["RETEST 1 1.1 A fault in the setup"])
+    accept("ann", ["READ 1 1 95.6 mL/h"])
+    expect r1_status() == "passed-on-retest (steps 1/1, failures 1, on other units 0)"
+
+    certify("0.1")
+    expect r1_status() == "passed-on-retest (steps 1/1, failures 1, on other units 0)"
+    certify("0.7")
+    expect r1_status() == "failed (steps 0/1, failures 1, on other units 0)"
+    expect r1_labels() == ["failure", "corrected"]
+    expect send("audrey", "RECORD 1").count("calibration corrected") == 1
+  })
+}
