@@ -24,6 +24,7 @@ data Edition { procedure: Text, items: List<Item> }
 data Sticker {
   instrument: Text,
   symbol: Text,
+  certificate: Text,
   uncertainty: Int,
   last_day: Int,
   is_revoked: Bool = false,
@@ -45,6 +46,8 @@ data Trial {
   run: Int,
   step: Int,
   turn: Int,
+  day: Int,
+  value: Int,
   is_good: Bool,
   sticker: Int?,
   approved_on_turn: Int? = none,
@@ -99,13 +102,20 @@ fn Model.items(self, run: Int) -> List<Item> { @editions[@sheets[run].edition].i
 
 fn Model.gaugings(self, run: Int) -> List<Gauging> { @items(run).filter_map(item => item.gauging) }
 
-fn Model.calibrate(edit self, instrument: Text, symbol: Text, uncertainty: Int, days: Int) {
+// Sending the one that's in force again changes nothing.
+fn Model.enter(edit self, sticker: Sticker) {
+  Sticker { instrument, symbol, certificate, uncertainty, last_day, .. } = sticker
+  in_force = @stickers.last_where(it => it.instrument == instrument and it.symbol == symbol)
+  if in_force != sticker { @stickers.push(sticker) }
+
   first_day = time.parse("2027-03-01T00:00:00Z") else panic("that's a time")
-  due = time.date(first_day + 24h * (@day + days))
-  accept("quinn", [
-    "CALIBRATE {instrument} {tenths(uncertainty)} {symbol} {due} C-{@stickers.size}",
-  ])
-  @stickers.push(Sticker { instrument, symbol, uncertainty, last_day: @day + days })
+  due = time.date(first_day + 24h * last_day)
+  accept("quinn", ["CALIBRATE {instrument} {tenths(uncertainty)} {symbol} {due} {certificate}"])
+}
+
+fn Model.calibrate(edit self, instrument: Text, symbol: Text, uncertainty: Int, days: Int) {
+  certificate = "C-{@stickers.size}"
+  @enter(Sticker { instrument, symbol, certificate, uncertainty, last_day: @day + days })
 }
 
 // The calibration under which the instrument may take this reading today.
@@ -165,7 +175,8 @@ fn Model.perform(edit self, name: Str, run: Int, step: Int, value: Int) {
     and sheet.engineer == name
     and @gaugings(run).all(gauging => sheet.slots.has(gauging.slot))
 
-  var trial = Trial { run, step, turn: @turn, is_good: 950 <= value <= 1050, sticker: none }
+  is_good = 950 <= value <= 1050
+  var trial = Trial { run, step, turn: @turn, day: @day, value, is_good, sticker: none }
   if item.gauging is some(gauging) {
     trial.sticker = @sticker_for(sheet.slots.get(gauging.slot) else "", gauging)
     request = "READ {run + 1} {step} {tenths(value)} {gauging.symbol}"
@@ -242,11 +253,32 @@ fn Model.abort(edit self, name: Str, run: Int) {
 
 // ## Reports
 
-fn Model.is_evidence(self, trial: Trial) -> Bool {
-  sheet = @sheets[trial.run]
-  is_revoked = trial.sticker is some(at) and @stickers[at].is_revoked
-  trial.is_good and sheet.stage is :complete and @is_current(sheet.edition) and not is_revoked
+// The last entry of a pass's certificate, if it shows that the pass was late or could be outside.
+fn Model.correction(self, trial: Trial) -> Int? {
+  used = @stickers[try trial.sticker]
+  at = try @stickers.find_last_where(it => {
+    (it.instrument, it.symbol, it.certificate) == (used.instrument, used.symbol, used.certificate)
+  })
+
+  gauging = try @items(trial.run)[trial.step - 1].gauging
+  margin = min(trial.value - gauging.low, gauging.high - trial.value)
+  is_in_doubt = trial.day > @stickers[at].last_day or margin < @stickers[at].uncertainty
+  if trial.is_good and is_in_doubt { at } else { none }
 }
+
+fn Model.label(self, trial: Trial) -> Text {
+  sheet = @sheets[trial.run]
+  needs_witness = @items(trial.run)[trial.step - 1].is_witnessed
+  if not trial.is_good { return "failure" }
+  if trial.sticker is some(at) and @stickers[at].is_revoked { return "revoked" }
+  if @correction(trial) is not none { return "corrected" }
+  if needs_witness and trial.signatures.is_empty() { return "unwitnessed" }
+  if sheet.is_open() { return "unfinished" }
+  if sheet.stage is :aborted { return "aborted" }
+  if @is_current(sheet.edition) { "evidence" } else { "superseded" }
+}
+
+fn Model.is_evidence(self, trial: Trial) -> Bool { @label(trial) == "evidence" }
 
 // A trial's edition and step.
 fn Model.spot(self, trial: Trial) -> (Int, Int) { (@sheets[trial.run].edition, trial.step) }
@@ -297,13 +329,19 @@ fn Model.check_report(self, unit: Str) {
     """
 }
 
+fn calibration_in(line: Str) -> Text { line.cut_text(" (").0.cut_text(", ").1 else "" }
+
 // The lines of a reply that say how each attempt was measured, and who has signed for it since.
 fn signature_lines(request: Str) -> List<Text> {
   beginnings = ["witnessed", "disputed", "explained", "continued", "retest", "calibration revoked"]
   var lines = List<Text>()
   for line in without_times(send("audrey", request)).lines() {
     text = line.trim_prefix("-").trim()
-    if text.starts_with("with ") { lines.push(text.cut_text(" (").0.cut_text(", ").1 else "") }
+    if text.starts_with("with ") { lines.push(calibration_in(text)) }
+    if text.starts_with("calibration corrected by quinn at T: ") {
+      lines.push("corrected by {calibration_in(text)}")
+    }
+
     if beginnings.any(it => text.starts_with(it)) { lines.push(text) }
   }
 
@@ -318,6 +356,7 @@ fn Model.signatures_of(self, trials: [Trial]) -> List<Text> {
       if @stickers[at].is_revoked { lines.push("calibration revoked by rita at T: It drifted") }
     }
 
+    if @correction(trial) is some(at) { lines.push("corrected by calibration {at + 1}") }
     lines.extend(trial.signatures)
   }
 
@@ -339,11 +378,11 @@ fn Model.check_trace(self, requirement: Text, unit: Str) {
   request = "TRACE {requirement} {unit}"
   expect signature_lines(request) == @signatures_of(trials)
 
-  headings = send("audrey", request)
+  labels = send("audrey", request)
     .lines()
     .filter(line => line.starts_with("- Run "))
-    .map(line => (line.ends_with(": evidence"), line.ends_with(": failure")))
-  expect headings == trials.map(trial => (@is_evidence(trial), not trial.is_good))
+    .map(line => Text(line.cut_text(": ").1 else ""))
+  expect labels == trials.map(trial => @label(trial))
 }
 
 // ## A random day
@@ -373,9 +412,31 @@ fn random_edition(edit rng: random.Rng, procedure: Text) -> Edition {
   Edition { procedure, items }
 }
 
+// Enters a certificate that a reading was taken under again, or one that's nearly the same.
+fn Model.correct(edit self, edit rng: random.Rng) {
+  used = @trials.filter_map(trial => trial.sticker)
+  if used.is_empty() { return }
+  var sticker = Sticker { ..@stickers[pick(edit rng, used)], is_revoked: false }
+  match rng.below(6) {
+    0 => sticker.instrument = pick(edit rng, instruments)
+    1 => sticker.symbol = pick(edit rng, symbols)
+    2 => sticker.certificate = pick(edit rng, [sticker.certificate.lower_ascii(), "C-1"])
+    else => {}
+  }
+
+  if rng.below(2) == 0 {
+    sticker.uncertainty = pick(edit rng, [0, 1, 5, 6, 10, 11, 50, 51])
+  }
+
+  if rng.below(2) == 0 { sticker.last_day = @day + rng.below(6) - 2 }
+  @enter(sticker)
+}
+
 // Most turns go to an open run, or the day would seldom get anywhere.
 fn Model.take_turn(edit self, edit rng: random.Rng) {
   @turn += 1
+  if rng.below(25) == 0 { @correct(edit rng) }
+
   name = pick_word(edit rng, "ann quinn rita")
   open_runs = @runs().filter(run => @sheets[run].is_open())
   roll = rng.below(100)

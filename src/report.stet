@@ -1,9 +1,10 @@
 // Traces the results on a test unit back to requirements.
 part report_specs, report_trust
 
+import time
 import ./attempts { Attempt }
 import ./evidence { Case, Fact, Failure, Pass, Place, Standing, Status }
-import ./procedures { Procedure }
+import ./procedures { Procedure, Step }
 import ./protocol { Reply }
 import ./records
 import ./rejection { Rejection }

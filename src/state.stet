@@ -138,6 +138,19 @@ pub fn State.current_calibration(self, instrument: Id, symbol: Symbol) -> Calibr
   if @revocations.has(latest.key()) { none } else { latest.value() }
 }
 
+// An entry with the same instrument, unit of measure and text as an earlier one corrects it.
+spec fn State.is_entry_of(self, number: Int, certificate: Certificate) -> Bool {
+  @is_calibration_of(number, certificate.instrument, certificate.symbol)
+    and @calibrations.row(number)?.certificate.reference == certificate.reference
+}
+
+// It's still the last if it has been revoked.
+pub spec fn State.is_last_entry(self, number: Int, certificate: Certificate) -> Bool {
+  @is_entry_of(number, certificate) and every other: Int {
+    if @is_entry_of(other, certificate) { other <= number }
+  }
+}
+
 // Whether a reading is under the current calibration of the instrument in its step's slot.
 fn State.has_own_calibration(self, run: Run, attempt: Attempt) -> Bool {
   :reading(_, calibration) = attempt.observation else return true
