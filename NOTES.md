@@ -1,7 +1,7 @@
 # Notes
 
 ## Open questions about the spec
-- **Should correcting a due date take away the passes read after it?** Here it doesn't. If a certificate is entered as due in 2099 and then again as due last year, its passes count, with no warning, until quality revokes the first entry.
+- **Should correcting an old certificate put it back in force?** Here it does, since the entry made last is the one in force. New readings are then judged by the old certificate, or refused if it has run out, until quality enters the newer one again. The alternative is that a correction keeps its certificate's place in the order.
 - **May a witness dispute a pass after its run is aborted?** Here they can't. So an engineer can abort before a witness disputes, and pass in a new run with another witness, without quality. The report says `passed`, and only `TRACE` and `RECORD` show the unwitnessed attempt. The alternative is that such an abort needs quality.
 - **Do a run's passes count if its setup failed?** Here they do. If a step that verifies no requirement fails and quality continues, or its calibration is revoked, the later steps' requirements are plain `passed`, and `TRACE` doesn't show it. The alternative is that such a step bears on every later one.
 
@@ -13,12 +13,16 @@
 5. Steps are performed in the written order, and after a failure nothing more is performed until someone else, from quality, has ruled on it.
 6. A requirement is reported as passed only if every step that verifies it has valid passing evidence, and every failure has been answered by an approved retest.
 7. What the server has confirmed is still there after a crash or a power failure.
+8. A pass never counts if its certificate's last entry shows that it was read late, or could be outside the limits.
+9. A correction changes no signed record, and removes no failure.
 
 ## Other rules
 - A reading from an expired, revoked or too coarse instrument is refused, and isn't recorded. One that was taken in time still counts after the due date.
 - A calibration is good through the whole of its due date, in UTC, by the server's clock. A lab east of UTC whose local day starts earlier should enter the day before.
 - A reading isn't refused because the clock is behind the last signature.
-- An instrument has a separate calibration for each unit of measure, and the one entered last is in force. Entering a new one doesn't affect earlier readings, so a wrong one has to be revoked.
+- An instrument has a separate calibration for each unit of measure, and the one entered last is in force. A different certificate affects no earlier reading.
+- A certificate's text has to match exactly, in case and in the spaces inside it, to be a correction. One that was entered with the wrong instrument, unit of measure or text has to be revoked.
+- A pass that's revoked, and doesn't hold under the last entry either, is labelled `revoked` and has both lines, with the revocation's first. A failure never has a `calibration corrected` line.
 - An uncertainty is an absolute amount. Units of measure have to match exactly, and are never converted.
 - Limits include their ends. A number is from -1e9 to 1e9 with at most 9 places, and one with more is refused. Trailing zeros aren't kept.
 - A reading that's inside the written limits, but not the narrowed ones, is a failure. It's recorded as `marginal`, and opens a deviation like any other.

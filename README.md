@@ -65,7 +65,7 @@ A request is one line of UTF-8, except for a procedure. A reply is any number of
 |-|-|-|
 | quality | `REQUIREMENT id text` | Registers a requirement |
 | | `PROCEDURE id title` … `END` | Releases a procedure, or its next revision |
-| | `CALIBRATE instrument uncertainty unit-of-measure YYYY-MM-DD certificate` | Enters a calibration and its due date |
+| | `CALIBRATE instrument uncertainty unit-of-measure YYYY-MM-DD certificate` | Enters a calibration and its due date, or corrects one |
 | | `REVOKE calibration reason` | Stops that calibration's passes from counting |
 | engineer | `UNIT id description` | Registers a test unit |
 | | `START procedure unit` | Starts a run of the current revision |
@@ -87,7 +87,9 @@ A request is one line of UTF-8, except for a procedure. A reply is any number of
 
 In a procedure, each `STEP` has either `INSPECT`, or `MEASURE slot unit-of-measure` with a `MIN`, a `MAX` or both. A *slot* is the procedure's name for an instrument. `VERIFIES` and `WITNESSED` are optional, and a line that begins with `#` is a comment.
 
-*Evidence* is a pass in a complete run of the procedure's current revision, witnessed if its step asks for that, whose calibration hasn't been revoked.
+*Evidence* is a pass in a complete run of the procedure's current revision, witnessed if its step asks for that, whose calibration hasn't been revoked, and that holds under its certificate's last entry.
+
+To *correct* a certificate, enter it again with exactly the same instrument, unit of measure and text. A pass *holds* under that entry if it was read on or before its due date, and is within the limits narrowed by its uncertainty. One that doesn't hold stops counting, but isn't a failure. `TRACE` labels it `corrected`, ahead of every other reason but `revoked`. `RECORD` and `TRACE` keep its original figures, and add a `calibration corrected by` line with the last entry. Revoking a correction doesn't undo it, but entering the right figures does. A correction never changes a failure or restores a revoked pass. Like any entry it comes into force, so after correcting an old certificate, enter the instrument's newest again.
 
 | Status | Meaning |
 |-|-|
@@ -112,7 +114,7 @@ The proofs begin once a request has been read and its sender is known, and end b
 - No run holds a reading whose time is past the due date of that calibration.
 - An instrument is accepted for a slot only if its own calibrations suit all of that slot's steps.
 
-**Records (3)**
+**Records (3, 9)**
 - No request changes or removes a requirement, a unit, a calibration, a revocation, a revision, a run, an attempt or a signature, or turns a failure into anything else.
 - An accepted request about a run is saved with the values that were sent. The run, entry or signature that it asks for has the sender's name.
 
@@ -122,8 +124,8 @@ The proofs begin once a request has been read and its sender is known, and end b
 - A run starts from the current revision. Its steps go in order and none is skipped. It goes on from a witnessed pass only once that's confirmed, and from a failure only once that's explained and ruled on.
 - A unit doesn't start a procedure again until all of its earlier runs of it have ended, with a retest approved for each failure.
 
-**Reports (6)**
-- A requirement's status is worked out from exactly the current steps that verify it, and the unit's evidence and failures in the stored runs, with evidence as defined above.
+**Reports (6, 8)**
+- A requirement's status is worked out from exactly the current steps that verify it, and the unit's evidence and failures in the stored runs, with evidence as defined above. So a pass doesn't count if its certificate's last entry, revoked or not, shows that it was read late or could be outside the limits, and no entry takes a failure out of the report.
 - It's verified exactly when it has steps, all of them have evidence and every failure is answered. One that has failed is never plain `passed`.
 - So if it's verified, the unit's stored runs have evidence for each of those steps, and each failure was followed by an approval and then by a retest that's evidence.
 

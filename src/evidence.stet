@@ -8,11 +8,25 @@ import ./words { Id }
 // ## One attempt
 
 // Anything but a failure or evidence is a pass that doesn't count, and says why not.
-pub type Standing = evidence | failure | unwitnessed | unfinished | aborted | superseded | revoked
+pub type Standing =
+  | evidence
+  | failure
+  | revoked
+  | corrected
+  | unwitnessed
+  | unfinished
+  | aborted
+  | superseded
 
 // `at` is a position in the run's attempts. `is_current` is about the run's revision, and
-// `is_revoked` about the attempt's calibration.
-pub fn standing(run: Run, at: Size, is_current: Bool, is_revoked: Bool) -> Standing {
+// `is_revoked` and `is_corrected` about the attempt's calibration.
+pub fn standing(
+  run: Run,
+  at: Size,
+  is_current: Bool,
+  is_revoked: Bool,
+  is_corrected: Bool,
+) -> Standing {
   require at < run.attempts.size
   spec attempt = run.attempts[at]
 
@@ -23,12 +37,14 @@ pub fn standing(run: Run, at: Size, is_current: Bool, is_revoked: Bool) -> Stand
   claim (result is :evidence)
     == (is_current
       and not is_revoked
+      and not is_corrected
       and run.is_complete()
       and run.procedure.step(attempt.id.step) is some(step)
       and is_sound_pass(attempt, step))
 
   if run.attempts[at].is_failure() { return :failure }
   if is_revoked { return :revoked }
+  if is_corrected { return :corrected }
   if run.attempts[at].witness is :awaited { return :unwitnessed }
   match run.phase() {
     :complete => if is_current { :evidence } else { :superseded }

@@ -868,6 +868,58 @@ test "a corrected uncertainty takes away just the passes that could be outside t
   })
 }
 
+test "a correction doesn't restore a revoked pass, and both are shown" {
+  with_bench(() => {
+    certify("0.5")
+    read_in_run(1, "100")
+    accept("rita", ["REVOKE 1 It drifted"])
+    certify("0.1")
+    expect r1_status() == needs_evidence
+
+    certify("6")
+    expect r1_labels() == ["revoked"]
+    expect without_times(send("audrey", "RECORD 1")).contains("""
+      -     calibration revoked by rita at T: It drifted
+      -     calibration corrected by quinn at T: FM-7 +/-6 mL/h, calibration 3
+      """)
+  })
+}
+
+test "only an entry with exactly the same instrument, unit of measure and text is a correction" {
+  with_bench(() => {
+    certify("0.5")
+    read_in_run(1, "100")
+    accept("quinn", [
+      "CALIBRATE FM-70 6 mL/h 2020-01-01 Cert 1182",
+      "CALIBRATE FM-7 6 ml/h 2020-01-01 Cert 1182",
+    ])
+    for certificate in ["cert 1182", "Cert  1182", "Cert 118", "Cert 11820"] {
+      certify("6", "2020-01-01", certificate)
+    }
+
+    expect r1_status() == plainly_passed
+    accept("quinn", ["calibrate fm-7 6 mL/h 2099-06-30 Cert 1182"])
+    expect r1_status() == needs_evidence
+  })
+}
+
+test "a reading that races its certificate's correction never counts" {
+  with_bench(() => {
+    certify("0.5")
+    accept("ann", ["START TP-1 SN-1", "USE 1 METER FM-7"])
+    (reading, correction) = simulate(
+      only: [],
+      () => tasks.all(
+        () => status("ann", "READ 1 1 100 mL/h"),
+        () => status("quinn", "CALIBRATE FM-7 0.5 mL/h 2027-02-28 Cert 1182"),
+      ),
+    )
+    expect correction == "OK calibration 2"
+    expect reading == "OK run 1 complete" or reading.starts_with("ERR expired")
+    expect r1_status() == needs_evidence
+  })
+}
+
 test "a correction leaves a failure as it was, but can take away its retest" {
   with_bench(() => {
     certify("0.5")

@@ -31,6 +31,10 @@ pub fn attempt_lines(state: State, run: Run, attempt: Attempt) -> List<Text> {
     lines.push("  calibration revoked {note.line()}")
   }
 
+  if state.correction_of(run, attempt) is some(last) {
+    lines.push("  calibration corrected {last.signed.text()}: {last.text()}")
+  }
+
   match attempt.witness {
     :not_needed => {}
     :awaited => lines.push("  not witnessed")

@@ -77,6 +77,7 @@ fn standing_of(state: State, run: Run, at: Size) -> Standing {
     at,
     is_current: state.is_current(run.procedure),
     is_revoked: state.revocation_of(run.attempts[at]) is not none,
+    is_corrected: state.correction_of(run, run.attempts[at]) is not none,
   )
 }
 
@@ -184,7 +185,7 @@ fn result_of(state: State, run: Run, at: Size) -> Fact? {
   match standing_of(state, run, at) {
     :evidence => :pass(Pass { place, performed: attempt.performed.number })
     :failure => :failure(Failure { place, retest_approved: attempt.retest?.signed.number })
-    :unwitnessed | :unfinished | :aborted | :superseded | :revoked => none
+    :revoked | :corrected | :unwitnessed | :unfinished | :aborted | :superseded => none
   }
 }
 

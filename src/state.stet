@@ -20,11 +20,16 @@ const max_runs = 100_000
 pub data Requirement { text: Prose, signed: Signature }
 pub data Unit { description: Prose, signed: Signature }
 
-pub data CalibrationIndexes { by_instrument: store.Index<(Text, Text)> }
+pub data CalibrationIndexes {
+  by_instrument: store.Index<(Text, Text)>,
+  by_certificate: store.Index<(Text, Text, Text)>,
+}
 
 CalibrationIndexes is store.Indexes<Int, Calibration> {
   fn add_keys(edit self, _number: Int, calibration: Calibration) {
-    @by_instrument.add((calibration.certificate.instrument, calibration.certificate.symbol))
+    Certificate { instrument, symbol, reference, .. } = calibration.certificate
+    @by_instrument.add((instrument, symbol))
+    @by_certificate.add((instrument, symbol, reference))
   }
 }
 
@@ -151,6 +156,18 @@ pub spec fn State.is_last_entry(self, number: Int, certificate: Certificate) -> 
   }
 }
 
+// The certificate has to have been entered.
+fn State.last_entry(self, certificate: Certificate) -> Calibration {
+  claim any number: Int {
+    @is_last_entry(number, certificate) and @calibrations.row(number) == result
+  }
+
+  key = (certificate.instrument, certificate.symbol, certificate.reference)
+  var entries = @calibrations.all_with_key(it => it.by_certificate, key).reversed()
+  last = entries.next() else panic("a reading's calibration is never removed")
+  last.value()
+}
+
 // Whether a reading is under the current calibration of the instrument in its step's slot.
 fn State.has_own_calibration(self, run: Run, attempt: Attempt) -> Bool {
   :reading(_, calibration) = attempt.observation else return true
@@ -180,6 +197,18 @@ pub fn State.revoke(edit self, number: Int, reason: Note) {
 pub fn State.revocation_of(self, attempt: Attempt) -> Note? {
   :reading(_, calibration) = attempt.observation else return none
   @revocations.get(calibration.number)
+}
+
+// Returns the last entry of a pass's certificate, if the pass doesn't hold under it.
+pub fn State.correction_of(self, run: Run, attempt: Attempt) -> Calibration? {
+  if attempt.is_failure() { return none }
+  :reading(value, used) = attempt.observation else return none
+  :measure(measurement) = run.step(attempt.id.step).task else panic("a reading is of a measurement")
+
+  last = @last_entry(used.certificate)
+  holds = not last.certificate.has_expired(attempt.performed.at)
+    and measurement.limits.judge(value, last.certificate.uncertainty) is :passed
+  if holds { none } else { last }
 }
 
 // ## Procedures
