@@ -937,3 +937,36 @@ test "a correction leaves a failure as it was, but can take away its retest" {
     expect send("audrey", "RECORD 1").count("calibration corrected") == 1
   })
 }
+
+// ## A pass that's waiting for its witness
+
+const witnessed_inspection = """
+  PROCEDURE TP-2 Leaks
+  STEP Look for drips
+    INSPECT
+    VERIFIES R1
+    WITNESSED
+  END
+  """
+
+test "an engineer can't abort before the witness has had their say" {
+  with_bench(procedure: witnessed_inspection, () => {
+    accept("ann", ["START TP-2 SN-1", "CHECK 1 1 PASS"])
+    expect send("ann", "ABORT 1 Starting over").starts_with("ERR own_work")
+    expect status("ann", "NEXT 1") == "OK run 1 witness 1.1"
+
+    accept("bob", ["DISPUTE 1 1.1 It dripped"])
+    expect status("ann", "ABORT 1 Starting over") == "OK run 1 aborted"
+    expect r1_status() == "failed (steps 0/1, failures 1, on other units 0)"
+    expect send("ann", "START TP-2 SN-1").starts_with("ERR unapproved")
+  })
+}
+
+test "only someone else from quality can abort a run that's waiting for its witness" {
+  with_bench(procedure: witnessed_inspection, () => {
+    accept("quinn", ["START TP-2 SN-1", "CHECK 1 1 PASS"])
+    expect send("quinn", "ABORT 1 Starting over").starts_with("ERR own_work")
+    expect send("bob", "ABORT 1 Starting over").starts_with("ERR not_engineer")
+    expect status("rita", "ABORT 1 No witness came") == "OK run 1 aborted"
+  })
+}
