@@ -6,7 +6,7 @@ import ./rejection { Rejection }
 import ./runs { Run, suits }
 import ./signatures { Note, Signature }
 import ./state { State }
-import ./words { Id }
+import ./words { Id, Name }
 
 pub fn perform(edit state: State, command: Command, person: Person, now: Moment) -> Reply {
   proved require may(person.role, Request.command(command).duty())
@@ -15,6 +15,9 @@ pub fn perform(edit state: State, command: Command, person: Person, now: Moment)
   // Only quality sets up the lab, or rules on a failure.
   claim if person.role is not :quality { has_same_setup(state, old state) }
   claim if person.role is not :quality { has_same_rulings(state, old state) }
+
+  // No request at all lets an engineer set aside a pass of theirs that's waiting for its witness.
+  claim keeps_waiting(state, old state, person.name)
 
   // What's done to a run is saved as it was sent, in the sender's name, under the next number.
   claim state.signatures == old state.signatures + 1
@@ -87,6 +90,19 @@ spec fn has_same_rulings(state: State, earlier: State) -> Bool {
   }
 }
 
+// Whether each of the engineer's runs that was waiting for a witness still is, for the same pass.
+spec fn keeps_waiting(state: State, earlier: State, engineer: Name) -> Bool {
+  every number: Int {
+    if earlier.runs.row(number) is some(was)
+        and was.started.by == engineer
+        and was.awaits_witness() {
+      state.runs.row(number) is some(run)
+        and run.awaits_witness()
+        and run.attempts.last() == was.attempts.last()
+    }
+  }
+}
+
 spec fn is_fit_for_slot(state: State, number: Int, slot: Id, instrument: Id, now: Moment) -> Bool {
   state.runs.row(number) is some(run) and every step in run.procedure.document.steps {
     if step.task is :measure(measurement) and measurement.slot == slot {
@@ -134,6 +150,7 @@ fn act(
   }
 
   claim if action is not :retest(_, _) | :continue_past(_, _) { has_same_rulings(state, old state) }
+  claim if signed.by == person.name { keeps_waiting(state, old state, person.name) }
   claim if (old state).is_in_order() { state.is_in_order() }
 
   var run = state.run(number)

@@ -245,7 +245,12 @@ fn Model.sign(edit self, name: Str, verb: Str, at: Int) {
 
 fn Model.abort(edit self, name: Str, run: Int) {
   sheet = @sheets[run]
-  may_abort = name is "quinn" | "rita" or name == sheet.engineer
+  may_abort = if name == sheet.engineer {
+    sheet.stage is not :witness
+  } else {
+    name is "quinn" | "rita"
+  }
+
   if offer(name, "ABORT {run + 1} A reason", may_abort and sheet.is_open()) {
     @sheets[run].stage = :aborted
   }

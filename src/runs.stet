@@ -144,6 +144,14 @@ pub spec fn Run.is_complete(self) -> Bool {
   @aborted is none and @attempts.last() is some(final) and may_follow(final, steps + 1)
 }
 
+// Whether its last attempt is a pass that a witness could still confirm or dispute.
+pub spec fn Run.awaits_witness(self) -> Bool {
+  @aborted is none
+    and @attempts.last() is some(final)
+    and final.verdict is :passed
+    and final.witness is :awaited
+}
+
 pub fn Run.phase(self) -> Phase {
   claim (result is :complete) == @is_complete()
 
