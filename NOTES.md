@@ -2,7 +2,6 @@
 
 ## Open questions about the spec
 - **Should correcting an old certificate put it back in force?** Here it does, since the entry made last is the one in force. New readings are then judged by the old certificate, or refused if it has run out, until quality enters the newer one again. The alternative is that a correction keeps its certificate's place in the order.
-- **May a witness dispute a pass after its run is aborted?** Here they can't. So an engineer can abort before a witness disputes, and pass in a new run with another witness, without quality. The report says `passed`, and only `TRACE` and `RECORD` show the unwitnessed attempt. The alternative is that such an abort needs quality.
 - **Do a run's passes count if its setup failed?** Here they do. If a step that verifies no requirement fails and quality continues, or its calibration is revoked, the later steps' requirements are plain `passed`, and `TRACE` doesn't show it. The alternative is that such a step bears on every later one.
 
 ## Rules that must always hold
@@ -15,6 +14,7 @@
 7. What the server has confirmed is still there after a crash or a power failure.
 8. A pass never counts if its certificate's last entry shows that it was read late, or could be outside the limits.
 9. A correction changes no signed record, and removes no failure.
+10. A pass that's waiting for its witness is never set aside by its own engineer.
 
 ## Other rules
 - A reading from an expired, revoked or too coarse instrument is refused, and isn't recorded. One that was taken in time still counts after the due date.
@@ -27,6 +27,8 @@
 - Limits include their ends. A number is from -1e9 to 1e9 with at most 9 places, and one with more is refused. Trailing zeros aren't kept.
 - A reading that's inside the written limits, but not the narrowed ones, is a failure. It's recorded as `marginal`, and opens a deviation like any other.
 - Only the engineer who started a run performs it. To hand it over, abort it and start another.
+- While a run waits for its witness, its engineer's `ABORT` is refused with `own_work`, even if they're from quality. Once someone else from quality has aborted it, the pass can't be confirmed or disputed.
+- An engineer from quality may revoke or correct the calibration of their own waiting pass, or revise its procedure. The run still waits, and the witness can still dispute it.
 - Every instrument is identified before the first step, and has to suit all of its slot's steps. A reading is judged by the instrument that's in its own step's slot at the time.
 - A failure counts at once, without its witness. Revoking its calibration or revising its procedure doesn't remove it.
 - A unit has one open run of a procedure at a time, and can't start another until quality has approved a retest of every failure in the last.

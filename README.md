@@ -73,7 +73,7 @@ A request is one line of UTF-8, except for a procedure. A reply is any number of
 | | `READ run step value unit-of-measure` | Enters a reading |
 | | `CHECK run step PASS` or `FAIL` | Enters an inspection |
 | | `EXPLAIN run attempt text` | Explains a failure |
-| | `ABORT run reason` | Ends a run early, as quality also may |
+| | `ABORT run reason` | Ends a run early, as quality also may. While it waits for its witness, only someone else from quality may |
 | any other engineer | `WITNESS run attempt` | Confirms a pass |
 | | `DISPUTE run attempt reason` | Makes it a failure instead |
 | quality, but not the run's engineer | `RETEST run attempt reason` | Approves a retest: at once if the run is stopped there, or else in a later run |
@@ -118,8 +118,9 @@ The proofs begin once a request has been read and its sender is known, and end b
 - No request changes or removes a requirement, a unit, a calibration, a revocation, a revision, a run, an attempt or a signature, or turns a failure into anything else.
 - An accepted request about a run is saved with the values that were sent. The run, entry or signature that it asks for has the sender's name.
 
-**People and order (4, 5)**
+**People and order (4, 5, 10)**
 - A run's engineer performs all of its steps, and is never its witness or the one who rules on its failures.
+- While a pass is waiting for its witness, no request from its own engineer ends that wait or changes that attempt.
 - An auditor writes nothing. Only quality can rule on a failure, or add a requirement, a revision, a calibration or a revocation.
 - A run starts from the current revision. Its steps go in order and none is skipped. It goes on from a witnessed pass only once that's confirmed, and from a failure only once that's explained and ruled on.
 - A unit doesn't start a procedure again until all of its earlier runs of it have ended, with a retest approved for each failure.

@@ -970,3 +970,41 @@ test "only someone else from quality can abort a run that's waiting for its witn
     expect status("rita", "ABORT 1 No witness came") == "OK run 1 aborted"
   })
 }
+
+test "an engineer may still abort a witnessed test when no pass is waiting" {
+  with_bench(procedure: witnessed_inspection, () => {
+    accept("ann", ["START TP-2 SN-1", "ABORT 1 Not today", "START TP-2 SN-1", "CHECK 2 1 FAIL"])
+    expect status("ann", "ABORT 2 It dripped") == "OK run 2 aborted"
+  })
+}
+
+test "an engineer from quality can't escape a dispute by making their own pass stop counting" {
+  procedure = one_reading.replace("END", "WITNESSED\nEND")
+  with_bench(procedure: procedure, () => {
+    certify("0.5")
+    accept("quinn", ["START TP-1 SN-1", "USE 1 METER FM-7", "READ 1 1 100 mL/h"])
+    accept("quinn", [
+      each("REVOKE 1 It drifted", "CALIBRATE FM-7 6 mL/h 2099-06-30 Cert 1182", one_reading),
+    ])
+    expect send("quinn", "ABORT 1 Starting over").starts_with("ERR own_work")
+    expect send("quinn", "START TP-1 SN-1").starts_with("ERR in_progress")
+    accept("bob", ["DISPUTE 1 1.1 It showed 110"])
+    expect r1_status() == "failed (steps 0/1, failures 1, on other units 0)"
+  })
+}
+
+test "a dispute is recorded even if the engineer aborts at the same moment" {
+  with_bench(procedure: witnessed_inspection, () => {
+    accept("ann", ["START TP-2 SN-1", "CHECK 1 1 PASS"])
+    (aborted, disputed) = simulate(
+      only: [],
+      () => tasks.all(
+        () => status("ann", "ABORT 1 Starting over"),
+        () => status("bob", "DISPUTE 1 1.1 It dripped"),
+      ),
+    )
+    expect disputed == "OK run 1 explain 1.1"
+    expect aborted == "OK run 1 aborted" or aborted.starts_with("ERR own_work")
+    expect r1_status() == "failed (steps 0/1, failures 1, on other units 0)"
+  })
+}

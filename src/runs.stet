@@ -379,7 +379,9 @@ pub fn Run.approve_retest(edit self, id: AttemptId, approval: Note) {
   @attempts[at].retest = approval
 }
 
+// A witness can't dispute a pass once its run has ended, so its engineer has to wait for them.
 pub fn Run.abort(edit self, reason: Note) {
   if not @is_open() { fail Rejection.ended }
+  if @phase() is :witness(_) and reason.signed.by == @started.by { fail Rejection.own_work }
   @aborted = reason
 }

@@ -267,7 +267,13 @@ pub fn State.release(edit self, document: Document, signed: Signature) -> Int {
 
 pub fn State.run(self, number: Int) -> Run { @runs.get(number) else fail Rejection.no_run }
 
-pub fn State.save_run(edit self, number: Int, take run: Run) { @runs.put(number, run) }
+pub fn State.save_run(edit self, number: Int, take run: Run) {
+  claim if (old self).is_in_order() and (old self).runs.row(number) is some(was) {
+    if (old run).preserves(was) and (is_settled(old run) or not is_settled(was)) { @is_in_order() }
+  }
+
+  @runs.put(number, run)
+}
 
 // They're in the order of their procedures, and then from the oldest.
 pub fn State.run_numbers_of(self, unit: Id) -> List<Int> {
