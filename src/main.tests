@@ -1008,3 +1008,63 @@ test "a dispute is recorded even if the engineer aborts at the same moment" {
     expect r1_status() == "failed (steps 0/1, failures 1, on other units 0)"
   })
 }
+
+// ## Setup steps
+
+const chamber_test = """
+  PROCEDURE TP-3 Flow in the heat
+  STEP Read the chamber's temperature
+    MEASURE T C MIN 38 MAX 42
+  STEP See that it flows
+    INSPECT
+    VERIFIES R1
+  STEP See that the chamber is off
+    INSPECT
+  END
+  """
+
+// Ann starts run 1 of the chamber test, and reads that temperature.
+fn read_chamber(temperature: Int) {
+  accept("quinn", ["CALIBRATE TH-1 0.5 C 2099-06-30 Cert 7"])
+  accept("ann", ["START TP-3 SN-1", "USE 1 T TH-1", "READ 1 1 {temperature} C"])
+}
+
+test "a trace shows a failed setup that came before the evidence, and not one that came after" {
+  with_bench(procedure: chamber_test, () => {
+    read_chamber(22)
+    accept("ann", ["EXPLAIN 1 1.1 The heater is broken"])
+    accept("quinn", ["CONTINUE 1 1.1 Test it cold"])
+    accept("ann", ["CHECK 1 2 PASS", "CHECK 1 3 FAIL", "EXPLAIN 1 3.1 The switch is stuck"])
+    accept("quinn", ["CONTINUE 1 3.1 Unplug it"])
+
+    expect r1_status() == plainly_passed
+    expect without_times(send("audrey", "TRACE R1 SN-1")) == """
+      - R1 passed (steps 1/1, failures 0, on other units 0): Flow
+      - TP-3 rev 1 step 2 has evidence
+      - Run 1, TP-3 rev 1 on SN-1: setup failure
+      -   1.1 failed: 22 C, by ann at T
+      -     limits 38 to 42, narrowed: 38.5 to 41.5
+      -     with TH-1 +/-0.5 C, calibration 1 (Cert 7), due 2099-06-30
+      -     explained by ann at T: The heater is broken
+      -     continued by quinn at T: Test it cold
+      - Run 1, TP-3 rev 1 on SN-1: evidence
+      -   2.1 passed: inspection, by ann at T
+      OK passed
+      """
+  })
+}
+
+test "a trace shows a setup whose calibration is corrected or revoked, and the pass still counts" {
+  with_bench(procedure: chamber_test, () => {
+    read_chamber(40)
+    accept("ann", ["CHECK 1 2 PASS", "CHECK 1 3 PASS"])
+    expect (r1_status(), r1_labels()) == (plainly_passed, ["evidence"])
+
+    accept("quinn", ["CALIBRATE TH-1 0.5 C 2027-02-28 Cert 7"])
+    expect (r1_status(), r1_labels()) == (plainly_passed, ["setup corrected", "evidence"])
+    expect send("audrey", "TRACE R1 SN-1").contains("setup corrected\n-   1.1 passed: 40 C")
+
+    accept("quinn", ["REVOKE 1 It drifted"])
+    expect (r1_status(), r1_labels()) == (plainly_passed, ["setup revoked", "evidence"])
+  })
+}
