@@ -288,6 +288,10 @@ fn Model.is_evidence(self, trial: Trial) -> Bool { @label(trial) == "evidence" }
 // A trial's edition and step.
 fn Model.spot(self, trial: Trial) -> (Int, Int) { (@sheets[trial.run].edition, trial.step) }
 
+fn Model.is_setup(self, trial: Trial) -> Bool {
+  @items(trial.run)[trial.step - 1].verifies.is_empty()
+}
+
 fn Model.trials_of(self, requirement: Text) -> List<Trial> {
   @trials.filter(trial => @items(trial.run)[trial.step - 1].verifies.has(requirement))
 }
@@ -375,11 +379,20 @@ fn Model.check_records(self) {
   }
 }
 
-// A trace has the unit's own attempts, and every other unit's failures.
+// A trace has the unit's own attempts and every other unit's failures. It also has each setup that
+// went wrong before one of the unit's own, in the same run.
 fn Model.check_trace(self, requirement: Text, unit: Str) {
-  trials = @trials_of(requirement)
-    .filter(trial => @sheets[trial.run].unit == unit or not trial.is_good)
-    .sorted_by(trial => trial.run)
+  bearing = @trials_of(requirement)
+  setups = @trials.filter(trial => {
+    @is_setup(trial)
+      and @sheets[trial.run].unit == unit
+      and @label(trial)[..] is "failure" | "revoked" | "corrected"
+      and bearing.any(later => later.run == trial.run and later.turn > trial.turn)
+  })
+
+  trials = (
+    setups + bearing.filter(trial => @sheets[trial.run].unit == unit or not trial.is_good)
+  ).sorted_by(trial => (trial.run, trial.turn))
   request = "TRACE {requirement} {unit}"
   expect signature_lines(request) == @signatures_of(trials)
 
@@ -387,7 +400,8 @@ fn Model.check_trace(self, requirement: Text, unit: Str) {
     .lines()
     .filter(line => line.starts_with("- Run "))
     .map(line => Text(line.cut_text(": ").1 else ""))
-  expect labels == trials.map(trial => @label(trial))
+  expect labels
+    == trials.map(trial => if @is_setup(trial) { "setup {@label(trial)}" } else { @label(trial) })
 }
 
 // ## A random day
