@@ -2,7 +2,6 @@
 
 ## Open questions about the spec
 - **Should correcting an old certificate put it back in force?** Here it does, since the entry made last is the one in force. New readings are then judged by the old certificate, or refused if it has run out, until quality enters the newer one again. The alternative is that a correction keeps its certificate's place in the order.
-- **Do a run's passes count if its setup failed?** Here they do. If a step that verifies no requirement fails and quality continues, or its calibration is revoked, the later steps' requirements are plain `passed`, and `TRACE` doesn't show it. The alternative is that such a step bears on every later one.
 
 ## Rules that must always hold
 1. A reading from an instrument past its calibration date never counts as evidence.
@@ -36,7 +35,7 @@
 - A requirement passes after a failure only if quality approved the retest. The report then says `passed-on-retest`, and still counts the failure.
 - A failure is answered by evidence for the same step that was taken after the approval. If its revision has been superseded, evidence for any current step of that requirement will do, even if the failed step was dropped. If that evidence stops counting, the requirement is `failed` again.
 - `TRACE` says that a step `has evidence` if it has any, even when a later failure of it still needs a retest.
-- A failure of a step that verifies no requirement stops the run like any other, but isn't in the report.
+- A failure of a setup step stops the run like any other, but isn't in the report. `TRACE` lists it even if its retest passed, and whether or not the later attempt is evidence.
 - Any change to a procedure is a new revision, and supersedes all of the old one's passes. Sending the current procedure or certificate again changes nothing.
 - Requirements and units can't be reworded or removed.
 - Commands and ids may be in either case, and ids are shown in upper case. People's names have to be in lower case, or the server won't start.

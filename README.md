@@ -87,6 +87,8 @@ A request is one line of UTF-8, except for a procedure. A reply is any number of
 
 In a procedure, each `STEP` has either `INSPECT`, or `MEASURE slot unit-of-measure` with a `MIN`, a `MAX` or both. A *slot* is the procedure's name for an instrument. `VERIFIES` and `WITNESSED` are optional, and a line that begins with `#` is a comment.
 
+A *setup step* is one that verifies no requirement. If it goes wrong, later passes still count and `REPORT` doesn't show it, so **give a step `VERIFIES` if it must decide the result.** In a run on the unit asked about, `TRACE` lists each setup attempt that's a failure, revoked or corrected, if it comes before an attempt of that run that bears on the requirement. It's labelled `setup failure`, `setup revoked` or `setup corrected`.
+
 *Evidence* is a pass in a complete run of the procedure's current revision, witnessed if its step asks for that, whose calibration hasn't been revoked, and that holds under its certificate's last entry.
 
 To *correct* a certificate, enter it again with exactly the same instrument, unit of measure and text. A pass *holds* under that entry if it was read on or before its due date, and is within the limits narrowed by its uncertainty. One that doesn't hold stops counting, but isn't a failure. `TRACE` labels it `corrected`, ahead of every other reason but `revoked`. `RECORD` and `TRACE` keep its original figures, and add a `calibration corrected by` line with the last entry. Revoking a correction doesn't undo it, but entering the right figures does. A correction never changes a failure or restores a revoked pass. Like any entry it comes into force, so after correcting an old certificate, enter the instrument's newest again.
@@ -141,7 +143,7 @@ As well as being proved, three rules are checked before anything is saved: nothi
 - That a request adds nothing beyond what it asks for, so that `CONTINUE` doesn't also approve a retest.
 - That only a run's engineer or quality can abort it.
 - That a requirement, a unit, a certificate, a revocation or a procedure is saved as it was sent.
-- What replies say. That includes printing a status and its counts in `REPORT`, and showing every signature in `RECORD` and `TRACE`.
+- What replies say. That includes printing a status and its counts in `REPORT`, showing every signature and correction in `RECORD` and `TRACE`, and which attempts `TRACE` lists, setups among them, with what labels.
 - Surviving crashes, power failures and a failing disk (7), for each kind of write, and several people acting at once.
 
 Much of that is tested against a separate model, on random days with two procedures whose steps change, several instruments and two units. The server trusts its clock, that each person has one name, and that each token is used by just its owner. The limits above and the open questions in NOTES.md say where a requirement can be reported as passed when you might not expect it.

@@ -1054,6 +1054,24 @@ test "a trace shows a failed setup that came before the evidence, and not one th
   })
 }
 
+test "a failed setup is listed once, in its own run and for its own unit" {
+  with_bench(procedure: chamber_test, () => {
+    accept("ann", ["UNIT SN-2 Pump"])
+    read_chamber(22)
+    accept("ann", ["EXPLAIN 1 1.1 It was still warming"])
+    accept("quinn", ["RETEST 1 1.1 Wait for it"])
+    accept("ann", ["READ 1 1 40 C"])
+    expect r1_labels() == []
+
+    accept("ann", ["CHECK 1 2 FAIL", "EXPLAIN 1 2.1 The clamp was shut"])
+    accept("quinn", ["RETEST 1 2.1 Open it"])
+    accept("ann", ["CHECK 1 2 PASS", "CHECK 1 3 PASS"])
+    accept("ann", ["START TP-3 SN-1", "USE 2 T TH-1", "READ 2 1 22 C"])
+    expect r1_labels() == ["setup failure", "failure", "evidence"]
+    expect r1_labels("SN-2") == ["failure"]
+  })
+}
+
 test "a trace shows a setup whose calibration is corrected or revoked, and the pass still counts" {
   with_bench(procedure: chamber_test, () => {
     read_chamber(40)

@@ -14,6 +14,8 @@ pub type Task = measure(Measurement) | inspect
 
 pub data Step { instruction: Prose, task: Task, verifies: List<Id>, is_witnessed: Bool }
 
+pub fn Step.is_setup(self) -> Bool { @verifies.is_empty() }
+
 pub data Document { id: Id, title: Prose, steps: List<Step> } where 1 <= steps.size <= max_steps
 
 // One released revision of a document. Revisions count from 1.

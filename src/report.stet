@@ -56,19 +56,32 @@ fn summary(state: State, id: Id, entry: Entry, status: Status) -> Text {
     + requirement.text
 }
 
-// Lists the run's attempts that bear on the requirement. On another unit, only a failure does.
+// Lists the run's attempts that bear on the requirement. On the unit itself, it also lists each
+// setup that went wrong before one of those.
 fn run_lines(state: State, number: Int, run: Run, requirement: Id, unit: Id) -> List<Text> {
+  last = run.attempts.find_last_where(it => bears_on(run, it, requirement, unit)) else return []
   var lines = List<Text>()
-  for at, attempt in run.attempts {
-    if run.unit != unit and not attempt.is_failure() { continue }
-    if not run.step(attempt.id.step).verifies.has(requirement) { continue }
+  for at, attempt in run.attempts[..last + 1] {
+    label: Text = if bears_on(run, attempt, requirement, unit) {
+      standing_of(state, run, at).name
+    } else if run.unit == unit and run.step(attempt.id.step).is_setup() {
+      standing = standing_of(state, run, at)
+      if standing is not :failure | :revoked | :corrected { continue }
+      "setup {standing.name}"
+    } else {
+      continue
+    }
 
-    standing = standing_of(state, run, at)
-    lines.push("Run {number}, {run.procedure.name()} on {run.unit}: {standing.name}")
+    lines.push("Run {number}, {run.procedure.name()} on {run.unit}: {label}")
     for line in records.attempt_lines(state, run, attempt) { lines.push("  {line}") }
   }
 
   lines
+}
+
+// On another unit, only a failure does.
+fn bears_on(run: Run, attempt: Attempt, requirement: Id, unit: Id) -> Bool {
+  (run.unit == unit or attempt.is_failure()) and run.step(attempt.id.step).verifies.has(requirement)
 }
 
 fn standing_of(state: State, run: Run, at: Size) -> Standing {
