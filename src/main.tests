@@ -1086,3 +1086,40 @@ test "a trace shows a setup whose calibration is corrected or revoked, and the p
     expect (r1_status(), r1_labels()) == (plainly_passed, ["setup revoked", "evidence"])
   })
 }
+
+// ## Who entered what
+
+// Leaves just the date of each time in the reply.
+fn dated(request: Str) -> Text {
+  parts = send("audrey", request).split_text(" at 2027-").list()
+  var text: Text = parts[0]
+  for part in parts[1..] {
+    text.add(" at 2027-{part.cut('T').0}{part.cut('Z').1 else ""}")
+  }
+
+  text
+}
+
+test "what's registered is shown with who entered it, and when" {
+  with_server(() => {
+    for (name, request) in [
+      ("quinn", "REQUIREMENT R1 Flow"),
+      ("quinn", one_reading),
+      ("quinn", "CALIBRATE FM-7 0.5 mL/h 2099-06-30 Cert 1182"),
+      ("bob", "UNIT SN-1 Pump"),
+      ("rita", one_reading.replace("95", "96")),
+    ] {
+      accept(name, [request])
+      move_clock(24h)
+    }
+
+    cut_power_and_restart()
+    expect dated("REQUIREMENTS") == "- R1, registered by quinn at 2027-03-01: Flow\nOK"
+    expect dated("SHOW TP-1 1").ends_with("- END\nOK revision 1, released by quinn at 2027-03-02")
+    expect dated("INSTRUMENTS")
+      == "- FM-7 +/-0.5 mL/h, calibration 1 (Cert 1182), due 2099-06-30, "
+        + "entered by quinn at 2027-03-03: current\nOK"
+    expect dated("UNITS") == "- SN-1, registered by bob at 2027-03-04: Pump\nOK"
+    expect dated("SHOW TP-1").ends_with("- END\nOK revision 2, released by rita at 2027-03-05")
+  })
+}
