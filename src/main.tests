@@ -1123,3 +1123,25 @@ test "what's registered is shown with who entered it, and when" {
     expect dated("SHOW TP-1").ends_with("- END\nOK revision 2, released by rita at 2027-03-05")
   })
 }
+
+// Each write has a day of its own. USE is the only one whose signature isn't saved.
+test "an auditor can see who signed each kind of write, and when" {
+  with_server(() => {
+    for (name, request, _) in every_write {
+      accept(name, [request])
+      move_clock(24h)
+    }
+
+    accept("rita", [flow_test])
+    queries = ["REQUIREMENTS", "UNITS", "INSTRUMENTS", "SHOW TP-1 1", "RECORD 1", "RECORD 2"]
+    shown = queries.map(query => dated(query)).join("\n")
+    var hidden = List<Text>()
+    for index, (name, request, _) in every_write {
+      if not shown.contains("by {name} at 2027-03-{(index + 1).zero_pad(2)}") {
+        hidden.push(request.cut(' ').0)
+      }
+    }
+
+    expect hidden == ["USE"]
+  })
+}
