@@ -83,7 +83,7 @@ A request is one line of UTF-8, except for a procedure. A reply is any number of
 | | `RUNS`, `RUNS unit` | Lists the open runs, or all of a unit's |
 | | `REPORT unit` | Gives each requirement's status |
 | | `TRACE requirement unit` | Shows the steps that still need evidence, and the attempts behind that status |
-| | `REQUIREMENTS`, `UNITS`, `INSTRUMENTS`, `PROCEDURES`, `SHOW procedure [revision]` | Lists what's registered |
+| | `REQUIREMENTS`, `UNITS`, `INSTRUMENTS`, `PROCEDURES`, `SHOW procedure [revision]` | Lists what's registered, with who entered it and when |
 
 In a procedure, each `STEP` has either `INSPECT`, or `MEASURE slot unit-of-measure` with a `MIN`, a `MAX` or both. A *slot* is the procedure's name for an instrument. `VERIFIES` and `WITNESSED` are optional, and a line that begins with `#` is a comment.
 
@@ -143,7 +143,7 @@ As well as being proved, three rules are checked before anything is saved: nothi
 - That a request adds nothing beyond what it asks for, so that `CONTINUE` doesn't also approve a retest.
 - That only a run's engineer or quality can abort it.
 - That a requirement, a unit, a certificate, a revocation or a procedure is saved as it was sent.
-- What replies say. That includes printing a status and its counts in `REPORT`, showing every signature and correction in `RECORD` and `TRACE`, and which attempts `TRACE` lists, setups among them, with what labels.
+- What replies say. That includes printing a status and its counts in `REPORT`, showing every signature and correction, and which attempts `TRACE` lists, setups among them, with what labels.
 - Surviving crashes, power failures and a failing disk (7), for each kind of write, and several people acting at once.
 
 Much of that is tested against a separate model, on random days with two procedures whose steps change, several instruments and two units. The server trusts its clock, that each person has one name, and that each token is used by just its owner. The limits above and the open questions in NOTES.md say where a requirement can be reported as passed when you might not expect it.

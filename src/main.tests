@@ -13,7 +13,8 @@ test "a requirement survives a power failure, and can't be reworded" {
     cut_power_and_restart()
     expect send("quinn", "REQUIREMENT REQ-1 Anything goes")
       == "ERR exists that id is already in use"
-    expect send("quinn", "\nREQUIREMENTS") == "- REQ-1 The flow is accurate\nOK"
+    expect without_times(send("quinn", "\nREQUIREMENTS"))
+      == "- REQ-1, registered by quinn at T: The flow is accurate\nOK"
   })
 }
 
@@ -146,7 +147,8 @@ test "a test unit is registered once, however it's spelled" {
     expect send("audrey", "UNIT SN-1 Pump").starts_with("ERR forbidden")
     expect send("ann", "UNIT sn-1 Pump, build 4") == "OK"
     expect send("bob", "UNIT SN-1 Another pump").starts_with("ERR exists")
-    expect send("audrey", "UNITS") == "- SN-1 Pump, build 4\nOK"
+    expect without_times(send("audrey", "UNITS"))
+      == "- SN-1, registered by ann at T: Pump, build 4\nOK"
   })
 }
 
@@ -160,10 +162,10 @@ test "an instrument's latest certificate for each unit of measure is the one in 
     expect send("quinn", "CALIBRATE DMM-1 0.010 V 2028-01-01 C-1") == "OK calibration 1"
     expect send("quinn", "CALIBRATE DMM-1 2 µA 2027-03-01 C-1") == "OK calibration 2"
     expect send("quinn", "CALIBRATE DMM-1 0.02 V 2027-02-28 C-2") == "OK calibration 3"
-    expect send("audrey", "INSTRUMENTS") == """
-      - DMM-1 +/-0.01 V, calibration 1 (C-1), due 2028-01-01: replaced
-      - DMM-1 +/-0.02 V, calibration 3 (C-2), due 2027-02-28: expired
-      - DMM-1 +/-2 µA, calibration 2 (C-1), due 2027-03-01: current
+    expect without_times(send("audrey", "INSTRUMENTS")) == """
+      - DMM-1 +/-0.01 V, calibration 1 (C-1), due 2028-01-01, entered by quinn at T: replaced
+      - DMM-1 +/-0.02 V, calibration 3 (C-2), due 2027-02-28, entered by quinn at T: expired
+      - DMM-1 +/-2 µA, calibration 2 (C-1), due 2027-03-01, entered by quinn at T: current
       OK
       """
   })
@@ -192,7 +194,8 @@ test "a procedure is released whole or not at all, and only a change makes a new
     expect send("quinn", flow_test.replace("95", "96")) == "OK revision 2"
     expect send("ann", "PROCEDURES").starts_with("- TP-1 rev 2, released by quinn at 2027-03-01T")
     expect send("ann", "SHOW tp-1").contains("MIN 96")
-    expect send("ann", "SHOW TP-1 1") == "- {flow_test.replace("\n", "\n- ")}\nOK revision 1"
+    expect without_times(send("ann", "SHOW TP-1 1"))
+      == "- {flow_test.replace("\n", "\n- ")}\nOK revision 1, released by quinn at T"
     expect send("ann", "SHOW TP-1 3").starts_with("ERR no_procedure")
   })
 }
@@ -203,7 +206,7 @@ test "a procedure is never released under the first word of its title" {
     gap = each("\r", "\u{c}")
     expect send("quinn", "PROCEDURE{gap}TP-2 Flow alarm\nSTEP Listen\nINSPECT\nEND")
       == "ERR syntax expected PROCEDURE and a space"
-    expect status("ann", "SHOW FLOW") == "OK revision 1"
+    expect without_times(status("ann", "SHOW FLOW")) == "OK revision 1, released by quinn at T"
   })
 }
 
@@ -435,7 +438,7 @@ test "only the unit's own latest run of that procedure holds up a new one" {
     accept("ann", ["ABORT 3 Not today", "ABORT 4 Not today"])
     expect send("ann", "START TP-1 SN-1").starts_with("ERR unapproved")
     expect send("ann", "RUNS SN-1").count("- run") == 3
-    expect send("ann", "SHOW TP-1").ends_with("OK revision 1")
+    expect without_times(status("ann", "SHOW TP-1")) == "OK revision 1, released by quinn at T"
   })
 }
 
@@ -661,7 +664,8 @@ test "revoking a calibration takes away its passes, even if the certificate is e
     expect send("ann", "REVOKE 1 It drifted").starts_with("ERR forbidden")
     expect send("quinn", "REVOKE 1 It drifted") == "OK"
     expect send("quinn", each("REVOKE 1 Again", "REVOKE 3 Typo")).starts_with("ERR no_calibration")
-    expect send("ann", "INSTRUMENTS").contains("due 2027-03-01: revoked by quinn")
+    expect without_times(send("ann", "INSTRUMENTS"))
+      .contains("due 2027-03-01, entered by quinn at T: revoked by quinn")
     expect send("ann", "RECORD 1").contains("calibration revoked by quinn")
     expect send("ann", "NEXT 2").contains("FM-7 can't be used")
     expect send("ann", "READ 2 2 100 mL/h").starts_with("ERR uncalibrated")

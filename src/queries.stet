@@ -6,19 +6,26 @@ import ./protocol { Query, Reply }
 import ./records
 import ./report
 import ./runs { Run }
+import ./signatures { Signature }
 import ./state { State }
 
 pub fn answer(state: State, query: Query, now: Moment) -> Reply {
   match query {
-    :requirements => listing(state.requirements.all().map(row => "{row.key()} {row.value().text}"))
-    :units => listing(state.units.all().map(row => "{row.key()} {row.value().description}"))
+    :requirements => listing(
+      state.requirements.all()
+        .map(row => registration(row.key(), row.value().signed, row.value().text))
+    )
+    :units => listing(
+      state.units.all()
+        .map(row => registration(row.key(), row.value().signed, row.value().description))
+    )
     :instruments => listing(instruments(state, now))
     :procedures => listing(state.current_procedures().map(procedure => heading(procedure)))
     :procedure(id, revision) => {
       procedure = state.procedure(id, revision)
       Reply {
         details: documents.write(procedure.document) + ["END"],
-        status: "OK revision {procedure.revision}",
+        status: "OK revision {procedure.revision}, released {procedure.signed.text()}",
       }
     }
     :next(number) => guidance.reply(state, number, now)
@@ -38,6 +45,10 @@ pub fn answer(state: State, query: Query, now: Moment) -> Reply {
 }
 
 fn listing(take details: List<Text>) -> Reply { Reply { details } }
+
+fn registration(id: Str, signed: Signature, text: Str) -> Text {
+  "{id}, registered {signed.text()}: {text}"
+}
 
 fn heading(procedure: Procedure) -> Text {
   "{procedure.name()}, released {procedure.signed.text()}: {procedure.document.title}"
@@ -70,6 +81,6 @@ fn instruments(state: State, now: Moment) -> List<Text> {
       "current"
     }
 
-    "{calibration.text()}: {standing}"
+    "{calibration.text()}, entered {calibration.signed.text()}: {standing}"
   })
 }

@@ -1,5 +1,6 @@
 #!/usr/bin/env python3
 """Checks that a confirmed write survives a kill, and that the built server stops cleanly."""
+import re
 import sys
 
 sys.dont_write_bytecode = True
@@ -10,6 +11,8 @@ with running_server({"quinn": 2}):
 
 with running_server({"quinn": 2}) as server:
     quinn = Client("quinn")
-    assert quinn.ask("REQUIREMENTS") == ["- REQ-1 The flow is accurate", "OK"]
+    line, status = quinn.ask("REQUIREMENTS")
+    assert re.fullmatch(r"- REQ-1, registered by quinn at [-\d]+T[:.\d]+Z: The flow is accurate", line)
+    assert status == "OK"
     server.terminate()
     assert server.wait(10) == 0
