@@ -81,3 +81,10 @@ with running_server(ROLES):
     assert sum("narrowed" in line for line in record) == STEPS + RETESTS
     assert len(quinn.accept("REQUIREMENTS")) == 10_001
     assert len(quinn.accept("SHOW TP-1")) == 3 * STEPS + 3
+
+    # Every pass was as near its limit as the first entry allowed.
+    quinn.accept(f"CALIBRATE DMM-1 0.000000002 V 9999-12-31 {LONG_TEXT}")
+    report = timed("corrected report", lambda: quinn.accept("REPORT SN-WORST"))
+    assert report[-1] == "OK 0 of 10000 verified"
+    record = timed("corrected record", lambda: quinn.accept(f"RECORD {worst}"))
+    assert sum("calibration corrected" in line for line in record) == STEPS
