@@ -1,7 +1,7 @@
 # Notes
 
 ## Open questions about the spec
-- **Should correcting an old certificate put it back in force?** Here it does, since the entry made last is the one in force. New readings are then judged by the old certificate, or refused if it has run out, until quality enters the newer one again. The alternative is that a correction keeps its certificate's place in the order.
+- **Should a `PLAN` line be allowed more than 2,048 bytes?** Here it isn't, since that's the limit on every line. So 100 requirements fit only if their ids average about 19 bytes, and only 30 of the longest do.
 
 ## Rules that must always hold
 1. A reading from an instrument past its calibration date never counts as evidence.
@@ -14,12 +14,17 @@
 8. A pass never counts if its certificate's last entry shows that it was read late, or could be outside the limits.
 9. A correction changes no signed record, and removes no failure.
 10. A pass that's waiting for its witness is never set aside by its own engineer.
+11. A plan's requirement is accepted only on a full sample, each unit enrolled before it was tested for it, with no more failed units than allowed.
+12. Withdrawing a unit never hides its failure.
+13. An approval never stands for evidence other than what was signed for, and nobody approves their own testing.
 
 ## Other rules
 - A reading from an expired, revoked or too coarse instrument is refused, and isn't recorded. One that was taken in time still counts after the due date.
 - A calibration is good through the whole of its due date, in UTC, by the server's clock. A lab east of UTC whose local day starts earlier should enter the day before.
 - A reading isn't refused because the clock is behind the last signature.
-- An instrument has a separate calibration for each unit of measure, and the one entered last is in force. A different certificate affects no earlier reading.
+- An instrument has a separate calibration for each unit of measure, and the one entered last is in force, leaving out entries that only correct. A different certificate affects no earlier reading.
+- An entry only corrects if its certificate's first entry came before the first entry of the certificate in force, even if that one has expired. It's listed as `replaced`, and never comes into force. Sending it twice makes two entries.
+- If a revocation has left no calibration in force, any entry comes into force. An entry that was saved before there were entries that only correct keeps the effect that it had.
 - A certificate's text has to match exactly, in case and in the spaces inside it, to be a correction. One that was entered with the wrong instrument, unit of measure or text has to be revoked.
 - A pass that's revoked, and doesn't hold under the last entry either, is labelled `revoked` and has both lines, with the revocation's first. A failure never has a `calibration corrected` line.
 - An uncertainty is an absolute amount. Units of measure have to match exactly, and are never converted.
@@ -37,10 +42,17 @@
 - `TRACE` says that a step `has evidence` if it has any, even when a later failure of it still needs a retest.
 - A failure of a setup step stops the run like any other, but isn't in the report. `TRACE` lists it even if its retest passed, and whether or not the later attempt is evidence.
 - Any change to a procedure is a new revision, and supersedes all of the old one's passes. Sending the current procedure or certificate again changes nothing.
-- Requirements and units can't be reworded or removed.
+- Requirements, units and plans can't be reworded or removed.
+- A unit is `tested` for a plan by what each step verified in the revision that was run. A setup step, or a run with no attempts, doesn't keep it out.
+- Only starting a run makes a unit someone's own work, whatever its procedure and however it ended. Someone who witnessed, ruled, planned or enrolled may still withdraw and approve.
+- `WITHDRAW` of a unit that isn't registered gets `not_enrolled`.
+- A withdrawn unit counts as failed for as long as `REPORT` says so, even if it failed after it was withdrawn. Its passes count for nothing.
+- An approval lapses when there's more evidence as well as less, and stands again if things go back to exactly what was signed for. Only the latest approval can stand.
+- An approval doesn't lapse just because its signer later starts a run on one of the units, but they can't approve again.
+- A plan that's already approved may be approved again, which uses one of its 100 approvals.
 - Commands and ids may be in either case, and ids are shown in upper case. People's names have to be in lower case, or the server won't start.
 - A person is known by their name, so a new name is a new person.
 - A person may have several tokens, but only one role. The server won't start if they have none or two of 0, 1 and 2, and a token that's listed with any other number can't sign in.
 - A connection is closed if its first line isn't a good SIGNIN, if a line or a procedure is too long, if a line takes over a minute to arrive, or after 8 idle hours (a minute before signing in). Its runs stay open.
 - Nobody has a quota of runs, and no run is ever removed.
-- Sizes: 2,048 bytes in a line, 1,000 in a text, 64 in an id, 2,000 lines and 200 steps in a procedure, 20 requirements in a step, and 1,000 attempts in a run. The server holds 10,000 requirements, 10,000 revisions, and 100,000 each of units, calibrations and runs, if its memory allows. A run has its own copy of its procedure, so a finished one of 50 short steps takes about 50 KB, and one of the largest procedure takes 600 KB from its start.
+- Sizes: 2,048 bytes in a line, 1,000 in a text, 64 in an id, 2,000 lines and 200 steps in a procedure, 20 requirements in a step, and 1,000 attempts in a run. A plan has a sample of up to 500, 100 requirements, 1,000 enrolments (withdrawn ones too) and 100 approvals. The server holds 1,000 plans, 10,000 requirements, 10,000 revisions, and 100,000 each of units, calibrations and runs, if its memory allows. A run has its own copy of its procedure, so a finished one of 50 short steps takes about 50 KB, and one of the largest procedure takes 600 KB from its start.
