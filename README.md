@@ -91,7 +91,7 @@ A *setup step* is one that verifies no requirement. If it goes wrong, later pass
 
 *Evidence* is a pass in a complete run of the procedure's current revision, witnessed if its step asks for that, whose calibration hasn't been revoked, and that holds under its certificate's last entry.
 
-To *correct* a certificate, enter it again with exactly the same instrument, unit of measure and text. A pass *holds* under that entry if it was read on or before its due date, and is within the limits narrowed by its uncertainty. One that doesn't hold stops counting, but isn't a failure. `TRACE` labels it `corrected`, ahead of every other reason but `revoked`. `RECORD` and `TRACE` keep its original figures, and add a `calibration corrected by` line with the last entry. Revoking a correction doesn't undo it, but entering the right figures does. A correction never changes a failure or restores a revoked pass. Like any entry it comes into force, so after correcting an old certificate, enter the instrument's newest again.
+To *correct* a certificate, enter it again with exactly the same instrument, unit of measure and text. A pass *holds* under that entry if it was read on or before its due date, and is within the limits narrowed by its uncertainty. One that doesn't hold stops counting, but isn't a failure. `TRACE` labels it `corrected`, ahead of every other reason but `revoked`. `RECORD` and `TRACE` keep its original figures, and add a `calibration corrected by` line with the last entry. Revoking a correction doesn't undo it, but entering the right figures does. A correction never changes a failure or restores a revoked pass. If the certificate was first entered before the one now in force, the entry only corrects it: it's listed as `replaced`, and never comes into force. If a revocation has left none in force, any entry comes into force.
 
 | Status | Meaning |
 |-|-|
@@ -112,7 +112,7 @@ The proofs begin once a request has been read and its sender is known, and end b
 
 **Readings (1, 2)**
 - A reading passes exactly when it's within the limits even if the instrument is off by its whole uncertainty, in exact decimals.
-- Every reading is saved with the server's time, and with the calibration then in force for the instrument in its own step's slot. That's the one entered last in that unit of measure, and it hasn't been revoked.
+- Every reading is saved with the server's time, and with the calibration then in force for the instrument in its own step's slot. That's the one entered last in that unit of measure, apart from entries that only correct, and it hasn't been revoked.
 - No run holds a reading whose time is past the due date of that calibration.
 - An instrument is accepted for a slot only if its own calibrations suit all of that slot's steps.
 

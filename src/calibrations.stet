@@ -13,7 +13,12 @@ pub data Certificate {
   reference: Prose,
 }
 
-pub data Calibration { number: Int, certificate: Certificate, signed: Signature }
+pub data Calibration {
+  number: Int,
+  certificate: Certificate,
+  signed: Signature,
+  only_corrects: Bool = false,  // It's of an older certificate, and so never comes into force.
+}
 
 pub fn Certificate.has_expired(self, now: Moment) -> Bool { time.date(now) > @due }
 

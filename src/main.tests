@@ -942,6 +942,56 @@ test "a correction leaves a failure as it was, but can take away its retest" {
   })
 }
 
+// Returns how INSTRUMENTS lists each calibration.
+fn standings() -> List<Text> {
+  without_times(send("audrey", "INSTRUMENTS"))
+    .lines()
+    .filter_map(line => line.cut_text(" at T: ").1)
+    .map(standing => Text(standing.cut(' ').0))
+}
+
+test "correcting an older certificate doesn't put it back in force, unless none is" {
+  with_bench(() => {
+    accept("ann", ["UNIT SN-2 Pump", "UNIT SN-3 Pump"])
+    certify("0.5")
+    read_in_run(1, "95.5")
+    certify("0.9", certificate: "Cert 2040")
+    certify("0.6")
+    expect standings() == ["replaced", "current", "replaced"]
+    expect r1_status() == needs_evidence
+
+    cut_power_and_restart()
+    read_in_run(2, "95.7", unit: "SN-2")
+    record = send("audrey", "RECORD 2")
+    expect record.contains("1.1 marginal") and record.contains("calibration 2 (Cert 2040)")
+
+    accept("quinn", ["REVOKE 2 It drifted"])
+    accept("ann", ["START TP-1 SN-3"])
+    expect send("ann", "USE 3 METER FM-7").starts_with("ERR uncalibrated")
+    expect send("quinn", "CALIBRATE FM-7 0.6 mL/h 2099-06-30 Cert 1182") == "OK calibration 4"
+    expect standings() == ["replaced", "revoked", "replaced", "current"]
+    accept("ann", ["USE 3 METER FM-7"])
+  })
+}
+
+test "certificates keep the order of their first entries" {
+  with_bench(() => {
+    certify("0.5")
+    certify("0.9", "2020-01-01", "Cert 2040")
+    certify("0.6")
+    accept("quinn", ["REVOKE 3 A typo"])
+    expect standings() == ["replaced", "expired", "revoked"]
+
+    accept("quinn", ["REVOKE 2 The wrong date"])
+    certify("0.5")
+    certify("0.4")
+    expect standings()[3..] == ["replaced", "current"]
+    certify("0.9", certificate: "Cert 2040")
+    for _ in 0..2 { certify("0.4") }
+    expect standings()[4..] == ["replaced", "current", "replaced", "replaced"]
+  })
+}
+
 // ## A pass that's waiting for its witness
 
 const witnessed_inspection = """

@@ -59,6 +59,7 @@ data Model {
   day: Int = 0,
   editions: List<Edition> = [],
   stickers: List<Sticker> = [],
+  in_force: Map<(Text, Text), Int> = Map(),  // By instrument and symbol, until it's revoked.
   sheets: List<Sheet> = [],
   trials: List<Trial> = [],
 }
@@ -102,11 +103,25 @@ fn Model.items(self, run: Int) -> List<Item> { @editions[@sheets[run].edition].i
 
 fn Model.gaugings(self, run: Int) -> List<Gauging> { @items(run).filter_map(item => item.gauging) }
 
-// Sending the one that's in force again changes nothing.
+fn Model.sticker_in_force(self, instrument: Text, symbol: Text) -> Int? {
+  at = try @in_force.get((instrument, symbol))
+  if @stickers[at].is_revoked { none } else { at }
+}
+
+// Sending the one that's in force again changes nothing, and an older certificate is only
+// corrected.
 fn Model.enter(edit self, sticker: Sticker) {
   Sticker { instrument, symbol, certificate, uncertainty, last_day, .. } = sticker
-  in_force = @stickers.last_where(it => it.instrument == instrument and it.symbol == symbol)
-  if in_force != sticker { @stickers.push(sticker) }
+  in_force = @sticker_in_force(instrument, symbol).map(at => @stickers[at])
+  if in_force != sticker {
+    history = @stickers
+      .filter(it => it.instrument == instrument and it.symbol == symbol)
+      .map(it => it.certificate)
+    is_older = history.find_where(it => it == in_force?.certificate) is some(at)
+      and history[..at].has(certificate)
+    if not is_older { @in_force[(instrument, symbol)] = @stickers.size }
+    @stickers.push(sticker)
+  }
 
   first_day = time.parse("2027-03-01T00:00:00Z") else panic("that's a time")
   due = time.date(first_day + 24h * last_day)
@@ -120,12 +135,10 @@ fn Model.calibrate(edit self, instrument: Text, symbol: Text, uncertainty: Int, 
 
 // The calibration under which the instrument may take this reading today.
 fn Model.sticker_for(self, instrument: Str, gauging: Gauging) -> Int? {
-  at = try @stickers.find_last_where(
-    it => it.instrument == instrument and it.symbol == gauging.symbol
-  )
+  at = try @sticker_in_force(instrument, gauging.symbol)
   sticker = @stickers[at]
   is_fine_enough = 2 * sticker.uncertainty <= gauging.high - gauging.low
-  if is_fine_enough and @day <= sticker.last_day and not sticker.is_revoked { at } else { none }
+  if is_fine_enough and @day <= sticker.last_day { at } else { none }
 }
 
 // ## Runs

@@ -23,6 +23,7 @@ pub data Unit { description: Prose, signed: Signature }
 pub data CalibrationIndexes {
   by_instrument: store.Index<(Text, Text)>,
   by_certificate: store.Index<(Text, Text, Text)>,
+  once_in_force: store.Index<(Text, Text)>,
 }
 
 CalibrationIndexes is store.Indexes<Int, Calibration> {
@@ -30,6 +31,7 @@ CalibrationIndexes is store.Indexes<Int, Calibration> {
     Certificate { instrument, symbol, reference, .. } = calibration.certificate
     @by_instrument.add((instrument, symbol))
     @by_certificate.add((instrument, symbol, reference))
+    if not calibration.only_corrects { @once_in_force.add((instrument, symbol)) }
   }
 }
 
@@ -117,13 +119,18 @@ spec fn State.is_calibration_of(self, number: Int, instrument: Id, symbol: Symbo
     and calibration.certificate.symbol == symbol
 }
 
-// The one that was entered last is the one in force, whatever its due date. If it's revoked,
+spec fn State.came_into_force(self, number: Int, instrument: Id, symbol: Symbol) -> Bool {
+  @is_calibration_of(number, instrument, symbol)
+    and @calibrations.row(number)?.only_corrects == false
+}
+
+// The one that came into force last is the one in force, whatever its due date. If it's revoked,
 // the one before it doesn't come back.
 spec fn State.is_in_force(self, number: Int, instrument: Id, symbol: Symbol) -> Bool {
-  @is_calibration_of(number, instrument, symbol)
+  @came_into_force(number, instrument, symbol)
     and @revocations.row(number) is none
     and every other: Int {
-      if @is_calibration_of(other, instrument, symbol) { other <= number }
+      if @came_into_force(other, instrument, symbol) { other <= number }
     }
 }
 
@@ -138,7 +145,7 @@ pub fn State.current_calibration(self, instrument: Id, symbol: Symbol) -> Calibr
     if @is_in_force(number, instrument, symbol) { result == @calibrations.row(number) }
   }
 
-  var history = @calibrations.all_with_key(it => it.by_instrument, (instrument, symbol)).reversed()
+  var history = @calibrations.all_with_key(it => it.once_in_force, (instrument, symbol)).reversed()
   latest = try history.next()
   if @revocations.has(latest.key()) { none } else { latest.value() }
 }
@@ -168,6 +175,18 @@ fn State.last_entry(self, certificate: Certificate) -> Calibration {
   last.value()
 }
 
+// Returns the number of a certificate's first entry, or none if it has never been entered.
+fn State.first_entry(self, certificate: Certificate) -> Int? {
+  key = (certificate.instrument, certificate.symbol, certificate.reference)
+  var entries = @calibrations.all_with_key(it => it.by_certificate, key)
+  (try entries.next()).key()
+}
+
+// A certificate keeps the place that its first entry gave it, however often it's corrected.
+fn State.is_older(self, certificate: Certificate, other: Certificate) -> Bool {
+  @first_entry(certificate) is some(first) and @first_entry(other) is some(later) and first < later
+}
+
 // Whether a reading is under the current calibration of the instrument in its step's slot.
 fn State.has_own_calibration(self, run: Run, attempt: Attempt) -> Bool {
   :reading(_, calibration) = attempt.observation else return true
@@ -183,7 +202,8 @@ pub fn State.calibrate(edit self, certificate: Certificate, signed: Signature) -
 
   if @calibrations.size() >= max_calibrations { fail Rejection.full }
   number = @calibrations.size() + 1
-  @calibrations.insert(number, Calibration { number, certificate, signed })
+  only_corrects = current is some(in_force) and @is_older(certificate, in_force.certificate)
+  @calibrations.insert(number, Calibration { number, certificate, signed, only_corrects })
   number
 }
 

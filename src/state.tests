@@ -107,3 +107,15 @@ test "a reading can't be backdated, or saved under any calibration but the one i
   expect not allows_reading(2, is_revoked: true)
   expect not allows_reading(each(1, 3))
 }
+
+test "a correction that an earlier build put in force stays in force" {
+  var state = State {}
+  newer = Certificate { ..certificate, reference: "C-71" }
+  _ = state.calibrate(certificate, signed)
+  _ = state.calibrate(newer, signed)
+  state.calibrations.insert(3, Calibration { number: 3, certificate, signed })
+  expect state.current_calibration("FM-7", "mL/h")?.number == 3
+
+  _ = state.calibrate(newer, signed)
+  expect state.current_calibration("FM-7", "mL/h")?.number == 4
+}
