@@ -69,6 +69,10 @@ pub fn perform(edit state: State, command: Command, person: Person, now: Moment)
       news = act(edit state, number, action, person, signed)
       guidance.reply(state, number, now, news)
     }
+    :add_plan(id, terms) => {
+      state.add_plan(id, terms, signed)
+      Reply {}
+    }
   }
 }
 

@@ -77,6 +77,7 @@ test "each request that writes is refused to every role below the one it needs" 
     flow_test,
     "RETEST 1 1.1 Why",
     "CONTINUE 1 1.1 Why",
+    "PLAN DV-1 2 0 REQ-1",
   ]
   for_engineers = [
     "UNIT SN-1 Pump", "START TP-1 SN-1", "USE 1 METER FM-7", "READ 1 1 1 V", "CHECK 1 1 PASS",

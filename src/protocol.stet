@@ -4,6 +4,7 @@ import ./calibrations { Certificate }
 import ./documents
 import ./limits { Amount }
 import ./people { Duty }
+import ./plans { Requirements, SampleSize, Terms }
 import ./procedures { Document }
 import ./syntax { expected, Line }
 import ./words { Id, Prose, Symbol }
@@ -22,6 +23,7 @@ pub type Query =
   | runs_of(unit: Id)
   | report(unit: Id)
   | trace(requirement: Id, unit: Id)
+  | plans
 
 pub type Command =
   | add_requirement(id: Id, text: Prose)
@@ -31,6 +33,7 @@ pub type Command =
   | release(Document)
   | start(procedure: Id, unit: Id)
   | on_run(run: Int, action: Action)
+  | add_plan(id: Id, terms: Terms)
 
 pub type Action =
   | use(slot: Id, instrument: Id)
@@ -49,6 +52,7 @@ pub fn Request.duty(self) -> Duty {
     :command(:on_run(_, :retest(_, _) | :continue_past(_, _))) => :approving
     :command(:add_unit(_, _) | :start(_, _) | :on_run(_, _)) => :testing
     :command(:add_requirement(_, _) | :calibrate(_) | :revoke(_, _) | :release(_)) => :approving
+    :command(:add_plan(_, _)) => :approving
   }
 }
 
@@ -119,6 +123,8 @@ pub fn parse(lines: [List<u8>]) -> Request {
     "ABORT" => on_run(line.number("a run"), :abort(line.prose("a reason")))
     "REPORT" => :query(:report(line.id("a test unit")))
     "TRACE" => :query(:trace(line.id("a requirement"), line.id("a test unit")))
+    "PLAN" => :command(:add_plan(line.id("a plan"), parse_terms(edit line)))
+    "PLANS" => :query(:plans)
     else => fail expected("a command")
   }
 
@@ -134,6 +140,20 @@ fn parse_certificate(edit line: Line) -> Certificate {
     due: line.date("a due date"),
     reference: line.prose("the certificate's reference"),
   }
+}
+
+fn parse_terms(edit line: Line) -> Terms {
+  size = SampleSize.of(line.number("a sample size")) else fail expected("a sample size of 1 to 500")
+  allowed = line.number("how many units may fail")
+  if allowed >= size {
+    fail expected("fewer units allowed to fail than the sample has")
+  }
+
+  var named = List<Id>()
+  while not line.is_finished() { named.push(line.id("a requirement")) }
+
+  requirements = Requirements.of(named) else fail expected("1 to 100 different requirements")
+  Terms { size, allowed, requirements }
 }
 
 fn parse_revision(edit line: Line) -> Int? {

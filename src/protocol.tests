@@ -1,6 +1,17 @@
 import ./syntax { SyntaxError }
 
-type Verb = procedure | calibrate | show | use | read | check | witness | retest | runs | trace
+type Verb =
+  | procedure
+  | calibrate
+  | show
+  | use
+  | read
+  | check
+  | witness
+  | retest
+  | runs
+  | trace
+  | plan
 
 test "any bytes are either a request or a syntax error" (
   verb: Verb,
@@ -34,6 +45,7 @@ const one_of_each_request: List<Text> = [
   "CONTINUE 1 2.1 A fault",
   "REPORT SN-1",
   "TRACE REQ-1 SN-1",
+  "PLAN DV-1 29 1 REQ-1 REQ-2",
   "PROCEDURE TP-1 Flow test\nSTEP Read it\nMEASURE M V MIN 1 MAX 2\nVERIFIES REQ-1 REQ-2",
 ]
 

@@ -41,6 +41,7 @@ pub fn answer(state: State, query: Query, now: Moment) -> Reply {
     :open_runs => listing(open_runs(state))
     :runs_of(unit) =>
       listing(state.run_numbers_of(unit).map(number => summary(number, state.run(number))))
+    :plans => listing(state.plans.all().map(row => row.value().heading(row.key())))
   }
 }
 

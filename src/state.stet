@@ -5,6 +5,7 @@ import server/saved_state
 import server/store
 import ./attempts { Attempt }
 import ./calibrations { Calibration, Certificate }
+import ./plans { Plan, Terms }
 import ./procedures { Document, Procedure }
 import ./rejection { Rejection }
 import ./runs { Run }
@@ -16,6 +17,7 @@ const max_units = 100_000
 const max_calibrations = 100_000
 const max_revisions = 10_000  // Of all procedures together.
 const max_runs = 100_000
+const max_plans = 1_000
 
 pub data Requirement { text: Prose, signed: Signature }
 pub data Unit { description: Prose, signed: Signature }
@@ -52,6 +54,7 @@ pub type State {
   pub readonly revocations: store.Table<Int, Note> = store.Table(),  // By the calibration's number.
   pub readonly procedures: store.Table<(Id, Int), Procedure> = store.Table(),
   pub readonly runs: store.Table<Int, Run, store.InMemory, RunIndexes> = store.Table(),
+  pub readonly plans: store.Table<Id, Plan> = store.Table(),
 }
 
 pub State is store.Tables
@@ -343,4 +346,13 @@ pub fn State.start_run(edit self, id: Id, unit: Id, signed: Signature) -> Int {
   number = @runs.size() + 1
   @runs.insert(number, Run(procedure, unit, signed))
   number
+}
+
+// ## Plans
+
+pub fn State.add_plan(edit self, id: Id, terms: Terms, signed: Signature) {
+  if @plans.has(id) { fail Rejection.exists }
+  if not terms.requirements.all(it => @requirements.has(it)) { fail Rejection.no_requirement }
+  if @plans.size() >= max_plans { fail Rejection.full }
+  @plans.insert(id, Plan(terms, signed))
 }

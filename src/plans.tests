@@ -1,0 +1,70 @@
+// These tests run the real main on a simulated network, disk and clock.
+import server/scenarios
+import ./scenes { accept, cut_power_and_restart, send, status, with_server, without_times }
+
+with scenarios
+
+const flow_test =
+  "PROCEDURE TP-1 Flow\nSTEP Read it\nMEASURE METER mL/h MIN 95 MAX 105\nVERIFIES R1\nEND"
+
+const alarm_test = "PROCEDURE TP-2 Alarm\nSTEP Listen\nINSPECT\nVERIFIES R2\nEND"
+
+fn certify(uncertainty: Str) {
+  accept("quinn", ["CALIBRATE FM-7 {uncertainty} mL/h 2099-06-30 Cert 1182"])
+}
+
+// Sets up a lab that has those two procedures, their requirements, a meter and SN-1 to SN-4.
+fn with_lab(scene: fn()) {
+  with_server(() => {
+    accept("quinn", ["REQUIREMENT R1 Flow", "REQUIREMENT R2 Alarm", flow_test, alarm_test])
+    for number in 1..=4 { accept("ann", ["UNIT SN-{number} Pump"]) }
+    certify("0.5")
+    scene()
+  })
+}
+
+// Returns "OK", or the code of the refusal.
+fn answer_to(name: Str, request: Str) -> Text {
+  status(name, request).trim_prefix("ERR ").cut(' ').0
+}
+
+// ## Entering a plan
+
+test "a plan is entered once, by quality, for registered requirements" {
+  with_lab(() => {
+    for terms in [
+      "2 2 R1", "501 0 R1", "2 0 R1 r1", "0 0 R1", "2 -1 R1", "2 0", "2 R1", "2 0 R1,R2",
+    ] {
+      expect answer_to("quinn", "PLAN DV-1 {terms}") == "syntax"
+    }
+
+    expect answer_to("quinn", "PLAN DV-1 2 0 R9") == "no_requirement"
+    expect answer_to("quinn", "PLAN DV-1 2 0 R1 R9") == "no_requirement"
+    expect answer_to("ann", "PLAN DV-1 2 0 R1") == "forbidden"
+    expect send("quinn", "PLAN DV-1 2 0 R1") == "OK"
+    expect answer_to("quinn", "PLAN DV-1 2 0 R1") == "exists"
+    expect answer_to("quinn", "plan dv-1 3 1 R9") == "exists"
+  })
+}
+
+test "plans are listed by id, each with its requirements in the order entered" {
+  with_lab(() => {
+    accept("rita", ["PLAN DV-2 500 499 r1"])
+    accept("quinn", ["PLAN DV-1 2 0 R2 R1"])
+    cut_power_and_restart()
+    expect without_times(send("audrey", "PLANS")) == """
+      - DV-1, sample 2, allowing 0, planned by quinn at T: R2 R1
+      - DV-2, sample 500, allowing 499, planned by rita at T: R1
+      OK
+      """
+  })
+}
+
+test "a plan names at most 100 requirements" {
+  with_server(() => {
+    ids = List.filled_by(101, number => "R{number}")
+    for id in ids { accept("quinn", ["REQUIREMENT {id} Flow"]) }
+    expect answer_to("quinn", "PLAN DV-1 1 0 {ids.join(" ")}") == "syntax"
+    expect answer_to("quinn", "PLAN DV-1 1 0 {ids[..100].join(" ")}") == "OK"
+  })
+}
