@@ -73,6 +73,14 @@ pub fn perform(edit state: State, command: Command, person: Person, now: Moment)
       state.add_plan(id, terms, signed)
       Reply {}
     }
+    :enrol(plan, unit) => {
+      state.enrol(plan, unit, signed)
+      Reply {}
+    }
+    :withdraw(plan, unit, text) => {
+      state.withdraw(plan, unit, Note { text, signed })
+      Reply {}
+    }
   }
 }
 

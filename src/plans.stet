@@ -1,8 +1,12 @@
 // A plan to verify requirements on a sample of units. Other modules can't write its fields, so the
 // claims on Plan hold for every plan that there is.
 import server/store
-import ./signatures { Signature }
+import ./procedures { Step }
+import ./rejection { Rejection }
+import ./signatures { Note, Signature }
 import ./words { Id }
+
+const max_enrolments = 1_000
 
 pub type SampleSize = Int where 1 <= it <= 500
 pub type Requirements = List<Id> where 1 <= it.size <= 100 and Set.of(it).size == it.size
@@ -11,7 +15,16 @@ pub type Requirements = List<Id> where 1 <= it.size <= 100 and Set.of(it).size =
 pub data Terms { size: SampleSize, allowed: Int, requirements: Requirements }
   where 0 <= allowed < size
 
-pub type Plan { pub readonly terms: Terms, pub readonly planned: Signature }
+// A unit that's withdrawn leaves the sample but stays enrolled, so that its failures still count.
+pub data Enrolment { unit: Id, signed: Signature, withdrawn: Note? = none }
+
+pub fn Enrolment.is_in_sample(self) -> Bool { @withdrawn is none }
+
+pub type Plan {
+  pub readonly terms: Terms,
+  pub readonly planned: Signature,
+  pub readonly enrolments: List<Enrolment> = [],
+}
 
 pub Plan is store.Row
 pub Plan is Equal
@@ -21,4 +34,31 @@ pub fn Plan.new(terms: Terms, planned: Signature) -> Plan { Plan { terms, planne
 pub fn Plan.heading(self, id: Id) -> Text {
   Terms { size, allowed, requirements } = @terms
   "{id}, sample {size}, allowing {allowed}, planned {@planned.text()}: {requirements.join(" ")}"
+}
+
+pub fn Plan.is_tested_by(self, step: Step) -> Bool {
+  step.verifies.any(id => @terms.requirements.has(id))
+}
+
+// ## The sample
+
+pub fn Plan.has_enrolled(self, unit: Id) -> Bool { @enrolments.any(it => it.unit == unit) }
+
+pub fn Plan.has_full_sample(self) -> Bool {
+  @enrolments.count(it => it.is_in_sample()) == @terms.size
+}
+
+pub fn Plan.enrol(edit self, unit: Id, signed: Signature, is_tested: Bool) {
+  if @has_enrolled(unit) { fail Rejection.exists }
+  if is_tested { fail Rejection.tested }
+  if @has_full_sample() { fail Rejection.sample_full }
+  if @enrolments.size >= max_enrolments { fail Rejection.full }
+  @enrolments.push(Enrolment { unit, signed })
+}
+
+pub fn Plan.withdraw(edit self, unit: Id, reason: Note, is_own_work: Bool) {
+  at = @enrolments.find_where(it => it.unit == unit and it.is_in_sample())
+    else fail Rejection.not_enrolled
+  if is_own_work { fail Rejection.own_work }
+  @enrolments[at].withdrawn = reason
 }

@@ -28,6 +28,26 @@ fn answer_to(name: Str, request: Str) -> Text {
   status(name, request).trim_prefix("ERR ").cut(' ').0
 }
 
+// Quinn enters DV-1 with those terms, and enrols the units.
+fn plan(terms: Str, units: [Str]) {
+  accept("quinn", ["PLAN DV-1 {terms}"])
+  for unit in units { accept("quinn", ["ENROL DV-1 {unit}"]) }
+}
+
+// Ann starts a run, and this returns its number.
+fn start(procedure: Str, unit: Str) -> Text {
+  status("ann", "START {procedure} {unit}").trim_prefix("OK run ").cut(' ').0
+}
+
+fn read_flow(unit: Str, value: Str) {
+  run = start("TP-1", unit)
+  accept("ann", ["USE {run} METER FM-7", "READ {run} 1 {value} mL/h"])
+}
+
+fn pass_inspection(unit: Str, procedure: Str = "TP-2") {
+  accept("ann", ["CHECK {start(procedure, unit)} 1 PASS"])
+}
+
 // ## Entering a plan
 
 test "a plan is entered once, by quality, for registered requirements" {
@@ -66,5 +86,57 @@ test "a plan names at most 100 requirements" {
     for id in ids { accept("quinn", ["REQUIREMENT {id} Flow"]) }
     expect answer_to("quinn", "PLAN DV-1 1 0 {ids.join(" ")}") == "syntax"
     expect answer_to("quinn", "PLAN DV-1 1 0 {ids[..100].join(" ")}") == "OK"
+  })
+}
+
+// ## The sample
+
+test "a unit is enrolled once, before it's tested, and while there's room" {
+  with_lab(() => {
+    plan("2 0 R1", [])
+    read_flow("SN-1", "100")
+    accept("quinn", [flow_test.replace("95", "96")])
+    pass_inspection("SN-2")
+    _ = start("TP-1", "SN-3")
+    expect answer_to("quinn", "ENROL DV-1 SN-1") == "tested"
+    expect send("quinn", "ENROL DV-1 SN-2") == "OK"
+    expect send("quinn", "ENROL DV-1 SN-3") == "OK"
+    expect answer_to("quinn", "ENROL DV-1 SN-2") == "exists"
+    expect answer_to("quinn", "ENROL DV-1 SN-4") == "sample_full"
+
+    // Each of these has a later reason to be refused too.
+    read_flow("SN-2", "100")
+    expect answer_to("quinn", "ENROL DV-2 SN-9") == "no_plan"
+    expect answer_to("quinn", "ENROL DV-1 SN-9") == "no_unit"
+    expect answer_to("quinn", "ENROL DV-1 SN-2") == "exists"
+    expect answer_to("quinn", "ENROL DV-1 SN-1") == "tested"
+  })
+}
+
+test "a unit is tested by what its own attempts verified at the time" {
+  with_lab(() => {
+    accept("ann", ["UNIT SN-20 Pump"])
+    read_flow("SN-20", "90")
+    pass_inspection("SN-2")
+    accept("quinn", [flow_test.replace("R1", "R2"), alarm_test.replace("R2", "R1")])
+    plan("2 0 R1", ["SN-2"])
+    expect answer_to("quinn", "ENROL DV-1 SN-20") == "tested"
+  })
+}
+
+test "a withdrawal frees a place for good, and can't come from someone who ran the unit" {
+  with_lab(() => {
+    plan("1 0 R1", ["SN-1"])
+    accept("quinn", ["START TP-2 SN-1"])
+    expect answer_to("quinn", "WITHDRAW DV-2 SN-1 Dropped") == "no_plan"
+    expect answer_to("quinn", "WITHDRAW DV-1 {each("SN-2", "SN-9")} Dropped") == "not_enrolled"
+    expect answer_to("quinn", "WITHDRAW DV-1 SN-1 Dropped") == "own_work"
+    expect answer_to("rita", "WITHDRAW DV-1 SN-1") == "syntax"
+    expect send("rita", "WITHDRAW DV-1 SN-1 Dropped") == "OK"
+
+    cut_power_and_restart()
+    expect answer_to("quinn", "WITHDRAW DV-1 SN-1 Dropped") == "not_enrolled"
+    expect answer_to("quinn", "ENROL DV-1 SN-1") == "exists"
+    expect answer_to("quinn", "ENROL DV-1 SN-2") == "OK"
   })
 }

@@ -34,6 +34,8 @@ pub type Command =
   | start(procedure: Id, unit: Id)
   | on_run(run: Int, action: Action)
   | add_plan(id: Id, terms: Terms)
+  | enrol(plan: Id, unit: Id)
+  | withdraw(plan: Id, unit: Id, reason: Prose)
 
 pub type Action =
   | use(slot: Id, instrument: Id)
@@ -52,7 +54,7 @@ pub fn Request.duty(self) -> Duty {
     :command(:on_run(_, :retest(_, _) | :continue_past(_, _))) => :approving
     :command(:add_unit(_, _) | :start(_, _) | :on_run(_, _)) => :testing
     :command(:add_requirement(_, _) | :calibrate(_) | :revoke(_, _) | :release(_)) => :approving
-    :command(:add_plan(_, _)) => :approving
+    :command(:add_plan(_, _) | :enrol(_, _) | :withdraw(_, _, _)) => :approving
   }
 }
 
@@ -125,6 +127,9 @@ pub fn parse(lines: [List<u8>]) -> Request {
     "TRACE" => :query(:trace(line.id("a requirement"), line.id("a test unit")))
     "PLAN" => :command(:add_plan(line.id("a plan"), parse_terms(edit line)))
     "PLANS" => :query(:plans)
+    "ENROL" => :command(:enrol(line.id("a plan"), line.id("a test unit")))
+    "WITHDRAW" =>
+      :command(:withdraw(line.id("a plan"), line.id("a test unit"), line.prose("a reason")))
     else => fail expected("a command")
   }
 

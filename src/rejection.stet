@@ -26,4 +26,8 @@ pub table Rejection | message: Str {
   unexplained       | "the engineer has to explain the failure first"
   unapproved        | "the unit failed that procedure, and quality hasn't approved a retest"
   ended             | "the run has ended"
+  no_plan           | "there's no such plan"
+  tested            | "the unit has already been tested for one of the plan's requirements"
+  sample_full       | "the plan's sample is full"
+  not_enrolled      | "the unit isn't in the plan's sample"
 }

@@ -304,6 +304,14 @@ pub fn State.run_numbers_of(self, unit: Id) -> List<Int> {
   @runs.all_by(it => it.by_unit_and_procedure).under(unit).keys()
 }
 
+fn State.has_run_on(self, unit: Id, is_wanted: fn(Run) -> Bool) -> Bool {
+  for row in @runs.all_by(it => it.by_unit_and_procedure).under(unit) {
+    if is_wanted(row.value()) { return true }
+  }
+
+  false
+}
+
 fn State.latest_run(self, procedure: Id, unit: Id) -> Run? {
   claim every number: Int {
     if @is_run_of(number, procedure, unit) { result is not none }
@@ -350,9 +358,30 @@ pub fn State.start_run(edit self, id: Id, unit: Id, signed: Signature) -> Int {
 
 // ## Plans
 
+pub fn State.plan(self, id: Id) -> Plan { @plans.get(id) else fail Rejection.no_plan }
+
 pub fn State.add_plan(edit self, id: Id, terms: Terms, signed: Signature) {
   if @plans.has(id) { fail Rejection.exists }
   if not terms.requirements.all(it => @requirements.has(it)) { fail Rejection.no_requirement }
   if @plans.size() >= max_plans { fail Rejection.full }
   @plans.insert(id, Plan(terms, signed))
+}
+
+pub fn State.enrol(edit self, id: Id, unit: Id, signed: Signature) {
+  var plan = @plan(id)
+  if not @units.has(unit) { fail Rejection.no_unit }
+  is_tested =
+    @has_run_on(unit, run => run.attempts.any(it => plan.is_tested_by(run.step(it.id.step))))
+  plan.enrol(unit, signed, is_tested)
+  @plans.put(id, plan)
+}
+
+fn State.is_own_work(self, unit: Id, name: Name) -> Bool {
+  @has_run_on(unit, run => run.engineer() == name)
+}
+
+pub fn State.withdraw(edit self, id: Id, unit: Id, reason: Note) {
+  var plan = @plan(id)
+  plan.withdraw(unit, reason, @is_own_work(unit, reason.signed.by))
+  @plans.put(id, plan)
 }
