@@ -132,16 +132,21 @@ pub fn Case.status(self) -> Status {
   claim if @failures.size > 0 { result is not :passed }
   claim if result is :passed_on_retest { @failures.size > 0 }
 
+  @status_with(@places)
+}
+
+// The status that it would have with those places, which many units' cases can then share.
+pub fn Case.status_with(self, places: Set<Place>) -> Status {
   latest = @latest_passes()
   latest_of_all = @passes.max_by(pass => pass.performed)?.performed
   for failure in @failures {
     approved = failure.retest_approved else return :failed
-    retested = if @places.has(failure.place) { latest.get(failure.place) } else { latest_of_all }
+    retested = if places.has(failure.place) { latest.get(failure.place) } else { latest_of_all }
     if not (retested is some(performed) and performed > approved) { return :failed }
   }
 
-  if @places.is_empty() { return :uncovered }
-  if not @places.all(place => latest.has(place)) { return :incomplete }
+  if places.is_empty() { return :uncovered }
+  if not places.all(place => latest.has(place)) { return :incomplete }
   if @failures.is_empty() { :passed } else { :passed_on_retest }
 }
 

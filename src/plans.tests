@@ -140,3 +140,76 @@ test "a withdrawal frees a place for good, and can't come from someone who ran t
     expect answer_to("quinn", "ENROL DV-1 SN-2") == "OK"
   })
 }
+
+// ## Verdicts
+
+fn verdict(id: Str = "DV-1") -> Text { without_times(send("audrey", "VERDICT {id}")) }
+
+// Returns R1's line in a verdict, with its counts in their order.
+fn flow_line(outcome: Str, passed: Str, on_retest: Int, failed: Int, outside: Int) -> Text {
+  "- R1 {outcome} (passed {passed}, on retest {on_retest}, "
+    + "failed {failed}, failed outside {outside}): Flow"
+}
+
+// Ann explains the run's failed reading, Quinn approves a retest, and it passes.
+fn pass_retest(run: Int) {
+  accept("ann", ["EXPLAIN {run} 1.1 The tube was kinked"])
+  accept("quinn", ["RETEST {run} 1.1 A fault in the setup"])
+  accept("ann", ["READ {run} 1 100 mL/h"])
+}
+
+test "a requirement is accepted with as many failed units as allowed, and rejected with more" {
+  with_lab(() => {
+    plan("3 1 R1", ["SN-1", "SN-2", "SN-3"])
+    read_flow("SN-1", "100")
+    read_flow("SN-2", "90")
+    read_flow("SN-4", "90")
+    expect verdict().contains(flow_line("incomplete", "1/3", 0, 1, 1))
+
+    read_flow("SN-3", "95.2")
+    expect verdict().contains(flow_line("rejected", "1/3", 0, 2, 1))
+
+    pass_retest(4)
+    expect verdict() == """
+      - DV-1, sample 3, allowing 1, planned by quinn at T: R1
+      - SN-1, enrolled by quinn at T
+      - SN-2, enrolled by quinn at T
+      - SN-3, enrolled by quinn at T
+      - R1 accepted (passed 2/3, on retest 1, failed 1, failed outside 1): Flow
+      -   SN-2 failed
+      -   SN-3 passed-on-retest
+      OK 1 of 1 accepted, unapproved
+      """
+    expect send("audrey", "REPORT SN-2").starts_with("- R1 failed")
+    expect answer_to("audrey", "VERDICT DV-2") == "no_plan"
+  })
+}
+
+test "a withdrawn unit's pass doesn't count, but a failure that comes later does" {
+  with_lab(() => {
+    plan("2 0 R1", ["SN-1", "SN-2"])
+    for unit in ["SN-1", "SN-2"] { read_flow(unit, "100") }
+    accept("rita", ["WITHDRAW DV-1 SN-1 It rattles"])
+    expect verdict().contains("{flow_line("incomplete", "1/2", 0, 0, 0)}\nOK")
+
+    read_flow("SN-1", "90")
+    expect verdict().contains("{flow_line("rejected", "1/2", 0, 1, 0)}\n-   SN-1 failed\nOK")
+  })
+}
+
+test "a unit outside the plan counts once, and only until its failures are answered" {
+  with_lab(() => {
+    plan("1 0 R1 R2", [])
+    read_flow("SN-4", "90")
+    accept("quinn", ["ABORT 1 Too slow", "RETEST 1 1.1 A new motor"])
+    read_flow("SN-4", "90")
+    expect verdict().ends_with("""
+      - R1 incomplete (passed 0/1, on retest 0, failed 0, failed outside 1): Flow
+      - R2 incomplete (passed 0/1, on retest 0, failed 0, failed outside 0): Alarm
+      OK 0 of 2 accepted, unapproved
+      """)
+
+    pass_retest(2)
+    expect verdict().contains(flow_line("incomplete", "0/1", 0, 0, 0))
+  })
+}

@@ -24,6 +24,7 @@ pub type Query =
   | report(unit: Id)
   | trace(requirement: Id, unit: Id)
   | plans
+  | verdict(plan: Id)
 
 pub type Command =
   | add_requirement(id: Id, text: Prose)
@@ -130,6 +131,7 @@ pub fn parse(lines: [List<u8>]) -> Request {
     "ENROL" => :command(:enrol(line.id("a plan"), line.id("a test unit")))
     "WITHDRAW" =>
       :command(:withdraw(line.id("a plan"), line.id("a test unit"), line.prose("a reason")))
+    "VERDICT" => :query(:verdict(line.id("a plan")))
     else => fail expected("a command")
   }
 

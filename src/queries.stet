@@ -8,6 +8,7 @@ import ./report
 import ./runs { Run }
 import ./signatures { Signature }
 import ./state { State }
+import ./verdicts
 
 pub fn answer(state: State, query: Query, now: Moment) -> Reply {
   match query {
@@ -42,6 +43,7 @@ pub fn answer(state: State, query: Query, now: Moment) -> Reply {
     :runs_of(unit) =>
       listing(state.run_numbers_of(unit).map(number => summary(number, state.run(number))))
     :plans => listing(state.plans.all().map(row => row.value().heading(row.key())))
+    :verdict(plan) => verdicts.verdict(state, plan)
   }
 }
 

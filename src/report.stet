@@ -1,5 +1,5 @@
 // Traces the results on a test unit back to requirements.
-part report_specs, report_trust
+part report_samples, report_specs, report_trust
 
 import time
 import ./attempts { Attempt }

@@ -1,0 +1,44 @@
+// Works out what a report would say of many units, reading only each one's own runs.
+part of report
+
+// The current steps that verify each requirement, which are the same for every unit.
+pub type Coverage { entries: Map<Id, Entry> }
+
+pub fn Coverage.new(state: State) -> Coverage {
+  var entries = blank_entries(state)
+  add_places(edit entries, state.current_procedures())
+  Coverage { entries }
+}
+
+// The requirements have to be registered.
+pub fn statuses(state: State, coverage: Coverage, unit: Id, requirements: [Id]) -> Map<Id, Status> {
+  var found = Map<Id, Status>()
+  for id, entry in results_on(state, unit, requirements) {
+    covered = coverage.entries.get(id) else panic("a plan names only registered requirements")
+    found[id] = entry.case.status_with(covered.case.places)
+  }
+
+  found
+}
+
+// Returns the unit's evidence and failures for each of those requirements, and no places.
+fn results_on(state: State, unit: Id, requirements: [Id]) -> Map<Id, Entry> {
+  var entries = Map<Id, Entry>()
+  for id in requirements { entries[id] = Entry {} }
+
+  for row in state.runs.all_by(it => it.by_unit_and_procedure).under(unit) {
+    add_wanted_results(edit entries, state, row.value())
+  }
+
+  entries
+}
+
+// Unlike `add_results`, this leaves out a requirement that has no entry.
+fn add_wanted_results(edit entries: Map<Id, Entry>, state: State, run: Run) {
+  for at, attempt in run.attempts {
+    wanted = run.step(attempt.id.step).verifies.filter(id => entries.has(id))
+    if not wanted.is_empty() and result_of(state, run, at) is some(fact) {
+      add_fact(edit entries, wanted, fact)
+    }
+  }
+}

@@ -1,0 +1,122 @@
+// Judges a plan's requirements by the statuses of its units.
+import ./evidence { Status }
+import ./plans { Enrolment, Plan }
+import ./protocol { Reply }
+import ./report { Coverage }
+import ./state { State }
+import ./words { Id }
+
+// A unit that was ever enrolled, and its status for each of the plan's requirements.
+data Member { unit: Id, is_in_sample: Bool, statuses: Map<Id, Status> }
+
+fn members_of(state: State, coverage: Coverage, plan: Plan) -> List<Member> {
+  plan.enrolments.map(it => Member {
+    unit: it.unit,
+    is_in_sample: it.is_in_sample(),
+    statuses: report.statuses(state, coverage, it.unit, plan.terms.requirements),
+  })
+}
+
+fn Member.status(self, requirement: Id) -> Status {
+  @statuses.get(requirement) else panic("it has a status for each of the plan's requirements")
+}
+
+// A withdrawn unit's failure still counts, but its pass doesn't.
+fn Member.has_failed(self, requirement: Id) -> Bool { @status(requirement) is :failed }
+
+fn Member.has_passed(self, requirement: Id) -> Bool {
+  @is_in_sample and @status(requirement).is_verified
+}
+
+type Outcome = accepted | rejected | incomplete
+
+fn outcome_of(plan: Plan, members: [Member], requirement: Id) -> Outcome {
+  if members.count(it => it.has_failed(requirement)) > plan.terms.allowed { return :rejected }
+
+  is_decided = members.all(
+    it => not it.is_in_sample or it.has_passed(requirement) or it.has_failed(requirement)
+  )
+  if plan.has_full_sample() and is_decided { :accepted } else { :incomplete }
+}
+
+// ## Units outside the plan
+
+// Returns how many of them are `failed`, for each requirement that has any.
+fn count_failed_outside(state: State, coverage: Coverage, plan: Plan) -> Map<Id, Int> {
+  enrolled = Set.of(plan.enrolments.map(it => it.unit))
+  requirements = Set.of(plan.terms.requirements)
+  var counts = Map<Id, Int>()
+  for unit in state.units.all().keys() {
+    if enrolled.has(unit) { continue }
+    for id, status in report.statuses(
+      state,
+      coverage,
+      unit,
+      ever_failed(state, unit, requirements),
+    ) {
+      if status is :failed { counts.increment(id) }
+    }
+  }
+
+  counts
+}
+
+// Returns those requirements that have a failure on the unit, since no other can be `failed`.
+fn ever_failed(state: State, unit: Id, requirements: Set<Id>) -> List<Id> {
+  var found = Set<Id>()
+  for row in state.runs.all_by(it => it.by_unit_and_procedure).under(unit) {
+    run = row.value()
+    for attempt in run.attempts {
+      if attempt.is_failure() {
+        found.extend(run.step(attempt.id.step).verifies.filter(id => requirements.has(id)))
+      }
+    }
+  }
+
+  found.keys()
+}
+
+// ## The reply
+
+pub fn verdict(state: State, id: Id) -> Reply {
+  plan = state.plan(id)
+  coverage = Coverage(state)
+  members = members_of(state, coverage, plan)
+  failed_outside = count_failed_outside(state, coverage, plan)
+
+  var details: List<Text> = [plan.heading(id)], accepted = 0
+  for enrolment in plan.enrolments { details.push(enrolment_line(enrolment)) }
+
+  for requirement in plan.terms.requirements {
+    outcome = outcome_of(plan, members, requirement)
+    if outcome is :accepted { accepted += 1 }
+    counts = counts_text(plan, members, requirement, failed_outside.get(requirement) else 0)
+    written =
+      state.requirements.get(requirement) else panic("a plan names only registered requirements")
+    details.push("{requirement} {outcome.name} ({counts}): {written.text}")
+    details.append(unit_lines(members, requirement))
+  }
+
+  Reply { details, status: "OK {accepted} of {plan.terms.requirements.size} accepted, unapproved" }
+}
+
+fn enrolment_line(enrolment: Enrolment) -> Text {
+  line = "{enrolment.unit}, enrolled {enrolment.signed.text()}"
+  if enrolment.withdrawn is some(reason) { "{line}, withdrawn {reason.line()}" } else { line }
+}
+
+fn counts_text(plan: Plan, members: [Member], requirement: Id, failed_outside: Int) -> Text {
+  passed = members.count(it => it.has_passed(requirement))
+  on_retest = members.count(it => it.is_in_sample and it.status(requirement) is :passed_on_retest)
+  failed = members.count(it => it.has_failed(requirement))
+  "passed {passed}/{plan.terms.size}, on retest {on_retest}, "
+    + "failed {failed}, failed outside {failed_outside}"
+}
+
+fn unit_lines(members: [Member], requirement: Id) -> List<Text> {
+  members.filter_map(member => {
+    status = member.status(requirement)
+    is_listed = if member.is_in_sample { status is not :passed } else { status is :failed }
+    if is_listed { "  {member.unit} {status.label}" } else { none }
+  })
+}
