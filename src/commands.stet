@@ -6,6 +6,7 @@ import ./rejection { Rejection }
 import ./runs { Run, suits }
 import ./signatures { Note, Signature }
 import ./state { State }
+import ./verdicts
 import ./words { Id, Name }
 
 pub fn perform(edit state: State, command: Command, person: Person, now: Moment) -> Reply {
@@ -79,6 +80,11 @@ pub fn perform(edit state: State, command: Command, person: Person, now: Moment)
     }
     :withdraw(plan, unit, text) => {
       state.withdraw(plan, unit, Note { text, signed })
+      Reply {}
+    }
+    :approve(plan, text) => {
+      accepted = verdicts.accepted_basis(state, state.plan(plan))
+      state.approve(plan, Note { text, signed }, accepted)
       Reply {}
     }
   }

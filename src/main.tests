@@ -80,6 +80,7 @@ test "each request that writes is refused to every role below the one it needs" 
     "PLAN DV-1 2 0 REQ-1",
     "ENROL DV-1 SN-1",
     "WITHDRAW DV-1 SN-1 Why",
+    "APPROVE DV-1 Why",
   ]
   for_engineers = [
     "UNIT SN-1 Pump", "START TP-1 SN-1", "USE 1 METER FM-7", "READ 1 1 1 V", "CHECK 1 1 PASS",

@@ -7,6 +7,7 @@ import ./signatures { Note, Signature }
 import ./words { Id }
 
 const max_enrolments = 1_000
+const max_approvals = 100
 
 pub type SampleSize = Int where 1 <= it <= 500
 pub type Requirements = List<Id> where 1 <= it.size <= 100 and Set.of(it).size == it.size
@@ -20,10 +21,15 @@ pub data Enrolment { unit: Id, signed: Signature, withdrawn: Note? = none }
 
 pub fn Enrolment.is_in_sample(self) -> Bool { @withdrawn is none }
 
+// What an approval is signed for. An attempt is named by its run's number and its position there.
+pub data Basis { sample: List<Id>, evidence: Set<(Int, Int)>, failures: Set<(Int, Int)> }
+
 pub type Plan {
   pub readonly terms: Terms,
   pub readonly planned: Signature,
   pub readonly enrolments: List<Enrolment> = [],
+  pub readonly approvals: List<Note> = [],
+  pub readonly signed_for: Basis? = none,  // By the latest approval, since no other can stand.
 }
 
 pub Plan is store.Row
@@ -42,7 +48,13 @@ pub fn Plan.is_tested_by(self, step: Step) -> Bool {
 
 // ## The sample
 
-pub fn Plan.has_enrolled(self, unit: Id) -> Bool { @enrolments.any(it => it.unit == unit) }
+pub fn Plan.units(self) -> List<Id> { @enrolments.map(it => it.unit) }
+
+pub fn Plan.sample(self) -> List<Id> {
+  @enrolments.filter(it => it.is_in_sample()).map(it => it.unit)
+}
+
+fn Plan.has_enrolled(self, unit: Id) -> Bool { @enrolments.any(it => it.unit == unit) }
 
 pub fn Plan.has_full_sample(self) -> Bool {
   @enrolments.count(it => it.is_in_sample()) == @terms.size
@@ -61,4 +73,12 @@ pub fn Plan.withdraw(edit self, unit: Id, reason: Note, is_own_work: Bool) {
     else fail Rejection.not_enrolled
   if is_own_work { fail Rejection.own_work }
   @enrolments[at].withdrawn = reason
+}
+
+// ## Approvals
+
+pub fn Plan.approve(edit self, reason: Note, take basis: Basis) {
+  if @approvals.size >= max_approvals { fail Rejection.full }
+  @approvals.push(reason)
+  @signed_for = basis
 }

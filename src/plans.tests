@@ -213,3 +213,163 @@ test "a unit outside the plan counts once, and only until its failures are answe
     expect verdict().contains(flow_line("incomplete", "0/1", 0, 0, 0))
   })
 }
+
+// ## Approvals
+
+fn ending(id: Str = "DV-1") -> Text { status("audrey", "VERDICT {id}") }
+
+test "a plan is approved once every requirement is accepted" {
+  with_lab(() => {
+    plan("2 0 R2 R1", ["SN-2", "SN-1"])
+    for unit in ["SN-1", "SN-2"] { read_flow(unit, "100") }
+    pass_inspection("SN-1")
+    expect verdict() == """
+      - DV-1, sample 2, allowing 0, planned by quinn at T: R2 R1
+      - SN-2, enrolled by quinn at T
+      - SN-1, enrolled by quinn at T
+      - R2 incomplete (passed 1/2, on retest 0, failed 0, failed outside 0): Alarm
+      -   SN-2 incomplete
+      - R1 accepted (passed 2/2, on retest 0, failed 0, failed outside 0): Flow
+      OK 1 of 2 accepted, unapproved
+      """
+    expect answer_to("quinn", "APPROVE DV-1 Reviewed") == "not_accepted"
+    expect answer_to("quinn", "APPROVE DV-2 Reviewed") == "no_plan"
+
+    pass_inspection("SN-2")
+    expect send("rita", "APPROVE DV-1 Reviewed") == "OK"
+    cut_power_and_restart()
+    expect ending() == "OK 2 of 2 accepted, approved"
+    expect without_times(send("audrey", "PLANS"))
+      == "- DV-1, sample 2, allowing 0, planned by quinn at T: R2 R1\nOK"
+  })
+}
+
+test "replacing a unit doesn't hide its failure, which only a retest answers" {
+  with_lab(() => {
+    plan("2 0 R1", ["SN-1", "SN-2"])
+    for unit in ["SN-1", "SN-2"] { read_flow(unit, "100") }
+    accept("rita", ["APPROVE DV-1 Reviewed"])
+    read_flow("SN-2", "90")
+    accept("rita", ["WITHDRAW DV-1 SN-2 Dropped"])
+    expect verdict() == """
+      - DV-1, sample 2, allowing 0, planned by quinn at T: R1
+      - SN-1, enrolled by quinn at T
+      - SN-2, enrolled by quinn at T, withdrawn by rita at T: Dropped
+      - R1 rejected (passed 1/2, on retest 0, failed 1, failed outside 0): Flow
+      -   SN-2 failed
+      - approved by rita at T: Reviewed
+      OK 0 of 1 accepted, lapsed
+      """
+    expect answer_to("quinn", "WITHDRAW DV-1 SN-2 Dropped") == "not_enrolled"
+    expect answer_to("quinn", "ENROL DV-1 SN-2") == "exists"
+
+    accept("quinn", ["ENROL DV-1 SN-3"])
+    read_flow("SN-3", "100")
+    expect verdict().contains(flow_line("rejected", "2/2", 0, 1, 0))
+
+    pass_retest(3)
+    expect verdict().contains(flow_line("accepted", "2/2", 0, 0, 0))
+    expect ending() == "OK 1 of 1 accepted, lapsed"
+    accept("rita", ["APPROVE DV-1 Reviewed again"])
+    expect verdict().ends_with("""
+      Flow
+      - approved by rita at T: Reviewed
+      - approved by rita at T: Reviewed again
+      OK 1 of 1 accepted, approved
+      """)
+  })
+}
+
+test "an approval stands for just the evidence that was signed for" {
+  with_lab(() => {
+    plan("1 0 R1", ["SN-1"])
+    read_flow("SN-1", "95.6")
+    accept("rita", ["APPROVE DV-1 Reviewed"])
+    certify("0.7")
+    expect verdict().contains(flow_line("incomplete", "0/1", 0, 0, 0))
+    expect ending() == "OK 0 of 1 accepted, lapsed"
+    certify("0.5")
+    expect ending() == "OK 1 of 1 accepted, approved"
+
+    pass_inspection("SN-1")
+    read_flow("SN-4", "90")
+    expect verdict().contains(flow_line("accepted", "1/1", 0, 0, 1))
+    expect ending() == "OK 1 of 1 accepted, approved"
+
+    accept("quinn", ["REVOKE 1 It drifted"])
+    expect ending() == "OK 0 of 1 accepted, lapsed"
+    read_flow("SN-1", "100")
+    expect ending() == "OK 1 of 1 accepted, lapsed"
+    cut_power_and_restart()
+    expect ending() == "OK 1 of 1 accepted, lapsed"
+  })
+}
+
+test "nobody approves a plan if they started any run on a unit that was ever in it" {
+  with_lab(() => {
+    plan("1 0 R1", ["SN-1"])
+    accept("quinn", ["START TP-2 SN-1", "ABORT 1 Not today"])
+    expect answer_to("quinn", "APPROVE DV-1 Reviewed") == "own_work"
+    read_flow("SN-1", "100")
+    expect answer_to("quinn", "APPROVE DV-1 Reviewed") == "own_work"
+    expect answer_to("quinn", "WITHDRAW DV-1 SN-1 Dropped") == "own_work"
+
+    accept("rita", ["WITHDRAW DV-1 SN-1 Dropped"])
+    expect verdict().contains("{flow_line("incomplete", "0/1", 0, 0, 0)}\nOK")
+    accept("quinn", ["ENROL DV-1 SN-2"])
+    read_flow("SN-2", "100")
+    expect answer_to("quinn", "APPROVE DV-1 Reviewed") == "own_work"
+    expect answer_to("rita", "APPROVE DV-1 Reviewed") == "OK"
+  })
+}
+
+test "a change of procedures lapses just the plans whose requirements it touches" {
+  with_lab(() => {
+    plan("1 0 R1", ["SN-1"])
+    accept("quinn", ["PLAN DV-2 1 0 R2", "ENROL DV-2 SN-1"])
+    read_flow("SN-1", "100")
+    pass_inspection("SN-1")
+    accept("rita", ["APPROVE DV-1 Reviewed", "APPROVE DV-2 Reviewed"])
+    approved = "OK 1 of 1 accepted, approved"
+    expect (ending(), ending("DV-2")) == (approved, approved)
+
+    accept("quinn", ["PROCEDURE TP-3 Leaks\nSTEP Look\nINSPECT\nVERIFIES R1\nEND"])
+    expect (ending(), ending("DV-2")) == ("OK 0 of 1 accepted, lapsed", approved)
+    pass_inspection("SN-1", "TP-3")
+    expect (ending(), ending("DV-2")) == ("OK 1 of 1 accepted, lapsed", approved)
+
+    accept("quinn", [alarm_test.replace("VERIFIES R2\n", "")])
+    expect verdict("DV-2").contains("""
+      - R2 incomplete (passed 0/1, on retest 0, failed 0, failed outside 0): Alarm
+      -   SN-1 uncovered
+      """)
+  })
+}
+
+test "another attempt lapses an approval, even a pass or a failure that's allowed" {
+  with_lab(() => {
+    plan("2 1 R1", ["SN-3", "SN-1"])
+    accept("quinn", ["WITHDRAW DV-1 SN-3 Dropped", "ENROL DV-1 SN-2"])
+    for unit in ["SN-1", "SN-2"] { read_flow(unit, "100") }
+    accept("rita", ["APPROVE DV-1 Reviewed"])
+    read_flow("SN-3", "100")
+    expect ending() == "OK 1 of 1 accepted, approved"
+
+    (unit, value) = each(("SN-1", "100"), ("SN-1", "90"), ("SN-3", "90"))
+    read_flow(unit, value)
+    expect ending() == "OK 1 of 1 accepted, lapsed"
+  })
+}
+
+test "an earlier approval doesn't stand again when its evidence comes back" {
+  with_lab(() => {
+    plan("1 0 R1", ["SN-1"])
+    for value in ["100", "95.6"] {
+      read_flow("SN-1", value)
+      accept("rita", ["APPROVE DV-1 Reviewed"])
+    }
+
+    certify("0.7")
+    expect ending() == "OK 1 of 1 accepted, lapsed"
+  })
+}

@@ -37,6 +37,7 @@ pub type Command =
   | add_plan(id: Id, terms: Terms)
   | enrol(plan: Id, unit: Id)
   | withdraw(plan: Id, unit: Id, reason: Prose)
+  | approve(plan: Id, reason: Prose)
 
 pub type Action =
   | use(slot: Id, instrument: Id)
@@ -55,7 +56,7 @@ pub fn Request.duty(self) -> Duty {
     :command(:on_run(_, :retest(_, _) | :continue_past(_, _))) => :approving
     :command(:add_unit(_, _) | :start(_, _) | :on_run(_, _)) => :testing
     :command(:add_requirement(_, _) | :calibrate(_) | :revoke(_, _) | :release(_)) => :approving
-    :command(:add_plan(_, _) | :enrol(_, _) | :withdraw(_, _, _)) => :approving
+    :command(:add_plan(_, _) | :enrol(_, _) | :withdraw(_, _, _) | :approve(_, _)) => :approving
   }
 }
 
@@ -132,6 +133,7 @@ pub fn parse(lines: [List<u8>]) -> Request {
     "WITHDRAW" =>
       :command(:withdraw(line.id("a plan"), line.id("a test unit"), line.prose("a reason")))
     "VERDICT" => :query(:verdict(line.id("a plan")))
+    "APPROVE" => :command(:approve(line.id("a plan"), line.prose("a reason")))
     else => fail expected("a command")
   }
 

@@ -48,6 +48,8 @@ const one_of_each_request: List<Text> = [
   "PLAN DV-1 29 1 REQ-1 REQ-2",
   "ENROL DV-1 SN-1",
   "WITHDRAW DV-1 SN-1 It was dropped",
+  "VERDICT DV-1",
+  "APPROVE DV-1 It was reviewed",
   "PROCEDURE TP-1 Flow test\nSTEP Read it\nMEASURE M V MIN 1 MAX 2\nVERIFIES REQ-1 REQ-2",
 ]
 

@@ -30,4 +30,5 @@ pub table Rejection | message: Str {
   tested            | "the unit has already been tested for one of the plan's requirements"
   sample_full       | "the plan's sample is full"
   not_enrolled      | "the unit isn't in the plan's sample"
+  not_accepted      | "not all of the plan's requirements are accepted"
 }

@@ -4,6 +4,7 @@ part report_samples, report_specs, report_trust
 import time
 import ./attempts { Attempt }
 import ./evidence { Case, Fact, Failure, Pass, Place, Standing, Status }
+import ./plans { Basis, Plan }
 import ./procedures { Procedure, Step }
 import ./protocol { Reply }
 import ./records

@@ -42,3 +42,32 @@ fn add_wanted_results(edit entries: Map<Id, Entry>, state: State, run: Run) {
     }
   }
 }
+
+// ## What a plan's result rests on
+
+pub fn basis_of(state: State, plan: Plan) -> Basis {
+  sample = plan.sample()
+  Basis {
+    sample,
+    evidence: attempts_on(state, plan, sample, :evidence),
+    failures: attempts_on(state, plan, plan.units(), :failure),
+  }
+}
+
+// Returns the units' attempts at the plan's requirements that have that standing.
+fn attempts_on(state: State, plan: Plan, units: [Id], standing: Standing) -> Set<(Int, Int)> {
+  var found = Set<(Int, Int)>()
+  for unit in units {
+    for row in state.runs.all_by(it => it.by_unit_and_procedure).under(unit) {
+      run = row.value()
+      for at, attempt in run.attempts {
+        if plan.is_tested_by(run.step(attempt.id.step))
+            and standing_of(state, run, at) == standing {
+          found.add((row.key(), at))
+        }
+      }
+    }
+  }
+
+  found
+}

@@ -5,7 +5,7 @@ import server/saved_state
 import server/store
 import ./attempts { Attempt }
 import ./calibrations { Calibration, Certificate }
-import ./plans { Plan, Terms }
+import ./plans { Basis, Plan, Terms }
 import ./procedures { Document, Procedure }
 import ./rejection { Rejection }
 import ./runs { Run }
@@ -383,5 +383,14 @@ fn State.is_own_work(self, unit: Id, name: Name) -> Bool {
 pub fn State.withdraw(edit self, id: Id, unit: Id, reason: Note) {
   var plan = @plan(id)
   plan.withdraw(unit, reason, @is_own_work(unit, reason.signed.by))
+  @plans.put(id, plan)
+}
+
+// `accepted` is what the plan's result rests on now, or none unless every requirement is accepted.
+pub fn State.approve(edit self, id: Id, reason: Note, accepted: Basis?) {
+  var plan = @plan(id)
+  if plan.enrolments.any(it => @is_own_work(it.unit, reason.signed.by)) { fail Rejection.own_work }
+  basis = accepted else fail Rejection.not_accepted
+  plan.approve(reason, basis)
   @plans.put(id, plan)
 }

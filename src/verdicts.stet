@@ -1,6 +1,6 @@
 // Judges a plan's requirements by the statuses of its units.
 import ./evidence { Status }
-import ./plans { Enrolment, Plan }
+import ./plans { Basis, Enrolment, Plan }
 import ./protocol { Reply }
 import ./report { Coverage }
 import ./state { State }
@@ -39,11 +39,31 @@ fn outcome_of(plan: Plan, members: [Member], requirement: Id) -> Outcome {
   if plan.has_full_sample() and is_decided { :accepted } else { :incomplete }
 }
 
+// ## Approvals
+
+fn is_all_accepted(plan: Plan, members: [Member]) -> Bool {
+  plan.terms.requirements.all(id => outcome_of(plan, members, id) is :accepted)
+}
+
+// Returns what an approval would be signed for now, or none unless every requirement is accepted.
+pub fn accepted_basis(state: State, plan: Plan) -> Basis? {
+  members = members_of(state, Coverage(state), plan)
+  if is_all_accepted(plan, members) { report.basis_of(state, plan) } else { none }
+}
+
+type Approval = unapproved | approved | lapsed
+
+fn approval_of(state: State, plan: Plan, members: [Member]) -> Approval {
+  signed_for = plan.signed_for else return :unapproved
+  stands = is_all_accepted(plan, members) and report.basis_of(state, plan) == signed_for
+  if stands { :approved } else { :lapsed }
+}
+
 // ## Units outside the plan
 
 // Returns how many of them are `failed`, for each requirement that has any.
 fn count_failed_outside(state: State, coverage: Coverage, plan: Plan) -> Map<Id, Int> {
-  enrolled = Set.of(plan.enrolments.map(it => it.unit))
+  enrolled = Set.of(plan.units())
   requirements = Set.of(plan.terms.requirements)
   var counts = Map<Id, Int>()
   for unit in state.units.all().keys() {
@@ -97,7 +117,11 @@ pub fn verdict(state: State, id: Id) -> Reply {
     details.append(unit_lines(members, requirement))
   }
 
-  Reply { details, status: "OK {accepted} of {plan.terms.requirements.size} accepted, unapproved" }
+  for reason in plan.approvals { details.push("approved {reason.line()}") }
+
+  total = plan.terms.requirements.size
+  approval = approval_of(state, plan, members)
+  Reply { details, status: "OK {accepted} of {total} accepted, {approval.name}" }
 }
 
 fn enrolment_line(enrolment: Enrolment) -> Text {
