@@ -1,4 +1,5 @@
 // These tests run the real main on a simulated network, disk and clock.
+import tasks
 import server/scenarios
 import ./scenes { accept, cut_power_and_restart, send, status, with_server, without_times }
 
@@ -371,5 +372,57 @@ test "an earlier approval doesn't stand again when its evidence comes back" {
 
     certify("0.7")
     expect ending() == "OK 1 of 1 accepted, lapsed"
+  })
+}
+
+// ## Faults and races
+
+test "whatever fails, a write to a plan that's confirmed is kept, and one that's refused isn't" {
+  set_time_limit(120s)
+  (request, sign) = each(
+    ("PLAN DV-3 1 0 R2", "DV-3, sample 1"),
+    ("ENROL DV-2 SN-2", "SN-2, enrolled by rita"),
+    ("WITHDRAW DV-1 SN-1 Dropped", "withdrawn by rita"),
+    ("APPROVE DV-1 Reviewed", "Reviewed\nOK 1 of 1 accepted, approved"),
+  )
+  with_lab(() => {
+    plan("1 0 R1", ["SN-1"])
+    accept("quinn", ["PLAN DV-2 1 0 R1"])
+    read_flow("SN-1", "100")
+    answer = simulate(() => answer_to("rita", request))
+
+    cut_power_and_restart()
+    is_kept = (send("audrey", "PLANS") + verdict() + verdict("DV-2")).contains(sign)
+    if answer[..] is not "" | "uncertain" { expect is_kept == (answer == "OK") }
+    if not is_kept { accept("rita", [request]) }
+  })
+}
+
+// Sends both requests at the same moment.
+fn race(first: (Str, Str), second: (Str, Str)) -> (Text, Text) {
+  simulate(
+    only: [],
+    () => tasks.all(() => answer_to(first.0, first.1), () => answer_to(second.0, second.1)),
+  )
+}
+
+test "when two units are enrolled at once, only one gets the last place" {
+  with_lab(() => {
+    plan("1 0 R1", [])
+    answers = race(("quinn", "ENROL DV-1 SN-1"), ("rita", "ENROL DV-1 SN-2"))
+    expect answers == ("OK", "sample_full") or answers == ("sample_full", "OK")
+    expect verdict().count("enrolled by") == 1
+  })
+}
+
+test "an approval that races a failure never stands" {
+  with_lab(() => {
+    plan("1 0 R2", ["SN-1"])
+    pass_inspection("SN-1")
+    _ = start("TP-2", "SN-1")
+    (approval, failure) = race(("rita", "APPROVE DV-1 Reviewed"), ("ann", "CHECK 2 1 FAIL"))
+    expect failure == "OK" and approval[..] is "OK" | "not_accepted"
+    expect ending()
+      == "OK 0 of 1 accepted, {if approval == "OK" { "lapsed" } else { "unapproved" }}"
   })
 }
