@@ -1,7 +1,7 @@
 // Plays random working days against the real server, and against a plain model that's written from
 // NOTES.md and shares none of its code. They have to accept the same requests and give the same
-// reports, records and traces. The model counts amounts in tenths, and its ids begin alike so that
-// a mix-up would show.
+// reports, records, traces and verdicts. The model counts amounts in tenths, and its ids begin
+// alike so that a mix-up would show.
 import random
 import time
 import server/scenarios { move_clock }
@@ -465,7 +465,7 @@ fn Model.correct(edit self, edit rng: random.Rng) {
 }
 
 // Most turns go to an open run, or the day would seldom get anywhere.
-fn Model.take_turn(edit self, edit rng: random.Rng) {
+fn Model.take_turn(edit self, edit rng: random.Rng, on_bench: [Text] = units) {
   @turn += 1
   if rng.below(25) == 0 { @correct(edit rng) }
 
@@ -494,7 +494,7 @@ fn Model.take_turn(edit self, edit rng: random.Rng) {
       if roll < 16 and unapproved is some(at) { at } else { rng.below(@trials.size) },
     )
   } else if roll < 28 or open_runs.is_empty() {
-    @start(name, pick(edit rng, procedures), pick(edit rng, units))
+    @start(name, pick(edit rng, procedures), pick(edit rng, on_bench))
   } else {
     run = if rng.below(10) == 0 { rng.below(@sheets.size) } else { pick(edit rng, open_runs) }
     if roll < 30 { @abort(name, run) } else { @work_on(run, name, edit rng) }
@@ -548,6 +548,203 @@ test "the server agrees with the model" {
       for requirement in requirements {
         for unit in units { model.check_trace(requirement, unit) }
       }
+    }
+  })
+}
+
+// ## Plans
+
+// The model's plan. Its history has a line for each unit, as a verdict should print it.
+data Study {
+  id: Text,
+  size: Int,
+  allowed: Int,
+  requirements: List<Text>,
+  history: Map<Text, Text> = Map(),
+  sample: List<Text> = [],
+  approvals: List<Text> = [],
+  signed_for: List<Text> = [],
+}
+
+// Sends a request, expects the first refusal that applies, and returns whether none does.
+fn offer_in_order(name: Str, request: Str, refusals: [(Str, Bool)]) -> Bool {
+  code = if name is "quinn" | "rita" { refusals.first_where(it => it.1)?.0 } else { "forbidden" }
+  expect status(name, request).trim_prefix("ERR ").cut(' ').0 == (code else "OK")
+  code is none
+}
+
+fn Model.has_run(self, name: Str, unit: Str) -> Bool {
+  @sheets.any(sheet => sheet.engineer == name and sheet.unit == unit)
+}
+
+fn Model.trials_for(self, study: Study, unit: Str) -> List<Trial> {
+  study.requirements.flat_map(id => @trials_of(id)).filter(it => @sheets[it.run].unit == unit)
+}
+
+fn Model.count(self, among: [Text], requirement: Text, beginning: Str) -> Int {
+  among.count(unit => @status(unit, requirement).starts_with(beginning))
+}
+
+fn Model.outcome(self, study: Study, id: Text) -> Text {
+  if @count(study.history.keys(), id, "failed") > study.allowed { return "rejected" }
+  decided = @count(study.sample, id, "passed") + @count(study.sample, id, "failed")
+  if decided == study.size { "accepted" } else { "incomplete" }
+}
+
+fn Model.accepts(self, study: Study) -> Bool {
+  study.requirements.all(id => @outcome(study, id) == "accepted")
+}
+
+// The three things that an approval is signed for.
+fn Model.dossier(self, study: Study) -> List<Text> {
+  var pages = copy study.sample
+  for unit, _ in study.history {
+    for trial in @trials_for(study, unit) {
+      if not trial.is_good or (study.sample.has(unit) and @is_evidence(trial)) {
+        pages.push("{@label(trial)} on turn {trial.turn}")
+      }
+    }
+  }
+
+  pages
+}
+
+fn Model.enrol(self, edit study: Study, name: Str, unit: Text) {
+  refusals = [
+    ("exists", study.history.has(unit)),
+    ("tested", not @trials_for(study, unit).is_empty()),
+    ("sample_full", study.sample.size == study.size),
+  ]
+  if offer_in_order(name, "ENROL {study.id} {unit}", refusals) {
+    study.history[unit] = "- {unit}, enrolled by {name} at T"
+    study.sample.push(unit)
+  }
+}
+
+fn Model.withdraw(self, edit study: Study, name: Str, unit: Text) {
+  refusals = [("not_enrolled", not study.sample.has(unit)), ("own_work", @has_run(name, unit))]
+  if offer_in_order(name, "WITHDRAW {study.id} {unit} Dropped", refusals) {
+    study.history[unit].add(", withdrawn by {name} at T: Dropped")
+    study.sample.retain(it => it != unit)
+  }
+}
+
+fn Model.approve(self, edit study: Study, name: Str) {
+  refusals = [
+    ("own_work", study.history.any((unit, _) => @has_run(name, unit))),
+    ("not_accepted", not @accepts(study)),
+  ]
+  if offer_in_order(name, "APPROVE {study.id} Turn {@turn}", refusals) {
+    study.approvals.push("- approved by {name} at T: Turn {@turn}")
+    study.signed_for = @dossier(study)
+  }
+}
+
+fn Model.requirement_lines(self, study: Study, id: Text, registered: [Text]) -> List<Text> {
+  counts = "passed {@count(study.sample, id, "passed")}/{study.size}, "
+    + "on retest {@count(study.sample, id, "passed-on-retest")}, "
+    + "failed {@count(study.history.keys(), id, "failed")}, "
+    + "failed outside {@count(registered.filter(it => not study.history.has(it)), id, "failed")}"
+  text = if id == "REQ-1" { "Flow" } else { "Leaks" }
+  var lines: List<Text> = ["- {id} {@outcome(study, id)} ({counts}): {text}"]
+  for unit, _ in study.history {
+    word: Text = @status(unit, id).cut(' ').0
+    if word == "failed" or (word != "passed" and study.sample.has(unit)) {
+      lines.push("-   {unit} {word}")
+    }
+  }
+
+  lines
+}
+
+fn Model.check_verdict(self, study: Study, registered: [Text]) {
+  accepted = study.requirements.count(id => @outcome(study, id) == "accepted")
+  ending = if study.approvals.is_empty() {
+    "unapproved"
+  } else if @accepts(study) and @dossier(study) == study.signed_for {
+    "approved"
+  } else {
+    "lapsed"
+  }
+
+  var lines = study.history.values()
+  for id in study.requirements { lines.append(@requirement_lines(study, id, registered)) }
+
+  lines.extend(study.approvals)
+  lines.push("OK {accepted} of {study.requirements.size} accepted, {ending}")
+  expect without_times(send("audrey", "VERDICT {study.id}")).cut('\n').1 == lines.join("\n")
+}
+
+// Clears the way for a new run of each procedure, in which Ann passes every step that she can.
+// Random turns alone would seldom get a whole sample through.
+fn Model.test_well(edit self, unit: Text) {
+  for run in @runs().filter(run => @sheets[run].unit == unit) {
+    if @sheets[run].is_open() {
+      @abort(if @sheets[run].engineer == "rita" { "quinn" } else { "rita" }, run)
+    }
+
+    for at in 0..@trials.size {
+      if @trials[at].run == run and not @trials[at].is_good { @sign("rita", "RETEST", at) }
+    }
+  }
+
+  for symbol in symbols { @calibrate("FM-1", symbol, 5, days: 1) }
+  for procedure in procedures {
+    run = @sheets.size
+    @start("ann", procedure, unit)
+    if @sheets.size == run { continue }
+    for gauging in @gaugings(run) { @use("ann", run, gauging.slot, "FM-1") }
+    for step in 1..=@items(run).size {
+      @turn += 1
+      @perform("ann", run, step, 1000)
+      if @sheets[run].stage is :witness { @sign("bob", "WITNESS", @trials.size - 1) }
+    }
+  }
+}
+
+fn random_study(edit rng: random.Rng, id: Text) -> Study {
+  size = 1 + rng.below(3)
+  allowed = rng.below(size)
+  named = pick(edit rng, [requirements.reversed(), [requirements[0]], [requirements[1]]])
+  accept("quinn", ["PLAN {id} {size} {allowed} {named.join(" ")}"])
+  Study { id, size, allowed, requirements: named }
+}
+
+fn Model.work_on_study(edit self, edit study: Study, registered: [Text], edit rng: random.Rng) {
+  @turn += 1
+  name = pick_word(edit rng, "ann quinn quinn rita rita")
+  unit = pick(edit rng, registered)
+  match rng.below(20) {
+    0 => @withdraw(edit study, name, unit)
+    1..=5 => @enrol(edit study, name, unit)
+    6..=9 => @approve(edit study, name)
+    10..=12 => if not study.sample.is_empty() { @test_well(pick(edit rng, study.history.keys())) }
+    else => {
+      for _ in 0..3 { @take_turn(edit rng, registered) }
+    }
+  }
+}
+
+test "the server's verdicts agree with the model" {
+  set_time_limit(120s)
+  var rng = random.new(each(0..40)), model = Model {}
+  with_server(() => {
+    registered = List.filled_by(8, zeros => "SN-1{"0".repeat(zeros)}")
+    accept("quinn", ["REQUIREMENT REQ-1 Flow", "REQUIREMENT REQ-10 Leaks"])
+    for unit in registered { accept("ann", ["UNIT {unit} Pump"]) }
+    for procedure in procedures { model.release(random_edition(edit rng, procedure)) }
+    for symbol in symbols { model.calibrate("FM-10", symbol, 5, days: 9) }
+
+    var studies = [random_study(edit rng, "DV-1"), random_study(edit rng, "DV-10")]
+    for _ in 0..2 {
+      for _ in 0..60 {
+        edit study = studies[rng.below(2)]
+        model.work_on_study(edit study, registered, edit rng)
+        model.check_verdict(study, registered)
+      }
+
+      cut_power_and_restart()
+      for study in studies { model.check_verdict(study, registered) }
     }
   })
 }
