@@ -675,9 +675,9 @@ fn Model.check_verdict(self, study: Study, registered: [Text]) {
   expect without_times(send("audrey", "VERDICT {study.id}")).cut('\n').1 == lines.join("\n")
 }
 
-// Clears the way for a new run of each procedure, in which Ann passes every step that she can.
+// Clears the way for a new run of each procedure, in which Ann enters that value at every step.
 // Random turns alone would seldom get a whole sample through.
-fn Model.test_well(edit self, unit: Text) {
+fn Model.test_afresh(edit self, unit: Text, value: Int) {
   for run in @runs().filter(run => @sheets[run].unit == unit) {
     if @sheets[run].is_open() {
       @abort(if @sheets[run].engineer == "rita" { "quinn" } else { "rita" }, run)
@@ -696,7 +696,7 @@ fn Model.test_well(edit self, unit: Text) {
     for gauging in @gaugings(run) { @use("ann", run, gauging.slot, "FM-1") }
     for step in 1..=@items(run).size {
       @turn += 1
-      @perform("ann", run, step, 1000)
+      @perform("ann", run, step, value)
       if @sheets[run].stage is :witness { @sign("bob", "WITNESS", @trials.size - 1) }
     }
   }
@@ -716,9 +716,14 @@ fn Model.work_on_study(edit self, edit study: Study, registered: [Text], edit rn
   unit = pick(edit rng, registered)
   match rng.below(20) {
     0 => @withdraw(edit study, name, unit)
-    1..=5 => @enrol(edit study, name, unit)
+    1 => if not study.sample.is_empty() {
+      @withdraw(edit study, name, pick(edit rng, study.sample))
+    }
+    2..=5 => @enrol(edit study, name, unit)
     6..=9 => @approve(edit study, name)
-    10..=12 => if not study.sample.is_empty() { @test_well(pick(edit rng, study.history.keys())) }
+    10..=15 => if not study.history.is_empty() {
+      @test_afresh(pick(edit rng, study.history.keys()), if rng.below(5) == 0 { 900 } else { 1000 })
+    }
     else => {
       for _ in 0..3 { @take_turn(edit rng, registered) }
     }
