@@ -1,6 +1,9 @@
 // The requests that write. Each edits a draft of the State, which is discarded if it's rejected.
+part commands_plans
+
 import ./guidance
 import ./people { may, Person }
+import ./plans { Plan }
 import ./protocol { Action, Command, Reply, Request }
 import ./rejection { Rejection }
 import ./runs { Run, suits }
@@ -13,12 +16,21 @@ pub fn perform(edit state: State, command: Command, person: Person, now: Moment)
   proved require may(person.role, Request.command(command).duty())
   proved require person.role is not :auditor
 
-  // Only quality sets up the lab, or rules on a failure.
+  // Only quality sets up the lab, writes to a plan, or rules on a failure.
   claim if person.role is not :quality { has_same_setup(state, old state) }
   claim if person.role is not :quality { has_same_rulings(state, old state) }
 
   // No request at all lets an engineer set aside a pass of theirs that's waiting for its witness.
   claim keeps_waiting(state, old state, person.name)
+
+  // No request at all picks a unit by its results, or lets someone judge their own testing.
+  claim every id: Id {
+    if state.plans.row(id) is some(plan) {
+      enrols_only_untested(plan, (old state).plans.row(id), old state)
+        and withdraws_only_others_work(plan, (old state).plans.row(id), old state, person.name)
+        and approves_only_others_work(plan, (old state).plans.row(id), old state, person.name)
+    }
+  }
 
   // What's done to a run is saved as it was sent, in the sender's name, under the next number.
   claim state.signatures == old state.signatures + 1
@@ -95,6 +107,7 @@ spec fn has_same_setup(state: State, earlier: State) -> Bool {
     and identical(state.procedures, earlier.procedures)
     and identical(state.calibrations, earlier.calibrations)
     and identical(state.revocations, earlier.revocations)
+    and identical(state.plans, earlier.plans)
 }
 
 spec fn has_same_rulings(state: State, earlier: State) -> Bool {

@@ -31,11 +31,30 @@ pub type Plan {
   pub readonly approvals: List<Note> = [],
   pub readonly signed_for: Basis? = none,  // By the latest approval, since no other can stand.
 }
+  // No unit counts twice, and the sample is never larger than was planned.
+  // allow(slow-guard): a plan has at most 1,000 enrolments, and is only read at startup.
+  claim every i in 0..@enrolments.size {
+    every j in 0..i { @enrolments[i].unit != @enrolments[j].unit }
+  }
+  claim @enrolments.count(it => it.withdrawn is none) <= @terms.size
+  claim (@signed_for is none) == @approvals.is_empty()
+  claim every method { @preserves(old self) }
 
 pub Plan is store.Row
 pub Plan is Equal
 
 pub fn Plan.new(terms: Terms, planned: Signature) -> Plan { Plan { terms, planned } }
+
+// Whether this has the terms of `earlier`, and all of its enrolments, withdrawals and approvals.
+pub spec fn Plan.preserves(self, earlier: Plan) -> Bool {
+  (@terms, @planned) == (earlier.terms, earlier.planned)
+    and (every at, was in earlier.enrolments {
+      at < @enrolments.size
+        and (@enrolments[at].unit, @enrolments[at].signed) == (was.unit, was.signed)
+        and if was.withdrawn is not none { @enrolments[at].withdrawn == was.withdrawn }
+    })
+    and every at, was in earlier.approvals { at < @approvals.size and @approvals[at] == was }
+}
 
 pub fn Plan.heading(self, id: Id) -> Text {
   Terms { size, allowed, requirements } = @terms
@@ -43,6 +62,8 @@ pub fn Plan.heading(self, id: Id) -> Text {
 }
 
 pub fn Plan.is_tested_by(self, step: Step) -> Bool {
+  claim result == any id in @terms.requirements { step.verifies.has(id) }
+
   step.verifies.any(id => @terms.requirements.has(id))
 }
 

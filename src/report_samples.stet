@@ -26,9 +26,7 @@ fn results_on(state: State, unit: Id, requirements: [Id]) -> Map<Id, Entry> {
   var entries = Map<Id, Entry>()
   for id in requirements { entries[id] = Entry {} }
 
-  for row in state.runs.all_by(it => it.by_unit_and_procedure).under(unit) {
-    add_wanted_results(edit entries, state, row.value())
-  }
+  for row in state.runs_on(unit) { add_wanted_results(edit entries, state, row.value()) }
 
   entries
 }
@@ -58,7 +56,7 @@ pub fn basis_of(state: State, plan: Plan) -> Basis {
 fn attempts_on(state: State, plan: Plan, units: [Id], standing: Standing) -> Set<(Int, Int)> {
   var found = Set<(Int, Int)>()
   for unit in units {
-    for row in state.runs.all_by(it => it.by_unit_and_procedure).under(unit) {
+    for row in state.runs_on(unit) {
       run = row.value()
       for at, attempt in run.attempts {
         if plan.is_tested_by(run.step(attempt.id.step))

@@ -180,6 +180,11 @@ fn State.last_entry(self, certificate: Certificate) -> Calibration {
 
 // Returns the number of a certificate's first entry, or none if it has never been entered.
 fn State.first_entry(self, certificate: Certificate) -> Int? {
+  claim if result is some(first) { @is_entry_of(first, certificate) }
+  claim every number: Int {
+    if @is_entry_of(number, certificate) { result is some(first) and first <= number }
+  }
+
   key = (certificate.instrument, certificate.symbol, certificate.reference)
   var entries = @calibrations.all_with_key(it => it.by_certificate, key)
   (try entries.next()).key()
@@ -198,8 +203,27 @@ fn State.has_own_calibration(self, run: Run, attempt: Attempt) -> Bool {
     and @current_calibration(instrument, measurement.symbol) == calibration
 }
 
+// Whether it has an entry from before every entry of the certificate that's in force.
+spec fn State.predates_one_in_force(self, certificate: Certificate) -> Bool {
+  any number: Int {
+    @is_in_force(number, certificate.instrument, certificate.symbol)
+      and @calibrations.row(number) is some(in_force)
+      and any earlier: Int {
+        @is_entry_of(earlier, certificate) and every other: Int {
+          if @is_entry_of(other, in_force.certificate) { earlier < other }
+        }
+      }
+  }
+}
+
 // Returns the calibration's number. Entering the current certificate again changes nothing.
 pub fn State.calibrate(edit self, certificate: Certificate, signed: Signature) -> Int {
+  claim if succeeds and @calibrations.size() > old @calibrations.size() {
+    @calibrations.row(result) is some(entry)
+      and entry.certificate == certificate
+      and entry.only_corrects == (old self).predates_one_in_force(certificate)
+  }
+
   current = @current_calibration(certificate.instrument, certificate.symbol)
   if current is some(same) and same.certificate == certificate { return same.number }
 
@@ -298,14 +322,34 @@ pub fn State.save_run(edit self, number: Int, take run: Run) {
   @runs.put(number, run)
 }
 
+type RunWalk = store.Iter<Int, Run, store.InMemory, store.ByIndex<(Text, Text)>>
+
 // They're in the order of their procedures, and then from the oldest.
-pub fn State.run_numbers_of(self, unit: Id) -> List<Int> {
-  if not @units.has(unit) { fail Rejection.no_unit }
-  @runs.all_by(it => it.by_unit_and_procedure).under(unit).keys()
+pub fn State.runs_on(self, unit: Id) -> RunWalk {
+  claim every number: Int {
+    if @runs.row(number) is some(run) and run.unit == unit { result.rows_left().has(number) }
+  }
+
+  @runs.all_by(it => it.by_unit_and_procedure).under(unit)
 }
 
-fn State.has_run_on(self, unit: Id, is_wanted: fn(Run) -> Bool) -> Bool {
-  for row in @runs.all_by(it => it.by_unit_and_procedure).under(unit) {
+pub fn State.run_numbers_of(self, unit: Id) -> List<Int> {
+  if not @units.has(unit) { fail Rejection.no_unit }
+  @runs_on(unit).keys()
+}
+
+fn State.has_run_on(self, unit: Id, is_wanted: pure fn(Run) -> Bool) -> Bool {
+  claim result == any number: Int {
+    @runs.row(number) is some(run) and run.unit == unit and is_wanted(run)
+  }
+
+  for row in @runs_on(unit) {
+    invariant every number: Int {
+      if @runs.row(number) is some(run) and run.unit == unit and is_wanted(run) {
+        _rest.rows_left().has(number)
+      }
+    }
+
     if is_wanted(row.value()) { return true }
   }
 
@@ -367,12 +411,18 @@ pub fn State.add_plan(edit self, id: Id, terms: Terms, signed: Signature) {
   @plans.insert(id, Plan(terms, signed))
 }
 
+fn State.is_tested(self, unit: Id, plan: Plan) -> Bool {
+  claim result == @has_tested(unit, plan.terms.requirements)
+
+  @has_run_on(unit, run => run.attempts.any(it => {
+    run.procedure.step(it.id.step) is some(step) and plan.is_tested_by(step)
+  }))
+}
+
 pub fn State.enrol(edit self, id: Id, unit: Id, signed: Signature) {
   var plan = @plan(id)
   if not @units.has(unit) { fail Rejection.no_unit }
-  is_tested =
-    @has_run_on(unit, run => run.attempts.any(it => plan.is_tested_by(run.step(it.id.step))))
-  plan.enrol(unit, signed, is_tested)
+  plan.enrol(unit, signed, @is_tested(unit, plan))
   @plans.put(id, plan)
 }
 

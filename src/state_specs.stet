@@ -8,6 +8,9 @@ spec fn State.preserves(self, earlier: State) -> Bool {
     and (every (number, was) in earlier.calibrations.entries() { @calibrations.row(number) == was })
     and (every (number, was) in earlier.revocations.entries() { @revocations.row(number) == was })
     and (every (key, was) in earlier.procedures.entries() { @procedures.row(key) == was })
+    and (every (id, was) in earlier.plans.entries() {
+      @plans.row(id) is some(plan) and plan.preserves(was)
+    })
     and every (number, was) in earlier.runs.entries() {
       @runs.row(number) is some(run) and run.preserves(was)
     }
@@ -83,5 +86,21 @@ spec fn State.has_runs_in_turn(self) -> Bool {
 spec fn is_settled(run: Run) -> Bool {
   (run.is_complete() or run.aborted is not none) and every attempt in run.attempts {
     if attempt.is_failure() { attempt.retest is not none }
+  }
+}
+
+// Whether the unit has any attempt at a step that verified one of those requirements.
+pub spec fn State.has_tested(self, unit: Id, requirements: [Id]) -> Bool {
+  any number: Int {
+    @runs.row(number) is some(run) and run.unit == unit and any attempt in run.attempts {
+      run.procedure.step(attempt.id.step) is some(step)
+        and any id in requirements { step.verifies.has(id) }
+    }
+  }
+}
+
+pub spec fn State.has_started_run(self, unit: Id, name: Name) -> Bool {
+  any number: Int {
+    @runs.row(number) is some(run) and run.unit == unit and run.started.by == name
   }
 }

@@ -84,7 +84,7 @@ fn count_failed_outside(state: State, coverage: Coverage, plan: Plan) -> Map<Id,
 // Returns those requirements that have a failure on the unit, since no other can be `failed`.
 fn ever_failed(state: State, unit: Id, requirements: Set<Id>) -> List<Id> {
   var found = Set<Id>()
-  for row in state.runs.all_by(it => it.by_unit_and_procedure).under(unit) {
+  for row in state.runs_on(unit) {
     run = row.value()
     for attempt in run.attempts {
       if attempt.is_failure() {
