@@ -124,6 +124,13 @@ pub spec fn Case.has_every_pass(self) -> Bool {
   }
 }
 
+pub spec fn Case.due_status(self) -> Status {
+  if any failure in @failures { not @is_answered(failure) } { return :failed }
+  if @places.size == 0 { return :uncovered }
+  if not @has_every_pass() { return :incomplete }
+  if @failures.size > 0 { :passed_on_retest } else { :passed }
+}
+
 pub fn Case.status(self) -> Status {
   claim (result is :failed) == any failure in @failures { not @is_answered(failure) }
   claim result.is_verified == (result is not :failed and @places.size > 0 and @has_every_pass())
@@ -137,6 +144,8 @@ pub fn Case.status(self) -> Status {
 
 // The status that it would have with those places, which many units' cases can then share.
 pub fn Case.status_with(self, places: Set<Place>) -> Status {
+  claim result == Case { ..self, places }.due_status()
+
   latest = @latest_passes()
   latest_of_all = @passes.max_by(pass => pass.performed)?.performed
   for failure in @failures {

@@ -4,7 +4,19 @@ part of report
 // The current steps that verify each requirement, which are the same for every unit.
 pub type Coverage { entries: Map<Id, Entry> }
 
+pub spec fn Coverage.is_of(self, state: State) -> Bool {
+  every id: Id {
+    every fact: Fact {
+      lists(@entries, id, fact) == any procedure: Procedure {
+        state.is_latest_release(procedure) and asks_for(procedure, id, fact)
+      }
+    }
+  }
+}
+
 pub fn Coverage.new(state: State) -> Coverage {
+  claim result.is_of(state)
+
   var entries = blank_entries(state)
   add_places(edit entries, state.current_procedures())
   Coverage { entries }
@@ -12,10 +24,20 @@ pub fn Coverage.new(state: State) -> Coverage {
 
 // The requirements have to be registered.
 pub fn statuses(state: State, coverage: Coverage, unit: Id, requirements: [Id]) -> Map<Id, Status> {
+  proved require coverage.is_of(state)
+  claim every id in requirements { result.get(id) == status_on_record(state, unit, id) }
+
+  results = results_on(state, unit, requirements)
   var found = Map<Id, Status>()
-  for id, entry in results_on(state, unit, requirements) {
-    covered = coverage.entries.get(id) else panic("a plan names only registered requirements")
-    found[id] = entry.case.status_with(covered.case.places)
+  for done, id in requirements {
+    invariant every it in requirements[..done] {
+      found.get(it) == status_on_record(state, unit, it)
+    }
+
+    case = results[id].case
+    places = coverage.entries[id].case.places
+    proof case_agrees_with_record(Case { ..case, places }, state, unit, id)
+    found[id] = case.status_with(places)
   }
 
   found
@@ -23,17 +45,55 @@ pub fn statuses(state: State, coverage: Coverage, unit: Id, requirements: [Id]) 
 
 // Returns the unit's evidence and failures for each of those requirements, and no places.
 fn results_on(state: State, unit: Id, requirements: [Id]) -> Map<Id, Entry> {
+  claim every id in requirements {
+    every fact: Fact {
+      lists(result, id, fact) == any number: Int { run_shows(state, number, unit, id, fact) }
+    }
+  }
+
   var entries = Map<Id, Entry>()
-  for id in requirements { entries[id] = Entry {} }
+  for id in requirements {
+    invariant every _, entry in entries { identical(entry, Entry {}) }
 
-  for row in state.runs_on(unit) { add_wanted_results(edit entries, state, row.value()) }
+    entries[id] = Entry {}
+  }
 
+  add_wanted_runs(edit entries, state, unit)
   entries
 }
 
-// Unlike `add_results`, this leaves out a requirement that has no entry.
+// Unlike `add_runs`, this leaves out a requirement that has no entry.
+fn add_wanted_runs(edit entries: Map<Id, Entry>, state: State, unit: Id) {
+  claim gains(
+    entries,
+    old entries,
+    (id, fact) => (old entries).has(id)
+      and any number: Int { run_shows(state, number, unit, id, fact) },
+  )
+
+  for row in state.runs_on(unit) {
+    invariant gains(
+      entries,
+      old entries,
+      (id, fact) => (old entries).has(id) and any number: Int {
+        not _rest.rows_left().has(number) and run_shows(state, number, unit, id, fact)
+      },
+    )
+
+    add_wanted_results(edit entries, state, row.value())
+  }
+}
+
 fn add_wanted_results(edit entries: Map<Id, Entry>, state: State, run: Run) {
+  claim gains(entries, old entries, (id, fact) => {
+    (old entries).has(id) and run.attempts.any(it => shows(state, run, it, id, fact))
+  })
+
   for at, attempt in run.attempts {
+    invariant gains(entries, old entries, (id, fact) => {
+      (old entries).has(id) and run.attempts[..at].any(it => shows(state, run, it, id, fact))
+    })
+
     wanted = run.step(attempt.id.step).verifies.filter(id => entries.has(id))
     if not wanted.is_empty() and result_of(state, run, at) is some(fact) {
       add_fact(edit entries, wanted, fact)

@@ -8,6 +8,38 @@ spec fn is_on_record(state: State, unit: Id, requirement: Id, fact: Fact) -> Boo
   }) or any number: Int { run_shows(state, number, unit, requirement, fact) }
 }
 
+pub spec fn status_on_record(state: State, unit: Id, requirement: Id) -> Status {
+  has_failure = any failure: Failure { is_on_record(state, unit, requirement, :failure(failure)) }
+  has_place = any place: Place { is_on_record(state, unit, requirement, :place(place)) }
+  if not has_answered_every_failure(state, unit, requirement) { return :failed }
+  if not has_place { return :uncovered }
+  if not has_passed_every_place(state, unit, requirement) { return :incomplete }
+  if has_failure { :passed_on_retest } else { :passed }
+}
+
+spec fn has_answered_every_failure(state: State, unit: Id, requirement: Id) -> Bool {
+  every failure: Failure {
+    if is_on_record(state, unit, requirement, :failure(failure)) {
+      failure.retest_approved is some(approved) and any pass: Pass {
+        is_on_record(state, unit, requirement, :pass(pass))
+          and pass.performed > approved
+          and (pass.place == failure.place
+            or not is_on_record(state, unit, requirement, :place(failure.place)))
+      }
+    }
+  }
+}
+
+spec fn has_passed_every_place(state: State, unit: Id, requirement: Id) -> Bool {
+  every place: Place {
+    if is_on_record(state, unit, requirement, :place(place)) {
+      any pass: Pass {
+        is_on_record(state, unit, requirement, :pass(pass)) and pass.place == place
+      }
+    }
+  }
+}
+
 spec fn asks_for(procedure: Procedure, requirement: Id, fact: Fact) -> Bool {
   fact is :place(place) and is_in(place, procedure) and verifies(procedure, place.step, requirement)
 }

@@ -44,6 +44,21 @@ pub proof fn verified_means_tested(state: State, unit: Id, requirement: Id) {
   }
 }
 
+// A plan goes by `status_on_record`, so it judges a unit as the unit's own report does.
+pub proof fn reports_status_on_record(state: State, unit: Id, requirement: Id) {
+  claim if gather(state, unit) returns entries and entries.get(requirement) is some(entry) {
+    entry.case.status() == status_on_record(state, unit, requirement)
+  }
+
+  prove every case: Case {
+    if is_case_of(case, state, unit, requirement) {
+      case.due_status() == status_on_record(state, unit, requirement)
+    }
+  } by {
+    case_agrees_with_record(case, state, unit, requirement)
+  }
+}
+
 spec fn has_passed_every_step(state: State, unit: Id, requirement: Id) -> Bool {
   every procedure: Procedure {
     every step in 1..=procedure.document.steps.size {
@@ -90,6 +105,37 @@ spec fn has_evidence(state: State, unit: Id, is_wanted: fn(Run, Attempt) -> Bool
 }
 
 // ## Lemmas
+
+spec fn is_case_of(case: Case, state: State, unit: Id, requirement: Id) -> Bool {
+  every fact: Fact {
+    case.has(fact) == is_on_record(state, unit, requirement, fact)
+  }
+}
+
+proof fn case_agrees_with_record(case: Case, state: State, unit: Id, requirement: Id) {
+  require is_case_of(case, state, unit, requirement)
+  claim case.due_status() == status_on_record(state, unit, requirement)
+
+  prove every it: Place {
+    case.places.has(it) == is_on_record(state, unit, requirement, :place(it))
+  }
+
+  prove every it: Pass {
+    case.passes.has(it) == is_on_record(state, unit, requirement, :pass(it))
+  }
+
+  prove every it: Failure {
+    case.failures.has(it) == is_on_record(state, unit, requirement, :failure(it))
+  }
+
+  prove has_answered_every_failure(state, unit, requirement)
+    == every failure in case.failures { case.is_answered(failure) }
+  prove has_passed_every_place(state, unit, requirement) == case.has_every_pass()
+  prove (case.places.size > 0)
+    == any place: Place { is_on_record(state, unit, requirement, :place(place)) }
+  prove (case.failures.size > 0)
+    == any failure: Failure { is_on_record(state, unit, requirement, :failure(failure)) }
+}
 
 spec fn is_verified_case(case: Case, state: State, unit: Id, requirement: Id) -> Bool {
   state.is_in_order()

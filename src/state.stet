@@ -37,10 +37,11 @@ CalibrationIndexes is store.Indexes<Int, Calibration> {
   }
 }
 
-pub data RunIndexes { by_unit_and_procedure: store.Index<(Text, Text)> }
+pub data RunIndexes { by_unit: store.Index<Text>, by_unit_and_procedure: store.Index<(Text, Text)> }
 
 RunIndexes is store.Indexes<Int, Run> {
   fn add_keys(edit self, _number: Int, run: Run) {
+    @by_unit.add(run.unit)
     @by_unit_and_procedure.add((run.unit, run.procedure.document.id))
   }
 }
@@ -322,20 +323,14 @@ pub fn State.save_run(edit self, number: Int, take run: Run) {
   @runs.put(number, run)
 }
 
-type RunWalk = store.Iter<Int, Run, store.InMemory, store.ByIndex<(Text, Text)>>
-
 // They're in the order of their procedures, and then from the oldest.
-pub fn State.runs_on(self, unit: Id) -> RunWalk {
-  claim every number: Int {
-    if @runs.row(number) is some(run) and run.unit == unit { result.rows_left().has(number) }
-  }
-
-  @runs.all_by(it => it.by_unit_and_procedure).under(unit)
-}
-
 pub fn State.run_numbers_of(self, unit: Id) -> List<Int> {
   if not @units.has(unit) { fail Rejection.no_unit }
-  @runs_on(unit).keys()
+  @runs.all_by(it => it.by_unit_and_procedure).under(unit).keys()
+}
+
+pub fn State.runs_on(self, unit: Id) -> store.Iter<Int, Run, store.InMemory, store.ByIndex<Int>> {
+  @runs.all_with_key(it => it.by_unit, unit)
 }
 
 fn State.has_run_on(self, unit: Id, is_wanted: pure fn(Run) -> Bool) -> Bool {

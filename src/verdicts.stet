@@ -10,6 +10,8 @@ import ./words { Id }
 data Member { unit: Id, is_in_sample: Bool, statuses: Map<Id, Status> }
 
 fn members_of(state: State, coverage: Coverage, plan: Plan) -> List<Member> {
+  proved require coverage.is_of(state)
+
   plan.enrolments.map(it => Member {
     unit: it.unit,
     is_in_sample: it.is_in_sample(),
@@ -63,6 +65,8 @@ fn approval_of(state: State, plan: Plan, members: [Member]) -> Approval {
 
 // Returns how many of them are `failed`, for each requirement that has any.
 fn count_failed_outside(state: State, coverage: Coverage, plan: Plan) -> Map<Id, Int> {
+  proved require coverage.is_of(state)
+
   enrolled = Set.of(plan.units())
   requirements = Set.of(plan.terms.requirements)
   var counts = Map<Id, Int>()
