@@ -6,6 +6,7 @@ import ./people { may, Person }
 import ./plans { Plan }
 import ./protocol { Action, Command, Reply, Request }
 import ./rejection { Rejection }
+import ./report
 import ./runs { Run, suits }
 import ./signatures { Note, Signature }
 import ./state { State }
@@ -29,6 +30,13 @@ pub fn perform(edit state: State, command: Command, person: Person, now: Moment)
       enrols_only_untested(plan, (old state).plans.row(id), old state)
         and withdraws_only_others_work(plan, (old state).plans.row(id), old state, person.name)
         and approves_only_others_work(plan, (old state).plans.row(id), old state, person.name)
+    }
+  }
+
+  // An approval is of an accepted result, and is saved with just what that rests on.
+  claim every id: Id {
+    if state.plans.row(id) is some(plan) {
+      approves_only_what_was_found(plan, (old state).plans.row(id), state.with_plans_of(old state))
     }
   }
 

@@ -28,3 +28,12 @@ spec fn approves_only_others_work(plan: Plan, was: Plan?, state: State, sender: 
       and every enrolment in plan.enrolments { not state.has_started_run(enrolment.unit, sender) }
   }
 }
+
+spec fn approves_only_what_was_found(plan: Plan, was: Plan?, state: State) -> Bool {
+  if is_newly_approved(plan, was) {
+    was is some(found)
+      and verdicts.has_accepted_all(state, found)
+      and plan.signed_for is some(basis)
+      and report.is_basis_of(basis, state, found)
+  }
+}

@@ -22,7 +22,7 @@ pub data Enrolment { unit: Id, signed: Signature, withdrawn: Note? = none }
 pub fn Enrolment.is_in_sample(self) -> Bool { @withdrawn is none }
 
 // What an approval is signed for. An attempt is named by its run's number and its position there.
-pub data Basis { sample: List<Id>, evidence: Set<(Int, Int)>, failures: Set<(Int, Int)> }
+pub data Basis { sample: Set<Id>, evidence: Set<(Int, Int)>, failures: Set<(Int, Int)> }
 
 pub type Plan {
   pub readonly terms: Terms,

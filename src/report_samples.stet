@@ -103,10 +103,44 @@ fn add_wanted_results(edit entries: Map<Id, Entry>, state: State, run: Run) {
 
 // ## What a plan's result rests on
 
+pub spec fn is_basis_of(basis: Basis, state: State, plan: Plan) -> Bool {
+  (every unit: Id { basis.sample.has(unit) == is_sampled(plan, unit) })
+    and (every key: (Int, Int) {
+      basis.evidence.has(key)
+        == (state.runs.row(key.0) is some(run)
+          and is_sampled(plan, run.unit)
+          and stands_as(:evidence, state, plan, run, key.1))
+    })
+    and every key: (Int, Int) {
+      basis.failures.has(key)
+        == (state.runs.row(key.0) is some(run)
+          and was_enrolled(plan, run.unit)
+          and stands_as(:failure, state, plan, run, key.1))
+    }
+}
+
+spec fn was_enrolled(plan: Plan, unit: Id) -> Bool {
+  any it in plan.enrolments { it.unit == unit }
+}
+
+spec fn is_sampled(plan: Plan, unit: Id) -> Bool {
+  any it in plan.enrolments { it.unit == unit and it.withdrawn is none }
+}
+
+// Whether the run has an attempt there that's evidence for one of the plan's requirements, or a
+// failure of one.
+spec fn stands_as(standing: Standing, state: State, plan: Plan, run: Run, at: Int) -> Bool {
+  run.attempts.get(at) is some(attempt)
+    and (any id in plan.terms.requirements { verifies(run.procedure, attempt.id.step, id) })
+    and if standing is :evidence { is_evidence(state, run, attempt) } else { attempt.is_failure() }
+}
+
 pub fn basis_of(state: State, plan: Plan) -> Basis {
+  claim is_basis_of(result, state, plan)
+
   sample = plan.sample()
   Basis {
-    sample,
+    sample: Set.of(sample),
     evidence: attempts_on(state, plan, sample, :evidence),
     failures: attempts_on(state, plan, plan.units(), :failure),
   }
@@ -114,16 +148,62 @@ pub fn basis_of(state: State, plan: Plan) -> Basis {
 
 // Returns the units' attempts at the plan's requirements that have that standing.
 fn attempts_on(state: State, plan: Plan, units: [Id], standing: Standing) -> Set<(Int, Int)> {
+  require standing is :evidence | :failure
+  claim every key: (Int, Int) {
+    result.has(key)
+      == (state.runs.row(key.0) is some(run)
+        and units.has(run.unit)
+        and stands_as(standing, state, plan, run, key.1))
+  }
+
   var found = Set<(Int, Int)>()
-  for unit in units {
+  for done, unit in units {
+    invariant every key: (Int, Int) {
+      found.has(key)
+        == (state.runs.row(key.0) is some(run)
+          and units[..done].has(run.unit)
+          and stands_as(standing, state, plan, run, key.1))
+    }
+
+    spec before = found
     for row in state.runs_on(unit) {
-      run = row.value()
-      for at, attempt in run.attempts {
-        if plan.is_tested_by(run.step(attempt.id.step))
-            and standing_of(state, run, at) == standing {
-          found.add((row.key(), at))
-        }
+      invariant every key: (Int, Int) {
+        found.has(key)
+          == (before.has(key)
+            or (state.runs.row(key.0) is some(run)
+              and run.unit == unit
+              and not _rest.rows_left().has(key.0)
+              and stands_as(standing, state, plan, run, key.1)))
       }
+
+      found.add_all(attempts_in(state, plan, row.key(), row.value(), standing))
+    }
+  }
+
+  found
+}
+
+fn attempts_in(
+  state: State,
+  plan: Plan,
+  number: Int,
+  run: Run,
+  standing: Standing,
+) -> Set<(Int, Int)> {
+  require standing is :evidence | :failure
+  claim every key: (Int, Int) {
+    result.has(key) == (key.0 == number and stands_as(standing, state, plan, run, key.1))
+  }
+
+  var found = Set<(Int, Int)>()
+  for at, attempt in run.attempts {
+    invariant every key: (Int, Int) {
+      found.has(key)
+        == (key.0 == number and key.1 < at and stands_as(standing, state, plan, run, key.1))
+    }
+
+    if plan.is_tested_by(run.step(attempt.id.step)) and standing_of(state, run, at) == standing {
+      found.add((number, at))
     }
   }
 

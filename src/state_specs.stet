@@ -104,3 +104,7 @@ pub spec fn State.has_started_run(self, unit: Id, name: Name) -> Bool {
     @runs.row(number) is some(run) and run.unit == unit and run.started.by == name
   }
 }
+
+pub spec fn State.with_plans_of(self, other: State) -> State {
+  State { ..self, plans: other.plans }
+}

@@ -1,4 +1,6 @@
 // Judges a plan's requirements by the statuses of its units.
+part verdicts_specs
+
 import ./evidence { Status }
 import ./plans { Basis, Enrolment, Plan }
 import ./protocol { Reply }
@@ -11,6 +13,7 @@ data Member { unit: Id, is_in_sample: Bool, statuses: Map<Id, Status> }
 
 fn members_of(state: State, coverage: Coverage, plan: Plan) -> List<Member> {
   proved require coverage.is_of(state)
+  claim are_members(result, state, plan)
 
   plan.enrolments.map(it => Member {
     unit: it.unit,
@@ -32,7 +35,12 @@ fn Member.has_passed(self, requirement: Id) -> Bool {
 
 type Outcome = accepted | rejected | incomplete
 
-fn outcome_of(plan: Plan, members: [Member], requirement: Id) -> Outcome {
+// Only the claims read `state`.
+fn outcome_of(state: State, plan: Plan, members: [Member], requirement: Id) -> Outcome {
+  proved require are_members(members, state, plan), plan.terms.requirements.has(requirement)
+  claim (result is :accepted) == is_accepted(state, plan, requirement)
+  claim (result is :rejected) == (failed_units(state, plan, requirement) > plan.terms.allowed)
+
   if members.count(it => it.has_failed(requirement)) > plan.terms.allowed { return :rejected }
 
   is_decided = members.all(
@@ -43,21 +51,34 @@ fn outcome_of(plan: Plan, members: [Member], requirement: Id) -> Outcome {
 
 // ## Approvals
 
-fn is_all_accepted(plan: Plan, members: [Member]) -> Bool {
-  plan.terms.requirements.all(id => outcome_of(plan, members, id) is :accepted)
+fn is_all_accepted(state: State, plan: Plan, members: [Member]) -> Bool {
+  proved require are_members(members, state, plan)
+  claim result == has_accepted_all(state, plan)
+
+  plan.terms.requirements.all(id => outcome_of(state, plan, members, id) is :accepted)
 }
 
 // Returns what an approval would be signed for now, or none unless every requirement is accepted.
 pub fn accepted_basis(state: State, plan: Plan) -> Basis? {
+  claim (result is not none) == has_accepted_all(state, plan)
+  claim if result is some(basis) { report.is_basis_of(basis, state, plan) }
+
   members = members_of(state, Coverage(state), plan)
-  if is_all_accepted(plan, members) { report.basis_of(state, plan) } else { none }
+  if is_all_accepted(state, plan, members) { report.basis_of(state, plan) } else { none }
 }
 
 type Approval = unapproved | approved | lapsed
 
 fn approval_of(state: State, plan: Plan, members: [Member]) -> Approval {
+  proved require are_members(members, state, plan)
+  claim (result is :unapproved) == plan.approvals.is_empty()
+  claim (result is :approved)
+    == (has_accepted_all(state, plan)
+      and plan.signed_for is some(basis)
+      and report.is_basis_of(basis, state, plan))
+
   signed_for = plan.signed_for else return :unapproved
-  stands = is_all_accepted(plan, members) and report.basis_of(state, plan) == signed_for
+  stands = is_all_accepted(state, plan, members) and report.basis_of(state, plan) == signed_for
   if stands { :approved } else { :lapsed }
 }
 
@@ -112,7 +133,7 @@ pub fn verdict(state: State, id: Id) -> Reply {
   for enrolment in plan.enrolments { details.push(enrolment_line(enrolment)) }
 
   for requirement in plan.terms.requirements {
-    outcome = outcome_of(plan, members, requirement)
+    outcome = outcome_of(state, plan, members, requirement)
     if outcome is :accepted { accepted += 1 }
     counts = counts_text(plan, members, requirement, failed_outside.get(requirement) else 0)
     written =
