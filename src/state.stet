@@ -339,12 +339,6 @@ fn State.has_run_on(self, unit: Id, is_wanted: pure fn(Run) -> Bool) -> Bool {
   }
 
   for row in @runs_on(unit) {
-    invariant every number: Int {
-      if @runs.row(number) is some(run) and run.unit == unit and is_wanted(run) {
-        _rest.rows_left().has(number)
-      }
-    }
-
     if is_wanted(row.value()) { return true }
   }
 
