@@ -1,6 +1,6 @@
 # Witnessed Test Procedure
 
-A TCP server that leads a verification engineer through a written bench test. It judges each reading against limits narrowed by the instrument's uncertainty, demands witnesses, stops for a deviation when something fails, and reports which requirements have valid passing evidence.
+A TCP server that leads a verification engineer through a written bench test. It judges each reading against limits narrowed by the instrument's uncertainty, demands witnesses, stops for a deviation when something fails, and reports which requirements have valid passing evidence, on one unit or on a planned sample.
 
 ## Running it
 List each person's name, role and token in a file, and start the server. Role 0 is an auditor, who can only read. 1 is an engineer, and 2 is quality, who can also do what an engineer can.
@@ -67,6 +67,10 @@ A request is one line of UTF-8, except for a procedure. A reply is any number of
 | | `PROCEDURE id title` … `END` | Releases a procedure, or its next revision |
 | | `CALIBRATE instrument uncertainty unit-of-measure YYYY-MM-DD certificate` | Enters a calibration and its due date, or corrects one |
 | | `REVOKE calibration reason` | Stops that calibration's passes from counting |
+| | `PLAN id size allowed requirement…` | Enters a sample plan, for good |
+| | `ENROL plan unit` | Adds a unit to the sample, before it's tested for the plan's requirements |
+| | `WITHDRAW plan unit reason` | Frees its place, unless the sender started a run on it |
+| | `APPROVE plan reason` | Signs an accepted result, unless the sender started a run on a unit ever enrolled |
 | engineer | `UNIT id description` | Registers a test unit |
 | | `START procedure unit` | Starts a run of the current revision |
 | the run's engineer | `USE run slot instrument` | Identifies or replaces an instrument |
@@ -83,7 +87,8 @@ A request is one line of UTF-8, except for a procedure. A reply is any number of
 | | `RUNS`, `RUNS unit` | Lists the open runs, or all of a unit's |
 | | `REPORT unit` | Gives each requirement's status |
 | | `TRACE requirement unit` | Shows the steps that still need evidence, and the attempts behind that status |
-| | `REQUIREMENTS`, `UNITS`, `INSTRUMENTS`, `PROCEDURES`, `SHOW procedure [revision]` | Lists what's registered, with who entered it and when |
+| | `VERDICT plan` | Judges each of a plan's requirements, and says whether its approval stands |
+| | `REQUIREMENTS`, `UNITS`, `INSTRUMENTS`, `PROCEDURES`, `PLANS`, `SHOW procedure [revision]` | Lists what's registered, with who entered it and when |
 
 In a procedure, each `STEP` has either `INSPECT`, or `MEASURE slot unit-of-measure` with a `MIN`, a `MAX` or both. A *slot* is the procedure's name for an instrument. `VERIFIES` and `WITNESSED` are optional, and a line that begins with `#` is a comment.
 
@@ -101,11 +106,31 @@ To *correct* a certificate, enter it again with exactly the same instrument, uni
 | `incomplete` | Some step has no evidence yet |
 | `uncovered` | No current procedure verifies it |
 
+### Sample plans
+A plan verifies 1 to 100 requirements on a sample of 1 to 500 units, and says how many units may fail each. So `PLAN DV-1 29 0 REQ-1` asks for 29 of 29. A unit may join several plans, but each only once, and only while it has no attempt at any of that plan's requirements.
+
+    VERDICT DV-2
+    - DV-2, sample 2, allowing 0, planned by quinn at TIME: R1
+    - SN-1, enrolled by quinn at TIME
+    - SN-2, enrolled by quinn at TIME, withdrawn by rita at TIME: Dropped
+    - R1 rejected (passed 1/2, on retest 0, failed 1, failed outside 0): Flow
+    -   SN-2 failed
+    - approved by rita at TIME: Reviewed
+    OK 0 of 1 accepted, lapsed
+
+Units are counted by their status in `REPORT`. `passed` is the sample's units that are `passed` or `passed-on-retest`, and `on retest` is the latter. `failed` is the `failed` units that were ever enrolled, even if withdrawn. `failed outside` is every other `failed` unit, and decides nothing. Under a requirement go the sample's units that aren't plain `passed`, and withdrawn ones that are `failed`.
+
+A requirement is `rejected` if more units have failed than are allowed. Otherwise it's `accepted` if the sample is full and each unit in it has passed or failed, and else `incomplete`.
+
+A plan is `unapproved` until its first `APPROVE`. It's then `approved` whenever every requirement is accepted and three things are exactly as at the latest approval: the sample, which of its attempts are evidence for the plan's requirements, and which attempts on units ever enrolled are failures of them. Otherwise it's `lapsed`, and quality may approve again.
+
 ## Limits
 - **The server trusts its clock.** If that's set back to before a due date, an instrument that was refused as expired is accepted, and its pass counts.
 - **Once a failed step is dropped, another test can answer its failure.** If quality revises the procedure and approves a retest, a later pass of any current step of that requirement will do for `passed-on-retest`.
 - **A new name is a new person.** Someone who is renamed in the people file can witness their own open run. So end their runs first, and never reuse a name.
 - **Runs have no quota, and are never removed.** A script that starts and aborts them can use up all 100,000, or the server's memory, in minutes. With memory full, even a `REVOKE` is refused until the server is given more.
+- **Other requests wait while an `APPROVE` judges its plan.** That's about 0.15 s for 299 units of 50 steps, and 0.8 s for 500 of 200. The plan then keeps a list of the attempts that were signed for.
+- **An earlier build can't open data that this one has written,** so take a backup before you upgrade.
 
 ## What's proved
 The proofs begin once a request has been read and its sender is known, and end before the reply is worded. The numbers are those of the rules in NOTES.md.
@@ -113,17 +138,18 @@ The proofs begin once a request has been read and its sender is known, and end b
 **Readings (1, 2)**
 - A reading passes exactly when it's within the limits even if the instrument is off by its whole uncertainty, in exact decimals.
 - Every reading is saved with the server's time, and with the calibration then in force for the instrument in its own step's slot. That's the one entered last in that unit of measure, apart from entries that only correct, and it hasn't been revoked.
+- A new entry only corrects exactly when its certificate was first entered before the one then in force.
 - No run holds a reading whose time is past the due date of that calibration.
 - An instrument is accepted for a slot only if its own calibrations suit all of that slot's steps.
 
 **Records (3, 9)**
-- No request changes or removes a requirement, a unit, a calibration, a revocation, a revision, a run, an attempt or a signature, or turns a failure into anything else.
+- No request changes or removes a requirement, a unit, a calibration, a revocation, a revision, a run, an attempt, a plan's terms, an enrolment, a withdrawal, an approval or a signature, or turns a failure into anything else.
 - An accepted request about a run is saved with the values that were sent. The run, entry or signature that it asks for has the sender's name.
 
 **People and order (4, 5, 10)**
 - A run's engineer performs all of its steps, and is never its witness or the one who rules on its failures.
 - While a pass is waiting for its witness, no request from its own engineer ends that wait or changes that attempt.
-- An auditor writes nothing. Only quality can rule on a failure, or add a requirement, a revision, a calibration or a revocation.
+- An auditor writes nothing. Only quality can rule on a failure, write to a plan, or add a requirement, a revision, a calibration or a revocation.
 - A run starts from the current revision. Its steps go in order and none is skipped. It goes on from a witnessed pass only once that's confirmed, and from a failure only once that's explained and ruled on.
 - A unit doesn't start a procedure again until all of its earlier runs of it have ended, with a retest approved for each failure.
 
@@ -132,7 +158,14 @@ The proofs begin once a request has been read and its sender is known, and end b
 - It's verified exactly when it has steps, all of them have evidence and every failure is answered. One that has failed is never plain `passed`.
 - So if it's verified, the unit's stored runs have evidence for each of those steps, and each failure was followed by an approval and then by a retest that's evidence.
 
-The rule about starting again and that last one rest on how the records are numbered and linked. That's proved of an empty server and of every request, but isn't checked of data that's loaded. The proofs also take the store's word for what its tables do, and say nothing of a request that panics.
+**Plans (11, 12, 13)**
+- No request enrols a unit that has an attempt at one of the plan's requirements. No unit is in a plan twice, and a sample is never over its size.
+- A plan goes by the same status for each of its units as that unit's report. A requirement is accepted or rejected exactly as described above.
+- Withdrawing or enrolling units never lowers the number that count as failed.
+- No request withdraws a unit on which its sender has started a run, or approves a plan that ever enrolled one. Each is saved in the sender's name.
+- An approval is saved only if every requirement is accepted, and with exactly the sample, the evidence and the failures that were then on record. A plan is `approved` exactly when every requirement is accepted and those three are as its latest approval saved them.
+
+The rule about starting again and the last one under Reports rest on how the records are numbered and linked. That's proved of an empty server and of every request, but isn't checked of data that's loaded. The proofs also take the store's word for what its tables do, and say nothing of a request that panics.
 
 ### Checked on every write
 As well as being proved, three rules are checked before anything is saved: nothing registered is changed or removed, a run's record is only added to, and a new reading has the server's time and its instrument's calibration.
@@ -142,8 +175,9 @@ As well as being proved, three rules are checked before anything is saved: nothi
 - That a valid request is accepted, and why another is refused.
 - That a request adds nothing beyond what it asks for, so that `CONTINUE` doesn't also approve a retest.
 - That only a run's engineer or quality can abort it.
-- That a requirement, a unit, a certificate, a revocation or a procedure is saved as it was sent.
+- That a requirement, a unit, a certificate, a revocation, a procedure or a write to a plan is saved as it was sent.
 - What replies say. That includes printing a status and its counts in `REPORT`, showing every signature and correction, and which attempts `TRACE` lists, setups among them, with what labels.
+- The counts and units that `VERDICT` prints, and finding those that `failed outside`.
 - Surviving crashes, power failures and a failing disk (7), for each kind of write, and several people acting at once.
 
-Much of that is tested against a separate model, on random days with two procedures whose steps change, several instruments and two units. The server trusts its clock, that each person has one name, and that each token is used by just its owner. The limits above and the open questions in NOTES.md say where a requirement can be reported as passed when you might not expect it.
+Much of that is tested against a separate model, on random days with two procedures whose steps change, several instruments and two units, or eight units and two plans. The server trusts its clock, that each person has one name, and that each token is used by just its owner. The limits above and the open questions in NOTES.md say where a requirement can be reported as passed when you might not expect it.

@@ -59,7 +59,7 @@ data Model {
   day: Int = 0,
   editions: List<Edition> = [],
   stickers: List<Sticker> = [],
-  in_force: Map<(Text, Text), Int> = Map(),  // By instrument and symbol, until it's revoked.
+  in_force: Map<(Text, Text), Int> = Map(),  // The last to come into force, even if it's revoked.
   sheets: List<Sheet> = [],
   trials: List<Trial> = [],
 }
