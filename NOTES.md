@@ -1,7 +1,8 @@
 # Notes
 
 ## Open questions about the spec
-- **Should a `PLAN` line be allowed more than 2,048 bytes?** Here it isn't, since that's the limit on every line. So 100 requirements fit only if their ids average about 19 bytes, and only 30 of the longest do.
+- **Is a run's old engineer really "like anyone else" about their own work?** Here they aren't, since rules 4, 5, 10 and 13 would then be broken. They can't witness, dispute or rule on an attempt that they made, abort while their pass waits for its witness, or approve a plan that enrolled a unit they tested. `WITHDRAW` goes by the same test as `APPROVE`.
+- **Should someone who started a run, and handed it over before any attempt, be free to withdraw that unit or approve its plan?** Here they aren't, since plans refuse anyone who "started any run" on it, and handovers were asked for with no mention of plans.
 
 ## Rules that must always hold
 1. A reading from an instrument past its calibration date never counts as evidence.
@@ -13,10 +14,12 @@
 7. What the server has confirmed is still there after a crash or a power failure.
 8. A pass never counts if its certificate's last entry shows that it was read late, or could be outside the limits.
 9. A correction changes no signed record, and removes no failure.
-10. A pass that's waiting for its witness is never set aside by its own engineer.
+10. A pass that's waiting for its witness is never set aside by its own engineer, whether that's the one who made it or the one who has the run now.
 11. A plan's requirement is accepted only on a full sample, each unit enrolled before it was tested for it, with no more failed units than allowed.
 12. Withdrawing a unit never hides its failure.
 13. An approval never stands for evidence other than what was signed for, and nobody approves their own testing.
+14. A run has one engineer at a time, and only they enter its steps.
+15. Every attempt keeps the name of the person who made it, and a handover changes no report.
 
 ## Other rules
 - A reading from an expired, revoked or too coarse instrument is refused, and isn't recorded. One that was taken in time still counts after the due date.
@@ -30,8 +33,12 @@
 - An uncertainty is an absolute amount. Units of measure have to match exactly, and are never converted.
 - Limits include their ends. A number is from -1e9 to 1e9 with at most 9 places, and one with more is refused. Trailing zeros aren't kept.
 - A reading that's inside the written limits, but not the narrowed ones, is a failure. It's recorded as `marginal`, and opens a deviation like any other.
-- Only the engineer who started a run performs it. To hand it over, abort it and start another.
-- While a run waits for its witness, its engineer's `ABORT` is refused with `own_work`, even if they're from quality. Once someone else from quality has aborted it, the pass can't be confirmed or disputed.
+- A run's engineer is whoever it was last handed to, or else whoever started it. They aren't asked first, and needn't be signed in.
+- While they have a run, its engineer can't witness or rule on any of its attempts, even an earlier engineer's. Once they've handed it on they may, apart from those that they made.
+- Someone who has witnessed or ruled in a run may be handed it. Their signatures still count, and they may perform a retest that they approved.
+- The lines that say who should witness or rule don't name an earlier engineer who made the attempt. That person gets `own_work`, unless another refusal applies.
+- `HANDOVER` to a name that isn't listed gets `no_person`, whatever its length or letters, and even if it's the run's own engineer's. A name with a control character gets `syntax`.
+- While a run waits for its witness, its engineer's `ABORT` is refused with `own_work`, even if they're from quality. So is that of someone from quality who made the pass and then handed the run over. Once someone else from quality has aborted it, the pass can't be confirmed or disputed.
 - An engineer from quality may revoke or correct the calibration of their own waiting pass, or revise its procedure. The run still waits, and the witness can still dispute it.
 - Every instrument is identified before the first step, and has to suit all of its slot's steps. A reading is judged by the instrument that's in its own step's slot at the time.
 - A failure counts at once, without its witness. Revoking its calibration or revising its procedure doesn't remove it.
@@ -44,15 +51,15 @@
 - Any change to a procedure is a new revision, and supersedes all of the old one's passes. Sending the current procedure or certificate again changes nothing.
 - Requirements, units and plans can't be reworded or removed.
 - A unit is `tested` for a plan by what each step verified in the revision that was run. A setup step, or a run with no attempts, doesn't keep it out.
-- Only starting a run makes a unit someone's own work, whatever its procedure and however it ended. Someone who witnessed, ruled, planned or enrolled may still withdraw and approve.
+- A unit is someone's own work if they started a run on it, made an attempt in one, or are its present or last engineer, whatever its procedure and however it ended. Someone who witnessed, ruled, planned or enrolled may still withdraw and approve, and so may someone who was handed a run and handed it on without an attempt.
 - `WITHDRAW` of a unit that isn't registered gets `not_enrolled`.
 - A withdrawn unit counts as failed for as long as `REPORT` says so, even if it failed after it was withdrawn. Its passes count for nothing.
 - An approval lapses when there's more evidence as well as less, and stands again if things go back to exactly what was signed for. Only the latest approval can stand.
-- An approval doesn't lapse just because its signer later starts a run on one of the units, but they can't approve again.
+- An approval doesn't lapse just because its signer later starts or is handed a run on one of the units, but they can't approve again while it's their own work.
 - A plan that's already approved may be approved again, which uses one of its 100 approvals.
 - Commands and ids may be in either case, and ids are shown in upper case. People's names have to be in lower case, or the server won't start.
 - A person is known by their name, so a new name is a new person.
 - A person may have several tokens, but only one role. The server won't start if they have none or two of 0, 1 and 2, and a token that's listed with any other number can't sign in.
 - A connection is closed if its first line isn't a good SIGNIN, if a line or a procedure is too long, if a line takes over a minute to arrive, or after 8 idle hours (a minute before signing in). Its runs stay open.
 - Nobody has a quota of runs, and no run is ever removed.
-- Sizes: 2,048 bytes in a line, 1,000 in a text, 64 in an id, 2,000 lines and 200 steps in a procedure, 20 requirements in a step, and 1,000 attempts in a run. A plan has a sample of up to 500, 100 requirements, 1,000 enrolments (withdrawn ones too) and 100 approvals. The server holds 1,000 plans, 10,000 requirements, 10,000 revisions, and 100,000 each of units, calibrations and runs, if its memory allows. A run has its own copy of its procedure, so a finished one of 50 short steps takes about 50 KB, and one of the largest procedure takes 600 KB from its start.
+- Sizes: 2,048 bytes in a line, 1,000 in a text, 64 in an id, 2,000 lines and 200 steps in a procedure, 20 requirements in a step, and 1,000 attempts and 100 handovers in a run. A plan has a sample of up to 500, 100 requirements, 1,000 enrolments (withdrawn ones too) and 100 approvals. The server holds 1,000 plans, 10,000 requirements, 10,000 revisions, and 100,000 each of units, calibrations and runs, if its memory allows. A run has its own copy of its procedure, so a finished one of 50 short steps takes about 50 KB, and one of the largest procedure takes 600 KB from its start.

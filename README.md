@@ -109,6 +109,8 @@ To *correct* a certificate, enter it again with exactly the same instrument, uni
 ### Sample plans
 A plan verifies 1 to 100 requirements on a sample of 1 to 500 units, and says how many units may fail each. So `PLAN DV-1 29 0 REQ-1` asks for 29 of 29. A unit may join several plans, but each only once, and only while it has no attempt at any of that plan's requirements.
 
+Like every line, a `PLAN` line has at most 2,048 bytes. So 100 requirements fit only if their ids average about 19 bytes, and only 30 of the longest do.
+
     VERDICT DV-2
     - DV-2, sample 2, allowing 0, planned by quinn at TIME: R1
     - SN-1, enrolled by quinn at TIME
