@@ -5,7 +5,6 @@ import ./guidance
 import ./people { may, Person }
 import ./plans { Plan }
 import ./protocol { Action, Command, Reply, Request }
-import ./rejection { Rejection }
 import ./report
 import ./runs { Run, suits }
 import ./signatures { Note, Signature }
@@ -215,10 +214,7 @@ fn act(
     :continue_past(id, text) => run.continue_past(id, Note { text, signed })
     :abort(text) => {
       // Quality can end a run that its engineer has abandoned.
-      if person.name != run.engineer() and not may(person.role, :approving) {
-        fail Rejection.not_engineer
-      }
-
+      if not may(person.role, :approving) { run.check_engineer(signed) }
       run.abort(Note { text, signed })
     }
   }

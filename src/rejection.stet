@@ -31,4 +31,16 @@ pub table Rejection | message: Str {
   sample_full       | "the plan's sample is full"
   not_enrolled      | "the unit isn't in the plan's sample"
   not_accepted      | "not all of the plan's requirements are accepted"
+  no_person         | "no engineer, and nobody in quality, has that name"
+  handed_over       | "the run has been handed over, and only its present engineer can do that"
+  own_attempt       | "that has to come from someone other than the person who made the attempt"
+}
+
+// A run that has changed hands needs other words for two of the codes.
+pub fn Rejection.code(self) -> Str {
+  match self {
+    :handed_over => "not_engineer"
+    :own_attempt => "own_work"
+    else => @name
+  }
 }

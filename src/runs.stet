@@ -1,5 +1,5 @@
-// One engineer's run of one procedure on one test unit. Other modules can't write its fields, so
-// the claims on Run hold for every run that there is.
+// A run of one procedure on one test unit, by one engineer at a time. Other modules can't write its
+// fields, so the claims on Run hold for every run that there is.
 import time
 import server/store
 import ./attempts { Attempt, AttemptId, Observation, Witness }
@@ -11,6 +11,7 @@ import ./signatures { Note, Signature }
 import ./words { Id, Name, Symbol }
 
 const max_attempts = 1_000
+const max_handovers = 100
 
 // What a run is waiting for. In deviation mode that's first an explanation, and then a ruling.
 pub type Phase =
@@ -21,6 +22,9 @@ pub type Phase =
   | complete
   | aborted
 
+// The reason is signed by whoever sent it, who needn't be the run's engineer.
+pub data Handover { to: Name, reason: Note }
+
 // A run has its own copy of the procedure, as it would on paper.
 pub type Run {
   pub readonly procedure: Procedure,
@@ -29,17 +33,21 @@ pub type Run {
   pub readonly instruments: Map<Id, Id> = Map(),  // The instrument that's in each slot now.
   pub readonly attempts: List<Attempt> = [],
   pub readonly aborted: Note? = none,
+  pub readonly handovers: List<Handover> = [],
 }
-  // Each attempt was made by the run's engineer, and is judged and witnessed as its step is
-  // written.
+  // Each attempt was made by someone who has had the run, and is judged and witnessed as its step
+  // is written.
+  // allow(slow-guard): a run has at most 100 handovers, and is only read at startup.
   claim every attempt in @attempts {
-    attempt.performed.by == @started.by
+    (attempt.performed.by == @started.by or @handovers.any(it => it.to == attempt.performed.by))
       and @procedure.step(attempt.id.step) is some(step)
       and is_as_written(attempt, step)
   }
-  // The engineer is never a witness, and never rules on a failure.
-  claim every attempt in @attempts { not is_witness(@started.by, attempt) }
-  claim every attempt in @attempts { not has_ruled(@started.by, attempt) }
+  // Whoever made an attempt is never its witness, and never rules on it.
+  claim every attempt in @attempts { not is_witness(attempt.performed.by, attempt) }
+  claim every attempt in @attempts { not has_ruled(attempt.performed.by, attempt) }
+  // Only the engineer of the moment adds an attempt, and they never witness or rule on one.
+  claim every method { @keeps_roles(old self) }
   // Only a failure is ruled on, and a run goes on from one only after it's explained.
   claim every attempt in @attempts {
     if attempt.continued is not none or attempt.retest is not none { attempt.is_failure() }
@@ -88,6 +96,29 @@ spec fn has_ruled(name: Str, attempt: Attempt) -> Bool {
     or (attempt.retest is some(approval) and approval.signed.by == name)
 }
 
+// A run is in the hands of whoever it was last handed to, or else of whoever started it.
+pub spec fn Run.is_held_by(self, name: Str) -> Bool {
+  if @handovers.size == 0 {
+    @started.by == name
+  } else {
+    @handovers[@handovers.size - 1].to == name
+  }
+}
+
+// Whether each attempt that's new since `earlier` is by its engineer, and no new witness or ruling
+// is.
+pub spec fn Run.keeps_roles(self, earlier: Run) -> Bool {
+  every at, attempt in @attempts {
+    was = earlier.attempts.get(at)
+    (if was is none { earlier.is_held_by(attempt.performed.by) })
+      and (if attempt.witness != was?.witness { not is_witness(earlier.engineer(), attempt) })
+      and (if attempt.continued != was?.continued {
+        attempt.continued?.signed.by != earlier.engineer()
+      })
+      and if attempt.retest != was?.retest { attempt.retest?.signed.by != earlier.engineer() }
+  }
+}
+
 spec fn may_follow(earlier: Attempt, step: Int) -> Bool {
   if earlier.verdict is :passed and earlier.witness is :not_needed | :confirmed(_) {
     step == earlier.id.step + 1
@@ -110,7 +141,12 @@ pub fn Run.new(procedure: Procedure, unit: Id, started: Signature) -> Run {
   Run { procedure, unit, started }
 }
 
-pub fn Run.engineer(self) -> Name { @started.by }
+pub fn Run.engineer(self) -> Name { @handovers.last()?.to else @started.by }
+
+// Handing a run over doesn't undo having started it, or having made one of its attempts.
+pub fn Run.is_work_of(self, name: Name) -> Bool {
+  @started.by == name or @engineer() == name or @attempts.any(it => it.performed.by == name)
+}
 
 pub fn Run.heading(self) -> Text {
   "{@procedure.name()} on {@unit}, started {@started.text()}: {@procedure.document.title}"
@@ -121,6 +157,7 @@ pub fn Run.heading(self) -> Text {
 pub spec fn Run.preserves(self, earlier: Run) -> Bool {
   (@procedure, @unit, @started) == (earlier.procedure, earlier.unit, earlier.started)
     and (if earlier.aborted is some(reason) { @aborted == reason })
+    and (every i, was in earlier.handovers { i < @handovers.size and @handovers[i] == was })
     and every i in 0..earlier.attempts.size {
       i < @attempts.size and @attempts[i].preserves(earlier.attempts[i])
     }
@@ -134,6 +171,7 @@ pub fn Run.extends(self, earlier: Run) -> Bool {
     and @unit == earlier.unit
     and @started == earlier.started
     and (earlier.aborted is none or @aborted == earlier.aborted)
+    and @handovers.first_items(earlier.handovers.size) == earlier.handovers
     and @attempts.size >= earlier.attempts.size
     and every i, before in earlier.attempts { @attempts[i].extends(before) }
 }
@@ -178,8 +216,25 @@ pub fn Run.is_open(self) -> Bool { @phase() is not :complete | :aborted }
 // `number` has to come from this run's phase or from one of its attempts.
 pub fn Run.step(self, number: Int) -> read Step { @procedure.document.steps[number - 1] }
 
-fn Run.check_engineer(self, signed: Signature) {
-  if signed.by != @started.by { fail Rejection.not_engineer }
+pub fn Run.check_engineer(self, signed: Signature) {
+  if signed.by == @engineer() { return }
+  fail if @handovers.is_empty() { Rejection.not_engineer } else { Rejection.handed_over }
+}
+
+// An attempt stays its maker's own work after they've handed the run over.
+fn Run.check_not_maker(self, at: Int, signed: Signature) {
+  if signed.by == @attempts[at].performed.by { fail Rejection.own_attempt }
+}
+
+// ## Handovers
+
+// `successor` is none if the name that was sent isn't that of someone who may test.
+pub fn Run.hand_over(edit self, successor: Name?, reason: Note) {
+  if not @is_open() { fail Rejection.ended }
+  to = successor else fail Rejection.no_person
+  if to == @engineer() { return }
+  if @handovers.size >= max_handovers { fail Rejection.full }
+  @handovers.push(Handover { to, reason })
 }
 
 // ## Instruments
@@ -340,7 +395,8 @@ fn Run.new_attempt(
 // The witness names the attempt, so that a late signature can't land on one that they didn't see.
 fn Run.check_can_witness(self, id: AttemptId, signed: Signature) {
   if @phase() != :witness(id) { fail Rejection.not_awaited }
-  if signed.by == @started.by { fail Rejection.own_work }
+  if signed.by == @engineer() { fail Rejection.own_work }
+  @check_not_maker(@attempts.size - 1, signed)
 }
 
 pub fn Run.confirm(edit self, id: AttemptId, signed: Signature) {
@@ -363,25 +419,32 @@ pub fn Run.explain(edit self, id: AttemptId, explanation: Note) {
 
 // The failure stands, and the run goes on to its next step.
 pub fn Run.continue_past(edit self, id: AttemptId, ruling: Note) {
-  if ruling.signed.by == @started.by { fail Rejection.own_work }
+  if ruling.signed.by == @engineer() { fail Rejection.own_work }
   if @phase() == :explain(id) { fail Rejection.unexplained }
   if @phase() != :rule(id) { fail Rejection.not_awaited }
+  @check_not_maker(@attempts.size - 1, ruling.signed)
   @attempts[@attempts.size - 1].continued = ruling
 }
 
 // If the run is stopped at this failure, it repeats the step. If it has gone on or been aborted,
 // the approval is for a later run.
 pub fn Run.approve_retest(edit self, id: AttemptId, approval: Note) {
-  if approval.signed.by == @started.by { fail Rejection.own_work }
+  if approval.signed.by == @engineer() { fail Rejection.own_work }
   at = @attempts.find_where(attempt => attempt.id == id and attempt.lacks_retest_approval())
     else fail Rejection.not_awaited
   if @attempts[at].explanation is none and @aborted is none { fail Rejection.unexplained }
+  @check_not_maker(at, approval.signed)
   @attempts[at].retest = approval
 }
 
-// A witness can't dispute a pass once its run has ended, so its engineer has to wait for them.
+// A witness can't dispute a pass once its run has ended, so its engineer and its maker have to
+// wait.
 pub fn Run.abort(edit self, reason: Note) {
   if not @is_open() { fail Rejection.ended }
-  if @phase() is :witness(_) and reason.signed.by == @started.by { fail Rejection.own_work }
+  if @phase() is :witness(_) {
+    if reason.signed.by == @engineer() { fail Rejection.own_work }
+    @check_not_maker(@attempts.size - 1, reason.signed)
+  }
+
   @aborted = reason
 }

@@ -147,3 +147,44 @@ test "a run that has used all of its attempts can still be aborted" {
   expect run.read_flow(100) fails :full
   run.abort(note("ann"))
 }
+
+test "a run that's handed over goes on as it was, with only its new engineer" {
+  var run = ready_run()
+  run.hand_over("bob", note("ann"))
+  expect run.read_flow(100) fails :handed_over
+  run.read_flow(100, signature("bob"))
+  run.hand_over("ann", note("quinn"))
+  expect run.enter_inspection(2, true, signature("bob")) fails :handed_over
+  run.enter_inspection(2, true, signature("ann"))
+  expect run.attempts.map(attempt => attempt.performed.by) == ["bob", "ann"]
+  expect run.hand_over("ann", note("ann")) fails :ended
+}
+
+test "a waiting pass is out of reach of both its maker and the run's new engineer" {
+  var run = ready_run(is_witnessed: true)
+  run.read_flow(100)
+  run.hand_over("rita", note("ann"))
+  run.hand_over("bob", note("rita"))
+  expect run.confirm(first_try, signature("ann")) fails :own_attempt
+  expect run.dispute(first_try, note("ann")) fails :own_attempt
+  expect run.abort(note("ann")) fails :own_attempt
+  expect run.confirm(first_try, signature("bob")) fails :own_work
+  expect run.dispute(first_try, note("bob")) fails :own_work
+  expect run.abort(note("bob")) fails :own_work
+  run.confirm(first_try, signature("rita"))
+}
+
+test "neither a failure's maker nor the run's new engineer rules on it" {
+  var run = ready_run()
+  run.read_flow(94)
+  run.hand_over("rita", note("ann"))
+  run.explain(first_try, note("rita"))
+  expect run.approve_retest(first_try, note("ann")) fails :own_attempt
+  expect run.continue_past(first_try, note("ann")) fails :own_attempt
+  expect run.approve_retest(first_try, note("rita")) fails :own_work
+  expect run.continue_past(first_try, note("rita")) fails :own_work
+
+  run.continue_past(first_try, note("quinn"))
+  run.enter_inspection(2, true, signature("rita"))
+  expect run.approve_retest(first_try, note("ann")) fails :own_attempt
+}

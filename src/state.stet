@@ -416,7 +416,7 @@ pub fn State.enrol(edit self, id: Id, unit: Id, signed: Signature) {
 }
 
 fn State.is_own_work(self, unit: Id, name: Name) -> Bool {
-  @has_run_on(unit, run => run.engineer() == name)
+  @has_run_on(unit, run => run.is_work_of(name))
 }
 
 pub fn State.withdraw(edit self, id: Id, unit: Id, reason: Note) {

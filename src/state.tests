@@ -47,6 +47,11 @@ fn explained_run(state: State, text: Prose) -> Run {
   run
 }
 
+fn handed_to(take run: Run, name: Name) -> Run {
+  run.hand_over(name, note)
+  run
+}
+
 test "a failure can't be overwritten or removed" {
   expect is_allowed(state => state.save_run(1, explained_run(state, "A drip")))
   expect not is_allowed(state => state.save_run(1, inspected_run(state, true)))
@@ -57,6 +62,19 @@ test "a failure can't be overwritten or removed" {
 test "a failure's explanation can't be reworded or removed" {
   expect not is_allowed(state => state.save_run(1, explained_run(state, "Nothing")))
   expect not is_allowed(state => state.save_run(1, inspected_run(state, false)))
+}
+
+test "a handover can't be changed or removed" {
+  var before = State {}
+  step = Step { instruction: "Look", task: :inspect, verifies: [], is_witnessed: false }
+  before.add_unit("SN-1", "Pump", signed)
+  _ = before.release(Document { id: "TP-1", title: "Leaks", steps: [step] }, signed)
+  started = before.run(before.start_run("TP-1", "SN-1", signed))
+  before.save_run(1, handed_to(started, "bob"))
+
+  expect allows(before, state => state.save_run(1, handed_to(state.run(1), "ann")))
+  expect not allows(before, state => state.save_run(1, handed_to(started, "rita")))
+  expect not allows(before, state => state.save_run(1, started))
 }
 
 test "what was registered can't be changed or removed" {
