@@ -2,7 +2,7 @@
 part commands_plans
 
 import ./guidance
-import ./people { may, Person }
+import ./people { may, People, Person }
 import ./plans { Plan }
 import ./protocol { Action, Command, Reply, Request }
 import ./report
@@ -12,7 +12,13 @@ import ./state { State }
 import ./verdicts
 import ./words { Id, Name }
 
-pub fn perform(edit state: State, command: Command, person: Person, now: Moment) -> Reply {
+pub fn perform(
+  edit state: State,
+  command: Command,
+  person: Person,
+  people: People,
+  now: Moment,
+) -> Reply {
   proved require may(person.role, Request.command(command).duty())
   proved require person.role is not :auditor
 
@@ -86,7 +92,7 @@ pub fn perform(edit state: State, command: Command, person: Person, now: Moment)
       guidance.reply(state, number, now, [state.run(number).heading()])
     }
     :on_run(number, action) => {
-      news = act(edit state, number, action, person, signed)
+      news = act(edit state, number, action, person, people, signed)
       guidance.reply(state, number, now, news)
     }
     :add_plan(id, terms) => {
@@ -168,6 +174,7 @@ spec fn records(run: Run, action: Action, signed: Signature) -> Bool {
     :continue_past(id, text) =>
       run.attempts.any(it => it.id == id and it.continued == Note { text, signed })
     :abort(text) => run.aborted == Note { text, signed }
+    :hand_over(name, _) => run.is_held_by(name)
   }
 }
 
@@ -177,6 +184,7 @@ fn act(
   number: Int,
   action: Action,
   person: Person,
+  people: People,
   signed: Signature,
 ) -> List<Text> {
   claim if succeeds {
@@ -216,6 +224,10 @@ fn act(
       // Quality can end a run that its engineer has abandoned.
       if not may(person.role, :approving) { run.check_engineer(signed) }
       run.abort(Note { text, signed })
+    }
+    :hand_over(name, text) => {
+      if not may(person.role, :approving) { run.check_engineer(signed) }
+      run.hand_over(people.tester_named(name), Note { text, signed })
     }
   }
 

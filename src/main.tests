@@ -84,7 +84,7 @@ test "each request that writes is refused to every role below the one it needs" 
   ]
   for_engineers = [
     "UNIT SN-1 Pump", "START TP-1 SN-1", "USE 1 METER FM-7", "READ 1 1 1 V", "CHECK 1 1 PASS",
-    "WITNESS 1 1.1", "DISPUTE 1 1.1 Why", "EXPLAIN 1 1.1 Why", "ABORT 1 Why",
+    "WITNESS 1 1.1", "DISPUTE 1 1.1 Why", "EXPLAIN 1 1.1 Why", "ABORT 1 Why", "HANDOVER 1 bob Why",
   ]
   with_server(() => {
     for name in ["audrey", "ann", "quinn"] {

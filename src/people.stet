@@ -38,6 +38,12 @@ pub fn load(file: Path) -> People {
   People { tokens, by_name }
 }
 
+// Returns the name only if it's listed, exactly so, as an engineer or as quality.
+pub fn People.tester_named(self, name: Str) -> Name? {
+  person = try @by_name.get(name)
+  if may(person.role, :testing) { person.name } else { none }
+}
+
 pub fn People.sign_in(self, socket: net.Conn, token: Str) -> auth_throttle.Outcome<Person> {
   match auth_throttle.verify_token_text(socket, token, @tokens) {
     :valid(name) => {

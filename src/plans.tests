@@ -1,7 +1,9 @@
 // These tests run the real main on a simulated network, disk and clock.
 import tasks
 import server/scenarios
-import ./scenes { accept, cut_power_and_restart, send, status, with_server, without_times }
+import ./scenes {
+  accept, answer_to, cut_power_and_restart, send, status, with_server, without_times,
+}
 
 with scenarios
 
@@ -22,11 +24,6 @@ fn with_lab(scene: fn()) {
     certify("0.5")
     scene()
   })
-}
-
-// Returns "OK", or the code of the refusal.
-fn answer_to(name: Str, request: Str) -> Text {
-  status(name, request).trim_prefix("ERR ").cut(' ').0
 }
 
 // Quinn enters DV-1 with those terms, and enrols the units.

@@ -49,6 +49,7 @@ pub type Action =
   | retest(attempt: AttemptId, reason: Prose)
   | continue_past(attempt: AttemptId, reason: Prose)
   | abort(reason: Prose)
+  | hand_over(name: Text, reason: Prose)
 
 pub fn Request.duty(self) -> Duty {
   match self {
@@ -125,6 +126,7 @@ pub fn parse(lines: [List<u8>]) -> Request {
     "CONTINUE" =>
       on_run(line.number("a run"), :continue_past(parse_attempt(edit line), line.prose("a reason")))
     "ABORT" => on_run(line.number("a run"), :abort(line.prose("a reason")))
+    "HANDOVER" => on_run(line.number("a run"), :hand_over(line.person(), line.prose("a reason")))
     "REPORT" => :query(:report(line.id("a test unit")))
     "TRACE" => :query(:trace(line.id("a requirement"), line.id("a test unit")))
     "PLAN" => :command(:add_plan(line.id("a plan"), parse_terms(edit line)))

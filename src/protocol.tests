@@ -9,6 +9,7 @@ type Verb =
   | check
   | witness
   | retest
+  | handover
   | runs
   | trace
   | plan
@@ -42,6 +43,7 @@ const one_of_each_request: List<Text> = [
   "EXPLAIN 1 2.1 A kink",
   "RETEST 1 2.1 A kink",
   "ABORT 1 No time",
+  "HANDOVER 1 bob End of shift",
   "CONTINUE 1 2.1 A fault",
   "REPORT SN-1",
   "TRACE REQ-1 SN-1",

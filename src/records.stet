@@ -5,6 +5,10 @@ import ./state { State }
 
 pub fn run_lines(state: State, run: Run) -> List<Text> {
   var lines: List<Text> = [run.heading()]
+  for handover in run.handovers {
+    lines.push("Handed to {handover.to} {handover.reason.line()}")
+  }
+
   for attempt in run.attempts {
     if attempt.id.round == 1 {
       lines.push("Step {attempt.id.step}: {run.step(attempt.id.step).instruction}")

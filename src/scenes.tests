@@ -49,6 +49,11 @@ pub fn status(connection: Str, request: Str) -> Text {
   send(connection, request).lines().last() else ""
 }
 
+// Returns "OK", or the code of the refusal.
+pub fn answer_to(name: Str, request: Str) -> Text {
+  status(name, request).trim_prefix("ERR ").cut(' ').0
+}
+
 // Sends each request, and expects it to be accepted.
 pub fn accept(connection: Str, requests: [Str]) {
   for request in requests { expect status(connection, request).starts_with("OK") }

@@ -34,6 +34,16 @@ pub fn Line.id(edit self, what: Str) -> Id {
   Id.of(@keyword()) else fail expected("{what}: 1 to 64 letters, digits or - _ . /")
 }
 
+// It's kept as it was sent, since only the people file can say whether it's anyone's name.
+pub fn Line.person(edit self) -> Text {
+  word = @word()
+  if word.is_empty() or word.char_list().any(c => c.is_unsafe_to_print()) {
+    fail expected("a person's name")
+  }
+
+  word
+}
+
 pub fn Line.number(edit self, what: Str) -> Int {
   @word().parse_digits(10) else fail expected(what)
 }

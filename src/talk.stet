@@ -37,7 +37,7 @@ pub fn handle_connection(edit connection: listener.Connection, people: People) {
       continue
     }
 
-    connection.send(respond(person, request).text())
+    connection.send(respond(person, request, people).text())
   }
 }
 
@@ -80,8 +80,8 @@ fn sign_in(edit connection: listener.Connection, people: People) -> Person? {
   none
 }
 
-fn respond(person: Person, request: Request) -> Reply {
-  carry_out(person, request) catch e {
+fn respond(person: Person, request: Request, people: People) -> Reply {
+  carry_out(person, request, people) catch e {
     match e {
       Rejection(reason) => refusal(reason.code(), reason.message)
       error.Error(failure) => {
@@ -96,12 +96,12 @@ fn respond(person: Person, request: Request) -> Reply {
   }
 }
 
-fn carry_out(person: Person, request: Request) -> Reply {
+fn carry_out(person: Person, request: Request, people: People) -> Reply {
   if not may(person.role, request.duty()) { fail Rejection.forbidden }
   match request {
     :command(command) => database.change(
       rules.no_caller(),
-      (state, tx) => commands.perform(edit state, command, person, tx.now),
+      (state, tx) => commands.perform(edit state, command, person, people, tx.now),
     )
     :query(query) => {
       // Other clients are served while a long answer is worked out.

@@ -1,0 +1,159 @@
+// These tests run the real main on a simulated network, disk and clock.
+import server/scenarios
+import ./scenes {
+  accept, answer_to, cut_power_and_restart, send, status, with_server, without_times,
+}
+
+with scenarios
+
+const flow_test = """
+  PROCEDURE TP-1 Flow
+  STEP Look for air
+    INSPECT
+    VERIFIES R1
+  STEP Read the flow
+    MEASURE METER mL/h MIN 95 MAX 105
+    VERIFIES R1
+    WITNESSED
+  END
+  """
+
+// The engineer has started run 1 on SN-1, identified FM-7 and passed step 1.
+fn with_run(engineer: Str = "ann", scene: fn()) {
+  with_server(() => {
+    accept("quinn", ["REQUIREMENT R1 Flow", "UNIT SN-1 Pump", "UNIT SN-2 Pump", flow_test])
+    accept("quinn", ["CALIBRATE FM-7 0.5 mL/h 2099-06-30 Cert 1182"])
+    accept(engineer, ["START TP-1 SN-1", "USE 1 METER FM-7", "CHECK 1 1 PASS"])
+    scene()
+  })
+}
+
+fn record() -> Text { without_times(send("audrey", "RECORD 1")) }
+
+fn handover_lines() -> List<Text> {
+  record().lines().filter(line => line.starts_with("- Handed")).map(line => Text(line))
+}
+
+fn r1_line() -> Text { send("audrey", "REPORT SN-1").cut('\n').0 }
+
+test "the new engineer carries on, and each attempt keeps its maker's name" {
+  with_run(() => {
+    reply = send("ann", "HANDOVER 1 bob End of shift")
+    expect reply.ends_with("- bob: READ 1 2 <value> mL/h\nOK run 1 perform 2")
+    expect reply == send("audrey", "NEXT 1")
+    expect send("ann", "READ 1 2 100 mL/h")
+      == "ERR not_engineer the run has been handed over, and only its present engineer can do that"
+    expect status("bob", "READ 1 2 100 mL/h") == "OK run 1 witness 2.1"
+    expect status("ann", "WITNESS 1 2.1") == "OK run 1 complete"
+    expect r1_line() == "- R1 passed (steps 2/2, failures 0, on other units 0): Flow"
+    expect record() == """
+      - TP-1 rev 1 on SN-1, started by ann at T: Flow
+      - Handed to bob by ann at T: End of shift
+      - Step 1: Look for air
+      -   1.1 passed: inspection, by ann at T
+      - Step 2: Read the flow
+      -   2.1 passed: 100 mL/h, by bob at T
+      -     limits 95 to 105, narrowed: 95.5 to 104.5
+      -     with FM-7 +/-0.5 mL/h, calibration 1 (Cert 1182), due 2099-06-30
+      -     witnessed by ann at T
+      OK run 1 complete
+      """
+  })
+}
+
+test "a handover that's refused, or is to the run's own engineer, records nothing" {
+  with_run(() => {
+    before = send("audrey", "RECORD 1")
+    expect answer_to("audrey", "HANDOVER 1 bob Why") == "forbidden"
+    expect send("bob", "HANDOVER 1 bob Why")
+      == "ERR not_engineer only the engineer who started the run can do that"
+    expect answer_to("ann", "HANDOVER 1 bob") == "syntax"
+    expect answer_to("ann", "HANDOVER 9 bob Why") == "no_run"
+    for name in ["zoe", "audrey", "Bob", "bo", "bob!", "böb", "b".repeat(1_500)] {
+      expect answer_to("ann", "HANDOVER 1 {name} Why") == "no_person"
+    }
+
+    // Each of these has a later reason to be refused too.
+    expect answer_to("audrey", "HANDOVER 9 Zoe Why") == "forbidden"
+    expect answer_to("bob", "HANDOVER 9 Zoe Why") == "no_run"
+    expect answer_to("bob", "HANDOVER 1 Zoe Why") == "not_engineer"
+    expect answer_to("bob", "HANDOVER 1 ann Why") == "not_engineer"
+
+    for name in ["ann", "quinn"] {
+      expect status(name, "HANDOVER 1 ann Why") == "OK run 1 perform 2"
+    }
+
+    expect send("audrey", "RECORD 1") == before
+  })
+}
+
+test "quality hands over a run that has stopped at a failure, and the new engineer explains it" {
+  with_run(() => {
+    accept("ann", ["READ 1 2 90 mL/h"])
+    expect send("quinn", "HANDOVER 1 bob Ann is ill")
+      .ends_with("- bob: EXPLAIN 1 2.1 <what happened>\nOK run 1 explain 2.1")
+    expect answer_to("ann", "EXPLAIN 1 2.1 A kink") == "not_engineer"
+    expect status("bob", "EXPLAIN 1 2.1 A kink") == "OK run 1 rule 2.1"
+    accept("quinn", ["RETEST 1 2.1 A fault in the setup"])
+    accept("bob", ["READ 1 2 100 mL/h"])
+    accept("rita", ["WITNESS 1 2.2"])
+    expect r1_line() == "- R1 passed-on-retest (steps 2/2, failures 1, on other units 0): Flow"
+    expect handover_lines() == ["- Handed to bob by quinn at T: Ann is ill"]
+    expect record().contains("2.1 failed: 90 mL/h, by ann at T")
+    expect record().contains("explained by bob at T: A kink")
+  })
+}
+
+test "a handover survives a power failure, and the run can be handed back" {
+  with_run(() => {
+    accept("ann", ["HANDOVER 1 bob End of shift"])
+    cut_power_and_restart()
+    expect send("audrey", "RUNS") == "- run 1, TP-1 rev 1 on SN-1 by bob: perform 2\nOK"
+    expect answer_to("ann", "HANDOVER 1 ann Mine") == "not_engineer"
+    accept("bob", ["HANDOVER 1 ann Good morning"])
+    expect status("ann", "READ 1 2 100 mL/h") == "OK run 1 witness 2.1"
+    expect handover_lines()
+      == ["- Handed to bob by ann at T: End of shift", "- Handed to ann by bob at T: Good morning"]
+  })
+}
+
+test "the new engineer may abort the run, which then can't be handed over" {
+  with_run(() => {
+    accept("ann", ["HANDOVER 1 bob End of shift"])
+    expect answer_to("ann", "ABORT 1 Why") == "not_engineer"
+    expect status("bob", "ABORT 1 Why") == "OK run 1 aborted"
+    for name in ["zoe", "ann", "bob"] {
+      expect answer_to("quinn", "HANDOVER 1 {name} Why") == "ended"
+    }
+
+    expect answer_to("ann", "HANDOVER 1 ann Why") == "not_engineer"
+  })
+}
+
+test "someone from quality may take one run for themselves" {
+  with_run(() => {
+    accept("ann", ["START TP-1 SN-2"])
+    expect send("rita", "HANDOVER 2 rita Taking this one")
+      == "- Identify the METER.\n- rita: USE 2 METER <instrument>\nOK run 2 identify METER"
+    expect answer_to("ann", "USE 2 METER FM-7") == "not_engineer"
+    expect status("rita", "USE 2 METER FM-7") == "OK run 2 perform 1"
+    expect send("audrey", "RUNS") == """
+      - run 1, TP-1 rev 1 on SN-1 by ann: perform 2
+      - run 2, TP-1 rev 1 on SN-2 by rita: perform 1
+      OK
+      """
+  })
+}
+
+test "a run is handed over at most 100 times" {
+  with_run(() => {
+    for _ in 0..50 {
+      accept("quinn", ["HANDOVER 1 bob Nights", "HANDOVER 1 ann Days"])
+    }
+
+    expect answer_to("quinn", "HANDOVER 1 bob Nights") == "full"
+    expect answer_to("quinn", "HANDOVER 1 zoe Nights") == "no_person"
+    expect status("quinn", "HANDOVER 1 ann Days") == "OK run 1 perform 2"
+    expect handover_lines().size == 100
+  })
+}
