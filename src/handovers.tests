@@ -1,7 +1,8 @@
 // These tests run the real main on a simulated network, disk and clock.
 import server/scenarios
 import ./scenes {
-  accept, answer_to, cut_power_and_restart, send, status, with_server, without_times,
+  accept, answer_to, cut_power_and_restart, race, send, status, token_of, with_server,
+  without_times,
 }
 
 with scenarios
@@ -155,5 +156,143 @@ test "a run is handed over at most 100 times" {
     expect answer_to("quinn", "HANDOVER 1 zoe Nights") == "no_person"
     expect status("quinn", "HANDOVER 1 ann Days") == "OK run 1 perform 2"
     expect handover_lines().size == 100
+  })
+}
+
+test "a handover changes no report or trace, whatever the run is waiting for" {
+  with_run(() => {
+    for turn, (name, request) in [
+      ("bob", "READ 1 2 100 mL/h"),
+      ("quinn", "DISPUTE 1 2.1 It showed 110"),
+      ("bob", "EXPLAIN 1 2.1 I read the setting"),
+      ("quinn", "RETEST 1 2.1 Read the meter"),
+      ("bob", "READ 1 2 100 mL/h"),
+    ] {
+      queries = ["REPORT SN-1", "REPORT SN-2", "TRACE R1 SN-1"]
+      before = queries.map(query => send("audrey", query))
+      waiting_for = status("audrey", "NEXT 1")
+      expect status("rita", "HANDOVER 1 {if turn % 2 == 0 { "bob" } else { "ann" }} Shift")
+        == waiting_for
+      expect queries.map(query => send("audrey", query)) == before
+      accept(name, [request])
+    }
+  })
+}
+
+// ## Own work
+
+test "handing a run over doesn't let anyone witness their own pass" {
+  with_run(() => {
+    accept("ann", ["READ 1 2 100 mL/h"])
+    expect send("ann", "HANDOVER 1 bob End of shift").ends_with("""
+      - not bob: WITNESS 1 2.1
+      - not bob: DISPUTE 1 2.1 <reason>
+      OK run 1 witness 2.1
+      """)
+    for request in ["WITNESS 1 2.1", "DISPUTE 1 2.1 Why"] {
+      expect send("ann", request)
+        == "ERR own_work that has to come from someone other than the person who made the attempt"
+      expect answer_to("bob", request) == "own_work"
+    }
+
+    accept("bob", ["HANDOVER 1 rita End of shift"])
+    expect answer_to("ann", "WITNESS 1 2.1") == "own_work"
+    expect status("bob", "WITNESS 1 2.1") == "OK run 1 complete"
+  })
+}
+
+test "handing a run over doesn't let anyone abort before their pass's witness has had their say" {
+  with_run(engineer: "quinn", () => {
+    accept("quinn", ["READ 1 2 100 mL/h", "HANDOVER 1 bob End of shift"])
+    for name in ["quinn", "bob"] {
+      expect answer_to(name, "ABORT 1 Starting over") == "own_work"
+    }
+
+    expect status("rita", "ABORT 1 No witness came") == "OK run 1 aborted"
+  })
+}
+
+test "handing a run over doesn't let anyone rule on their own failure, even once it has ended" {
+  with_run(engineer: "quinn", () => {
+    accept("quinn", ["READ 1 2 90 mL/h", "HANDOVER 1 rita End of shift"])
+    accept("rita", ["EXPLAIN 1 2.1 A kink"])
+    for name in ["quinn", "rita"] {
+      for ruling in ["RETEST", "CONTINUE"] {
+        expect answer_to(name, "{ruling} 1 2.1 Fine by me") == "own_work"
+      }
+    }
+
+    accept("rita", ["HANDOVER 1 bob End of shift"])
+    accept("quinn", ["ABORT 1 The bench is needed"])
+    expect answer_to("quinn", "RETEST 1 2.1 Fine by me") == "own_work"
+    expect status("rita", "RETEST 1 2.1 A fault in the setup") == "OK run 1 aborted"
+  })
+}
+
+test "an old engineer from quality may rule on the new one's failure, and witness their pass" {
+  with_run(engineer: "quinn", () => {
+    accept("quinn", ["HANDOVER 1 bob End of shift"])
+    accept("bob", ["READ 1 2 90 mL/h", "EXPLAIN 1 2.1 A kink"])
+    accept("quinn", ["RETEST 1 2.1 A fault in the setup"])
+    accept("bob", ["READ 1 2 100 mL/h"])
+    expect status("quinn", "WITNESS 1 2.2") == "OK run 1 complete"
+  })
+}
+
+// Enters a plan for SN-2 alone. The engineer then starts run 2 on it, and identifies FM-7.
+fn start_planned_run(engineer: Str) {
+  accept("quinn", ["PLAN DV-1 1 0 R1", "ENROL DV-1 SN-2"])
+  accept(engineer, ["START TP-1 SN-2", "USE 2 METER FM-7"])
+}
+
+fn expect_own_work(name: Str) {
+  expect answer_to(name, "APPROVE DV-1 Reviewed") == "own_work"
+  expect answer_to(name, "WITHDRAW DV-1 SN-2 Dropped") == "own_work"
+}
+
+test "someone who was handed a run and made an attempt can't judge its unit, though others can" {
+  with_run(() => {
+    start_planned_run("ann")
+    accept("ann", ["HANDOVER 2 quinn Lunch"])
+    accept("quinn", ["CHECK 2 1 PASS", "HANDOVER 2 rita Lunch"])
+    expect_own_work("rita")
+    accept("rita", ["HANDOVER 2 ann Back"])
+    accept("ann", ["READ 2 2 100 mL/h"])
+    accept("bob", ["WITNESS 2 2.1"])
+    expect_own_work("quinn")
+    accept("rita", ["APPROVE DV-1 Reviewed", "WITHDRAW DV-1 SN-2 Dropped"])
+  })
+}
+
+test "a unit is the own work of whoever started its run, and of whoever ended up with it" {
+  with_run(() => {
+    start_planned_run("quinn")
+    accept("quinn", ["HANDOVER 2 bob End of shift"])
+    accept("bob", ["CHECK 2 1 PASS", "READ 2 2 100 mL/h", "HANDOVER 2 rita End of shift"])
+    accept("ann", ["WITNESS 2 2.1"])
+    for name in ["quinn", "rita"] { expect_own_work(name) }
+  })
+}
+
+// ## Races
+
+test "when an engineer hands a run to two people at once, only one gets it" {
+  with_run(() => {
+    accept("laptop", ["SIGNIN {token_of("ann")}"])
+    answers = race(("ann", "HANDOVER 1 bob Shift"), ("laptop", "HANDOVER 1 rita Shift"))
+    expect answers == ("OK", "not_engineer") or answers == ("not_engineer", "OK")
+    winner = if answers.0 == "OK" { "bob" } else { "rita" }
+    expect handover_lines() == ["- Handed to {winner} by ann at T: Shift"]
+  })
+}
+
+test "a reading that races a handover is either refused, or stays its maker's own work" {
+  with_run(() => {
+    (reading, handover) = race(("ann", "READ 1 2 100 mL/h"), ("quinn", "HANDOVER 1 bob Shift"))
+    expect handover == "OK" and reading[..] is "OK" | "not_engineer"
+    is_read = reading == "OK"
+    expect record().contains("2.1 passed: 100 mL/h, by ann") == is_read
+    expect answer_to("bob", "READ 1 2 100 mL/h") == if is_read { "no_witness" } else { "OK" }
+    expect answer_to("ann", "WITNESS 1 2.1") == if is_read { "own_work" } else { "OK" }
   })
 }

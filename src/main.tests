@@ -558,7 +558,8 @@ const every_write: List<(Text, Text, Text)> = [
   ("quinn", "CONTINUE 1 2.1 A real fault", "RECORD 1"),
   ("quinn", "REVOKE 1 It drifted", "INSTRUMENTS"),
   ("quinn", "RETEST 1 2.1 A new motor", "RECORD 1"),
-  ("ann", "START TP-1 SN-1", "RUNS"),
+  ("bob", "START TP-1 SN-1", "RUNS"),
+  ("bob", "HANDOVER 2 ann End of shift", "RECORD 2"),
   ("ann", "ABORT 2 The bench is needed", "RUNS"),
 ]
 

@@ -1,8 +1,7 @@
 // These tests run the real main on a simulated network, disk and clock.
-import tasks
 import server/scenarios
 import ./scenes {
-  accept, answer_to, cut_power_and_restart, send, status, with_server, without_times,
+  accept, answer_to, cut_power_and_restart, race, send, status, with_server, without_times,
 }
 
 with scenarios
@@ -393,14 +392,6 @@ test "whatever fails, a write to a plan that's confirmed is kept, and one that's
     if answer[..] is not "" | "uncertain" { expect is_kept == (answer == "OK") }
     if not is_kept { accept("rita", [request]) }
   })
-}
-
-// Sends both requests at the same moment.
-fn race(first: (Str, Str), second: (Str, Str)) -> (Text, Text) {
-  simulate(
-    only: [],
-    () => tasks.all(() => answer_to(first.0, first.1), () => answer_to(second.0, second.1)),
-  )
 }
 
 test "when two units are enrolled at once, only one gets the last place" {

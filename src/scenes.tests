@@ -1,4 +1,5 @@
 // Helpers for the tests that run the real main on a simulated network, disk and clock.
+import tasks
 import server/scenarios { close, power_loss, start, write_bytes }
 import ./main
 
@@ -52,6 +53,14 @@ pub fn status(connection: Str, request: Str) -> Text {
 // Returns "OK", or the code of the refusal.
 pub fn answer_to(name: Str, request: Str) -> Text {
   status(name, request).trim_prefix("ERR ").cut(' ').0
+}
+
+// Sends both requests at the same moment.
+pub fn race(first: (Str, Str), second: (Str, Str)) -> (Text, Text) {
+  simulate(
+    only: [],
+    () => tasks.all(() => answer_to(first.0, first.1), () => answer_to(second.0, second.1)),
+  )
 }
 
 // Sends each request, and expects it to be accepted.
