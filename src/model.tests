@@ -5,7 +5,9 @@
 import random
 import time
 import server/scenarios { move_clock }
-import ./scenes { accept, cut_power_and_restart, send, status, with_server, without_times }
+import ./scenes {
+  accept, answer_to, cut_power_and_restart, send, status, with_server, without_times,
+}
 
 with scenarios
 
@@ -35,15 +37,18 @@ type Stage = ready | witness | explain | rule | complete | aborted
 // The model's run, and its attempt. They name an edition, a run or a sticker by its position.
 data Sheet {
   unit: Text,
+  starter: Text,
   engineer: Text,
   edition: Int,
   slots: Map<Text, Text> = Map(),
   step: Int = 1,
   stage: Stage = :ready,
+  handovers: List<Text> = [],  // As a record should print them.
 }
 
 data Trial {
   run: Int,
+  maker: Text,
   step: Int,
   turn: Int,
   day: Int,
@@ -157,7 +162,7 @@ fn Model.start(edit self, name: Str, procedure: Str, unit: Str) {
   })
 
   if offer(name, "START {procedure} {unit}", not is_held_up) {
-    @sheets.push(Sheet { unit, engineer: name, edition: @latest_edition(procedure) })
+    @sheets.push(Sheet { unit, starter: name, engineer: name, edition: @latest_edition(procedure) })
   }
 }
 
@@ -189,7 +194,17 @@ fn Model.perform(edit self, name: Str, run: Int, step: Int, value: Int) {
     and @gaugings(run).all(gauging => sheet.slots.has(gauging.slot))
 
   is_good = 950 <= value <= 1050
-  var trial = Trial { run, step, turn: @turn, day: @day, value, is_good, sticker: none }
+  var trial = Trial {
+    run,
+    maker: name,
+    step,
+    turn: @turn,
+    day: @day,
+    value,
+    is_good,
+    sticker: none,
+  }
+
   if item.gauging is some(gauging) {
     trial.sticker = @sticker_for(sheet.slots.get(gauging.slot) else "", gauging)
     request = "READ {run + 1} {step} {tenths(value)} {gauging.symbol}"
@@ -226,11 +241,12 @@ fn Model.sign(edit self, name: Str, verb: Str, at: Int) {
   round = @trials[..at + 1].count(other => other.run == run and other.step == trial.step)
   is_last = not @trials[at + 1..].any(later => later.run == run)
   stage = @sheets[run].stage
-  is_own = @sheets[run].engineer == name
+  is_engineer = @sheets[run].engineer == name
+  is_own = is_engineer or trial.maker == name
   may_rule = name is "quinn" | "rita" and not is_own
   is_allowed = match verb {
     "WITNESS" | "DISPUTE" => is_last and stage is :witness and not is_own
-    "EXPLAIN" => is_last and stage is :explain and is_own
+    "EXPLAIN" => is_last and stage is :explain and is_engineer
     "CONTINUE" => is_last and stage is :rule and may_rule
     else => may_rule
       and not trial.is_good
@@ -258,14 +274,27 @@ fn Model.sign(edit self, name: Str, verb: Str, at: Int) {
 
 fn Model.abort(edit self, name: Str, run: Int) {
   sheet = @sheets[run]
-  may_abort = if name == sheet.engineer {
-    sheet.stage is not :witness
-  } else {
-    name is "quinn" | "rita"
-  }
-
+  is_own = name == sheet.engineer or @trials.last_where(it => it.run == run)?.maker == name
+  may_abort = (name == sheet.engineer or name is "quinn" | "rita")
+    and not (is_own and sheet.stage is :witness)
   if offer(name, "ABORT {run + 1} A reason", may_abort and sheet.is_open()) {
     @sheets[run].stage = :aborted
+  }
+}
+
+fn Model.hand_over(edit self, name: Str, run: Int, to: Text) {
+  edit sheet = @sheets[run]
+  refusals = [
+    ("forbidden", name == "audrey"),
+    ("not_engineer", name != sheet.engineer and name is not "quinn" | "rita"),
+    ("ended", not sheet.is_open()),
+    ("no_person", to[..] is not "ann" | "bob" | "quinn" | "rita"),
+  ]
+  code = refusals.first_where(it => it.1)?.0
+  expect answer_to(name, "HANDOVER {run + 1} {to} Turn {@turn}") == (code else "OK")
+  if code is none and to != sheet.engineer {
+    sheet.handovers.push("Handed to {to} by {name} at T: Turn {@turn}")
+    sheet.engineer = to
   }
 }
 
@@ -353,12 +382,22 @@ fn Model.check_report(self, unit: Str) {
 
 fn calibration_in(line: Str) -> Text { line.cut_text(" (").0.cut_text(", ").1 else "" }
 
-// The lines of a reply that say how each attempt was measured, and who has signed for it since.
+// The lines of a reply that say who was handed a run, who made each attempt, how it was measured,
+// and who has signed for it since.
 fn signature_lines(request: Str) -> List<Text> {
-  beginnings = ["witnessed", "disputed", "explained", "continued", "retest", "calibration revoked"]
+  beginnings = [
+    "Handed",
+    "witnessed",
+    "disputed",
+    "explained",
+    "continued",
+    "retest",
+    "calibration revoked",
+  ]
   var lines = List<Text>()
   for line in without_times(send("audrey", request)).lines() {
     text = line.trim_prefix("-").trim()
+    if text.cut_text(", by ").1 is some(maker) { lines.push("made by {maker}") }
     if text.starts_with("with ") { lines.push(calibration_in(text)) }
     if text.starts_with("calibration corrected by quinn at T: ") {
       lines.push("corrected by {calibration_in(text)}")
@@ -373,6 +412,7 @@ fn signature_lines(request: Str) -> List<Text> {
 fn Model.signatures_of(self, trials: [Trial]) -> List<Text> {
   var lines = List<Text>()
   for trial in trials {
+    lines.push("made by {trial.maker} at T")
     if trial.sticker is some(at) {
       lines.push("calibration {at + 1}")
       if @stickers[at].is_revoked { lines.push("calibration revoked by rita at T: It drifted") }
@@ -388,7 +428,7 @@ fn Model.signatures_of(self, trials: [Trial]) -> List<Text> {
 fn Model.check_records(self) {
   for run in @runs() {
     trials = @trials.filter(trial => trial.run == run)
-    expect signature_lines("RECORD {run + 1}") == @signatures_of(trials)
+    expect signature_lines("RECORD {run + 1}") == @sheets[run].handovers + @signatures_of(trials)
   }
 }
 
@@ -497,6 +537,11 @@ fn Model.take_turn(edit self, edit rng: random.Rng, on_bench: [Text] = units) {
     @start(name, pick(edit rng, procedures), pick(edit rng, on_bench))
   } else {
     run = if rng.below(10) == 0 { rng.below(@sheets.size) } else { pick(edit rng, open_runs) }
+    if rng.below(6) == 0 {
+      sender = pick_word(edit rng, "ann bob quinn rita audrey")
+      @hand_over(sender, run, pick_word(edit rng, "ann bob quinn quinn rita rita audrey Ann"))
+    }
+
     if roll < 30 { @abort(name, run) } else { @work_on(run, name, edit rng) }
   }
 }
@@ -574,7 +619,8 @@ fn offer_in_order(name: Str, request: Str, refusals: [(Str, Bool)]) -> Bool {
 }
 
 fn Model.has_run(self, name: Str, unit: Str) -> Bool {
-  @sheets.any(sheet => sheet.engineer == name and sheet.unit == unit)
+  @sheets.any(sheet => sheet.unit == unit and (sheet.starter == name or sheet.engineer == name))
+    or @trials.any(trial => trial.maker == name and @sheets[trial.run].unit == unit)
 }
 
 fn Model.trials_for(self, study: Study, unit: Str) -> List<Trial> {
@@ -676,8 +722,9 @@ fn Model.check_verdict(self, study: Study, registered: [Text]) {
 }
 
 // Clears the way for a new run of each procedure, in which Ann enters that value at every step.
-// Random turns alone would seldom get a whole sample through.
-fn Model.test_afresh(edit self, unit: Text, value: Int) {
+// Now and then Quinn is handed the run for a step. Random turns alone would seldom get a whole
+// sample through.
+fn Model.test_afresh(edit self, unit: Text, value: Int, edit rng: random.Rng) {
   for run in @runs().filter(run => @sheets[run].unit == unit) {
     if @sheets[run].is_open() {
       @abort(if @sheets[run].engineer == "rita" { "quinn" } else { "rita" }, run)
@@ -696,7 +743,8 @@ fn Model.test_afresh(edit self, unit: Text, value: Int) {
     for gauging in @gaugings(run) { @use("ann", run, gauging.slot, "FM-1") }
     for step in 1..=@items(run).size {
       @turn += 1
-      @perform("ann", run, step, value)
+      @hand_over("rita", run, if rng.below(12) == 0 { "quinn" } else { "ann" })
+      @perform(@sheets[run].engineer, run, step, value)
       if @sheets[run].stage is :witness { @sign("bob", "WITNESS", @trials.size - 1) }
     }
   }
@@ -722,7 +770,11 @@ fn Model.work_on_study(edit self, edit study: Study, registered: [Text], edit rn
     2..=5 => @enrol(edit study, name, unit)
     6..=9 => @approve(edit study, name)
     10..=15 => if not study.history.is_empty() {
-      @test_afresh(pick(edit rng, study.history.keys()), if rng.below(5) == 0 { 900 } else { 1000 })
+      @test_afresh(
+        pick(edit rng, study.history.keys()),
+        if rng.below(5) == 0 { 900 } else { 1000 },
+        edit rng,
+      )
     }
     else => {
       for _ in 0..3 { @take_turn(edit rng, registered) }
