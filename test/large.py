@@ -15,6 +15,7 @@ ROLES = {"quinn": 2, **{name: 1 for name in ENGINEERS}}
 LONG_TEXT = "x" * 1000
 REQUIREMENTS = [f"REQ-{n:060}" for n in range(10_000)]
 STEPS = 200
+HANDOVERS = 100
 RETESTS = int(sys.argv[1]) if len(sys.argv) > 1 else 20
 
 
@@ -46,12 +47,20 @@ def clean_run(name):
     pass_every_step(client, start_run(client, name))
 
 
+def hand_round(quinn, run):
+    """Uses all of the run's handovers, and leaves it with the first engineer."""
+    for turn in range(1, HANDOVERS + 1):
+        quinn.accept(f"HANDOVER {run} {ENGINEERS[turn % len(ENGINEERS)]} {LONG_TEXT}")
+    assert quinn.ask(f"HANDOVER {run} quinn Once more")[-1].startswith("ERR full")
+
+
 def longest_run(quinn):
     engineer = Client(ENGINEERS[0])
     run = start_run(engineer, "SN-WORST")
     for round in range(1, RETESTS + 1):
         engineer.accept_all([f"READ {run} 1 1e9 V", f"EXPLAIN {run} 1.{round} {LONG_TEXT}"])
         quinn.accept(f"RETEST {run} 1.{round} {LONG_TEXT}")
+    timed("handovers", lambda: hand_round(quinn, run))
     pass_every_step(engineer, run)
     return run
 
@@ -79,6 +88,7 @@ with running_server(ROLES):
     assert sum(line.endswith(": failure") for line in trace) == RETESTS
     record = timed("record", lambda: quinn.accept(f"RECORD {worst}"))
     assert sum("narrowed" in line for line in record) == STEPS + RETESTS
+    assert all(line.startswith("- Handed to") for line in record[1 : 1 + HANDOVERS])
     assert len(quinn.accept("REQUIREMENTS")) == 10_001
     assert len(quinn.accept("SHOW TP-1")) == 3 * STEPS + 3
 
