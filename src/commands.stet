@@ -8,7 +8,7 @@ import ./protocol { Action, Command, Reply, Request }
 import ./report
 import ./runs { Run, suits }
 import ./signatures { Note, Signature }
-import ./state { State }
+import ./state { is_settled, State }
 import ./verdicts
 import ./words { Id, Name }
 
@@ -26,8 +26,11 @@ pub fn perform(
   claim if person.role is not :quality { has_same_setup(state, old state) }
   claim if person.role is not :quality { has_same_rulings(state, old state) }
 
-  // No request at all lets an engineer set aside a pass of theirs that's waiting for its witness.
+  // No request at all lets anyone set aside a waiting pass that they made, or whose run they have.
   claim keeps_waiting(state, old state, person.name)
+
+  // No request at all lets anyone but a run's engineer enter its steps, or them witness or rule.
+  claim keeps_roles(state, old state, person.name)
 
   // No request at all picks a unit by its results, or lets someone judge their own testing.
   claim every id: Id {
@@ -125,30 +128,51 @@ spec fn has_same_setup(state: State, earlier: State) -> Bool {
 
 spec fn has_same_rulings(state: State, earlier: State) -> Bool {
   every number: Int {
+    if state.runs.row(number) is some(run) { keeps_rulings(run, earlier.runs.row(number)) }
+  }
+}
+
+spec fn keeps_rulings(run: Run, was: Run?) -> Bool {
+  every at, attempt in run.attempts {
+    before = was?.attempts.get(at)
+    attempt.continued == before?.continued and attempt.retest == before?.retest
+  }
+}
+
+spec fn keeps_waiting(state: State, earlier: State, sender: Name) -> Bool {
+  every number: Int {
+    if earlier.runs.row(number) is some(was) {
+      state.runs.row(number) is some(run) and keeps_own_pass_waiting(run, was, sender)
+    }
+  }
+}
+
+// If the sender had the run or had made its waiting pass, whether that same pass is still waiting.
+spec fn keeps_own_pass_waiting(run: Run, was: Run, sender: Name) -> Bool {
+  is_own = was.is_held_by(sender) or was.attempts.last()?.performed.by == sender
+  if is_own and was.awaits_witness() {
+    run.awaits_witness() and run.attempts.last() == was.attempts.last()
+  }
+}
+
+spec fn keeps_roles(state: State, earlier: State, sender: Name) -> Bool {
+  every number: Int {
     if state.runs.row(number) is some(run) {
-      every at, attempt in run.attempts {
-        before = earlier.runs.row(number)?.attempts.get(at)
-        attempt.continued == before?.continued and attempt.retest == before?.retest
+      match earlier.runs.row(number) {
+        some(was) => run.keeps_roles(was)
+          and (run.attempts.size == was.attempts.size or was.is_held_by(sender))
+        none => run.attempts.size == 0 and run.is_held_by(sender)
       }
     }
   }
 }
 
-// Whether each of the engineer's runs that was waiting for a witness still is, for the same pass.
-spec fn keeps_waiting(state: State, earlier: State, engineer: Name) -> Bool {
-  every number: Int {
-    if earlier.runs.row(number) is some(was)
-        and was.started.by == engineer
-        and was.awaits_witness() {
-      state.runs.row(number) is some(run)
-        and run.awaits_witness()
-        and run.attempts.last() == was.attempts.last()
-    }
-  }
+spec fn is_fit_for_slot(state: State, number: Int, slot: Id, instrument: Id, now: Moment) -> Bool {
+  state.runs.row(number) is some(run) and suits_slot(state, run, slot, instrument, now)
 }
 
-spec fn is_fit_for_slot(state: State, number: Int, slot: Id, instrument: Id, now: Moment) -> Bool {
-  state.runs.row(number) is some(run) and every step in run.procedure.document.steps {
+spec fn suits_slot(state: State, run: Run, slot: Id, instrument: Id, now: Moment) -> Bool {
+  every step in run.procedure.document.steps {
     if step.task is :measure(measurement) and measurement.slot == slot {
       suits(state.current_calibration(instrument, measurement.symbol), measurement, now)
     }
@@ -196,10 +220,42 @@ fn act(
   }
 
   claim if action is not :retest(_, _) | :continue_past(_, _) { has_same_rulings(state, old state) }
-  claim if signed.by == person.name { keeps_waiting(state, old state, person.name) }
+  claim keeps_waiting(state, old state, signed.by)
+  claim keeps_roles(state, old state, signed.by)
   claim if (old state).is_in_order() { state.is_in_order() }
 
   var run = state.run(number)
+  apply(edit run, action, state, person, people, signed)
+
+  var news = List<Text>()
+  if action is :read(_, _, _) | :check(_, _) and run.attempts.last() is some(attempt) {
+    news.push(attempt.result_text())
+  }
+
+  state.save_run(number, run)
+  news
+}
+
+fn apply(
+  edit run: Run,
+  action: Action,
+  state: State,
+  person: Person,
+  people: People,
+  signed: Signature,
+) {
+  claim if succeeds { records(run, action, signed) }
+  claim if succeeds and action is :use(slot, instrument) {
+    suits_slot(state, old run, slot, instrument, signed.at)
+  }
+
+  claim if action is not :retest(_, _) | :continue_past(_, _) { keeps_rulings(run, old run) }
+  claim keeps_own_pass_waiting(run, old run, signed.by)
+  claim run.keeps_roles(old run)
+  claim run.attempts.size == old run.attempts.size or (old run).is_held_by(signed.by)
+  claim run.preserves(old run)
+  claim if is_settled(old run) { is_settled(run) }
+
   match action {
     :use(slot, instrument) => run.use_instrument(
       slot,
@@ -230,12 +286,4 @@ fn act(
       run.hand_over(people.tester_named(name), Note { text, signed })
     }
   }
-
-  var news = List<Text>()
-  if action is :read(_, _, _) | :check(_, _) and run.attempts.last() is some(attempt) {
-    news.push(attempt.result_text())
-  }
-
-  state.save_run(number, run)
-  news
 }

@@ -11,7 +11,7 @@ spec fn enrols_only_untested(plan: Plan, was: Plan?, state: State) -> Bool {
 spec fn withdraws_only_others_work(plan: Plan, was: Plan?, state: State, sender: Name) -> Bool {
   every at, enrolment in plan.enrolments {
     if enrolment.withdrawn is some(reason) and was?.enrolments.get(at)?.withdrawn is none {
-      reason.signed.by == sender and not state.has_started_run(enrolment.unit, sender)
+      reason.signed.by == sender and not state.has_worked_on(enrolment.unit, sender)
     }
   }
 }
@@ -25,7 +25,7 @@ spec fn approves_only_others_work(plan: Plan, was: Plan?, state: State, sender: 
   if is_newly_approved(plan, was) {
     plan.approvals.size == (was?.approvals.size else 0) + 1
       and plan.approvals.last()?.signed.by == sender
-      and every enrolment in plan.enrolments { not state.has_started_run(enrolment.unit, sender) }
+      and every enrolment in plan.enrolments { not state.has_worked_on(enrolment.unit, sender) }
   }
 }
 

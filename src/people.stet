@@ -23,6 +23,7 @@ pub table may(role: Role, duty: Duty) -> Bool {
 pub type Person { pub readonly name: Name, pub readonly role: Role }
 
 pub type People { tokens: config.Tokens, by_name: Map<Text, Person> }
+  claim every name, person in @by_name { person.name == name }
 
 pub fn load(file: Path) -> People {
   tokens = config.tokens_from_file(file)

@@ -141,7 +141,11 @@ pub fn Run.new(procedure: Procedure, unit: Id, started: Signature) -> Run {
   Run { procedure, unit, started }
 }
 
-pub fn Run.engineer(self) -> Name { @handovers.last()?.to else @started.by }
+pub fn Run.engineer(self) -> Name {
+  claim every name: Name { @is_held_by(name) == (name == result) }
+
+  @handovers.last()?.to else @started.by
+}
 
 // Handing a run over doesn't undo having started it, or having made one of its attempts.
 pub fn Run.is_work_of(self, name: Name) -> Bool {

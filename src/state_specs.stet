@@ -83,7 +83,7 @@ spec fn State.has_runs_in_turn(self) -> Bool {
   }
 }
 
-spec fn is_settled(run: Run) -> Bool {
+pub spec fn is_settled(run: Run) -> Bool {
   (run.is_complete() or run.aborted is not none) and every attempt in run.attempts {
     if attempt.is_failure() { attempt.retest is not none }
   }
@@ -99,9 +99,14 @@ pub spec fn State.has_tested(self, unit: Id, requirements: [Id]) -> Bool {
   }
 }
 
-pub spec fn State.has_started_run(self, unit: Id, name: Name) -> Bool {
+// Whether that person started a run on the unit, has one, or made an attempt in one.
+pub spec fn State.has_worked_on(self, unit: Id, name: Name) -> Bool {
   any number: Int {
-    @runs.row(number) is some(run) and run.unit == unit and run.started.by == name
+    @runs.row(number) is some(run)
+      and run.unit == unit
+      and (run.started.by == name
+        or run.is_held_by(name)
+        or any attempt in run.attempts { attempt.performed.by == name })
   }
 }
 
