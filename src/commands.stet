@@ -1,12 +1,12 @@
 // The requests that write. Each edits a draft of the State, which is discarded if it's rejected.
-part commands_plans
+part commands_handovers, commands_plans
 
 import ./guidance
 import ./people { may, People, Person }
 import ./plans { Plan }
 import ./protocol { Action, Command, Reply, Request }
 import ./report
-import ./runs { Run, suits }
+import ./runs { Handover, Run, suits }
 import ./signatures { Note, Signature }
 import ./state { is_settled, State }
 import ./verdicts
@@ -31,6 +31,22 @@ pub fn perform(
 
   // No request at all lets anyone but a run's engineer enter its steps, or them witness or rule.
   claim keeps_roles(state, old state, person.name)
+
+  // A run changes hands only by a handover that's allowed, and that changes nothing else.
+  claim if succeeds {
+    every number: Int {
+      if state.runs.row(number) is some(run) and (old state).runs.row(number) is some(was) {
+        signature = Signature { number: state.signatures, by: person.name, at: now }
+        if command is :on_run(named, action) and named == number {
+          changes_hands_as_asked(run, was, action, person, people, signature)
+        } else {
+          run.handovers == was.handovers
+        }
+      }
+    }
+  }
+
+  claim if command is :on_run(_, :hand_over(_, _)) { state.differs_only_in_handovers(old state) }
 
   // No request at all picks a unit by its results, or lets someone judge their own testing.
   claim every id: Id {
@@ -222,6 +238,13 @@ fn act(
   claim if action is not :retest(_, _) | :continue_past(_, _) { has_same_rulings(state, old state) }
   claim keeps_waiting(state, old state, signed.by)
   claim keeps_roles(state, old state, signed.by)
+  claim if action is :hand_over(_, _) { state.differs_only_in_handovers(old state) }
+  claim if succeeds {
+    state.runs.row(number) is some(saved)
+      and (old state).runs.row(number) is some(was)
+      and changes_hands_as_asked(saved, was, action, person, people, signed)
+  }
+
   claim if (old state).is_in_order() { state.is_in_order() }
 
   var run = state.run(number)
@@ -253,6 +276,11 @@ fn apply(
   claim keeps_own_pass_waiting(run, old run, signed.by)
   claim run.keeps_roles(old run)
   claim run.attempts.size == old run.attempts.size or (old run).is_held_by(signed.by)
+  claim if succeeds {
+    changes_hands_as_asked(run, old run, action, person, people, signed)
+  }
+
+  claim if action is :hand_over(_, _) { run.differs_only_in_handovers(old run) }
   claim run.preserves(old run)
   claim if is_settled(old run) { is_settled(run) }
 

@@ -39,8 +39,14 @@ pub fn load(file: Path) -> People {
   People { tokens, by_name }
 }
 
+pub spec fn People.lists_tester(self, name: Str) -> Bool {
+  @by_name.get(name)?.role is some(:engineer | :quality)
+}
+
 // Returns the name only if it's listed, exactly so, as an engineer or as quality.
 pub fn People.tester_named(self, name: Str) -> Name? {
+  claim (result is not none) == @lists_tester(name)
+
   person = try @by_name.get(name)
   if may(person.role, :testing) { person.name } else { none }
 }

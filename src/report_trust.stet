@@ -59,6 +59,21 @@ pub proof fn reports_status_on_record(state: State, unit: Id, requirement: Id) {
   }
 }
 
+// A report is worked out from what's on record, and a handover changes none of that.
+pub proof fn no_handover_changes_a_status(state: State, earlier: State, unit: Id, requirement: Id) {
+  require state.differs_only_in_handovers(earlier)
+  claim status_on_record(state, unit, requirement) == status_on_record(earlier, unit, requirement)
+
+  prove every fact: Fact {
+    is_on_record(state, unit, requirement, fact) == is_on_record(earlier, unit, requirement, fact)
+  } by {
+    prove every number: Int {
+      run_shows(state, number, unit, requirement, fact)
+        == run_shows(earlier, number, unit, requirement, fact)
+    }
+  }
+}
+
 spec fn has_passed_every_step(state: State, unit: Id, requirement: Id) -> Bool {
   every procedure: Procedure {
     every step in 1..=procedure.document.steps.size {

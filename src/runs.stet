@@ -167,6 +167,12 @@ pub spec fn Run.preserves(self, earlier: Run) -> Bool {
     }
 }
 
+pub spec fn Run.differs_only_in_handovers(self, earlier: Run) -> Bool {
+  (@procedure, @unit, @started) == (earlier.procedure, earlier.unit, earlier.started)
+    and identical(@instruments, earlier.instruments)
+    and (@attempts, @aborted) == (earlier.attempts, earlier.aborted)
+}
+
 // Whether this run has all that `earlier` had recorded.
 pub fn Run.extends(self, earlier: Run) -> Bool {
   claim result == @preserves(earlier)

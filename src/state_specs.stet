@@ -113,3 +113,13 @@ pub spec fn State.has_worked_on(self, unit: Id, name: Name) -> Bool {
 pub spec fn State.with_plans_of(self, other: State) -> State {
   State { ..self, plans: other.plans }
 }
+
+pub spec fn State.differs_only_in_handovers(self, earlier: State) -> Bool {
+  identical(self, State { ..earlier, signatures: @signatures, runs: @runs }) and every number: Int {
+    match (@runs.row(number), earlier.runs.row(number)) {
+      (some(run), some(was)) => run.differs_only_in_handovers(was)
+      (none, none) => true
+      else => false
+    }
+  }
+}
