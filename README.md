@@ -69,21 +69,22 @@ A request is one line of UTF-8, except for a procedure. A reply is any number of
 | | `REVOKE calibration reason` | Stops that calibration's passes from counting |
 | | `PLAN id size allowed requirement…` | Enters a sample plan, for good |
 | | `ENROL plan unit` | Adds a unit to the sample, before it's tested for the plan's requirements |
-| | `WITHDRAW plan unit reason` | Frees its place, unless the sender started a run on it |
-| | `APPROVE plan reason` | Signs an accepted result, unless the sender started a run on a unit ever enrolled |
+| | `WITHDRAW plan unit reason` | Frees its place, unless the unit is the sender's own work |
+| | `APPROVE plan reason` | Signs an accepted result, unless a unit ever enrolled is the sender's own work |
 | engineer | `UNIT id description` | Registers a test unit |
 | | `START procedure unit` | Starts a run of the current revision |
 | the run's engineer | `USE run slot instrument` | Identifies or replaces an instrument |
 | | `READ run step value unit-of-measure` | Enters a reading |
 | | `CHECK run step PASS` or `FAIL` | Enters an inspection |
 | | `EXPLAIN run attempt text` | Explains a failure |
-| | `ABORT run reason` | Ends a run early, as quality also may. While it waits for its witness, only someone else from quality may |
-| any other engineer | `WITNESS run attempt` | Confirms a pass |
+| | `ABORT run reason` | Ends a run early, as quality also may. While it waits for its witness, only someone else from quality may, who didn't make that pass |
+| | `HANDOVER run name reason` | Makes that person the run's engineer, as quality also may |
+| any other engineer, but not the attempt's maker | `WITNESS run attempt` | Confirms a pass |
 | | `DISPUTE run attempt reason` | Makes it a failure instead |
-| quality, but not the run's engineer | `RETEST run attempt reason` | Approves a retest: at once if the run is stopped there, or else in a later run |
+| quality, but not the run's engineer or the attempt's maker | `RETEST run attempt reason` | Approves a retest: at once if the run is stopped there, or else in a later run |
 | | `CONTINUE run attempt reason` | Lets the run go on, with the failure standing |
 | anyone | `NEXT run` | Says what a run is waiting for |
-| | `RECORD run` | Prints its attempts, with every signature |
+| | `RECORD run` | Prints its handovers and attempts, with every signature |
 | | `RUNS`, `RUNS unit` | Lists the open runs, or all of a unit's |
 | | `REPORT unit` | Gives each requirement's status |
 | | `TRACE requirement unit` | Shows the steps that still need evidence, and the attempts behind that status |
@@ -105,6 +106,16 @@ To *correct* a certificate, enter it again with exactly the same instrument, uni
 | `failed` | A failure hasn't been answered that way |
 | `incomplete` | Some step has no evidence yet |
 | `uncovered` | No current procedure verifies it |
+
+### Handovers
+A run's engineer is whoever started it, until it's handed over. That can happen at any point while it's open, up to 100 times, to anyone whom the people file lists as an engineer or as quality, under exactly that name. The reply is what `NEXT` would then give. The run waits for the same thing as before, its instruments stay in their slots, and its earlier attempts count as they did. Handing it to the engineer who has it records nothing.
+
+`RUNS` and the lines that say who should send what name the present engineer. `RECORD` says who started the run, and then lists the handovers, oldest first:
+
+    - TP-1 rev 1 on SN-1, started by ann at TIME: Flow accuracy
+    - Handed to bob by ann at TIME: End of shift
+
+The old engineer is then like anyone else of their role, **except about their own work.** They can't witness, dispute or rule on an attempt that they made, or abort while their pass waits for its witness. The new engineer can't either, so a pass that's waiting at a handover needs a third person. For a plan, a unit is someone's *own work* if they started a run on it, made an attempt in one, or are its present or last engineer.
 
 ### Sample plans
 A plan verifies 1 to 100 requirements on a sample of 1 to 500 units, and says how many units may fail each. So `PLAN DV-1 29 0 REQ-1` asks for 29 of 29. A unit may join several plans, but each only once, and only while it has no attempt at any of that plan's requirements.
@@ -129,7 +140,7 @@ A plan is `unapproved` until its first `APPROVE`. It's then `approved` whenever 
 ## Limits
 - **The server trusts its clock.** If that's set back to before a due date, an instrument that was refused as expired is accepted, and its pass counts.
 - **Once a failed step is dropped, another test can answer its failure.** If quality revises the procedure and approves a retest, a later pass of any current step of that requirement will do for `passed-on-retest`.
-- **A new name is a new person.** Someone who is renamed in the people file can witness their own open run. So end their runs first, and never reuse a name.
+- **A new name is a new person.** Someone who is renamed in the people file can witness their own pass in an open run, even one that they've handed over. So end those runs first, and never reuse a name.
 - **Runs have no quota, and are never removed.** A script that starts and aborts them can use up all 100,000, or the server's memory, in minutes. With memory full, even a `REVOKE` is refused until the server is given more.
 - **Other requests wait while an `APPROVE` judges its plan.** That's about 0.15 s for 299 units of 50 steps, and 0.8 s for 500 of 200. The plan then keeps a list of the attempts that were signed for.
 - **An earlier build can't open data that this one has written,** so take a backup before you upgrade.
@@ -145,15 +156,20 @@ The proofs begin once a request has been read and its sender is known, and end b
 - An instrument is accepted for a slot only if its own calibrations suit all of that slot's steps.
 
 **Records (3, 9)**
-- No request changes or removes a requirement, a unit, a calibration, a revocation, a revision, a run, an attempt, a plan's terms, an enrolment, a withdrawal, an approval or a signature, or turns a failure into anything else.
+- No request changes or removes a requirement, a unit, a calibration, a revocation, a revision, a run, a handover, an attempt, a plan's terms, an enrolment, a withdrawal, an approval or a signature, or turns a failure into anything else.
 - An accepted request about a run is saved with the values that were sent. The run, entry or signature that it asks for has the sender's name.
 
-**People and order (4, 5, 10)**
-- A run's engineer performs all of its steps, and is never its witness or the one who rules on its failures.
-- While a pass is waiting for its witness, no request from its own engineer ends that wait or changes that attempt.
+**People and order (4, 5, 10, 14)**
+- Only a run's engineer of the moment enters its steps, and they don't witness or rule on any of its attempts while they have it.
+- Whoever made an attempt is never its witness or the one who rules on it, however the run changes hands.
+- While a pass is waiting for its witness, no request from its maker or the run's engineer ends that wait or changes that attempt.
 - An auditor writes nothing. Only quality can rule on a failure, write to a plan, or add a requirement, a revision, a calibration or a revocation.
 - A run starts from the current revision. Its steps go in order and none is skipped. It goes on from a witnessed pass only once that's confirmed, and from a failure only once that's explained and ruled on.
 - A unit doesn't start a procedure again until all of its earlier runs of it have ended, with a retest approved for each failure.
+
+**Handovers (14, 15)**
+- A run changes engineers only by a `HANDOVER` of that run, while it's open, from its engineer or quality, to someone who was loaded from the people file as an engineer or as quality. It's saved as it was sent, unless that person has the run already, and then nothing is added.
+- A handover changes no record but a run's list of handovers. So every attempt keeps its maker's name, and every requirement keeps its status on every unit.
 
 **Reports (6, 8)**
 - A requirement's status is worked out from exactly the current steps that verify it, and the unit's evidence and failures in the stored runs, with evidence as defined above. So a pass doesn't count if its certificate's last entry, revoked or not, shows that it was read late or could be outside the limits, and no entry takes a failure out of the report.
@@ -164,7 +180,7 @@ The proofs begin once a request has been read and its sender is known, and end b
 - No request enrols a unit that has an attempt at one of the plan's requirements. No unit is in a plan twice, and a sample is never over its size.
 - A plan goes by the same status for each of its units as that unit's report. A requirement is accepted or rejected exactly as described above.
 - Withdrawing or enrolling units never lowers the number that count as failed.
-- No request withdraws a unit on which its sender has started a run, or approves a plan that ever enrolled one. Each is saved in the sender's name.
+- No request withdraws a unit that's its sender's own work, or approves a plan that ever enrolled one. Each is saved in the sender's name.
 - An approval is saved only if every requirement is accepted, and with exactly the sample, the evidence and the failures that were then on record. A plan is `approved` exactly when every requirement is accepted and those three are as its latest approval saved them.
 
 The rule about starting again and the last one under Reports rest on how the records are numbered and linked. That's proved of an empty server and of every request, but isn't checked of data that's loaded. The proofs also take the store's word for what its tables do, and say nothing of a request that panics.
@@ -176,9 +192,10 @@ As well as being proved, three rules are checked before anything is saved: nothi
 - Signing in, and reading requests and procedures.
 - That a valid request is accepted, and why another is refused.
 - That a request adds nothing beyond what it asks for, so that `CONTINUE` doesn't also approve a retest.
-- That only a run's engineer or quality can abort it.
+- That only a run's engineer or quality can abort it, and that only its engineer can identify an instrument or explain a failure.
+- Reading the people file, and the limit of 100 handovers.
 - That a requirement, a unit, a certificate, a revocation, a procedure or a write to a plan is saved as it was sent.
-- What replies say. That includes printing a status and its counts in `REPORT`, showing every signature and correction, and which attempts `TRACE` lists, setups among them, with what labels.
+- What replies say. That includes printing a status and its counts in `REPORT`, showing every signature, handover and correction, naming the present engineer, and which attempts `TRACE` lists, setups among them, with what labels.
 - The counts and units that `VERDICT` prints, and finding those that `failed outside`.
 - Surviving crashes, power failures and a failing disk (7), for each kind of write, and several people acting at once.
 
