@@ -139,7 +139,7 @@ A plan is `unapproved` until its first `APPROVE`. It's then `approved` whenever 
 
 ## Limits
 - **The server trusts its clock.** If that's set back to before a due date, an instrument that was refused as expired is accepted, and its pass counts.
-- **Once a failed step is dropped, another test can answer its failure.** If quality revises the procedure and approves a retest, a later pass of any current step of that requirement will do for `passed-on-retest`.
+- **Once a procedure is revised, another test can answer its failures.** After quality approves a retest, later evidence for any current step of that requirement will do, whether the failed step was dropped or kept. The unit is then no longer `failed`, so if it's withdrawn, a plan can be accepted though the unit never passed that step.
 - **A new name is a new person.** Someone who is renamed in the people file can witness their own pass in an open run, even one that they've handed over. So end those runs first, and never reuse a name.
 - **Runs have no quota, and are never removed.** A script that starts and aborts them can use up all 100,000, or the server's memory, in minutes. With memory full, even a `REVOKE` is refused until the server is given more.
 - **Other requests wait while an `APPROVE` judges its plan.** That's about 0.15 s for 299 units of 50 steps, and 0.8 s for 500 of 200. The plan then keeps a list of the attempts that were signed for.
@@ -150,14 +150,15 @@ The proofs begin once a request has been read and its sender is known, and end b
 
 **Readings (1, 2)**
 - A reading passes exactly when it's within the limits even if the instrument is off by its whole uncertainty, in exact decimals.
-- Every reading is saved with the server's time, and with the calibration then in force for the instrument in its own step's slot. That's the one entered last in that unit of measure, apart from entries that only correct, and it hasn't been revoked.
-- A new entry only corrects exactly when its certificate was first entered before the one then in force.
-- No run holds a reading whose time is past the due date of that calibration.
-- An instrument is accepted for a slot only if its own calibrations suit all of that slot's steps.
+- Every reading is saved with the server's time, and with the calibration then in force for the instrument in its own step's slot. That's the last one to come into force in that unit of measure, and it hasn't been revoked.
+- A new calibration entry comes into force, unless its certificate was first entered before the one then in force.
+- No run holds a reading whose time is past the due date of the calibration that it was saved with.
+- An instrument is accepted for a slot only if, for each of that slot's steps, it's calibrated in the right unit of measure, is in date, and is fine enough that some reading could pass.
 
 **Records (3, 9)**
-- No request changes or removes a requirement, a unit, a calibration, a revocation, a revision, a run, a handover, an attempt, a plan's terms, an enrolment, a withdrawal, an approval or a signature, or turns a failure into anything else.
-- An accepted request about a run is saved with the values that were sent. The run, entry or signature that it asks for has the sender's name.
+- No request changes or removes a requirement, a unit, a calibration, a revocation or a revision.
+- Runs and plans are only added to, and a failure stays a failure. Just two things are replaced: the instrument that's in a slot, and the list of what a plan's approval was signed for, which is kept only for the latest.
+- An accepted request about a run is saved with the values that were sent, and in the sender's name. `USE` is the exception to the name: nothing records who identified an instrument.
 
 **People and order (4, 5, 10, 14)**
 - Only a run's engineer of the moment enters its steps, and they don't witness or rule on any of its attempts while they have it.
@@ -172,18 +173,19 @@ The proofs begin once a request has been read and its sender is known, and end b
 - A handover changes no record but a run's list of handovers. So every attempt keeps its maker's name, and every requirement keeps its status on every unit.
 
 **Reports (6, 8)**
-- A requirement's status is worked out from exactly the current steps that verify it, and the unit's evidence and failures in the stored runs, with evidence as defined above. So a pass doesn't count if its certificate's last entry, revoked or not, shows that it was read late or could be outside the limits, and no entry takes a failure out of the report.
-- It's verified exactly when it has steps, all of them have evidence and every failure is answered. One that has failed is never plain `passed`.
-- So if it's verified, the unit's stored runs have evidence for each of those steps, and each failure was followed by an approval and then by a retest that's evidence.
+- A requirement's status on a unit comes from exactly the current steps that verify it, and that unit's evidence and failures for it, with evidence as defined above.
+- A pass doesn't count if its certificate's last entry, revoked or not, shows that it was read late or could be outside the limits. No correction or revocation takes a failure out of the report.
+- A requirement is `passed` or `passed-on-retest` exactly when it has steps, all of them have evidence and every failure is answered. Once it has failed on a unit, it's never plain `passed` there.
+- When it has either status, the unit's stored runs have evidence for each of those steps, and each failure was followed by approval of a retest, and then by new evidence. That evidence is for the step that failed, unless its procedure has since been revised (see Limits).
 
 **Plans (11, 12, 13)**
 - No request enrols a unit that has an attempt at one of the plan's requirements. No unit is in a plan twice, and a sample is never over its size.
 - A plan goes by the same status for each of its units as that unit's report. A requirement is accepted or rejected exactly as described above.
-- Withdrawing or enrolling units never lowers the number that count as failed.
+- Withdrawing or enrolling units never lowers the number that count as failed. That's only part of rule 12: a withdrawn unit counts only while its status is `failed`, so a withdrawal can still hide a failure that's been answered (see Limits).
 - No request withdraws a unit that's its sender's own work, or approves a plan that ever enrolled one. Each is saved in the sender's name.
 - An approval is saved only if every requirement is accepted, and with exactly the sample, the evidence and the failures that were then on record. A plan is `approved` exactly when every requirement is accepted and those three are as its latest approval saved them.
 
-The rule about starting again and the last one under Reports rest on how the records are numbered and linked. That's proved of an empty server and of every request, but isn't checked of data that's loaded. The proofs also take the store's word for what its tables do, and say nothing of a request that panics.
+The rule about starting a procedure again, and the last one under Reports, rely on the records being numbered and linked correctly. It's proved that an empty server's are, and that every request keeps them so, but data that's loaded from disk isn't checked for it. The proofs also take the store's word for what its tables do, and say nothing of a request that panics.
 
 ### Checked on every write
 As well as being proved, three rules are checked before anything is saved: nothing registered is changed or removed, a run's record is only added to, and a new reading has the server's time and its instrument's calibration.
@@ -199,4 +201,4 @@ As well as being proved, three rules are checked before anything is saved: nothi
 - The counts and units that `VERDICT` prints, and finding those that `failed outside`.
 - Surviving crashes, power failures and a failing disk (7), for each kind of write, and several people acting at once.
 
-Much of that is tested against a separate model, on random days with two procedures whose steps change, several instruments and two units, or eight units and two plans. The server trusts its clock, that each person has one name, and that each token is used by just its owner. The limits above and the open questions in NOTES.md say where a requirement can be reported as passed when you might not expect it.
+Much of that is tested against a separate model, on random days with two procedures whose steps change, several instruments and two units, or eight units and two plans. The server trusts its clock, that each person has one name, and that each token is used by just its owner. The limits above and the list in REVIEWS.md say where a requirement can be reported as passed when you might not expect it.
