@@ -67,3 +67,31 @@ Each of these was seen, and follows a rule or a limit as it's written. Each coul
 10. **A renamed engineer can witness their own pass,** and it counts.
 11. **One engineer can fill the server's memory, and then `REVOKE` is refused.** With 200 MB, starting and aborting a long procedure 656 times did it in 4 s. The reply is `ERR unavailable … try again later`.
 12. **Swapping the data folder under a running server loses a confirmed write.** The next write got `OK`, but went to the folder that had been moved away. Writes were refused from 2 s later. README.md says to take a backup, but not how, or to stop the server before restoring one.
+
+## 2027-01-07, second review, of commit dfd5673
+
+### What was tried
+The code is the same as above, so this looked where that review didn't. It used the built server, except that the clock was moved in a simulated scene.
+- Upgrading from four earlier builds, on 32 random histories, after a kill or a stop. No record was lost or changed. An earlier build refused newer data, and did it no harm.
+- A disk that fills and is freed, and a restart with memory full. Exactly the confirmed writes survived the full disk.
+- 3,000 requests sent at once and then a half-close or a stop, 5,000 silent strangers, 40 slow readers of a 20 MB reply, and idle or half-sent lines.
+- The clock set forward and back across restarts, and roles changed while a run is open.
+- Ids that begin with one another, lookalike and invisible characters, and numbers that overflow.
+- 9,990 revisions of one procedure, 9,990 procedures of 200 steps, and ten plans of 1,000 enrolments.
+
+### Bugs
+No new one was found. Bug 1 above is still open.
+
+### For the owner to decide
+Each of these was seen, and follows a rule or a limit as it's written. The numbers go on from the list above, and the worst come first.
+
+13. **`APPROVE` signs for results that its sender hasn't seen.** In a plan of 2 that allows 1, Quinn reads `passed 2/2, failed 0`. Ann then reads 50 on SN-2 in a new run. `APPROVE DV Both passed` gets a bare `OK`, and the plan is `approved` with `failed 1`.
+14. **Adding a forgotten `VERIFIES` leaves that step's earlier failures out.** SN-1 reads 50 against 95 to 105 at a step without one. Quinn approves a retest, and revises the procedure only to add `VERIFIES R1`. SN-1 can then be enrolled as untested, and once it passes, a plan that allows no failures is approved with `on retest 0`. `TRACE` says `passed`, with `failures 0`, and doesn't list the 50.
+15. **A renewal with the same certificate text makes a late reading count again.** Certificate C is corrected to be due 2026-12-31, so a pass of 2027-01-07 stops counting. The instrument is recalibrated, and entered as C, due 2028-01-07. The pass is `evidence` again, and `TRACE` shows neither entry. This would catch a lab that always writes, say, `In-house`.
+16. **A correction can miss by a character that nobody can see, and gets the same `OK` as one that worked.** Correct `Cert 12` to an earlier due date, with a no-break space pasted after its text, and the late pass still counts. Correct a certificate in `µA` (micro sign) using `μA` (Greek mu), and the expired instrument also goes on taking passes.
+17. **With the clock set back, an expired instrument's pass counts, and nothing flags it.** A certificate is due 03-15, and a reading on 03-31 gets `ERR expired`. With the clock at 01-30 it passes. Once the clock is right it's still `evidence`, and its plan is approved, though `RECORD` dates the reading a month before its run began.
+18. **Entering an old certificate for the first time puts it in force,** as when a lab fills in its history. FM-7 is at 0.5, and last year's certificate at 0.01, still in date, is entered after it. 95.1 then passes limits of 95 to 105.
+19. **A deviation stops only its own run, and aborting skips the explanation.** While SN-1's failure is unexplained, Ann can run another procedure on it. After `ABORT 1 .`, `EXPLAIN` is refused and `RETEST` is accepted, so the unit reaches `passed-on-retest` with no explanation on record.
+20. **Revoking a setup step's calibration doesn't lapse an approval,** and `VERDICT` doesn't mention it.
+21. **With memory full, reports can stop too.** With 300 MB and 200 procedures of 50 steps, 11,550 aborted runs filled it. `REPORT`, `TRACE`, `VERDICT` and `APPROVE` then reset the connection with no reply, even after a restart. More memory brought `REPORT` back, and a full 1,000 MB server still answered. README.md warns only of refused writes.
+22. **Reports and approvals slow down with every procedure in the lab, even unrelated ones.** For a plan of one unit with one reading, `REPORT`, `TRACE`, `VERDICT` and `APPROVE` each took about 1.3 s among 1,000 procedures of 200 steps with 20 requirements a step. Among 9,990 they took 25 s, and the server's memory reached 8 GB. README.md gives `APPROVE`'s time by the plan's size alone.
