@@ -877,6 +877,59 @@ test "a corrected uncertainty takes away just the passes that could be outside t
   })
 }
 
+// Returns the calibration that each `calibration corrected by` line of the run's record names.
+fn corrections_in(run: Int) -> List<Text> {
+  send("audrey", "RECORD {run}")
+    .lines()
+    .filter(line => line.contains("calibration corrected by"))
+    .map(line => Text(line.cut_text(", calibration ").1?.cut(' ').0 else ""))
+}
+
+test "renewing a certificate under the same text doesn't make a late reading count again" {
+  with_bench(() => {
+    accept("ann", ["UNIT SN-2 Pump"])
+    certify("0.5")
+    read_in_run(1, "100")
+    certify("0.5", due: "2027-02-28")
+    certify("0.5", due: "2098-01-07")
+    expect r1_status() == needs_evidence
+
+    cut_power_and_restart()
+    expect (r1_status(), r1_labels(), corrections_in(1)) == (needs_evidence, ["corrected"], ["2"])
+    read_in_run(2, "100", unit: "SN-2")
+    expect send("audrey", "RECORD 2").contains("with FM-7 +/-0.5 mL/h, calibration 3")
+    expect r1_status("SN-2") == plainly_passed
+
+    certify("0.5")
+    expect (r1_status("SN-1"), r1_status("SN-2")) == (plainly_passed, plainly_passed)
+    expect corrections_in(1) == []
+  })
+}
+
+test "a pass has to hold under every entry since its own figures were last entered" {
+  with_bench(() => {
+    accept("ann", ["UNIT SN-2 Pump"])
+    certify("0.5")
+    read_in_run(1, "95.6")
+    read_in_run(2, "100", unit: "SN-2")
+    certify("6")
+    certify("0.6")
+    expect (r1_status("SN-1"), r1_status("SN-2")) == (needs_evidence, needs_evidence)
+
+    certify("0.5")
+    expect (r1_status("SN-1"), r1_status("SN-2")) == (plainly_passed, plainly_passed)
+
+    certify("0.7")
+    certify("0.6")
+    expect (r1_status("SN-1"), r1_status("SN-2")) == (needs_evidence, plainly_passed)
+    expect corrections_in(1) == ["5"]
+
+    certify("0.8")
+    certify("0.1")
+    expect corrections_in(1) == ["7"]
+  })
+}
+
 test "a correction doesn't restore a revoked pass, and both are shown" {
   with_bench(() => {
     certify("0.5")
