@@ -32,6 +32,10 @@ data Sticker {
   is_revoked: Bool = false,
 }
 
+fn Sticker.is_same_certificate(self, other: Sticker) -> Bool {
+  (@instrument, @symbol, @certificate) == (other.instrument, other.symbol, other.certificate)
+}
+
 type Stage = ready | witness | explain | rule | complete | aborted
 
 // The model's run, and its attempt. They name an edition, a run or a sticker by its position.
@@ -300,17 +304,20 @@ fn Model.hand_over(edit self, name: Str, run: Int, to: Text) {
 
 // ## Reports
 
-// The last entry of a pass's certificate, if it shows that the pass was late or could be outside.
+// The latest entry to show that a pass was late or could be outside, unless the figures that it was
+// read with have been entered since.
 fn Model.correction(self, trial: Trial) -> Int? {
   used = @stickers[try trial.sticker]
-  at = try @stickers.find_last_where(it => {
-    (it.instrument, it.symbol, it.certificate) == (used.instrument, used.symbol, used.certificate)
-  })
-
   gauging = try @items(trial.run)[trial.step - 1].gauging
   margin = min(trial.value - gauging.low, gauging.high - trial.value)
-  is_in_doubt = trial.day > @stickers[at].last_day or margin < @stickers[at].uncertainty
-  if trial.is_good and is_in_doubt { at } else { none }
+  var found: Int? = none
+  for at, it in @stickers {
+    if not it.is_same_certificate(used) { continue }
+    if trial.day > it.last_day or margin < it.uncertainty { found = at }
+    if (it.uncertainty, it.last_day) == (used.uncertainty, used.last_day) { found = none }
+  }
+
+  if trial.is_good { found } else { none }
 }
 
 fn Model.label(self, trial: Trial) -> Text {
@@ -484,7 +491,8 @@ fn random_edition(edit rng: random.Rng, procedure: Text) -> Edition {
   Edition { procedure, items }
 }
 
-// Enters a certificate that a reading was taken under again, or one that's nearly the same.
+// Enters a certificate that a reading was taken under again, or one that's nearly the same, up to
+// three times.
 fn Model.correct(edit self, edit rng: random.Rng) {
   used = @trials.filter_map(trial => trial.sticker)
   if used.is_empty() { return }
@@ -496,12 +504,15 @@ fn Model.correct(edit self, edit rng: random.Rng) {
     else => {}
   }
 
-  if rng.below(2) == 0 {
-    sticker.uncertainty = pick(edit rng, [0, 1, 5, 6, 10, 11, 50, 51])
-  }
+  for _ in 0..=rng.below(3) {
+    var entry = copy sticker
+    if rng.below(2) == 0 {
+      entry.uncertainty = pick(edit rng, [0, 1, 5, 6, 10, 11, 50, 51])
+    }
 
-  if rng.below(2) == 0 { sticker.last_day = @day + rng.below(6) - 2 }
-  @enter(sticker)
+    if rng.below(2) == 0 { entry.last_day = @day + rng.below(6) - 2 }
+    @enter(entry)
+  }
 }
 
 // Most turns go to an open run, or the day would seldom get anywhere.

@@ -74,18 +74,18 @@ spec fn is_evidence(state: State, run: Run, attempt: Attempt) -> Bool {
     and (if attempt.observation is :reading(_, used) { state.revocations.row(used.number) is none })
     and 1 <= attempt.id.step <= run.procedure.document.steps.size
     and evidence.is_sound_pass(attempt, run.procedure.document.steps[attempt.id.step - 1])
-    and holds_under_last_entry(state, attempt, run.procedure.document.steps[attempt.id.step - 1])
+    and holds_under_corrections(state, attempt, run.procedure.document.steps[attempt.id.step - 1])
 }
 
-// By its certificate's last entry, a reading wasn't late and couldn't be outside the limits.
-spec fn holds_under_last_entry(state: State, attempt: Attempt, step: Step) -> Bool {
+// By each correction of its certificate, a reading wasn't late and couldn't be outside the limits.
+spec fn holds_under_corrections(state: State, attempt: Attempt, step: Step) -> Bool {
   if attempt.observation is :reading(value, used) and step.task is :measure(measurement) {
     every number: Int {
-      if state.is_last_entry(number, used.certificate)
-          and state.calibrations.row(number) is some(last) {
-        time.date(attempt.performed.at) <= last.certificate.due
-          and measurement.limits.allows(value - last.certificate.uncertainty)
-          and measurement.limits.allows(value + last.certificate.uncertainty)
+      if state.is_correction(number, used.certificate)
+          and state.calibrations.row(number) is some(entry) {
+        time.date(attempt.performed.at) <= entry.certificate.due
+          and measurement.limits.allows(value - entry.certificate.uncertainty)
+          and measurement.limits.allows(value + entry.certificate.uncertainty)
       }
     }
   }

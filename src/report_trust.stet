@@ -74,6 +74,23 @@ pub proof fn no_handover_changes_a_status(state: State, earlier: State, unit: Id
   }
 }
 
+// Whatever else is entered, a corrected pass stays out until there's a new entry of its own figures.
+pub proof fn only_its_own_figures_restore_a_pass(
+  state: State,
+  earlier: State,
+  run: Run,
+  attempt: Attempt,
+) {
+  require state.preserves(earlier), is_evidence(state, run, attempt)
+  claim if attempt.observation is :reading(_, used)
+      and not holds_under_corrections(earlier, attempt, run.step(attempt.id.step)) {
+    any number: Int {
+      earlier.calibrations.row(number) is none
+        and state.calibrations.row(number)?.certificate == used.certificate
+    }
+  }
+}
+
 spec fn has_passed_every_step(state: State, unit: Id, requirement: Id) -> Bool {
   every procedure: Procedure {
     every step in 1..=procedure.document.steps.size {

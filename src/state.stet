@@ -160,8 +160,15 @@ spec fn State.is_entry_of(self, number: Int, certificate: Certificate) -> Bool {
     and @calibrations.row(number)?.certificate.reference == certificate.reference
 }
 
+// Whether it's an entry of the certificate from after the last one with exactly those figures.
+pub spec fn State.is_correction(self, number: Int, used: Certificate) -> Bool {
+  @is_entry_of(number, used) and every other: Int {
+    if @calibrations.row(other)?.certificate == used { other < number }
+  }
+}
+
 // It's still the last if it has been revoked.
-pub spec fn State.is_last_entry(self, number: Int, certificate: Certificate) -> Bool {
+spec fn State.is_last_entry(self, number: Int, certificate: Certificate) -> Bool {
   @is_entry_of(number, certificate) and every other: Int {
     if @is_entry_of(other, certificate) { other <= number }
   }

@@ -2,7 +2,7 @@
 part of state
 
 // Whether everything that `earlier` had recorded is still here, as it was.
-spec fn State.preserves(self, earlier: State) -> Bool {
+pub spec fn State.preserves(self, earlier: State) -> Bool {
   (every (id, was) in earlier.requirements.entries() { @requirements.row(id) == was })
     and (every (id, was) in earlier.units.entries() { @units.row(id) == was })
     and (every (number, was) in earlier.calibrations.entries() { @calibrations.row(number) == was })
