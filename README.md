@@ -95,9 +95,9 @@ In a procedure, each `STEP` has either `INSPECT`, or `MEASURE slot unit-of-measu
 
 A *setup step* is one that verifies no requirement. If it goes wrong, later passes still count and `REPORT` doesn't show it, so **give a step `VERIFIES` if it must decide the result.** In a run on the unit asked about, `TRACE` lists each setup attempt that's a failure, revoked or corrected, if it comes before an attempt of that run that bears on the requirement. It's labelled `setup failure`, `setup revoked` or `setup corrected`.
 
-*Evidence* is a pass in a complete run of the procedure's current revision, witnessed if its step asks for that, whose calibration hasn't been revoked, and that holds under its certificate's last entry.
+*Evidence* is a pass in a complete run of the procedure's current revision, witnessed if its step asks for that, whose calibration hasn't been revoked, and that holds under every entry of its certificate since the last one with exactly the uncertainty and due date that it was read with.
 
-To *correct* a certificate, enter it again with exactly the same instrument, unit of measure and text. A pass *holds* under that entry if it was read on or before its due date, and is within the limits narrowed by its uncertainty. One that doesn't hold stops counting, but isn't a failure. `TRACE` labels it `corrected`, ahead of every other reason but `revoked`. `RECORD` and `TRACE` keep its original figures, and add a `calibration corrected by` line with the last entry. Revoking a correction doesn't undo it, but entering the right figures does. A correction never changes a failure or restores a revoked pass. If the certificate was first entered before the one now in force, the entry only corrects it: it's listed as `replaced`, and never comes into force. If a revocation has left none in force, any entry comes into force.
+To *correct* a certificate, enter it again with exactly the same instrument, unit of measure and text. **So give each calibration its own text,** such as its certificate's number: a renewal under the same text is taken as a correction. A pass *holds* under an entry if it was read on or before its due date, and is within the limits narrowed by its uncertainty. One that doesn't hold stops counting, but isn't a failure. `TRACE` labels it `corrected`, ahead of every other reason but `revoked`. `RECORD` and `TRACE` keep its original figures, and add a `calibration corrected by` line with the latest entry that it doesn't hold under. Only entering the pass's own figures again undoes a correction. A correction never changes a failure or restores a revoked pass. If the certificate was first entered before the one now in force, the entry only corrects it: it's listed as `replaced`, and never comes into force. If a revocation has left none in force, any entry comes into force.
 
 | Status | Meaning |
 |-|-|
@@ -174,7 +174,7 @@ The proofs begin once a request has been read and its sender is known, and end b
 
 **Reports (6, 8)**
 - A requirement's status on a unit comes from exactly the current steps that verify it, and that unit's evidence and failures for it, with evidence as defined above.
-- A pass doesn't count if its certificate's last entry, revoked or not, shows that it was read late or could be outside the limits. No correction or revocation takes a failure out of the report.
+- Once a correction shows that a pass was read late or could be outside the limits, the pass doesn't count until there's a new entry with exactly its own figures. No correction or revocation takes a failure out of the report.
 - A requirement is `passed` or `passed-on-retest` exactly when it has steps, all of them have evidence and every failure is answered. Once it has failed on a unit, it's never plain `passed` there.
 - When it has either status, the unit's stored runs have evidence for each of those steps, and each failure was followed by approval of a retest, and then by new evidence. That evidence is for the step that failed, unless its procedure has since been revised (see Limits).
 

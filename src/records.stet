@@ -35,8 +35,8 @@ pub fn attempt_lines(state: State, run: Run, attempt: Attempt) -> List<Text> {
     lines.push("  calibration revoked {note.line()}")
   }
 
-  if state.correction_of(run, attempt) is some(last) {
-    lines.push("  calibration corrected {last.signed.text()}: {last.text()}")
+  if state.correction_of(run, attempt) is some(entry) {
+    lines.push("  calibration corrected {entry.signed.text()}: {entry.text()}")
   }
 
   match attempt.witness {

@@ -74,7 +74,7 @@ pub proof fn no_handover_changes_a_status(state: State, earlier: State, unit: Id
   }
 }
 
-// Whatever else is entered, a corrected pass stays out until there's a new entry of its own figures.
+// Whatever else is entered, a corrected pass stays out until its own figures are entered again.
 pub proof fn only_its_own_figures_restore_a_pass(
   state: State,
   earlier: State,

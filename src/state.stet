@@ -167,23 +167,34 @@ pub spec fn State.is_correction(self, number: Int, used: Certificate) -> Bool {
   }
 }
 
-// It's still the last if it has been revoked.
-spec fn State.is_last_entry(self, number: Int, certificate: Certificate) -> Bool {
-  @is_entry_of(number, certificate) and every other: Int {
-    if @is_entry_of(other, certificate) { other <= number }
-  }
+// They're in the order that they were entered.
+fn State.entries_of(
+  self,
+  certificate: Certificate,
+) -> store.Iter<Int, Calibration, store.InMemory, store.ByIndex<Int>> {
+  key = (certificate.instrument, certificate.symbol, certificate.reference)
+  @calibrations.all_with_key(it => it.by_certificate, key)
 }
 
-// The certificate has to have been entered.
-fn State.last_entry(self, certificate: Certificate) -> Calibration {
-  claim any number: Int {
-    @is_last_entry(number, certificate) and @calibrations.row(number) == result
+// Returns the latest correction of those figures that `is_wanted` picks.
+fn State.find_correction(
+  self,
+  used: Certificate,
+  is_wanted: pure fn(Certificate) -> Bool,
+) -> Calibration? {
+  claim (result is not none) == any number: Int {
+    @is_correction(number, used)
+      and @calibrations.row(number) is some(entry)
+      and is_wanted(entry.certificate)
   }
 
-  key = (certificate.instrument, certificate.symbol, certificate.reference)
-  var entries = @calibrations.all_with_key(it => it.by_certificate, key).reversed()
-  last = entries.next() else panic("a reading's calibration is never removed")
-  last.value()
+  for row in @entries_of(used).reversed() {
+    entry = row.value()
+    if entry.certificate == used { break }
+    if is_wanted(entry.certificate) { return entry }
+  }
+
+  none
 }
 
 // Returns the number of a certificate's first entry, or none if it has never been entered.
@@ -193,8 +204,7 @@ fn State.first_entry(self, certificate: Certificate) -> Int? {
     if @is_entry_of(number, certificate) { result is some(first) and first <= number }
   }
 
-  key = (certificate.instrument, certificate.symbol, certificate.reference)
-  var entries = @calibrations.all_with_key(it => it.by_certificate, key)
+  var entries = @entries_of(certificate)
   (try entries.next()).key()
 }
 
@@ -254,16 +264,16 @@ pub fn State.revocation_of(self, attempt: Attempt) -> Note? {
   @revocations.get(calibration.number)
 }
 
-// Returns the last entry of a pass's certificate, if the pass doesn't hold under it.
+// Returns the latest correction that a pass doesn't hold under.
 pub fn State.correction_of(self, run: Run, attempt: Attempt) -> Calibration? {
   if attempt.is_failure() { return none }
   :reading(value, used) = attempt.observation else return none
   :measure(measurement) = run.step(attempt.id.step).task else panic("a reading is of a measurement")
 
-  last = @last_entry(used.certificate)
-  holds = not last.certificate.has_expired(attempt.performed.at)
-    and measurement.limits.judge(value, last.certificate.uncertainty) is :passed
-  if holds { none } else { last }
+  @find_correction(used.certificate, corrected => {
+    corrected.has_expired(attempt.performed.at)
+      or measurement.limits.judge(value, corrected.uncertainty) is not :passed
+  })
 }
 
 // ## Procedures
