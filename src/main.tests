@@ -1050,6 +1050,69 @@ test "certificates keep the order of their first entries" {
   })
 }
 
+// ## Revoked certificates
+
+test "a revocation reaches every entry of its certificate so far, whichever it names" {
+  (named, other) = each((2, 1), (1, 2))
+  with_bench(() => {
+    accept("ann", ["UNIT SN-2 Pump"])
+    certify("0.5")
+    read_in_run(1, "100")
+    certify("0.6")
+    read_in_run(2, "100", unit: "SN-2")
+    accept("quinn", ["REVOKE {named} Out of tolerance"])
+
+    cut_power_and_restart()
+    for unit in ["SN-1", "SN-2"] {
+      expect (r1_status(unit), r1_labels(unit)) == (needs_evidence, ["revoked"])
+      expect without_times(send("audrey", "TRACE R1 {unit}"))
+        .contains("calibration revoked by quinn at T: Out of tolerance\n")
+    }
+
+    expect standings() == ["revoked", "revoked"]
+    expect send("quinn", "REVOKE {other} Again").starts_with("ERR no_calibration")
+    accept("ann", ["START TP-1 SN-1"])
+    expect send("ann", "USE 3 METER FM-7").starts_with("ERR uncalibrated")
+
+    certify("0.5")
+    expect standings() == ["revoked", "revoked", "current"]
+    expect (r1_status("SN-1"), r1_status("SN-2")) == (needs_evidence, needs_evidence)
+    accept("ann", ["USE 3 METER FM-7", "READ 3 1 100 mL/h"])
+    expect r1_status() == plainly_passed
+  })
+}
+
+test "revoking an older certificate leaves the one in force alone" {
+  with_bench(() => {
+    accept("ann", ["UNIT SN-2 Pump"])
+    certify("0.5")
+    read_in_run(1, "100")
+    certify("0.5", certificate: "Cert 40")
+    read_in_run(2, "100", unit: "SN-2")
+    certify("0.5", due: "2027-02-28")
+    certify("0.5")
+    accept("quinn", ["REVOKE 4 Wrong"])
+    expect (r1_status(), r1_labels()) == (needs_evidence, ["revoked"])
+    expect r1_status("SN-2") == plainly_passed
+    expect standings() == ["revoked", "current", "revoked", "revoked"]
+  })
+}
+
+test "each entry shows the first revocation that reached it, even if the clock was set back" {
+  with_bench(() => {
+    for reason in ["Drifted", "Dropped"] {
+      certify("0.5")
+      certify("0.6")
+      move_clock(-1h)
+      accept("quinn", ["REVOKE {standings().size} {reason}"])
+    }
+
+    certify("0.5")
+    endings = send("audrey", "INSTRUMENTS").lines().filter_map(line => line.cut_last(' ').1)
+    expect endings == ["Drifted", "Drifted", "Dropped", "Dropped", "current"]
+  })
+}
+
 // ## A pass that's waiting for its witness
 
 const witnessed_inspection = """
