@@ -48,6 +48,11 @@ pub fn perform(
 
   claim if command is :on_run(_, :hand_over(_, _)) { state.differs_only_in_handovers(old state) }
 
+  // A revocation misses no entry of its certificate, and touches no other.
+  claim if succeeds and command is :revoke(named, _) and (old state).is_in_order() {
+    state.has_revoked_certificate(old state, named)
+  }
+
   // No request at all picks a unit by its results, or lets someone judge their own testing.
   claim every id: Id {
     if state.plans.row(id) is some(plan) {

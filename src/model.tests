@@ -29,7 +29,7 @@ data Sticker {
   certificate: Text,
   uncertainty: Int,
   last_day: Int,
-  is_revoked: Bool = false,
+  revoked_on_turn: Int? = none,
 }
 
 fn Sticker.is_same_certificate(self, other: Sticker) -> Bool {
@@ -114,7 +114,7 @@ fn Model.gaugings(self, run: Int) -> List<Gauging> { @items(run).filter_map(item
 
 fn Model.sticker_in_force(self, instrument: Text, symbol: Text) -> Int? {
   at = try @in_force.get((instrument, symbol))
-  if @stickers[at].is_revoked { none } else { at }
+  if @stickers[at].revoked_on_turn is none { at } else { none }
 }
 
 // Sending the one that's in force again changes nothing, and an older certificate is only
@@ -140,6 +140,16 @@ fn Model.enter(edit self, sticker: Sticker) {
 fn Model.calibrate(edit self, instrument: Text, symbol: Text, uncertainty: Int, days: Int) {
   certificate = "C-{@stickers.size}"
   @enter(Sticker { instrument, symbol, certificate, uncertainty, last_day: @day + days })
+}
+
+fn Model.revoke(edit self, at: Int) {
+  named = @stickers[at]
+  if not offer("rita", "REVOKE {at + 1} Turn {@turn}", named.revoked_on_turn is none) { return }
+  for edit sticker in @stickers {
+    if sticker.is_same_certificate(named) and sticker.revoked_on_turn is none {
+      sticker.revoked_on_turn = @turn
+    }
+  }
 }
 
 // The calibration under which the instrument may take this reading today.
@@ -324,7 +334,7 @@ fn Model.label(self, trial: Trial) -> Text {
   sheet = @sheets[trial.run]
   needs_witness = @items(trial.run)[trial.step - 1].is_witnessed
   if not trial.is_good { return "failure" }
-  if trial.sticker is some(at) and @stickers[at].is_revoked { return "revoked" }
+  if trial.sticker is some(at) and @stickers[at].revoked_on_turn is not none { return "revoked" }
   if @correction(trial) is not none { return "corrected" }
   if needs_witness and trial.signatures.is_empty() { return "unwitnessed" }
   if sheet.is_open() { return "unfinished" }
@@ -422,7 +432,9 @@ fn Model.signatures_of(self, trials: [Trial]) -> List<Text> {
     lines.push("made by {trial.maker} at T")
     if trial.sticker is some(at) {
       lines.push("calibration {at + 1}")
-      if @stickers[at].is_revoked { lines.push("calibration revoked by rita at T: It drifted") }
+      if @stickers[at].revoked_on_turn is some(turn) {
+        lines.push("calibration revoked by rita at T: Turn {turn}")
+      }
     }
 
     if @correction(trial) is some(at) { lines.push("corrected by calibration {at + 1}") }
@@ -496,7 +508,7 @@ fn random_edition(edit rng: random.Rng, procedure: Text) -> Edition {
 fn Model.correct(edit self, edit rng: random.Rng) {
   used = @trials.filter_map(trial => trial.sticker)
   if used.is_empty() { return }
-  var sticker = Sticker { ..@stickers[pick(edit rng, used)], is_revoked: false }
+  var sticker = Sticker { ..@stickers[pick(edit rng, used)], revoked_on_turn: none }
   match rng.below(6) {
     0 => sticker.instrument = pick(edit rng, instruments)
     1 => sticker.symbol = pick(edit rng, symbols)
@@ -529,10 +541,7 @@ fn Model.take_turn(edit self, edit rng: random.Rng, on_bench: [Text] = units) {
     move_clock(24h)
     @day += 1
   } else if roll < 5 {
-    at = rng.below(@stickers.size)
-    if offer("rita", "REVOKE {at + 1} It drifted", not @stickers[at].is_revoked) {
-      @stickers[at].is_revoked = true
-    }
+    @revoke(rng.below(@stickers.size))
   } else if roll < 12 {
     (instrument, symbol) = (pick(edit rng, instruments), pick(edit rng, symbols))
     @calibrate(instrument, symbol, pick(edit rng, [0, 1, 5, 10, 11]), days: rng.below(4))

@@ -71,7 +71,7 @@ spec fn is_result(state: State, run: Run, attempt: Attempt, fact: Fact) -> Bool 
 spec fn is_evidence(state: State, run: Run, attempt: Attempt) -> Bool {
   run.is_complete()
     and run.procedure.revision == state.procedures.count_in(:under(run.procedure.document.id))
-    and (if attempt.observation is :reading(_, used) { state.revocations.row(used.number) is none })
+    and (if attempt.observation is :reading(_, used) { not state.is_revoked(used) })
     and 1 <= attempt.id.step <= run.procedure.document.steps.size
     and evidence.is_sound_pass(attempt, run.procedure.document.steps[attempt.id.step - 1])
     and holds_under_corrections(state, attempt, run.procedure.document.steps[attempt.id.step - 1])

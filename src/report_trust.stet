@@ -91,6 +91,18 @@ pub proof fn only_its_own_figures_restore_a_pass(
   }
 }
 
+// Whatever else is entered, a revoked pass stays out for good.
+pub proof fn nothing_restores_a_revoked_pass(
+  state: State,
+  earlier: State,
+  run: Run,
+  attempt: Attempt,
+) {
+  require state.preserves(earlier)
+  require attempt.observation is :reading(_, used) and earlier.is_revoked(used)
+  claim not is_evidence(state, run, attempt)
+}
+
 spec fn has_passed_every_step(state: State, unit: Id, requirement: Id) -> Bool {
   every procedure: Procedure {
     every step in 1..=procedure.document.steps.size {

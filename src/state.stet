@@ -132,7 +132,8 @@ spec fn State.came_into_force(self, number: Int, instrument: Id, symbol: Symbol)
 // the one before it doesn't come back.
 spec fn State.is_in_force(self, number: Int, instrument: Id, symbol: Symbol) -> Bool {
   @came_into_force(number, instrument, symbol)
-    and @revocations.row(number) is none
+    and @calibrations.row(number) is some(calibration)
+    and not @is_revoked(calibration)
     and every other: Int {
       if @came_into_force(other, instrument, symbol) { other <= number }
     }
@@ -250,6 +251,15 @@ pub fn State.calibrate(edit self, certificate: Certificate, signed: Signature) -
   only_corrects = current is some(in_force) and @is_older(certificate, in_force.certificate)
   @calibrations.insert(number, Calibration { number, certificate, signed, only_corrects })
   number
+}
+
+// A revocation reaches the entry that it names, and every entry of that certificate made by then.
+pub spec fn State.is_revoked(self, calibration: Calibration) -> Bool {
+  @revocations.row(calibration.number) is not none or any named: Int {
+    @is_entry_of(named, calibration.certificate)
+      and @revocations.row(named) is some(reason)
+      and calibration.signed.number < reason.signed.number
+  }
 }
 
 // This is for a calibration that was entered wrongly, or an instrument that's found to be out of

@@ -25,11 +25,14 @@ pub spec fn State.is_in_order(self) -> Bool {
 
 pub proof fn a_new_server_is_in_order() { claim State {}.is_in_order() }
 
-// The highest number is the one that was entered last, and a revocation finds its readings.
+// The highest number is the one that was entered last, and a revocation finds its readings. Any
+// request to come is signed after them all.
 spec fn State.has_numbered_calibrations(self) -> Bool {
   every number: Int {
     if @calibrations.row(number) is some(calibration) {
-      calibration.number == number and number <= @calibrations.size()
+      calibration.number == number
+        and number <= @calibrations.size()
+        and calibration.signed.number <= @signatures
     }
   }
 }
@@ -86,6 +89,15 @@ spec fn State.has_runs_in_turn(self) -> Bool {
 pub spec fn is_settled(run: Run) -> Bool {
   (run.is_complete() or run.aborted is not none) and every attempt in run.attempts {
     if attempt.is_failure() { attempt.retest is not none }
+  }
+}
+
+// Whether the entries that are revoked are those that were, and all of the named one's certificate.
+pub spec fn State.has_revoked_certificate(self, earlier: State, named: Int) -> Bool {
+  every number: Int {
+    if @calibrations.row(number) is some(entry) {
+      @is_revoked(entry) == (earlier.is_revoked(entry) or @is_entry_of(named, entry.certificate))
+    }
   }
 }
 
