@@ -12,7 +12,7 @@
 5. Steps are performed in the written order, and after a failure nothing more is performed until someone else, from quality, has ruled on it.
 6. A requirement is reported as passed only if every step that verifies it has valid passing evidence, and every failure has been answered by an approved retest.
 7. What the server has confirmed is still there after a crash or a power failure.
-8. Once an entry of its certificate shows that a pass was read late, or could be outside the limits, it counts again only when its own figures are entered again.
+8. Once an entry of its certificate shows that a pass was read late, or could be outside the limits, it counts again only when its own figures are entered again. A revoked pass never does.
 9. A correction changes no signed record, and removes no failure.
 10. A pass that's waiting for its witness is never set aside by its own engineer, whether that's the one who made it or the one who has the run now.
 11. A plan's requirement is accepted only on a full sample, each unit enrolled before it was tested for it, with no more failed units than allowed.
@@ -29,6 +29,7 @@
 - An entry only corrects if its certificate's first entry came before the first entry of the certificate in force, even if that one has expired. It's listed as `replaced`, and never comes into force. Sending it twice makes two entries.
 - If a revocation has left no calibration in force, any entry comes into force. An entry that was saved before there were entries that only correct keeps the effect that it had.
 - A certificate's text has to match exactly, in case and in the spaces inside it, to be a correction. One that was entered with the wrong instrument, unit of measure or text has to be revoked.
+- A revocation reaches only its own instrument, unit of measure and text. One that an earlier build saved reaches every entry made by then too, so it also takes away passes that were read afterwards under those entries.
 - A pass that's revoked, and doesn't hold under a correction either, is labelled `revoked` and has both lines, with the revocation's first. A failure never has a `calibration corrected` line.
 - An uncertainty is an absolute amount. Units of measure have to match exactly, and are never converted.
 - Limits include their ends. A number is from -1e9 to 1e9 with at most 9 places, and one with more is refused. Trailing zeros aren't kept.

@@ -66,7 +66,7 @@ A request is one line of UTF-8, except for a procedure. A reply is any number of
 | quality | `REQUIREMENT id text` | Registers a requirement |
 | | `PROCEDURE id title` … `END` | Releases a procedure, or its next revision |
 | | `CALIBRATE instrument uncertainty unit-of-measure YYYY-MM-DD certificate` | Enters a calibration and its due date, or corrects one |
-| | `REVOKE calibration reason` | Stops that calibration's passes from counting |
+| | `REVOKE calibration reason` | Revokes every entry so far of that calibration's certificate |
 | | `PLAN id size allowed requirement…` | Enters a sample plan, for good |
 | | `ENROL plan unit` | Adds a unit to the sample, before it's tested for the plan's requirements |
 | | `WITHDRAW plan unit reason` | Frees its place, unless the unit is the sender's own work |
@@ -98,6 +98,8 @@ A *setup step* is one that verifies no requirement. If it goes wrong, later pass
 *Evidence* is a pass in a complete run of the procedure's current revision, witnessed if its step asks for that, whose calibration hasn't been revoked, and that holds under every entry of its certificate since the last one with exactly the uncertainty and due date that it was read with.
 
 To *correct* a certificate, enter it again with exactly the same instrument, unit of measure and text. **So give each calibration its own text,** such as its certificate's number: a renewal under the same text is taken as a correction. A pass *holds* under an entry if it was read on or before its due date, and is within the limits narrowed by its uncertainty. One that doesn't hold stops counting, but isn't a failure. `TRACE` labels it `corrected`, ahead of every other reason but `revoked`. `RECORD` and `TRACE` keep its original figures, and add a `calibration corrected by` line with the latest entry that it doesn't hold under. Only entering the pass's own figures again undoes a correction. A correction never changes a failure or restores a revoked pass. If the certificate was first entered before the one now in force, the entry only corrects it: it's listed as `replaced`, and never comes into force. If a revocation has left none in force, any entry comes into force.
+
+`REVOKE` revokes every entry of a certificate that has been made by then, whichever of them it names, and their passes never count again. **So mend mistyped figures with another entry, never with `REVOKE`.** Each entry shows its own revocation, or else the first that reached it, and can't be revoked again. A later entry of that certificate isn't revoked.
 
 | Status | Meaning |
 |-|-|
@@ -175,6 +177,7 @@ The proofs begin once a request has been read and its sender is known, and end b
 **Reports (6, 8)**
 - A requirement's status on a unit comes from exactly the current steps that verify it, and that unit's evidence and failures for it, with evidence as defined above.
 - Once a correction shows that a pass was read late or could be outside the limits, the pass doesn't count until there's a new entry with exactly its own figures. No correction or revocation takes a failure out of the report.
+- A `REVOKE` reaches every entry of its certificate so far, and no other. A pass that was read under one of them never counts again.
 - A requirement is `passed` or `passed-on-retest` exactly when it has steps, all of them have evidence and every failure is answered. Once it has failed on a unit, it's never plain `passed` there.
 - When it has either status, the unit's stored runs have evidence for each of those steps, and each failure was followed by approval of a retest, and then by new evidence. That evidence is for the step that failed, unless its procedure has since been revised (see Limits).
 

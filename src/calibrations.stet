@@ -20,6 +20,9 @@ pub data Calibration {
   only_corrects: Bool = false,  // It's of an older certificate, and so never comes into force.
 }
 
+// What all of a certificate's entries have in common.
+pub fn Certificate.key(self) -> (Text, Text, Text) { (@instrument, @symbol, @reference) }
+
 pub fn Certificate.has_expired(self, now: Moment) -> Bool { time.date(now) > @due }
 
 pub fn Calibration.text(self) -> Text {

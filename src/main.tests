@@ -827,7 +827,7 @@ fn r1_labels(unit: Str = "SN-1") -> List<Text> {
 const plainly_passed = "passed (steps 1/1, failures 0, on other units 0)"
 const needs_evidence = "incomplete (steps 0/1, failures 0, on other units 0)"
 
-test "a pass doesn't count while its certificate's last entry shows that it was read late" {
+test "a pass doesn't count while a correction shows that it was read late" {
   with_bench(() => {
     certify("0.5")
     read_in_run(1, "100")
@@ -848,7 +848,6 @@ test "a pass doesn't count while its certificate's last entry shows that it was 
     expect without_times(send("audrey", "TRACE R1 SN-1"))
       .ends_with("- Run 1, TP-1 rev 1 on SN-1: corrected\n{reading}\n{correction}\nOK incomplete")
 
-    accept("quinn", ["REVOKE 3 The wrong date"])
     cut_power_and_restart()
     expect r1_status() == needs_evidence
 
@@ -856,7 +855,7 @@ test "a pass doesn't count while its certificate's last entry shows that it was 
     expect r1_status() == plainly_passed
     expect without_times(send("audrey", "RECORD 1")).ends_with("{reading}\nOK run 1 complete")
 
-    accept("quinn", ["REVOKE 1 It drifted"])
+    accept("quinn", ["REVOKE {each(1, 3)} It drifted"])
     expect r1_status() == needs_evidence
     expect r1_labels() == ["revoked"]
   })
@@ -1038,7 +1037,7 @@ test "certificates keep the order of their first entries" {
     certify("0.9", "2020-01-01", "Cert 2040")
     certify("0.6")
     accept("quinn", ["REVOKE 3 A typo"])
-    expect standings() == ["replaced", "expired", "revoked"]
+    expect standings() == ["revoked", "expired", "revoked"]
 
     accept("quinn", ["REVOKE 2 The wrong date"])
     certify("0.5")

@@ -295,6 +295,8 @@ test "an approval stands for just the evidence that was signed for" {
 
     accept("quinn", ["REVOKE 1 It drifted"])
     expect ending() == "OK 0 of 1 accepted, lapsed"
+    certify("0.5")
+    expect ending() == "OK 0 of 1 accepted, lapsed"
     read_flow("SN-1", "100")
     expect ending() == "OK 1 of 1 accepted, lapsed"
     cut_power_and_restart()

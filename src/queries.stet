@@ -73,10 +73,10 @@ fn open_runs(state: State) -> List<Text> {
 fn instruments(state: State, now: Moment) -> List<Text> {
   state.calibrations.all_by(it => it.by_instrument).values().map(calibration => {
     certificate = calibration.certificate
-    current = state.current_calibration(certificate.instrument, certificate.symbol)
-    standing: Text = if state.revocations.get(calibration.number) is some(reason) {
+    in_force = state.last_in_force(certificate.instrument, certificate.symbol)
+    standing: Text = if state.revocation_reaching(calibration) is some(reason) {
       "revoked {reason.line()}"
-    } else if current?.number != calibration.number {
+    } else if in_force != calibration.number {
       "replaced"
     } else if certificate.has_expired(now) {
       "expired"

@@ -30,9 +30,9 @@ pub data CalibrationIndexes {
 
 CalibrationIndexes is store.Indexes<Int, Calibration> {
   fn add_keys(edit self, _number: Int, calibration: Calibration) {
-    Certificate { instrument, symbol, reference, .. } = calibration.certificate
+    Certificate { instrument, symbol, .. } = calibration.certificate
     @by_instrument.add((instrument, symbol))
-    @by_certificate.add((instrument, symbol, reference))
+    @by_certificate.add(calibration.certificate.key())
     if not calibration.only_corrects { @once_in_force.add((instrument, symbol)) }
   }
 }
@@ -52,7 +52,7 @@ pub type State {
   pub readonly units: store.Table<Id, Unit> = store.Table(),
   pub readonly calibrations: store.Table<Int, Calibration, store.InMemory, CalibrationIndexes> =
     store.Table(),
-  pub readonly revocations: store.Table<Int, Note> = store.Table(),  // By the calibration's number.
+  pub readonly revocations: store.Table<Int, Note> = store.Table(),  // By the entry that it named.
   pub readonly procedures: store.Table<(Id, Int), Procedure> = store.Table(),
   pub readonly runs: store.Table<Int, Run, store.InMemory, RunIndexes> = store.Table(),
   pub readonly plans: store.Table<Id, Plan> = store.Table(),
@@ -150,9 +150,19 @@ pub fn State.current_calibration(self, instrument: Id, symbol: Symbol) -> Calibr
     if @is_in_force(number, instrument, symbol) { result == @calibrations.row(number) }
   }
 
+  latest = try @calibrations.get(try @last_in_force(instrument, symbol))
+  if @revocation_reaching(latest) is none { latest } else { none }
+}
+
+// Returns the number of the last entry to come into force, even if it has been revoked since.
+pub fn State.last_in_force(self, instrument: Id, symbol: Symbol) -> Int? {
+  claim if result is some(last) { @came_into_force(last, instrument, symbol) }
+  claim every number: Int {
+    if @came_into_force(number, instrument, symbol) { result is some(last) and number <= last }
+  }
+
   var history = @calibrations.all_with_key(it => it.once_in_force, (instrument, symbol)).reversed()
-  latest = try history.next()
-  if @revocations.has(latest.key()) { none } else { latest.value() }
+  (try history.next()).key()
 }
 
 // An entry with the same instrument, unit of measure and text as an earlier one corrects it.
@@ -173,8 +183,7 @@ fn State.entries_of(
   self,
   certificate: Certificate,
 ) -> store.Iter<Int, Calibration, store.InMemory, store.ByIndex<Int>> {
-  key = (certificate.instrument, certificate.symbol, certificate.reference)
-  @calibrations.all_with_key(it => it.by_certificate, key)
+  @calibrations.all_with_key(it => it.by_certificate, certificate.key())
 }
 
 // Returns the latest correction of those figures that `is_wanted` picks.
@@ -262,16 +271,46 @@ pub spec fn State.is_revoked(self, calibration: Calibration) -> Bool {
   }
 }
 
-// This is for a calibration that was entered wrongly, or an instrument that's found to be out of
+// Returns the revocations that name an entry of the certificate. This is asked about every reading,
+// so it goes through the entries or the lab's revocations, whichever are fewer.
+fn State.revocations_on(self, certificate: Certificate) -> List<Note> {
+  claim every reason: Note {
+    result.has(reason) == any named: Int {
+      @is_entry_of(named, certificate) and @revocations.row(named) == reason
+    }
+  }
+
+  key = certificate.key()
+  numbers = if @calibrations.count_by(it => it.by_certificate, key) <= @revocations.size() {
+    @entries_of(certificate).keys()
+  } else {
+    @revocations.all().keys().filter(it => @calibrations.get(it)?.certificate.key() == key)
+  }
+
+  numbers.filter_map(number => @revocations.get(number))
+}
+
+// Returns the entry's own revocation, or else the first that reached it.
+pub fn State.revocation_reaching(self, calibration: Calibration) -> Note? {
+  claim (result is not none) == @is_revoked(calibration)
+
+  if @revocations.get(calibration.number) is some(own) { return own }
+  @revocations_on(calibration.certificate)
+    .filter(reason => reason.signed.number > calibration.signed.number)
+    .min_by(reason => reason.signed.number)
+}
+
+// This is for a certificate that can't be trusted, or an instrument that's found to be out of
 // tolerance. The passes that were read under it stop counting, and its failures stay.
 pub fn State.revoke(edit self, number: Int, reason: Note) {
-  if not @calibrations.has(number) or @revocations.has(number) { fail Rejection.no_calibration }
+  named = @calibrations.get(number) else fail Rejection.no_calibration
+  if @revocation_reaching(named) is not none { fail Rejection.no_calibration }
   @revocations.insert(number, reason)
 }
 
 pub fn State.revocation_of(self, attempt: Attempt) -> Note? {
   :reading(_, calibration) = attempt.observation else return none
-  @revocations.get(calibration.number)
+  @revocation_reaching(calibration)
 }
 
 // Returns the latest correction that a pass doesn't hold under.

@@ -137,3 +137,17 @@ test "a correction that an earlier build put in force stays in force" {
   _ = state.calibrate(newer, signed)
   expect state.current_calibration("FM-7", "mL/h")?.number == 4
 }
+
+test "an earlier build's revocations reach the whole certificate, and each entry keeps its own" {
+  var state = State {}
+  for number in [1, 2, 3, 4, 6, 8] {
+    due = time.Date { year: 2027, month: 3, day: number }
+    _ = state.calibrate(Certificate { ..certificate, due }, Signature { ..signed, number })
+  }
+
+  // Such a build let entry 2 be revoked after entry 3 had been.
+  state.revocations.insert(3, Note { text: "First", signed: Signature { ..signed, number: 5 } })
+  state.revocations.insert(2, Note { text: "Second", signed: Signature { ..signed, number: 7 } })
+  reasons = state.calibrations.all().map(row => state.revocation_reaching(row.value())?.text)
+  expect reasons == ["First", "Second", "First", "First", "Second", none]
+}
