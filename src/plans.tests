@@ -277,6 +277,34 @@ test "replacing a unit doesn't hide its failure, which only a retest answers" {
   })
 }
 
+test "a withdrawn unit counts as failed until it has passed on retest, even after a revision" {
+  with_lab(() => {
+    accept("quinn", [alarm_test.replace("R2", "R1")])
+    plan("1 0 R1", ["SN-1"])
+    read_flow("SN-1", "50")
+    accept("ann", ["ABORT 1 Too slow"])
+    accept("quinn", ["RETEST 1 1.1 Try again", flow_test.replace("Flow", "Flow rate")])
+    pass_inspection("SN-1")
+    expect verdict().contains(flow_line("incomplete", "0/1", 0, 0, 0))
+
+    accept("quinn", ["WITHDRAW DV-1 SN-1 Dropped", "ENROL DV-1 SN-2"])
+    read_flow("SN-2", "100")
+    pass_inspection("SN-2")
+    expect verdict().contains("{flow_line("rejected", "1/1", 0, 1, 0)}\n-   SN-1 incomplete\nOK")
+    expect answer_to("quinn", "APPROVE DV-1 Reviewed") == "not_accepted"
+
+    read_flow("SN-1", "100")
+    expect verdict()
+      .contains("{flow_line("accepted", "1/1", 0, 0, 0)}\n-   SN-1 passed-on-retest\nOK")
+    expect send("quinn", "APPROVE DV-1 Reviewed") == "OK"
+
+    // A new step makes it `incomplete` again.
+    accept("quinn", ["PROCEDURE TP-3 Leaks\nSTEP Look\nINSPECT\nVERIFIES R1\nEND"])
+    pass_inspection("SN-2", "TP-3")
+    expect verdict().contains(flow_line("rejected", "1/1", 0, 1, 0))
+  })
+}
+
 test "an approval stands for just the evidence that was signed for" {
   with_lab(() => {
     plan("1 0 R1", ["SN-1"])
