@@ -651,8 +651,20 @@ fn Model.count(self, among: [Text], requirement: Text, beginning: Str) -> Int {
   among.count(unit => @status(unit, requirement).starts_with(beginning))
 }
 
+fn Model.withdrawn_with_failures(self, study: Study, id: Text) -> List<Text> {
+  study.history.keys().filter(unit => {
+    not study.sample.has(unit)
+      and @trials_of(id).any(it => not it.is_good and @sheets[it.run].unit == unit)
+  })
+}
+
+fn Model.count_failed(self, study: Study, id: Text) -> Int {
+  withdrawn = @withdrawn_with_failures(study, id)
+  @count(study.sample, id, "failed") + withdrawn.size - @count(withdrawn, id, "passed-on-retest")
+}
+
 fn Model.outcome(self, study: Study, id: Text) -> Text {
-  if @count(study.history.keys(), id, "failed") > study.allowed { return "rejected" }
+  if @count_failed(study, id) > study.allowed { return "rejected" }
   decided = @count(study.sample, id, "passed") + @count(study.sample, id, "failed")
   if decided == study.size { "accepted" } else { "incomplete" }
 }
@@ -709,13 +721,14 @@ fn Model.approve(self, edit study: Study, name: Str) {
 fn Model.requirement_lines(self, study: Study, id: Text, registered: [Text]) -> List<Text> {
   counts = "passed {@count(study.sample, id, "passed")}/{study.size}, "
     + "on retest {@count(study.sample, id, "passed-on-retest")}, "
-    + "failed {@count(study.history.keys(), id, "failed")}, "
+    + "failed {@count_failed(study, id)}, "
     + "failed outside {@count(registered.filter(it => not study.history.has(it)), id, "failed")}"
   text = if id == "REQ-1" { "Flow" } else { "Leaks" }
   var lines: List<Text> = ["- {id} {@outcome(study, id)} ({counts}): {text}"]
+  withdrawn = @withdrawn_with_failures(study, id)
   for unit, _ in study.history {
     word: Text = @status(unit, id).cut(' ').0
-    if word == "failed" or (word != "passed" and study.sample.has(unit)) {
+    if withdrawn.has(unit) or (word != "passed" and study.sample.has(unit)) {
       lines.push("-   {unit} {word}")
     }
   }

@@ -8,13 +8,16 @@ spec fn is_on_record(state: State, unit: Id, requirement: Id, fact: Fact) -> Boo
   }) or any number: Int { run_shows(state, number, unit, requirement, fact) }
 }
 
+pub spec fn has_failure_on_record(state: State, unit: Id, requirement: Id) -> Bool {
+  any failure: Failure { is_on_record(state, unit, requirement, :failure(failure)) }
+}
+
 pub spec fn status_on_record(state: State, unit: Id, requirement: Id) -> Status {
-  has_failure = any failure: Failure { is_on_record(state, unit, requirement, :failure(failure)) }
   has_place = any place: Place { is_on_record(state, unit, requirement, :place(place)) }
   if not has_answered_every_failure(state, unit, requirement) { return :failed }
   if not has_place { return :uncovered }
   if not has_passed_every_place(state, unit, requirement) { return :incomplete }
-  if has_failure { :passed_on_retest } else { :passed }
+  if has_failure_on_record(state, unit, requirement) { :passed_on_retest } else { :passed }
 }
 
 spec fn has_answered_every_failure(state: State, unit: Id, requirement: Id) -> Bool {

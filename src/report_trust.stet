@@ -177,8 +177,7 @@ proof fn case_agrees_with_record(case: Case, state: State, unit: Id, requirement
   prove has_passed_every_place(state, unit, requirement) == case.has_every_pass()
   prove (case.places.size > 0)
     == any place: Place { is_on_record(state, unit, requirement, :place(place)) }
-  prove (case.failures.size > 0)
-    == any failure: Failure { is_on_record(state, unit, requirement, :failure(failure)) }
+  prove (case.failures.size > 0) == has_failure_on_record(state, unit, requirement)
 }
 
 spec fn is_verified_case(case: Case, state: State, unit: Id, requirement: Id) -> Bool {

@@ -41,6 +41,11 @@ fn outcome_of(state: State, plan: Plan, members: [Member], requirement: Id) -> O
   claim (result is :accepted) == is_accepted(state, plan, requirement)
   claim (result is :rejected) == (failed_units(state, plan, requirement) > plan.terms.allowed)
 
+  // Withdrawn or not, no more units than are allowed have a failure that a retest hasn't made good.
+  claim if result is :accepted {
+    plan.enrolments.count(it => has_open_failure(state, it.unit, requirement)) <= plan.terms.allowed
+  }
+
   if members.count(it => it.has_failed(requirement)) > plan.terms.allowed { return :rejected }
 
   is_decided = members.all(

@@ -2,7 +2,16 @@
 part of verdicts
 
 spec fn failed_units(state: State, plan: Plan, requirement: Id) -> Int {
-  plan.enrolments.count(it => report.status_on_record(state, it.unit, requirement) is :failed)
+  plan.enrolments.count(it => {
+    report.status_on_record(state, it.unit, requirement) is :failed
+      or (it.withdrawn is not none and has_open_failure(state, it.unit, requirement))
+  })
+}
+
+// Whether the unit has ever failed the requirement, and doesn't now stand as passed on retest.
+spec fn has_open_failure(state: State, unit: Id, requirement: Id) -> Bool {
+  report.has_failure_on_record(state, unit, requirement)
+    and report.status_on_record(state, unit, requirement) is not :passed_on_retest
 }
 
 spec fn is_accepted(state: State, plan: Plan, requirement: Id) -> Bool {
