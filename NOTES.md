@@ -54,7 +54,7 @@
 - A unit is `tested` for a plan by what each step verified in the revision that was run. A setup step, or a run with no attempts, doesn't keep it out.
 - A unit is someone's own work if they started a run on it, made an attempt in one, or are its present or last engineer, whatever its procedure and however it ended. Someone who witnessed, ruled, planned or enrolled may still withdraw and approve, and so may someone who was handed a run and handed it on without an attempt.
 - `WITHDRAW` of a unit that isn't registered gets `not_enrolled`.
-- A withdrawn unit counts as failed for as long as `REPORT` says so, even if it failed after it was withdrawn. Its passes count for nothing.
+- A withdrawn unit's failure counts even if it came after the withdrawal, and counts again whenever the unit stops being `passed-on-retest`. Its passes can only answer its failures, and an approval isn't signed for them.
 - An approval lapses when there's more evidence as well as less, and stands again if things go back to exactly what was signed for. Only the latest approval can stand.
 - An approval doesn't lapse just because its signer later starts or is handed a run on one of the units, but they can't approve again while it's their own work.
 - A plan that's already approved may be approved again, which uses one of its 100 approvals.

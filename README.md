@@ -133,7 +133,7 @@ Like every line, a `PLAN` line has at most 2,048 bytes. So 100 requirements fit 
     - approved by rita at TIME: Reviewed
     OK 0 of 1 accepted, lapsed
 
-Units are counted by their status in `REPORT`. `passed` is the sample's units that are `passed` or `passed-on-retest`, and `on retest` is the latter. `failed` is the `failed` units that were ever enrolled, even if withdrawn. `failed outside` is every other `failed` unit, and decides nothing. Under a requirement go the sample's units that aren't plain `passed`, and withdrawn ones that are `failed`.
+Units are counted by their status in `REPORT`. `passed` is the sample's units that are `passed` or `passed-on-retest`, and `on retest` is the latter. `failed` is the sample's `failed` units, and each withdrawn unit that has ever failed the requirement, unless it's now `passed-on-retest`. `failed outside` is every other `failed` unit, and decides nothing. Under a requirement go the sample's units that aren't plain `passed`, and withdrawn ones that have ever failed it, each with its status.
 
 A requirement is `rejected` if more units have failed than are allowed. Otherwise it's `accepted` if the sample is full and each unit in it has passed or failed, and else `incomplete`.
 
@@ -141,7 +141,7 @@ A plan is `unapproved` until its first `APPROVE`. It's then `approved` whenever 
 
 ## Limits
 - **The server trusts its clock.** If that's set back to before a due date, an instrument that was refused as expired is accepted, and its pass counts.
-- **Once a procedure is revised, another test can answer its failures.** After quality approves a retest, later evidence for any current step of that requirement will do, whether the failed step was dropped or kept. The unit is then no longer `failed`, so if it's withdrawn, a plan can be accepted though the unit never passed that step.
+- **Once a procedure is revised, another test can answer its failures.** After quality approves a retest, later evidence for any current step of that requirement will do, whether the failed step was dropped or kept. The unit is `passed-on-retest` once every current step has evidence, so if the failed step was dropped, a plan can be accepted though the unit never passed it.
 - **A new name is a new person.** Someone who is renamed in the people file can witness their own pass in an open run, even one that they've handed over. So end those runs first, and never reuse a name.
 - **Runs have no quota, and are never removed.** A script that starts and aborts them can use up all 100,000, or the server's memory, in minutes. With memory full, even a `REVOKE` is refused until the server is given more.
 - **Other requests wait while an `APPROVE` judges its plan.** That's about 0.15 s for 299 units of 50 steps, and 0.8 s for 500 of 200. The plan then keeps a list of the attempts that were signed for.
@@ -184,7 +184,7 @@ The proofs begin once a request has been read and its sender is known, and end b
 **Plans (11, 12, 13)**
 - No request enrols a unit that has an attempt at one of the plan's requirements. No unit is in a plan twice, and a sample is never over its size.
 - A plan goes by the same status for each of its units as that unit's report. A requirement is accepted or rejected exactly as described above.
-- Withdrawing or enrolling units never lowers the number that count as failed. That's only part of rule 12: a withdrawn unit counts only while its status is `failed`, so a withdrawal can still hide a failure that's been answered (see Limits).
+- Withdrawing or enrolling units never lowers the number that count as failed. When a requirement is accepted, no more units than are allowed have failed it without now being `passed-on-retest`, counting all that were ever enrolled.
 - No request withdraws a unit that's its sender's own work, or approves a plan that ever enrolled one. Each is saved in the sender's name.
 - An approval is saved only if every requirement is accepted, and with exactly the sample, the evidence and the failures that were then on record. A plan is `approved` exactly when every requirement is accepted and those three are as its latest approval saved them.
 

@@ -270,6 +270,7 @@ test "replacing a unit doesn't hide its failure, which only a retest answers" {
     accept("rita", ["APPROVE DV-1 Reviewed again"])
     expect verdict().ends_with("""
       Flow
+      -   SN-2 passed-on-retest
       - approved by rita at T: Reviewed
       - approved by rita at T: Reviewed again
       OK 1 of 1 accepted, approved

@@ -22,22 +22,40 @@ pub fn Coverage.new(state: State) -> Coverage {
   Coverage { entries }
 }
 
+// What a plan needs to know of one requirement on one unit.
+pub data Finding { status: Status, has_failure: Bool }
+
+pub spec fn finding_on_record(state: State, unit: Id, requirement: Id) -> Finding {
+  Finding {
+    status: status_on_record(state, unit, requirement),
+    has_failure: has_failure_on_record(state, unit, requirement),
+  }
+}
+
 // The requirements have to be registered.
-pub fn statuses(state: State, coverage: Coverage, unit: Id, requirements: [Id]) -> Map<Id, Status> {
+pub fn findings(
+  state: State,
+  coverage: Coverage,
+  unit: Id,
+  requirements: [Id],
+) -> Map<Id, Finding> {
   proved require coverage.is_of(state)
-  claim every id in requirements { result.get(id) == status_on_record(state, unit, id) }
+  claim every id in requirements { result.get(id) == finding_on_record(state, unit, id) }
 
   results = results_on(state, unit, requirements)
-  var found = Map<Id, Status>()
+  var found = Map<Id, Finding>()
   for done, id in requirements {
     invariant every it in requirements[..done] {
-      found.get(it) == status_on_record(state, unit, it)
+      found.get(it) == finding_on_record(state, unit, it)
     }
 
     case = results[id].case
     places = coverage.entries[id].case.places
     proof case_agrees_with_record(Case { ..case, places }, state, unit, id)
-    found[id] = case.status_with(places)
+    found[id] = Finding {
+      status: case.status_with(places),
+      has_failure: not case.failures.is_empty(),
+    }
   }
 
   found

@@ -159,6 +159,7 @@ spec fn is_case_of(case: Case, state: State, unit: Id, requirement: Id) -> Bool 
 proof fn case_agrees_with_record(case: Case, state: State, unit: Id, requirement: Id) {
   require is_case_of(case, state, unit, requirement)
   claim case.due_status() == status_on_record(state, unit, requirement)
+  claim (case.failures.size > 0) == has_failure_on_record(state, unit, requirement)
 
   prove every it: Place {
     case.places.has(it) == is_on_record(state, unit, requirement, :place(it))

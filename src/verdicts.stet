@@ -4,12 +4,12 @@ part verdicts_specs
 import ./evidence { Status }
 import ./plans { Basis, Enrolment, Plan }
 import ./protocol { Reply }
-import ./report { Coverage }
+import ./report { Coverage, Finding }
 import ./state { State }
 import ./words { Id }
 
-// A unit that was ever enrolled, and its status for each of the plan's requirements.
-data Member { unit: Id, is_in_sample: Bool, statuses: Map<Id, Status> }
+// A unit that was ever enrolled, and what was found for each of the plan's requirements.
+data Member { unit: Id, is_in_sample: Bool, findings: Map<Id, Finding> }
 
 fn members_of(state: State, coverage: Coverage, plan: Plan) -> List<Member> {
   proved require coverage.is_of(state)
@@ -18,16 +18,22 @@ fn members_of(state: State, coverage: Coverage, plan: Plan) -> List<Member> {
   plan.enrolments.map(it => Member {
     unit: it.unit,
     is_in_sample: it.is_in_sample(),
-    statuses: report.statuses(state, coverage, it.unit, plan.terms.requirements),
+    findings: report.findings(state, coverage, it.unit, plan.terms.requirements),
   })
 }
 
-fn Member.status(self, requirement: Id) -> Status {
-  @statuses.get(requirement) else panic("it has a status for each of the plan's requirements")
+fn Member.finding(self, requirement: Id) -> Finding {
+  @findings.get(requirement) else panic("it has a finding for each of the plan's requirements")
 }
 
-// A withdrawn unit's failure still counts, but its pass doesn't.
-fn Member.has_failed(self, requirement: Id) -> Bool { @status(requirement) is :failed }
+fn Member.status(self, requirement: Id) -> Status { @finding(requirement).status }
+
+// A withdrawn unit no longer holds up the verdict while it's `incomplete`, so any failure of it
+// counts until it has passed on retest.
+fn Member.has_failed(self, requirement: Id) -> Bool {
+  Finding { status, has_failure } = @finding(requirement)
+  if @is_in_sample { status is :failed } else { has_failure and status is not :passed_on_retest }
+}
 
 fn Member.has_passed(self, requirement: Id) -> Bool {
   @is_in_sample and @status(requirement).is_verified
@@ -98,13 +104,13 @@ fn count_failed_outside(state: State, coverage: Coverage, plan: Plan) -> Map<Id,
   var counts = Map<Id, Int>()
   for unit in state.units.all().keys() {
     if enrolled.has(unit) { continue }
-    for id, status in report.statuses(
+    for id, finding in report.findings(
       state,
       coverage,
       unit,
       ever_failed(state, unit, requirements),
     ) {
-      if status is :failed { counts.increment(id) }
+      if finding.status is :failed { counts.increment(id) }
     }
   }
 
@@ -169,8 +175,8 @@ fn counts_text(plan: Plan, members: [Member], requirement: Id, failed_outside: I
 
 fn unit_lines(members: [Member], requirement: Id) -> List<Text> {
   members.filter_map(member => {
-    status = member.status(requirement)
-    is_listed = if member.is_in_sample { status is not :passed } else { status is :failed }
+    Finding { status, has_failure } = member.finding(requirement)
+    is_listed = if member.is_in_sample { status is not :passed } else { has_failure }
     if is_listed { "  {member.unit} {status.label}" } else { none }
   })
 }

@@ -33,7 +33,7 @@ spec fn are_members(members: [Member], state: State, plan: Plan) -> Bool {
   members.size == plan.enrolments.size and every at, enrolment in plan.enrolments {
     members[at].is_in_sample == (enrolment.withdrawn is none)
       and every id in plan.terms.requirements {
-        members[at].statuses.get(id) == report.status_on_record(state, enrolment.unit, id)
+        members[at].findings.get(id) == report.finding_on_record(state, enrolment.unit, id)
       }
   }
 }
