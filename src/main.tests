@@ -1261,6 +1261,89 @@ test "a trace shows a setup whose calibration is corrected or revoked, and the p
   })
 }
 
+// ## A VERIFIES that's added later
+
+const unlinked_reading = one_reading.replace("VERIFIES R1", "")
+const one_failure = "failed (steps 0/1, failures 1, on other units 0)"
+
+// At a step that verifies nothing, SN-1 fails and has a retest approved, and SN-2 passes.
+fn with_unlinked_failure(scene: fn()) {
+  with_bench(procedure: unlinked_reading, () => {
+    accept("quinn", ["UNIT SN-2 Pump", "PLAN DV 1 0 R1"])
+    certify("0.5")
+    read_in_run(1, "50")
+    accept("ann", ["ABORT 1 Too slow"])
+    accept("quinn", ["RETEST 1 1.1 Try again"])
+    read_in_run(2, "100", unit: "SN-2")
+    scene()
+  })
+}
+
+test "adding a forgotten VERIFIES brings the step's earlier attempts with it" {
+  with_unlinked_failure(() => {
+    as_written = send("audrey", "RECORD 1") + send("audrey", "SHOW TP-1 1")
+    accept("quinn", [one_reading])
+    expect r1_status() == one_failure
+    expect r1_status("SN-2") == "incomplete (steps 0/1, failures 0, on other units 1)"
+    expect r1_labels("SN-2") == ["failure", "superseded"]
+    for unit in ["SN-1", "SN-2"] {
+      expect send("quinn", "ENROL DV {unit}").starts_with("ERR tested")
+    }
+
+    expect send("audrey", "VERDICT DV").contains("failed 0, failed outside 1)")
+    expect send("audrey", "RECORD 1") + send("audrey", "SHOW TP-1 1") == as_written
+
+    read_in_run(3, "100")
+    expect r1_status() == "passed-on-retest (steps 1/1, failures 1, on other units 0)"
+    expect r1_labels() == ["failure", "evidence"]
+
+    accept("quinn", [one_reading.replace("Read the flow", "Read the rate")])
+    cut_power_and_restart()
+    expect r1_status() == one_failure
+  })
+}
+
+test "a step that's reworded, moved or in another procedure isn't recognised" {
+  revised = each(
+    one_reading.replace("Read the flow", "Read the rate"),
+    one_reading.replace("Read the flow", "read the flow"),
+    one_reading.replace("STEP", "STEP Prime the line\nINSPECT\nSTEP"),
+    one_reading.replace("TP-1", "TP-10"),
+  )
+  with_unlinked_failure(() => {
+    accept("quinn", [revised.replace("MIN 95", "MIN 94"), revised])
+    expect (r1_status("SN-1"), r1_status("SN-2")) == (needs_evidence, needs_evidence)
+    expect send("quinn", "ENROL DV SN-1") == "OK"
+  })
+}
+
+test "a step is recognised in any later revision, whatever its limits, and counts once" {
+  with_unlinked_failure(() => {
+    accept("quinn", [unlinked_reading.replace("Read the flow", "Read the rate")])
+    accept("quinn", [one_reading.replace("MIN 95", "MIN 40"), one_reading])
+    expect r1_status() == one_failure
+
+    // What only earlier revisions verified doesn't carry forward.
+    accept("quinn", [unlinked_reading])
+    read_in_run(3, "50", unit: "SN-2")
+    expect r1_status("SN-2") == "uncovered (steps 0/0, failures 0, on other units 1)"
+  })
+}
+
+test "a setup step that's given a VERIFIES is traced as if it always had one" {
+  with_bench(procedure: chamber_test, () => {
+    read_chamber(22)
+    accept("ann", ["EXPLAIN 1 1.1 The heater is broken"])
+    accept("quinn", ["CONTINUE 1 1.1 Test it cold", "REQUIREMENT R2 Heat"])
+    accept("ann", ["CHECK 1 2 PASS", "CHECK 1 3 PASS"])
+    expect r1_labels() == ["setup failure", "evidence"]
+
+    accept("quinn", [chamber_test.replace("MAX 42", "MAX 42\nVERIFIES R2")])
+    expect r1_labels() == ["superseded"]
+    expect send("audrey", "TRACE R2 SN-1").contains("- Run 1, TP-3 rev 1 on SN-1: failure\n")
+  })
+}
+
 // ## Who entered what
 
 // Leaves just the date of each time in the reply.

@@ -389,6 +389,25 @@ test "another attempt lapses an approval, even a pass or a failure that's allowe
   })
 }
 
+test "a unit stays enrolled when an added VERIFIES brings in its failure, which lapses an approval" {
+  with_lab(() => {
+    read_flow("SN-1", "50")
+    plan("2 1 R2", ["SN-1", "SN-2"])
+    accept("quinn", ["WITHDRAW DV-1 SN-1 Dropped", "ENROL DV-1 SN-3"])
+    for unit in ["SN-2", "SN-3"] { pass_inspection(unit) }
+    accept("rita", ["APPROVE DV-1 Reviewed"])
+
+    // The second revision takes the step away again, so that only the failure is new.
+    accept("quinn", [flow_test.replace("R1", "R1 R2"), flow_test])
+    expect verdict().ends_with("""
+      - R2 accepted (passed 2/2, on retest 0, failed 1, failed outside 0): Alarm
+      -   SN-1 failed
+      - approved by rita at T: Reviewed
+      OK 1 of 1 accepted, lapsed
+      """)
+  })
+}
+
 test "an earlier approval doesn't stand again when its evidence comes back" {
   with_lab(() => {
     plan("1 0 R1", ["SN-1"])
