@@ -19,7 +19,7 @@ const symbols: List<Text> = ["mL/h", "mL"]
 
 // A written step. An inspection has no gauging.
 data Gauging { slot: Text, symbol: Text, low: Int, high: Int }
-data Item { gauging: Gauging?, verifies: List<Text>, is_witnessed: Bool }
+data Item { text: Text, gauging: Gauging?, verifies: List<Text>, is_witnessed: Bool }
 data Edition { procedure: Text, items: List<Item> }
 
 // The model's calibration.
@@ -86,7 +86,7 @@ fn offer(name: Str, request: Str, is_allowed: Bool) -> Bool {
 fn Model.release(edit self, edition: Edition) {
   var text = "PROCEDURE {edition.procedure} Draft {@editions.size}\n"
   for item in edition.items {
-    text.add("STEP Do it\n")
+    text.add("STEP {item.text}\n")
     text.add(match item.gauging {
       some(it) => "MEASURE {it.slot} {it.symbol} MIN {tenths(it.low)} MAX {tenths(it.high)}\n"
       none => "INSPECT\n"
@@ -347,12 +347,25 @@ fn Model.is_evidence(self, trial: Trial) -> Bool { @label(trial) == "evidence" }
 // A trial's edition and step.
 fn Model.spot(self, trial: Trial) -> (Int, Int) { (@sheets[trial.run].edition, trial.step) }
 
-fn Model.is_setup(self, trial: Trial) -> Bool {
-  @items(trial.run)[trial.step - 1].verifies.is_empty()
+// What the trial's step verifies, in its own edition and any later one that has it word for word.
+fn Model.subjects(self, trial: Trial) -> List<Text> {
+  editions = @editions[@sheets[trial.run].edition..]
+  var found = List<Text>()
+  for edition in editions {
+    if edition.procedure == editions[0].procedure
+        and edition.items.get(trial.step - 1) is some(item)
+        and item.text == editions[0].items[trial.step - 1].text {
+      found.extend(item.verifies)
+    }
+  }
+
+  found
 }
 
+fn Model.is_setup(self, trial: Trial) -> Bool { @subjects(trial).is_empty() }
+
 fn Model.trials_of(self, requirement: Text) -> List<Trial> {
-  @trials.filter(trial => @items(trial.run)[trial.step - 1].verifies.has(requirement))
+  @trials.filter(trial => @subjects(trial).has(requirement))
 }
 
 fn Model.status(self, unit: Str, requirement: Text) -> Text {
@@ -486,7 +499,7 @@ fn pick_word(edit rng: random.Rng, words: Str) -> Text {
   pick(edit rng, words.words().map(word => Text(word)))
 }
 
-// A revision's steps have nothing to do with those of the one before it.
+// A revision's steps are drawn afresh, though they often have the same text as before.
 fn random_edition(edit rng: random.Rng, procedure: Text) -> Edition {
   var items = List<Item>()
   for _ in 0..=rng.below(3) {
@@ -494,6 +507,7 @@ fn random_edition(edit rng: random.Rng, procedure: Text) -> Edition {
     slot = pick_word(edit rng, "INLET OUTLET")
     gauging = Gauging { slot, symbol: pick_word(edit rng, "mL/h mL/h mL"), low, high }
     items.push(Item {
+      text: pick_word(edit rng, "Look Look Look look"),
       gauging: if rng.below(4) == 0 { none } else { gauging },
       verifies: requirements.filter(_ => rng.below(2) == 0),
       is_witnessed: rng.below(3) == 0,

@@ -149,7 +149,7 @@ spec fn is_sampled(plan: Plan, unit: Id) -> Bool {
 // failure of one.
 spec fn stands_as(standing: Standing, state: State, plan: Plan, run: Run, at: Int) -> Bool {
   run.attempts.get(at) is some(attempt)
-    and (any id in plan.terms.requirements { verifies(run.procedure, attempt.id.step, id) })
+    and (any id in plan.terms.requirements { state.bears_on(run.procedure, attempt.id.step, id) })
     and if standing is :evidence { is_evidence(state, run, attempt) } else { attempt.is_failure() }
 }
 

@@ -54,7 +54,8 @@ spec fn run_shows(state: State, number: Int, unit: Id, requirement: Id, fact: Fa
 }
 
 spec fn shows(state: State, run: Run, attempt: Attempt, requirement: Id, fact: Fact) -> Bool {
-  verifies(run.procedure, attempt.id.step, requirement) and is_result(state, run, attempt, fact)
+  state.bears_on(run.procedure, attempt.id.step, requirement)
+    and is_result(state, run, attempt, fact)
 }
 
 spec fn is_result(state: State, run: Run, attempt: Attempt, fact: Fact) -> Bool {

@@ -31,7 +31,7 @@ pub proof fn verified_means_tested(state: State, unit: Id, requirement: Id) {
     prove every number: Int {
       if state.runs.row(number) is some(run) and run.unit == unit {
         every attempt in run.attempts {
-          if attempt.is_failure() and verifies(run.procedure, attempt.id.step, requirement) {
+          if attempt.is_failure() and state.bears_on(run.procedure, attempt.id.step, requirement) {
             is_retested(state, run, attempt, requirement)
           }
         }
@@ -103,6 +103,23 @@ pub proof fn nothing_restores_a_revoked_pass(
   claim not is_evidence(state, run, attempt)
 }
 
+// Whatever is revised or entered, a unit that has failed a requirement always has.
+pub proof fn nothing_hides_a_failure(state: State, earlier: State, unit: Id, requirement: Id) {
+  require state.preserves(earlier), has_failure_on_record(earlier, unit, requirement)
+  claim has_failure_on_record(state, unit, requirement)
+
+  prove every number: Int {
+    every at: Int {
+      if is_failure_at(earlier, unit, requirement, number, at) {
+        has_failure_on_record(state, unit, requirement)
+      }
+    }
+  } by {
+    prove is_failure_at(state, unit, requirement, number, at)
+    failure_is_on_record(state, unit, requirement, number, at)
+  }
+}
+
 spec fn has_passed_every_step(state: State, unit: Id, requirement: Id) -> Bool {
   every procedure: Procedure {
     every step in 1..=procedure.document.steps.size {
@@ -121,7 +138,7 @@ spec fn has_retested_every_failure(state: State, unit: Id, requirement: Id) -> B
   every number: Int {
     if state.runs.row(number) is some(run) and run.unit == unit {
       every attempt in run.attempts {
-        if attempt.is_failure() and verifies(run.procedure, attempt.id.step, requirement) {
+        if attempt.is_failure() and state.bears_on(run.procedure, attempt.id.step, requirement) {
           is_retested(state, run, attempt, requirement)
         }
       }
@@ -181,6 +198,24 @@ proof fn case_agrees_with_record(case: Case, state: State, unit: Id, requirement
   prove (case.failures.size > 0) == has_failure_on_record(state, unit, requirement)
 }
 
+spec fn is_failure_at(state: State, unit: Id, requirement: Id, number: Int, at: Int) -> Bool {
+  state.runs.row(number) is some(run)
+    and run.unit == unit
+    and run.attempts.get(at) is some(attempt)
+    and attempt.is_failure()
+    and state.bears_on(run.procedure, attempt.id.step, requirement)
+}
+
+proof fn failure_is_on_record(state: State, unit: Id, requirement: Id, number: Int, at: Int) {
+  require is_failure_at(state, unit, requirement, number, at)
+  claim has_failure_on_record(state, unit, requirement)
+
+  run = state.runs.row(number) else return
+  place = place_of(run.procedure, run.attempts[at].id.step)
+  failure = Failure { place, retest_approved: run.attempts[at].retest?.signed.number }
+  prove run_shows(state, number, unit, requirement, :failure(failure))
+}
+
 spec fn is_verified_case(case: Case, state: State, unit: Id, requirement: Id) -> Bool {
   state.is_in_order()
     and (every fact: Fact {
@@ -214,7 +249,7 @@ proof fn step_is_passed(
 proof fn failures_are_retested(case: Case, state: State, requirement: Id, number: Int, run: Run) {
   require is_verified_case(case, state, run.unit, requirement), state.runs.row(number) == run
   claim every attempt in run.attempts {
-    if attempt.is_failure() and verifies(run.procedure, attempt.id.step, requirement) {
+    if attempt.is_failure() and state.bears_on(run.procedure, attempt.id.step, requirement) {
       is_retested(state, run, attempt, requirement)
     }
   } by {
@@ -232,14 +267,17 @@ proof fn failure_is_retested(
 ) {
   require is_verified_case(case, state, run.unit, requirement)
   require state.runs.row(number) == run, run.attempts.has(attempt), attempt.is_failure()
-  require verifies(run.procedure, attempt.id.step, requirement)
+  require state.bears_on(run.procedure, attempt.id.step, requirement)
   claim is_retested(state, run, attempt, requirement)
 
   place = place_of(run.procedure, attempt.id.step)
   failure = Failure { place, retest_approved: attempt.retest?.signed.number }
   prove run_shows(state, number, run.unit, requirement, :failure(failure))
   prove case.has(:failure(failure))
-  prove asks_for(run.procedure, requirement, :place(place))
+  prove if state.is_latest_release(run.procedure) {
+    asks_for(run.procedure, requirement, :place(place))
+  }
+
   prove if state.is_latest_release(run.procedure) { case.has(:place(place)) }
   prove every pass in case.passes {
     if attempt.retest is some(approval)

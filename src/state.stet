@@ -352,6 +352,19 @@ pub fn State.current_procedures(self) -> List<Procedure> {
   current
 }
 
+// Whether an attempt at that step bears on the requirement. A later revision has the same step if
+// it has the same text at the same number.
+pub spec fn State.bears_on(self, procedure: Procedure, step: Int, requirement: Id) -> Bool {
+  written = procedure.step(step) else return false
+  written.verifies.has(requirement) or any revision: Int {
+    revision > procedure.revision
+      and @procedures.row((procedure.document.id, revision)) is some(later)
+      and later.step(step) is some(kept)
+      and kept.instruction == written.instruction
+      and kept.verifies.has(requirement)
+  }
+}
+
 // With no revision, this returns the current one.
 pub fn State.procedure(self, id: Id, revision: Int? = none) -> Procedure {
   @procedures.get((id, revision else @current_revision(id))) else fail Rejection.no_procedure

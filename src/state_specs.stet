@@ -101,12 +101,11 @@ pub spec fn State.has_revoked_certificate(self, earlier: State, named: Int) -> B
   }
 }
 
-// Whether the unit has any attempt at a step that verified one of those requirements.
+// Whether the unit has any attempt that bears on one of those requirements.
 pub spec fn State.has_tested(self, unit: Id, requirements: [Id]) -> Bool {
   any number: Int {
     @runs.row(number) is some(run) and run.unit == unit and any attempt in run.attempts {
-      run.procedure.step(attempt.id.step) is some(step)
-        and any id in requirements { step.verifies.has(id) }
+      any id in requirements { @bears_on(run.procedure, attempt.id.step, id) }
     }
   }
 }
