@@ -16,7 +16,7 @@
 9. A correction changes no signed record, and removes no failure.
 10. A pass that's waiting for its witness is never set aside by its own engineer, whether that's the one who made it or the one who has the run now.
 11. A plan's requirement is accepted only on a full sample, each unit enrolled before it was tested for it, with no more failed units than allowed.
-12. Withdrawing a unit never hides its failure.
+12. Neither a withdrawal nor a revision hides a failure.
 13. An approval never stands for evidence other than what was signed for, and nobody approves their own testing.
 14. A run has one engineer at a time, and only they enter its steps.
 15. Every attempt keeps the name of the person who made it, and a handover changes no report.
@@ -51,7 +51,9 @@
 - A failure of a setup step stops the run like any other, but isn't in the report. `TRACE` lists it even if its retest passed, and whether or not the later attempt is evidence.
 - Any change to a procedure is a new revision, and supersedes all of the old one's passes. Sending the current procedure or certificate again changes nothing.
 - Requirements, units and plans can't be reworded or removed.
-- A unit is `tested` for a plan by what each step verified in the revision that was run. A setup step, or a run with no attempts, doesn't keep it out.
+- A later revision has the same step if its `STEP` text matches exactly, at the same number, whatever its limits or kind and whatever came between. What only an earlier revision verified doesn't carry forward.
+- Once a later revision gives a setup step a `VERIFIES`, its attempts are no longer setups. `TRACE` lists them under those requirements, and not under others. An approval lapses if that brings in a failure.
+- A unit is `tested` for a plan by what its attempts bear on when it's enrolled. A setup step, or a run with no attempts, doesn't keep it out.
 - A unit is someone's own work if they started a run on it, made an attempt in one, or are its present or last engineer, whatever its procedure and however it ended. Someone who witnessed, ruled, planned or enrolled may still withdraw and approve, and so may someone who was handed a run and handed it on without an attempt.
 - `WITHDRAW` of a unit that isn't registered gets `not_enrolled`.
 - A withdrawn unit's failure counts even if it came after the withdrawal, and counts again whenever the unit stops being `passed-on-retest`. Its passes can only answer its failures, and an approval isn't signed for them.

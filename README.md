@@ -93,6 +93,8 @@ A request is one line of UTF-8, except for a procedure. A reply is any number of
 
 In a procedure, each `STEP` has either `INSPECT`, or `MEASURE slot unit-of-measure` with a `MIN`, a `MAX` or both. A *slot* is the procedure's name for an instrument. `VERIFIES` and `WITNESSED` are optional, and a line that begins with `#` is a comment.
 
+An attempt *bears on* the requirements that its step verifies, and on whatever any later revision of its procedure verifies at the step with the same number and exactly the same text. So a revision that adds a forgotten `VERIFIES` brings in the step's earlier failures. `REPORT`, `TRACE`, `ENROL`, `VERDICT` and approvals treat the step as if it had verified that all along. Its old passes are still superseded, units that are enrolled stay enrolled, and `RECORD` and `SHOW` print what was written at the time.
+
 A *setup step* is one that verifies no requirement. If it goes wrong, later passes still count and `REPORT` doesn't show it, so **give a step `VERIFIES` if it must decide the result.** In a run on the unit asked about, `TRACE` lists each setup attempt that's a failure, revoked or corrected, if it comes before an attempt of that run that bears on the requirement. It's labelled `setup failure`, `setup revoked` or `setup corrected`.
 
 *Evidence* is a pass in a complete run of the procedure's current revision, witnessed if its step asks for that, whose calibration hasn't been revoked, and that holds under every entry of its certificate since the last one with exactly the uncertainty and due date that it was read with.
@@ -120,7 +122,7 @@ A run's engineer is whoever started it, until it's handed over. That can happen 
 The old engineer is then like anyone else of their role, **except about their own work.** They can't witness, dispute or rule on an attempt that they made, or abort while their pass waits for its witness. The new engineer can't either, so a pass that's waiting at a handover needs a third person. For a plan, a unit is someone's *own work* if they started a run on it, made an attempt in one, or are its present or last engineer.
 
 ### Sample plans
-A plan verifies 1 to 100 requirements on a sample of 1 to 500 units, and says how many units may fail each. So `PLAN DV-1 29 0 REQ-1` asks for 29 of 29. A unit may join several plans, but each only once, and only while it has no attempt at any of that plan's requirements.
+A plan verifies 1 to 100 requirements on a sample of 1 to 500 units, and says how many units may fail each. So `PLAN DV-1 29 0 REQ-1` asks for 29 of 29. A unit may join several plans, but each only once, and only while it has no attempt that bears on any of that plan's requirements.
 
 Like every line, a `PLAN` line has at most 2,048 bytes. So 100 requirements fit only if their ids average about 19 bytes, and only 30 of the longest do.
 
@@ -142,6 +144,7 @@ A plan is `unapproved` until its first `APPROVE`. It's then `approved` whenever 
 ## Limits
 - **The server trusts its clock.** If that's set back to before a due date, an instrument that was refused as expired is accepted, and its pass counts.
 - **Once a procedure is revised, another test can answer its failures.** After quality approves a retest, later evidence for any current step of that requirement will do, whether the failed step was dropped or kept. The unit is `passed-on-retest` once every current step has evidence, so if the failed step was dropped, a plan can be accepted though the unit never passed it.
+- **A step that's moved or reworded isn't recognised.** A `VERIFIES` that's added in the same revision, or later, doesn't reach the old step's attempts. So add it in a revision of its own first.
 - **A new name is a new person.** Someone who is renamed in the people file can witness their own pass in an open run, even one that they've handed over. So end those runs first, and never reuse a name.
 - **Runs have no quota, and are never removed.** A script that starts and aborts them can use up all 100,000, or the server's memory, in minutes. With memory full, even a `REVOKE` is refused until the server is given more.
 - **Other requests wait while an `APPROVE` judges its plan.** That's about 0.15 s for 299 units of 50 steps, and 0.8 s for 500 of 200. The plan then keeps a list of the attempts that were signed for.
@@ -175,14 +178,14 @@ The proofs begin once a request has been read and its sender is known, and end b
 - A handover changes no record but a run's list of handovers. So every attempt keeps its maker's name, and every requirement keeps its status on every unit.
 
 **Reports (6, 8)**
-- A requirement's status on a unit comes from exactly the current steps that verify it, and that unit's evidence and failures for it, with evidence as defined above.
-- Once a correction shows that a pass was read late or could be outside the limits, the pass doesn't count until there's a new entry with exactly its own figures. No correction or revocation takes a failure out of the report.
+- A requirement's status on a unit comes from exactly the current steps that verify it, and that unit's evidence and failures that bear on it, as those are defined above.
+- Once a correction shows that a pass was read late or could be outside the limits, the pass doesn't count until there's a new entry with exactly its own figures. No correction, revocation or revision takes a failure out of the report.
 - A `REVOKE` reaches every entry of its certificate so far, and no other. A pass that was read under one of them never counts again.
 - A requirement is `passed` or `passed-on-retest` exactly when it has steps, all of them have evidence and every failure is answered. Once it has failed on a unit, it's never plain `passed` there.
 - When it has either status, the unit's stored runs have evidence for each of those steps, and each failure was followed by approval of a retest, and then by new evidence. That evidence is for the step that failed, unless its procedure has since been revised (see Limits).
 
 **Plans (11, 12, 13)**
-- No request enrols a unit that has an attempt at one of the plan's requirements. No unit is in a plan twice, and a sample is never over its size.
+- No request enrols a unit that has an attempt that then bears on one of the plan's requirements. No unit is in a plan twice, and a sample is never over its size.
 - A plan goes by the same status for each of its units as that unit's report. A requirement is accepted or rejected exactly as described above.
 - Withdrawing or enrolling units never lowers the number that count as failed. When a requirement is accepted, no more units than are allowed have failed it without now being `passed-on-retest`, counting all that were ever enrolled.
 - No request withdraws a unit that's its sender's own work, or approves a plan that ever enrolled one. Each is saved in the sender's name.

@@ -1,7 +1,6 @@
 // A plan to verify requirements on a sample of units. Other modules can't write its fields, so the
 // claims on Plan hold for every plan that there is.
 import server/store
-import ./procedures { Step }
 import ./rejection { Rejection }
 import ./signatures { Note, Signature }
 import ./words { Id }
@@ -61,10 +60,10 @@ pub fn Plan.heading(self, id: Id) -> Text {
   "{id}, sample {size}, allowing {allowed}, planned {@planned.text()}: {requirements.join(" ")}"
 }
 
-pub fn Plan.is_tested_by(self, step: Step) -> Bool {
-  claim result == any id in @terms.requirements { step.verifies.has(id) }
+pub fn Plan.names_any(self, requirements: [Id]) -> Bool {
+  claim result == any id in @terms.requirements { requirements.has(id) }
 
-  step.verifies.any(id => @terms.requirements.has(id))
+  requirements.any(id => @terms.requirements.has(id))
 }
 
 // ## The sample

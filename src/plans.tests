@@ -110,14 +110,17 @@ test "a unit is enrolled once, before it's tested, and while there's room" {
   })
 }
 
-test "a unit is tested by what its own attempts verified at the time" {
+test "a unit is tested by what its own attempts' steps verified, at the time or later" {
   with_lab(() => {
     accept("ann", ["UNIT SN-20 Pump"])
     read_flow("SN-20", "90")
     pass_inspection("SN-2")
-    accept("quinn", [flow_test.replace("R1", "R2"), alarm_test.replace("R2", "R1")])
+    accept("quinn", [flow_test.replace("R1", "R2")])
     plan("2 0 R1", ["SN-2"])
     expect answer_to("quinn", "ENROL DV-1 SN-20") == "tested"
+
+    accept("quinn", [alarm_test.replace("R2", "R1"), "PLAN DV-2 2 0 R1"])
+    expect answer_to("quinn", "ENROL DV-2 SN-2") == "tested"
   })
 }
 

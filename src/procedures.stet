@@ -14,8 +14,6 @@ pub type Task = measure(Measurement) | inspect
 
 pub data Step { instruction: Prose, task: Task, verifies: List<Id>, is_witnessed: Bool }
 
-pub fn Step.is_setup(self) -> Bool { @verifies.is_empty() }
-
 pub data Document { id: Id, title: Prose, steps: List<Step> } where 1 <= steps.size <= max_steps
 
 // One released revision of a document. Revisions count from 1.
@@ -26,6 +24,10 @@ pub fn Procedure.name(self) -> Text { "{@document.id} rev {@revision}" }
 // Steps count from 1.
 pub fn Procedure.step(self, number: Int) -> read Step? {
   if number < 1 { none } else { @document.steps.get(number - 1) }
+}
+
+pub spec fn Procedure.verifies_at(self, number: Int, instruction: Prose, requirement: Id) -> Bool {
+  @step(number) is some(step) and step.instruction == instruction and step.verifies.has(requirement)
 }
 
 pub fn Procedure.measurements(self) -> List<Measurement> {

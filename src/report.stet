@@ -60,12 +60,13 @@ fn summary(state: State, id: Id, entry: Entry, status: Status) -> Text {
 // Lists the run's attempts that bear on the requirement. On the unit itself, it also lists each
 // setup that went wrong before one of those.
 fn run_lines(state: State, number: Int, run: Run, requirement: Id, unit: Id) -> List<Text> {
-  last = run.attempts.find_last_where(it => bears_on(run, it, requirement, unit)) else return []
+  last =
+    run.attempts.find_last_where(it => is_traced(state, run, it, requirement, unit)) else return []
   var lines = List<Text>()
   for at, attempt in run.attempts[..last + 1] {
-    label: Text = if bears_on(run, attempt, requirement, unit) {
+    label: Text = if is_traced(state, run, attempt, requirement, unit) {
       standing_of(state, run, at).name
-    } else if run.unit == unit and run.step(attempt.id.step).is_setup() {
+    } else if run.unit == unit and state.requirements_of(run, attempt).is_empty() {
       standing = standing_of(state, run, at)
       if standing is not :failure | :revoked | :corrected { continue }
       "setup {standing.name}"
@@ -80,9 +81,10 @@ fn run_lines(state: State, number: Int, run: Run, requirement: Id, unit: Id) -> 
   lines
 }
 
-// On another unit, only a failure does.
-fn bears_on(run: Run, attempt: Attempt, requirement: Id, unit: Id) -> Bool {
-  (run.unit == unit or attempt.is_failure()) and run.step(attempt.id.step).verifies.has(requirement)
+// On another unit, only a failure is.
+fn is_traced(state: State, run: Run, attempt: Attempt, requirement: Id, unit: Id) -> Bool {
+  (run.unit == unit or attempt.is_failure())
+    and state.requirements_of(run, attempt).has(requirement)
 }
 
 fn standing_of(state: State, run: Run, at: Size) -> Standing {
@@ -162,7 +164,7 @@ fn add_runs(edit entries: Map<Id, Entry>, state: State, unit: Id) {
     if run.unit == unit {
       add_results(edit entries, state, run)
     } else {
-      count_failures(edit entries, run)
+      count_failures(edit entries, state, run)
     }
   }
 }
@@ -182,7 +184,7 @@ fn add_results(edit entries: Map<Id, Entry>, state: State, run: Run) {
     )
 
     if result_of(state, run, at) is some(fact) {
-      add_fact(edit entries, run.step(attempt.id.step).verifies, fact)
+      add_fact(edit entries, state.requirements_of(run, attempt), fact)
     }
   }
 }
@@ -217,12 +219,12 @@ fn add_fact(edit entries: Map<Id, Entry>, requirements: [Id], fact: Fact) {
   }
 }
 
-fn count_failures(edit entries: Map<Id, Entry>, run: Run) {
+fn count_failures(edit entries: Map<Id, Entry>, state: State, run: Run) {
   claim gains(entries, old entries, (_, _) => false)
 
   for attempt in run.attempts {
     if not attempt.is_failure() { continue }
-    for id in run.step(attempt.id.step).verifies {
+    for id in state.requirements_of(run, attempt) {
       entry_for(edit entries, id).failures_on_other_units += 1
     }
   }

@@ -112,7 +112,7 @@ fn add_wanted_results(edit entries: Map<Id, Entry>, state: State, run: Run) {
       (old entries).has(id) and run.attempts[..at].any(it => shows(state, run, it, id, fact))
     })
 
-    wanted = run.step(attempt.id.step).verifies.filter(id => entries.has(id))
+    wanted = state.requirements_of(run, attempt).filter(id => entries.has(id))
     if not wanted.is_empty() and result_of(state, run, at) is some(fact) {
       add_fact(edit entries, wanted, fact)
     }
@@ -220,7 +220,8 @@ fn attempts_in(
         == (key.0 == number and key.1 < at and stands_as(standing, state, plan, run, key.1))
     }
 
-    if plan.is_tested_by(run.step(attempt.id.step)) and standing_of(state, run, at) == standing {
+    if plan.names_any(state.requirements_of(run, attempt))
+        and standing_of(state, run, at) == standing {
       found.add((number, at))
     }
   }

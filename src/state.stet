@@ -359,10 +359,37 @@ pub spec fn State.bears_on(self, procedure: Procedure, step: Int, requirement: I
   written.verifies.has(requirement) or any revision: Int {
     revision > procedure.revision
       and @procedures.row((procedure.document.id, revision)) is some(later)
-      and later.step(step) is some(kept)
-      and kept.instruction == written.instruction
-      and kept.verifies.has(requirement)
+      and later.verifies_at(step, written.instruction, requirement)
   }
+}
+
+// Returns the requirements that an attempt bears on, each once. Nothing that's about an attempt
+// should go by its step's `verifies` alone.
+pub fn State.requirements_of(self, run: Run, attempt: Attempt) -> List<Id> {
+  claim every id: Id {
+    result.has(id) == @bears_on(run.procedure, attempt.id.step, id)
+  }
+
+  written = run.step(attempt.id.step)
+  procedure = run.procedure.document.id
+  var found = Set.of(written.verifies)
+  for row in @procedures.all().under(procedure).after((procedure, run.procedure.revision)) {
+    invariant every id: Id {
+      found.has(id)
+        == (written.verifies.has(id) or any revision: Int {
+          revision > run.procedure.revision
+            and not _rest.rows_left().has((procedure, revision))
+            and @procedures.row((procedure, revision)) is some(later)
+            and later.verifies_at(attempt.id.step, written.instruction, id)
+        })
+    }
+
+    if row.value().step(attempt.id.step) is some(kept) and kept.instruction == written.instruction {
+      found.extend(kept.verifies)
+    }
+  }
+
+  found.keys()
 }
 
 // With no revision, this returns the current one.
@@ -410,18 +437,6 @@ pub fn State.run_numbers_of(self, unit: Id) -> List<Int> {
 
 pub fn State.runs_on(self, unit: Id) -> store.Iter<Int, Run, store.InMemory, store.ByIndex<Int>> {
   @runs.all_with_key(it => it.by_unit, unit)
-}
-
-fn State.has_run_on(self, unit: Id, is_wanted: pure fn(Run) -> Bool) -> Bool {
-  claim result == any number: Int {
-    @runs.row(number) is some(run) and run.unit == unit and is_wanted(run)
-  }
-
-  for row in @runs_on(unit) {
-    if is_wanted(row.value()) { return true }
-  }
-
-  false
 }
 
 fn State.latest_run(self, procedure: Id, unit: Id) -> Run? {
@@ -482,9 +497,16 @@ pub fn State.add_plan(edit self, id: Id, terms: Terms, signed: Signature) {
 fn State.is_tested(self, unit: Id, plan: Plan) -> Bool {
   claim result == @has_tested(unit, plan.terms.requirements)
 
-  @has_run_on(unit, run => run.attempts.any(it => {
-    run.procedure.step(it.id.step) is some(step) and plan.is_tested_by(step)
-  }))
+  for row in @runs_on(unit) {
+    invariant every number: Int {
+      if @is_test_of(number, unit, plan.terms.requirements) { _rest.rows_left().has(number) }
+    }
+
+    run = row.value()
+    if run.attempts.any(it => plan.names_any(@requirements_of(run, it))) { return true }
+  }
+
+  false
 }
 
 pub fn State.enrol(edit self, id: Id, unit: Id, signed: Signature) {
@@ -495,7 +517,13 @@ pub fn State.enrol(edit self, id: Id, unit: Id, signed: Signature) {
 }
 
 fn State.is_own_work(self, unit: Id, name: Name) -> Bool {
-  @has_run_on(unit, run => run.is_work_of(name))
+  claim result == @has_worked_on(unit, name)
+
+  for row in @runs_on(unit) {
+    if row.value().is_work_of(name) { return true }
+  }
+
+  false
 }
 
 pub fn State.withdraw(edit self, id: Id, unit: Id, reason: Note) {

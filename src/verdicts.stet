@@ -124,7 +124,7 @@ fn ever_failed(state: State, unit: Id, requirements: Set<Id>) -> List<Id> {
     run = row.value()
     for attempt in run.attempts {
       if attempt.is_failure() {
-        found.extend(run.step(attempt.id.step).verifies.filter(id => requirements.has(id)))
+        found.extend(state.requirements_of(run, attempt).filter(id => requirements.has(id)))
       }
     }
   }
