@@ -964,6 +964,29 @@ test "only an entry with exactly the same instrument, unit of measure and text i
   })
 }
 
+test "an entry's reply says what it corrects, and what stays in force instead of it" {
+  with_bench(() => {
+    certify("0.5", certificate: "Cert 12")
+    read_in_run(1, "100")
+    late = "CALIBRATE FM-7 0.5 mL/h 2027-02-28 Cert 12"
+    expect send("quinn", "{late}\u{a0}") == "- New certificate, corrects nothing\nOK calibration 2"
+    expect r1_status() == plainly_passed
+    expect send("quinn", late)
+      == "- Corrects calibration 1\n- Calibration 2 stays in force\nOK calibration 3"
+    expect r1_status() == needs_evidence
+
+    certify("0.5", certificate: "Cert 40")
+    wider = "CALIBRATE FM-7 0.6 mL/h 2099-06-30 Cert 40"
+    expect send("quinn", wider) == "- Corrects calibration 4\nOK calibration 5"
+    expect send("quinn", wider) == "OK calibration 5"
+
+    // The previous entry is named even if it only corrected, or has been revoked.
+    accept("quinn", ["REVOKE 1 Wrong"])
+    expect send("quinn", late)
+      == "- Corrects calibration 3\n- Calibration 5 stays in force\nOK calibration 6"
+  })
+}
+
 test "a reading that races its certificate's correction never counts" {
   with_bench(() => {
     certify("0.5")
