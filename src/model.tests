@@ -122,19 +122,34 @@ fn Model.sticker_in_force(self, instrument: Text, symbol: Text) -> Int? {
 fn Model.enter(edit self, sticker: Sticker) {
   Sticker { instrument, symbol, certificate, uncertainty, last_day, .. } = sticker
   in_force = @sticker_in_force(instrument, symbol).map(at => @stickers[at])
-  if in_force != sticker {
+  var reply = ""
+  if in_force == sticker {
+    reply.add("OK calibration {@in_force[(instrument, symbol)] + 1}")
+  } else {
+    reply.add(match @stickers.find_last_where(it => it.is_same_certificate(sticker)) {
+      some(at) => "- Corrects calibration {at + 1}\n"
+      none => "- New certificate, corrects nothing\n"
+    })
+
     history = @stickers
       .filter(it => it.instrument == instrument and it.symbol == symbol)
       .map(it => it.certificate)
     is_older = history.find_where(it => it == in_force?.certificate) is some(at)
       and history[..at].has(certificate)
-    if not is_older { @in_force[(instrument, symbol)] = @stickers.size }
+    if is_older {
+      reply.add("- Calibration {@in_force[(instrument, symbol)] + 1} stays in force\n")
+    } else {
+      @in_force[(instrument, symbol)] = @stickers.size
+    }
+
     @stickers.push(sticker)
+    reply.add("OK calibration {@stickers.size}")
   }
 
   first_day = time.parse("2027-03-01T00:00:00Z") else panic("that's a time")
   due = time.date(first_day + 24h * last_day)
-  accept("quinn", ["CALIBRATE {instrument} {tenths(uncertainty)} {symbol} {due} {certificate}"])
+  request = "CALIBRATE {instrument} {tenths(uncertainty)} {symbol} {due} {certificate}"
+  expect send("quinn", request) == reply
 }
 
 fn Model.calibrate(edit self, instrument: Text, symbol: Text, uncertainty: Int, days: Int) {
@@ -523,10 +538,11 @@ fn Model.correct(edit self, edit rng: random.Rng) {
   used = @trials.filter_map(trial => trial.sticker)
   if used.is_empty() { return }
   var sticker = Sticker { ..@stickers[pick(edit rng, used)], revoked_on_turn: none }
-  match rng.below(6) {
+  match rng.below(8) {
     0 => sticker.instrument = pick(edit rng, instruments)
     1 => sticker.symbol = pick(edit rng, symbols)
     2 => sticker.certificate = pick(edit rng, [sticker.certificate.lower_ascii(), "C-1"])
+    3 => sticker.certificate.add(pick_word(edit rng, "\u{a0} 0"))
     else => {}
   }
 
