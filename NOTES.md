@@ -29,6 +29,7 @@
 - An entry only corrects if its certificate's first entry came before the first entry of the certificate in force, even if that one has expired. It's listed as `replaced`, and never comes into force. Sending it twice makes two entries.
 - If a revocation has left no calibration in force, any entry comes into force. An entry that was saved before there were entries that only correct keeps the effect that it had.
 - A certificate's text has to match exactly, in case and in the spaces inside it, to be a correction. One that was entered with the wrong instrument, unit of measure or text has to be revoked.
+- The entry that a reply says is corrected may have been revoked, and the one that stays in force may have expired.
 - A revocation reaches only its own instrument, unit of measure and text. One that an earlier build saved reaches every entry made by then too, so it also takes away passes that were read afterwards under those entries.
 - A pass that's revoked, and doesn't hold under a correction either, is labelled `revoked` and has both lines, with the revocation's first. A failure never has a `calibration corrected` line.
 - An uncertainty is an absolute amount. Units of measure have to match exactly, and are never converted.

@@ -101,6 +101,8 @@ A *setup step* is one that verifies no requirement. If it goes wrong, later pass
 
 To *correct* a certificate, enter it again with exactly the same instrument, unit of measure and text. **So give each calibration its own text,** such as its certificate's number: a renewal under the same text is taken as a correction. A pass *holds* under an entry if it was read on or before its due date, and is within the limits narrowed by its uncertainty. One that doesn't hold stops counting, but isn't a failure. `TRACE` labels it `corrected`, ahead of every other reason but `revoked`. `RECORD` and `TRACE` keep its original figures, and add a `calibration corrected by` line with the latest entry that it doesn't hold under. Only entering the pass's own figures again undoes a correction. A correction never changes a failure or restores a revoked pass. If the certificate was first entered before the one now in force, the entry only corrects it: it's listed as `replaced`, and never comes into force. If a revocation has left none in force, any entry comes into force.
 
+**Read the reply to see that a correction landed,** since even an invisible character makes a different text. Before its `OK`, every entry that's saved says either `- Corrects calibration N`, naming its certificate's previous entry, or `- New certificate, corrects nothing`. One that only corrects then adds `- Calibration N stays in force`.
+
 `REVOKE` revokes every entry of a certificate that has been made by then, whichever of them it names, and their passes never count again. **So mend mistyped figures with another entry, never with `REVOKE`.** Each entry shows its own revocation, or else the first that reached it, and can't be revoked again. A later entry of that certificate isn't revoked.
 
 | Status | Meaning |

@@ -103,8 +103,9 @@ pub fn perform(
       state.add_unit(id, description, signed)
       Reply {}
     }
-    :calibrate(certificate) => Reply {
-      status: "OK calibration {state.calibrate(certificate, signed)}",
+    :calibrate(certificate) => {
+      number = state.calibrate(certificate, signed)
+      Reply { details: entry_lines(state, number, signed), status: "OK calibration {number}" }
     }
     :revoke(calibration, text) => {
       state.revoke(calibration, Note { text, signed })
@@ -137,6 +138,25 @@ pub fn perform(
       Reply {}
     }
   }
+}
+
+// Says what an entry did, unless it was there before the request with that signature.
+fn entry_lines(state: State, number: Int, signed: Signature) -> List<Text> {
+  entry = state.calibrations.get(number) else panic("it has been entered")
+  if entry.signed != signed { return [] }
+
+  var lines: List<Text> = match state.previous_entry(entry) {
+    some(previous) => ["Corrects calibration {previous}"]
+    none => ["New certificate, corrects nothing"]
+  }
+
+  if entry.only_corrects {
+    in_force = state.last_in_force(entry.certificate.instrument, entry.certificate.symbol)
+      else panic("an entry only corrects if another is in force")
+    lines.push("Calibration {in_force} stays in force")
+  }
+
+  lines
 }
 
 spec fn has_same_setup(state: State, earlier: State) -> Bool {

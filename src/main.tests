@@ -158,14 +158,15 @@ test "a test unit is registered once, however it's spelled" {
 
 // A scene begins on 2027-03-01.
 test "an instrument's latest certificate for each unit of measure is the one in force" {
+  new = "- New certificate, corrects nothing\n"
   with_server(() => {
     expect send("ann", "CALIBRATE DMM-1 0.01 V 2028-01-01 C-1").starts_with("ERR forbidden")
     expect send("quinn", "CALIBRATE DMM-1 -1 V 2028-01-01 C-1").starts_with("ERR syntax")
     expect send("quinn", "CALIBRATE DMM-1 0.01 V 2028-02-30 C-1").starts_with("ERR syntax")
-    expect send("quinn", "CALIBRATE DMM-1 0.01 V 2028-01-01 C-1") == "OK calibration 1"
+    expect send("quinn", "CALIBRATE DMM-1 0.01 V 2028-01-01 C-1") == "{new}OK calibration 1"
     expect send("quinn", "CALIBRATE DMM-1 0.010 V 2028-01-01 C-1") == "OK calibration 1"
-    expect send("quinn", "CALIBRATE DMM-1 2 µA 2027-03-01 C-1") == "OK calibration 2"
-    expect send("quinn", "CALIBRATE DMM-1 0.02 V 2027-02-28 C-2") == "OK calibration 3"
+    expect send("quinn", "CALIBRATE DMM-1 2 µA 2027-03-01 C-1") == "{new}OK calibration 2"
+    expect send("quinn", "CALIBRATE DMM-1 0.02 V 2027-02-28 C-2") == "{new}OK calibration 3"
     expect without_times(send("audrey", "INSTRUMENTS")) == """
       - DMM-1 +/-0.01 V, calibration 1 (C-1), due 2028-01-01, entered by quinn at T: replaced
       - DMM-1 +/-0.02 V, calibration 3 (C-2), due 2027-02-28, entered by quinn at T: expired
@@ -675,7 +676,8 @@ test "revoking a calibration takes away its passes, even if the certificate is e
     expect send("ann", "NEXT 2").contains("FM-7 can't be used")
     expect send("ann", "READ 2 2 100 mL/h").starts_with("ERR uncalibrated")
 
-    expect send("quinn", "CALIBRATE FM-7 0.5 mL/h 2027-03-01 C-70") == "OK calibration 3"
+    expect send("quinn", "CALIBRATE FM-7 0.5 mL/h 2027-03-01 C-70")
+      == "- Corrects calibration 1\nOK calibration 3"
     expect flow_status() == "incomplete (steps 0/1, failures 0, on other units 0)"
     accept("ann", ["READ 2 2 100 mL/h"])
     expect flow_status() == "passed (steps 1/1, failures 0, on other units 0)"
@@ -1048,7 +1050,8 @@ test "correcting an older certificate doesn't put it back in force, unless none 
     accept("quinn", ["REVOKE 2 It drifted"])
     accept("ann", ["START TP-1 SN-3"])
     expect send("ann", "USE 3 METER FM-7").starts_with("ERR uncalibrated")
-    expect send("quinn", "CALIBRATE FM-7 0.6 mL/h 2099-06-30 Cert 1182") == "OK calibration 4"
+    expect send("quinn", "CALIBRATE FM-7 0.6 mL/h 2099-06-30 Cert 1182")
+      == "- Corrects calibration 3\nOK calibration 4"
     expect standings() == ["replaced", "revoked", "replaced", "current"]
     accept("ann", ["USE 3 METER FM-7"])
   })

@@ -218,6 +218,12 @@ fn State.first_entry(self, certificate: Certificate) -> Int? {
   (try entries.next()).key()
 }
 
+// Returns the number of the same certificate's entry before this one.
+pub fn State.previous_entry(self, entry: Calibration) -> Int? {
+  var earlier = @entries_of(entry.certificate).before(entry.number).reversed()
+  (try earlier.next()).key()
+}
+
 // A certificate keeps the place that its first entry gave it, however often it's corrected.
 fn State.is_older(self, certificate: Certificate, other: Certificate) -> Bool {
   @first_entry(certificate) is some(first) and @first_entry(other) is some(later) and first < later
