@@ -30,9 +30,9 @@ pub data CalibrationIndexes {
 
 CalibrationIndexes is store.Indexes<Int, Calibration> {
   fn add_keys(edit self, _number: Int, calibration: Calibration) {
-    Certificate { instrument, symbol, .. } = calibration.certificate
+    Certificate { instrument, symbol, reference, .. } = calibration.certificate
     @by_instrument.add((instrument, symbol))
-    @by_certificate.add(calibration.certificate.key())
+    @by_certificate.add((instrument, symbol, reference))
     if not calibration.only_corrects { @once_in_force.add((instrument, symbol)) }
   }
 }
