@@ -30,6 +30,11 @@ pub spec fn Procedure.verifies_at(self, number: Int, instruction: Prose, require
   @step(number) is some(step) and step.instruction == instruction and step.verifies.has(requirement)
 }
 
+// Returns what that step verifies, or nothing unless it has that text.
+pub fn Procedure.requirements_at(self, number: Int, instruction: Prose) -> List<Id> {
+  if @step(number) is some(step) and step.instruction == instruction { step.verifies } else { [] }
+}
+
 pub fn Procedure.measurements(self) -> List<Measurement> {
   @document.steps.filter_map(step => if step.task is :measure(measurement) {
     measurement

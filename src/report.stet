@@ -4,6 +4,7 @@ part report_samples, report_specs, report_trust
 import time
 import ./attempts { Attempt }
 import ./evidence { Case, Fact, Failure, Pass, Place, Standing, Status }
+import ./hindsight { Hindsight }
 import ./plans { Basis, Plan }
 import ./procedures { Procedure, Step }
 import ./protocol { Reply }
@@ -42,8 +43,9 @@ pub fn trace(state: State, requirement: Id, unit: Id) -> Reply {
     details.push("{place.procedure} rev {place.revision} step {place.step} {need}")
   }
 
+  var hindsight = Hindsight(state)
   for row in state.runs.all() {
-    details.append(run_lines(state, row.key(), row.value(), requirement, unit))
+    details.append(run_lines(edit hindsight, row.key(), row.value(), requirement, unit))
   }
 
   Reply { details, status: "OK {status.label}" }
@@ -59,15 +61,21 @@ fn summary(state: State, id: Id, entry: Entry, status: Status) -> Text {
 
 // Lists the run's attempts that bear on the requirement. On the unit itself, it also lists each
 // setup that went wrong before one of those.
-fn run_lines(state: State, number: Int, run: Run, requirement: Id, unit: Id) -> List<Text> {
-  last =
-    run.attempts.find_last_where(it => is_traced(state, run, it, requirement, unit)) else return []
+fn run_lines(
+  edit hindsight: Hindsight,
+  number: Int,
+  run: Run,
+  requirement: Id,
+  unit: Id,
+) -> List<Text> {
+  last = run.attempts.find_last_where(it => is_traced(edit hindsight, run, it, requirement, unit))
+    else return []
   var lines = List<Text>()
   for at, attempt in run.attempts[..last + 1] {
-    label: Text = if is_traced(state, run, attempt, requirement, unit) {
-      standing_of(state, run, at).name
-    } else if run.unit == unit and state.requirements_of(run, attempt).is_empty() {
-      standing = standing_of(state, run, at)
+    label: Text = if is_traced(edit hindsight, run, attempt, requirement, unit) {
+      standing_of(hindsight.state, run, at).name
+    } else if run.unit == unit and hindsight.requirements_of(run, attempt).is_empty() {
+      standing = standing_of(hindsight.state, run, at)
       if standing is not :failure | :revoked | :corrected { continue }
       "setup {standing.name}"
     } else {
@@ -75,16 +83,22 @@ fn run_lines(state: State, number: Int, run: Run, requirement: Id, unit: Id) -> 
     }
 
     lines.push("Run {number}, {run.procedure.name()} on {run.unit}: {label}")
-    for line in records.attempt_lines(state, run, attempt) { lines.push("  {line}") }
+    for line in records.attempt_lines(hindsight.state, run, attempt) { lines.push("  {line}") }
   }
 
   lines
 }
 
 // On another unit, only a failure is.
-fn is_traced(state: State, run: Run, attempt: Attempt, requirement: Id, unit: Id) -> Bool {
+fn is_traced(
+  edit hindsight: Hindsight,
+  run: Run,
+  attempt: Attempt,
+  requirement: Id,
+  unit: Id,
+) -> Bool {
   (run.unit == unit or attempt.is_failure())
-    and state.requirements_of(run, attempt).has(requirement)
+    and hindsight.requirements_of(run, attempt).has(requirement)
 }
 
 fn standing_of(state: State, run: Run, at: Size) -> Standing {
@@ -155,6 +169,7 @@ fn add_runs(edit entries: Map<Id, Entry>, state: State, unit: Id) {
     run_shows(state, number, unit, id, fact)
   })
 
+  var hindsight = Hindsight(state)
   for row in state.runs.all() {
     invariant gains(entries, old entries, (id, fact) => any number: Int {
       not _rest.rows_left().has(number) and run_shows(state, number, unit, id, fact)
@@ -162,14 +177,15 @@ fn add_runs(edit entries: Map<Id, Entry>, state: State, unit: Id) {
 
     run = row.value()
     if run.unit == unit {
-      add_results(edit entries, state, run)
+      add_results(edit entries, edit hindsight, run)
     } else {
-      count_failures(edit entries, state, run)
+      count_failures(edit entries, edit hindsight, run)
     }
   }
 }
 
-fn add_results(edit entries: Map<Id, Entry>, state: State, run: Run) {
+fn add_results(edit entries: Map<Id, Entry>, edit hindsight: Hindsight, run: Run) {
+  spec state = (old hindsight).state
   claim gains(
     entries,
     old entries,
@@ -183,8 +199,8 @@ fn add_results(edit entries: Map<Id, Entry>, state: State, run: Run) {
       (id, fact) => run.attempts[..at].any(it => shows(state, run, it, id, fact)),
     )
 
-    if result_of(state, run, at) is some(fact) {
-      add_fact(edit entries, state.requirements_of(run, attempt), fact)
+    if result_of(hindsight.state, run, at) is some(fact) {
+      add_fact(edit entries, hindsight.requirements_of(run, attempt), fact)
     }
   }
 }
@@ -219,12 +235,12 @@ fn add_fact(edit entries: Map<Id, Entry>, requirements: [Id], fact: Fact) {
   }
 }
 
-fn count_failures(edit entries: Map<Id, Entry>, state: State, run: Run) {
+fn count_failures(edit entries: Map<Id, Entry>, edit hindsight: Hindsight, run: Run) {
   claim gains(entries, old entries, (_, _) => false)
 
   for attempt in run.attempts {
     if not attempt.is_failure() { continue }
-    for id in state.requirements_of(run, attempt) {
+    for id in hindsight.requirements_of(run, attempt) {
       entry_for(edit entries, id).failures_on_other_units += 1
     }
   }

@@ -34,15 +34,16 @@ pub spec fn finding_on_record(state: State, unit: Id, requirement: Id) -> Findin
 
 // The requirements have to be registered.
 pub fn findings(
-  state: State,
+  edit hindsight: Hindsight,
   coverage: Coverage,
   unit: Id,
   requirements: [Id],
 ) -> Map<Id, Finding> {
+  spec state = (old hindsight).state
   proved require coverage.is_of(state)
   claim every id in requirements { result.get(id) == finding_on_record(state, unit, id) }
 
-  results = results_on(state, unit, requirements)
+  results = results_on(edit hindsight, unit, requirements)
   var found = Map<Id, Finding>()
   for done, id in requirements {
     invariant every it in requirements[..done] {
@@ -62,7 +63,8 @@ pub fn findings(
 }
 
 // Returns the unit's evidence and failures for each of those requirements, and no places.
-fn results_on(state: State, unit: Id, requirements: [Id]) -> Map<Id, Entry> {
+fn results_on(edit hindsight: Hindsight, unit: Id, requirements: [Id]) -> Map<Id, Entry> {
+  spec state = (old hindsight).state
   claim every id in requirements {
     every fact: Fact {
       lists(result, id, fact) == any number: Int { run_shows(state, number, unit, id, fact) }
@@ -76,12 +78,13 @@ fn results_on(state: State, unit: Id, requirements: [Id]) -> Map<Id, Entry> {
     entries[id] = Entry {}
   }
 
-  add_wanted_runs(edit entries, state, unit)
+  add_wanted_runs(edit entries, edit hindsight, unit)
   entries
 }
 
 // Unlike `add_runs`, this leaves out a requirement that has no entry.
-fn add_wanted_runs(edit entries: Map<Id, Entry>, state: State, unit: Id) {
+fn add_wanted_runs(edit entries: Map<Id, Entry>, edit hindsight: Hindsight, unit: Id) {
+  spec state = (old hindsight).state
   claim gains(
     entries,
     old entries,
@@ -89,7 +92,7 @@ fn add_wanted_runs(edit entries: Map<Id, Entry>, state: State, unit: Id) {
       and any number: Int { run_shows(state, number, unit, id, fact) },
   )
 
-  for row in state.runs_on(unit) {
+  for row in hindsight.state.runs_on(unit) {
     invariant gains(
       entries,
       old entries,
@@ -98,11 +101,12 @@ fn add_wanted_runs(edit entries: Map<Id, Entry>, state: State, unit: Id) {
       },
     )
 
-    add_wanted_results(edit entries, state, row.value())
+    add_wanted_results(edit entries, edit hindsight, row.value())
   }
 }
 
-fn add_wanted_results(edit entries: Map<Id, Entry>, state: State, run: Run) {
+fn add_wanted_results(edit entries: Map<Id, Entry>, edit hindsight: Hindsight, run: Run) {
+  spec state = (old hindsight).state
   claim gains(entries, old entries, (id, fact) => {
     (old entries).has(id) and run.attempts.any(it => shows(state, run, it, id, fact))
   })
@@ -112,8 +116,8 @@ fn add_wanted_results(edit entries: Map<Id, Entry>, state: State, run: Run) {
       (old entries).has(id) and run.attempts[..at].any(it => shows(state, run, it, id, fact))
     })
 
-    wanted = state.requirements_of(run, attempt).filter(id => entries.has(id))
-    if not wanted.is_empty() and result_of(state, run, at) is some(fact) {
+    wanted = hindsight.requirements_of(run, attempt).filter(id => entries.has(id))
+    if not wanted.is_empty() and result_of(hindsight.state, run, at) is some(fact) {
       add_fact(edit entries, wanted, fact)
     }
   }
@@ -174,7 +178,7 @@ fn attempts_on(state: State, plan: Plan, units: [Id], standing: Standing) -> Set
         and stands_as(standing, state, plan, run, key.1))
   }
 
-  var found = Set<(Int, Int)>()
+  var found = Set<(Int, Int)>(), hindsight = Hindsight(state)
   for done, unit in units {
     invariant every key: (Int, Int) {
       found.has(key)
@@ -194,7 +198,7 @@ fn attempts_on(state: State, plan: Plan, units: [Id], standing: Standing) -> Set
               and stands_as(standing, state, plan, run, key.1)))
       }
 
-      found.add_all(attempts_in(state, plan, row.key(), row.value(), standing))
+      found.add_all(attempts_in(edit hindsight, plan, row.key(), row.value(), standing))
     }
   }
 
@@ -202,7 +206,7 @@ fn attempts_on(state: State, plan: Plan, units: [Id], standing: Standing) -> Set
 }
 
 fn attempts_in(
-  state: State,
+  edit hindsight: Hindsight,
   plan: Plan,
   number: Int,
   run: Run,
@@ -210,18 +214,20 @@ fn attempts_in(
 ) -> Set<(Int, Int)> {
   require standing is :evidence | :failure
   claim every key: (Int, Int) {
-    result.has(key) == (key.0 == number and stands_as(standing, state, plan, run, key.1))
+    result.has(key) == (key.0 == number and stands_as(standing, hindsight.state, plan, run, key.1))
   }
 
   var found = Set<(Int, Int)>()
   for at, attempt in run.attempts {
     invariant every key: (Int, Int) {
       found.has(key)
-        == (key.0 == number and key.1 < at and stands_as(standing, state, plan, run, key.1))
+        == (key.0 == number
+          and key.1 < at
+          and stands_as(standing, hindsight.state, plan, run, key.1))
     }
 
-    if plan.names_any(state.requirements_of(run, attempt))
-        and standing_of(state, run, at) == standing {
+    if plan.names_any(hindsight.requirements_of(run, attempt))
+        and standing_of(hindsight.state, run, at) == standing {
       found.add((number, at))
     }
   }

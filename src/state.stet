@@ -5,6 +5,7 @@ import server/saved_state
 import server/store
 import ./attempts { Attempt }
 import ./calibrations { Calibration, Certificate }
+import ./hindsight { Hindsight }
 import ./plans { Basis, Plan, Terms }
 import ./procedures { Document, Procedure }
 import ./rejection { Rejection }
@@ -369,17 +370,33 @@ pub spec fn State.bears_on(self, procedure: Procedure, step: Int, requirement: I
   }
 }
 
-// Returns the requirements that an attempt bears on, each once. Nothing that's about an attempt
-// should go by its step's `verifies` alone.
+fn State.later_revisions(self, procedure: Procedure) -> store.Iter<(Id, Int), Procedure> {
+  id = procedure.document.id
+  @procedures.all().under(id).after((id, procedure.revision))
+}
+
+pub fn State.is_revised(self, procedure: Procedure) -> Bool {
+  claim every revision: Int {
+    if @procedures.row((procedure.document.id, revision)) is not none {
+      result or revision <= procedure.revision
+    }
+  }
+
+  var later = @later_revisions(procedure)
+  later.next() is not none
+}
+
+// Returns the requirements that an attempt bears on. This reads every later revision, so ask a
+// Hindsight instead.
 pub fn State.requirements_of(self, run: Run, attempt: Attempt) -> List<Id> {
   claim every id: Id {
     result.has(id) == @bears_on(run.procedure, attempt.id.step, id)
   }
 
   written = run.step(attempt.id.step)
-  procedure = run.procedure.document.id
+  spec procedure = run.procedure.document.id
   var found = Set.of(written.verifies)
-  for row in @procedures.all().under(procedure).after((procedure, run.procedure.revision)) {
+  for row in @later_revisions(run.procedure) {
     invariant every id: Id {
       found.has(id)
         == (written.verifies.has(id) or any revision: Int {
@@ -390,9 +407,8 @@ pub fn State.requirements_of(self, run: Run, attempt: Attempt) -> List<Id> {
         })
     }
 
-    if row.value().step(attempt.id.step) is some(kept) and kept.instruction == written.instruction {
-      found.extend(kept.verifies)
-    }
+    // Unlike `value`, `read` doesn't copy the whole revision.
+    found.extend(row.read(later => later.requirements_at(attempt.id.step, written.instruction)))
   }
 
   found.keys()
@@ -503,13 +519,20 @@ pub fn State.add_plan(edit self, id: Id, terms: Terms, signed: Signature) {
 fn State.is_tested(self, unit: Id, plan: Plan) -> Bool {
   claim result == @has_tested(unit, plan.terms.requirements)
 
+  var hindsight = Hindsight(self)
   for row in @runs_on(unit) {
     invariant every number: Int {
       if @is_test_of(number, unit, plan.terms.requirements) { _rest.rows_left().has(number) }
     }
 
     run = row.value()
-    if run.attempts.any(it => plan.names_any(@requirements_of(run, it))) { return true }
+    for at, attempt in run.attempts {
+      invariant every it in run.attempts[..at] {
+        every id in plan.terms.requirements { not @bears_on(run.procedure, it.id.step, id) }
+      }
+
+      if plan.names_any(hindsight.requirements_of(run, attempt)) { return true }
+    }
   }
 
   false

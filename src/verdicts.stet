@@ -2,6 +2,7 @@
 part verdicts_specs
 
 import ./evidence { Status }
+import ./hindsight { Hindsight }
 import ./plans { Basis, Enrolment, Plan }
 import ./protocol { Reply }
 import ./report { Coverage, Finding }
@@ -15,10 +16,11 @@ fn members_of(state: State, coverage: Coverage, plan: Plan) -> List<Member> {
   proved require coverage.is_of(state)
   claim are_members(result, state, plan)
 
+  var hindsight = Hindsight(state)
   plan.enrolments.map(it => Member {
     unit: it.unit,
     is_in_sample: it.is_in_sample(),
-    findings: report.findings(state, coverage, it.unit, plan.terms.requirements),
+    findings: report.findings(edit hindsight, coverage, it.unit, plan.terms.requirements),
   })
 }
 
@@ -101,15 +103,11 @@ fn count_failed_outside(state: State, coverage: Coverage, plan: Plan) -> Map<Id,
 
   enrolled = Set.of(plan.units())
   requirements = Set.of(plan.terms.requirements)
-  var counts = Map<Id, Int>()
+  var counts = Map<Id, Int>(), hindsight = Hindsight(state)
   for unit in state.units.all().keys() {
     if enrolled.has(unit) { continue }
-    for id, finding in report.findings(
-      state,
-      coverage,
-      unit,
-      ever_failed(state, unit, requirements),
-    ) {
+    suspects = ever_failed(edit hindsight, unit, requirements)
+    for id, finding in report.findings(edit hindsight, coverage, unit, suspects) {
       if finding.status is :failed { counts.increment(id) }
     }
   }
@@ -118,13 +116,13 @@ fn count_failed_outside(state: State, coverage: Coverage, plan: Plan) -> Map<Id,
 }
 
 // Returns those requirements that have a failure on the unit, since no other can be `failed`.
-fn ever_failed(state: State, unit: Id, requirements: Set<Id>) -> List<Id> {
+fn ever_failed(edit hindsight: Hindsight, unit: Id, requirements: Set<Id>) -> List<Id> {
   var found = Set<Id>()
-  for row in state.runs_on(unit) {
+  for row in hindsight.state.runs_on(unit) {
     run = row.value()
     for attempt in run.attempts {
       if attempt.is_failure() {
-        found.extend(state.requirements_of(run, attempt).filter(id => requirements.has(id)))
+        found.extend(hindsight.requirements_of(run, attempt).filter(id => requirements.has(id)))
       }
     }
   }
