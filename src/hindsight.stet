@@ -1,8 +1,11 @@
-// What later entries say about earlier attempts. Many attempts share a step, whose history may be
-// long, so a request makes one of these and looks each history up only once.
+// What later entries say about earlier attempts. Many attempts share a step or a certificate, whose
+// history may be long, so a request makes one of these and looks each history up only once.
+import time
 import ./attempts { Attempt }
+import ./calibrations { Calibration, Certificate }
 import ./procedures { Procedure, Step }
 import ./runs { Run }
+import ./signatures { Note }
 import ./state { State }
 import ./words { Id }
 
@@ -21,7 +24,11 @@ fn WrittenStep.new(procedure: Procedure, number: Int) -> WrittenStep {
 pub type Hindsight {
   pub readonly state: read State,
   requirements: Map<WrittenStep, List<Id>> = Map(),
+  revocations: Map<(Text, Text, Text), List<Note>> = Map(),
+  corrections: Map<Certificate, List<Calibration>> = Map(),
 }
+  claim every key, reasons in @revocations { @state.are_revocations_on(reasons, key) }
+  claim every used, found in @corrections { @state.are_strictest(found, used) }
   claim every procedure: Procedure {
     every step: Int {
       if @requirements.get(WrittenStep(procedure, step)) is some(found) {
@@ -45,4 +52,52 @@ pub fn Hindsight.requirements_of(edit self, run: Run, attempt: Attempt) -> List<
   found = @state.requirements_of(run, attempt)
   @requirements[key] = found
   found
+}
+
+pub fn Hindsight.revocation_reaching(edit self, calibration: Calibration) -> Note? {
+  claim (result is not none) == @state.is_revoked(calibration)
+
+  key = calibration.certificate.key()
+  if not @revocations.has(key) {
+    @revocations[key] = @state.revocations_on(calibration.certificate)
+  }
+
+  @state.revocation_among(@revocations[key], calibration)
+}
+
+pub fn Hindsight.revocation_of(edit self, attempt: Attempt) -> Note? {
+  :reading(_, calibration) = attempt.observation else return none
+  @revocation_reaching(calibration)
+}
+
+// By each correction of its certificate, a reading wasn't late and couldn't be outside the limits.
+pub spec fn holds_under_corrections(state: State, attempt: Attempt, step: Step) -> Bool {
+  if attempt.observation is :reading(value, used) and step.task is :measure(measurement) {
+    every number: Int {
+      if state.is_correction(number, used.certificate)
+          and state.calibrations.row(number) is some(entry) {
+        time.date(attempt.performed.at) <= entry.certificate.due
+          and measurement.limits.allows(value - entry.certificate.uncertainty)
+          and measurement.limits.allows(value + entry.certificate.uncertainty)
+      }
+    }
+  }
+}
+
+// Returns the latest correction that a pass doesn't hold under.
+pub fn Hindsight.correction_of(edit self, run: Run, attempt: Attempt) -> Calibration? {
+  claim if run.attempts.has(attempt) and not attempt.is_failure() {
+    (result is none) == holds_under_corrections(@state, attempt, run.step(attempt.id.step))
+  }
+
+  if attempt.is_failure() { return none }
+  :reading(value, calibration) = attempt.observation else return none
+  :measure(measurement) = run.step(attempt.id.step).task else panic("a reading is of a measurement")
+
+  used = calibration.certificate
+  if not @corrections.has(used) { @corrections[used] = @state.strictest_corrections(used) }
+  @corrections[used].first_where(entry => {
+    entry.certificate.has_expired(attempt.performed.at)
+      or measurement.limits.judge(value, entry.certificate.uncertainty) is not :passed
+  })
 }

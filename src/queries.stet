@@ -1,6 +1,7 @@
 // The requests that only read.
 import ./documents
 import ./guidance
+import ./hindsight { Hindsight }
 import ./procedures { Procedure }
 import ./protocol { Query, Reply }
 import ./records
@@ -71,10 +72,11 @@ fn open_runs(state: State) -> List<Text> {
 }
 
 fn instruments(state: State, now: Moment) -> List<Text> {
+  var hindsight = Hindsight(state)
   state.calibrations.all_by(it => it.by_instrument).values().map(calibration => {
     certificate = calibration.certificate
     in_force = state.last_in_force(certificate.instrument, certificate.symbol)
-    standing: Text = if state.revocation_reaching(calibration) is some(reason) {
+    standing: Text = if hindsight.revocation_reaching(calibration) is some(reason) {
       "revoked {reason.line()}"
     } else if in_force != calibration.number {
       "replaced"

@@ -1,5 +1,6 @@
 // Prints what was done in a run, for an auditor to read.
 import ./attempts { Attempt }
+import ./hindsight { Hindsight }
 import ./runs { Run }
 import ./state { State }
 
@@ -9,19 +10,20 @@ pub fn run_lines(state: State, run: Run) -> List<Text> {
     lines.push("Handed to {handover.to} {handover.reason.line()}")
   }
 
+  var hindsight = Hindsight(state)
   for attempt in run.attempts {
     if attempt.id.round == 1 {
       lines.push("Step {attempt.id.step}: {run.step(attempt.id.step).instruction}")
     }
 
-    for line in attempt_lines(state, run, attempt) { lines.push("  {line}") }
+    for line in attempt_lines(edit hindsight, run, attempt) { lines.push("  {line}") }
   }
 
   if run.aborted is some(reason) { lines.push("Aborted {reason.line()}") }
   lines
 }
 
-pub fn attempt_lines(state: State, run: Run, attempt: Attempt) -> List<Text> {
+pub fn attempt_lines(edit hindsight: Hindsight, run: Run, attempt: Attempt) -> List<Text> {
   var lines: List<Text> = ["{attempt.result_text()}, {attempt.performed.text()}"]
   task = run.step(attempt.id.step).task
   if task is :measure(measurement) and attempt.observation is :reading(_, calibration) {
@@ -31,11 +33,11 @@ pub fn attempt_lines(state: State, run: Run, attempt: Attempt) -> List<Text> {
     lines.push("  with {calibration.text()}")
   }
 
-  if state.revocation_of(attempt) is some(note) {
+  if hindsight.revocation_of(attempt) is some(note) {
     lines.push("  calibration revoked {note.line()}")
   }
 
-  if state.correction_of(run, attempt) is some(entry) {
+  if hindsight.correction_of(run, attempt) is some(entry) {
     lines.push("  calibration corrected {entry.signed.text()}: {entry.text()}")
   }
 

@@ -1,10 +1,9 @@
 // Traces the results on a test unit back to requirements.
 part report_samples, report_specs, report_trust
 
-import time
 import ./attempts { Attempt }
 import ./evidence { Case, Fact, Failure, Pass, Place, Standing, Status }
-import ./hindsight { Hindsight }
+import ./hindsight { Hindsight, holds_under_corrections }
 import ./plans { Basis, Plan }
 import ./procedures { Procedure, Step }
 import ./protocol { Reply }
@@ -73,9 +72,9 @@ fn run_lines(
   var lines = List<Text>()
   for at, attempt in run.attempts[..last + 1] {
     label: Text = if is_traced(edit hindsight, run, attempt, requirement, unit) {
-      standing_of(hindsight.state, run, at).name
+      standing_of(edit hindsight, run, at).name
     } else if run.unit == unit and hindsight.requirements_of(run, attempt).is_empty() {
-      standing = standing_of(hindsight.state, run, at)
+      standing = standing_of(edit hindsight, run, at)
       if standing is not :failure | :revoked | :corrected { continue }
       "setup {standing.name}"
     } else {
@@ -83,7 +82,7 @@ fn run_lines(
     }
 
     lines.push("Run {number}, {run.procedure.name()} on {run.unit}: {label}")
-    for line in records.attempt_lines(hindsight.state, run, attempt) { lines.push("  {line}") }
+    for line in records.attempt_lines(edit hindsight, run, attempt) { lines.push("  {line}") }
   }
 
   lines
@@ -101,13 +100,13 @@ fn is_traced(
     and hindsight.requirements_of(run, attempt).has(requirement)
 }
 
-fn standing_of(state: State, run: Run, at: Size) -> Standing {
+fn standing_of(edit hindsight: Hindsight, run: Run, at: Size) -> Standing {
   evidence.standing(
     run,
     at,
-    is_current: state.is_current(run.procedure),
-    is_revoked: state.revocation_of(run.attempts[at]) is not none,
-    is_corrected: state.correction_of(run, run.attempts[at]) is not none,
+    is_current: hindsight.state.is_current(run.procedure),
+    is_revoked: hindsight.revocation_of(run.attempts[at]) is not none,
+    is_corrected: hindsight.correction_of(run, run.attempts[at]) is not none,
   )
 }
 
@@ -199,22 +198,22 @@ fn add_results(edit entries: Map<Id, Entry>, edit hindsight: Hindsight, run: Run
       (id, fact) => run.attempts[..at].any(it => shows(state, run, it, id, fact)),
     )
 
-    if result_of(hindsight.state, run, at) is some(fact) {
+    if result_of(edit hindsight, run, at) is some(fact) {
       add_fact(edit entries, hindsight.requirements_of(run, attempt), fact)
     }
   }
 }
 
 // Returns none for a pass that doesn't count.
-fn result_of(state: State, run: Run, at: Size) -> Fact? {
+fn result_of(edit hindsight: Hindsight, run: Run, at: Size) -> Fact? {
   require at < run.attempts.size
   claim every fact: Fact {
-    (result == fact) == is_result(state, run, run.attempts[at], fact)
+    (result == fact) == is_result(hindsight.state, run, run.attempts[at], fact)
   }
 
   attempt = run.attempts[at]
   place = place_of(run.procedure, attempt.id.step)
-  match standing_of(state, run, at) {
+  match standing_of(edit hindsight, run, at) {
     :evidence => :pass(Pass { place, performed: attempt.performed.number })
     :failure => :failure(Failure { place, retest_approved: attempt.retest?.signed.number })
     :revoked | :corrected | :unwitnessed | :unfinished | :aborted | :superseded => none

@@ -117,7 +117,7 @@ fn add_wanted_results(edit entries: Map<Id, Entry>, edit hindsight: Hindsight, r
     })
 
     wanted = hindsight.requirements_of(run, attempt).filter(id => entries.has(id))
-    if not wanted.is_empty() and result_of(hindsight.state, run, at) is some(fact) {
+    if not wanted.is_empty() and result_of(edit hindsight, run, at) is some(fact) {
       add_fact(edit entries, wanted, fact)
     }
   }
@@ -227,7 +227,7 @@ fn attempts_in(
     }
 
     if plan.names_any(hindsight.requirements_of(run, attempt))
-        and standing_of(hindsight.state, run, at) == standing {
+        and standing_of(edit hindsight, run, at) == standing {
       found.add((number, at))
     }
   }

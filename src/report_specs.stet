@@ -81,20 +81,6 @@ spec fn is_evidence(state: State, run: Run, attempt: Attempt) -> Bool {
     and holds_under_corrections(state, attempt, run.procedure.document.steps[attempt.id.step - 1])
 }
 
-// By each correction of its certificate, a reading wasn't late and couldn't be outside the limits.
-spec fn holds_under_corrections(state: State, attempt: Attempt, step: Step) -> Bool {
-  if attempt.observation is :reading(value, used) and step.task is :measure(measurement) {
-    every number: Int {
-      if state.is_correction(number, used.certificate)
-          and state.calibrations.row(number) is some(entry) {
-        time.date(attempt.performed.at) <= entry.certificate.due
-          and measurement.limits.allows(value - entry.certificate.uncertainty)
-          and measurement.limits.allows(value + entry.certificate.uncertainty)
-      }
-    }
-  }
-}
-
 spec fn is_in(place: Place, procedure: Procedure) -> Bool {
   place.procedure == procedure.document.id and place.revision == procedure.revision
 }

@@ -187,25 +187,61 @@ fn State.entries_of(
   @calibrations.all_with_key(it => it.by_certificate, certificate.key())
 }
 
-// Returns the latest correction of those figures that `is_wanted` picks.
-fn State.find_correction(
-  self,
-  used: Certificate,
-  is_wanted: pure fn(Certificate) -> Bool,
-) -> Calibration? {
-  claim (result is not none) == any number: Int {
-    @is_correction(number, used)
-      and @calibrations.row(number) is some(entry)
-      and is_wanted(entry.certificate)
-  }
+// Whether these are corrections of those figures, and no other has an earlier due date or a wider
+// uncertainty than all of them and the figures themselves.
+pub spec fn State.are_strictest(self, found: [Calibration], used: Certificate) -> Bool {
+  (every entry in found {
+    any number: Int {
+      @is_correction(number, used) and @calibrations.row(number) == entry
+    }
+  })
+    and every number: Int {
+      if @is_correction(number, used) and @calibrations.row(number) is some(entry) {
+        is_outdone(entry.certificate, found, used)
+      }
+    }
+}
 
+spec fn is_outdone(figures: Certificate, found: [Calibration], used: Certificate) -> Bool {
+  (used.due <= figures.due or any it in found { it.certificate.due <= figures.due })
+    and (used.uncertainty >= figures.uncertainty
+      or any it in found { it.certificate.uncertainty >= figures.uncertainty })
+}
+
+// Returns the corrections of those figures, from the latest, that are stricter in some way than the
+// figures and than every later one. No other can be the latest that a pass doesn't hold under.
+pub fn State.strictest_corrections(self, used: Certificate) -> List<Calibration> {
+  claim @are_strictest(result, used)
+
+  var found = List<Calibration>(), due = used.due, uncertainty = used.uncertainty
   for row in @entries_of(used).reversed() {
+    invariant is_outdone(Certificate { ..used, due, uncertainty }, found, used)
+    invariant every entry in found {
+      any number: Int {
+        @is_correction(number, used) and @calibrations.row(number) == entry
+      }
+    }
+
+    invariant every number: Int {
+      if @is_entry_of(number, used)
+          and not _rest.rows_left().has(number)
+          and @calibrations.row(number) is some(entry) {
+        entry.certificate != used
+          and due <= entry.certificate.due
+          and uncertainty >= entry.certificate.uncertainty
+      }
+    }
+
     entry = row.value()
     if entry.certificate == used { break }
-    if is_wanted(entry.certificate) { return entry }
+    if entry.certificate.due < due or entry.certificate.uncertainty > uncertainty {
+      due = min(due, entry.certificate.due)
+      uncertainty = max(uncertainty, entry.certificate.uncertainty)
+      found.push(entry)
+    }
   }
 
-  none
+  found
 }
 
 // Returns the number of a certificate's first entry, or none if it has never been entered.
@@ -278,14 +314,19 @@ pub spec fn State.is_revoked(self, calibration: Calibration) -> Bool {
   }
 }
 
-// Returns the revocations that name an entry of the certificate. This is asked about every reading,
-// so it goes through the entries or the lab's revocations, whichever are fewer.
-fn State.revocations_on(self, certificate: Certificate) -> List<Note> {
-  claim every reason: Note {
-    result.has(reason) == any named: Int {
-      @is_entry_of(named, certificate) and @revocations.row(named) == reason
+// Whether these are the revocations that name an entry of the certificate with that key.
+pub spec fn State.are_revocations_on(self, reasons: [Note], key: (Text, Text, Text)) -> Bool {
+  every reason: Note {
+    reasons.has(reason) == any named: Int {
+      @calibrations.row(named)?.certificate.key() == key and @revocations.row(named) == reason
     }
   }
+}
+
+// They're in the order that they were made. Each reading asks for them, so this goes through the
+// certificate's entries or the lab's revocations, whichever are fewer.
+pub fn State.revocations_on(self, certificate: Certificate) -> List<Note> {
+  claim @are_revocations_on(result, certificate.key())
 
   key = certificate.key()
   numbers = if @calibrations.count_by(it => it.by_certificate, key) <= @revocations.size() {
@@ -294,17 +335,28 @@ fn State.revocations_on(self, certificate: Certificate) -> List<Note> {
     @revocations.all().keys().filter(it => @calibrations.get(it)?.certificate.key() == key)
   }
 
-  numbers.filter_map(number => @revocations.get(number))
+  prove every named: Int {
+    if @revocations.row(named) is not none {
+      numbers.has(named) == (@calibrations.row(named)?.certificate.key() == key)
+    }
+  }
+
+  numbers.filter_map(number => @revocations.get(number)).sorted_by(reason => reason.signed.number)
 }
 
 // Returns the entry's own revocation, or else the first that reached it.
-pub fn State.revocation_reaching(self, calibration: Calibration) -> Note? {
+pub fn State.revocation_among(self, reasons: [Note], calibration: Calibration) -> Note? {
+  proved require @are_revocations_on(reasons, calibration.certificate.key())
   claim (result is not none) == @is_revoked(calibration)
 
   if @revocations.get(calibration.number) is some(own) { return own }
-  @revocations_on(calibration.certificate)
-    .filter(reason => reason.signed.number > calibration.signed.number)
-    .min_by(reason => reason.signed.number)
+  reasons.first_where(reason => reason.signed.number > calibration.signed.number)
+}
+
+fn State.revocation_reaching(self, calibration: Calibration) -> Note? {
+  claim (result is not none) == @is_revoked(calibration)
+
+  @revocation_among(@revocations_on(calibration.certificate), calibration)
 }
 
 // This is for a certificate that can't be trusted, or an instrument that's found to be out of
@@ -313,23 +365,6 @@ pub fn State.revoke(edit self, number: Int, reason: Note) {
   named = @calibrations.get(number) else fail Rejection.no_calibration
   if @revocation_reaching(named) is not none { fail Rejection.no_calibration }
   @revocations.insert(number, reason)
-}
-
-pub fn State.revocation_of(self, attempt: Attempt) -> Note? {
-  :reading(_, calibration) = attempt.observation else return none
-  @revocation_reaching(calibration)
-}
-
-// Returns the latest correction that a pass doesn't hold under.
-pub fn State.correction_of(self, run: Run, attempt: Attempt) -> Calibration? {
-  if attempt.is_failure() { return none }
-  :reading(value, used) = attempt.observation else return none
-  :measure(measurement) = run.step(attempt.id.step).task else panic("a reading is of a measurement")
-
-  @find_correction(used.certificate, corrected => {
-    corrected.has_expired(attempt.performed.at)
-      or measurement.limits.judge(value, corrected.uncertainty) is not :passed
-  })
 }
 
 // ## Procedures
