@@ -1,8 +1,7 @@
 # Notes
 
 ## Open questions about the spec
-- **Is a run's old engineer really "like anyone else" about their own work?** Here they aren't, since rules 4, 5, 10 and 13 would then be broken. They can't witness, dispute or rule on an attempt that they made, abort while their pass waits for its witness, or approve a plan that enrolled a unit they tested. `WITHDRAW` goes by the same test as `APPROVE`.
-- **Should someone who started a run, and handed it over before any attempt, be free to withdraw that unit or approve its plan?** Here they aren't, since plans refuse anyone who "started any run" on it, and handovers were asked for with no mention of plans.
+- **Should `TRACE` still show a failed setup under the run's other requirements, once a later revision has given that step a `VERIFIES`?** Here it doesn't, since the step is treated as if it had verified that all along, and so was never a setup. Its failure is in the report and the trace of what it now verifies.
 
 ## Rules that must always hold
 1. A reading from an instrument past its calibration date never counts as evidence.
@@ -53,7 +52,7 @@
 - Any change to a procedure is a new revision, and supersedes all of the old one's passes. Sending the current procedure or certificate again changes nothing.
 - Requirements, units and plans can't be reworded or removed.
 - A later revision has the same step if its `STEP` text matches exactly, at the same number, whatever its limits or kind and whatever came between. What only an earlier revision verified doesn't carry forward.
-- Once a later revision gives a setup step a `VERIFIES`, its attempts are no longer setups. `TRACE` lists them under those requirements, and not under others. An approval lapses if that brings in a failure.
+- An approval lapses if a later revision's `VERIFIES` brings in a failure on one of the plan's units.
 - A unit is `tested` for a plan by what its attempts bear on when it's enrolled. A setup step, or a run with no attempts, doesn't keep it out.
 - A unit is someone's own work if they started a run on it, made an attempt in one, or are its present or last engineer, whatever its procedure and however it ended. Someone who witnessed, ruled, planned or enrolled may still withdraw and approve, and so may someone who was handed a run and handed it on without an attempt.
 - `WITHDRAW` of a unit that isn't registered gets `not_enrolled`.

@@ -149,7 +149,8 @@ A plan is `unapproved` until its first `APPROVE`. It's then `approved` whenever 
 - **A step that's moved or reworded isn't recognised.** A `VERIFIES` that's added in the same revision, or later, doesn't reach the old step's attempts. So add it in a revision of its own first.
 - **A new name is a new person.** Someone who is renamed in the people file can witness their own pass in an open run, even one that they've handed over. So end those runs first, and never reuse a name.
 - **Runs have no quota, and are never removed.** A script that starts and aborts them can use up all 100,000, or the server's memory, in minutes. With memory full, even a `REVOKE` is refused until the server is given more.
-- **Other requests wait while an `APPROVE` judges its plan.** That's about 0.15 s for 299 units of 50 steps, and 0.8 s for 500 of 200. The plan then keeps a list of the attempts that were signed for.
+- **Other requests wait while an `APPROVE` judges its plan.** That's about 0.15 s for 299 units of 50 steps, and 0.8 s for 500 of 200. The plan then keeps a list of the attempts that were signed for. They also wait while an `ENROL` reads the later revisions of what its unit has run, which is 0.3 s for 10,000 of 200 steps.
+- **Old data is judged by today's rules,** so an upgrade can take passes away and lapse approvals. In particular, if a mistyped entry was revoked after it had been mended, the mended one is now revoked too, with every pass under it. Check `INSTRUMENTS` and each `VERDICT` afterwards.
 - **An earlier build can't open data that this one has written,** so take a backup before you upgrade.
 
 ## What's proved
@@ -193,7 +194,7 @@ The proofs begin once a request has been read and its sender is known, and end b
 - No request withdraws a unit that's its sender's own work, or approves a plan that ever enrolled one. Each is saved in the sender's name.
 - An approval is saved only if every requirement is accepted, and with exactly the sample, the evidence and the failures that were then on record. A plan is `approved` exactly when every requirement is accepted and those three are as its latest approval saved them.
 
-The rule about starting a procedure again, and the last one under Reports, rely on the records being numbered and linked correctly. It's proved that an empty server's are, and that every request keeps them so, but data that's loaded from disk isn't checked for it. The proofs also take the store's word for what its tables do, and say nothing of a request that panics.
+The rule about starting a procedure again, the one on what a `REVOKE` reaches, and the last one under Reports rely on the records being numbered and linked correctly. It's proved that an empty server's are, and that every request keeps them so, but data that's loaded from disk isn't checked for it. The proofs also take the store's word for what its tables do, and say nothing of a request that panics.
 
 ### Checked on every write
 As well as being proved, three rules are checked before anything is saved: nothing registered is changed or removed, a run's record is only added to, and a new reading has the server's time and its instrument's calibration.
@@ -205,8 +206,9 @@ As well as being proved, three rules are checked before anything is saved: nothi
 - That only a run's engineer or quality can abort it, and that only its engineer can identify an instrument or explain a failure.
 - Reading the people file, and the limit of 100 handovers.
 - That a requirement, a unit, a certificate, a revocation, a procedure or a write to a plan is saved as it was sent.
-- What replies say. That includes printing a status and its counts in `REPORT`, showing every signature, handover and correction, naming the present engineer, and which attempts `TRACE` lists, setups among them, with what labels.
-- The counts and units that `VERDICT` prints, and finding those that `failed outside`.
+- What replies say. That includes printing a status and its counts in `REPORT`, showing every signature and handover, which correction and which revocation are shown, what `CALIBRATE` says that it did, naming the present engineer, and which attempts `TRACE` lists, setups among them, with what labels.
+- The counts and units that `VERDICT` prints, and finding the failures `on other units` and the units that `failed outside`.
+- That an entry which comes after a revocation isn't revoked.
 - Surviving crashes, power failures and a failing disk (7), for each kind of write, and several people acting at once.
 
 Much of that is tested against a separate model, on random days with two procedures whose steps change, several instruments and two units, or eight units and two plans. The server trusts its clock, that each person has one name, and that each token is used by just its owner. The limits above and the list in REVIEWS.md say where a requirement can be reported as passed when you might not expect it.

@@ -1,5 +1,7 @@
 # Reviews
 
+Each review describes the commit that it names. Bug 1 and cases 1 (within one unit of measure), 2, 14 and 15 have been mended since. In 4 and 16 the reply now says what happened, and in 7 a withdrawn unit that passed on retest is listed.
+
 ## 2027-01-07, of commit 7f6f538
 
 ### What was tried
