@@ -23,13 +23,17 @@ pub spec fn status_on_record(state: State, unit: Id, requirement: Id) -> Status 
 spec fn has_answered_every_failure(state: State, unit: Id, requirement: Id) -> Bool {
   every failure: Failure {
     if is_on_record(state, unit, requirement, :failure(failure)) {
-      failure.retest_approved is some(approved) and any pass: Pass {
-        is_on_record(state, unit, requirement, :pass(pass))
-          and pass.performed > approved
-          and (pass.place == failure.place
-            or not is_on_record(state, unit, requirement, :place(failure.place)))
-      }
+      is_answered_on_record(state, unit, requirement, failure)
     }
+  }
+}
+
+spec fn is_answered_on_record(state: State, unit: Id, requirement: Id, failure: Failure) -> Bool {
+  failure.retest_approved is some(approved) and any pass: Pass {
+    is_on_record(state, unit, requirement, :pass(pass))
+      and pass.performed > approved
+      and (pass.place == failure.place
+        or not is_on_record(state, unit, requirement, :place(failure.place)))
   }
 }
 

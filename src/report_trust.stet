@@ -190,6 +190,10 @@ proof fn case_agrees_with_record(case: Case, state: State, unit: Id, requirement
     case.failures.has(it) == is_on_record(state, unit, requirement, :failure(it))
   }
 
+  prove every failure: Failure {
+    case.is_answered(failure) == is_answered_on_record(state, unit, requirement, failure)
+  }
+
   prove has_answered_every_failure(state, unit, requirement)
     == every failure in case.failures { case.is_answered(failure) }
   prove has_passed_every_place(state, unit, requirement) == case.has_every_pass()

@@ -2,10 +2,12 @@
 part of verdicts
 
 spec fn failed_units(state: State, plan: Plan, requirement: Id) -> Int {
-  plan.enrolments.count(it => {
-    report.status_on_record(state, it.unit, requirement) is :failed
-      or (it.withdrawn is not none and has_open_failure(state, it.unit, requirement))
-  })
+  plan.enrolments.count(it => counts_as_failed(state, it, requirement))
+}
+
+spec fn counts_as_failed(state: State, enrolment: Enrolment, requirement: Id) -> Bool {
+  report.status_on_record(state, enrolment.unit, requirement) is :failed
+    or (enrolment.withdrawn is not none and has_open_failure(state, enrolment.unit, requirement))
 }
 
 // Whether the unit has ever failed the requirement, and doesn't now stand as passed on retest.
@@ -47,4 +49,9 @@ pub proof fn no_change_of_sample_hides_a_failure(
 ) {
   require later.preserves(earlier)
   claim failed_units(state, later, requirement) >= failed_units(state, earlier, requirement)
+
+  prove failed_units(state, earlier, requirement)
+    <= later.enrolments[..earlier.enrolments.size].count(
+      it => counts_as_failed(state, it, requirement)
+    )
 }
