@@ -1,7 +1,7 @@
 # Notes
 
 ## Open questions about the spec
-- **Should `TRACE` still show a failed setup under the run's other requirements, once a later revision has given that step a `VERIFIES`?** Here it doesn't, since the step is treated as if it had verified that all along, and so was never a setup. Its failure is in the report and the trace of what it now verifies.
+None.
 
 ## Rules that must always hold
 1. A reading from an instrument past its calibration date never counts as evidence.
@@ -49,6 +49,7 @@
 - A failure is answered by evidence for the same step that was taken after the approval. If its revision has been superseded, evidence for any current step of that requirement will do, even if the failed step was dropped. If that evidence stops counting, the requirement is `failed` again.
 - `TRACE` says that a step `has evidence` if it has any, even when a later failure of it still needs a retest.
 - A failure of a setup step stops the run like any other, but isn't in the report. `TRACE` lists it even if its retest passed, and whether or not the later attempt is evidence.
+- A setup step that's given a `VERIFIES` is traced as if it always had one, so `TRACE` no longer lists it as a setup under the run's other requirements.
 - Any change to a procedure is a new revision, and supersedes all of the old one's passes. Sending the current procedure or certificate again changes nothing.
 - Requirements, units and plans can't be reworded or removed.
 - A later revision has the same step if its `STEP` text matches exactly, at the same number, whatever its limits or kind and whatever came between. What only an earlier revision verified doesn't carry forward.
