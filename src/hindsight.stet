@@ -1,6 +1,5 @@
 // What later entries say about earlier attempts. Many attempts share a step or a certificate, whose
 // history may be long, so a request makes one of these and looks each history up only once.
-import time
 import ./attempts { Attempt }
 import ./calibrations { Calibration, Certificate }
 import ./procedures { Procedure, Step }
@@ -70,24 +69,10 @@ pub fn Hindsight.revocation_of(edit self, attempt: Attempt) -> Note? {
   @revocation_reaching(calibration)
 }
 
-// By each correction of its certificate, a reading wasn't late and couldn't be outside the limits.
-pub spec fn holds_under_corrections(state: State, attempt: Attempt, step: Step) -> Bool {
-  if attempt.observation is :reading(value, used) and step.task is :measure(measurement) {
-    every number: Int {
-      if state.is_correction(number, used.certificate)
-          and state.calibrations.row(number) is some(entry) {
-        time.date(attempt.performed.at) <= entry.certificate.due
-          and measurement.limits.allows(value - entry.certificate.uncertainty)
-          and measurement.limits.allows(value + entry.certificate.uncertainty)
-      }
-    }
-  }
-}
-
 // Returns the latest correction that a pass doesn't hold under.
 pub fn Hindsight.correction_of(edit self, run: Run, attempt: Attempt) -> Calibration? {
   claim if run.attempts.has(attempt) and not attempt.is_failure() {
-    (result is none) == holds_under_corrections(@state, attempt, run.step(attempt.id.step))
+    (result is none) == @state.holds_under_corrections(attempt, run.step(attempt.id.step))
   }
 
   if attempt.is_failure() { return none }

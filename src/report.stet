@@ -3,7 +3,7 @@ part report_samples, report_specs, report_trust
 
 import ./attempts { Attempt }
 import ./evidence { Case, Fact, Failure, Pass, Place, Standing, Status }
-import ./hindsight { Hindsight, holds_under_corrections }
+import ./hindsight { Hindsight }
 import ./plans { Basis, Plan }
 import ./procedures { Procedure, Step }
 import ./protocol { Reply }

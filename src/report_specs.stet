@@ -82,7 +82,7 @@ spec fn is_evidence(state: State, run: Run, attempt: Attempt) -> Bool {
     and (if attempt.observation is :reading(_, used) { not state.is_revoked(used) })
     and 1 <= attempt.id.step <= run.procedure.document.steps.size
     and evidence.is_sound_pass(attempt, run.procedure.document.steps[attempt.id.step - 1])
-    and holds_under_corrections(state, attempt, run.procedure.document.steps[attempt.id.step - 1])
+    and state.holds_under_corrections(attempt, run.procedure.document.steps[attempt.id.step - 1])
 }
 
 spec fn is_in(place: Place, procedure: Procedure) -> Bool {

@@ -83,7 +83,7 @@ pub proof fn only_its_own_figures_restore_a_pass(
 ) {
   require state.preserves(earlier), is_evidence(state, run, attempt)
   claim if attempt.observation is :reading(_, used)
-      and not holds_under_corrections(earlier, attempt, run.step(attempt.id.step)) {
+      and not earlier.holds_under_corrections(attempt, run.step(attempt.id.step)) {
     any number: Int {
       earlier.calibrations.row(number) is none
         and state.calibrations.row(number)?.certificate == used.certificate

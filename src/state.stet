@@ -1,13 +1,14 @@
 // The stored records, and the rules that every change to them has to follow.
-part state_specs
+part state_calibrations, state_specs
 
+import time
 import server/saved_state
 import server/store
 import ./attempts { Attempt }
 import ./calibrations { Calibration, Certificate }
 import ./hindsight { Hindsight }
 import ./plans { Basis, Plan, Terms }
-import ./procedures { Document, Procedure }
+import ./procedures { Document, Procedure, Step }
 import ./rejection { Rejection }
 import ./runs { Run }
 import ./signatures { Note, Signature }
@@ -99,6 +100,14 @@ pub State is saved_state.Stored {
   }
 }
 
+// Whether a reading is under the current calibration of the instrument in its step's slot.
+fn State.has_own_calibration(self, run: Run, attempt: Attempt) -> Bool {
+  :reading(_, calibration) = attempt.observation else return true
+  run.procedure.step(attempt.id.step)?.task is some(:measure(measurement))
+    and run.instruments.get(measurement.slot) is some(instrument)
+    and @current_calibration(instrument, measurement.symbol) == calibration
+}
+
 pub fn State.sign(edit self, by: Name, at: Moment) -> Signature {
   @signatures += 1
   Signature { number: @signatures, by, at }
@@ -114,257 +123,6 @@ pub fn State.add_unit(edit self, id: Id, description: Prose, signed: Signature) 
   if @units.has(id) { fail Rejection.exists }
   if @units.size() >= max_units { fail Rejection.full }
   @units.insert(id, Unit { description, signed })
-}
-
-// ## Calibrations
-
-spec fn State.is_calibration_of(self, number: Int, instrument: Id, symbol: Symbol) -> Bool {
-  @calibrations.row(number) is some(calibration)
-    and calibration.certificate.instrument == instrument
-    and calibration.certificate.symbol == symbol
-}
-
-spec fn State.came_into_force(self, number: Int, instrument: Id, symbol: Symbol) -> Bool {
-  @is_calibration_of(number, instrument, symbol)
-    and @calibrations.row(number)?.only_corrects == false
-}
-
-// The one that came into force last is the one in force, whatever its due date. If it's revoked,
-// the one before it doesn't come back.
-spec fn State.is_in_force(self, number: Int, instrument: Id, symbol: Symbol) -> Bool {
-  @came_into_force(number, instrument, symbol)
-    and @calibrations.row(number) is some(calibration)
-    and not @is_revoked(calibration)
-    and every other: Int {
-      if @came_into_force(other, instrument, symbol) { other <= number }
-    }
-}
-
-pub fn State.current_calibration(self, instrument: Id, symbol: Symbol) -> Calibration? {
-  claim if result is some(found) {
-    any number: Int {
-      @is_in_force(number, instrument, symbol) and @calibrations.row(number) == found
-    }
-  }
-
-  claim every number: Int {
-    if @is_in_force(number, instrument, symbol) { result == @calibrations.row(number) }
-  }
-
-  latest = try @calibrations.get(try @last_in_force(instrument, symbol))
-  if @revocation_reaching(latest) is none { latest } else { none }
-}
-
-// Returns the number of the last entry to come into force, even if it has been revoked since.
-pub fn State.last_in_force(self, instrument: Id, symbol: Symbol) -> Int? {
-  claim if result is some(last) { @came_into_force(last, instrument, symbol) }
-  claim every number: Int {
-    if @came_into_force(number, instrument, symbol) { result is some(last) and number <= last }
-  }
-
-  var history = @calibrations.all_with_key(it => it.once_in_force, (instrument, symbol)).reversed()
-  (try history.next()).key()
-}
-
-// An entry with the same instrument, unit of measure and text as an earlier one corrects it.
-spec fn State.is_entry_of(self, number: Int, certificate: Certificate) -> Bool {
-  @is_calibration_of(number, certificate.instrument, certificate.symbol)
-    and @calibrations.row(number)?.certificate.reference == certificate.reference
-}
-
-// Whether it's an entry of the certificate from after the last one with exactly those figures.
-pub spec fn State.is_correction(self, number: Int, used: Certificate) -> Bool {
-  @is_entry_of(number, used) and every other: Int {
-    if @calibrations.row(other)?.certificate == used { other < number }
-  }
-}
-
-// They're in the order that they were entered.
-fn State.entries_of(
-  self,
-  certificate: Certificate,
-) -> store.Iter<Int, Calibration, store.InMemory, store.ByIndex<Int>> {
-  @calibrations.all_with_key(it => it.by_certificate, certificate.key())
-}
-
-// Whether these are corrections of those figures, and no other has an earlier due date or a wider
-// uncertainty than all of them and the figures themselves.
-pub spec fn State.are_strictest(self, found: [Calibration], used: Certificate) -> Bool {
-  (every entry in found {
-    any number: Int {
-      @is_correction(number, used) and @calibrations.row(number) == entry
-    }
-  })
-    and every number: Int {
-      if @is_correction(number, used) and @calibrations.row(number) is some(entry) {
-        is_outdone(entry.certificate, found, used)
-      }
-    }
-}
-
-spec fn is_outdone(figures: Certificate, found: [Calibration], used: Certificate) -> Bool {
-  (used.due <= figures.due or any it in found { it.certificate.due <= figures.due })
-    and (used.uncertainty >= figures.uncertainty
-      or any it in found { it.certificate.uncertainty >= figures.uncertainty })
-}
-
-// Returns the corrections of those figures, from the latest, that are stricter in some way than the
-// figures and than every later one. No other can be the latest that a pass doesn't hold under.
-pub fn State.strictest_corrections(self, used: Certificate) -> List<Calibration> {
-  claim @are_strictest(result, used)
-
-  var found = List<Calibration>(), due = used.due, uncertainty = used.uncertainty
-  for row in @entries_of(used).reversed() {
-    invariant is_outdone(Certificate { ..used, due, uncertainty }, found, used)
-    invariant every entry in found {
-      any number: Int {
-        @is_correction(number, used) and @calibrations.row(number) == entry
-      }
-    }
-
-    invariant every number: Int {
-      if @is_entry_of(number, used)
-          and not _rest.rows_left().has(number)
-          and @calibrations.row(number) is some(entry) {
-        entry.certificate != used
-          and due <= entry.certificate.due
-          and uncertainty >= entry.certificate.uncertainty
-      }
-    }
-
-    entry = row.value()
-    if entry.certificate == used { break }
-    if entry.certificate.due < due or entry.certificate.uncertainty > uncertainty {
-      due = min(due, entry.certificate.due)
-      uncertainty = max(uncertainty, entry.certificate.uncertainty)
-      found.push(entry)
-    }
-  }
-
-  found
-}
-
-// Returns the number of a certificate's first entry, or none if it has never been entered.
-fn State.first_entry(self, certificate: Certificate) -> Int? {
-  claim if result is some(first) { @is_entry_of(first, certificate) }
-  claim every number: Int {
-    if @is_entry_of(number, certificate) { result is some(first) and first <= number }
-  }
-
-  var entries = @entries_of(certificate)
-  (try entries.next()).key()
-}
-
-// Returns the number of the same certificate's entry before this one.
-pub fn State.previous_entry(self, entry: Calibration) -> Int? {
-  var earlier = @entries_of(entry.certificate).before(entry.number).reversed()
-  (try earlier.next()).key()
-}
-
-// A certificate keeps the place that its first entry gave it, however often it's corrected.
-fn State.is_older(self, certificate: Certificate, other: Certificate) -> Bool {
-  @first_entry(certificate) is some(first) and @first_entry(other) is some(later) and first < later
-}
-
-// Whether a reading is under the current calibration of the instrument in its step's slot.
-fn State.has_own_calibration(self, run: Run, attempt: Attempt) -> Bool {
-  :reading(_, calibration) = attempt.observation else return true
-  run.procedure.step(attempt.id.step)?.task is some(:measure(measurement))
-    and run.instruments.get(measurement.slot) is some(instrument)
-    and @current_calibration(instrument, measurement.symbol) == calibration
-}
-
-// Whether it has an entry from before every entry of the certificate that's in force.
-spec fn State.predates_one_in_force(self, certificate: Certificate) -> Bool {
-  any number: Int {
-    @is_in_force(number, certificate.instrument, certificate.symbol)
-      and @calibrations.row(number) is some(in_force)
-      and any earlier: Int {
-        @is_entry_of(earlier, certificate) and every other: Int {
-          if @is_entry_of(other, in_force.certificate) { earlier < other }
-        }
-      }
-  }
-}
-
-// Returns the calibration's number. Entering the current certificate again changes nothing.
-pub fn State.calibrate(edit self, certificate: Certificate, signed: Signature) -> Int {
-  claim if succeeds and @calibrations.size() > old @calibrations.size() {
-    @calibrations.row(result) is some(entry)
-      and entry.certificate == certificate
-      and entry.only_corrects == (old self).predates_one_in_force(certificate)
-  }
-
-  current = @current_calibration(certificate.instrument, certificate.symbol)
-  if current is some(same) and same.certificate == certificate { return same.number }
-
-  if @calibrations.size() >= max_calibrations { fail Rejection.full }
-  number = @calibrations.size() + 1
-  only_corrects = current is some(in_force) and @is_older(certificate, in_force.certificate)
-  @calibrations.insert(number, Calibration { number, certificate, signed, only_corrects })
-  number
-}
-
-// A revocation reaches the entry that it names, and every entry of that certificate made by then.
-pub spec fn State.is_revoked(self, calibration: Calibration) -> Bool {
-  @revocations.row(calibration.number) is not none or any named: Int {
-    @is_entry_of(named, calibration.certificate)
-      and @revocations.row(named) is some(reason)
-      and calibration.signed.number < reason.signed.number
-  }
-}
-
-// Whether these are the revocations that name an entry of the certificate with that key.
-pub spec fn State.are_revocations_on(self, reasons: [Note], key: (Text, Text, Text)) -> Bool {
-  every reason: Note {
-    reasons.has(reason) == any named: Int {
-      @calibrations.row(named)?.certificate.key() == key and @revocations.row(named) == reason
-    }
-  }
-}
-
-// They're in the order that they were made. Each reading asks for them, so this goes through the
-// certificate's entries or the lab's revocations, whichever are fewer.
-pub fn State.revocations_on(self, certificate: Certificate) -> List<Note> {
-  claim @are_revocations_on(result, certificate.key())
-
-  key = certificate.key()
-  numbers = if @calibrations.count_by(it => it.by_certificate, key) <= @revocations.size() {
-    @entries_of(certificate).keys()
-  } else {
-    @revocations.all().keys().filter(it => @calibrations.get(it)?.certificate.key() == key)
-  }
-
-  prove every named: Int {
-    if @revocations.row(named) is not none {
-      numbers.has(named) == (@calibrations.row(named)?.certificate.key() == key)
-    }
-  }
-
-  numbers.filter_map(number => @revocations.get(number)).sorted_by(reason => reason.signed.number)
-}
-
-// Returns the entry's own revocation, or else the first that reached it.
-pub fn State.revocation_among(self, reasons: [Note], calibration: Calibration) -> Note? {
-  proved require @are_revocations_on(reasons, calibration.certificate.key())
-  claim (result is not none) == @is_revoked(calibration)
-
-  if @revocations.get(calibration.number) is some(own) { return own }
-  reasons.first_where(reason => reason.signed.number > calibration.signed.number)
-}
-
-fn State.revocation_reaching(self, calibration: Calibration) -> Note? {
-  claim (result is not none) == @is_revoked(calibration)
-
-  @revocation_among(@revocations_on(calibration.certificate), calibration)
-}
-
-// This is for a certificate that can't be trusted, or an instrument that's found to be out of
-// tolerance. The passes that were read under it stop counting, and its failures stay.
-pub fn State.revoke(edit self, number: Int, reason: Note) {
-  named = @calibrations.get(number) else fail Rejection.no_calibration
-  if @revocation_reaching(named) is not none { fail Rejection.no_calibration }
-  @revocations.insert(number, reason)
 }
 
 // ## Procedures
@@ -392,17 +150,6 @@ pub fn State.current_procedures(self) -> List<Procedure> {
   }
 
   current
-}
-
-// Whether an attempt at that step bears on the requirement. A later revision has the same step if
-// it has the same text at the same number.
-pub spec fn State.bears_on(self, procedure: Procedure, step: Int, requirement: Id) -> Bool {
-  written = procedure.step(step) else return false
-  written.verifies.has(requirement) or any revision: Int {
-    revision > procedure.revision
-      and @procedures.row((procedure.document.id, revision)) is some(later)
-      and later.verifies_at(step, written.instruction, requirement)
-  }
 }
 
 fn State.later_revisions(self, procedure: Procedure) -> store.Iter<(Id, Int), Procedure> {

@@ -1,8 +1,7 @@
 // These tests break each rule in `State.rules` on purpose, which the commands never do.
-import time
 import ./attempts { AttemptId }
 import ./limits { Limits }
-import ./procedures { Measurement, Step }
+import ./procedures { Measurement }
 
 const signed = Signature { number: 1, by: "ann", at: Moment.epoch() }
 const note = Note { text: "A reason", signed }

@@ -1,5 +1,7 @@
-// What's proved of the stored records. `State.rules` shows that every change keeps these true.
+// Every spec function about the stored records, for the claims in this module and in others.
 part of state
+
+// ## What every change keeps true, as `State.rules` shows
 
 // Whether everything that `earlier` had recorded is still here, as it was.
 pub spec fn State.preserves(self, earlier: State) -> Bool {
@@ -92,12 +94,127 @@ pub spec fn is_settled(run: Run) -> Bool {
   }
 }
 
+// ## Calibrations
+
+spec fn State.is_calibration_of(self, number: Int, instrument: Id, symbol: Symbol) -> Bool {
+  @calibrations.row(number) is some(calibration)
+    and calibration.certificate.instrument == instrument
+    and calibration.certificate.symbol == symbol
+}
+
+spec fn State.came_into_force(self, number: Int, instrument: Id, symbol: Symbol) -> Bool {
+  @is_calibration_of(number, instrument, symbol)
+    and @calibrations.row(number)?.only_corrects == false
+}
+
+// The one that came into force last is the one in force, whatever its due date. If it's revoked,
+// the one before it doesn't come back.
+spec fn State.is_in_force(self, number: Int, instrument: Id, symbol: Symbol) -> Bool {
+  @came_into_force(number, instrument, symbol)
+    and @calibrations.row(number) is some(calibration)
+    and not @is_revoked(calibration)
+    and every other: Int {
+      if @came_into_force(other, instrument, symbol) { other <= number }
+    }
+}
+
+// An entry with the same instrument, unit of measure and text as an earlier one corrects it.
+spec fn State.is_entry_of(self, number: Int, certificate: Certificate) -> Bool {
+  @is_calibration_of(number, certificate.instrument, certificate.symbol)
+    and @calibrations.row(number)?.certificate.reference == certificate.reference
+}
+
+// Whether it has an entry from before every entry of the certificate that's in force.
+spec fn State.predates_one_in_force(self, certificate: Certificate) -> Bool {
+  any number: Int {
+    @is_in_force(number, certificate.instrument, certificate.symbol)
+      and @calibrations.row(number) is some(in_force)
+      and any earlier: Int {
+        @is_entry_of(earlier, certificate) and every other: Int {
+          if @is_entry_of(other, in_force.certificate) { earlier < other }
+        }
+      }
+  }
+}
+
+// Whether it's an entry of the certificate from after the last one with exactly those figures.
+pub spec fn State.is_correction(self, number: Int, used: Certificate) -> Bool {
+  @is_entry_of(number, used) and every other: Int {
+    if @calibrations.row(other)?.certificate == used { other < number }
+  }
+}
+
+// By each correction of its certificate, a reading wasn't late and couldn't be outside the limits.
+pub spec fn State.holds_under_corrections(self, attempt: Attempt, step: Step) -> Bool {
+  if attempt.observation is :reading(value, used) and step.task is :measure(measurement) {
+    every number: Int {
+      if @is_correction(number, used.certificate) and @calibrations.row(number) is some(entry) {
+        time.date(attempt.performed.at) <= entry.certificate.due
+          and measurement.limits.allows(value - entry.certificate.uncertainty)
+          and measurement.limits.allows(value + entry.certificate.uncertainty)
+      }
+    }
+  }
+}
+
+// Whether these are corrections of those figures, and no other has an earlier due date or a wider
+// uncertainty than all of them and the figures themselves.
+pub spec fn State.are_strictest(self, found: [Calibration], used: Certificate) -> Bool {
+  (every entry in found {
+    any number: Int {
+      @is_correction(number, used) and @calibrations.row(number) == entry
+    }
+  })
+    and every number: Int {
+      if @is_correction(number, used) and @calibrations.row(number) is some(entry) {
+        is_outdone(entry.certificate, found, used)
+      }
+    }
+}
+
+spec fn is_outdone(figures: Certificate, found: [Calibration], used: Certificate) -> Bool {
+  (used.due <= figures.due or any it in found { it.certificate.due <= figures.due })
+    and (used.uncertainty >= figures.uncertainty
+      or any it in found { it.certificate.uncertainty >= figures.uncertainty })
+}
+
+// A revocation reaches the entry that it names, and every entry of that certificate made by then.
+pub spec fn State.is_revoked(self, calibration: Calibration) -> Bool {
+  @revocations.row(calibration.number) is not none or any named: Int {
+    @is_entry_of(named, calibration.certificate)
+      and @revocations.row(named) is some(reason)
+      and calibration.signed.number < reason.signed.number
+  }
+}
+
+// Whether these are the revocations that name an entry of the certificate with that key.
+pub spec fn State.are_revocations_on(self, reasons: [Note], key: (Text, Text, Text)) -> Bool {
+  every reason: Note {
+    reasons.has(reason) == any named: Int {
+      @calibrations.row(named)?.certificate.key() == key and @revocations.row(named) == reason
+    }
+  }
+}
+
 // Whether the entries that are revoked are those that were, and all of the named one's certificate.
 pub spec fn State.has_revoked_certificate(self, earlier: State, named: Int) -> Bool {
   every number: Int {
     if @calibrations.row(number) is some(entry) {
       @is_revoked(entry) == (earlier.is_revoked(entry) or @is_entry_of(named, entry.certificate))
     }
+  }
+}
+
+// ## What was tested, and by whom
+
+// Whether an attempt at that step bears on the requirement. A later revision has the same step if
+// it has the same text at the same number.
+pub spec fn State.bears_on(self, procedure: Procedure, step: Int, requirement: Id) -> Bool {
+  written = procedure.step(step) else return false
+  written.verifies.has(requirement) or any revision: Int {
+    revision > procedure.revision
+      and @procedures.row((procedure.document.id, revision)) is some(later)
+      and later.verifies_at(step, written.instruction, requirement)
   }
 }
 
@@ -122,6 +239,8 @@ pub spec fn State.has_worked_on(self, unit: Id, name: Name) -> Bool {
         or any attempt in run.attempts { attempt.performed.by == name })
   }
 }
+
+// ## What a request leaves alone
 
 pub spec fn State.with_plans_of(self, other: State) -> State {
   State { ..self, plans: other.plans }
