@@ -152,50 +152,6 @@ pub fn State.current_procedures(self) -> List<Procedure> {
   current
 }
 
-fn State.later_revisions(self, procedure: Procedure) -> store.Iter<(Id, Int), Procedure> {
-  id = procedure.document.id
-  @procedures.all().under(id).after((id, procedure.revision))
-}
-
-pub fn State.is_revised(self, procedure: Procedure) -> Bool {
-  claim every revision: Int {
-    if @procedures.row((procedure.document.id, revision)) is not none {
-      result or revision <= procedure.revision
-    }
-  }
-
-  var later = @later_revisions(procedure)
-  later.next() is not none
-}
-
-// Returns the requirements that an attempt bears on. This reads every later revision, so ask a
-// Hindsight instead.
-pub fn State.requirements_of(self, run: Run, attempt: Attempt) -> List<Id> {
-  claim every id: Id {
-    result.has(id) == @bears_on(run.procedure, attempt.id.step, id)
-  }
-
-  written = run.step(attempt.id.step)
-  spec procedure = run.procedure.document.id
-  var found = Set.of(written.verifies)
-  for row in @later_revisions(run.procedure) {
-    invariant every id: Id {
-      found.has(id)
-        == (written.verifies.has(id) or any revision: Int {
-          revision > run.procedure.revision
-            and not _rest.rows_left().has((procedure, revision))
-            and @procedures.row((procedure, revision)) is some(later)
-            and later.verifies_at(attempt.id.step, written.instruction, id)
-        })
-    }
-
-    // Unlike `value`, `read` doesn't copy the whole revision.
-    found.extend(row.read(later => later.requirements_at(attempt.id.step, written.instruction)))
-  }
-
-  found.keys()
-}
-
 // With no revision, this returns the current one.
 pub fn State.procedure(self, id: Id, revision: Int? = none) -> Procedure {
   @procedures.get((id, revision else @current_revision(id))) else fail Rejection.no_procedure

@@ -147,6 +147,7 @@ test "an earlier build's revocations reach the whole certificate, and each entry
   // Such a build let entry 2 be revoked after entry 3 had been.
   state.revocations.insert(3, Note { text: "First", signed: Signature { ..signed, number: 5 } })
   state.revocations.insert(2, Note { text: "Second", signed: Signature { ..signed, number: 7 } })
-  reasons = state.calibrations.all().map(row => state.revocation_reaching(row.value())?.text)
+  var hindsight = Hindsight(state)
+  reasons = state.calibrations.all().map(row => hindsight.revocation_reaching(row.value())?.text)
   expect reasons == ["First", "Second", "First", "First", "Second", none]
 }

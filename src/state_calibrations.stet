@@ -13,7 +13,7 @@ pub fn State.current_calibration(self, instrument: Id, symbol: Symbol) -> Calibr
   }
 
   latest = try @calibrations.get(try @last_in_force(instrument, symbol))
-  if @revocation_reaching(latest) is none { latest } else { none }
+  if @has_revocation(latest) { none } else { latest }
 }
 
 // Returns the number of the last entry to come into force, even if it has been revoked since.
@@ -28,47 +28,11 @@ pub fn State.last_in_force(self, instrument: Id, symbol: Symbol) -> Int? {
 }
 
 // They're in the order that they were entered.
-fn State.entries_of(
+pub fn State.entries_of(
   self,
   certificate: Certificate,
 ) -> store.Iter<Int, Calibration, store.InMemory, store.ByIndex<Int>> {
   @calibrations.all_with_key(it => it.by_certificate, certificate.key())
-}
-
-// Returns the corrections of those figures, from the latest, that are stricter in some way than the
-// figures and than every later one. No other can be the latest that a pass doesn't hold under.
-pub fn State.strictest_corrections(self, used: Certificate) -> List<Calibration> {
-  claim @are_strictest(result, used)
-
-  var found = List<Calibration>(), due = used.due, uncertainty = used.uncertainty
-  for row in @entries_of(used).reversed() {
-    invariant is_outdone(Certificate { ..used, due, uncertainty }, found, used)
-    invariant every entry in found {
-      any number: Int {
-        @is_correction(number, used) and @calibrations.row(number) == entry
-      }
-    }
-
-    invariant every number: Int {
-      if @is_entry_of(number, used)
-          and not _rest.rows_left().has(number)
-          and @calibrations.row(number) is some(entry) {
-        entry.certificate != used
-          and due <= entry.certificate.due
-          and uncertainty >= entry.certificate.uncertainty
-      }
-    }
-
-    entry = row.value()
-    if entry.certificate == used { break }
-    if entry.certificate.due < due or entry.certificate.uncertainty > uncertainty {
-      due = min(due, entry.certificate.due)
-      uncertainty = max(uncertainty, entry.certificate.uncertainty)
-      found.push(entry)
-    }
-  }
-
-  found
 }
 
 // Returns the number of a certificate's first entry, or none if it has never been entered.
@@ -141,16 +105,16 @@ pub fn State.revocation_among(self, reasons: [Note], calibration: Calibration) -
   reasons.first_where(reason => reason.signed.number > calibration.signed.number)
 }
 
-fn State.revocation_reaching(self, calibration: Calibration) -> Note? {
-  claim (result is not none) == @is_revoked(calibration)
+fn State.has_revocation(self, calibration: Calibration) -> Bool {
+  claim result == @is_revoked(calibration)
 
-  @revocation_among(@revocations_on(calibration.certificate), calibration)
+  @revocation_among(@revocations_on(calibration.certificate), calibration) is not none
 }
 
 // This is for a certificate that can't be trusted, or an instrument that's found to be out of
 // tolerance. The passes that were read under it stop counting, and its failures stay.
 pub fn State.revoke(edit self, number: Int, reason: Note) {
   named = @calibrations.get(number) else fail Rejection.no_calibration
-  if @revocation_reaching(named) is not none { fail Rejection.no_calibration }
+  if @has_revocation(named) { fail Rejection.no_calibration }
   @revocations.insert(number, reason)
 }

@@ -119,7 +119,7 @@ spec fn State.is_in_force(self, number: Int, instrument: Id, symbol: Symbol) -> 
 }
 
 // An entry with the same instrument, unit of measure and text as an earlier one corrects it.
-spec fn State.is_entry_of(self, number: Int, certificate: Certificate) -> Bool {
+pub spec fn State.is_entry_of(self, number: Int, certificate: Certificate) -> Bool {
   @is_calibration_of(number, certificate.instrument, certificate.symbol)
     and @calibrations.row(number)?.certificate.reference == certificate.reference
 }
@@ -172,7 +172,7 @@ pub spec fn State.are_strictest(self, found: [Calibration], used: Certificate) -
     }
 }
 
-spec fn is_outdone(figures: Certificate, found: [Calibration], used: Certificate) -> Bool {
+pub spec fn is_outdone(figures: Certificate, found: [Calibration], used: Certificate) -> Bool {
   (used.due <= figures.due or any it in found { it.certificate.due <= figures.due })
     and (used.uncertainty >= figures.uncertainty
       or any it in found { it.certificate.uncertainty >= figures.uncertainty })
