@@ -7,6 +7,7 @@ import ./plans { Plan }
 import ./protocol { Action, Command, Reply, Request }
 import ./report
 import ./runs { Handover, Run, suits }
+import ./sampling
 import ./signatures { Note, Signature }
 import ./state { is_settled, State }
 import ./verdicts
@@ -125,16 +126,15 @@ pub fn perform(
       Reply {}
     }
     :enrol(plan, unit) => {
-      state.enrol(plan, unit, signed)
+      sampling.enrol(edit state, plan, unit, signed)
       Reply {}
     }
     :withdraw(plan, unit, text) => {
-      state.withdraw(plan, unit, Note { text, signed })
+      sampling.withdraw(edit state, plan, unit, Note { text, signed })
       Reply {}
     }
     :approve(plan, text) => {
-      accepted = verdicts.accepted_basis(state, state.plan(plan))
-      state.approve(plan, Note { text, signed }, accepted)
+      sampling.approve(edit state, plan, Note { text, signed })
       Reply {}
     }
   }

@@ -6,8 +6,7 @@ import server/saved_state
 import server/store
 import ./attempts { Attempt }
 import ./calibrations { Calibration, Certificate }
-import ./hindsight { Hindsight }
-import ./plans { Basis, Plan, Terms }
+import ./plans { Plan, Terms }
 import ./procedures { Document, Procedure, Step }
 import ./rejection { Rejection }
 import ./runs { Run }
@@ -254,56 +253,4 @@ pub fn State.add_plan(edit self, id: Id, terms: Terms, signed: Signature) {
   @plans.insert(id, Plan(terms, signed))
 }
 
-fn State.is_tested(self, unit: Id, plan: Plan) -> Bool {
-  claim result == @has_tested(unit, plan.terms.requirements)
-
-  var hindsight = Hindsight(self)
-  for row in @runs_on(unit) {
-    invariant every number: Int {
-      if @is_test_of(number, unit, plan.terms.requirements) { _rest.rows_left().has(number) }
-    }
-
-    run = row.value()
-    for at, attempt in run.attempts {
-      invariant every it in run.attempts[..at] {
-        every id in plan.terms.requirements { not @bears_on(run.procedure, it.id.step, id) }
-      }
-
-      if plan.names_any(hindsight.requirements_of(run, attempt)) { return true }
-    }
-  }
-
-  false
-}
-
-pub fn State.enrol(edit self, id: Id, unit: Id, signed: Signature) {
-  var plan = @plan(id)
-  if not @units.has(unit) { fail Rejection.no_unit }
-  plan.enrol(unit, signed, @is_tested(unit, plan))
-  @plans.put(id, plan)
-}
-
-fn State.is_own_work(self, unit: Id, name: Name) -> Bool {
-  claim result == @has_worked_on(unit, name)
-
-  for row in @runs_on(unit) {
-    if row.value().is_work_of(name) { return true }
-  }
-
-  false
-}
-
-pub fn State.withdraw(edit self, id: Id, unit: Id, reason: Note) {
-  var plan = @plan(id)
-  plan.withdraw(unit, reason, @is_own_work(unit, reason.signed.by))
-  @plans.put(id, plan)
-}
-
-// `accepted` is what the plan's result rests on now, or none unless every requirement is accepted.
-pub fn State.approve(edit self, id: Id, reason: Note, accepted: Basis?) {
-  var plan = @plan(id)
-  if plan.enrolments.any(it => @is_own_work(it.unit, reason.signed.by)) { fail Rejection.own_work }
-  basis = accepted else fail Rejection.not_accepted
-  plan.approve(reason, basis)
-  @plans.put(id, plan)
-}
+pub fn State.save_plan(edit self, id: Id, take plan: Plan) { @plans.put(id, plan) }

@@ -1,5 +1,6 @@
 // These tests break each rule in `State.rules` on purpose, which the commands never do.
 import ./attempts { AttemptId }
+import ./hindsight { Hindsight }
 import ./limits { Limits }
 import ./procedures { Measurement }
 

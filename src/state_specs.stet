@@ -223,7 +223,7 @@ pub spec fn State.has_tested(self, unit: Id, requirements: [Id]) -> Bool {
   any number: Int { @is_test_of(number, unit, requirements) }
 }
 
-spec fn State.is_test_of(self, number: Int, unit: Id, requirements: [Id]) -> Bool {
+pub spec fn State.is_test_of(self, number: Int, unit: Id, requirements: [Id]) -> Bool {
   @runs.row(number) is some(run) and run.unit == unit and any attempt in run.attempts {
     any id in requirements { @bears_on(run.procedure, attempt.id.step, id) }
   }
