@@ -5,7 +5,7 @@ import ./guidance
 import ./people { may, People, Person }
 import ./plans { Plan }
 import ./protocol { Action, Command, Reply, Request }
-import ./report
+import ./results
 import ./runs { Handover, Run, suits }
 import ./sampling
 import ./signatures { Note, Signature }

@@ -34,6 +34,6 @@ spec fn approves_only_what_was_found(plan: Plan, was: Plan?, state: State) -> Bo
     was is some(found)
       and verdicts.has_accepted_all(state, found)
       and plan.signed_for is some(basis)
-      and report.is_basis_of(basis, state, found)
+      and results.is_basis_of(basis, state, found)
   }
 }

@@ -5,7 +5,7 @@ import ./evidence { Status }
 import ./hindsight { Hindsight }
 import ./plans { Basis, Enrolment, Plan }
 import ./protocol { Reply }
-import ./report { Coverage, Finding }
+import ./results { Coverage, Finding }
 import ./state { State }
 import ./words { Id }
 
@@ -20,7 +20,7 @@ fn members_of(state: State, coverage: Coverage, plan: Plan) -> List<Member> {
   plan.enrolments.map(it => Member {
     unit: it.unit,
     is_in_sample: it.is_in_sample(),
-    findings: report.findings(edit hindsight, coverage, it.unit, plan.terms.requirements),
+    findings: results.findings(edit hindsight, coverage, it.unit, plan.terms.requirements),
   })
 }
 
@@ -74,10 +74,10 @@ fn is_all_accepted(state: State, plan: Plan, members: [Member]) -> Bool {
 // Returns what an approval would be signed for now, or none unless every requirement is accepted.
 pub fn accepted_basis(state: State, plan: Plan) -> Basis? {
   claim (result is not none) == has_accepted_all(state, plan)
-  claim if result is some(basis) { report.is_basis_of(basis, state, plan) }
+  claim if result is some(basis) { results.is_basis_of(basis, state, plan) }
 
   members = members_of(state, Coverage(state), plan)
-  if is_all_accepted(state, plan, members) { report.basis_of(state, plan) } else { none }
+  if is_all_accepted(state, plan, members) { results.basis_of(state, plan) } else { none }
 }
 
 type Approval = unapproved | approved | lapsed
@@ -88,10 +88,10 @@ fn approval_of(state: State, plan: Plan, members: [Member]) -> Approval {
   claim (result is :approved)
     == (has_accepted_all(state, plan)
       and plan.signed_for is some(basis)
-      and report.is_basis_of(basis, state, plan))
+      and results.is_basis_of(basis, state, plan))
 
   signed_for = plan.signed_for else return :unapproved
-  stands = is_all_accepted(state, plan, members) and report.basis_of(state, plan) == signed_for
+  stands = is_all_accepted(state, plan, members) and results.basis_of(state, plan) == signed_for
   if stands { :approved } else { :lapsed }
 }
 
@@ -107,7 +107,7 @@ fn count_failed_outside(state: State, coverage: Coverage, plan: Plan) -> Map<Id,
   for unit in state.units.all().keys() {
     if enrolled.has(unit) { continue }
     suspects = ever_failed(edit hindsight, unit, requirements)
-    for id, finding in report.findings(edit hindsight, coverage, unit, suspects) {
+    for id, finding in results.findings(edit hindsight, coverage, unit, suspects) {
       if finding.status is :failed { counts.increment(id) }
     }
   }

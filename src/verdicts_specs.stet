@@ -6,14 +6,14 @@ spec fn failed_units(state: State, plan: Plan, requirement: Id) -> Int {
 }
 
 spec fn counts_as_failed(state: State, enrolment: Enrolment, requirement: Id) -> Bool {
-  report.status_on_record(state, enrolment.unit, requirement) is :failed
+  results.status_on_record(state, enrolment.unit, requirement) is :failed
     or (enrolment.withdrawn is not none and has_open_failure(state, enrolment.unit, requirement))
 }
 
 // Whether the unit has ever failed the requirement, and doesn't now stand as passed on retest.
 spec fn has_open_failure(state: State, unit: Id, requirement: Id) -> Bool {
-  report.has_failure_on_record(state, unit, requirement)
-    and report.status_on_record(state, unit, requirement) is not :passed_on_retest
+  results.has_failure_on_record(state, unit, requirement)
+    and results.status_on_record(state, unit, requirement) is not :passed_on_retest
 }
 
 spec fn is_accepted(state: State, plan: Plan, requirement: Id) -> Bool {
@@ -21,7 +21,7 @@ spec fn is_accepted(state: State, plan: Plan, requirement: Id) -> Bool {
     and failed_units(state, plan, requirement) <= plan.terms.allowed
     and every it in plan.enrolments {
       if it.withdrawn is none {
-        report.status_on_record(state, it.unit, requirement) is :passed | :passed_on_retest
+        results.status_on_record(state, it.unit, requirement) is :passed | :passed_on_retest
           | :failed
       }
     }
@@ -35,7 +35,7 @@ spec fn are_members(members: [Member], state: State, plan: Plan) -> Bool {
   members.size == plan.enrolments.size and every at, enrolment in plan.enrolments {
     members[at].is_in_sample == (enrolment.withdrawn is none)
       and every id in plan.terms.requirements {
-        members[at].findings.get(id) == report.finding_on_record(state, enrolment.unit, id)
+        members[at].findings.get(id) == results.finding_on_record(state, enrolment.unit, id)
       }
   }
 }

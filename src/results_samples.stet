@@ -1,18 +1,8 @@
 // Works out what a report would say of many units, reading only each one's own runs.
-part of report
+part of results
 
 // The current steps that verify each requirement, which are the same for every unit.
 pub type Coverage { entries: Map<Id, Entry> }
-
-pub spec fn Coverage.is_of(self, state: State) -> Bool {
-  every id: Id {
-    every fact: Fact {
-      lists(@entries, id, fact) == any procedure: Procedure {
-        state.is_latest_release(procedure) and asks_for(procedure, id, fact)
-      }
-    }
-  }
-}
 
 pub fn Coverage.new(state: State) -> Coverage {
   claim result.is_of(state)
@@ -24,13 +14,6 @@ pub fn Coverage.new(state: State) -> Coverage {
 
 // What a plan needs to know of one requirement on one unit.
 pub data Finding { status: Status, has_failure: Bool }
-
-pub spec fn finding_on_record(state: State, unit: Id, requirement: Id) -> Finding {
-  Finding {
-    status: status_on_record(state, unit, requirement),
-    has_failure: has_failure_on_record(state, unit, requirement),
-  }
-}
 
 // The requirements have to be registered.
 pub fn findings(
@@ -124,38 +107,6 @@ fn add_wanted_results(edit entries: Map<Id, Entry>, edit hindsight: Hindsight, r
 }
 
 // ## What a plan's result rests on
-
-pub spec fn is_basis_of(basis: Basis, state: State, plan: Plan) -> Bool {
-  (every unit: Id { basis.sample.has(unit) == is_sampled(plan, unit) })
-    and (every key: (Int, Int) {
-      basis.evidence.has(key)
-        == (state.runs.row(key.0) is some(run)
-          and is_sampled(plan, run.unit)
-          and stands_as(:evidence, state, plan, run, key.1))
-    })
-    and every key: (Int, Int) {
-      basis.failures.has(key)
-        == (state.runs.row(key.0) is some(run)
-          and was_enrolled(plan, run.unit)
-          and stands_as(:failure, state, plan, run, key.1))
-    }
-}
-
-spec fn was_enrolled(plan: Plan, unit: Id) -> Bool {
-  any it in plan.enrolments { it.unit == unit }
-}
-
-spec fn is_sampled(plan: Plan, unit: Id) -> Bool {
-  any it in plan.enrolments { it.unit == unit and it.withdrawn is none }
-}
-
-// Whether the run has an attempt there that's evidence for one of the plan's requirements, or a
-// failure of one.
-spec fn stands_as(standing: Standing, state: State, plan: Plan, run: Run, at: Int) -> Bool {
-  run.attempts.get(at) is some(attempt)
-    and (any id in plan.terms.requirements { state.bears_on(run.procedure, attempt.id.step, id) })
-    and if standing is :evidence { is_evidence(state, run, attempt) } else { attempt.is_failure() }
-}
 
 pub fn basis_of(state: State, plan: Plan) -> Basis {
   claim is_basis_of(result, state, plan)

@@ -1,5 +1,5 @@
 // Proves what a verified requirement means in the stored runs, with no mention of a Case.
-part of report
+part of results
 
 // Every current step that verifies it has evidence on this unit, and every failure there was
 // followed by quality's approval and then by evidence.

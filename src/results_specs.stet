@@ -1,5 +1,5 @@
-// What the stored records say about a requirement, for the claims in report.stet.
-part of report
+// What the stored records say about a requirement, for the claims in this module.
+part of results
 
 // A fact comes from a current revision, or from a run on the unit.
 spec fn is_on_record(state: State, unit: Id, requirement: Id, fact: Fact) -> Bool {
@@ -93,6 +93,59 @@ spec fn verifies(procedure: Procedure, step: Int, requirement: Id) -> Bool {
   1 <= step <= procedure.document.steps.size
     and procedure.document.steps[step - 1].verifies.has(requirement)
 }
+
+// ## Many units
+
+pub spec fn Coverage.is_of(self, state: State) -> Bool {
+  every id: Id {
+    every fact: Fact {
+      lists(@entries, id, fact) == any procedure: Procedure {
+        state.is_latest_release(procedure) and asks_for(procedure, id, fact)
+      }
+    }
+  }
+}
+
+pub spec fn finding_on_record(state: State, unit: Id, requirement: Id) -> Finding {
+  Finding {
+    status: status_on_record(state, unit, requirement),
+    has_failure: has_failure_on_record(state, unit, requirement),
+  }
+}
+
+pub spec fn is_basis_of(basis: Basis, state: State, plan: Plan) -> Bool {
+  (every unit: Id { basis.sample.has(unit) == is_sampled(plan, unit) })
+    and (every key: (Int, Int) {
+      basis.evidence.has(key)
+        == (state.runs.row(key.0) is some(run)
+          and is_sampled(plan, run.unit)
+          and stands_as(:evidence, state, plan, run, key.1))
+    })
+    and every key: (Int, Int) {
+      basis.failures.has(key)
+        == (state.runs.row(key.0) is some(run)
+          and was_enrolled(plan, run.unit)
+          and stands_as(:failure, state, plan, run, key.1))
+    }
+}
+
+spec fn was_enrolled(plan: Plan, unit: Id) -> Bool {
+  any it in plan.enrolments { it.unit == unit }
+}
+
+spec fn is_sampled(plan: Plan, unit: Id) -> Bool {
+  any it in plan.enrolments { it.unit == unit and it.withdrawn is none }
+}
+
+// Whether the run has an attempt there that's evidence for one of the plan's requirements, or a
+// failure of one.
+spec fn stands_as(standing: Standing, state: State, plan: Plan, run: Run, at: Int) -> Bool {
+  run.attempts.get(at) is some(attempt)
+    and (any id in plan.terms.requirements { state.bears_on(run.procedure, attempt.id.step, id) })
+    and if standing is :evidence { is_evidence(state, run, attempt) } else { attempt.is_failure() }
+}
+
+// ## Gathering
 
 spec fn lists(entries: Map<Id, Entry>, requirement: Id, fact: Fact) -> Bool {
   entries.get(requirement) is some(entry) and entry.case.has(fact)
