@@ -5,33 +5,33 @@ import ./hindsight { Hindsight }
 import ./protocol { Reply }
 import ./records
 import ./rejection { Rejection }
-import ./results { Entry, standing_of }
+import ./results { Results, standing_of }
 import ./runs { Run }
 import ./state { State }
 import ./words { Id }
 
 // Has a line for every requirement, whether or not anything tests it.
 pub fn report(state: State, unit: Id) -> Reply {
-  entries = results.gather(state, unit)
+  Results { cases, failures_elsewhere } = results.gather(state, unit)
   var details = List<Text>(), verified = 0
-  for id, entry in entries {
-    status = entry.case.status()
+  for id, case in cases {
+    status = case.status()
     if status.is_verified { verified += 1 }
-    details.push(summary(state, id, entry, status))
+    details.push(summary(state, id, case, status, failures_elsewhere))
   }
 
-  Reply { details, status: "OK {verified} of {entries.size} verified" }
+  Reply { details, status: "OK {verified} of {cases.size} verified" }
 }
 
 // Shows what a requirement's line in the report rests on.
 pub fn trace(state: State, requirement: Id, unit: Id) -> Reply {
-  entries = results.gather(state, unit)
-  entry = entries.get(requirement) else fail Rejection.no_requirement
-  status = entry.case.status()
-  var details: List<Text> = [summary(state, requirement, entry, status)]
+  Results { cases, failures_elsewhere } = results.gather(state, unit)
+  case = cases.get(requirement) else fail Rejection.no_requirement
+  status = case.status()
+  var details: List<Text> = [summary(state, requirement, case, status, failures_elsewhere)]
 
-  latest_passes = entry.case.latest_passes()
-  for place in entry.case.places {
+  latest_passes = case.latest_passes()
+  for place in case.places {
     need = if latest_passes.has(place) { "has evidence" } else { "needs evidence" }
     details.push("{place.procedure} rev {place.revision} step {place.step} {need}")
   }
@@ -44,11 +44,10 @@ pub fn trace(state: State, requirement: Id, unit: Id) -> Reply {
   Reply { details, status: "OK {status.label}" }
 }
 
-fn summary(state: State, id: Id, entry: Entry, status: Status) -> Text {
-  requirement = state.requirements.get(id) else panic("entries are made from this table")
-  Case { places, failures, .. } = entry.case
-  "{id} {status.label} (steps {entry.case.latest_passes().size}/{places.size}, "
-    + "failures {failures.size}, on other units {entry.failures_on_other_units}): "
+fn summary(state: State, id: Id, case: Case, status: Status, elsewhere: Map<Id, Int>) -> Text {
+  requirement = state.requirements.get(id) else panic("each case is of a registered requirement")
+  "{id} {status.label} (steps {case.latest_passes().size}/{case.places.size}, "
+    + "failures {case.failures.size}, on other units {elsewhere.get(id) else 0}): "
     + requirement.text
 }
 

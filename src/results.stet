@@ -11,97 +11,110 @@ import ./runs { Run }
 import ./state { State }
 import ./words { Id }
 
-// All that a report says about one requirement.
-pub data Entry { case: Case = Case {}, failures_on_other_units: Int = 0 }
+// All that a report says about one unit. It has a case for each requirement, in the order of their
+// ids, and a count for each that has failed on another unit.
+pub data Results { cases: Map<Id, Case>, failures_elsewhere: Map<Id, Int> }
 
-// Returns an entry for each requirement, in the order of their ids.
-pub fn gather(state: State, unit: Id) -> Map<Id, Entry> {
+pub fn gather(state: State, unit: Id) -> Results {
   claim succeeds == (state.units.row(unit) is not none)
   claim if succeeds {
-    every id: Id { result.has(id) == (state.requirements.row(id) is not none) }
+    every id: Id {
+      result.cases.has(id) == (state.requirements.row(id) is not none)
+    }
   }
 
   // A requirement's case has all that the records say of it on this unit, and nothing else.
   claim if succeeds {
     every id: Id {
       every fact: Fact {
-        lists(result, id, fact) == is_on_record(state, unit, id, fact)
+        lists(result.cases, id, fact) == is_on_record(state, unit, id, fact)
       }
     }
   }
 
   if not state.units.has(unit) { fail Rejection.no_unit }
-  var entries = blank_entries(state)
-  add_places(edit entries, state.current_procedures())
-  add_runs(edit entries, state, unit)
-  entries
+  var cases = blank_cases(state), hindsight = Hindsight(state)
+  add_places(edit cases, state.current_procedures())
+  add_runs(edit cases, edit hindsight, unit, _ => true)
+  Results { cases, failures_elsewhere: count_failures_elsewhere(edit hindsight, unit) }
 }
 
-fn blank_entries(state: State) -> Map<Id, Entry> {
+fn blank_cases(state: State) -> Map<Id, Case> {
   claim every id: Id { result.has(id) == (state.requirements.row(id) is not none) }
-  claim every _, entry in result { identical(entry, Entry {}) }
+  claim every _, case in result { identical(case, Case {}) }
 
-  var entries = Map<Id, Entry>()
-  for id in state.requirements.all().keys() { entries[id] = Entry {} }
+  var cases = Map<Id, Case>()
+  for id in state.requirements.all().keys() { cases[id] = Case {} }
 
-  entries
+  cases
 }
 
-fn add_places(edit entries: Map<Id, Entry>, procedures: [Procedure]) {
-  claim gains(entries, old entries, (id, fact) => procedures.any(it => asks_for(it, id, fact)))
+fn add_places(edit cases: Map<Id, Case>, procedures: [Procedure]) {
+  claim gains(cases, old cases, (id, fact) => procedures.any(it => asks_for(it, id, fact)))
 
-  for procedure in procedures { add_steps(edit entries, procedure) }
+  for procedure in procedures { add_steps(edit cases, procedure) }
 }
 
-fn add_steps(edit entries: Map<Id, Entry>, procedure: Procedure) {
-  claim gains(entries, old entries, (id, fact) => asks_for(procedure, id, fact))
+fn add_steps(edit cases: Map<Id, Case>, procedure: Procedure) {
+  claim gains(cases, old cases, (id, fact) => asks_for(procedure, id, fact))
 
   for index, step in procedure.document.steps {
-    invariant gains(entries, old entries, (id, fact) => {
+    invariant gains(cases, old cases, (id, fact) => {
       asks_for(procedure, id, fact) and fact is :place(place) and place.step <= index
     })
 
-    add_fact(edit entries, step.verifies, :place(place_of(procedure, index + 1)))
+    add_fact(edit cases, step.verifies, :place(place_of(procedure, index + 1)))
   }
 }
 
-fn add_runs(edit entries: Map<Id, Entry>, state: State, unit: Id) {
-  claim gains(entries, old entries, (id, fact) => any number: Int {
-    run_shows(state, number, unit, id, fact)
-  })
-
-  var hindsight = Hindsight(state)
-  for row in state.runs.all() {
-    invariant gains(entries, old entries, (id, fact) => any number: Int {
-      not _rest.rows_left().has(number) and run_shows(state, number, unit, id, fact)
-    })
-
-    run = row.value()
-    if run.unit == unit {
-      add_results(edit entries, edit hindsight, run)
-    } else {
-      count_failures(edit entries, edit hindsight, run)
-    }
-  }
-}
-
-fn add_results(edit entries: Map<Id, Entry>, edit hindsight: Hindsight, run: Run) {
+// Adds the unit's evidence and failures for each requirement that's wanted, which has to have a
+// case. Reports and plans both come through here.
+fn add_runs(
+  edit cases: Map<Id, Case>,
+  edit hindsight: Hindsight,
+  unit: Id,
+  is_wanted: fn(Id) -> Bool,
+) {
   spec state = (old hindsight).state
   claim gains(
-    entries,
-    old entries,
-    (id, fact) => run.attempts.any(it => shows(state, run, it, id, fact)),
+    cases,
+    old cases,
+    (id, fact) => is_wanted(id) and any number: Int { run_shows(state, number, unit, id, fact) },
   )
 
-  for at, attempt in run.attempts {
+  for row in hindsight.state.runs_on(unit) {
     invariant gains(
-      entries,
-      old entries,
-      (id, fact) => run.attempts[..at].any(it => shows(state, run, it, id, fact)),
+      cases,
+      old cases,
+      (id, fact) => is_wanted(id) and any number: Int {
+        not _rest.rows_left().has(number) and run_shows(state, number, unit, id, fact)
+      },
     )
 
-    if result_of(edit hindsight, run, at) is some(fact) {
-      add_fact(edit entries, hindsight.requirements_of(run, attempt), fact)
+    add_results(edit cases, edit hindsight, row.value(), is_wanted)
+  }
+}
+
+fn add_results(
+  edit cases: Map<Id, Case>,
+  edit hindsight: Hindsight,
+  run: Run,
+  is_wanted: fn(Id) -> Bool,
+) {
+  spec state = (old hindsight).state
+  claim gains(cases, old cases, (id, fact) => {
+    is_wanted(id) and run.attempts.any(it => shows(state, run, it, id, fact))
+  })
+
+  for at, attempt in run.attempts {
+    invariant gains(cases, old cases, (id, fact) => {
+      is_wanted(id) and run.attempts[..at].any(it => shows(state, run, it, id, fact))
+    })
+
+    var wanted = hindsight.requirements_of(run, attempt)
+    wanted.retain(is_wanted)
+    if not wanted.is_empty() and result_of(edit hindsight, run, at) is some(fact) {
+      add_fact(edit cases, wanted, fact)
     }
   }
 }
@@ -132,36 +145,48 @@ pub fn standing_of(edit hindsight: Hindsight, run: Run, at: Size) -> Standing {
   )
 }
 
-fn add_fact(edit entries: Map<Id, Entry>, requirements: [Id], fact: Fact) {
-  claim gains(entries, old entries, (id, other) => other == fact and requirements.has(id))
+fn add_fact(edit cases: Map<Id, Case>, requirements: [Id], fact: Fact) {
+  claim gains(cases, old cases, (id, other) => other == fact and requirements.has(id))
 
   for done, id in requirements {
-    invariant gains(
-      entries,
-      old entries,
-      (it, other) => other == fact and requirements[..done].has(it),
-    )
+    invariant gains(cases, old cases, (it, other) => other == fact and requirements[..done].has(it))
 
-    entry_for(edit entries, id).case.add(fact)
+    edit case = cases.get(id) else panic("a released step names only registered requirements")
+    case.add(fact)
   }
-}
-
-fn count_failures(edit entries: Map<Id, Entry>, edit hindsight: Hindsight, run: Run) {
-  claim gains(entries, old entries, (_, _) => false)
-
-  for attempt in run.attempts {
-    if not attempt.is_failure() { continue }
-    for id in hindsight.requirements_of(run, attempt) {
-      entry_for(edit entries, id).failures_on_other_units += 1
-    }
-  }
-}
-
-fn entry_for(edit entries: Map<Id, Entry>, id: Id) -> edit Entry {
-  edit entry = entries.get(id) else panic("a released step names only registered requirements")
-  entry
 }
 
 fn place_of(procedure: Procedure, step: Int) -> Place {
   Place { procedure: procedure.document.id, revision: procedure.revision, step }
+}
+
+// ## Failures alone
+
+// Calls `visit` for each of the run's failures, once with each requirement that it bears on.
+fn visit_failures(edit hindsight: Hindsight, run: Run, visit: fn(Id)) {
+  for attempt in run.attempts {
+    if not attempt.is_failure() { continue }
+    for id in hindsight.requirements_of(run, attempt) { visit(id) }
+  }
+}
+
+fn count_failures_elsewhere(edit hindsight: Hindsight, unit: Id) -> Map<Id, Int> {
+  var counts = Map<Id, Int>()
+  for row in hindsight.state.runs.all() {
+    row.read(run => if run.unit != unit {
+      visit_failures(edit hindsight, run, id => counts.increment(id))
+    })
+  }
+
+  counts
+}
+
+// Returns those of the requirements that have a failure on the unit.
+pub fn ever_failed(edit hindsight: Hindsight, unit: Id, requirements: Set<Id>) -> Set<Id> {
+  var found = Set<Id>()
+  for row in hindsight.state.runs_on(unit) {
+    visit_failures(edit hindsight, row.value(), id => if requirements.has(id) { found.add(id) })
+  }
+
+  found
 }

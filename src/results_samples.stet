@@ -2,14 +2,14 @@
 part of results
 
 // The current steps that verify each requirement, which are the same for every unit.
-pub type Coverage { entries: Map<Id, Entry> }
+pub type Coverage { cases: Map<Id, Case> }
 
 pub fn Coverage.new(state: State) -> Coverage {
   claim result.is_of(state)
 
-  var entries = blank_entries(state)
-  add_places(edit entries, state.current_procedures())
-  Coverage { entries }
+  var cases = blank_cases(state)
+  add_places(edit cases, state.current_procedures())
+  Coverage { cases }
 }
 
 // What a plan needs to know of one requirement on one unit.
@@ -20,21 +20,21 @@ pub fn findings(
   edit hindsight: Hindsight,
   coverage: Coverage,
   unit: Id,
-  requirements: [Id],
+  requirements: Set<Id>,
 ) -> Map<Id, Finding> {
   spec state = (old hindsight).state
   proved require coverage.is_of(state)
   claim every id in requirements { result.get(id) == finding_on_record(state, unit, id) }
 
-  results = results_on(edit hindsight, unit, requirements)
+  cases = results_on(edit hindsight, unit, requirements)
   var found = Map<Id, Finding>()
-  for done, id in requirements {
-    invariant every it in requirements[..done] {
-      found.get(it) == finding_on_record(state, unit, it)
+  for id in requirements {
+    invariant every it in requirements {
+      _rest.has(it) or found.get(it) == finding_on_record(state, unit, it)
     }
 
-    case = results[id].case
-    places = coverage.entries[id].case.places
+    case = cases[id]
+    places = coverage.cases[id].places
     proof case_agrees_with_record(Case { ..case, places }, state, unit, id)
     found[id] = Finding {
       status: case.status_with(places),
@@ -46,7 +46,7 @@ pub fn findings(
 }
 
 // Returns the unit's evidence and failures for each of those requirements, and no places.
-fn results_on(edit hindsight: Hindsight, unit: Id, requirements: [Id]) -> Map<Id, Entry> {
+fn results_on(edit hindsight: Hindsight, unit: Id, requirements: Set<Id>) -> Map<Id, Case> {
   spec state = (old hindsight).state
   claim every id in requirements {
     every fact: Fact {
@@ -54,56 +54,15 @@ fn results_on(edit hindsight: Hindsight, unit: Id, requirements: [Id]) -> Map<Id
     }
   }
 
-  var entries = Map<Id, Entry>()
+  var cases = Map<Id, Case>()
   for id in requirements {
-    invariant every _, entry in entries { identical(entry, Entry {}) }
+    invariant every _, case in cases { identical(case, Case {}) }
 
-    entries[id] = Entry {}
+    cases[id] = Case {}
   }
 
-  add_wanted_runs(edit entries, edit hindsight, unit)
-  entries
-}
-
-// Unlike `add_runs`, this leaves out a requirement that has no entry.
-fn add_wanted_runs(edit entries: Map<Id, Entry>, edit hindsight: Hindsight, unit: Id) {
-  spec state = (old hindsight).state
-  claim gains(
-    entries,
-    old entries,
-    (id, fact) => (old entries).has(id)
-      and any number: Int { run_shows(state, number, unit, id, fact) },
-  )
-
-  for row in hindsight.state.runs_on(unit) {
-    invariant gains(
-      entries,
-      old entries,
-      (id, fact) => (old entries).has(id) and any number: Int {
-        not _rest.rows_left().has(number) and run_shows(state, number, unit, id, fact)
-      },
-    )
-
-    add_wanted_results(edit entries, edit hindsight, row.value())
-  }
-}
-
-fn add_wanted_results(edit entries: Map<Id, Entry>, edit hindsight: Hindsight, run: Run) {
-  spec state = (old hindsight).state
-  claim gains(entries, old entries, (id, fact) => {
-    (old entries).has(id) and run.attempts.any(it => shows(state, run, it, id, fact))
-  })
-
-  for at, attempt in run.attempts {
-    invariant gains(entries, old entries, (id, fact) => {
-      (old entries).has(id) and run.attempts[..at].any(it => shows(state, run, it, id, fact))
-    })
-
-    wanted = hindsight.requirements_of(run, attempt).filter(id => entries.has(id))
-    if not wanted.is_empty() and result_of(edit hindsight, run, at) is some(fact) {
-      add_fact(edit entries, wanted, fact)
-    }
-  }
+  add_runs(edit cases, edit hindsight, unit, id => requirements.has(id))
+  cases
 }
 
 // ## What a plan's result rests on

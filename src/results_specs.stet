@@ -99,7 +99,7 @@ spec fn verifies(procedure: Procedure, step: Int, requirement: Id) -> Bool {
 pub spec fn Coverage.is_of(self, state: State) -> Bool {
   every id: Id {
     every fact: Fact {
-      lists(@entries, id, fact) == any procedure: Procedure {
+      lists(@cases, id, fact) == any procedure: Procedure {
         state.is_latest_release(procedure) and asks_for(procedure, id, fact)
       }
     }
@@ -147,19 +147,19 @@ spec fn stands_as(standing: Standing, state: State, plan: Plan, run: Run, at: In
 
 // ## Gathering
 
-spec fn lists(entries: Map<Id, Entry>, requirement: Id, fact: Fact) -> Bool {
-  entries.get(requirement) is some(entry) and entry.case.has(fact)
+spec fn lists(cases: Map<Id, Case>, requirement: Id, fact: Fact) -> Bool {
+  cases.get(requirement) is some(case) and case.has(fact)
 }
 
-// Whether `entries` is `earlier` with just the facts that `is_added` picks.
+// Whether `cases` is `earlier` with just the facts that `is_added` picks.
 spec fn gains(
-  entries: Map<Id, Entry>,
-  earlier: Map<Id, Entry>,
+  cases: Map<Id, Case>,
+  earlier: Map<Id, Case>,
   is_added: fn(Id, Fact) -> Bool,
 ) -> Bool {
   every id: Id {
-    entries.has(id) == earlier.has(id) and every fact: Fact {
-      lists(entries, id, fact) == (lists(earlier, id, fact) or is_added(id, fact))
+    cases.has(id) == earlier.has(id) and every fact: Fact {
+      lists(cases, id, fact) == (lists(earlier, id, fact) or is_added(id, fact))
     }
   }
 }

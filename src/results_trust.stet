@@ -5,9 +5,9 @@ part of results
 // followed by quality's approval and then by evidence.
 pub proof fn verified_means_tested(state: State, unit: Id, requirement: Id) {
   require state.is_in_order()
-  claim if gather(state, unit) returns entries
-      and entries.get(requirement) is some(entry)
-      and entry.case.status().is_verified {
+  claim if gather(state, unit) returns results
+      and results.cases.get(requirement) is some(found)
+      and found.status().is_verified {
     has_passed_every_step(state, unit, requirement)
       and has_retested_every_failure(state, unit, requirement)
   }
@@ -46,8 +46,8 @@ pub proof fn verified_means_tested(state: State, unit: Id, requirement: Id) {
 
 // A plan goes by `status_on_record`, so it judges a unit as the unit's own report does.
 pub proof fn reports_status_on_record(state: State, unit: Id, requirement: Id) {
-  claim if gather(state, unit) returns entries and entries.get(requirement) is some(entry) {
-    entry.case.status() == status_on_record(state, unit, requirement)
+  claim if gather(state, unit) returns results and results.cases.get(requirement) is some(found) {
+    found.status() == status_on_record(state, unit, requirement)
   }
 
   prove every case: Case {

@@ -16,11 +16,12 @@ fn members_of(state: State, coverage: Coverage, plan: Plan) -> List<Member> {
   proved require coverage.is_of(state)
   claim are_members(result, state, plan)
 
+  requirements = Set.of(plan.terms.requirements)
   var hindsight = Hindsight(state)
   plan.enrolments.map(it => Member {
     unit: it.unit,
     is_in_sample: it.is_in_sample(),
-    findings: results.findings(edit hindsight, coverage, it.unit, plan.terms.requirements),
+    findings: results.findings(edit hindsight, coverage, it.unit, requirements),
   })
 }
 
@@ -106,28 +107,15 @@ fn count_failed_outside(state: State, coverage: Coverage, plan: Plan) -> Map<Id,
   var counts = Map<Id, Int>(), hindsight = Hindsight(state)
   for unit in state.units.all().keys() {
     if enrolled.has(unit) { continue }
-    suspects = ever_failed(edit hindsight, unit, requirements)
+
+    // No other requirement can be `failed`.
+    suspects = results.ever_failed(edit hindsight, unit, requirements)
     for id, finding in results.findings(edit hindsight, coverage, unit, suspects) {
       if finding.status is :failed { counts.increment(id) }
     }
   }
 
   counts
-}
-
-// Returns those requirements that have a failure on the unit, since no other can be `failed`.
-fn ever_failed(edit hindsight: Hindsight, unit: Id, requirements: Set<Id>) -> List<Id> {
-  var found = Set<Id>()
-  for row in hindsight.state.runs_on(unit) {
-    run = row.value()
-    for attempt in run.attempts {
-      if attempt.is_failure() {
-        found.extend(hindsight.requirements_of(run, attempt).filter(id => requirements.has(id)))
-      }
-    }
-  }
-
-  found.keys()
 }
 
 // ## The reply
