@@ -33,39 +33,86 @@ pub fn gather(state: State, unit: Id) -> Results {
   }
 
   if not state.units.has(unit) { fail Rejection.no_unit }
-  var cases = blank_cases(state), hindsight = Hindsight(state)
-  add_places(edit cases, state.current_procedures())
+  var cases = Coverage(state).into_cases(), hindsight = Hindsight(state)
   add_runs(edit cases, edit hindsight, unit, _ => true)
   Results { cases, failures_elsewhere: count_failures_elsewhere(edit hindsight, unit) }
 }
 
-fn blank_cases(state: State) -> Map<Id, Case> {
-  claim every id: Id { result.has(id) == (state.requirements.row(id) is not none) }
-  claim every _, case in result { identical(case, Case {}) }
+// ## The steps that need evidence
+
+// The current steps that verify each requirement, which are the same for every unit.
+pub type Coverage { places: Map<Id, Set<Place>> }
+
+pub fn Coverage.new(state: State) -> Coverage {
+  claim every id: Id {
+    result.places.has(id) == (state.requirements.row(id) is not none)
+  }
+
+  claim result.is_of(state)
+
+  var coverage = Coverage.blank(state)
+  coverage.add_procedures(state.current_procedures())
+  coverage
+}
+
+fn Coverage.blank(state: State) -> Coverage {
+  claim every id: Id {
+    result.places.has(id) == (state.requirements.row(id) is not none)
+  }
+
+  claim every _, found in result.places { found.is_empty() }
+
+  var places = Map<Id, Set<Place>>()
+  for id in state.requirements.all().keys() { places[id] = Set() }
+
+  Coverage { places }
+}
+
+fn Coverage.add_procedures(edit self, procedures: [Procedure]) {
+  claim @gains(old self, (id, place) => procedures.any(it => asks_for(it, id, :place(place))))
+
+  for procedure in procedures { @add_steps(procedure) }
+}
+
+fn Coverage.add_steps(edit self, procedure: Procedure) {
+  claim @gains(old self, (id, place) => asks_for(procedure, id, :place(place)))
+
+  for index, step in procedure.document.steps {
+    invariant @gains(old self, (id, place) => {
+      asks_for(procedure, id, :place(place)) and place.step <= index
+    })
+
+    @add_place(step.verifies, place_of(procedure, index + 1))
+  }
+}
+
+fn Coverage.add_place(edit self, requirements: [Id], place: Place) {
+  claim @gains(old self, (id, other) => other == place and requirements.has(id))
+
+  for done, id in requirements {
+    invariant @gains(old self, (it, other) => other == place and requirements[..done].has(it))
+
+    edit found = @places.get(id) else panic("a released step names only registered requirements")
+    found.add(place)
+  }
+}
+
+// Returns a case for each requirement, with its places and no results yet.
+fn Coverage.into_cases(take self) -> Map<Id, Case> {
+  claim every id: Id {
+    result.has(id) == (old self).places.has(id) and every fact: Fact {
+      lists(result, id, fact) == (fact is :place(place) and (old self).has(id, place))
+    }
+  }
 
   var cases = Map<Id, Case>()
-  for id in state.requirements.all().keys() { cases[id] = Case {} }
+  cases.reserve(@places.size)
+  for id, places in take @places { cases.put(id, Case { places }) }
 
   cases
 }
 
-fn add_places(edit cases: Map<Id, Case>, procedures: [Procedure]) {
-  claim gains(cases, old cases, (id, fact) => procedures.any(it => asks_for(it, id, fact)))
-
-  for procedure in procedures { add_steps(edit cases, procedure) }
-}
-
-fn add_steps(edit cases: Map<Id, Case>, procedure: Procedure) {
-  claim gains(cases, old cases, (id, fact) => asks_for(procedure, id, fact))
-
-  for index, step in procedure.document.steps {
-    invariant gains(cases, old cases, (id, fact) => {
-      asks_for(procedure, id, fact) and fact is :place(place) and place.step <= index
-    })
-
-    add_fact(edit cases, step.verifies, :place(place_of(procedure, index + 1)))
-  }
-}
+// ## Evidence and failures
 
 // Adds the unit's evidence and failures for each requirement that's wanted, which has to have a
 // case. Reports and plans both come through here.

@@ -1,17 +1,6 @@
 // Works out what a report would say of many units, reading only each one's own runs.
 part of results
 
-// The current steps that verify each requirement, which are the same for every unit.
-pub type Coverage { cases: Map<Id, Case> }
-
-pub fn Coverage.new(state: State) -> Coverage {
-  claim result.is_of(state)
-
-  var cases = blank_cases(state)
-  add_places(edit cases, state.current_procedures())
-  Coverage { cases }
-}
-
 // What a plan needs to know of one requirement on one unit.
 pub data Finding { status: Status, has_failure: Bool }
 
@@ -34,7 +23,7 @@ pub fn findings(
     }
 
     case = cases[id]
-    places = coverage.cases[id].places
+    places = coverage.places[id]
     proof case_agrees_with_record(Case { ..case, places }, state, unit, id)
     found[id] = Finding {
       status: case.status_with(places),

@@ -96,16 +96,6 @@ spec fn verifies(procedure: Procedure, step: Int, requirement: Id) -> Bool {
 
 // ## Many units
 
-pub spec fn Coverage.is_of(self, state: State) -> Bool {
-  every id: Id {
-    every fact: Fact {
-      lists(@cases, id, fact) == any procedure: Procedure {
-        state.is_latest_release(procedure) and asks_for(procedure, id, fact)
-      }
-    }
-  }
-}
-
 pub spec fn finding_on_record(state: State, unit: Id, requirement: Id) -> Finding {
   Finding {
     status: status_on_record(state, unit, requirement),
@@ -160,6 +150,29 @@ spec fn gains(
   every id: Id {
     cases.has(id) == earlier.has(id) and every fact: Fact {
       lists(cases, id, fact) == (lists(earlier, id, fact) or is_added(id, fact))
+    }
+  }
+}
+
+spec fn Coverage.has(self, requirement: Id, place: Place) -> Bool {
+  @places.get(requirement) is some(found) and found.has(place)
+}
+
+pub spec fn Coverage.is_of(self, state: State) -> Bool {
+  every id: Id {
+    every place: Place {
+      @has(id, place) == any procedure: Procedure {
+        state.is_latest_release(procedure) and asks_for(procedure, id, :place(place))
+      }
+    }
+  }
+}
+
+// Whether this is `earlier` with just the places that `is_added` picks.
+spec fn Coverage.gains(self, earlier: Coverage, is_added: fn(Id, Place) -> Bool) -> Bool {
+  every id: Id {
+    @places.has(id) == earlier.places.has(id) and every place: Place {
+      @has(id, place) == (earlier.has(id, place) or is_added(id, place))
     }
   }
 }
