@@ -153,11 +153,14 @@ fn add_results(
     is_wanted(id) and run.attempts.any(it => shows(state, run, it, id, fact))
   })
 
+  can_have_evidence = run.phase() is :complete and hindsight.state.is_current(run.procedure)
   for at, attempt in run.attempts {
     invariant gains(cases, old cases, (id, fact) => {
       is_wanted(id) and run.attempts[..at].any(it => shows(state, run, it, id, fact))
     })
 
+    // Each lookup below may read a long history, so it's only made if it could matter.
+    if not can_have_evidence and not attempt.is_failure() { continue }
     var wanted = hindsight.requirements_of(run, attempt)
     wanted.retain(is_wanted)
     if not wanted.is_empty() and result_of(edit hindsight, run, at) is some(fact) {
