@@ -1,6 +1,11 @@
 // These tests run the real main on a simulated network, disk and clock.
 import tasks
 import server/scenarios { move_clock, set_disk_fault, wait, write_bytes }
+import ./lab {
+  add_coarse_meter, certify, due_today, fm_7, needs_evidence, one_failure, one_reading,
+  plainly_passed, prime_and_read, prime_and_witness, r1_status, reach_reading, read_flow,
+  trace_labels, with_lab,
+}
 import ./scenes {
   accept, cut_power_and_restart, send, settings, status, token_of, with_server, without_times,
 }
@@ -71,13 +76,13 @@ test "only quality may add a requirement" {
 
 test "each request that writes is refused to every role below the one it needs" {
   for_quality = [
-    "REQUIREMENT REQ-1 Flow",
+    "REQUIREMENT R1 Flow",
     "CALIBRATE FM-7 1 V 2028-01-01 C-1",
     "REVOKE 1 Why",
-    flow_test,
+    prime_and_read,
     "RETEST 1 1.1 Why",
     "CONTINUE 1 1.1 Why",
-    "PLAN DV-1 2 0 REQ-1",
+    "PLAN DV-1 2 0 R1",
     "ENROL DV-1 SN-1",
     "WITHDRAW DV-1 SN-1 Why",
     "APPROVE DV-1 Why",
@@ -156,7 +161,6 @@ test "a test unit is registered once, however it's spelled" {
   })
 }
 
-// A scene begins on 2027-03-01.
 test "an instrument's latest certificate for each unit of measure is the one in force" {
   new = "- New certificate, corrects nothing\n"
   with_server(() => {
@@ -176,31 +180,21 @@ test "an instrument's latest certificate for each unit of measure is the one in 
   })
 }
 
-const flow_test = """
-  PROCEDURE TP-1 Flow accuracy
-  STEP Prime the line, and see that it has no air
-    INSPECT
-  STEP Set 100 mL/h, and read the flow
-    MEASURE METER mL/h MIN 95 MAX 105
-    VERIFIES REQ-1
-  END
-  """
-
 test "a procedure is released whole or not at all, and only a change makes a new revision" {
   with_server(() => {
-    expect send("quinn", flow_test).starts_with("ERR no_requirement")
-    expect send("quinn", "REQUIREMENT REQ-1 Flow") == "OK"
-    expect send("ann", flow_test) == "ERR forbidden your role doesn't allow that"
-    expect send("quinn", flow_test.replace("INSPECT", "INSPECT it"))
+    expect send("quinn", prime_and_read).starts_with("ERR no_requirement")
+    expect send("quinn", "REQUIREMENT R1 Flow") == "OK"
+    expect send("ann", prime_and_read) == "ERR forbidden your role doesn't allow that"
+    expect send("quinn", prime_and_read.replace("INSPECT", "INSPECT it"))
       == "ERR syntax line 3: expected the end of the line"
     expect send("ann", "PROCEDURES") == "OK"
 
-    for _ in 0..2 { expect send("quinn", flow_test) == "OK revision 1" }
-    expect send("quinn", flow_test.replace("95", "96")) == "OK revision 2"
+    for _ in 0..2 { expect send("quinn", prime_and_read) == "OK revision 1" }
+    expect send("quinn", prime_and_read.replace("95", "96")) == "OK revision 2"
     expect send("ann", "PROCEDURES").starts_with("- TP-1 rev 2, released by quinn at 2027-03-01T")
     expect send("ann", "SHOW tp-1").contains("MIN 96")
     expect without_times(send("ann", "SHOW TP-1 1"))
-      == "- {flow_test.replace("\n", "\n- ")}\nOK revision 1, released by quinn at T"
+      == "- {prime_and_read.replace("\n", "\n- ")}\nOK revision 1, released by quinn at T"
     expect send("ann", "SHOW TP-1 3").starts_with("ERR no_procedure")
   })
 }
@@ -222,29 +216,8 @@ test "a procedure that never ends is cut off" {
   })
 }
 
-// Sets up a lab that has one procedure, and two each of requirements, units and flow meters.
-fn with_lab(procedure: Str = flow_test, scene: fn()) {
-  with_server(() => {
-    accept("quinn", [
-      "REQUIREMENT REQ-1 The flow is within 5%",
-      "REQUIREMENT REQ-2 The alarm is audible",
-      "UNIT SN-1 Pump",
-      "UNIT SN-2 Pump",
-      "CALIBRATE FM-7 0.5 mL/h 2027-03-01 C-70",
-      "CALIBRATE FM-8 2 mL/h 2028-01-01 C-80",
-      procedure,
-    ])
-    scene()
-  })
-}
-
-// Ann starts run 1, and takes it as far as its reading.
-fn reach_reading() {
-  accept("ann", ["START TP-1 SN-1", "USE 1 METER FM-7", "CHECK 1 1 PASS"])
-}
-
 test "an engineer is led through a procedure, and can take it up again after a power failure" {
-  with_lab(() => {
+  with_lab(procedure: prime_and_read, () => {
     expect send("ann", "START TP-1 SN-1").ends_with("""
       Z: Flow accuracy
       - Identify the METER.
@@ -271,7 +244,8 @@ test "an engineer is led through a procedure, and can take it up again after a p
 }
 
 test "an instrument that runs out during a run has to be replaced or calibrated" {
-  with_lab(() => {
+  with_lab(procedure: prime_and_read, meter: due_today, () => {
+    add_coarse_meter()
     reach_reading()
     move_clock(15h)
     expect send("ann", "READ 1 2 100 mL/h").starts_with("ERR expired")
@@ -292,7 +266,7 @@ const two_slot_test = """
     MEASURE INLET mL/h MIN 95 MAX 105
   STEP Read the flow at the outlet
     MEASURE OUTLET mL/h MIN 95 MAX 105
-    VERIFIES REQ-1
+    VERIFIES R1
   STEP Set 10 mL/h, and read it again
     MEASURE OUTLET mL/h MIN 9 MAX 11
   END
@@ -300,6 +274,7 @@ const two_slot_test = """
 
 test "each reading is judged and recorded under the instrument in its own step's slot" {
   with_lab(procedure: two_slot_test, () => {
+    add_coarse_meter()
     accept("ann", ["START TP-1 SN-1"])
     expect status("ann", "USE 1 INLET FM-8") == "OK run 1 identify OUTLET"
     expect send("ann", "READ 1 1 100 mL/h").starts_with("ERR no_instrument")
@@ -314,7 +289,8 @@ test "each reading is judged and recorded under the instrument in its own step's
 }
 
 test "an expired instrument can't borrow the calibration of the one in another slot" {
-  with_lab(procedure: two_slot_test, () => {
+  with_lab(procedure: two_slot_test, meter: due_today, () => {
+    add_coarse_meter()
     accept("ann", ["START TP-1 SN-1", "USE 1 INLET FM-8", "USE 1 OUTLET FM-7"])
     move_clock(15h)
     accept("ann", ["READ 1 1 100 mL/h"])
@@ -325,6 +301,7 @@ test "an expired instrument can't borrow the calibration of the one in another s
 test "an instrument has to suit every step of its slot, and no other" {
   second_use = each("mL/h MIN 9 MAX 11", "mL/min MIN 0")
   with_lab(procedure: two_slot_test.replace("mL/h MIN 9 MAX 11", second_use), () => {
+    add_coarse_meter()
     accept("ann", ["START TP-1 SN-1", "USE 1 INLET FM-8"])
     code = if second_use.starts_with("mL/h") { "too_coarse" } else { "uncalibrated" }
     expect send("ann", "USE 1 OUTLET FM-8").starts_with("ERR {code}")
@@ -333,7 +310,7 @@ test "an instrument has to suit every step of its slot, and no other" {
 }
 
 test "a run needs a known procedure and unit, and is aborted by its engineer or by quality" {
-  with_lab(() => {
+  with_lab(procedure: prime_and_read, () => {
     expect send("ann", "START TP-9 SN-1").starts_with("ERR no_procedure")
     expect send("ann", "START TP-1 SN-9").starts_with("ERR no_unit")
     expect send("audrey", "START TP-1 SN-1").starts_with("ERR forbidden")
@@ -346,7 +323,7 @@ test "a run needs a known procedure and unit, and is aborted by its engineer or 
 }
 
 test "when two engineers start the same test at once, only one gets a run" {
-  with_lab(() => {
+  with_lab(procedure: prime_and_read, () => {
     replies =
       simulate(only: [], () => tasks.map(["ann", "bob"], name => status(name, "START TP-1 SN-1")))
     expect replies.sorted() == [
@@ -356,10 +333,8 @@ test "when two engineers start the same test at once, only one gets a run" {
   })
 }
 
-const witnessed_test = flow_test.replace("END", "  WITNESSED\nEND")
-
 test "the engineer can't be the witness, even from another connection" {
-  with_lab(procedure: witnessed_test, () => {
+  with_lab(procedure: prime_and_witness, () => {
     reach_reading()
     expect send("ann", "NEXT 1").contains("- Fetch a witness before you begin.")
     expect send("ann", "READ 1 2 100 mL/h") == """
@@ -378,7 +353,7 @@ test "the engineer can't be the witness, even from another connection" {
 }
 
 test "when two witnesses answer at once, only one is recorded" {
-  with_lab(procedure: witnessed_test, () => {
+  with_lab(procedure: prime_and_witness, () => {
     reach_reading()
     accept("ann", ["READ 1 2 100 mL/h"])
     (confirmed, disputed) = simulate(
@@ -400,7 +375,7 @@ test "when two witnesses answer at once, only one is recorded" {
 }
 
 test "a failure stops the run until it's explained and quality has ruled" {
-  with_lab(() => {
+  with_lab(procedure: prime_and_read, () => {
     reach_reading()
     expect send("ann", "READ 1 2 94 mL/h") == """
       - 2.1 failed: 94 mL/h
@@ -424,11 +399,11 @@ test "a failure stops the run until it's explained and quality has ruled" {
 }
 
 test "a new run is no way around a failure, even under a new revision" {
-  with_lab(() => {
+  with_lab(procedure: prime_and_read, () => {
     reach_reading()
     accept("ann", ["READ 1 2 94 mL/h"])
     expect send("ann", "ABORT 1 Starting over").contains("to allow another run: RETEST 1 2.1")
-    accept("quinn", [flow_test.replace("95", "90")])
+    accept("quinn", [prime_and_read.replace("95", "90")])
     expect send("bob", "START TP-1 SN-1").starts_with("ERR unapproved")
     expect status("quinn", "RETEST 1 2.1 The limit was wrong") == "OK run 1 aborted"
     expect send("bob", "START TP-1 SN-1").starts_with("- TP-1 rev 2 on SN-1")
@@ -436,8 +411,8 @@ test "a new run is no way around a failure, even under a new revision" {
 }
 
 test "only the unit's own latest run of that procedure holds up a new one" {
-  with_lab(() => {
-    accept("quinn", ["UNIT SN-10 Pump", flow_test.replace("TP-1", "TP-10")])
+  with_lab(procedure: prime_and_read, () => {
+    accept("quinn", ["UNIT SN-10 Pump", prime_and_read.replace("TP-1", "TP-10")])
     accept("ann", ["START TP-1 SN-1", "ABORT 1 Not today", "START TP-1 SN-1", "USE 2 METER FM-7"])
     accept("ann", ["CHECK 2 1 FAIL", "ABORT 2 Air", "START TP-10 SN-1", "START TP-1 SN-10"])
     accept("ann", ["ABORT 3 Not today", "ABORT 4 Not today"])
@@ -448,7 +423,8 @@ test "only the unit's own latest run of that procedure holds up a new one" {
 }
 
 test "the record keeps a failure beside its retest, with everyone who signed" {
-  with_lab(procedure: witnessed_test, () => {
+  with_lab(procedure: prime_and_witness, () => {
+    add_coarse_meter()
     reach_reading()
     accept("ann", ["READ 1 2 100 mL/h"])
     accept("bob", ["DISPUTE 1 2.1 It showed 110"])
@@ -466,7 +442,7 @@ test "the record keeps a failure beside its retest, with everyone who signed" {
       - Step 2: Set 100 mL/h, and read the flow
       -   2.1 disputed: 100 mL/h, by ann at T
       -     limits 95 to 105, narrowed: 95.5 to 104.5
-      -     with FM-7 +/-0.5 mL/h, calibration 1 (C-70), due 2027-03-01
+      -     with FM-7 +/-0.5 mL/h, calibration 1 (Cert 12), due 2099-06-30
       -     disputed by bob at T: It showed 110
       -     explained by ann at T: I read the setting
       -     retest approved by quinn at T: Read the meter
@@ -484,7 +460,7 @@ test "the record keeps a failure beside its retest, with everyone who signed" {
 }
 
 test "the record and the trace show both rulings, a missing witness and an abort" {
-  procedure = witnessed_test.replace("INSPECT", "INSPECT\nVERIFIES REQ-1")
+  procedure = prime_and_witness.replace("INSPECT", "INSPECT\nVERIFIES R1")
   with_lab(procedure: procedure, () => {
     accept("ann", ["START TP-1 SN-1", "USE 1 METER FM-7", "CHECK 1 1 FAIL", "EXPLAIN 1 1.1 Air"])
     accept("quinn", ["CONTINUE 1 1.1 It's a small bubble"])
@@ -501,7 +477,7 @@ test "the record and the trace show both rulings, a missing witness and an abort
     reading = """
       -   2.1 passed: 100 mL/h, by ann at T
       -     limits 95 to 105, narrowed: 95.5 to 104.5
-      -     with FM-7 +/-0.5 mL/h, calibration 1 (C-70), due 2027-03-01
+      -     with FM-7 +/-0.5 mL/h, calibration 1 (Cert 12), due 2099-06-30
       -     not witnessed
       """
     expect without_times(send("audrey", "RECORD 1")) == """
@@ -513,8 +489,8 @@ test "the record and the trace show both rulings, a missing witness and an abort
       - Aborted by rita at T: No witness came
       OK run 1 aborted
       """
-    expect without_times(send("audrey", "TRACE REQ-1 SN-1")) == """
-      - REQ-1 failed (steps 0/2, failures 1, on other units 0): The flow is within 5%
+    expect without_times(send("audrey", "TRACE R1 SN-1")) == """
+      - R1 failed (steps 0/2, failures 1, on other units 0): Flow
       - TP-1 rev 1 step 1 needs evidence
       - TP-1 rev 1 step 2 needs evidence
       - Run 1, TP-1 rev 1 on SN-1: failure
@@ -528,7 +504,7 @@ test "the record and the trace show both rulings, a missing witness and an abort
 
 // This runs many times, with a crash, a power loss, a full disk or a failed sync at each step.
 test "whatever fails, a confirmed failure is kept, and sending it again doesn't record it twice" {
-  with_lab(() => {
+  with_lab(procedure: prime_and_read, () => {
     reach_reading()
     reply = simulate(() => send("ann", "READ 1 2 94 mL/h"))
 
@@ -542,10 +518,10 @@ test "whatever fails, a confirmed failure is kept, and sending it again doesn't 
 
 // One of each request that writes, and a query whose answer it changes.
 const every_write: List<(Text, Text, Text)> = [
-  ("quinn", "REQUIREMENT REQ-1 Flow", "REQUIREMENTS"),
+  ("quinn", "REQUIREMENT R1 Flow", "REQUIREMENTS"),
   ("ann", "UNIT SN-1 Pump", "UNITS"),
   ("quinn", "CALIBRATE FM-7 0.5 mL/h 2028-01-01 C-70", "INSTRUMENTS"),
-  ("quinn", flow_test.replace("INSPECT", "INSPECT\nWITNESSED"), "PROCEDURES"),
+  ("quinn", prime_and_read.replace("INSPECT", "INSPECT\nWITNESSED"), "PROCEDURES"),
   ("ann", "START TP-1 SN-1", "RUNS"),
   ("ann", "USE 1 METER FM-7", "RUNS"),
   ("ann", "CHECK 1 1 PASS", "RECORD 1"),
@@ -584,146 +560,140 @@ test "whatever fails, a write that's confirmed is kept, and one that's refused i
   })
 }
 
-// Returns REQ-1's line in the unit's report, between its id and its text.
-fn flow_status(unit: Str = "SN-1") -> Text {
-  send("audrey", "REPORT {unit}").trim_prefix("- REQ-1 ").cut(':').0
-}
-
 test "the report lists every requirement, and counts a pass once its run is complete" {
-  with_lab(procedure: witnessed_test, () => {
+  with_lab(procedure: prime_and_witness, meter: due_today, () => {
     reach_reading()
     accept("ann", ["READ 1 2 100 mL/h"])
-    expect flow_status() == "incomplete (steps 0/1, failures 0, on other units 0)"
+    expect r1_status() == needs_evidence
     accept("bob", ["WITNESS 1 2.1"])
 
     // The calibration was good when the reading was taken, and that's what matters.
     move_clock(48h)
     expect send("audrey", "REPORT SN-1") == """
-      - REQ-1 passed (steps 1/1, failures 0, on other units 0): The flow is within 5%
-      - REQ-2 uncovered (steps 0/0, failures 0, on other units 0): The alarm is audible
+      - R1 passed (steps 1/1, failures 0, on other units 0): Flow
+      - R2 uncovered (steps 0/0, failures 0, on other units 0): Alarm
       OK 1 of 2 verified
       """
-    expect flow_status("SN-2") == "incomplete (steps 0/1, failures 0, on other units 0)"
+    expect r1_status("SN-2") == needs_evidence
     expect send("audrey", "REPORT SN-3").starts_with("ERR no_unit")
-    expect send("audrey", "TRACE REQ-3 SN-1").starts_with("ERR no_requirement")
+    expect send("audrey", "TRACE R3 SN-1").starts_with("ERR no_requirement")
   })
 }
 
 test "a retest never erases a failure, and nor does testing another unit" {
-  with_lab(() => {
+  with_lab(procedure: prime_and_read, () => {
     reach_reading()
     accept("ann", ["READ 1 2 95.2 mL/h", "EXPLAIN 1 2.1 Air in the line"])
     accept("quinn", ["RETEST 1 2.1 Prime it again"])
-    expect flow_status() == "failed (steps 0/1, failures 1, on other units 0)"
+    expect r1_status() == one_failure
     accept("ann", ["READ 1 2 100 mL/h"])
-    expect without_times(send("audrey", "TRACE REQ-1 SN-1")) == """
-      - REQ-1 passed-on-retest (steps 1/1, failures 1, on other units 0): The flow is within 5%
+    expect without_times(send("audrey", "TRACE R1 SN-1")) == """
+      - R1 passed-on-retest (steps 1/1, failures 1, on other units 0): Flow
       - TP-1 rev 1 step 2 has evidence
       - Run 1, TP-1 rev 1 on SN-1: failure
       -   2.1 marginal: 95.2 mL/h, by ann at T
       -     limits 95 to 105, narrowed: 95.5 to 104.5
-      -     with FM-7 +/-0.5 mL/h, calibration 1 (C-70), due 2027-03-01
+      -     with FM-7 +/-0.5 mL/h, calibration 1 (Cert 12), due 2099-06-30
       -     explained by ann at T: Air in the line
       -     retest approved by quinn at T: Prime it again
       - Run 1, TP-1 rev 1 on SN-1: evidence
       -   2.2 passed: 100 mL/h, by ann at T
       -     limits 95 to 105, narrowed: 95.5 to 104.5
-      -     with FM-7 +/-0.5 mL/h, calibration 1 (C-70), due 2027-03-01
+      -     with FM-7 +/-0.5 mL/h, calibration 1 (Cert 12), due 2099-06-30
       OK passed-on-retest
       """
 
     accept("ann", ["START TP-1 SN-2", "USE 2 METER FM-7", "CHECK 2 1 PASS", "READ 2 2 99 mL/h"])
-    expect flow_status("SN-2") == "passed (steps 1/1, failures 0, on other units 1)"
-    other_trace = send("audrey", "TRACE REQ-1 SN-2")
+    expect r1_status("SN-2") == "passed (steps 1/1, failures 0, on other units 1)"
+    other_trace = send("audrey", "TRACE R1 SN-2")
     expect other_trace.contains("on SN-1: failure")
       and not other_trace.contains("on SN-1: evidence")
   })
 }
 
 test "a later failure outweighs an earlier pass, even if the run goes on" {
-  with_lab(() => {
+  with_lab(procedure: prime_and_read, () => {
     reach_reading()
     accept("ann", ["READ 1 2 100 mL/h", "START TP-1 SN-1", "USE 2 METER FM-7", "CHECK 2 1 PASS"])
     accept("ann", ["READ 2 2 80 mL/h", "EXPLAIN 2 2.1 The motor stalled"])
     expect status("quinn", "CONTINUE 2 2.1 A real fault") == "OK run 2 complete"
     accept("quinn", ["RETEST 2 2.1 The motor has been replaced"])
-    expect flow_status() == "failed (steps 1/1, failures 1, on other units 0)"
+    expect r1_status() == "failed (steps 1/1, failures 1, on other units 0)"
   })
 }
 
 test "a new revision supersedes the old one's passes, and warns a run that's under way" {
-  with_lab(() => {
+  with_lab(procedure: prime_and_read, () => {
     reach_reading()
-    accept("quinn", [flow_test.replace("95", "96")])
+    accept("quinn", [prime_and_read.replace("95", "96")])
     expect send("ann", "NEXT 1").starts_with("- TP-1 rev 1 has been superseded")
     accept("ann", ["READ 1 2 100 mL/h"])
-    expect send("audrey", "TRACE REQ-1 SN-1")
+    expect send("audrey", "TRACE R1 SN-1")
       .contains("- TP-1 rev 2 step 2 needs evidence\n- Run 1, TP-1 rev 1 on SN-1: superseded")
-    expect flow_status() == "incomplete (steps 0/1, failures 0, on other units 0)"
+    expect r1_status() == needs_evidence
   })
 }
 
 test "revoking a calibration takes away its passes, even if the certificate is entered again" {
-  with_lab(() => {
+  with_lab(procedure: prime_and_read, () => {
     reach_reading()
     accept("ann", ["READ 1 2 100 mL/h", "START TP-1 SN-1", "USE 2 METER FM-7", "CHECK 2 1 PASS"])
     expect send("ann", "REVOKE 1 It drifted").starts_with("ERR forbidden")
     expect send("quinn", "REVOKE 1 It drifted") == "OK"
-    expect send("quinn", each("REVOKE 1 Again", "REVOKE 3 Typo")).starts_with("ERR no_calibration")
+    expect send("quinn", each("REVOKE 1 Again", "REVOKE 2 Typo")).starts_with("ERR no_calibration")
     expect without_times(send("ann", "INSTRUMENTS"))
-      .contains("due 2027-03-01, entered by quinn at T: revoked by quinn")
+      .contains("due 2099-06-30, entered by quinn at T: revoked by quinn")
     expect send("ann", "RECORD 1").contains("calibration revoked by quinn")
     expect send("ann", "NEXT 2").contains("FM-7 can't be used")
     expect send("ann", "READ 2 2 100 mL/h").starts_with("ERR uncalibrated")
 
-    expect send("quinn", "CALIBRATE FM-7 0.5 mL/h 2027-03-01 C-70")
-      == "- Corrects calibration 1\nOK calibration 3"
-    expect flow_status() == "incomplete (steps 0/1, failures 0, on other units 0)"
+    expect send("quinn", fm_7("0.5")) == "- Corrects calibration 1\nOK calibration 2"
+    expect r1_status() == needs_evidence
     accept("ann", ["READ 2 2 100 mL/h"])
-    expect flow_status() == "passed (steps 1/1, failures 0, on other units 0)"
+    expect r1_status() == plainly_passed
   })
 }
 
 test "revoking a calibration doesn't take away a failure, or bring back an older certificate" {
-  with_lab(() => {
+  with_lab(procedure: prime_and_read, () => {
     accept("quinn", ["CALIBRATE FM-7 0.4 mL/h 2028-03-01 C-71"])
     reach_reading()
     accept("ann", ["READ 1 2 94 mL/h"])
-    accept("quinn", ["REVOKE 3 It drifted"])
-    expect flow_status() == "failed (steps 0/1, failures 1, on other units 0)"
+    accept("quinn", ["REVOKE 2 It drifted"])
+    expect r1_status() == one_failure
     expect send("ann", "USE 1 METER FM-7").starts_with("ERR uncalibrated")
   })
 }
 
-const leak_test = "PROCEDURE TP-2 Leaks\nSTEP Look for drips\nINSPECT\nVERIFIES REQ-1\nEND"
+const leak_test = "PROCEDURE TP-2 Leaks\nSTEP Look for drips\nINSPECT\nVERIFIES R1\nEND"
 
 test "a requirement that two procedures verify needs both" {
-  with_lab(() => {
+  with_lab(procedure: prime_and_read, () => {
     accept("quinn", [leak_test])
     reach_reading()
     accept("ann", ["READ 1 2 100 mL/h"])
-    expect flow_status() == "incomplete (steps 1/2, failures 0, on other units 0)"
+    expect r1_status() == "incomplete (steps 1/2, failures 0, on other units 0)"
     accept("bob", ["START TP-2 SN-1", "CHECK 2 1 PASS"])
-    expect flow_status() == "passed (steps 2/2, failures 0, on other units 0)"
+    expect r1_status() == "passed (steps 2/2, failures 0, on other units 0)"
   })
 }
 
 test "dropping a failed step from its procedure doesn't clear the failure" {
-  with_lab(() => {
+  with_lab(procedure: prime_and_read, () => {
     accept("quinn", [leak_test])
     reach_reading()
     accept("ann", ["READ 1 2 94 mL/h", "ABORT 1 Too slow", "START TP-2 SN-1", "CHECK 2 1 PASS"])
-    accept("quinn", [flow_test.replace("REQ-1", "REQ-2"), "RETEST 1 2.1 The wrong test"])
+    accept("quinn", [prime_and_read.replace("R1", "R2"), "RETEST 1 2.1 The wrong test"])
 
     // That pass came before the approval, so it wasn't the retest.
-    expect flow_status() == "failed (steps 1/1, failures 1, on other units 0)"
+    expect r1_status() == "failed (steps 1/1, failures 1, on other units 0)"
     accept("ann", ["START TP-2 SN-1", "CHECK 3 1 PASS"])
-    expect flow_status() == "passed-on-retest (steps 1/1, failures 1, on other units 0)"
+    expect r1_status() == "passed-on-retest (steps 1/1, failures 1, on other units 0)"
   })
 }
 
 test "someone who is signed in may spend hours on a step, but a stranger may not linger" {
-  with_lab(() => {
+  with_lab(procedure: prime_and_read, () => {
     reach_reading()
     _ = write_bytes("stranger", "", 1s)
     wait(7h)
@@ -733,7 +703,7 @@ test "someone who is signed in may spend hours on a step, but a stranger may not
 }
 
 test "a reading that races its calibration's revocation never counts" {
-  with_lab(() => {
+  with_lab(procedure: prime_and_read, () => {
     reach_reading()
     (reading, revocation) = simulate(
       only: [],
@@ -744,12 +714,12 @@ test "a reading that races its calibration's revocation never counts" {
     )
     expect revocation == "OK"
     expect reading == "OK run 1 complete" or reading.starts_with("ERR uncalibrated")
-    expect flow_status() == "incomplete (steps 0/1, failures 0, on other units 0)"
+    expect r1_status() == needs_evidence
   })
 }
 
 test "when two people rule at once, the run follows the first ruling" {
-  with_lab(() => {
+  with_lab(procedure: prime_and_read, () => {
     reach_reading()
     accept("ann", ["READ 1 2 94 mL/h", "EXPLAIN 1 2.1 The tube was kinked"])
     (retest, continued) = simulate(
@@ -771,68 +741,26 @@ test "when two people rule at once, the run follows the first ruling" {
 }
 
 test "setting the clock back doesn't make an earlier pass into the retest" {
-  with_lab(() => {
+  with_lab(procedure: prime_and_read, () => {
     reach_reading()
     accept("ann", ["READ 1 2 100 mL/h"])
     cut_power_and_restart()
     move_clock(-2h)
     accept("ann", ["START TP-1 SN-1", "USE 2 METER FM-7", "CHECK 2 1 PASS", "READ 2 2 80 mL/h"])
     accept("quinn", ["ABORT 2 The motor stalled", "RETEST 2 2.1 A new motor"])
-    expect flow_status() == "failed (steps 1/1, failures 1, on other units 0)"
+    expect r1_status() == "failed (steps 1/1, failures 1, on other units 0)"
 
     move_clock(-2h)
     accept("ann", ["START TP-1 SN-1", "USE 3 METER FM-7", "CHECK 3 1 PASS", "READ 3 2 100 mL/h"])
-    expect flow_status() == "passed-on-retest (steps 1/1, failures 1, on other units 0)"
+    expect r1_status() == "passed-on-retest (steps 1/1, failures 1, on other units 0)"
   })
 }
 
 // ## Corrected certificates
 
-const one_reading = """
-  PROCEDURE TP-1 Flow
-  STEP Read the flow
-    MEASURE METER mL/h MIN 95 MAX 105
-    VERIFIES R1
-  END
-  """
-
-// Sets up a lab that has R1, SN-1 and one procedure, but no instruments.
-fn with_bench(procedure: Str = one_reading, scene: fn()) {
-  with_server(() => {
-    accept("quinn", ["REQUIREMENT R1 Flow", "UNIT SN-1 Pump", procedure])
-    scene()
-  })
-}
-
-fn certify(uncertainty: Str, due: Str = "2099-06-30", certificate: Str = "Cert 1182") {
-  accept("quinn", ["CALIBRATE FM-7 {uncertainty} mL/h {due} {certificate}"])
-}
-
-// Ann starts a run of TP-1, which has to get that number, and reads its first step with FM-7.
-fn read_in_run(run: Int, value: Str, unit: Str = "SN-1") {
-  accept("ann", ["START TP-1 {unit}", "USE {run} METER FM-7", "READ {run} 1 {value} mL/h"])
-}
-
-// Returns R1's line in the unit's report, between its id and its text.
-fn r1_status(unit: Str = "SN-1") -> Text {
-  send("audrey", "REPORT {unit}").trim_prefix("- R1 ").cut(':').0
-}
-
-// Returns the label of each attempt in R1's trace.
-fn r1_labels(unit: Str = "SN-1") -> List<Text> {
-  send("audrey", "TRACE R1 {unit}")
-    .lines()
-    .filter(line => line.starts_with("- Run "))
-    .map(line => Text(line.cut_text(": ").1 else ""))
-}
-
-const plainly_passed = "passed (steps 1/1, failures 0, on other units 0)"
-const needs_evidence = "incomplete (steps 0/1, failures 0, on other units 0)"
-
 test "a pass doesn't count while a correction shows that it was read late" {
-  with_bench(() => {
-    certify("0.5")
-    read_in_run(1, "100")
+  with_lab(() => {
+    read_flow("SN-1", "100")
     certify("0.5", due: "2027-03-01")
     expect r1_status() == plainly_passed
 
@@ -841,10 +769,10 @@ test "a pass doesn't count while a correction shows that it was read late" {
     reading = """
       -   1.1 passed: 100 mL/h, by ann at T
       -     limits 95 to 105, narrowed: 95.5 to 104.5
-      -     with FM-7 +/-0.5 mL/h, calibration 1 (Cert 1182), due 2099-06-30
+      -     with FM-7 +/-0.5 mL/h, calibration 1 (Cert 12), due 2099-06-30
       """
     correction = "-     calibration corrected by quinn at T: "
-      + "FM-7 +/-0.5 mL/h, calibration 3 (Cert 1182), due 2027-02-28"
+      + "FM-7 +/-0.5 mL/h, calibration 3 (Cert 12), due 2027-02-28"
     expect without_times(send("audrey", "RECORD 1"))
       .ends_with("{reading}\n{correction}\nOK run 1 complete")
     expect without_times(send("audrey", "TRACE R1 SN-1"))
@@ -859,16 +787,14 @@ test "a pass doesn't count while a correction shows that it was read late" {
 
     accept("quinn", ["REVOKE {each(1, 3)} It drifted"])
     expect r1_status() == needs_evidence
-    expect r1_labels() == ["revoked"]
+    expect trace_labels() == ["revoked"]
   })
 }
 
 test "a corrected uncertainty takes away just the passes that could be outside the limits" {
-  with_bench(() => {
-    accept("ann", ["UNIT SN-2 Pump"])
-    certify("0.05")
-    read_in_run(1, "95.2")
-    read_in_run(2, "95.5", unit: "SN-2")
+  with_lab(meter: fm_7("0.05"), () => {
+    read_flow("SN-1", "95.2")
+    read_flow("SN-2", "95.5")
     certify("0.6", certificate: "Cert 2040")
     expect (r1_status("SN-1"), r1_status("SN-2")) == (plainly_passed, plainly_passed)
 
@@ -887,17 +813,16 @@ fn corrections_in(run: Int) -> List<Text> {
 }
 
 test "renewing a certificate under the same text doesn't make a late reading count again" {
-  with_bench(() => {
-    accept("ann", ["UNIT SN-2 Pump"])
-    certify("0.5")
-    read_in_run(1, "100")
+  with_lab(() => {
+    read_flow("SN-1", "100")
     certify("0.5", due: "2027-02-28")
     certify("0.5", due: "2098-01-07")
     expect r1_status() == needs_evidence
 
     cut_power_and_restart()
-    expect (r1_status(), r1_labels(), corrections_in(1)) == (needs_evidence, ["corrected"], ["2"])
-    read_in_run(2, "100", unit: "SN-2")
+    expect (r1_status(), trace_labels(), corrections_in(1))
+      == (needs_evidence, ["corrected"], ["2"])
+    read_flow("SN-2", "100")
     expect send("audrey", "RECORD 2").contains("with FM-7 +/-0.5 mL/h, calibration 3")
     expect r1_status("SN-2") == plainly_passed
 
@@ -908,11 +833,9 @@ test "renewing a certificate under the same text doesn't make a late reading cou
 }
 
 test "a pass has to hold under every entry since its own figures were last entered" {
-  with_bench(() => {
-    accept("ann", ["UNIT SN-2 Pump"])
-    certify("0.5")
-    read_in_run(1, "95.6")
-    read_in_run(2, "100", unit: "SN-2")
+  with_lab(() => {
+    read_flow("SN-1", "95.6")
+    read_flow("SN-2", "100")
     certify("6")
     certify("0.6")
     expect (r1_status("SN-1"), r1_status("SN-2")) == (needs_evidence, needs_evidence)
@@ -932,15 +855,14 @@ test "a pass has to hold under every entry since its own figures were last enter
 }
 
 test "a correction doesn't restore a revoked pass, and both are shown" {
-  with_bench(() => {
-    certify("0.5")
-    read_in_run(1, "100")
+  with_lab(() => {
+    read_flow("SN-1", "100")
     accept("rita", ["REVOKE 1 It drifted"])
     certify("0.1")
     expect r1_status() == needs_evidence
 
     certify("6")
-    expect r1_labels() == ["revoked"]
+    expect trace_labels() == ["revoked"]
     expect without_times(send("audrey", "RECORD 1")).contains("""
       -     calibration revoked by rita at T: It drifted
       -     calibration corrected by quinn at T: FM-7 +/-6 mL/h, calibration 3
@@ -949,27 +871,25 @@ test "a correction doesn't restore a revoked pass, and both are shown" {
 }
 
 test "only an entry with exactly the same instrument, unit of measure and text is a correction" {
-  with_bench(() => {
-    certify("0.5")
-    read_in_run(1, "100")
+  with_lab(() => {
+    read_flow("SN-1", "100")
     accept("quinn", [
-      "CALIBRATE FM-70 6 mL/h 2020-01-01 Cert 1182",
-      "CALIBRATE FM-7 6 ml/h 2020-01-01 Cert 1182",
+      "CALIBRATE FM-70 6 mL/h 2020-01-01 Cert 12",
+      "CALIBRATE FM-7 6 ml/h 2020-01-01 Cert 12",
     ])
-    for certificate in ["cert 1182", "Cert  1182", "Cert 118", "Cert 11820"] {
+    for certificate in ["cert 12", "Cert  12", "Cert 1", "Cert 120"] {
       certify("6", "2020-01-01", certificate)
     }
 
     expect r1_status() == plainly_passed
-    accept("quinn", ["calibrate fm-7 6 mL/h 2099-06-30 Cert 1182"])
+    accept("quinn", ["calibrate fm-7 6 mL/h 2099-06-30 Cert 12"])
     expect r1_status() == needs_evidence
   })
 }
 
 test "an entry's reply says what it corrects, and what stays in force instead of it" {
-  with_bench(() => {
-    certify("0.5", certificate: "Cert 12")
-    read_in_run(1, "100")
+  with_lab(() => {
+    read_flow("SN-1", "100")
     late = "CALIBRATE FM-7 0.5 mL/h 2027-02-28 Cert 12"
     expect send("quinn", "{late}\u{a0}") == "- New certificate, corrects nothing\nOK calibration 2"
     expect r1_status() == plainly_passed
@@ -990,14 +910,13 @@ test "an entry's reply says what it corrects, and what stays in force instead of
 }
 
 test "a reading that races its certificate's correction never counts" {
-  with_bench(() => {
-    certify("0.5")
+  with_lab(() => {
     accept("ann", ["START TP-1 SN-1", "USE 1 METER FM-7"])
     (reading, correction) = simulate(
       only: [],
       () => tasks.all(
         () => status("ann", "READ 1 1 100 mL/h"),
-        () => status("quinn", "CALIBRATE FM-7 0.5 mL/h 2027-02-28 Cert 1182"),
+        () => status("quinn", "CALIBRATE FM-7 0.5 mL/h 2027-02-28 Cert 12"),
       ),
     )
     expect correction == "OK calibration 2"
@@ -1007,9 +926,8 @@ test "a reading that races its certificate's correction never counts" {
 }
 
 test "a correction leaves a failure as it was, but can take away its retest" {
-  with_bench(() => {
-    certify("0.5")
-    read_in_run(1, "95.2")
+  with_lab(() => {
+    read_flow("SN-1", "95.2")
     accept("ann", ["EXPLAIN 1 1.1 The tube was kinked"])
     accept("quinn", ["RETEST 1 1.1 A fault in the setup"])
     accept("ann", ["READ 1 1 95.6 mL/h"])
@@ -1018,8 +936,8 @@ test "a correction leaves a failure as it was, but can take away its retest" {
     certify("0.1")
     expect r1_status() == "passed-on-retest (steps 1/1, failures 1, on other units 0)"
     certify("0.7")
-    expect r1_status() == "failed (steps 0/1, failures 1, on other units 0)"
-    expect r1_labels() == ["failure", "corrected"]
+    expect r1_status() == one_failure
+    expect trace_labels() == ["failure", "corrected"]
     expect send("audrey", "RECORD 1").count("calibration corrected") == 1
   })
 }
@@ -1033,24 +951,23 @@ fn standings() -> List<Text> {
 }
 
 test "correcting an older certificate doesn't put it back in force, unless none is" {
-  with_bench(() => {
-    accept("ann", ["UNIT SN-2 Pump", "UNIT SN-3 Pump"])
-    certify("0.5")
-    read_in_run(1, "95.5")
+  with_lab(() => {
+    accept("ann", ["UNIT SN-3 Pump"])
+    read_flow("SN-1", "95.5")
     certify("0.9", certificate: "Cert 2040")
     certify("0.6")
     expect standings() == ["replaced", "current", "replaced"]
     expect r1_status() == needs_evidence
 
     cut_power_and_restart()
-    read_in_run(2, "95.7", unit: "SN-2")
+    read_flow("SN-2", "95.7")
     record = send("audrey", "RECORD 2")
     expect record.contains("1.1 marginal") and record.contains("calibration 2 (Cert 2040)")
 
     accept("quinn", ["REVOKE 2 It drifted"])
     accept("ann", ["START TP-1 SN-3"])
     expect send("ann", "USE 3 METER FM-7").starts_with("ERR uncalibrated")
-    expect send("quinn", "CALIBRATE FM-7 0.6 mL/h 2099-06-30 Cert 1182")
+    expect send("quinn", "CALIBRATE FM-7 0.6 mL/h 2099-06-30 Cert 12")
       == "- Corrects calibration 3\nOK calibration 4"
     expect standings() == ["replaced", "revoked", "replaced", "current"]
     accept("ann", ["USE 3 METER FM-7"])
@@ -1058,8 +975,7 @@ test "correcting an older certificate doesn't put it back in force, unless none 
 }
 
 test "certificates keep the order of their first entries" {
-  with_bench(() => {
-    certify("0.5")
+  with_lab(() => {
     certify("0.9", "2020-01-01", "Cert 2040")
     certify("0.6")
     accept("quinn", ["REVOKE 3 A typo"])
@@ -1079,17 +995,15 @@ test "certificates keep the order of their first entries" {
 
 test "a revocation reaches every entry of its certificate so far, whichever it names" {
   (named, other) = each((2, 1), (1, 2))
-  with_bench(() => {
-    accept("ann", ["UNIT SN-2 Pump"])
-    certify("0.5")
-    read_in_run(1, "100")
+  with_lab(() => {
+    read_flow("SN-1", "100")
     certify("0.6")
-    read_in_run(2, "100", unit: "SN-2")
+    read_flow("SN-2", "100")
     accept("quinn", ["REVOKE {named} Out of tolerance"])
 
     cut_power_and_restart()
     for unit in ["SN-1", "SN-2"] {
-      expect (r1_status(unit), r1_labels(unit)) == (needs_evidence, ["revoked"])
+      expect (r1_status(unit), trace_labels(unit)) == (needs_evidence, ["revoked"])
       expect without_times(send("audrey", "TRACE R1 {unit}"))
         .contains("calibration revoked by quinn at T: Out of tolerance\n")
     }
@@ -1108,31 +1022,28 @@ test "a revocation reaches every entry of its certificate so far, whichever it n
 }
 
 test "revoking an older certificate leaves the one in force alone" {
-  with_bench(() => {
-    accept("ann", ["UNIT SN-2 Pump"])
-    certify("0.5")
-    read_in_run(1, "100")
+  with_lab(() => {
+    read_flow("SN-1", "100")
     certify("0.5", certificate: "Cert 40")
-    read_in_run(2, "100", unit: "SN-2")
+    read_flow("SN-2", "100")
     certify("0.5", due: "2027-02-28")
     certify("0.5")
     accept("quinn", ["REVOKE 4 Wrong"])
-    expect (r1_status(), r1_labels()) == (needs_evidence, ["revoked"])
+    expect (r1_status(), trace_labels()) == (needs_evidence, ["revoked"])
     expect r1_status("SN-2") == plainly_passed
     expect standings() == ["revoked", "current", "revoked", "revoked"]
   })
 }
 
 test "each entry shows the first revocation that reached it, even if the clock was set back" {
-  with_bench(() => {
+  with_lab(() => {
     for reason in ["Drifted", "Dropped"] {
-      certify("0.5")
       certify("0.6")
       move_clock(-1h)
       accept("quinn", ["REVOKE {standings().size} {reason}"])
+      certify("0.5")
     }
 
-    certify("0.5")
     endings = send("audrey", "INSTRUMENTS").lines().filter_map(line => line.cut_last(' ').1)
     expect endings == ["Drifted", "Drifted", "Dropped", "Dropped", "current"]
   })
@@ -1150,20 +1061,20 @@ const witnessed_inspection = """
   """
 
 test "an engineer can't abort before the witness has had their say" {
-  with_bench(procedure: witnessed_inspection, () => {
+  with_lab(procedure: witnessed_inspection, () => {
     accept("ann", ["START TP-2 SN-1", "CHECK 1 1 PASS"])
     expect send("ann", "ABORT 1 Starting over").starts_with("ERR own_work")
     expect status("ann", "NEXT 1") == "OK run 1 witness 1.1"
 
     accept("bob", ["DISPUTE 1 1.1 It dripped"])
     expect status("ann", "ABORT 1 Starting over") == "OK run 1 aborted"
-    expect r1_status() == "failed (steps 0/1, failures 1, on other units 0)"
+    expect r1_status() == one_failure
     expect send("ann", "START TP-2 SN-1").starts_with("ERR unapproved")
   })
 }
 
 test "only someone else from quality can abort a run that's waiting for its witness" {
-  with_bench(procedure: witnessed_inspection, () => {
+  with_lab(procedure: witnessed_inspection, () => {
     accept("quinn", ["START TP-2 SN-1", "CHECK 1 1 PASS"])
     expect send("quinn", "ABORT 1 Starting over").starts_with("ERR own_work")
     expect send("bob", "ABORT 1 Starting over").starts_with("ERR not_engineer")
@@ -1172,7 +1083,7 @@ test "only someone else from quality can abort a run that's waiting for its witn
 }
 
 test "an engineer may still abort a witnessed test when no pass is waiting" {
-  with_bench(procedure: witnessed_inspection, () => {
+  with_lab(procedure: witnessed_inspection, () => {
     accept("ann", ["START TP-2 SN-1", "ABORT 1 Not today", "START TP-2 SN-1", "CHECK 2 1 FAIL"])
     expect status("ann", "ABORT 2 It dripped") == "OK run 2 aborted"
   })
@@ -1180,21 +1091,20 @@ test "an engineer may still abort a witnessed test when no pass is waiting" {
 
 test "an engineer from quality can't escape a dispute by making their own pass stop counting" {
   procedure = one_reading.replace("END", "WITNESSED\nEND")
-  with_bench(procedure: procedure, () => {
-    certify("0.5")
+  with_lab(procedure: procedure, () => {
     accept("quinn", ["START TP-1 SN-1", "USE 1 METER FM-7", "READ 1 1 100 mL/h"])
     accept("quinn", [
-      each("REVOKE 1 It drifted", "CALIBRATE FM-7 6 mL/h 2099-06-30 Cert 1182", one_reading),
+      each("REVOKE 1 It drifted", "CALIBRATE FM-7 6 mL/h 2099-06-30 Cert 12", one_reading),
     ])
     expect send("quinn", "ABORT 1 Starting over").starts_with("ERR own_work")
     expect send("quinn", "START TP-1 SN-1").starts_with("ERR in_progress")
     accept("bob", ["DISPUTE 1 1.1 It showed 110"])
-    expect r1_status() == "failed (steps 0/1, failures 1, on other units 0)"
+    expect r1_status() == one_failure
   })
 }
 
 test "a dispute is recorded even if the engineer aborts at the same moment" {
-  with_bench(procedure: witnessed_inspection, () => {
+  with_lab(procedure: witnessed_inspection, () => {
     accept("ann", ["START TP-2 SN-1", "CHECK 1 1 PASS"])
     (aborted, disputed) = simulate(
       only: [],
@@ -1205,7 +1115,7 @@ test "a dispute is recorded even if the engineer aborts at the same moment" {
     )
     expect disputed == "OK run 1 explain 1.1"
     expect aborted == "OK run 1 aborted" or aborted.starts_with("ERR own_work")
-    expect r1_status() == "failed (steps 0/1, failures 1, on other units 0)"
+    expect r1_status() == one_failure
   })
 }
 
@@ -1230,7 +1140,7 @@ fn read_chamber(temperature: Int) {
 }
 
 test "a trace shows a failed setup that came before the evidence, and not one that came after" {
-  with_bench(procedure: chamber_test, () => {
+  with_lab(procedure: chamber_test, () => {
     read_chamber(22)
     accept("ann", ["EXPLAIN 1 1.1 The heater is broken"])
     accept("quinn", ["CONTINUE 1 1.1 Test it cold"])
@@ -1244,7 +1154,7 @@ test "a trace shows a failed setup that came before the evidence, and not one th
       - Run 1, TP-3 rev 1 on SN-1: setup failure
       -   1.1 failed: 22 C, by ann at T
       -     limits 38 to 42, narrowed: 38.5 to 41.5
-      -     with TH-1 +/-0.5 C, calibration 1 (Cert 7), due 2099-06-30
+      -     with TH-1 +/-0.5 C, calibration 2 (Cert 7), due 2099-06-30
       -     explained by ann at T: The heater is broken
       -     continued by quinn at T: Test it cold
       - Run 1, TP-3 rev 1 on SN-1: evidence
@@ -1255,52 +1165,49 @@ test "a trace shows a failed setup that came before the evidence, and not one th
 }
 
 test "a failed setup is listed once, in its own run and for its own unit" {
-  with_bench(procedure: chamber_test, () => {
-    accept("ann", ["UNIT SN-2 Pump"])
+  with_lab(procedure: chamber_test, () => {
     read_chamber(22)
     accept("ann", ["EXPLAIN 1 1.1 It was still warming"])
     accept("quinn", ["RETEST 1 1.1 Wait for it"])
     accept("ann", ["READ 1 1 40 C"])
-    expect r1_labels() == []
+    expect trace_labels() == []
 
     accept("ann", ["CHECK 1 2 FAIL", "EXPLAIN 1 2.1 The clamp was shut"])
     accept("quinn", ["RETEST 1 2.1 Open it"])
     accept("ann", ["CHECK 1 2 PASS", "CHECK 1 3 PASS"])
     accept("ann", ["START TP-3 SN-1", "USE 2 T TH-1", "READ 2 1 22 C"])
-    expect r1_labels() == ["setup failure", "failure", "evidence"]
-    expect r1_labels("SN-2") == ["failure"]
+    expect trace_labels() == ["setup failure", "failure", "evidence"]
+    expect trace_labels("SN-2") == ["failure"]
   })
 }
 
 test "a trace shows a setup whose calibration is corrected or revoked, and the pass still counts" {
-  with_bench(procedure: chamber_test, () => {
+  with_lab(procedure: chamber_test, () => {
     read_chamber(40)
     accept("ann", ["CHECK 1 2 PASS", "CHECK 1 3 PASS"])
-    expect (r1_status(), r1_labels()) == (plainly_passed, ["evidence"])
+    expect (r1_status(), trace_labels()) == (plainly_passed, ["evidence"])
 
     accept("quinn", ["CALIBRATE TH-1 0.5 C 2027-02-28 Cert 7"])
-    expect (r1_status(), r1_labels()) == (plainly_passed, ["setup corrected", "evidence"])
+    expect (r1_status(), trace_labels()) == (plainly_passed, ["setup corrected", "evidence"])
     expect send("audrey", "TRACE R1 SN-1").contains("setup corrected\n-   1.1 passed: 40 C")
 
-    accept("quinn", ["REVOKE 1 It drifted"])
-    expect (r1_status(), r1_labels()) == (plainly_passed, ["setup revoked", "evidence"])
+    accept("quinn", ["REVOKE 2 It drifted"])
+    expect (r1_status(), trace_labels()) == (plainly_passed, ["setup revoked", "evidence"])
   })
 }
 
 // ## A VERIFIES that's added later
 
 const unlinked_reading = one_reading.replace("VERIFIES R1", "")
-const one_failure = "failed (steps 0/1, failures 1, on other units 0)"
 
 // At a step that verifies nothing, SN-1 fails and has a retest approved, and SN-2 passes.
 fn with_unlinked_failure(scene: fn()) {
-  with_bench(procedure: unlinked_reading, () => {
-    accept("quinn", ["UNIT SN-2 Pump", "PLAN DV 1 0 R1"])
-    certify("0.5")
-    read_in_run(1, "50")
+  with_lab(procedure: unlinked_reading, () => {
+    accept("quinn", ["PLAN DV 1 0 R1"])
+    read_flow("SN-1", "50")
     accept("ann", ["ABORT 1 Too slow"])
     accept("quinn", ["RETEST 1 1.1 Try again"])
-    read_in_run(2, "100", unit: "SN-2")
+    read_flow("SN-2", "100")
     scene()
   })
 }
@@ -1311,7 +1218,7 @@ test "adding a forgotten VERIFIES brings the step's earlier attempts with it" {
     accept("quinn", [one_reading])
     expect r1_status() == one_failure
     expect r1_status("SN-2") == "incomplete (steps 0/1, failures 0, on other units 1)"
-    expect r1_labels("SN-2") == ["failure", "superseded"]
+    expect trace_labels("SN-2") == ["failure", "superseded"]
     for unit in ["SN-1", "SN-2"] {
       expect send("quinn", "ENROL DV {unit}").starts_with("ERR tested")
     }
@@ -1319,9 +1226,9 @@ test "adding a forgotten VERIFIES brings the step's earlier attempts with it" {
     expect send("audrey", "VERDICT DV").contains("failed 0, failed outside 1)")
     expect send("audrey", "RECORD 1") + send("audrey", "SHOW TP-1 1") == as_written
 
-    read_in_run(3, "100")
+    read_flow("SN-1", "100")
     expect r1_status() == "passed-on-retest (steps 1/1, failures 1, on other units 0)"
-    expect r1_labels() == ["failure", "evidence"]
+    expect trace_labels() == ["failure", "evidence"]
 
     accept("quinn", [one_reading.replace("Read the flow", "Read the rate")])
     cut_power_and_restart()
@@ -1351,21 +1258,21 @@ test "a step is recognised in any later revision, whatever its limits, and count
 
     // What only earlier revisions verified doesn't carry forward.
     accept("quinn", [unlinked_reading])
-    read_in_run(3, "50", unit: "SN-2")
+    read_flow("SN-2", "50")
     expect r1_status("SN-2") == "uncovered (steps 0/0, failures 0, on other units 1)"
   })
 }
 
 test "a setup step that's given a VERIFIES is traced as if it always had one" {
-  with_bench(procedure: chamber_test, () => {
+  with_lab(procedure: chamber_test, () => {
     read_chamber(22)
     accept("ann", ["EXPLAIN 1 1.1 The heater is broken"])
-    accept("quinn", ["CONTINUE 1 1.1 Test it cold", "REQUIREMENT R2 Heat"])
+    accept("quinn", ["CONTINUE 1 1.1 Test it cold"])
     accept("ann", ["CHECK 1 2 PASS", "CHECK 1 3 PASS"])
-    expect r1_labels() == ["setup failure", "evidence"]
+    expect trace_labels() == ["setup failure", "evidence"]
 
     accept("quinn", [chamber_test.replace("MAX 42", "MAX 42\nVERIFIES R2")])
-    expect r1_labels() == ["superseded"]
+    expect trace_labels() == ["superseded"]
     expect send("audrey", "TRACE R2 SN-1").contains("- Run 1, TP-3 rev 1 on SN-1: failure\n")
   })
 }
@@ -1388,7 +1295,7 @@ test "what's registered is shown with who entered it, and when" {
     for (name, request) in [
       ("quinn", "REQUIREMENT R1 Flow"),
       ("quinn", one_reading),
-      ("quinn", "CALIBRATE FM-7 0.5 mL/h 2099-06-30 Cert 1182"),
+      ("quinn", "CALIBRATE FM-7 0.5 mL/h 2099-06-30 Cert 12"),
       ("bob", "UNIT SN-1 Pump"),
       ("rita", one_reading.replace("95", "96")),
     ] {
@@ -1400,7 +1307,7 @@ test "what's registered is shown with who entered it, and when" {
     expect dated("REQUIREMENTS") == "- R1, registered by quinn at 2027-03-01: Flow\nOK"
     expect dated("SHOW TP-1 1").ends_with("- END\nOK revision 1, released by quinn at 2027-03-02")
     expect dated("INSTRUMENTS")
-      == "- FM-7 +/-0.5 mL/h, calibration 1 (Cert 1182), due 2099-06-30, "
+      == "- FM-7 +/-0.5 mL/h, calibration 1 (Cert 12), due 2099-06-30, "
         + "entered by quinn at 2027-03-03: current\nOK"
     expect dated("UNITS") == "- SN-1, registered by bob at 2027-03-04: Pump\nOK"
     expect dated("SHOW TP-1").ends_with("- END\nOK revision 2, released by rita at 2027-03-05")
@@ -1415,7 +1322,7 @@ test "an auditor can see who signed each kind of write, and when" {
       move_clock(24h)
     }
 
-    accept("rita", [flow_test])
+    accept("rita", [prime_and_read])
     queries = ["REQUIREMENTS", "UNITS", "INSTRUMENTS", "SHOW TP-1 1", "RECORD 1", "RECORD 2"]
     shown = queries.map(query => dated(query)).join("\n")
     var hidden = List<Text>()
