@@ -1,13 +1,13 @@
 // These tests run the real main on a simulated network, disk and clock.
 import server/scenarios
+import ./lab { r1_status, reach_reading, with_lab }
 import ./scenes {
-  accept, answer_to, cut_power_and_restart, race, send, status, token_of, with_server,
-  without_times,
+  accept, answer_to, cut_power_and_restart, race, send, status, token_of, without_times,
 }
 
 with scenarios
 
-const flow_test = """
+const look_and_read = """
   PROCEDURE TP-1 Flow
   STEP Look for air
     INSPECT
@@ -21,10 +21,8 @@ const flow_test = """
 
 // The engineer has started run 1 on SN-1, identified FM-7 and passed step 1.
 fn with_run(engineer: Str = "ann", scene: fn()) {
-  with_server(() => {
-    accept("quinn", ["REQUIREMENT R1 Flow", "UNIT SN-1 Pump", "UNIT SN-2 Pump", flow_test])
-    accept("quinn", ["CALIBRATE FM-7 0.5 mL/h 2099-06-30 Cert 1182"])
-    accept(engineer, ["START TP-1 SN-1", "USE 1 METER FM-7", "CHECK 1 1 PASS"])
+  with_lab(procedure: look_and_read, () => {
+    reach_reading(engineer)
     scene()
   })
 }
@@ -35,8 +33,6 @@ fn handover_lines() -> List<Text> {
   record().lines().filter(line => line.starts_with("- Handed")).map(line => Text(line))
 }
 
-fn r1_line() -> Text { send("audrey", "REPORT SN-1").cut('\n').0 }
-
 test "the new engineer carries on, and each attempt keeps its maker's name" {
   with_run(() => {
     reply = send("ann", "HANDOVER 1 bob End of shift")
@@ -46,7 +42,7 @@ test "the new engineer carries on, and each attempt keeps its maker's name" {
       == "ERR not_engineer the run has been handed over, and only its present engineer can do that"
     expect status("bob", "READ 1 2 100 mL/h") == "OK run 1 witness 2.1"
     expect status("ann", "WITNESS 1 2.1") == "OK run 1 complete"
-    expect r1_line() == "- R1 passed (steps 2/2, failures 0, on other units 0): Flow"
+    expect r1_status() == "passed (steps 2/2, failures 0, on other units 0)"
     expect record() == """
       - TP-1 rev 1 on SN-1, started by ann at T: Flow
       - Handed to bob by ann at T: End of shift
@@ -55,7 +51,7 @@ test "the new engineer carries on, and each attempt keeps its maker's name" {
       - Step 2: Read the flow
       -   2.1 passed: 100 mL/h, by bob at T
       -     limits 95 to 105, narrowed: 95.5 to 104.5
-      -     with FM-7 +/-0.5 mL/h, calibration 1 (Cert 1182), due 2099-06-30
+      -     with FM-7 +/-0.5 mL/h, calibration 1 (Cert 12), due 2099-06-30
       -     witnessed by ann at T
       OK run 1 complete
       """
@@ -98,7 +94,7 @@ test "quality hands over a run that has stopped at a failure, and the new engine
     accept("quinn", ["RETEST 1 2.1 A fault in the setup"])
     accept("bob", ["READ 1 2 100 mL/h"])
     accept("rita", ["WITNESS 1 2.2"])
-    expect r1_line() == "- R1 passed-on-retest (steps 2/2, failures 1, on other units 0): Flow"
+    expect r1_status() == "passed-on-retest (steps 2/2, failures 1, on other units 0)"
     expect handover_lines() == ["- Handed to bob by quinn at T: Ann is ill"]
     expect record().contains("2.1 failed: 90 mL/h, by ann at T")
     expect record().contains("explained by bob at T: A kink")

@@ -54,9 +54,9 @@ pub fn read_flow(unit: Str, value: Str) {
   accept("ann", ["USE {run} METER FM-7", "READ {run} 1 {value} mL/h"])
 }
 
-// Ann starts run 1 of `prime_and_read`, and takes it as far as its reading.
-pub fn reach_reading() {
-  accept("ann", ["START TP-1 SN-1", "USE 1 METER FM-7", "CHECK 1 1 PASS"])
+// Starts run 1 of a TP-1 that has an inspection and then a reading, and takes it as far as that.
+pub fn reach_reading(engineer: Str = "ann") {
+  accept(engineer, ["START TP-1 SN-1", "USE 1 METER FM-7", "CHECK 1 1 PASS"])
 }
 
 // Returns R1's line in the unit's report, between its id and its text.

@@ -1,26 +1,19 @@
 // These tests run the real main on a simulated network, disk and clock.
 import server/scenarios
+import ./lab { certify, one_reading, read_flow, start, with_lab }
 import ./scenes {
   accept, answer_to, cut_power_and_restart, race, send, status, with_server, without_times,
 }
 
 with scenarios
 
-const flow_test =
-  "PROCEDURE TP-1 Flow\nSTEP Read it\nMEASURE METER mL/h MIN 95 MAX 105\nVERIFIES R1\nEND"
-
 const alarm_test = "PROCEDURE TP-2 Alarm\nSTEP Listen\nINSPECT\nVERIFIES R2\nEND"
 
-fn certify(uncertainty: Str) {
-  accept("quinn", ["CALIBRATE FM-7 {uncertainty} mL/h 2099-06-30 Cert 1182"])
-}
-
-// Sets up a lab that has those two procedures, their requirements, a meter and SN-1 to SN-4.
-fn with_lab(scene: fn()) {
-  with_server(() => {
-    accept("quinn", ["REQUIREMENT R1 Flow", "REQUIREMENT R2 Alarm", flow_test, alarm_test])
-    for number in 1..=4 { accept("ann", ["UNIT SN-{number} Pump"]) }
-    certify("0.5")
+// The lab also has the alarm test, SN-3 and SN-4.
+fn with_alarm_test(scene: fn()) {
+  with_lab(() => {
+    accept("quinn", [alarm_test])
+    accept("ann", ["UNIT SN-3 Pump", "UNIT SN-4 Pump"])
     scene()
   })
 }
@@ -31,16 +24,6 @@ fn plan(terms: Str, units: [Str]) {
   for unit in units { accept("quinn", ["ENROL DV-1 {unit}"]) }
 }
 
-// Ann starts a run, and this returns its number.
-fn start(procedure: Str, unit: Str) -> Text {
-  status("ann", "START {procedure} {unit}").trim_prefix("OK run ").cut(' ').0
-}
-
-fn read_flow(unit: Str, value: Str) {
-  run = start("TP-1", unit)
-  accept("ann", ["USE {run} METER FM-7", "READ {run} 1 {value} mL/h"])
-}
-
 fn pass_inspection(unit: Str, procedure: Str = "TP-2") {
   accept("ann", ["CHECK {start(procedure, unit)} 1 PASS"])
 }
@@ -48,7 +31,7 @@ fn pass_inspection(unit: Str, procedure: Str = "TP-2") {
 // ## Entering a plan
 
 test "a plan is entered once, by quality, for registered requirements" {
-  with_lab(() => {
+  with_alarm_test(() => {
     for terms in [
       "2 2 R1", "501 0 R1", "2 0 R1 r1", "0 0 R1", "2 -1 R1", "2 0", "2 R1", "2 0 R1,R2",
     ] {
@@ -65,7 +48,7 @@ test "a plan is entered once, by quality, for registered requirements" {
 }
 
 test "plans are listed by id, each with its requirements in the order entered" {
-  with_lab(() => {
+  with_alarm_test(() => {
     accept("rita", ["PLAN DV-2 500 499 r1"])
     accept("quinn", ["PLAN DV-1 2 0 R2 R1"])
     cut_power_and_restart()
@@ -89,10 +72,10 @@ test "a plan names at most 100 requirements" {
 // ## The sample
 
 test "a unit is enrolled once, before it's tested, and while there's room" {
-  with_lab(() => {
+  with_alarm_test(() => {
     plan("2 0 R1", [])
     read_flow("SN-1", "100")
-    accept("quinn", [flow_test.replace("95", "96")])
+    accept("quinn", [one_reading.replace("95", "96")])
     pass_inspection("SN-2")
     _ = start("TP-1", "SN-3")
     expect answer_to("quinn", "ENROL DV-1 SN-1") == "tested"
@@ -111,11 +94,11 @@ test "a unit is enrolled once, before it's tested, and while there's room" {
 }
 
 test "a unit is tested by what its own attempts' steps verified, at the time or later" {
-  with_lab(() => {
+  with_alarm_test(() => {
     accept("ann", ["UNIT SN-20 Pump"])
     read_flow("SN-20", "90")
     pass_inspection("SN-2")
-    accept("quinn", [flow_test.replace("R1", "R2")])
+    accept("quinn", [one_reading.replace("R1", "R2")])
     plan("2 0 R1", ["SN-2"])
     expect answer_to("quinn", "ENROL DV-1 SN-20") == "tested"
 
@@ -125,7 +108,7 @@ test "a unit is tested by what its own attempts' steps verified, at the time or 
 }
 
 test "a withdrawal frees a place for good, and can't come from someone who ran the unit" {
-  with_lab(() => {
+  with_alarm_test(() => {
     plan("1 0 R1", ["SN-1"])
     accept("quinn", ["START TP-2 SN-1"])
     expect answer_to("quinn", "WITHDRAW DV-2 SN-1 Dropped") == "no_plan"
@@ -159,7 +142,7 @@ fn pass_retest(run: Int) {
 }
 
 test "a requirement is accepted with as many failed units as allowed, and rejected with more" {
-  with_lab(() => {
+  with_alarm_test(() => {
     plan("3 1 R1", ["SN-1", "SN-2", "SN-3"])
     read_flow("SN-1", "100")
     read_flow("SN-2", "90")
@@ -186,7 +169,7 @@ test "a requirement is accepted with as many failed units as allowed, and reject
 }
 
 test "a withdrawn unit's pass doesn't count, but a failure that comes later does" {
-  with_lab(() => {
+  with_alarm_test(() => {
     plan("2 0 R1", ["SN-1", "SN-2"])
     for unit in ["SN-1", "SN-2"] { read_flow(unit, "100") }
     accept("rita", ["WITHDRAW DV-1 SN-1 It rattles"])
@@ -198,7 +181,7 @@ test "a withdrawn unit's pass doesn't count, but a failure that comes later does
 }
 
 test "a unit outside the plan counts once, and only until its failures are answered" {
-  with_lab(() => {
+  with_alarm_test(() => {
     plan("1 0 R1 R2", [])
     read_flow("SN-4", "90")
     accept("quinn", ["ABORT 1 Too slow", "RETEST 1 1.1 A new motor"])
@@ -219,7 +202,7 @@ test "a unit outside the plan counts once, and only until its failures are answe
 fn ending(id: Str = "DV-1") -> Text { status("audrey", "VERDICT {id}") }
 
 test "a plan is approved once every requirement is accepted" {
-  with_lab(() => {
+  with_alarm_test(() => {
     plan("2 0 R2 R1", ["SN-2", "SN-1"])
     for unit in ["SN-1", "SN-2"] { read_flow(unit, "100") }
     pass_inspection("SN-1")
@@ -245,7 +228,7 @@ test "a plan is approved once every requirement is accepted" {
 }
 
 test "replacing a unit doesn't hide its failure, which only a retest answers" {
-  with_lab(() => {
+  with_alarm_test(() => {
     plan("2 0 R1", ["SN-1", "SN-2"])
     for unit in ["SN-1", "SN-2"] { read_flow(unit, "100") }
     accept("rita", ["APPROVE DV-1 Reviewed"])
@@ -282,12 +265,12 @@ test "replacing a unit doesn't hide its failure, which only a retest answers" {
 }
 
 test "a withdrawn unit counts as failed until it has passed on retest, even after a revision" {
-  with_lab(() => {
+  with_alarm_test(() => {
     accept("quinn", [alarm_test.replace("R2", "R1")])
     plan("1 0 R1", ["SN-1"])
     read_flow("SN-1", "50")
     accept("ann", ["ABORT 1 Too slow"])
-    accept("quinn", ["RETEST 1 1.1 Try again", flow_test.replace("Flow", "Flow rate")])
+    accept("quinn", ["RETEST 1 1.1 Try again", one_reading.replace("Flow", "Flow rate")])
     pass_inspection("SN-1")
     expect verdict().contains(flow_line("incomplete", "0/1", 0, 0, 0))
 
@@ -310,7 +293,7 @@ test "a withdrawn unit counts as failed until it has passed on retest, even afte
 }
 
 test "an approval stands for just the evidence that was signed for" {
-  with_lab(() => {
+  with_alarm_test(() => {
     plan("1 0 R1", ["SN-1"])
     read_flow("SN-1", "95.6")
     accept("rita", ["APPROVE DV-1 Reviewed"])
@@ -337,7 +320,7 @@ test "an approval stands for just the evidence that was signed for" {
 }
 
 test "nobody approves a plan if they started any run on a unit that was ever in it" {
-  with_lab(() => {
+  with_alarm_test(() => {
     plan("1 0 R1", ["SN-1"])
     accept("quinn", ["START TP-2 SN-1", "ABORT 1 Not today"])
     expect answer_to("quinn", "APPROVE DV-1 Reviewed") == "own_work"
@@ -355,7 +338,7 @@ test "nobody approves a plan if they started any run on a unit that was ever in 
 }
 
 test "a change of procedures lapses just the plans whose requirements it touches" {
-  with_lab(() => {
+  with_alarm_test(() => {
     plan("1 0 R1", ["SN-1"])
     accept("quinn", ["PLAN DV-2 1 0 R2", "ENROL DV-2 SN-1"])
     read_flow("SN-1", "100")
@@ -378,7 +361,7 @@ test "a change of procedures lapses just the plans whose requirements it touches
 }
 
 test "another attempt lapses an approval, even a pass or a failure that's allowed" {
-  with_lab(() => {
+  with_alarm_test(() => {
     plan("2 1 R1", ["SN-3", "SN-1"])
     accept("quinn", ["WITHDRAW DV-1 SN-3 Dropped", "ENROL DV-1 SN-2"])
     for unit in ["SN-1", "SN-2"] { read_flow(unit, "100") }
@@ -393,7 +376,7 @@ test "another attempt lapses an approval, even a pass or a failure that's allowe
 }
 
 test "a unit stays enrolled when an added VERIFIES brings in its failure, which lapses an approval" {
-  with_lab(() => {
+  with_alarm_test(() => {
     read_flow("SN-1", "50")
     plan("2 1 R2", ["SN-1", "SN-2"])
     accept("quinn", ["WITHDRAW DV-1 SN-1 Dropped", "ENROL DV-1 SN-3"])
@@ -401,7 +384,7 @@ test "a unit stays enrolled when an added VERIFIES brings in its failure, which 
     accept("rita", ["APPROVE DV-1 Reviewed"])
 
     // The second revision takes the step away again, so that only the failure is new.
-    accept("quinn", [flow_test.replace("R1", "R1 R2"), flow_test])
+    accept("quinn", [one_reading.replace("R1", "R1 R2"), one_reading])
     expect verdict().ends_with("""
       - R2 accepted (passed 2/2, on retest 0, failed 1, failed outside 0): Alarm
       -   SN-1 failed
@@ -412,7 +395,7 @@ test "a unit stays enrolled when an added VERIFIES brings in its failure, which 
 }
 
 test "an earlier approval doesn't stand again when its evidence comes back" {
-  with_lab(() => {
+  with_alarm_test(() => {
     plan("1 0 R1", ["SN-1"])
     for value in ["100", "95.6"] {
       read_flow("SN-1", value)
@@ -434,7 +417,7 @@ test "whatever fails, a write to a plan that's confirmed is kept, and one that's
     ("WITHDRAW DV-1 SN-1 Dropped", "withdrawn by rita"),
     ("APPROVE DV-1 Reviewed", "Reviewed\nOK 1 of 1 accepted, approved"),
   )
-  with_lab(() => {
+  with_alarm_test(() => {
     plan("1 0 R1", ["SN-1"])
     accept("quinn", ["PLAN DV-2 1 0 R1"])
     read_flow("SN-1", "100")
@@ -448,7 +431,7 @@ test "whatever fails, a write to a plan that's confirmed is kept, and one that's
 }
 
 test "when two units are enrolled at once, only one gets the last place" {
-  with_lab(() => {
+  with_alarm_test(() => {
     plan("1 0 R1", [])
     answers = race(("quinn", "ENROL DV-1 SN-1"), ("rita", "ENROL DV-1 SN-2"))
     expect answers == ("OK", "sample_full") or answers == ("sample_full", "OK")
@@ -457,7 +440,7 @@ test "when two units are enrolled at once, only one gets the last place" {
 }
 
 test "an approval that races a failure never stands" {
-  with_lab(() => {
+  with_alarm_test(() => {
     plan("1 0 R2", ["SN-1"])
     pass_inspection("SN-1")
     _ = start("TP-2", "SN-1")
