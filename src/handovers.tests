@@ -2,7 +2,7 @@
 import server/scenarios
 import ./lab { r1_status, reach_reading, with_lab }
 import ./scenes {
-  accept, answer_to, cut_power_and_restart, race, send, status, token_of, without_times,
+  accept, answer_to, code_of, cut_power_and_restart, race, send, status, token_of, without_times,
 }
 
 with scenarios
@@ -275,7 +275,8 @@ test "a unit is the own work of whoever started its run, and of whoever ended up
 test "when an engineer hands a run to two people at once, only one gets it" {
   with_run(() => {
     accept("laptop", ["SIGNIN {token_of("ann")}"])
-    answers = race(("ann", "HANDOVER 1 bob Shift"), ("laptop", "HANDOVER 1 rita Shift"))
+    (first, second) = race(("ann", "HANDOVER 1 bob Shift"), ("laptop", "HANDOVER 1 rita Shift"))
+    answers = (code_of(first), code_of(second))
     expect answers == ("OK", "not_engineer") or answers == ("not_engineer", "OK")
     winner = if answers.0 == "OK" { "bob" } else { "rita" }
     expect handover_lines() == ["- Handed to {winner} by ann at T: Shift"]
@@ -285,8 +286,8 @@ test "when an engineer hands a run to two people at once, only one gets it" {
 test "a reading that races a handover is either refused, or stays its maker's own work" {
   with_run(() => {
     (reading, handover) = race(("ann", "READ 1 2 100 mL/h"), ("quinn", "HANDOVER 1 bob Shift"))
-    expect handover == "OK" and reading[..] is "OK" | "not_engineer"
-    is_read = reading == "OK"
+    expect code_of(handover) == "OK" and code_of(reading)[..] is "OK" | "not_engineer"
+    is_read = code_of(reading) == "OK"
     expect record().contains("2.1 passed: 100 mL/h, by ann") == is_read
     expect answer_to("bob", "READ 1 2 100 mL/h") == if is_read { "no_witness" } else { "OK" }
     expect answer_to("ann", "WITNESS 1 2.1") == if is_read { "own_work" } else { "OK" }

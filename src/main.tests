@@ -1,5 +1,4 @@
 // These tests run the real main on a simulated network, disk and clock.
-import tasks
 import server/scenarios { move_clock, set_disk_fault, wait, write_bytes }
 import ./lab {
   add_coarse_meter, certify, due_today, fm_7, needs_evidence, one_failure, one_reading,
@@ -7,7 +6,7 @@ import ./lab {
   trace_labels, with_lab,
 }
 import ./scenes {
-  accept, cut_power_and_restart, send, settings, status, token_of, with_server, without_times,
+  accept, cut_power_and_restart, race, send, settings, status, token_of, with_server, without_times,
 }
 
 with scenarios
@@ -324,9 +323,8 @@ test "a run needs a known procedure and unit, and is aborted by its engineer or 
 
 test "when two engineers start the same test at once, only one gets a run" {
   with_lab(procedure: prime_and_read, () => {
-    replies =
-      simulate(only: [], () => tasks.map(["ann", "bob"], name => status(name, "START TP-1 SN-1")))
-    expect replies.sorted() == [
+    (first, second) = race(("ann", "START TP-1 SN-1"), ("bob", "START TP-1 SN-1"))
+    expect [first, second].sorted() == [
       "ERR in_progress the unit already has an open run of that procedure",
       "OK run 1 identify METER",
     ]
@@ -356,13 +354,7 @@ test "when two witnesses answer at once, only one is recorded" {
   with_lab(procedure: prime_and_witness, () => {
     reach_reading()
     accept("ann", ["READ 1 2 100 mL/h"])
-    (confirmed, disputed) = simulate(
-      only: [],
-      () => tasks.all(
-        () => status("bob", "WITNESS 1 2.1"),
-        () => status("rita", "DISPUTE 1 2.1 It showed 110"),
-      ),
-    )
+    (confirmed, disputed) = race(("bob", "WITNESS 1 2.1"), ("rita", "DISPUTE 1 2.1 It showed 110"))
     (winner, loser) = if confirmed.starts_with("OK") {
       (confirmed, disputed)
     } else {
@@ -705,13 +697,7 @@ test "someone who is signed in may spend hours on a step, but a stranger may not
 test "a reading that races its calibration's revocation never counts" {
   with_lab(procedure: prime_and_read, () => {
     reach_reading()
-    (reading, revocation) = simulate(
-      only: [],
-      () => tasks.all(
-        () => status("ann", "READ 1 2 100 mL/h"),
-        () => status("quinn", "REVOKE 1 It drifted"),
-      ),
-    )
+    (reading, revocation) = race(("ann", "READ 1 2 100 mL/h"), ("quinn", "REVOKE 1 It drifted"))
     expect revocation == "OK"
     expect reading == "OK run 1 complete" or reading.starts_with("ERR uncalibrated")
     expect r1_status() == needs_evidence
@@ -722,13 +708,8 @@ test "when two people rule at once, the run follows the first ruling" {
   with_lab(procedure: prime_and_read, () => {
     reach_reading()
     accept("ann", ["READ 1 2 94 mL/h", "EXPLAIN 1 2.1 The tube was kinked"])
-    (retest, continued) = simulate(
-      only: [],
-      () => tasks.all(
-        () => status("quinn", "RETEST 1 2.1 A fault in the setup"),
-        () => status("rita", "CONTINUE 1 2.1 A real fault"),
-      ),
-    )
+    (retest, continued) =
+      race(("quinn", "RETEST 1 2.1 A fault in the setup"), ("rita", "CONTINUE 1 2.1 A real fault"))
 
     // A RETEST that comes second is for a later run.
     has_gone_on = continued == "OK run 1 complete"
@@ -912,13 +893,8 @@ test "an entry's reply says what it corrects, and what stays in force instead of
 test "a reading that races its certificate's correction never counts" {
   with_lab(() => {
     accept("ann", ["START TP-1 SN-1", "USE 1 METER FM-7"])
-    (reading, correction) = simulate(
-      only: [],
-      () => tasks.all(
-        () => status("ann", "READ 1 1 100 mL/h"),
-        () => status("quinn", "CALIBRATE FM-7 0.5 mL/h 2027-02-28 Cert 12"),
-      ),
-    )
+    (reading, correction) =
+      race(("ann", "READ 1 1 100 mL/h"), ("quinn", fm_7("0.5", due: "2027-02-28")))
     expect correction == "OK calibration 2"
     expect reading == "OK run 1 complete" or reading.starts_with("ERR expired")
     expect r1_status() == needs_evidence
@@ -1106,13 +1082,8 @@ test "an engineer from quality can't escape a dispute by making their own pass s
 test "a dispute is recorded even if the engineer aborts at the same moment" {
   with_lab(procedure: witnessed_inspection, () => {
     accept("ann", ["START TP-2 SN-1", "CHECK 1 1 PASS"])
-    (aborted, disputed) = simulate(
-      only: [],
-      () => tasks.all(
-        () => status("ann", "ABORT 1 Starting over"),
-        () => status("bob", "DISPUTE 1 1.1 It dripped"),
-      ),
-    )
+    (aborted, disputed) =
+      race(("ann", "ABORT 1 Starting over"), ("bob", "DISPUTE 1 1.1 It dripped"))
     expect disputed == "OK run 1 explain 1.1"
     expect aborted == "OK run 1 aborted" or aborted.starts_with("ERR own_work")
     expect r1_status() == one_failure
@@ -1279,16 +1250,7 @@ test "a setup step that's given a VERIFIES is traced as if it always had one" {
 
 // ## Who entered what
 
-// Leaves just the date of each time in the reply.
-fn dated(request: Str) -> Text {
-  parts = send("audrey", request).split_text(" at 2027-").list()
-  var text: Text = parts[0]
-  for part in parts[1..] {
-    text.add(" at 2027-{part.cut('T').0}{part.cut('Z').1 else ""}")
-  }
-
-  text
-}
+fn dated(query: Str) -> Text { without_times(send("audrey", query), keeps_dates: true) }
 
 test "what's registered is shown with who entered it, and when" {
   with_server(() => {

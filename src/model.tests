@@ -664,7 +664,7 @@ data Study {
 // Sends a request, expects the first refusal that applies, and returns whether none does.
 fn offer_in_order(name: Str, request: Str, refusals: [(Str, Bool)]) -> Bool {
   code = if name is "quinn" | "rita" { refusals.first_where(it => it.1)?.0 } else { "forbidden" }
-  expect status(name, request).trim_prefix("ERR ").cut(' ').0 == (code else "OK")
+  expect answer_to(name, request) == (code else "OK")
   code is none
 }
 

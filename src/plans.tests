@@ -2,7 +2,7 @@
 import server/scenarios
 import ./lab { certify, one_reading, read_flow, start, with_lab }
 import ./scenes {
-  accept, answer_to, cut_power_and_restart, race, send, status, with_server, without_times,
+  accept, answer_to, code_of, cut_power_and_restart, race, send, status, with_server, without_times,
 }
 
 with scenarios
@@ -433,7 +433,8 @@ test "whatever fails, a write to a plan that's confirmed is kept, and one that's
 test "when two units are enrolled at once, only one gets the last place" {
   with_alarm_test(() => {
     plan("1 0 R1", [])
-    answers = race(("quinn", "ENROL DV-1 SN-1"), ("rita", "ENROL DV-1 SN-2"))
+    (first, second) = race(("quinn", "ENROL DV-1 SN-1"), ("rita", "ENROL DV-1 SN-2"))
+    answers = (code_of(first), code_of(second))
     expect answers == ("OK", "sample_full") or answers == ("sample_full", "OK")
     expect verdict().count("enrolled by") == 1
   })
@@ -445,7 +446,7 @@ test "an approval that races a failure never stands" {
     pass_inspection("SN-1")
     _ = start("TP-2", "SN-1")
     (approval, failure) = race(("rita", "APPROVE DV-1 Reviewed"), ("ann", "CHECK 2 1 FAIL"))
-    expect failure == "OK" and approval[..] is "OK" | "not_accepted"
+    expect code_of(failure) == "OK" and code_of(approval)[..] is "OK" | "not_accepted"
     expect ending()
       == "OK 0 of 1 accepted, {if approval == "OK" { "lapsed" } else { "unapproved" }}"
   })

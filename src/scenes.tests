@@ -51,15 +51,15 @@ pub fn status(connection: Str, request: Str) -> Text {
 }
 
 // Returns "OK", or the code of the refusal.
-pub fn answer_to(name: Str, request: Str) -> Text {
-  status(name, request).trim_prefix("ERR ").cut(' ').0
-}
+pub fn code_of(last_line: Str) -> Text { last_line.trim_prefix("ERR ").cut(' ').0 }
 
-// Sends both requests at the same moment.
+pub fn answer_to(name: Str, request: Str) -> Text { code_of(status(name, request)) }
+
+// Sends both requests at the same moment, and returns the last line of each reply.
 pub fn race(first: (Str, Str), second: (Str, Str)) -> (Text, Text) {
   simulate(
     only: [],
-    () => tasks.all(() => answer_to(first.0, first.1), () => answer_to(second.0, second.1)),
+    () => tasks.all(() => status(first.0, first.1), () => status(second.0, second.1)),
   )
 }
 
@@ -68,11 +68,13 @@ pub fn accept(connection: Str, requests: [Str]) {
   for request in requests { expect status(connection, request).starts_with("OK") }
 }
 
-// Replaces each time in a reply with "T".
-pub fn without_times(reply: Str) -> Text {
-  var text = ""
-  for index, part in reply.split_text(" at 2027-").list() {
-    text.add(if index == 0 { part } else { " at T{part.cut('Z').1 else ""}" })
+// Replaces each time in a reply with "T", or with just its date.
+pub fn without_times(reply: Str, keeps_dates: Bool = false) -> Text {
+  parts = reply.split_text(" at 2027-").list()
+  var text: Text = parts[0]
+  for part in parts[1..] {
+    text.add(if keeps_dates { " at 2027-{part.cut('T').0}" } else { " at T" })
+    text.add(part.cut('Z').1 else "")
   }
 
   text
