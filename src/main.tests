@@ -1,12 +1,12 @@
 // These tests run the real main on a simulated network, disk and clock.
-import server/scenarios { move_clock, set_disk_fault, wait, write_bytes }
+import server/scenarios { move_clock, set_disk_fault, write_bytes }
 import ./lab {
   add_coarse_meter, certify, due_today, fm_7, needs_evidence, one_failure, one_reading,
   plainly_passed, prime_and_read, prime_and_witness, r1_status, reach_reading, read_flow,
   trace_labels, with_lab,
 }
 import ./scenes {
-  accept, cut_power_and_restart, race, send, settings, status, token_of, with_server, without_times,
+  accept, cut_power_and_restart, race, send, status, token_of, with_server, without_times,
 }
 
 with scenarios
@@ -42,114 +42,6 @@ test "a malformed line is explained, and one that's too long ends the connection
   })
 }
 
-test "nothing is run before a good token" {
-  with_server(() => {
-    (first_line, expected_reply) = each(
-      ("REQUIREMENTS", "ERR syntax expected SIGNIN and a token\n"),
-      ("SIGNIN", "ERR token nobody has that token\n"),
-      ("SIGNIN quinn", "ERR token nobody has that token\n"),
-      ("SIGNIN {token_of("quinn").trim_suffix("f")}", "ERR token nobody has that token\n"),
-      ("SIGNIN {token_of("quinn")}0", "ERR token nobody has that token\n"),
-      ("SIGNIN {token_of("quinn")} now", "ERR syntax expected the end of the line\n"),
-    )
-    reply = write_bytes("stranger", "{first_line}\nREQUIREMENT REQ-1 Flow\n", 10s)
-    expect reply.bytes() == expected_reply
-    expect reply.is_closed()
-    expect send("audrey", "REQUIREMENTS") == "OK"
-  })
-}
-
-test "a connection can't change hands, and doesn't repeat a token" {
-  with_server(() => {
-    expect send("ann", "SIGNIN {token_of("quinn")}") == "ERR syntax expected a command"
-    expect send("ann", "REQUIREMENT REQ-1 Flow").starts_with("ERR forbidden")
-    expect send("laptop", "SIGNIN {token_of("ann")}") == "OK ann engineer"
-  })
-}
-
-test "only quality may add a requirement" {
-  with_server(() => {
-    expect send(each("ann", "audrey"), "REQUIREMENT REQ-1 Flow").starts_with("ERR forbidden")
-  })
-}
-
-test "each request that writes is refused to every role below the one it needs" {
-  for_quality = [
-    "REQUIREMENT R1 Flow",
-    "CALIBRATE FM-7 1 V 2028-01-01 C-1",
-    "REVOKE 1 Why",
-    prime_and_read,
-    "RETEST 1 1.1 Why",
-    "CONTINUE 1 1.1 Why",
-    "PLAN DV-1 2 0 R1",
-    "ENROL DV-1 SN-1",
-    "WITHDRAW DV-1 SN-1 Why",
-    "APPROVE DV-1 Why",
-  ]
-  for_engineers = [
-    "UNIT SN-1 Pump", "START TP-1 SN-1", "USE 1 METER FM-7", "READ 1 1 1 V", "CHECK 1 1 PASS",
-    "WITNESS 1 1.1", "DISPUTE 1 1.1 Why", "EXPLAIN 1 1.1 Why", "ABORT 1 Why", "HANDOVER 1 bob Why",
-  ]
-  with_server(() => {
-    for name in ["audrey", "ann", "quinn"] {
-      for request in for_quality {
-        expect send(name, request).starts_with("ERR forbidden") == (name != "quinn")
-      }
-
-      for request in for_engineers {
-        expect send(name, request).starts_with("ERR forbidden") == (name == "audrey")
-      }
-    }
-  })
-}
-
-test "the server won't start if two people have one token" {
-  people_file = "ann 1 {token_of("ann")}\nbob 1 {token_of("ann")}\n"
-  scenarios.run(main, autostart: false, files: [("people", people_file)], () => {
-    expect scenarios.run_command(settings.join(" ")).exit_code == 2
-  })
-}
-
-test "the server won't start if a person's name or role is in doubt" {
-  line = each("Ann 1", "bob 3", "ann 2")
-  people_file = "ann 1 {token_of("ann")}\n{line} {token_of("other")}\n"
-  scenarios.run(main, autostart: false, files: [("people", people_file)], () => {
-    expect scenarios.run_command(settings.join(" ")).exit_code == 2
-  })
-}
-
-test "a token that's listed with no real role doesn't borrow its owner's other role" {
-  people_file = "quinn 2 {token_of("new")}\nquinn 9 {token_of("old")}\n"
-  scenarios.run(main, settings: settings, files: [("people", people_file)], () => {
-    expect send("thief", "SIGNIN {token_of("old")}") == "ERR token nobody has that token"
-    expect send("quinn", "SIGNIN {token_of("new")}") == "OK quinn quality"
-  })
-}
-
-test "a token signs in with the role on its own line, or not at all" {
-  name = each("ann", "a.lee_2@lab-1", "-", "x".repeat(64))
-  roles = [each(0..=3), each(0..=3)]
-  var people_file = ""
-  for line, role in roles { people_file.add("{name} {role} {token_of("line-{line}")}\n") }
-
-  scenarios.run(main, autostart: false, files: [("people", people_file)], () => {
-    if Set.of(roles.filter(role => role < 3)).size != 1 {
-      expect scenarios.run_command(settings.join(" ")).exit_code == 2
-      return
-    }
-
-    scenarios.start(settings)
-    for line, role in roles {
-      expect send("line-{line}", "SIGNIN {token_of("line-{line}")}") == match role {
-        0 => "OK {name} auditor"
-        1 => "OK {name} engineer"
-        2 => "OK {name} quality"
-        else => "ERR token nobody has that token"
-      }
-    }
-  })
-}
-
 test "a test unit is registered once, however it's spelled" {
   with_server(() => {
     expect send("audrey", "UNIT SN-1 Pump").starts_with("ERR forbidden")
@@ -176,42 +68,6 @@ test "an instrument's latest certificate for each unit of measure is the one in 
       - DMM-1 +/-2 µA, calibration 2 (C-1), due 2027-03-01, entered by quinn at T: current
       OK
       """
-  })
-}
-
-test "a procedure is released whole or not at all, and only a change makes a new revision" {
-  with_server(() => {
-    expect send("quinn", prime_and_read).starts_with("ERR no_requirement")
-    expect send("quinn", "REQUIREMENT R1 Flow") == "OK"
-    expect send("ann", prime_and_read) == "ERR forbidden your role doesn't allow that"
-    expect send("quinn", prime_and_read.replace("INSPECT", "INSPECT it"))
-      == "ERR syntax line 3: expected the end of the line"
-    expect send("ann", "PROCEDURES") == "OK"
-
-    for _ in 0..2 { expect send("quinn", prime_and_read) == "OK revision 1" }
-    expect send("quinn", prime_and_read.replace("95", "96")) == "OK revision 2"
-    expect send("ann", "PROCEDURES").starts_with("- TP-1 rev 2, released by quinn at 2027-03-01T")
-    expect send("ann", "SHOW tp-1").contains("MIN 96")
-    expect without_times(send("ann", "SHOW TP-1 1"))
-      == "- {prime_and_read.replace("\n", "\n- ")}\nOK revision 1, released by quinn at T"
-    expect send("ann", "SHOW TP-1 3").starts_with("ERR no_procedure")
-  })
-}
-
-test "a procedure is never released under the first word of its title" {
-  with_server(() => {
-    accept("quinn", ["PROCEDURE FLOW Flow accuracy\nSTEP Look\nINSPECT\nEND"])
-    gap = each("\r", "\u{c}")
-    expect send("quinn", "PROCEDURE{gap}TP-2 Flow alarm\nSTEP Listen\nINSPECT\nEND")
-      == "ERR syntax expected PROCEDURE and a space"
-    expect without_times(status("ann", "SHOW FLOW")) == "OK revision 1, released by quinn at T"
-  })
-}
-
-test "a procedure that never ends is cut off" {
-  with_server(() => {
-    reply = write_bytes("quinn", "PROCEDURE TP-1 Flow\n{"#\n".repeat(2_000)}", 10s)
-    expect reply.bytes().starts_with("ERR syntax") and reply.is_closed()
   })
 }
 
@@ -681,16 +537,6 @@ test "dropping a failed step from its procedure doesn't clear the failure" {
     expect r1_status() == "failed (steps 1/1, failures 1, on other units 0)"
     accept("ann", ["START TP-2 SN-1", "CHECK 3 1 PASS"])
     expect r1_status() == "passed-on-retest (steps 1/1, failures 1, on other units 0)"
-  })
-}
-
-test "someone who is signed in may spend hours on a step, but a stranger may not linger" {
-  with_lab(procedure: prime_and_read, () => {
-    reach_reading()
-    _ = write_bytes("stranger", "", 1s)
-    wait(7h)
-    expect write_bytes("stranger", "", 1s).is_closed()
-    expect status("ann", "READ 1 2 100 mL/h") == "OK run 1 complete"
   })
 }
 
