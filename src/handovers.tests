@@ -1,4 +1,4 @@
-// These tests run the real main on a simulated network, disk and clock.
+// Scenes of handing a run over.
 import server/scenarios
 import ./lab { r1_status, reach_reading, with_lab }
 import ./scenes {

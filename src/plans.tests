@@ -1,4 +1,4 @@
-// These tests run the real main on a simulated network, disk and clock.
+// Scenes of sample plans.
 import server/scenarios
 import ./lab { certify, one_reading, read_flow, start, with_lab }
 import ./scenes {
