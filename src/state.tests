@@ -2,7 +2,7 @@
 import ./attempts { AttemptId }
 import ./hindsight { Hindsight }
 import ./limits { Limits }
-import ./procedures { Measurement }
+import ./procedures { Measurement, Task }
 
 const signed = Signature { number: 1, by: "ann", at: Moment.epoch() }
 const note = Note { text: "A reason", signed }
@@ -15,16 +15,23 @@ const certificate = Certificate {
   reference: "C-70",
 }
 
-// Returns whether the rules allow this edit of a State that has a row in every table. Run 1 has
-// failed its only step, and that has been explained.
+// Ann has just started run 1, of a procedure whose only step has that task.
+fn state_with_run(task: Task = :inspect) -> State {
+  var state = State {}
+  step = Step { instruction: "Test it", task, verifies: ["REQ-1"], is_witnessed: false }
+  state.add_requirement("REQ-1", "It works", signed)
+  state.add_unit("SN-1", "Pump", signed)
+  _ = state.release(Document { id: "TP-1", title: "A test", steps: [step] }, signed)
+  _ = state.start_run("TP-1", "SN-1", signed)
+  state
+}
+
+// Returns whether the rules allow this edit of a State that has a row in every table but `plans`.
+// Run 1 has failed its only step, and that has been explained.
 fn is_allowed(make_edit: fn(edit State) fails Rejection) -> Bool {
-  var before = State {}
-  step = Step { instruction: "Look", task: :inspect, verifies: ["REQ-1"], is_witnessed: false }
-  before.add_requirement("REQ-1", "No leaks", signed)
-  before.add_unit("SN-1", "Pump", signed)
+  var before = state_with_run()
   before.revoke(before.calibrate(certificate, signed), note)
-  _ = before.release(Document { id: "TP-1", title: "Leaks", steps: [step] }, signed)
-  before.save_run(before.start_run("TP-1", "SN-1", signed), explained_run(before, "A drip"))
+  before.save_run(1, explained_run(before, "A drip"))
   allows(before, make_edit)
 }
 
@@ -65,11 +72,8 @@ test "a failure's explanation can't be reworded or removed" {
 }
 
 test "a handover can't be changed or removed" {
-  var before = State {}
-  step = Step { instruction: "Look", task: :inspect, verifies: [], is_witnessed: false }
-  before.add_unit("SN-1", "Pump", signed)
-  _ = before.release(Document { id: "TP-1", title: "Leaks", steps: [step] }, signed)
-  started = before.run(before.start_run("TP-1", "SN-1", signed))
+  var before = state_with_run()
+  started = before.run(1)
   before.save_run(1, handed_to(started, "bob"))
 
   expect allows(before, state => state.save_run(1, handed_to(state.run(1), "ann")))
@@ -102,17 +106,14 @@ test "a calibration can't be changed or removed, and nor can its revocation" {
 // Returns whether the rules let a run with FM-7 in its slot record a reading under that
 // calibration. Calibration 1 is FM-7's old one, 2 is its current one, and 3 is FM-8's.
 fn allows_reading(calibration: Int, at: Moment = Moment.epoch(), is_revoked: Bool = false) -> Bool {
-  var before = State {}
   flow = Measurement { slot: "METER", symbol: "mL/h", limits: Limits { low: 95, high: 105 } }
-  step = Step { instruction: "Read", task: :measure(flow), verifies: [], is_witnessed: false }
-  before.add_unit("SN-1", "Pump", signed)
-  _ = before.release(Document { id: "TP-1", title: "Flow", steps: [step] }, signed)
+  var before = state_with_run(:measure(flow))
   _ = before.calibrate(certificate, signed)
   _ = before.calibrate(Certificate { ..certificate, reference: "C-71" }, signed)
   _ = before.calibrate(Certificate { ..certificate, instrument: "FM-8" }, signed)
   if is_revoked { before.revoke(calibration, note) }
 
-  var run = before.run(before.start_run("TP-1", "SN-1", signed))
+  var run = before.run(1)
   used = before.calibrations.get(calibration)
   run.use_instrument("METER", "FM-7", signed, _ => used)
   run.enter_reading(1, 100, "mL/h", Signature { ..signed, at }, _ => used)
