@@ -27,7 +27,7 @@ def calibration(number):
 def test_unit(n):
     ann, quinn = Client("ann"), Client("quinn")
     quinn.accept_all([f"UNIT SN-{n} Pump", f"ENROL DV-1 SN-{n}"])
-    run = ann.accept(f"START TP-1 SN-{n}")[-1].split()[2]
+    run = ann.start("TP-1", f"SN-{n}")
     ann.accept(f"USE {run} METER DMM-1")
     ann.accept_all([f"READ {run} {step + 1} 5 V" for step in range(STEPS)])
 

@@ -25,7 +25,7 @@ def procedure(title, verifies=""):
 
 def start_run(ann, unit):
     ann.accept(f"UNIT {unit} Pump")
-    return ann.accept(f"START TP-1 {unit}")[-1].split()[2]
+    return ann.start("TP-1", unit)
 
 
 def fail_units(share):

@@ -20,7 +20,7 @@ def test_repeatedly(unit):
     ann = Client("ann")
     ann.accept(f"UNIT {unit} Pump")
     for _ in range(RUNS_PER_UNIT):
-        run = ann.accept(f"START TP-1 {unit}")[-1].split()[2]
+        run = ann.start("TP-1", unit)
         ann.accept_all([f"USE {run} METER DMM-1", f"READ {run} 1 5 V"])
 
 

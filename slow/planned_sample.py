@@ -31,7 +31,7 @@ def procedure(id, steps):
 
 
 def run(client, procedure, unit, readings):
-    number = client.accept(f"START {procedure} {unit}")[-1].split()[2]
+    number = client.start(procedure, unit)
     client.accept(f"USE {number} METER DMM-1")
     client.accept_all([f"READ {number} {at + 1} {volts} V" for at, volts in enumerate(readings)])
 

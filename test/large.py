@@ -33,7 +33,7 @@ def add_requirements(share):
 
 def start_run(client, unit):
     client.accept(f"UNIT {unit} {LONG_TEXT}")
-    run = client.accept(f"START TP-1 {unit}")[-1].split()[2]
+    run = client.start("TP-1", unit)
     client.accept(f"USE {run} METER DMM-1")
     return run
 

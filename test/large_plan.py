@@ -38,7 +38,7 @@ def enrol_all(quinn):
 def pass_units(share):
     ann = Client("ann")
     for unit in SAMPLE[share::CLIENTS]:
-        run = ann.accept(f"START TP-1 {unit}")[-1].split()[2]
+        run = ann.start("TP-1", unit)
         ann.accept_all([f"CHECK {run} {step + 1} PASS" for step in range(STEPS)])
 
 

@@ -54,3 +54,7 @@ class Client:
     def accept_all(self, requests):
         for request in requests:
             self.accept(request)
+
+    def start(self, procedure, unit):
+        """Starts a run, and returns its number."""
+        return int(self.accept(f"START {procedure} {unit}")[-1].split()[2])
