@@ -4,7 +4,9 @@ import ./lab {
   certify, fm_7, needs_evidence, one_failure, plainly_passed, prime_and_read, r1_status,
   reach_reading, read_flow, trace_labels, with_lab,
 }
-import ./scenes { accept, cut_power_and_restart, race, send, status, with_server, without_times }
+import ./scenes {
+  accept, answer_to, cut_power_and_restart, race, send, status, with_server, without_times,
+}
 
 with scenarios
 
@@ -339,6 +341,39 @@ test "revoking an older certificate leaves the one in force alone" {
     expect (r1_status(), trace_labels()) == (needs_evidence, ["revoked"])
     expect r1_status("SN-2") == plainly_passed
     expect standings() == ["revoked", "current", "revoked", "revoked"]
+  })
+}
+
+test "a revocation reaches only its own unit of measure" {
+  with_lab(() => {
+    expect send("quinn", "CALIBRATE FM-7 0.5 mL 2099-06-30 Cert 12")
+      == "- New certificate, corrects nothing\nOK calibration 2"
+    read_flow("SN-1", "100")
+    accept("quinn", ["REVOKE 2 Drifted"])
+    read_flow("SN-2", "100")
+    expect (r1_status("SN-1"), r1_status("SN-2")) == (plainly_passed, plainly_passed)
+
+    // Calibration 2 is listed first, since mL comes before mL/h.
+    expect standings() == ["revoked", "current"]
+  })
+}
+
+test "a certificate that was entered by mistake stays in force until it's revoked" {
+  with_lab(() => {
+    expect status("quinn", fm_7("0.01", "2098-06-30", "Cert 11")) == "OK calibration 2"
+    expect send("quinn", fm_7("0.5"))
+      == "- Corrects calibration 1\n- Calibration 2 stays in force\nOK calibration 3"
+    read_flow("SN-1", "95.1")
+    expect r1_status() == plainly_passed
+
+    accept("quinn", ["REVOKE 2 Last year's"])
+    expect r1_status() == needs_evidence
+    accept("ann", ["START TP-1 SN-1"])
+    expect answer_to("ann", "USE 2 METER FM-7") == "uncalibrated"
+
+    expect send("quinn", fm_7("0.5")) == "- Corrects calibration 3\nOK calibration 4"
+    accept("ann", ["USE 2 METER FM-7"])
+    expect send("ann", "READ 2 1 95.1 mL/h").starts_with("- 1.1 marginal: 95.1 mL/h\n")
   })
 }
 

@@ -1,6 +1,8 @@
 // Scenes of handing a run over.
 import server/scenarios
-import ./lab { r1_status, reach_reading, with_lab }
+import ./lab {
+  r1_status, reach_reading, read_flow, refused_as_engineer, refused_as_maker, with_lab,
+}
 import ./scenes {
   accept, answer_to, code_of, cut_power_and_restart, race, send, status, token_of, without_times,
 }
@@ -186,8 +188,7 @@ test "handing a run over doesn't let anyone witness their own pass" {
       OK run 1 witness 2.1
       """)
     for request in ["WITNESS 1 2.1", "DISPUTE 1 2.1 Why"] {
-      expect send("ann", request)
-        == "ERR own_work that has to come from someone other than the person who made the attempt"
+      expect send("ann", request) == refused_as_maker
       expect answer_to("bob", request) == "own_work"
     }
 
@@ -232,6 +233,37 @@ test "an old engineer from quality may rule on the new one's failure, and witnes
     accept("quinn", ["RETEST 1 2.1 A fault in the setup"])
     accept("bob", ["READ 1 2 100 mL/h"])
     expect status("quinn", "WITNESS 1 2.2") == "OK run 1 complete"
+  })
+}
+
+test "someone who took a run and explained its failure may rule on it once they've handed it back" {
+  with_lab(() => {
+    read_flow("SN-1", "50")
+    accept("quinn", ["HANDOVER 1 quinn Taking it", "EXPLAIN 1 1.1 A kink"])
+    expect send("quinn", "RETEST 1 1.1 Try again") == refused_as_engineer
+    accept("quinn", ["HANDOVER 1 ann Yours again"])
+    expect status("quinn", "RETEST 1 1.1 Try again") == "OK run 1 perform 1"
+  })
+}
+
+test "a ruling is refused to the run's engineer before all else, and to the attempt's maker last" {
+  with_lab(() => {
+    accept("quinn", ["START TP-1 SN-1", "USE 1 METER FM-7", "READ 1 1 50 mL/h"])
+    accept("quinn", ["HANDOVER 1 rita End of shift"])
+    for ruling in ["RETEST", "CONTINUE"] {
+      expect answer_to("quinn", "{ruling} 1 1.1 Why") == "unexplained"
+      expect answer_to("quinn", "{ruling} 1 9.9 Why") == "not_awaited"
+      for attempt in ["1.1", "9.9"] {
+        expect send("rita", "{ruling} 1 {attempt} Why") == refused_as_engineer
+      }
+    }
+
+    for name in ["quinn", "rita"] { expect answer_to(name, "WITNESS 1 1.1") == "not_awaited" }
+
+    accept("rita", ["EXPLAIN 1 1.1 A kink"])
+    for ruling in ["RETEST", "CONTINUE"] {
+      expect send("quinn", "{ruling} 1 1.1 Why") == refused_as_maker
+    }
   })
 }
 

@@ -21,6 +21,8 @@ pub const prime_and_read = """
 
 pub const prime_and_witness = prime_and_read.replace("END", "  WITNESSED\nEND")
 
+pub const alarm_test = "PROCEDURE TP-2 Alarm\nSTEP Listen\nINSPECT\nVERIFIES R2\nEND"
+
 // Returns the request that enters a certificate of the flow meter, FM-7.
 pub fn fm_7(uncertainty: Str, due: Str = "2099-06-30", certificate: Str = "Cert 12") -> Text {
   "CALIBRATE FM-7 {uncertainty} mL/h {due} {certificate}"
@@ -77,3 +79,9 @@ pub fn trace_labels(unit: Str = "SN-1", requirement: Str = "R1") -> List<Text> {
     .filter(line => line.starts_with("- Run "))
     .map(line => Text(line.cut_text(": ").1 else ""))
 }
+
+pub const refused_as_engineer =
+  "ERR own_work that has to come from someone other than the run's engineer"
+
+pub const refused_as_maker =
+  "ERR own_work that has to come from someone other than the person who made the attempt"

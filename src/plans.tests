@@ -1,13 +1,13 @@
 // Scenes of sample plans.
 import server/scenarios
-import ./lab { certify, one_reading, read_flow, start, with_lab }
+import ./lab {
+  alarm_test, certify, one_reading, read_flow, refused_as_engineer, start, trace_labels, with_lab,
+}
 import ./scenes {
   accept, answer_to, code_of, cut_power_and_restart, race, send, status, with_server, without_times,
 }
 
 with scenarios
-
-const alarm_test = "PROCEDURE TP-2 Alarm\nSTEP Listen\nINSPECT\nVERIFIES R2\nEND"
 
 // The lab also has the alarm test, SN-3 and SN-4.
 fn with_alarm_test(scene: fn()) {
@@ -404,6 +404,36 @@ test "an earlier approval doesn't stand again when its evidence comes back" {
 
     certify("0.7")
     expect ending() == "OK 1 of 1 accepted, lapsed"
+  })
+}
+
+test "an approval is of the result as it is then, and outlasts its signer's becoming a tester" {
+  with_lab(() => {
+    plan("2 1 R1", ["SN-1", "SN-2"])
+    for unit in ["SN-1", "SN-2"] { read_flow(unit, "100") }
+    read_flow("SN-2", "50")
+    expect send("quinn", "APPROVE DV-1 Both passed") == "OK"
+    accept("quinn", ["START TP-1 SN-1"])
+    expect verdict().contains(flow_line("accepted", "1/2", 0, 1, 0))
+    expect ending() == "OK 1 of 1 accepted, approved"
+    expect send("quinn", "APPROVE DV-1 Again") == refused_as_engineer
+    expect send("rita", "APPROVE DV-1 Again") == "OK"
+  })
+}
+
+test "revoking a setup step's calibration shows in the trace, and not in the verdict" {
+  setup = "STEP Read the flow\nMEASURE METER mL/h MIN 95 MAX 105\n"
+  with_lab(() => {
+    accept("quinn", [alarm_test.replace("STEP", "{setup}STEP")])
+    plan("1 0 R2", ["SN-1"])
+    accept("ann", ["START TP-2 SN-1", "USE 1 METER FM-7", "READ 1 1 100 mL/h", "CHECK 1 2 PASS"])
+    accept("quinn", ["APPROVE DV-1 Reviewed"])
+    before = send("audrey", "VERDICT DV-1")
+
+    accept("quinn", ["REVOKE 1 Drifted"])
+    expect send("audrey", "VERDICT DV-1") == before
+    expect ending() == "OK 1 of 1 accepted, approved"
+    expect trace_labels(requirement: "R2") == ["setup revoked", "evidence"]
   })
 }
 

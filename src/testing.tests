@@ -1,9 +1,12 @@
 // Scenes of a run, from its start to its record. runs.tests has the tests of a Run by itself.
 import server/scenarios { move_clock }
 import ./lab {
-  add_coarse_meter, due_today, prime_and_read, prime_and_witness, reach_reading, with_lab,
+  add_coarse_meter, alarm_test, due_today, prime_and_read, prime_and_witness, r1_status,
+  reach_reading, read_flow, with_lab,
 }
-import ./scenes { accept, cut_power_and_restart, race, send, status, without_times }
+import ./scenes {
+  accept, answer_to, cut_power_and_restart, race, send, status, token_of, without_times,
+}
 
 with scenarios
 
@@ -125,6 +128,31 @@ test "an instrument has to suit every step of its slot, and no other" {
   })
 }
 
+fn send_with_crlf(name: Str, request: Str) -> Text {
+  send(name, "{request.replace("\n", "\r\n")}\r")
+}
+
+test "a limit below zero is narrowed exactly, for a client whose lines end with CR LF" {
+  thermometer = "CALIBRATE TH-1 0.5 C 2099-06-30 Cert 7"
+  freezer_test = "PROCEDURE TP-2 Cold\nSTEP Read the probe\nMEASURE PROBE C MAX -18\nEND"
+  with_lab(() => {
+    expect send_with_crlf("laptop", "SIGNIN {token_of("ann")}") == "OK ann engineer"
+    expect send_with_crlf("quinn", thermometer).ends_with("\nOK calibration 2")
+    expect send_with_crlf("quinn", freezer_test) == "OK revision 1"
+    for (run, value, outcome) in [
+      (1, "-18.50", "passed: -18.5"),
+      (2, "-18.499999999", "marginal: -18.499999999"),
+    ] {
+      expect send_with_crlf("laptop", "START TP-2 SN-{run}").ends_with("identify PROBE")
+      expect send_with_crlf("laptop", "USE {run} PROBE TH-1")
+        .contains("- Limits: at most -18 C. With TH-1 at +/-0.5, a pass is at most -18.5.\n")
+      expect send_with_crlf("laptop", "READ {run} 1 {value} C").starts_with("- 1.1 {outcome} C\n")
+    }
+
+    expect send("quinn", thermometer) == "OK calibration 2"
+  })
+}
+
 // ## Deviations
 
 test "a failure stops the run until it's explained and quality has ruled" {
@@ -177,6 +205,21 @@ test "a new run is no way around a failure, even under a new revision" {
     expect send("bob", "START TP-1 SN-1").starts_with("ERR unapproved")
     expect status("quinn", "RETEST 1 2.1 The limit was wrong") == "OK run 1 aborted"
     expect send("bob", "START TP-1 SN-1").starts_with("- TP-1 rev 2 on SN-1")
+  })
+}
+
+test "a deviation stops only its own run, and once that's aborted it needs no explanation" {
+  with_lab(() => {
+    accept("quinn", [alarm_test])
+    read_flow("SN-1", "50")
+    accept("ann", ["START TP-2 SN-1", "CHECK 2 1 PASS", "ABORT 1 Too slow"])
+    expect answer_to("ann", "EXPLAIN 1 1.1 A kink") == "not_awaited"
+    expect status("quinn", "RETEST 1 1.1 Try again") == "OK run 1 aborted"
+
+    read_flow("SN-1", "100")
+    expect r1_status() == "passed-on-retest (steps 1/1, failures 1, on other units 0)"
+    expect status("audrey", "REPORT SN-1") == "OK 2 of 2 verified"
+    expect not send("audrey", "RECORD 1").contains("explained")
   })
 }
 

@@ -1,6 +1,9 @@
 // Scenes of a pass that's waiting for its witness.
 import server/scenarios
-import ./lab { one_failure, one_reading, prime_and_witness, r1_status, reach_reading, with_lab }
+import ./lab {
+  one_failure, one_reading, prime_and_witness, r1_status, reach_reading, refused_as_engineer,
+  with_lab,
+}
 import ./scenes { accept, race, send, status, token_of }
 
 with scenarios
@@ -17,7 +20,7 @@ test "the engineer can't be the witness, even from another connection" {
       OK run 1 witness 2.1
       """
     accept("laptop", ["SIGNIN {token_of("ann")}"])
-    expect send("laptop", "WITNESS 1 2.1").starts_with("ERR own_work")
+    expect send("laptop", "WITNESS 1 2.1") == refused_as_engineer
     expect send("audrey", "WITNESS 1 2.1").starts_with("ERR forbidden")
     expect send("bob", "WITNESS 1 2").starts_with("ERR syntax")
     expect status("bob", "WITNESS 1 2.1") == "OK run 1 complete"
@@ -52,7 +55,7 @@ const witnessed_inspection = """
 test "an engineer can't abort before the witness has had their say" {
   with_lab(procedure: witnessed_inspection, () => {
     accept("ann", ["START TP-2 SN-1", "CHECK 1 1 PASS"])
-    expect send("ann", "ABORT 1 Starting over").starts_with("ERR own_work")
+    expect send("ann", "ABORT 1 Starting over") == refused_as_engineer
     expect status("ann", "NEXT 1") == "OK run 1 witness 1.1"
 
     accept("bob", ["DISPUTE 1 1.1 It dripped"])
