@@ -102,7 +102,7 @@ fn reading_instructions(
   current = state.current_calibration(instrument, symbol)
   calibration = fit_calibration(current, measurement, now) catch reason {
     return [
-      "{instrument} can't be used: {reason.message}. Have it calibrated, or replace it.",
+      "{instrument} can't be used: {reason.message()}. Have it calibrated, or replace it.",
       "{run.engineer()}: USE {number} {slot} <instrument>",
     ]
   }

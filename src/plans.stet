@@ -91,7 +91,7 @@ pub fn Plan.enrol(edit self, unit: Id, signed: Signature, is_tested: Bool) {
 pub fn Plan.withdraw(edit self, unit: Id, reason: Note, is_own_work: Bool) {
   at = @enrolments.find_where(it => it.unit == unit and it.is_in_sample())
     else fail Rejection.not_enrolled
-  if is_own_work { fail Rejection.own_work }
+  if is_own_work { fail Rejection.own_work(:engineer) }
   @enrolments[at].withdrawn = reason
 }
 

@@ -228,12 +228,12 @@ pub fn Run.step(self, number: Int) -> read Step { @procedure.document.steps[numb
 
 pub fn Run.check_engineer(self, signed: Signature) {
   if signed.by == @engineer() { return }
-  fail if @handovers.is_empty() { Rejection.not_engineer } else { Rejection.handed_over }
+  fail Rejection.not_engineer(is_handed_over: not @handovers.is_empty())
 }
 
 // An attempt stays its maker's own work after they've handed the run over.
 fn Run.check_not_maker(self, at: Int, signed: Signature) {
-  if signed.by == @attempts[at].performed.by { fail Rejection.own_attempt }
+  if signed.by == @attempts[at].performed.by { fail Rejection.own_work(:maker) }
 }
 
 // ## Handovers
@@ -405,7 +405,7 @@ fn Run.new_attempt(
 // The witness names the attempt, so that a late signature can't land on one that they didn't see.
 fn Run.check_can_witness(self, id: AttemptId, signed: Signature) {
   if @phase() != :witness(id) { fail Rejection.not_awaited }
-  if signed.by == @engineer() { fail Rejection.own_work }
+  if signed.by == @engineer() { fail Rejection.own_work(:engineer) }
   @check_not_maker(@attempts.size - 1, signed)
 }
 
@@ -429,7 +429,7 @@ pub fn Run.explain(edit self, id: AttemptId, explanation: Note) {
 
 // The failure stands, and the run goes on to its next step.
 pub fn Run.continue_past(edit self, id: AttemptId, ruling: Note) {
-  if ruling.signed.by == @engineer() { fail Rejection.own_work }
+  if ruling.signed.by == @engineer() { fail Rejection.own_work(:engineer) }
   if @phase() == :explain(id) { fail Rejection.unexplained }
   if @phase() != :rule(id) { fail Rejection.not_awaited }
   @check_not_maker(@attempts.size - 1, ruling.signed)
@@ -439,7 +439,7 @@ pub fn Run.continue_past(edit self, id: AttemptId, ruling: Note) {
 // If the run is stopped at this failure, it repeats the step. If it has gone on or been aborted,
 // the approval is for a later run.
 pub fn Run.approve_retest(edit self, id: AttemptId, approval: Note) {
-  if approval.signed.by == @engineer() { fail Rejection.own_work }
+  if approval.signed.by == @engineer() { fail Rejection.own_work(:engineer) }
   at = @attempts.find_where(attempt => attempt.id == id and attempt.lacks_retest_approval())
     else fail Rejection.not_awaited
   if @attempts[at].explanation is none and @aborted is none { fail Rejection.unexplained }
@@ -452,7 +452,7 @@ pub fn Run.approve_retest(edit self, id: AttemptId, approval: Note) {
 pub fn Run.abort(edit self, reason: Note) {
   if not @is_open() { fail Rejection.ended }
   if @phase() is :witness(_) {
-    if reason.signed.by == @engineer() { fail Rejection.own_work }
+    if reason.signed.by == @engineer() { fail Rejection.own_work(:engineer) }
     @check_not_maker(@attempts.size - 1, reason.signed)
   }
 

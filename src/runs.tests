@@ -44,7 +44,7 @@ test "steps are performed once each, in order, by the engineer who started the r
   expect run.enter_inspection(each(0, 2, 3), true, signature("ann")) fails :wrong_step
   expect run.enter_inspection(1, true, signature("ann")) fails :wrong_kind
   expect run.enter_reading(1, 100, "mL/min", signature("ann"), _ => meter()) fails :wrong_unit
-  expect run.read_flow(100, signature("bob")) fails :not_engineer
+  expect run.read_flow(100, signature("bob")) fails :not_engineer(false)
   run.read_flow(100)
   expect run.read_flow(100) fails :wrong_step
   expect run.enter_reading(2, 100, "mL/h", signature("ann"), _ => meter()) fails :wrong_kind
@@ -61,7 +61,9 @@ test "a slot takes only an instrument that could pass its steps" {
   expect run.use_instrument("SCALE", "FM-7", ann, _ => meter()) fails :no_slot
   expect run.use_instrument("METER", "FM-7", ann, _ => none) fails :uncalibrated
   expect run.use_instrument("METER", "FM-7", ann, _ => meter(5.1)) fails :too_coarse
-  expect run.use_instrument("METER", "FM-7", signature("bob"), _ => meter()) fails :not_engineer
+  expect run.use_instrument("METER", "FM-7", signature("bob"), _ => meter()) fails :not_engineer(
+    false
+  )
   expect run.empty_slot() == "METER"
 }
 
@@ -88,8 +90,8 @@ test "a witnessed step waits for someone else to sign that very attempt" {
   expect run.confirm(first_try, signature("bob")) fails :not_awaited
   run.read_flow(100)
   expect run.enter_inspection(2, true, signature("ann")) fails :no_witness
-  expect run.confirm(first_try, signature("ann")) fails :own_work
-  expect run.dispute(first_try, note("ann")) fails :own_work
+  expect run.confirm(first_try, signature("ann")) fails :own_work(:engineer)
+  expect run.dispute(first_try, note("ann")) fails :own_work(:engineer)
   expect run.confirm(AttemptId { step: 1, round: 2 }, signature("bob")) fails :not_awaited
   run.confirm(first_try, signature("bob"))
 
@@ -113,11 +115,11 @@ test "a retest needs an explanation, someone else's approval and a witness of it
   run.read_flow(94)
   expect run.approve_retest(first_try, note("quinn")) fails :unexplained
   expect run.continue_past(first_try, note("quinn")) fails :unexplained
-  expect run.explain(first_try, note("bob")) fails :not_engineer
+  expect run.explain(first_try, note("bob")) fails :not_engineer(false)
   run.explain(first_try, note("ann"))
   expect run.read_flow(100) fails :deviation
-  expect run.approve_retest(first_try, note("ann")) fails :own_work
-  expect run.continue_past(first_try, note("ann")) fails :own_work
+  expect run.approve_retest(first_try, note("ann")) fails :own_work(:engineer)
+  expect run.continue_past(first_try, note("ann")) fails :own_work(:engineer)
   run.approve_retest(first_try, note("quinn"))
   expect run.continue_past(first_try, note("rita")) fails :not_awaited
 
@@ -151,10 +153,10 @@ test "a run that has used all of its attempts can still be aborted" {
 test "a run that's handed over goes on as it was, with only its new engineer" {
   var run = ready_run()
   run.hand_over("bob", note("ann"))
-  expect run.read_flow(100) fails :handed_over
+  expect run.read_flow(100) fails :not_engineer(true)
   run.read_flow(100, signature("bob"))
   run.hand_over("ann", note("quinn"))
-  expect run.enter_inspection(2, true, signature("bob")) fails :handed_over
+  expect run.enter_inspection(2, true, signature("bob")) fails :not_engineer(true)
   run.enter_inspection(2, true, signature("ann"))
   expect run.attempts.map(attempt => attempt.performed.by) == ["bob", "ann"]
   expect run.hand_over("ann", note("ann")) fails :ended
@@ -165,12 +167,12 @@ test "a waiting pass is out of reach of both its maker and the run's new enginee
   run.read_flow(100)
   run.hand_over("rita", note("ann"))
   run.hand_over("bob", note("rita"))
-  expect run.confirm(first_try, signature("ann")) fails :own_attempt
-  expect run.dispute(first_try, note("ann")) fails :own_attempt
-  expect run.abort(note("ann")) fails :own_attempt
-  expect run.confirm(first_try, signature("bob")) fails :own_work
-  expect run.dispute(first_try, note("bob")) fails :own_work
-  expect run.abort(note("bob")) fails :own_work
+  expect run.confirm(first_try, signature("ann")) fails :own_work(:maker)
+  expect run.dispute(first_try, note("ann")) fails :own_work(:maker)
+  expect run.abort(note("ann")) fails :own_work(:maker)
+  expect run.confirm(first_try, signature("bob")) fails :own_work(:engineer)
+  expect run.dispute(first_try, note("bob")) fails :own_work(:engineer)
+  expect run.abort(note("bob")) fails :own_work(:engineer)
   run.confirm(first_try, signature("rita"))
 }
 
@@ -179,12 +181,12 @@ test "neither a failure's maker nor the run's new engineer rules on it" {
   run.read_flow(94)
   run.hand_over("rita", note("ann"))
   run.explain(first_try, note("rita"))
-  expect run.approve_retest(first_try, note("ann")) fails :own_attempt
-  expect run.continue_past(first_try, note("ann")) fails :own_attempt
-  expect run.approve_retest(first_try, note("rita")) fails :own_work
-  expect run.continue_past(first_try, note("rita")) fails :own_work
+  expect run.approve_retest(first_try, note("ann")) fails :own_work(:maker)
+  expect run.continue_past(first_try, note("ann")) fails :own_work(:maker)
+  expect run.approve_retest(first_try, note("rita")) fails :own_work(:engineer)
+  expect run.continue_past(first_try, note("rita")) fails :own_work(:engineer)
 
   run.continue_past(first_try, note("quinn"))
   run.enter_inspection(2, true, signature("rita"))
-  expect run.approve_retest(first_try, note("ann")) fails :own_attempt
+  expect run.approve_retest(first_try, note("ann")) fails :own_work(:maker)
 }

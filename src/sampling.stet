@@ -23,7 +23,7 @@ pub fn withdraw(edit state: State, id: Id, unit: Id, reason: Note) {
 pub fn approve(edit state: State, id: Id, reason: Note) {
   var plan = state.plan(id)
   if plan.enrolments.any(it => is_own_work(state, it.unit, reason.signed.by)) {
-    fail Rejection.own_work
+    fail Rejection.own_work(:engineer)
   }
 
   basis = verdicts.accepted_basis(state, plan) else fail Rejection.not_accepted

@@ -83,7 +83,7 @@ fn sign_in(edit connection: listener.Connection, people: People) -> Person? {
 fn respond(person: Person, request: Request, people: People) -> Reply {
   carry_out(person, request, people) catch e {
     match e {
-      Rejection(reason) => refusal(reason.code(), reason.message)
+      Rejection(reason) => refusal(reason.name, reason.message())
       error.Error(failure) => {
         Log.line("a request failed: {failure}")
         if failure.had_no_effect() {
