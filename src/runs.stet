@@ -231,11 +231,6 @@ pub fn Run.check_engineer(self, signed: Signature) {
   fail Rejection.not_engineer(is_handed_over: not @handovers.is_empty())
 }
 
-// An attempt stays its maker's own work after they've handed the run over.
-fn Run.check_not_maker(self, at: Int, signed: Signature) {
-  if signed.by == @attempts[at].performed.by { fail Rejection.own_work(:maker) }
-}
-
 // ## Handovers
 
 // `successor` is none if the name that was sent isn't that of someone who may test.
@@ -400,13 +395,26 @@ fn Run.new_attempt(
   Attempt { id: AttemptId { step, round }, observation, verdict, performed, witness }
 }
 
+// ## Own work
+
+// A run's engineer judges none of its attempts, whoever made them.
+fn Run.check_not_engineer(self, signed: Signature) {
+  if signed.by == @engineer() { fail Rejection.own_work(:engineer) }
+}
+
+// Nor does an attempt's maker, even after they've handed the run over. Someone who is both is
+// refused as the engineer, so the maker's words are only seen once a run has changed hands.
+fn Run.check_not_own_work(self, at: Int, signed: Signature) {
+  @check_not_engineer(signed)
+  if signed.by == @attempts[at].performed.by { fail Rejection.own_work(:maker) }
+}
+
 // ## Witnesses
 
 // The witness names the attempt, so that a late signature can't land on one that they didn't see.
 fn Run.check_can_witness(self, id: AttemptId, signed: Signature) {
   if @phase() != :witness(id) { fail Rejection.not_awaited }
-  if signed.by == @engineer() { fail Rejection.own_work(:engineer) }
-  @check_not_maker(@attempts.size - 1, signed)
+  @check_not_own_work(@attempts.size - 1, signed)
 }
 
 pub fn Run.confirm(edit self, id: AttemptId, signed: Signature) {
@@ -427,23 +435,29 @@ pub fn Run.explain(edit self, id: AttemptId, explanation: Note) {
   @attempts[@attempts.size - 1].explanation = explanation
 }
 
+// Returns the position of the failure to be ruled on, which is none if the request names no such
+// attempt. The engineer can rule on nothing, so they're refused first, whatever they name. The
+// maker is refused last, once there's a failure that someone else could rule on.
+fn Run.check_can_rule(self, failure: Int?, signed: Signature) -> Int {
+  @check_not_engineer(signed)
+  at = failure else fail Rejection.not_awaited
+  if @attempts[at].explanation is none and @aborted is none { fail Rejection.unexplained }
+  @check_not_own_work(at, signed)
+  at
+}
+
 // The failure stands, and the run goes on to its next step.
 pub fn Run.continue_past(edit self, id: AttemptId, ruling: Note) {
-  if ruling.signed.by == @engineer() { fail Rejection.own_work(:engineer) }
-  if @phase() == :explain(id) { fail Rejection.unexplained }
-  if @phase() != :rule(id) { fail Rejection.not_awaited }
-  @check_not_maker(@attempts.size - 1, ruling.signed)
-  @attempts[@attempts.size - 1].continued = ruling
+  is_stopped_there = @phase() is :explain(last) | :rule(last) and last == id
+  at = @check_can_rule(if is_stopped_there { @attempts.size - 1 } else { none }, ruling.signed)
+  @attempts[at].continued = ruling
 }
 
 // If the run is stopped at this failure, it repeats the step. If it has gone on or been aborted,
 // the approval is for a later run.
 pub fn Run.approve_retest(edit self, id: AttemptId, approval: Note) {
-  if approval.signed.by == @engineer() { fail Rejection.own_work(:engineer) }
-  at = @attempts.find_where(attempt => attempt.id == id and attempt.lacks_retest_approval())
-    else fail Rejection.not_awaited
-  if @attempts[at].explanation is none and @aborted is none { fail Rejection.unexplained }
-  @check_not_maker(at, approval.signed)
+  failure = @attempts.find_where(attempt => attempt.id == id and attempt.lacks_retest_approval())
+  at = @check_can_rule(failure, approval.signed)
   @attempts[at].retest = approval
 }
 
@@ -451,10 +465,6 @@ pub fn Run.approve_retest(edit self, id: AttemptId, approval: Note) {
 // wait.
 pub fn Run.abort(edit self, reason: Note) {
   if not @is_open() { fail Rejection.ended }
-  if @phase() is :witness(_) {
-    if reason.signed.by == @engineer() { fail Rejection.own_work(:engineer) }
-    @check_not_maker(@attempts.size - 1, reason.signed)
-  }
-
+  if @phase() is :witness(_) { @check_not_own_work(@attempts.size - 1, reason.signed) }
   @aborted = reason
 }
