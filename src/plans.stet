@@ -74,24 +74,28 @@ pub fn Plan.sample(self) -> List<Id> {
   @enrolments.filter(it => it.is_in_sample()).map(it => it.unit)
 }
 
-fn Plan.has_enrolled(self, unit: Id) -> Bool { @enrolments.any(it => it.unit == unit) }
+pub fn Plan.has_enrolled(self, unit: Id) -> Bool { @enrolments.any(it => it.unit == unit) }
 
 pub fn Plan.has_full_sample(self) -> Bool {
   @enrolments.count(it => it.is_in_sample()) == @terms.size
 }
 
-pub fn Plan.enrol(edit self, unit: Id, signed: Signature, is_tested: Bool) {
-  if @has_enrolled(unit) { fail Rejection.exists }
-  if is_tested { fail Rejection.tested }
+pub fn Plan.enrol(edit self, unit: Id, signed: Signature) {
+  proved require not @has_enrolled(unit)
+
   if @has_full_sample() { fail Rejection.sample_full }
   if @enrolments.size >= max_enrolments { fail Rejection.full }
   @enrolments.push(Enrolment { unit, signed })
 }
 
-pub fn Plan.withdraw(edit self, unit: Id, reason: Note, is_own_work: Bool) {
-  at = @enrolments.find_where(it => it.unit == unit and it.is_in_sample())
-    else fail Rejection.not_enrolled
-  if is_own_work { fail Rejection.own_work(:engineer) }
+// Returns the position of the unit's enrolment, or none unless it's in the sample.
+pub fn Plan.find_in_sample(self, unit: Id) -> Int? {
+  @enrolments.find_where(it => it.unit == unit and it.is_in_sample())
+}
+
+pub fn Plan.withdraw(edit self, at: Int, reason: Note) {
+  proved require 0 <= at < @enrolments.size and @enrolments[at].is_in_sample()
+
   @enrolments[at].withdrawn = reason
 }
 

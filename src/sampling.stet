@@ -1,4 +1,5 @@
-// Changes a plan's sample and approves its result, if the units' runs allow that.
+// Changes a plan's sample, and approves its result. Each request is refused here for what it names
+// and for what the units' runs show, and only then by the Plan, for want of room.
 import ./hindsight { Hindsight }
 import ./plans { Plan }
 import ./rejection { Rejection }
@@ -10,13 +11,17 @@ import ./words { Id, Name }
 pub fn enrol(edit state: State, id: Id, unit: Id, signed: Signature) {
   var plan = state.plan(id)
   if not state.units.has(unit) { fail Rejection.no_unit }
-  plan.enrol(unit, signed, is_tested(state, unit, plan))
+  if plan.has_enrolled(unit) { fail Rejection.exists }
+  if is_tested(state, unit, plan) { fail Rejection.tested }
+  plan.enrol(unit, signed)
   state.save_plan(id, plan)
 }
 
 pub fn withdraw(edit state: State, id: Id, unit: Id, reason: Note) {
   var plan = state.plan(id)
-  plan.withdraw(unit, reason, is_own_work(state, unit, reason.signed.by))
+  at = plan.find_in_sample(unit) else fail Rejection.not_enrolled
+  if is_own_work(state, unit, reason.signed.by) { fail Rejection.own_work(:engineer) }
+  plan.withdraw(at, reason)
   state.save_plan(id, plan)
 }
 
