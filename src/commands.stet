@@ -1,6 +1,7 @@
 // The requests that write. Each edits a draft of the State, which is discarded if it's rejected.
 part commands_specs
 
+import ./calibrations { Calibration }
 import ./guidance
 import ./people { may, People, Person }
 import ./plans { Plan }
@@ -104,9 +105,12 @@ pub fn perform(
       state.add_unit(id, description, signed)
       Reply {}
     }
-    :calibrate(certificate) => {
-      number = state.calibrate(certificate, signed)
-      Reply { details: entry_lines(state, number, signed), status: "OK calibration {number}" }
+    :calibrate(certificate) => match state.calibrate(certificate, signed) {
+      :saved(entry) => Reply {
+        details: entry_lines(state, entry),
+        status: "OK calibration {entry.number}",
+      }
+      :already_in_force(number) => Reply { status: "OK calibration {number}" }
     }
     :revoke(calibration, text) => {
       state.revoke(calibration, Note { text, signed })
@@ -140,11 +144,8 @@ pub fn perform(
   }
 }
 
-// Says what an entry did, unless it was there before the request with that signature.
-fn entry_lines(state: State, number: Int, signed: Signature) -> List<Text> {
-  entry = state.calibrations.get(number) else panic("it has been entered")
-  if entry.signed != signed { return [] }
-
+// Says what a new entry corrects, and what stays in force instead of it.
+fn entry_lines(state: State, entry: Calibration) -> List<Text> {
   var lines: List<Text> = match state.previous_entry(entry) {
     some(previous) => ["Corrects calibration {previous}"]
     none => ["New certificate, corrects nothing"]

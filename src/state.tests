@@ -30,7 +30,8 @@ fn state_with_run(task: Task = :inspect) -> State {
 // Run 1 has failed its only step, and that has been explained.
 fn is_allowed(make_edit: fn(edit State) fails Rejection) -> Bool {
   var before = state_with_run()
-  before.revoke(before.calibrate(certificate, signed), note)
+  _ = before.calibrate(certificate, signed)
+  before.revoke(1, note)
   before.save_run(1, explained_run(before, "A drip"))
   allows(before, make_edit)
 }
@@ -94,7 +95,10 @@ test "what was registered can't be changed or removed" {
 
 test "a calibration can't be changed or removed, and nor can its revocation" {
   finer = Certificate { ..certificate, uncertainty: 0.1 }
-  expect is_allowed(state => state.revoke(state.calibrate(finer, signed), note))
+  expect is_allowed(state => {
+    _ = state.calibrate(finer, signed)
+    state.revoke(2, note)
+  })
 
   rewritten = Calibration { number: 1, certificate: finer, signed }
   expect not is_allowed(state => state.calibrations.put(1, rewritten))

@@ -57,22 +57,31 @@ fn State.is_older(self, certificate: Certificate, other: Certificate) -> Bool {
   @first_entry(certificate) is some(first) and @first_entry(other) is some(later) and first < later
 }
 
-// Returns the calibration's number. Entering the current certificate again changes nothing.
-pub fn State.calibrate(edit self, certificate: Certificate, signed: Signature) -> Int {
-  claim if succeeds and @calibrations.size() > old @calibrations.size() {
-    @calibrations.row(result) is some(entry)
+// Sending the entry that's in force again saves nothing.
+pub type Calibrated = saved(Calibration) | already_in_force(number: Int)
+
+pub fn State.calibrate(edit self, certificate: Certificate, signed: Signature) -> Calibrated {
+  claim if succeeds {
+    (result is :saved(_)) == (@calibrations.size() > old @calibrations.size())
+  }
+
+  claim if succeeds and result is :saved(entry) {
+    @calibrations.row(entry.number) == entry
       and entry.certificate == certificate
       and entry.only_corrects == (old self).predates_one_in_force(certificate)
   }
 
   current = @current_calibration(certificate.instrument, certificate.symbol)
-  if current is some(same) and same.certificate == certificate { return same.number }
+  if current is some(same) and same.certificate == certificate {
+    return :already_in_force(same.number)
+  }
 
   if @calibrations.size() >= max_calibrations { fail Rejection.full }
   number = @calibrations.size() + 1
   only_corrects = current is some(in_force) and @is_older(certificate, in_force.certificate)
-  @calibrations.insert(number, Calibration { number, certificate, signed, only_corrects })
-  number
+  entry = Calibration { number, certificate, signed, only_corrects }
+  @calibrations.insert(number, entry)
+  :saved(entry)
 }
 
 // They're in the order that they were made. Each reading asks for them, so this goes through the
