@@ -11,11 +11,11 @@ import ./scenes {
 with scenarios
 
 // Returns how INSTRUMENTS lists each calibration.
-fn standings() -> List<Text> {
+fn conditions() -> List<Text> {
   without_times(send("audrey", "INSTRUMENTS"))
     .lines()
     .filter_map(line => line.cut_text(" at T: ").1)
-    .map(standing => Text(standing.cut(' ').0))
+    .map(condition => Text(condition.cut(' ').0))
 }
 
 test "an instrument's latest certificate for each unit of measure is the one in force" {
@@ -224,7 +224,7 @@ test "correcting an older certificate doesn't put it back in force, unless none 
     read_flow("SN-1", "95.5")
     certify("0.9", certificate: "Cert 2040")
     certify("0.6")
-    expect standings() == ["replaced", "current", "replaced"]
+    expect conditions() == ["replaced", "current", "replaced"]
     expect r1_status() == needs_evidence
 
     cut_power_and_restart()
@@ -237,7 +237,7 @@ test "correcting an older certificate doesn't put it back in force, unless none 
     expect send("ann", "USE 3 METER FM-7").starts_with("ERR uncalibrated")
     expect send("quinn", "CALIBRATE FM-7 0.6 mL/h 2099-06-30 Cert 12")
       == "- Corrects calibration 3\nOK calibration 4"
-    expect standings() == ["replaced", "revoked", "replaced", "current"]
+    expect conditions() == ["replaced", "revoked", "replaced", "current"]
     accept("ann", ["USE 3 METER FM-7"])
   })
 }
@@ -247,15 +247,15 @@ test "certificates keep the order of their first entries" {
     certify("0.9", "2020-01-01", "Cert 2040")
     certify("0.6")
     accept("quinn", ["REVOKE 3 A typo"])
-    expect standings() == ["revoked", "expired", "revoked"]
+    expect conditions() == ["revoked", "expired", "revoked"]
 
     accept("quinn", ["REVOKE 2 The wrong date"])
     certify("0.5")
     certify("0.4")
-    expect standings()[3..] == ["replaced", "current"]
+    expect conditions()[3..] == ["replaced", "current"]
     certify("0.9", certificate: "Cert 2040")
     for _ in 0..2 { certify("0.4") }
-    expect standings()[4..] == ["replaced", "current", "replaced", "replaced"]
+    expect conditions()[4..] == ["replaced", "current", "replaced", "replaced"]
   })
 }
 
@@ -317,13 +317,13 @@ test "a revocation reaches every entry of its certificate so far, whichever it n
         .contains("calibration revoked by quinn at T: Out of tolerance\n")
     }
 
-    expect standings() == ["revoked", "revoked"]
+    expect conditions() == ["revoked", "revoked"]
     expect send("quinn", "REVOKE {other} Again").starts_with("ERR no_calibration")
     accept("ann", ["START TP-1 SN-1"])
     expect send("ann", "USE 3 METER FM-7").starts_with("ERR uncalibrated")
 
     certify("0.5")
-    expect standings() == ["revoked", "revoked", "current"]
+    expect conditions() == ["revoked", "revoked", "current"]
     expect (r1_status("SN-1"), r1_status("SN-2")) == (needs_evidence, needs_evidence)
     accept("ann", ["USE 3 METER FM-7", "READ 3 1 100 mL/h"])
     expect r1_status() == plainly_passed
@@ -340,7 +340,7 @@ test "revoking an older certificate leaves the one in force alone" {
     accept("quinn", ["REVOKE 4 Wrong"])
     expect (r1_status(), trace_labels()) == (needs_evidence, ["revoked"])
     expect r1_status("SN-2") == plainly_passed
-    expect standings() == ["revoked", "current", "revoked", "revoked"]
+    expect conditions() == ["revoked", "current", "revoked", "revoked"]
   })
 }
 
@@ -354,7 +354,7 @@ test "a revocation reaches only its own unit of measure" {
     expect (r1_status("SN-1"), r1_status("SN-2")) == (plainly_passed, plainly_passed)
 
     // Calibration 2 is listed first, since mL comes before mL/h.
-    expect standings() == ["revoked", "current"]
+    expect conditions() == ["revoked", "current"]
   })
 }
 
@@ -382,7 +382,7 @@ test "each entry shows the first revocation that reached it, even if the clock w
     for reason in ["Drifted", "Dropped"] {
       certify("0.6")
       move_clock(-1h)
-      accept("quinn", ["REVOKE {standings().size} {reason}"])
+      accept("quinn", ["REVOKE {conditions().size} {reason}"])
       certify("0.5")
     }
 

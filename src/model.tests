@@ -668,7 +668,7 @@ fn offer_in_order(name: Str, request: Str, refusals: [(Str, Bool)]) -> Bool {
   code is none
 }
 
-fn Model.has_run(self, name: Str, unit: Str) -> Bool {
+fn Model.is_own_work(self, name: Str, unit: Str) -> Bool {
   @sheets.any(sheet => sheet.unit == unit and (sheet.starter == name or sheet.engineer == name))
     or @trials.any(trial => trial.maker == name and @sheets[trial.run].unit == unit)
 }
@@ -730,7 +730,7 @@ fn Model.enrol(self, edit study: Study, name: Str, unit: Text) {
 }
 
 fn Model.withdraw(self, edit study: Study, name: Str, unit: Text) {
-  refusals = [("not_enrolled", not study.sample.has(unit)), ("own_work", @has_run(name, unit))]
+  refusals = [("not_enrolled", not study.sample.has(unit)), ("own_work", @is_own_work(name, unit))]
   if offer_in_order(name, "WITHDRAW {study.id} {unit} Dropped", refusals) {
     study.history[unit].add(", withdrawn by {name} at T: Dropped")
     study.sample.retain(it => it != unit)
@@ -739,7 +739,7 @@ fn Model.withdraw(self, edit study: Study, name: Str, unit: Text) {
 
 fn Model.approve(self, edit study: Study, name: Str) {
   refusals = [
-    ("own_work", study.history.any((unit, _) => @has_run(name, unit))),
+    ("own_work", study.history.any((unit, _) => @is_own_work(name, unit))),
     ("not_accepted", not @accepts(study)),
   ]
   if offer_in_order(name, "APPROVE {study.id} Turn {@turn}", refusals) {

@@ -76,7 +76,7 @@ fn instruments(state: State, now: Moment) -> List<Text> {
   state.calibrations.all_by(it => it.by_instrument).values().map(calibration => {
     certificate = calibration.certificate
     in_force = state.last_in_force(certificate.instrument, certificate.symbol)
-    standing: Text = if hindsight.revocation_reaching(calibration) is some(reason) {
+    condition: Text = if hindsight.revocation_reaching(calibration) is some(reason) {
       "revoked {reason.line()}"
     } else if in_force != calibration.number {
       "replaced"
@@ -86,6 +86,6 @@ fn instruments(state: State, now: Moment) -> List<Text> {
       "current"
     }
 
-    "{calibration.text()}, entered {calibration.signed.text()}: {standing}"
+    "{calibration.text()}, entered {calibration.signed.text()}: {condition}"
   })
 }

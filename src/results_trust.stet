@@ -222,9 +222,7 @@ proof fn failure_is_on_record(state: State, unit: Id, requirement: Id, number: I
 
 spec fn is_verified_case(case: Case, state: State, unit: Id, requirement: Id) -> Bool {
   state.is_in_order()
-    and (every fact: Fact {
-      case.has(fact) == is_on_record(state, unit, requirement, fact)
-    })
+    and is_case_of(case, state, unit, requirement)
     and case.has_every_pass()
     and every failure in case.failures { case.is_answered(failure) }
 }

@@ -39,7 +39,7 @@ fn Run.read_flow(edit self, value: Amount, signed: Signature = signature("ann"))
 
 const first_try = AttemptId { step: 1, round: 1 }
 
-test "steps are performed once each, in order, by the engineer who started the run" {
+test "steps are performed once each, in order, by the run's engineer" {
   var run = ready_run()
   expect run.enter_inspection(each(0, 2, 3), true, signature("ann")) fails :wrong_step
   expect run.enter_inspection(1, true, signature("ann")) fails :wrong_kind
