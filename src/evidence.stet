@@ -81,7 +81,7 @@ pub data Failure { place: Place, retest_approved: Int? }
 // evidence, and `failures` has those from every revision.
 pub data Case { places: Set<Place> = Set(), passes: List<Pass> = [], failures: List<Failure> = [] }
 
-// One thing that a Case holds.
+// One thing that a Case holds. A case begins with its places, so only claims name one of those.
 pub type Fact = place(Place) | pass(Pass) | failure(Failure)
 
 pub spec fn Case.has(self, fact: Fact) -> Bool {
