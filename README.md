@@ -1,58 +1,102 @@
 # Witnessed Test Procedure
 
-A TCP server that leads a verification engineer through a written bench test. It judges each reading against limits narrowed by the instrument's uncertainty, demands witnesses, stops for a deviation when something fails, and reports which requirements have valid passing evidence, on one unit or on a planned sample.
+A medical device company has to show that each bench test was performed as it was written. This is a TCP server that leads an engineer through such a test, one step at a time, and keeps a signed record of it. It judges each reading against limits that are narrowed by the instrument's uncertainty, asks for a witness where the procedure needs one, and stops the test when something fails. Its report says which requirements have valid passing evidence, on one test unit or on a planned sample of them.
 
 ## Running it
-List each person's name, role and token in a file, and start the server. Role 0 is an auditor, who can only read. 1 is an engineer, and 2 is quality, who can also do what an engineer can.
+Build the server, list the people who may use it, and start it:
 
     stet build
-    printf '%s %s\n' "ann 1" "$(openssl rand -hex 16)" "quinn 2" "$(openssl rand -hex 16)" > people
+    echo "ann 1 ann-0123456789abcdef" > people
+    echo "quinn 2 quinn-0123456789abcdef" >> people
     tmp/main --listen 127.0.0.1:7300 --data data --people people
 
-Connect with any line client, such as `nc 127.0.0.1 7300`, and send `SIGNIN` and your token. There's no TLS, so reach it from other machines through a tunnel. Changes to the people file take a restart.
+Each line of the people file has a name, a role and a token. Role 0 is an auditor, who can only read. Role 1 is an engineer, who performs tests. Role 2 is quality, who sets up the lab, rules on failures, and can also do what an engineer can. The server reads the file only when it starts.
+
+Those two tokens are only for the example. In a real lab, make each one with `openssl rand -hex 16`. The server has no TLS, so reach it from other machines through a tunnel. It keeps all of its records in the `data` folder.
 
 ## An example
-Quinn sets up the lab:
+Open a terminal for Quinn and another for Ann, and run `nc 127.0.0.1 7300` in each when its first line is due, since the server waits only a minute for a sign-in. Below, a line that begins with a name is what that person types after the `>`, and the other lines are the server's whole replies. Only the times will be different for you.
 
-    REQUIREMENT REQ-1 The flow is within 5% of its setting
-    REQUIREMENT REQ-2 The alarm is audible at 3 m
-    CALIBRATE FM-7 0.5 mL/h 2099-06-30 Certificate 1182
-    PROCEDURE TP-1 Flow accuracy
-    STEP Prime the line, and see that it has no air
-      INSPECT
-    STEP Set 100 mL/h, and read the flow
-      MEASURE METER mL/h MIN 95 MAX 105
-      VERIFIES REQ-1
-      WITNESSED
-    END
+Quinn signs in and sets up the lab, with two requirements, a calibrated flow meter and a procedure.
 
-Then Ann runs the test. Each reply says who should send what next, though most of those lines are left out here.
+    quinn> SIGNIN quinn-0123456789abcdef
+           OK quinn quality
+    quinn> REQUIREMENT REQ-1 The flow is within 5% of its setting
+           OK
+    quinn> REQUIREMENT REQ-2 The alarm is audible at 3 m
+           OK
+    quinn> CALIBRATE FM-7 0.5 mL/h 2099-06-30 Certificate 1182
+           - New certificate, corrects nothing
+           OK calibration 1
+    quinn> PROCEDURE TP-1 Flow accuracy
+    quinn> STEP Prime the line, and see that it has no air
+    quinn>   INSPECT
+    quinn> STEP Set 100 mL/h, and read the flow
+    quinn>   MEASURE METER mL/h MIN 95 MAX 105
+    quinn>   VERIFIES REQ-1
+    quinn>   WITNESSED
+    quinn> END
+           OK revision 1
 
+Ann signs in, registers a pump and starts a *run* of the procedure on it. Each reply says who should send what next.
+
+    ann>   SIGNIN ann-0123456789abcdef
+           OK ann engineer
     ann>   UNIT SN-1 Infusion pump, build 4
            OK
     ann>   START TP-1 SN-1
+           - TP-1 rev 1 on SN-1, started by ann at 2027-01-07T09:30:00.125Z: Flow accuracy
+           - Identify the METER.
+           - ann: USE 1 METER <instrument>
            OK run 1 identify METER
     ann>   USE 1 METER FM-7
+           - Step 1 of 2: Prime the line, and see that it has no air
+           - ann: CHECK 1 1 PASS|FAIL
            OK run 1 perform 1
     ann>   CHECK 1 1 PASS
+           - 1.1 passed: inspection
            - Step 2 of 2: Set 100 mL/h, and read the flow
            - Fetch a witness before you begin.
            - Limits: 95 to 105 mL/h. With FM-7 at +/-0.5, a pass is 95.5 to 104.5.
            - ann: READ 1 2 <value> mL/h
            OK run 1 perform 2
+
+Her reading is too near the limit for that meter to tell, so the run stops. She explains what happened, and Quinn approves a retest.
+
     ann>   READ 1 2 95.2 mL/h
+           - 2.1 marginal: 95.2 mL/h
            - DEVIATION: testing has stopped at 2.1 marginal: 95.2 mL/h
+           - ann: EXPLAIN 1 2.1 <what happened>
            OK run 1 explain 2.1
     ann>   EXPLAIN 1 2.1 The tube was kinked
+           - DEVIATION: testing has stopped at 2.1 marginal: 95.2 mL/h
+           - Explained by ann at 2027-01-07T09:41:12.508Z: The tube was kinked
+           - quality: RETEST 1 2.1 <reason>
+           - quality: CONTINUE 1 2.1 <reason>
            OK run 1 rule 2.1
     quinn> RETEST 1 2.1 A fault in the setup
+           - Step 2 of 2: Set 100 mL/h, and read the flow
+           - Fetch a witness before you begin.
+           - Limits: 95 to 105 mL/h. With FM-7 at +/-0.5, a pass is 95.5 to 104.5.
+           - ann: READ 1 2 <value> mL/h
            OK run 1 perform 2
+
+The retest passes. Ann can't be her own witness, so Quinn confirms it.
+
     ann>   READ 1 2 99.8 mL/h
+           - 2.2 passed: 99.8 mL/h
+           - A witness has to confirm 2.2 passed: 99.8 mL/h
+           - not ann: WITNESS 1 2.2
+           - not ann: DISPUTE 1 2.2 <reason>
            OK run 1 witness 2.2
     ann>   WITNESS 1 2.2
            ERR own_work that has to come from someone other than the run's engineer
     quinn> WITNESS 1 2.2
+           - The run has ended.
            OK run 1 complete
+
+The report still shows the first failure, and says that nothing tests the alarm yet.
+
     ann>   REPORT SN-1
            - REQ-1 passed-on-retest (steps 1/1, failures 1, on other units 0): The flow is within 5% of its setting
            - REQ-2 uncovered (steps 0/0, failures 0, on other units 0): The alarm is audible at 3 m

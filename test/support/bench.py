@@ -17,10 +17,10 @@ def timed(label, work):
 
 
 @contextlib.contextmanager
-def running_server(roles):
+def running_server(roles, secret=SECRET):
     """Starts a server on ./data, and kills it at the end. `roles` maps names to roles."""
     with open("people", "w") as people:
-        people.writelines(f"{name} {role} {name}-{SECRET}\n" for name, role in roles.items())
+        people.writelines(f"{name} {role} {name}-{secret}\n" for name, role in roles.items())
 
     options = ["--listen", f"127.0.0.1:{PORT}", "--data", "data", "--people", "people"]
     server = subprocess.Popen([os.environ["PROGRAM"], *options], stdout=subprocess.PIPE)
@@ -32,11 +32,10 @@ def running_server(roles):
         server.wait()
 
 
-class Client:
-    def __init__(self, name):
+class Connection:
+    def __init__(self):
         self.socket = socket.create_connection(("127.0.0.1", PORT), timeout=120)
         self.replies = self.socket.makefile(encoding="utf-8")
-        self.accept(f"SIGNIN {name}-{SECRET}")
 
     def ask(self, request):
         """Returns the lines of the reply."""
@@ -45,6 +44,14 @@ class Client:
         while not lines or lines[-1].startswith("- "):
             lines.append(self.replies.readline().rstrip("\n"))
         return lines
+
+
+class Client(Connection):
+    """A connection on which that person has signed in."""
+
+    def __init__(self, name):
+        super().__init__()
+        self.accept(f"SIGNIN {name}-{SECRET}")
 
     def accept(self, request):
         lines = self.ask(request)
