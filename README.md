@@ -103,7 +103,7 @@ The report still shows the first failure, and says that nothing tests the alarm 
            OK 1 of 2 verified
 
 ## The protocol
-A request is one line of UTF-8, except for a procedure. A reply is any number of lines that begin with `- `, and then `OK …` or `ERR code message`. A write is on disk before its `OK`. An `ERR` changes nothing, except that after `ERR uncertain`, as after no reply, you should check before you send it again. An *attempt* is a step and its round, so 2.1 is the first try of step 2.
+A connection's first line is `SIGNIN` and a token. After that, a request is one line of UTF-8, except for a procedure. A reply is any number of lines that begin with `- `, and then `OK …` or `ERR code message`. A write is on disk before its `OK`. An `ERR` changes nothing, except that after `ERR uncertain`, as after no reply, you should check before you send it again. An *attempt* is one try at a step, so 2.1 is the first try of step 2, and its *maker* is the person who entered it. A *unit* is a device under test, and not a unit of measure.
 
 | Who | Request | What it does |
 |-|-|-|
@@ -137,25 +137,49 @@ A request is one line of UTF-8, except for a procedure. A reply is any number of
 
 In a procedure, each `STEP` has either `INSPECT`, or `MEASURE slot unit-of-measure` with a `MIN`, a `MAX` or both. A *slot* is the procedure's name for an instrument. `VERIFIES` and `WITNESSED` are optional, and a line that begins with `#` is a comment.
 
-An attempt *bears on* the requirements that its step verifies, and on whatever any later revision of its procedure verifies at the step with the same number and exactly the same text. So a revision that adds a forgotten `VERIFIES` brings in the step's earlier failures. `REPORT`, `TRACE`, `ENROL`, `VERDICT` and approvals treat the step as if it had verified that all along. Its old passes are still superseded, units that are enrolled stay enrolled, and `RECORD` and `SHOW` print what was written at the time.
+## How results are judged
 
-A *setup step* is one that verifies no requirement. If it goes wrong, later passes still count and `REPORT` doesn't show it, so **give a step `VERIFIES` if it must decide the result.** In a run on the unit asked about, `TRACE` lists each setup attempt that's a failure, revoked or corrected, if it comes before an attempt of that run that bears on the requirement. It's labelled `setup failure`, `setup revoked` or `setup corrected`.
+### Runs
+A run takes one unit through a procedure's steps, in order, once its engineer has identified an instrument for every slot. A reading passes only if it's within the limits even when the instrument is off by its whole uncertainty. One that's inside the written limits, but not those narrowed ones, is `marginal`.
 
-*Evidence* is a pass in a complete run of the procedure's current revision, witnessed if its step asks for that, whose calibration hasn't been revoked, and that holds under every entry of its certificate since the last one with exactly the uncertainty and due date that it was read with.
+A *failure* is a reading that's `failed` or `marginal`, an inspection that's failed, or a pass that its witness disputes. It stops the run until the engineer has explained it, and quality has either approved a retest or let the run continue. A unit can't start that procedure again until the run has ended, and a retest has been approved for each of its failures.
 
-To *correct* a certificate, enter it again with exactly the same instrument, unit of measure and text. **So give each calibration its own text,** such as its certificate's number: a renewal under the same text is taken as a correction. A pass *holds* under an entry if it was read on or before its due date, and is within the limits narrowed by its uncertainty. One that doesn't hold stops counting, but isn't a failure. `TRACE` labels it `corrected`, ahead of every other reason but `revoked`. `RECORD` and `TRACE` keep its original figures, and add a `calibration corrected by` line with the latest entry that it doesn't hold under. Only entering the pass's own figures again undoes a correction. A correction never changes a failure or restores a revoked pass. If the certificate was first entered before the one now in force, the entry only corrects it: it's listed as `replaced`, and never comes into force. If a revocation has left none in force, any entry comes into force.
-
-**Read the reply to see that a correction landed,** since even an invisible character makes a different text. Before its `OK`, every entry that's saved says either `- Corrects calibration N`, naming its certificate's previous entry, or `- New certificate, corrects nothing`. One that only corrects then adds `- Calibration N stays in force`.
-
-`REVOKE` revokes every entry of a certificate that has been made by then, whichever of them it names, and their passes never count again. **So mend mistyped figures with another entry, never with `REVOKE`.** Each entry shows its own revocation, or else the first that reached it, and can't be revoked again. A later entry of that certificate isn't revoked.
+### Statuses
+`REPORT` is about one unit, and gives each requirement one of these statuses. Each line also counts the requirement's failures on other units, so changing units hides nothing.
 
 | Status | Meaning |
 |-|-|
-| `passed` | Every step that verifies it has evidence, and none has failed on this unit |
-| `passed-on-retest` | Every step has evidence, and each failure is answered by evidence from an approved retest |
-| `failed` | A failure hasn't been answered that way |
-| `incomplete` | Some step has no evidence yet |
-| `uncovered` | No current procedure verifies it |
+| `passed` | Every step that verifies it has evidence, and none has failed on this unit. |
+| `passed-on-retest` | Every step has evidence, and every failure has been answered. |
+| `failed` | A failure hasn't been answered. |
+| `incomplete` | Some step has no evidence yet. |
+| `uncovered` | No current procedure verifies it. |
+
+*Evidence* is a pass in a complete run of the procedure's current revision, which was witnessed if its step asks for that. A reading stops being evidence if its calibration is revoked, or while it doesn't hold under a correction, as is described below.
+
+A failure is *answered* by evidence for the same step that was taken after quality approved the retest. If that evidence stops counting, the requirement is `failed` again. `TRACE` shows the attempts behind a status, and labels each with whether it counts or why it doesn't.
+
+### Setup steps
+A *setup step* is one that verifies no requirement. If it goes wrong, later passes still count and `REPORT` doesn't show it, so **give a step `VERIFIES` if it must decide the result.** In a run on the unit asked about, `TRACE` lists each setup attempt that's a failure, revoked or corrected, if it comes before an attempt at the requirement in that run. It's labelled `setup failure`, `setup revoked` or `setup corrected`.
+
+### Revisions
+Any change to a procedure makes a new revision. That supersedes all of the old one's passes, and none of its failures.
+
+An attempt *bears on* the requirements that its step verifies, and on whatever any later revision of its procedure verifies at the step with the same number and exactly the same text. So a revision that adds a forgotten `VERIFIES` brings in the step's earlier failures. `REPORT`, `TRACE`, `ENROL`, `VERDICT` and approvals treat the step as if it had verified that all along, so it's no longer traced as a setup step. Its old passes are still superseded, units that are enrolled stay enrolled, and `RECORD` and `SHOW` print what was written at the time.
+
+### Correcting a certificate
+Each `CALIBRATE` that's saved makes a numbered *entry* of a certificate. An instrument has a separate calibration in each unit of measure, and new readings are taken under the entry that's *in force*, which is normally the latest.
+
+To *correct* a certificate, enter it again with exactly the same instrument, unit of measure and text. **So give each calibration its own text,** such as its certificate's number, because a renewal under the same text is taken as a correction. If the certificate was first entered before the one now in force, the new entry only corrects it. `INSTRUMENTS` lists that entry as `replaced`, and it never comes into force. If a revocation has left none in force, any new entry comes into force.
+
+**Read the reply to see that a correction landed,** since even an invisible character makes a different text. Before its `OK`, every entry that's saved says either `- Corrects calibration N`, naming its certificate's previous entry, or `- New certificate, corrects nothing`. One that only corrects then adds `- Calibration N stays in force`.
+
+A pass *holds* under an entry if it was read on or before that entry's due date, and is within the limits narrowed by its uncertainty. It has to hold under every entry of its certificate since the last one with exactly the uncertainty and due date that it was read with. So only entering the pass's own figures again undoes a correction. A correction never changes a failure or restores a revoked pass.
+
+A pass that doesn't hold stops counting, but isn't a failure. `TRACE` labels it `corrected`, ahead of every other reason but `revoked`. `RECORD` and `TRACE` keep its original figures, and add a `calibration corrected by` line with the latest entry that it doesn't hold under.
+
+### Revoking a certificate
+`REVOKE` is for a certificate that can't be trusted. It revokes every entry of that certificate that has been made by then, whichever of them it names, and their passes never count again. **So mend mistyped figures with another entry, never with `REVOKE`.** Each entry shows its own revocation, or else the first that reached it, and can't be revoked again. A later entry of that certificate isn't revoked.
 
 ### Handovers
 A run's engineer is whoever started it, until it's handed over. That can happen at any point while it's open, up to 100 times, to anyone whom the people file lists as an engineer or as quality, under exactly that name. The reply is what `NEXT` would then give. The run waits for the same thing as before, its instruments stay in their slots, and its earlier attempts count as they did. Handing it to the engineer who has it records nothing.
@@ -165,7 +189,7 @@ A run's engineer is whoever started it, until it's handed over. That can happen 
     - TP-1 rev 1 on SN-1, started by ann at TIME: Flow accuracy
     - Handed to bob by ann at TIME: End of shift
 
-The old engineer is then like anyone else of their role, **except about their own work.** They can't witness, dispute or rule on an attempt that they made, or abort while their pass waits for its witness. The new engineer can't either, so a pass that's waiting at a handover needs a third person. For a plan, a unit is someone's *own work* if they started a run on it, made an attempt in one, or are its present or last engineer.
+The old engineer is then like anyone else of their role, **except about their own work.** They can't witness, dispute or rule on an attempt that they made, or abort while their pass waits for its witness. The new engineer can't either, so a pass that's waiting at a handover needs a third person. For a plan, a unit is someone's *own work* if they started a run on it, made an attempt in one, or are its present or last engineer, whatever the run's procedure and however it ended.
 
 ### Sample plans
 A plan verifies 1 to 100 requirements on a sample of 1 to 500 units, and says how many units may fail each. So `PLAN DV-1 29 0 REQ-1` asks for 29 of 29. A unit may join several plans, but each only once, and only while it has no attempt that bears on any of that plan's requirements.
@@ -188,17 +212,37 @@ A requirement is `rejected` if more units have failed than are allowed. Otherwis
 A plan is `unapproved` until its first `APPROVE`. It's then `approved` whenever every requirement is accepted and three things are exactly as at the latest approval: the sample, which of its attempts are evidence for the plan's requirements, and which attempts on units ever enrolled are failures of them. Otherwise it's `lapsed`, and quality may approve again.
 
 ## Limits
+
+### Calibrations
 - **The server trusts its clock.** If that's set back to before a due date, an instrument that was refused as expired is accepted, and its pass counts.
+- **A revocation reaches only one unit of measure.** The instrument is still accepted in its others, and its passes in them still count, so revoke each one.
+- **Entering an old certificate for the first time puts it in force,** as when a lab fills in its history. So enter an instrument's certificates from the oldest.
+- **Correcting an old certificate can put a revoked instrument back in use.** If the latest certificate has been revoked, the correction comes into force, and new passes count while it's in date.
+- **Revoking a setup step's calibration doesn't lapse an approval.** `VERDICT` doesn't mention it, though `TRACE` does.
+
+### Failures and revisions
+- **A failure stops only its own run, and aborting skips the explanation.** The unit can go on with other procedures meanwhile. Once the run is aborted, `EXPLAIN` is refused and `RETEST` is accepted, so the unit can become `passed-on-retest` with no explanation on record.
 - **Once a procedure is revised, another test can answer its failures.** After quality approves a retest, later evidence for any current step of that requirement will do, whether the failed step was dropped or kept. The unit is `passed-on-retest` once every current step has evidence, so if the failed step was dropped, a plan can be accepted though the unit never passed it.
 - **A step that's moved or reworded isn't recognised.** A `VERIFIES` that's added in the same revision, or later, doesn't reach the old step's attempts. So add it in a revision of its own first.
+
+### People and approvals
+- **One person can explain a failure and rule on it.** Someone from quality can take the run, explain its failure, hand it back and approve the retest. They can then witness that, and approve the plan.
+- **A handover can lock a unit or a plan, in a lab with one person in quality.** If a run ends in their hands, they can't approve a retest of its failures, withdraw its unit or approve that unit's plans, even if they made no attempt. Only a second person in quality can.
+- **`APPROVE` signs for the results as they are when it arrives.** That may include a failure which the plan allows, and which came after its sender read the `VERDICT`. So read it again afterwards.
 - **A new name is a new person.** Someone who is renamed in the people file can witness their own pass in an open run, even one that they've handed over. So end those runs first, and never reuse a name.
+
+### Size and speed
 - **Runs have no quota, and are never removed.** A script that starts and aborts them can use up all 100,000, or the server's memory, in minutes. With memory full, even a `REVOKE` is refused until the server is given more.
 - **Other requests wait while an `APPROVE` judges its plan.** That's about 0.15 s for 299 units of 50 steps, and 0.8 s for 500 of 200. The plan then keeps a list of the attempts that were signed for. They also wait while an `ENROL` reads the later revisions of what its unit has run, which is 0.3 s for 10,000 of 200 steps.
+- **Every procedure in the lab slows reports and approvals, even an unrelated one.** `REPORT`, `TRACE`, `VERDICT` and `APPROVE` each take about 1.5 s among 1,000 procedures of 200 steps with 20 requirements a step. Among 10,000 they take about 25 s, and 8 GB of memory.
+
+### Backups and upgrades
+- **Swapping the data folder under a running server loses confirmed writes.** For about 2 s they go to the folder that was moved away, and after that they're refused. So stop the server before you copy the folder for a backup, or restore one.
 - **Old data is judged by today's rules,** so an upgrade can take passes away and lapse approvals. In particular, if a mistyped entry was revoked after it had been mended, the mended one is now revoked too, with every pass under it. Check `INSTRUMENTS` and each `VERDICT` afterwards.
 - **An earlier build can't open data that this one has written,** so take a backup before you upgrade.
 
-## What's proved
-The proofs begin once a request has been read and its sender is known, and end before the reply is worded. The numbers are those of the rules in NOTES.md.
+## What's proved and what's tested
+What's proved holds for every request, and not just for those that a test sends. The proofs begin once a request has been read and its sender is known, and end before the reply is worded. The numbers are those of the rules in NOTES.md.
 
 **Readings (1, 2)**
 - A reading passes exactly when it's within the limits even if the instrument is off by its whole uncertainty, in exact decimals.
@@ -244,6 +288,7 @@ The rule about starting a procedure again, the one on what a `REVOKE` reaches, a
 As well as being proved, three rules are checked before anything is saved: nothing registered is changed or removed, a run's record is only added to, and a new reading has the server's time and its instrument's calibration.
 
 ### Only tested
+These are checked by tests, and aren't proved:
 - Signing in, and reading requests and procedures.
 - That a valid request is accepted, and why another is refused.
 - That a request adds nothing beyond what it asks for, so that `CONTINUE` doesn't also approve a retest.
@@ -255,4 +300,4 @@ As well as being proved, three rules are checked before anything is saved: nothi
 - That an entry which comes after a revocation isn't revoked.
 - Surviving crashes, power failures and a failing disk (7), for each kind of write, and several people acting at once.
 
-Much of that is tested against a separate model, on random days with two procedures whose steps change, several instruments and two units, or eight units and two plans. The server trusts its clock, that each person has one name, and that each token is used by just its owner. The limits above and the list in REVIEWS.md say where a requirement can be reported as passed when you might not expect it.
+Much of that is tested against a separate model, on random days with two procedures whose steps change, several instruments and two units, or eight units and two plans. The example above is played against the built server. The server trusts its clock, that each person has one name, and that each token is used by just its owner. The limits above say where a requirement can be reported as passed when you might not expect it.
