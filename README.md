@@ -251,12 +251,12 @@ What's proved holds for every request, and not just for those that a test sends.
 - No run holds a reading whose time is past the due date of the calibration that it was saved with.
 - An instrument is accepted for a slot only if, for each of that slot's steps, it's calibrated in the right unit of measure, is in date, and is fine enough that some reading could pass.
 
-**Records (3, 9)**
+**Records (3, 4)**
 - No request changes or removes a requirement, a unit, a calibration, a revocation or a revision.
 - Runs and plans are only added to, and a failure stays a failure. Just two things are replaced: the instrument that's in a slot, and the list of what a plan's approval was signed for, which is kept only for the latest.
 - An accepted request about a run is saved with the values that were sent, and in the sender's name. `USE` is the exception to the name: nothing records who identified an instrument.
 
-**People and order (4, 5, 10, 14)**
+**People and order (5, 6, 7, 8)**
 - Only a run's engineer of the moment enters its steps, and they don't witness or rule on any of its attempts while they have it.
 - Whoever made an attempt is never its witness or the one who rules on it, however the run changes hands.
 - While a pass is waiting for its witness, no request from its maker or the run's engineer ends that wait or changes that attempt.
@@ -264,18 +264,18 @@ What's proved holds for every request, and not just for those that a test sends.
 - A run starts from the current revision. Its steps go in order and none is skipped. It goes on from a witnessed pass only once that's confirmed, and from a failure only once that's explained and ruled on.
 - A unit doesn't start a procedure again until all of its earlier runs of it have ended, with a retest approved for each failure.
 
-**Handovers (14, 15)**
+**Handovers (3, 8)**
 - A run changes engineers only by a `HANDOVER` of that run, while it's open, from its engineer or quality, to someone who was loaded from the people file as an engineer or as quality. It's saved as it was sent, unless that person has the run already, and then nothing is added.
 - A handover changes no record but a run's list of handovers. So every attempt keeps its maker's name, and every requirement keeps its status on every unit.
 
-**Reports (6, 8)**
+**Reports (4, 9, 10)**
 - A requirement's status on a unit comes from exactly the current steps that verify it, and that unit's evidence and failures that bear on it, as those are defined above.
 - Once a correction shows that a pass was read late or could be outside the limits, the pass doesn't count until there's a new entry with exactly its own figures. No correction, revocation or revision takes a failure out of the report.
 - A `REVOKE` reaches every entry of its certificate so far, and no other. A pass that was read under one of them never counts again.
 - A requirement is `passed` or `passed-on-retest` exactly when it has steps, all of them have evidence and every failure is answered. Once it has failed on a unit, it's never plain `passed` there.
 - When it has either status, the unit's stored runs have evidence for each of those steps, and each failure was followed by approval of a retest, and then by new evidence. That evidence is for the step that failed, unless its procedure has since been revised (see Limits).
 
-**Plans (11, 12, 13)**
+**Plans (4, 11, 12)**
 - No request enrols a unit that has an attempt that then bears on one of the plan's requirements. No unit is in a plan twice, and a sample is never over its size.
 - A plan goes by the same status for each of its units as that unit's report. A requirement is accepted or rejected exactly as described above.
 - Withdrawing or enrolling units never lowers the number that count as failed. When a requirement is accepted, no more units than are allowed have failed it without now being `passed-on-retest`, counting all that were ever enrolled.
@@ -298,6 +298,6 @@ These are checked by tests, and aren't proved:
 - What replies say. That includes printing a status and its counts in `REPORT`, showing every signature and handover, which correction and which revocation are shown, what `CALIBRATE` says that it did, naming the present engineer, and which attempts `TRACE` lists, setups among them, with what labels.
 - The counts and units that `VERDICT` prints, and finding the failures `on other units` and the units that `failed outside`.
 - That an entry which comes after a revocation isn't revoked.
-- Surviving crashes, power failures and a failing disk (7), for each kind of write, and several people acting at once.
+- Surviving crashes, power failures and a failing disk (13), for each kind of write, and several people acting at once.
 
 Much of that is tested against a separate model, on random days with two procedures whose steps change, several instruments and two units, or eight units and two plans. The example above is played against the built server. The server trusts its clock, that each person has one name, and that each token is used by just its owner. The limits above say where a requirement can be reported as passed when you might not expect it.
