@@ -36,7 +36,7 @@ These are the ones that neither SPEC.md nor README.md gives.
 
 ### Witnesses, rulings and handovers
 - A failure counts at once, without its witness. A failure of a setup step stops the run like any other.
-- Someone who may not witness, rule or abort because the work is their own gets `own_work`. A run's engineer gets that for a ruling whatever attempt they name, and otherwise any other refusal comes first.
+- Someone who may not witness, rule or abort because the work is their own gets `own_work`. A run's engineer who is from quality gets that for a ruling, whatever attempt they name. Otherwise any other refusal comes first.
 - Once a run has been aborted, its waiting pass can't be confirmed or disputed. Until then it still waits, even if its own engineer, being from quality, revokes or corrects its calibration or revises its procedure.
 - Whoever is handed a run isn't asked first, and needn't be signed in. If they've witnessed or ruled in it, their signatures still count, and they may perform a retest that they approved.
 - `HANDOVER` to a name that isn't listed gets `no_person`, whatever its length or letters, and even if it's the run's own engineer's. A name with a control character gets `syntax`.

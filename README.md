@@ -157,7 +157,7 @@ A *failure* is a reading that's `failed` or `marginal`, an inspection that's fai
 
 *Evidence* is a pass in a complete run of the procedure's current revision, which was witnessed if its step asks for that. A reading stops being evidence if its calibration is revoked, or while it doesn't hold under a correction, as is described below.
 
-A failure is *answered* by evidence for the same step that was taken after quality approved the retest. If that evidence stops counting, the requirement is `failed` again. `TRACE` shows the attempts behind a status, and labels each with whether it counts or why it doesn't.
+A failure is *answered* by evidence for the same step that was taken after quality approved the retest. Once the procedure has been revised, evidence for any of the requirement's current steps will do. If that evidence stops counting, the requirement is `failed` again. `TRACE` shows the attempts behind a status, and labels each with whether it counts or why it doesn't.
 
 ### Setup steps
 A *setup step* is one that verifies no requirement. If it goes wrong, later passes still count and `REPORT` doesn't show it, so **give a step `VERIFIES` if it must decide the result.** In a run on the unit asked about, `TRACE` lists each setup attempt that's a failure, revoked or corrected, if it comes before an attempt at the requirement in that run. It's labelled `setup failure`, `setup revoked` or `setup corrected`.
